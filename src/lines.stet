@@ -1,0 +1,29 @@
+// A recipe is made of lines: its title, its ingredients and its steps.
+import sql { Row }
+
+pub type Part = title | ingredient | step
+pub Part is Row
+
+// A line keeps its key through every edit. That's how a version's line is matched with the
+// original's, and how a step refers to an ingredient.
+pub data Key { part: Part, name: Text }
+
+pub const title_key: Key = Key { part: :title, name: "" }
+
+pub fn ingredient_key(name: Str) -> Key { Key { part: :ingredient, name } }
+
+pub fn step_key(name: Str) -> Key { Key { part: :step, name } }
+
+pub data Words {
+  text: Text,
+  amount: Text? = none,   // Only an ingredient has one.
+  needs: List<Text> = [],  // The names of the ingredients that a step refers to.
+}
+
+// Where a line goes among the others of its part.
+pub type Place = List<Int>
+
+// `credit` is the id of the cook who wrote the words.
+pub data Line { words: Words, place: Place, credit: Int }
+
+pub type Lines = Map<Key, Line>
