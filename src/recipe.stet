@@ -6,10 +6,20 @@ pub type Original =
   | absent                   // It never had one, or that was deleted.
   | followed(Frozen<Lines>)  // All of an original's versions share its lines.
 
-// How one line differs from the original.
+// How one line differs from the original. The first two are the cook's choices. The others are the
+// service's, and last only as long as they're needed.
 pub type Change =
   | written(Line)  // The cook added this line, or replaced the original's with it.
   | omitted        // The cook left the line out.
+  | kept(Line)     // A copy of a line that can't be inherited any more.
+  | held_back      // A new step of the original's, which needs an ingredient that's left out.
+
+fn Change.is_choice(self) -> Bool {
+  match self {
+    :written(_) | :omitted => true
+    :kept(_) | :held_back => false
+  }
+}
 
 pub type Changes = Map<Key, Change>
 
@@ -26,8 +36,8 @@ pub fn Original.line(self, key: Key) -> read Line? {
 pub fn Layers.line(self, key: Key) -> read Line? {
   change = @changes.get(key) else return @original.line(key)
   match change {
-    :written(line) => line
-    :omitted => none
+    :written(line) | :kept(line) => line
+    :omitted | :held_back => none
   }
 }
 
@@ -87,3 +97,165 @@ pub fn Recipe.of(take layers: Layers) -> Recipe {
 }
 
 pub fn Recipe.line(self, key: Key) -> read Line? { @layers.line(key) }
+
+// ## Following an original
+
+// An original's lines, as its versions inherit them.
+pub type Source { pub readonly lines: Frozen<Lines> }
+  claim every key, line in @lines.value {
+    if key.part == :step {
+      every name in line.words.needs { @lines.value.has(Key { part: :ingredient, name }) }
+    }
+  }
+
+pub fn Recipe.as_source(self) -> Source {
+  claim every key: Key { result.lines.value.get(key) == @line(key) }
+
+  var all = Map<Key, Line>()
+  keys = @layers.keys()
+  for at, key in keys {
+    invariant every any_key: Key {
+      all.get(any_key) == if keys[..at].has(any_key) { @line(any_key) } else { none }
+    }
+
+    if @line(key) is some(line) { all[key] = line }
+  }
+
+  Source { lines: Frozen.of(all) }
+}
+
+// The cook wrote this line or left it out.
+spec fn is_chosen(version: Recipe, key: Key) -> Bool {
+  version.layers.changes.get(key) is some(:written(_)) | some(:omitted)
+}
+
+// This line is a step that needs an ingredient which the cook left out.
+spec fn clashes(version: Recipe, key: Key, line: Line) -> Bool {
+  key.part == :step and any name in line.words.needs {
+    version.layers.changes.get(Key { part: :ingredient, name }) is some(:omitted)
+  }
+}
+
+// This is an ingredient that one of the recipe's steps needs.
+spec fn is_needed(layers: Layers, key: Key) -> Bool {
+  key.part == :ingredient and any step: Key {
+    step.part == :step and layers.line(step) is some(line) and line.words.needs.has(key.name)
+  }
+}
+
+// Returns this version as it is once its original has become `edited`.
+pub fn Recipe.following(self, edited: Source) -> Recipe {
+  // Whatever the author does, the cook's own lines and omissions stay, and stay theirs.
+  claim every key: Key {
+    if is_chosen(self, key) { result.line(key) == @line(key) }
+  }
+
+  claim every key: Key { is_chosen(result, key) == is_chosen(self, key) }
+
+  // Each of the author's other lines flows through, and isn't stored again. If it clashes, the cook
+  // goes on seeing what they saw.
+  claim every key, line in edited.lines.value {
+    if not is_chosen(self, key) {
+      if clashes(self, key, line) {
+        result.line(key) == @line(key)
+      } else {
+        result.line(key) == some(line) and not result.layers.changes.has(key)
+      }
+    }
+  }
+
+  // A line that the author removed goes too, unless it's an ingredient that's still needed.
+  claim every key: Key {
+    if not is_chosen(self, key) and not edited.lines.value.has(key) {
+      result.line(key) == if is_needed(result.layers, key) { @line(key) } else { none }
+    }
+  }
+
+  claim result.layers.original is :followed(lines) and identical(lines.value, edited.lines.value)
+
+  var changes = @holding_back(edited)
+  spec held = changes
+  needed = needed_by(changes)
+  for at, key in needed {
+    invariant every other: Key {
+      if needed[..at].has(other) and not held.has(other) and not edited.lines.value.has(other) {
+        changes.get(other) is some(:kept(line)) and @line(other) == some(line)
+      } else {
+        changes.get(other) == held.get(other)
+      }
+    }
+
+    if not changes.has(key) and not edited.lines.value.has(key) {
+      changes[key] = :kept(@line(key) else panic("this version's steps had their ingredients"))
+    }
+  }
+
+  Recipe { layers: Layers { original: :followed(edited.lines), changes } }
+}
+
+spec fn held_change(version: Recipe, edited: Source, key: Key) -> Change? {
+  if is_chosen(version, key) { return version.layers.changes.get(key) }
+  line = try edited.lines.value.get(key)
+  if not clashes(version, key, line) { return none }
+  if version.line(key) is some(seen) { :kept(seen) } else { :held_back }
+}
+
+// The cook's choices, and a change that stops each step which clashes with them from flowing
+// through.
+fn Recipe.holding_back(self, edited: Source) -> Changes {
+  claim every key: Key { result.get(key) == held_change(self, edited, key) }
+
+  var changes = @layers.changes.filter((_, change) => change.is_choice())
+  for key, line in edited.lines.value {
+    invariant every other: Key {
+      changes.get(other)
+        == if _rest.has(other) and not is_chosen(self, other) {
+          none
+        } else {
+          held_change(self, edited, other)
+        }
+    }
+
+    if not changes.has(key) and @needs_omitted(key, line) {
+      changes[key] = if @line(key) is some(seen) { :kept(seen) } else { :held_back }
+    }
+  }
+
+  changes
+}
+
+fn Recipe.needs_omitted(self, key: Key, line: Line) -> Bool {
+  claim result == clashes(self, key, line)
+
+  key.part == :step
+    and line.words.needs.any(name => @layers.changes.get(ingredient_key(name)) is some(:omitted))
+}
+
+// The ingredients that the steps among these changes need.
+fn needed_by(changes: Changes) -> List<Key> {
+  claim every key: Key {
+    result.has(key)
+      == (key.part == :ingredient
+        and any step, change in changes { step_needs(step, change, key.name) })
+  }
+
+  var needed = List<Key>()
+  for key, change in changes {
+    invariant every other: Key {
+      needed.has(other)
+        == (other.part == :ingredient and any step, done in changes {
+          not _rest.has(step) and step_needs(step, done, other.name)
+        })
+    }
+
+    if key.part == :step and change is :written(step) | :kept(step) {
+      needed.append(step.words.needs.map(name => ingredient_key(name)))
+    }
+  }
+
+  needed
+}
+
+spec fn step_needs(key: Key, change: Change, name: Text) -> Bool {
+  key.part == :step and change is :written(step) | :kept(step) and step.words.needs.has(name)
+}

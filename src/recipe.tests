@@ -47,3 +47,42 @@ test "an ingredient can only be left out along with the steps that need it" {
 
   expect version_with([(nuts, :omitted), (top, :omitted)]).layers.keys() == [flour, mix]
 }
+
+// The bread, once its author has put some lines in it and removed others.
+fn bread_with(put: List<(Key, Line)>, removed: List<Key> = []) -> Source {
+  var all = bread()
+  for (key, new) in put { all[key] = new }
+  for key in removed { all.swap_remove(key) }
+  changes = Map.of_pairs(all.map((key, each) => (key, Change.written(each))))
+  Recipe.of(Layers { original: :absent, changes }).as_source()
+}
+
+test "an author's edit reaches only the lines that the borrower didn't change" {
+  edited = bread_with([(flour, line("rye", ann)), (nuts, line("hazelnuts", ann))])
+  version = version_with([(nuts, :written(line("pecans", bo)))]).following(edited)
+  expect version.text(flour) == "rye" and version.text(nuts) == "pecans"
+  expect version.layers.changes.keys() == [nuts]
+}
+
+test "a removed ingredient is kept while the borrower's step needs it" {
+  version = version_with([(top, :written(line("Toast", bo, ["nuts"])))])
+    .following(bread_with([], [nuts, top]))
+  expect version.layers.changes[nuts] == :kept(line("walnuts", ann))
+  expect version.following(bread_with([(nuts, line("almonds", ann))])).text(nuts) == "almonds"
+  expect version_with([]).following(bread_with([], [nuts, top])).layers.keys() == [flour, mix]
+}
+
+test "a step that needs an omitted ingredient doesn't flow through until it's mended" {
+  toast = step_key("toast")
+  version = version_with([(nuts, :omitted), (top, :omitted)]).following(
+    bread_with(
+      [(mix, line("Mix the nuts", ann, ["nuts"])), (toast, line("Toast", ann, ["nuts"]))],
+      [flour],
+    )
+  )
+
+  // The old step is kept, and so is the flour that it needs.
+  expect version.text(mix) == "Mix" and version.text(flour) == "flour"
+  expect version.text(nuts) is none and version.layers.changes[toast] == :held_back
+  expect version.following(bread_with([])).layers.changes.keys() == [nuts, top]
+}
