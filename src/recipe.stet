@@ -4,6 +4,7 @@ import ./lines { Key, Line, Lines, ingredient_key }
 
 pub type Original =
   | absent                   // It never had one, or that was deleted.
+  | hidden                   // Nothing is inherited until a moderator shows it again.
   | followed(Frozen<Lines>)  // All of an original's versions share its lines.
 
 // How one line differs from the original. The first two are the cook's choices. The others are the
@@ -28,7 +29,7 @@ pub data Layers { original: Original, changes: Changes }
 pub fn Original.line(self, key: Key) -> read Line? {
   match self {
     :followed(inherited) => inherited.value.get(key)
-    :absent => none
+    :absent | :hidden => none
   }
 }
 
@@ -258,4 +259,51 @@ fn needed_by(changes: Changes) -> List<Key> {
 
 spec fn step_needs(key: Key, change: Change, name: Text) -> Bool {
   key.part == :step and change is :written(step) | :kept(step) and step.words.needs.has(name)
+}
+
+// ## Losing an original
+
+pub type Loss = deleted | hidden
+
+// Returns this version with its own copy of each line that it inherited.
+pub fn Recipe.after_loss(self, loss: Loss) -> Recipe {
+  // It reads as it did, with the same places and credits, and needs nothing of the original.
+  claim every key: Key { result.line(key) == @line(key) }
+  claim result.layers.original is :absent | :hidden
+  claim (result.layers.original is :hidden) == (loss == :hidden)
+
+  // A hidden original may come back, so what the cook chose is still told from what was copied.
+  claim every key: Key {
+    if loss == :hidden { is_chosen(result, key) == is_chosen(self, key) }
+  }
+
+  var changes = @layers.changes.filter((_, change) => change.outlasts(loss))
+  spec lasting = changes
+  keys = @layers.keys()
+  for at, key in keys {
+    invariant every other: Key {
+      if keys[..at].has(other) and not lasting.has(other) {
+        changes.get(other) is some(:kept(line)) and @line(other) == some(line)
+      } else {
+        changes.get(other) == lasting.get(other)
+      }
+    }
+
+    if not changes.has(key) and @line(key) is some(line) { changes[key] = :kept(line) }
+  }
+
+  original: Original = match loss {
+    :deleted => :absent
+    :hidden => :hidden
+  }
+
+  Recipe { layers: Layers { original, changes } }
+}
+
+fn Change.outlasts(self, loss: Loss) -> Bool {
+  match self {
+    :written(_) | :kept(_) => true
+    :omitted => loss == :hidden
+    :held_back => false
+  }
 }

@@ -86,3 +86,16 @@ test "a step that needs an omitted ingredient doesn't flow through until it's me
   expect version.text(nuts) is none and version.layers.changes[toast] == :held_back
   expect version.following(bread_with([])).layers.changes.keys() == [nuts, top]
 }
+
+test "a version reads the same once its original is gone" {
+  before = version_with([(nuts, :written(line("pecans", bo))), (mix, :omitted)])
+  after = before.after_loss(each(Loss.all))
+  expect after.as_source().lines.value == before.as_source().lines.value
+  expect after.layers.changes[flour] == :kept(line("flour", ann))
+}
+
+test "once a hidden original is back, a version stores only its differences again" {
+  before = version_with([(nuts, :written(line("pecans", bo))), (mix, :omitted)])
+  after = before.after_loss(:hidden).following(bread_with([(flour, line("rye", ann))]))
+  expect after.layers.changes == before.layers.changes and after.text(flour) == "rye"
+}
