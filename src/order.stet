@@ -1,0 +1,88 @@
+// The order of a recipe's lines. A place is a list of numbers, compared from the left, so there's
+// always room between two lines. Adding a line never renumbers another, and so an author's edit
+// can't scatter the lines that borrowers have added.
+import ./lines { Key, Part, Place }
+import ./recipe { Layers }
+
+// What lines are sorted by. An author and a borrower can pick the same place without seeing each
+// other's line, so the name follows it. No name has a zero byte, so no two lines have the same
+// rank.
+type Rank = List<Int>
+
+fn rank(key: Key, place: [Int]) -> Rank {
+  var numbers: Rank = copy place
+  numbers.push(0)
+  for byte in key.name.bytes { numbers.push(byte) }
+  numbers
+}
+
+// The gap that's left for later lines, so that places stay short.
+const stride = 1024
+
+// Returns a place that sorts between two ranks, whatever name follows it. An empty `low` is the
+// start of the recipe, and an empty `high` is its end.
+fn between(low: [Int], high: [Int]) -> Place {
+  var same = 0
+  while same < low.size and low.get(same) == high.get(same) { same += 1 }
+
+  var place: Place = copy low[..same]
+  match (low.get(same), high.get(same)) {
+    (none, none) => place.push(0)
+    (none, some(above)) => place.push(above - stride)
+    (some(below), none) => place.push(below + stride)
+    (some(below), some(above)) if above - below > 1 => place.push(below + (above - below) / 2)
+    (some(below), some(_)) => {
+      place.push(below)
+      place.append(between(low[same + 1..].first_items(1), []))
+    }
+  }
+
+  place
+}
+
+data Ranked { key: Key, rank: Rank }
+
+// The lines of one part of a recipe, in order.
+pub type Order { entries: List<Ranked> }
+
+pub fn Order.of(layers: Layers, part: Part) -> Order {
+  var entries = layers.keys().filter_map(key => {
+    if key.part != part { return none }
+    Ranked { rank: rank(key, (try layers.line(key)).place), key }
+  })
+
+  entries.sort_with((a, b) => a.rank < b.rank)
+  Order { entries }
+}
+
+pub fn Order.keys(self) -> List<Key> { @entries.map(entry => entry.key) }
+
+pub type Spot = first | after(Key) | last
+
+// Returns the place that puts a line at `spot`, or none if that's after a line which isn't here. A
+// line that's there already stays in its `usual` place, so that it doesn't count as changed.
+pub fn Order.place_at(self, spot: Spot, key: Key, usual: Place?) -> Place? {
+  others = @entries.filter(entry => entry.key != key)
+  at = match spot {
+    :first => 0
+    :after(earlier) => (try others.find_where(entry => entry.key == earlier)) + 1
+    :last => others.size
+  }
+
+  low: Rank = if at > 0 { others[at - 1].rank } else { [] }
+  high: Rank = if at < others.size { others[at].rank } else { [] }
+  if usual is some(place)
+      and low < rank(key, place)
+      and (high.is_empty() or rank(key, place) < high) {
+    return place
+  }
+
+  between(low, high)
+}
+
+// Records that a line has been added or moved.
+pub fn Order.put(edit self, key: Key, place: [Int]) {
+  @entries.retain(entry => entry.key != key)
+  new = Ranked { key, rank: rank(key, place) }
+  @entries.insert(@entries.partition_point(entry => entry.rank < new.rank), new)
+}
