@@ -3,9 +3,9 @@
 import ./lines { Key, Line, Lines, ingredient_key }
 
 pub type Original =
-  | absent                   // It never had one, or that was deleted.
-  | hidden                   // Nothing is inherited until a moderator shows it again.
-  | followed(Frozen<Lines>)  // All of an original's versions share its lines.
+  | absent            // It never had one, or that was deleted.
+  | hidden            // Nothing is inherited until a moderator shows it again.
+  | followed(Source)
 
 // How one line differs from the original. The first two are the cook's choices. The others are the
 // service's, and last only as long as they're needed.
@@ -15,7 +15,7 @@ pub type Change =
   | kept(Line)     // A copy of a line that can't be inherited any more.
   | held_back      // A new step of the original's, which needs an ingredient that's left out.
 
-fn Change.is_choice(self) -> Bool {
+pub fn Change.is_choice(self) -> Bool {
   match self {
     :written(_) | :omitted => true
     :kept(_) | :held_back => false
@@ -28,7 +28,7 @@ pub data Layers { original: Original, changes: Changes }
 
 pub fn Original.line(self, key: Key) -> read Line? {
   match self {
-    :followed(inherited) => inherited.value.get(key)
+    :followed(source) => source.lines.value.get(key)
     :absent | :hidden => none
   }
 }
@@ -47,8 +47,8 @@ pub fn Layers.keys(self) -> List<Key> {
   claim every key: Key { result.has(key) == (@line(key) is not none) }
 
   var keys = @changes.keys()
-  if @original is :followed(inherited) {
-    keys.append(inherited.value.keys().filter(key => not @changes.has(key)))
+  if @original is :followed(source) {
+    keys.append(source.lines.value.keys().filter(key => not @changes.has(key)))
   }
 
   keys.filter(key => @line(key) is not none)
@@ -101,7 +101,7 @@ pub fn Recipe.line(self, key: Key) -> read Line? { @layers.line(key) }
 
 // ## Following an original
 
-// An original's lines, as its versions inherit them.
+// An original's lines, as its versions inherit them. They all share one copy.
 pub type Source { pub readonly lines: Frozen<Lines> }
   claim every key, line in @lines.value {
     if key.part == :step {
@@ -172,7 +172,7 @@ pub fn Recipe.following(self, edited: Source) -> Recipe {
     }
   }
 
-  claim result.layers.original is :followed(lines) and identical(lines.value, edited.lines.value)
+  claim result.layers.original is :followed(source) and identical(source, edited)
 
   var changes = @holding_back(edited)
   spec held = changes
@@ -191,7 +191,7 @@ pub fn Recipe.following(self, edited: Source) -> Recipe {
     }
   }
 
-  Recipe { layers: Layers { original: :followed(edited.lines), changes } }
+  Recipe { layers: Layers { original: :followed(edited), changes } }
 }
 
 spec fn held_change(version: Recipe, edited: Source, key: Key) -> Change? {

@@ -22,7 +22,7 @@ fn bread() -> Lines {
 }
 
 fn version_with(changes: List<(Key, Change)>) -> Recipe {
-  Recipe.of(Layers { original: :followed(Frozen.of(bread())), changes: Map.of_pairs(changes) })
+  Recipe.of(Layers { original: :followed(bread_with([])), changes: Map.of_pairs(changes) })
 }
 
 fn Recipe.text(self, key: Key) -> Text? { copy (try @line(key)).words.text }

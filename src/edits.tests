@@ -1,0 +1,86 @@
+import ./lines { ingredient_key, step_key }
+import ./recipe { MissingIngredient }
+
+const ann = 1
+const bo = 2
+
+const flour = ingredient_key("flour")
+const nuts = ingredient_key("nuts")
+const mix = step_key("mix")
+const top = step_key("top")
+
+fn put(key: Key, text: Str, needs: List<Text> = [], spot: Spot? = none) -> Put {
+  Put { key, words: Words { text, needs }, spot }
+}
+
+fn bread() -> Recipe {
+  lines = [
+    put(flour, "flour"),
+    put(nuts, "walnuts"),
+    put(mix, "Mix", ["flour"]),
+    put(top, "Top", ["nuts"]),
+  ]
+  apply(Recipe.of(Layers { original: :absent, changes: Map() }), Edits { put: lines }, ann)
+}
+
+fn version(edits: Edits) -> Recipe {
+  apply(Recipe.of(Layers { original: :followed(bread().as_source()), changes: Map() }), edits, bo)
+}
+
+test "a version stores only the lines that differ" {
+  changed = version(Edits { put: [put(flour, "flour", spot: :first), put(nuts, "pecans")] })
+  expect changed.layers.changes.keys() == [nuts]
+  expect changed.line(flour)?.credit == ann and changed.line(nuts)?.credit == bo
+  expect apply(changed, Edits { put: [put(nuts, "walnuts")] }, bo).layers.changes.is_empty()
+  expect apply(changed, Edits { revert: [nuts] }, bo).layers.changes.is_empty()
+}
+
+test "a line that's only moved keeps its credit" {
+  moved = version(Edits { put: [put(top, "Top", ["nuts"], :first)] })
+  expect Order.of(moved.layers, :step).keys() == [top, mix] and moved.line(top)?.credit == ann
+}
+
+test "no edit may leave a step without its ingredient" {
+  expect apply(bread(), Edits { remove: [nuts] }, ann) fails MissingIngredient { step: "top", .. }
+  expect version(Edits { remove: [nuts] }) fails MissingIngredient { step: "top", .. }
+  expect apply(
+    version(Edits { remove: [nuts, top] }),
+    Edits { revert: [top] },
+    bo,
+  ) fails MissingIngredient { step: "top", .. }
+}
+
+test "taking an ingredient back frees the step that needed it" {
+  toast = step_key("toast")
+  edited = apply(bread(), Edits { put: [put(toast, "Toast", ["nuts"], :first)] }, ann)
+  held = version(Edits { remove: [nuts, top] }).following(edited.as_source())
+  expect Order.of(held.layers, :step).keys() == [mix]
+  expect Order.of(apply(held, Edits { revert: [nuts] }, bo).layers, :step).keys() == [toast, mix]
+}
+
+test "edits that make no sense are refused" {
+  salt = ingredient_key("salt")
+  expect version(
+    each(
+      Edits { remove: [salt] },
+      Edits { revert: [salt] },
+      Edits { put: [put(nuts, "nuts", spot: :after(salt))] },
+    )
+  ) fails Refusal.no_such_line(_)
+  expect apply(bread(), Edits { revert: [nuts] }, ann) fails Refusal.no_original
+}
+
+test "a recipe's lines and places are limited" {
+  many = List.filled_by(max_choices + 1, i => put(step_key("s{i}"), "Stir"))
+  expect version(Edits { put: copy many[1..] }).layers.changes.size == max_choices
+  expect version(Edits { put: many }) fails Refusal.too_many_lines
+
+  // One line after another goes between the other two, so the gap gets ever narrower.
+  var low = mix, high = top, spare = step_key("spare"), zigzag = List<Put>()
+  for turn in 0..3000 {
+    zigzag.push(put(spare, "Stir", spot: :after(low)))
+    if turn % 2 == 0 { swap(edit spare, edit low) } else { swap(edit spare, edit high) }
+  }
+
+  expect version(Edits { put: zigzag }) fails Refusal.crowded_spot(_)
+}
