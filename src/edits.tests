@@ -20,7 +20,7 @@ fn bread() -> Recipe {
     put(mix, "Mix", ["flour"]),
     put(top, "Top", ["nuts"]),
   ]
-  apply(Recipe.of(Layers { original: :absent, changes: Map() }), Edits { put: lines }, ann)
+  apply(Recipe.blank(), Edits { put: lines }, ann)
 }
 
 fn version(edits: Edits) -> Recipe {

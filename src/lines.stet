@@ -1,5 +1,6 @@
 // A recipe is made of lines: its title, its ingredients and its steps.
 import sql { Row }
+import ./mentions
 
 pub type Part = title | ingredient | step
 pub Part is Row
@@ -16,8 +17,15 @@ pub fn step_key(name: Str) -> Key { Key { part: :step, name } }
 
 pub data Words {
   text: Text,
-  amount: Text? = none,   // Only an ingredient has one.
+  amount: Text? = none,    // Only an ingredient has one.
   needs: List<Text> = [],  // The names of the ingredients that a step refers to.
+}
+
+pub fn step_words(text: Str) -> Words {
+  Words {
+    text,
+    needs: mentions.names_in(text) else panic("a step's braces are checked as it comes in"),
+  }
 }
 
 // Where a line goes among the others of its part.

@@ -3,8 +3,8 @@
 import ./lines { Key, Line, Lines, ingredient_key }
 
 pub type Original =
-  | absent            // It never had one, or that was deleted.
-  | hidden            // Nothing is inherited until a moderator shows it again.
+  | absent  // It never had one, or that was deleted.
+  | hidden  // Nothing is inherited until a moderator shows it again.
   | followed(Source)
 
 // How one line differs from the original. The first two are the cook's choices. The others are the
@@ -95,6 +95,10 @@ pub fn Recipe.of(take layers: Layers) -> Recipe {
   }
 
   Recipe { layers }
+}
+
+pub fn Recipe.blank() -> Recipe {
+  Recipe { layers: Layers { original: :absent, changes: Map() } }
 }
 
 pub fn Recipe.line(self, key: Key) -> read Line? { @layers.line(key) }

@@ -1,0 +1,111 @@
+// The JSON that cooks send, turned into edits, and the errors for edits that are refused.
+import error
+import json { Json }
+import server/http
+import ./edits { Edits, Put, Refusal }
+import ./lines { Key, Words, ingredient_key, step_key, title_key }
+import ./mentions
+import ./order { Spot }
+import ./recipe { MissingIngredient, Recipe }
+import ./words
+
+type Name = Text where mentions.is_name(it), "must be 1 to 40 lower-case letters, digits, - or _"
+type Short = Text where words.is_one_line(it, 200), "must be one line of up to 200 bytes"
+
+type StepText = Text
+  where is_step_text(it),
+    "must be up to 2000 bytes, with braces only around up to 30 ingredients' keys"
+
+fn is_step_text(text: Str) -> Bool {
+  words.is_prose(text, 2000) and mentions.names_in(text) is some(names) and names.size <= 30
+}
+
+// `after` is the key of the line to follow, or null to go first.
+data Ingredient is Json { key: Name, name: Short, amount: Short? = none, after: Name?? = none }
+data Step is Json { key: Name, text: StepText, after: Name?? = none }
+
+pub data NewRecipe is Json { title: Short, ingredients: List<Ingredient>, steps: List<Step> }
+
+pub fn NewRecipe.edits(self) -> Edits { checked(Edits { put: puts(@title, @ingredients, @steps) }) }
+
+fn puts(title: Str?, ingredients: [Ingredient], steps: [Step]) -> List<Put> {
+  var all = List<Put>()
+  if title is some(text) { all.push(Put { key: title_key, words: Words { text } }) }
+  for each in ingredients {
+    written = Words { text: each.name, amount: each.amount }
+    all.push(Put {
+      key: ingredient_key(each.key),
+      words: written,
+      spot: spot_of(each.after, ingredient_key),
+    })
+  }
+
+  for each in steps {
+    written = lines.step_words(each.text)
+    all.push(Put { key: step_key(each.key), words: written, spot: spot_of(each.after, step_key) })
+  }
+
+  all
+}
+
+fn spot_of(after: Name??, key_of: fn(Str) -> Key) -> Spot? {
+  if (try after) is some(name) { :after(key_of(name)) } else { :first }
+}
+
+// One of two edits to the same line would be lost, so such a request is refused.
+fn checked(take sent: Edits) -> Edits {
+  if sent.put.size > edits.max_choices { fail explain(:too_many_lines) }
+
+  var named = Set<Key>()
+  for key in sent.revert + sent.remove + sent.put.map(put => put.key) {
+    if not named.add(key) {
+      fail about(error.bad_request("That line is named twice.", code: "repeated_line"), [key])
+    }
+  }
+
+  sent
+}
+
+// ## Refusals
+
+pub fn apply(before: Recipe, sent: Edits, cook: Int) -> Recipe {
+  edits.apply(before, sent, cook) catch e {
+    fail match e {
+      Refusal(refusal) => explain(refusal)
+      MissingIngredient(missing) => about(
+        error.conflict(
+          "That step would need an ingredient that's missing.",
+          code: "missing_ingredient",
+        ),
+        [step_key(missing.step), ingredient_key(missing.ingredient)],
+      )
+    }
+  }
+}
+
+fn explain(refusal: Refusal) -> error.Error {
+  match refusal {
+    :no_such_line(key) =>
+      about(error.conflict("The recipe has no such line.", code: "no_such_line"), [key])
+    :no_original => error.conflict("The recipe isn't following an original.", code: "no_original")
+    :too_many_lines =>
+      error.conflict("That's too many lines for one recipe.", code: "too_many_lines")
+    :crowded_spot(key) => about(
+      error.conflict("Too many lines have been put in that spot.", code: "crowded_spot"),
+      [key],
+    )
+  }
+}
+
+// Names the lines at fault in the reply. They're the cook's own text, so they stay out of the log.
+fn about(take refusal: error.Error, keys: [Key]) -> error.Error {
+  error.with_sentence(refusal, "", keys.map(key => (copy key.part.name, copy key.name)))
+}
+
+// The library's JSON errors, with a member for each line that `about` named.
+pub fn error_reply(request: http.Request, e: error.Error) -> http.Response {
+  (_, named) = e.sentence() else return http.json_errors(request, e)
+  var body = json.object().text("error", e.public_message()).text("code", e.client_code())
+  for (part, name) in named { body = body.text(part, name) }
+  http.json(e.status, body.finish())
+}
