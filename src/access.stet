@@ -6,6 +6,7 @@ import keys
 import sql { Row }
 import server/auth
 import server/http
+import server/row_ids
 import server/tables
 import server/verbs
 
@@ -16,7 +17,13 @@ pub type Role = cook | moderator | admin
 pub Role is Json
 pub Role is Row
 
+// Anyone who's signed in. The library's staff are the moderators and the admin.
+pub type Cook = http.MaybeStaff<Text>
 pub type Admin = verbs.HasRole<Text, 2>
+
+pub fn id_of(cook: Cook) -> Int {
+  cook.caller.id.to_int() else panic("sign_in only gives out accounts' ids")
+}
 
 // The first migration adds this account.
 const admin_id: Str = "1"
@@ -45,3 +52,36 @@ pub type Accounts {}
 Accounts is tables.Shared { name = "account" }
 
 pub fn accounts_for_admin(_: Admin) -> sql.Writable<Accounts, sql.Everyone> { Accounts.rows() }
+
+pub data AccountName is Row { id: Int, name: Text }
+
+pub fn account_names() -> sql.Rows<AccountName> { "select id, name from {Accounts.rows()}" }
+
+// ## Recipes
+
+pub type Recipes {}
+
+Recipes is tables.Shared {
+  name = "recipe"
+  fixed = ["cook_id"]
+}
+
+pub Recipes is row_ids.Table {
+  Key = Int
+  fn column() -> row_ids.Column { Recipes.whole().ids_in("id") }
+}
+
+// A recipe without its lines.
+pub data Header is Row { id: Int, cook_id: Int }
+
+pub fn own_recipes(cook: Cook) -> sql.Writable<Recipes, sql.Everyone> {
+  Recipes.rows().restrict_to("cook_id = {id_of(cook)}")
+}
+
+pub fn visible_recipes(_: Cook) -> sql.Rows<Recipes> { Recipes.rows().read_only() }
+
+pub type StoredLines {}
+StoredLines is tables.Shared { name = "line" }
+
+// package.stet lets only storage.stet call this.
+pub fn all_lines() -> sql.Writable<StoredLines, sql.Everyone> { StoredLines.rows() }

@@ -23,5 +23,27 @@ pub Migrations is db.Schema {
         insert into account (name, name_key, role) values ('admin', 'admin', 'admin')
         """,
     ),
+    db.step(
+      "create_recipe",
+      """
+        create table recipe (
+          id bigserial primary key,
+          cook_id bigint not null references account);
+        create index recipe_by_cook on recipe (cook_id, id);
+        create table line (
+          recipe_id bigint not null references recipe on delete cascade,
+          part text not null,
+          name text not null,
+          state text not null,
+          text text,
+          amount text,
+          place bigint[],
+          credit_id bigint references account,
+          primary key (recipe_id, part, name),
+          constraint line_has_words check (
+            num_nonnulls(text, place, credit_id)
+              = case when state in ('written', 'kept') then 3 else 0 end))
+        """,
+    ),
   ]
 }

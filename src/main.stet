@@ -13,9 +13,11 @@ import ./access { Role }
 import ./accounts
 import ./database
 import ./requests
+import ./routes
 
 fn add_routes(edit router: http.Router<Text>) {
   accounts.add_routes(edit router)
+  routes.add_routes(edit router)
   router.health("/healthz", () => true)
 }
 

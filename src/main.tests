@@ -40,3 +40,67 @@ test "only the admin adds accounts, and each has its own name" {
     expect post_account(admin(), " ").status() == 400
   })
 }
+
+// ## Originals
+
+const bread: Str = `
+  {"title": "Banana bread",
+  "ingredients": [
+    {"key": "flour", "name": "wheat flour", "amount": "250 g"},
+    {"key": "fruit", "name": "bananas", "amount": "3"},
+    {"key": "nuts", "name": "walnuts"}],
+  "steps": [
+    {"key": "mix", "text": "Mix the {flour} and {fruit}."},
+    {"key": "top", "text": "Top with {nuts}."},
+    {"key": "bake", "text": "Bake."}]}
+  `
+
+fn add_bread(author: TestClient) -> Text {
+  "/recipes/{author.post("/recipes", bread).int_at("id")}"
+}
+
+// Each line of a recipe as it's read, with its credit.
+fn text_of(reply: Reply) -> List<Text> {
+  var all: List<Text> = ["{reply.text_at("title.text")} ({reply.text_at("title.credit.name")})"]
+  doc = json.parse(reply.body)
+  for each in doc.at("ingredients").items() {
+    amount = each.at("amount").opt_text() else "some"
+    all.push("{amount} {each.at("name").text()} ({each.at("credit").at("name").text()})")
+  }
+
+  for each in doc.at("steps").items() {
+    all.push("{each.at("reads").text()} ({each.at("credit").at("name").text()})")
+  }
+
+  all
+}
+
+const bread_text: List<Text> = [
+  "Banana bread (Ann)",
+  "250 g wheat flour (Ann)",
+  "3 bananas (Ann)",
+  "some walnuts (Ann)",
+  "Mix the wheat flour and bananas. (Ann)",
+  "Top with walnuts. (Ann)",
+  "Bake. (Ann)",
+]
+
+test "a recipe comes back complete, in order and credited" {
+  with_server(() => {
+    (ann, bo) = (add_account("Ann"), add_account("Bo"))
+    path = add_bread(ann)
+    expect text_of(bo.get(path)) == bread_text
+    expect bo.get(path).text_at("steps.1.text") == `Top with {nuts}.`
+    expect anonymous().get(path).status() == 401 and bo.get("/recipes/99").status() == 404
+  })
+}
+
+test "a recipe whose step lacks an ingredient is refused, and the reply names both" {
+  with_server(() => {
+    refused = add_account("Ann").post("/recipes", bread.replace(`{nuts}`, `{seeds}`))
+    expect refused.status() == 409 and refused.text_at("code") == "missing_ingredient"
+    expect refused.text_at("step") == "top" and refused.text_at("ingredient") == "seeds"
+    expect refused.text_at("error") == "That step would need an ingredient that's missing."
+    expect test_db.rows("select id from recipe").is_empty()
+  })
+}

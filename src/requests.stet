@@ -99,7 +99,11 @@ fn explain(refusal: Refusal) -> error.Error {
 
 // Names the lines at fault in the reply. They're the cook's own text, so they stay out of the log.
 fn about(take refusal: error.Error, keys: [Key]) -> error.Error {
-  error.with_sentence(refusal, "", keys.map(key => (copy key.part.name, copy key.name)))
+  error.with_sentence(
+    refusal,
+    "These lines are at fault.",
+    keys.map(key => (copy key.part.name, copy key.name)),
+  )
 }
 
 // The library's JSON errors, with a member for each line that `about` named.
