@@ -5,6 +5,7 @@ import json { Json }
 import keys
 import sql { Row }
 import server/auth
+import server/db
 import server/http
 import server/row_ids
 import server/tables
@@ -52,6 +53,10 @@ pub type Accounts {}
 Accounts is tables.Shared { name = "account" }
 
 pub fn accounts_for_admin(_: Admin) -> sql.Writable<Accounts, sql.Everyone> { Accounts.rows() }
+
+pub fn lock_account(edit tx: db.Tx, cook: Cook) {
+  _ = tx.find_for_update<AccountName>(Accounts.rows(), id_of(cook))
+}
 
 pub data AccountName is Row { id: Int, name: Text }
 

@@ -104,3 +104,49 @@ test "a recipe whose step lacks an ingredient is refused, and the reply names bo
     expect test_db.rows("select id from recipe").is_empty()
   })
 }
+
+test "an author rewords, adds, moves and removes lines in one edit" {
+  with_server(() => {
+    ann = add_account("Ann")
+    path = add_bread(ann)
+    edited = ann.patch(path, `
+      {"title": "Plain bread",
+       "ingredients": [{"key": "fruit", "name": "pears", "amount": "2", "after": null}],
+       "steps": [{"key": "rest", "text": "Rest.", "after": "mix"}],
+       "remove": {"ingredients": ["nuts"], "steps": ["top"]}}
+      `)
+    expect text_of(edited) == [
+      "Plain bread (Ann)",
+      "2 pears (Ann)",
+      "250 g wheat flour (Ann)",
+      "Mix the wheat flour and pears. (Ann)",
+      "Rest. (Ann)",
+      "Bake. (Ann)",
+    ]
+    expect ann.get(path).body == edited.body
+  })
+}
+
+test "an edit that's refused changes nothing" {
+  with_server(() => {
+    (ann, bo, mo) = (add_account("Ann"), add_account("Bo"), add_account("Mo", "moderator"))
+    path = add_bread(ann)
+    for other in [bo, mo] {
+      expect other.patch(path, `{"title": "Mine"}`).status() == 403
+    }
+
+    for (body, code) in [
+      (`{"title": "Plain", "remove": {"ingredients": ["nuts"]}}`, "missing_ingredient"),
+      (`{"title": "Plain", "remove": {"steps": ["nuts"]}}`, "no_such_line"),
+      (`{"revert": {"title": true}}`, "no_original"),
+      (
+        `{"steps": [{"key": "top", "text": "Top."}], "remove": {"steps": ["top"]}}`,
+        "repeated_line",
+      ),
+    ] {
+      expect ann.patch(path, body).text_at("code") == code
+    }
+
+    expect text_of(ann.get(path)) == bread_text
+  })
+}

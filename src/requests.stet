@@ -28,6 +28,28 @@ pub data NewRecipe is Json { title: Short, ingredients: List<Ingredient>, steps:
 
 pub fn NewRecipe.edits(self) -> Edits { checked(Edits { put: puts(@title, @ingredients, @steps) }) }
 
+data ToRemove is Json { ingredients: List<Name> = [], steps: List<Name> = [] }
+data ToRevert is Json { title: Bool = false, ingredients: List<Name> = [], steps: List<Name> = [] }
+
+pub data Patch is Json {
+  title: Short? = none,
+  ingredients: List<Ingredient> = [],
+  steps: List<Step> = [],
+  remove: ToRemove = ToRemove {},
+  revert: ToRevert = ToRevert {},
+}
+
+pub fn Patch.edits(self) -> Edits {
+  var revert = keys_of(@revert.ingredients, @revert.steps)
+  if @revert.title { revert.push(title_key) }
+  remove = keys_of(@remove.ingredients, @remove.steps)
+  checked(Edits { revert, remove, put: puts(@title, @ingredients, @steps) })
+}
+
+fn keys_of(ingredients: [Name], steps: [Name]) -> List<Key> {
+  ingredients.map(name => ingredient_key(name)) + steps.map(name => step_key(name))
+}
+
 fn puts(title: Str?, ingredients: [Ingredient], steps: [Step]) -> List<Put> {
   var all = List<Put>()
   if title is some(text) { all.push(Put { key: title_key, words: Words { text } }) }

@@ -5,8 +5,8 @@ import server/http { Created }
 import server/verbs { Verbs }
 import ./access { Cook, Header }
 import ./recipe { Recipe }
-import ./requests { NewRecipe }
-import ./storage
+import ./requests { NewRecipe, Patch }
+import ./storage { Locked }
 import ./view { View }
 
 pub fn add_routes(edit router: http.Router<Text>) {
@@ -15,15 +15,39 @@ pub fn add_routes(edit router: http.Router<Text>) {
   // This has room for the largest recipe, even if its JSON escapes every character.
   router.with(http.Options { max_body: 3 << 20 }, large => {
     large.change("POST /recipes", create)
+    large.change("PATCH /recipes/:id", revise)
   })
 }
 
 fn show(cook: Cook, edit tx: Tx, id: Int) -> View {
-  header = error.found(tx.find<Header>(access.visible_recipes(cook), id))
+  header = find(edit tx, cook, id)
   view.show(edit tx, header, storage.load(edit tx, header))
 }
 
 fn create(cook: Cook, edit tx: Tx, new: NewRecipe) -> Created<View> {
   written = requests.apply(Recipe.blank(), new.edits(), access.id_of(cook))
   Created(view.show(edit tx, storage.add(edit tx, cook, written), written))
+}
+
+fn revise(cook: Cook, edit tx: Tx, id: Int, patch: Patch) -> View {
+  locked = lock_own(edit tx, cook, id)
+  revised = storage.update(
+    edit tx,
+    locked,
+    before => requests.apply(before, patch.edits(), access.id_of(cook)),
+  )
+  view.show(edit tx, locked.header, revised)
+}
+
+// Someone else's recipe gets 403 if the cook can see it, and otherwise 404.
+fn lock_own(edit tx: Tx, cook: Cook, id: Int) -> Locked {
+  if find(edit tx, cook, id).cook_id != access.id_of(cook) {
+    fail error.forbidden("That recipe isn't yours.", code: "not_yours")
+  }
+
+  storage.lock(edit tx, access.own_recipes(cook), id)
+}
+
+fn find(edit tx: Tx, cook: Cook, id: Int) -> Header {
+  error.found(tx.find<Header>(access.visible_recipes(cook), id))
 }
