@@ -68,7 +68,7 @@ pub type Recipes {}
 
 Recipes is tables.Shared {
   name = "recipe"
-  fixed = ["cook_id"]
+  fixed = ["cook_id", "is_version"]
 }
 
 pub Recipes is row_ids.Table {
@@ -77,16 +77,25 @@ pub Recipes is row_ids.Table {
 }
 
 // A recipe without its lines.
-pub data Header is Row { id: Int, cook_id: Int }
+pub data Header is Row { id: Int, cook_id: Int, is_version: Bool, original_id: Int? }
 
 pub fn own_recipes(cook: Cook) -> sql.Writable<Recipes, sql.Everyone> {
   Recipes.rows().restrict_to("cook_id = {id_of(cook)}")
 }
 
-pub fn visible_recipes(_: Cook) -> sql.Rows<Recipes> { Recipes.rows().read_only() }
+// The originals that a cook may borrow. These are writable so that they can be locked.
+pub fn borrowable_recipes(_: Cook) -> sql.Writable<Recipes, sql.Everyone> {
+  Recipes.rows().where("not is_version")
+}
+
+// A version is personal, so only its cook sees it.
+pub fn visible_recipes(cook: Cook) -> sql.Rows<Recipes> {
+  Recipes.rows().where("cook_id = {id_of(cook)} or not is_version").read_only()
+}
 
 pub type StoredLines {}
 StoredLines is tables.Shared { name = "line" }
 
-// package.stet lets only storage.stet call this.
+// package.stet lets only storage.stet call these two.
+pub fn all_recipes() -> sql.Writable<Recipes, sql.Everyone> { Recipes.rows() }
 pub fn all_lines() -> sql.Writable<StoredLines, sql.Everyone> { StoredLines.rows() }

@@ -45,5 +45,15 @@ pub Migrations is db.Schema {
               = case when state in ('written', 'kept') then 3 else 0 end))
         """,
     ),
+    db.step(
+      "add_versions",
+      """
+        alter table recipe
+          add column is_version boolean not null default false,
+          add column original_id bigint references recipe,
+          add constraint only_versions_borrow check (is_version or original_id is null),
+          add constraint one_version_each unique (original_id, cook_id)
+        """,
+    ),
   ]
 }

@@ -150,3 +150,90 @@ test "an edit that's refused changes nothing" {
     expect text_of(ann.get(path)) == bread_text
   })
 }
+
+// ## Versions
+
+const with_pecans: Str = `
+  {"ingredients": [{"key": "nuts", "name": "pecans", "amount": "80 g"}],
+   "steps": [{"key": "toast", "text": "Toast the {nuts} with the {fruit}.", "after": null}],
+   "remove": {"steps": ["bake"]}}
+  `
+
+const pecan_text: List<Text> = [
+  "Banana bread (Ann)",
+  "250 g wheat flour (Ann)",
+  "3 bananas (Ann)",
+  "80 g pecans (Bo)",
+  "Toast the pecans with the bananas. (Bo)",
+  "Mix the wheat flour and bananas. (Ann)",
+  "Top with pecans. (Ann)",
+]
+
+fn borrow(cook: TestClient, original: Str, changes: Str) -> Text {
+  "/recipes/{cook.post("{original}/versions", changes).int_at("id")}"
+}
+
+// The rows that are stored for Bo's version.
+fn stored_for_bo() -> List<Text> {
+  test_db.rows("""
+    select line.name || ' ' || state from line join recipe on recipe.id = recipe_id
+    join account on account.id = cook_id where account.name = 'Bo' order by 1
+    """)
+    .map(found => found[0] else panic("neither column can be null"))
+}
+
+test "a version stores only its differences, and comes back complete" {
+  with_server(() => {
+    (ann, bo) = (add_account("Ann"), add_account("Bo"))
+    original = add_bread(ann)
+    version = borrow(bo, original, with_pecans)
+    expect text_of(bo.get(version)) == pecan_text and text_of(bo.get(original)) == bread_text
+    expect stored_for_bo() == ["bake omitted", "nuts written", "toast written"]
+
+    reverted =
+      bo.patch(version, `{"revert": {"ingredients": ["nuts"], "steps": ["toast", "bake"]}}`)
+    expect text_of(reverted) == bread_text and stored_for_bo().is_empty()
+  })
+}
+
+test "an author's edit flows around the borrower's changes" {
+  with_server(() => {
+    (ann, bo) = (add_account("Ann"), add_account("Bo"))
+    original = add_bread(ann)
+    version = borrow(bo, original, with_pecans)
+    expect ann.patch(original, `
+      {"title": "Nut bread",
+       "ingredients": [{"key": "nuts", "name": "almonds"}],
+       "steps": [{"key": "mix", "text": "Sift the {flour}."}, {"key": "bake", "text": "Bake well."}],
+       "remove": {"ingredients": ["fruit"]}}
+      `)
+        .status()
+      == 200
+
+    expect text_of(bo.get(version)) == [
+      "Nut bread (Ann)",
+      "250 g wheat flour (Ann)",
+      "3 bananas (Ann)",
+      "80 g pecans (Bo)",
+      "Toast the pecans with the bananas. (Bo)",
+      "Sift the wheat flour. (Ann)",
+      "Top with pecans. (Ann)",
+    ]
+    expect stored_for_bo() == ["bake omitted", "fruit kept", "nuts written", "toast written"]
+  })
+}
+
+test "a version is its cook's alone" {
+  with_server(() => {
+    (ann, bo, mo) = (add_account("Ann"), add_account("Bo"), add_account("Mo", "moderator"))
+    original = add_bread(ann)
+    version = borrow(bo, original, `{}`)
+    for other in [ann, mo, admin()] {
+      expect other.get(version).status() == 404 and other.patch(version, `{}`).status() == 404
+      expect other.post("{version}/versions", `{}`).status() == 404
+    }
+
+    expect bo.post("{version}/versions", `{}`).text_at("code") == "not_an_original"
+    expect bo.post("{original}/versions", `{}`).text_at("code") == "already_borrowed"
+  })
+}

@@ -16,6 +16,7 @@ pub fn add_routes(edit router: http.Router<Text>) {
   router.with(http.Options { max_body: 3 << 20 }, large => {
     large.change("POST /recipes", create)
     large.change("PATCH /recipes/:id", revise)
+    large.change("POST /recipes/:id/versions", borrow)
   })
 }
 
@@ -26,7 +27,7 @@ fn show(cook: Cook, edit tx: Tx, id: Int) -> View {
 
 fn create(cook: Cook, edit tx: Tx, new: NewRecipe) -> Created<View> {
   written = requests.apply(Recipe.blank(), new.edits(), access.id_of(cook))
-  Created(view.show(edit tx, storage.add(edit tx, cook, written), written))
+  Created(view.show(edit tx, storage.add_original(edit tx, cook, written), written))
 }
 
 fn revise(cook: Cook, edit tx: Tx, id: Int, patch: Patch) -> View {
@@ -37,6 +38,21 @@ fn revise(cook: Cook, edit tx: Tx, id: Int, patch: Patch) -> View {
     before => requests.apply(before, patch.edits(), access.id_of(cook)),
   )
   view.show(edit tx, locked.header, revised)
+}
+
+fn borrow(cook: Cook, edit tx: Tx, id: Int, patch: Patch) -> Created<View> {
+  if find(edit tx, cook, id).is_version {
+    fail error.conflict("Only an original can be borrowed.", code: "not_an_original")
+  }
+
+  original = storage.lock(edit tx, access.borrowable_recipes(cook), id)
+  (header, version) = storage.add_version(
+    edit tx,
+    cook,
+    original,
+    unchanged => requests.apply(unchanged, patch.edits(), access.id_of(cook)),
+  )
+  Created(view.show(edit tx, header, version))
 }
 
 // Someone else's recipe gets 403 if the cook can see it, and otherwise 404.

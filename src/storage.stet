@@ -61,12 +61,26 @@ fn LineRow.line(self) -> Line {
 // ## Loading
 
 pub fn load(edit tx: Tx, header: Header) -> Recipe {
-  assemble(:absent, changes_of(edit tx, header.id))
+  original: Original = if header.original_id is some(id) {
+    :followed(load(edit tx, header_of(edit tx, id)).as_source())
+  } else {
+    :absent
+  }
+
+  assemble(original, changes_of(edit tx, [header.id])[header.id])
 }
 
-fn changes_of(edit tx: Tx, id: Int) -> Changes {
-  rows = tx.all<LineRow>("select * from {access.all_lines()} where recipe_id = {id}")
-  Map.of(rows, each => (each.key(), each.change()))
+fn header_of(edit tx: Tx, id: Int) -> Header {
+  row.required(tx.find<Header>(access.all_recipes(), id))
+}
+
+fn changes_of(edit tx: Tx, ids: [Int]) -> Map<Int, Changes> {
+  var changes = Map.of(ids, id => (id, Map<Key, Change>()))
+  for each in tx.all<LineRow>("select * from {access.all_lines()} where recipe_id = any({ids})") {
+    changes[each.recipe_id].put(each.key(), each.change())
+  }
+
+  changes
 }
 
 fn assemble(take original: Original, take changes: Changes) -> Recipe {
@@ -81,8 +95,14 @@ fn assemble(take original: Original, take changes: Changes) -> Recipe {
 // recipe takes one, so what it has loaded is still true when it commits.
 pub check Locked { pub header: Header }
 
-// Fails with 404 unless the recipe is one of `rows`.
+// Fails with 404 unless the recipe is one of `rows`. An original's lock covers its versions, so a
+// version's writer takes that first. A version never gets another original, so it's safe to read
+// which it has before locking. If that has been deleted since, the version's own lock is enough.
 pub fn lock(edit tx: Tx, rows: sql.Writable<Recipes, sql.Everyone>, id: Int) -> Locked {
+  if error.found(tx.find<Header>(rows, id)).original_id is some(original_id) {
+    _ = tx.find_for_update<Header>(access.all_recipes(), original_id)
+  }
+
   Locked { header: error.found(tx.find_for_update<Header>(rows, id)) }
 }
 
@@ -90,21 +110,50 @@ pub fn lock(edit tx: Tx, rows: sql.Writable<Recipes, sql.Everyone>, id: Int) -> 
 
 const max_recipes_per_cook = 10_000
 
-pub fn add(edit tx: Tx, cook: Cook, new: Recipe) -> Header {
+// A change to an original goes through all of its versions in one transaction.
+const max_versions = 1000
+const versions_per_batch = 20
+
+pub fn add_original(edit tx: Tx, cook: Cook, new: Recipe) -> Header {
+  add(edit tx, cook, none, new)
+}
+
+// Saves what `change` makes of an unchanged version of the original, and returns that.
+pub fn add_version(
+  edit tx: Tx,
+  cook: Cook,
+  original: Locked,
+  change: pure fn(Recipe) -> Recipe fails error.Error,
+) -> (Header, Recipe) {
+  id = original.header.id
+  if tx.one<Int>("select id from {access.own_recipes(cook)} where original_id = {id}") is not none {
+    fail error.conflict("You already have a version of that recipe.", code: "already_borrowed")
+  }
+
+  if versions_of(edit tx, id).size >= max_versions {
+    fail error.conflict("That recipe has too many versions.", code: "too_many_versions")
+  }
+
+  new = change(Recipe.blank().following(load(edit tx, original.header).as_source()))
+  (add(edit tx, cook, id, new), new)
+}
+
+fn add(edit tx: Tx, cook: Cook, original_id: Int?, new: Recipe) -> Header {
   access.lock_account(edit tx, cook)  // so that two requests can't both take the last place
   mine = access.own_recipes(cook)
   if row.required(tx.one<Int>("select count(*) from {mine}")) >= max_recipes_per_cook {
     fail error.conflict("You have too many recipes.", code: "too_many_recipes")
   }
 
-  header = row.required(
-    tx.execute_one<Header>("insert into {mine} (cook_id) values ({access.id_of(cook)}) returning *")
-  )
-  write_difference(edit tx, header.id, Recipe.blank(), new)
+  header = row.required(tx.execute_one<Header>("""
+    insert into {mine} (cook_id, is_version, original_id)
+    values ({access.id_of(cook)}, {original_id is not none}, {original_id}) returning *
+    """))
+  Difference.of(header.id, Recipe.blank(), new).write(edit tx)
   header
 }
 
-// Saves what `change` makes of the recipe, and returns that.
+// Saves what `change` makes of the recipe, and returns that. Its versions follow it.
 pub fn update(
   edit tx: Tx,
   locked: Locked,
@@ -112,26 +161,67 @@ pub fn update(
 ) -> Recipe {
   before = load(edit tx, locked.header)
   after = change(before)
-  write_difference(edit tx, locked.header.id, before, after)
+  Difference.of(locked.header.id, before, after).write(edit tx)
+  if not locked.header.is_version {
+    edited = after.as_source()
+    update_versions(edit tx, locked, before, version => version.following(edited))
+  }
+
   after
 }
 
-fn write_difference(edit tx: Tx, id: Int, before: Recipe, after: Recipe) {
-  stale = only_in(before, after)
-  if not stale.is_empty() {
+// Saves what `change` makes of each version of an original, which was `before` until now.
+fn update_versions(
+  edit tx: Tx,
+  original: Locked,
+  before: Recipe,
+  change: pure fn(Recipe) -> Recipe,
+) {
+  inherited: Original = :followed(before.as_source())
+  for batch in versions_of(edit tx, original.header.id).chunks(versions_per_batch) {
+    var difference = Difference {}
+    for id, changes in changes_of(edit tx, batch) {
+      version = assemble(inherited, changes)
+      difference.add(id, version, change(version))
+    }
+
+    difference.write(edit tx)
+  }
+}
+
+fn versions_of(edit tx: Tx, original_id: Int) -> List<Int> {
+  tx.all<Int>("select id from {access.all_recipes()} where original_id = {original_id} order by id")
+}
+
+// The rows to delete and then insert, so that some recipes are stored as they now are.
+type Difference { stale: List<(Int, Key)> = [], fresh: List<LineRow> = [] }
+
+fn Difference.of(id: Int, before: Recipe, after: Recipe) -> Difference {
+  var difference = Difference {}
+  difference.add(id, before, after)
+  difference
+}
+
+fn Difference.add(edit self, id: Int, before: Recipe, after: Recipe) {
+  for key, change in before.layers.changes {
+    if after.layers.changes.get(key) != some(change) { @stale.push((id, key)) }
+  }
+
+  for key, change in after.layers.changes {
+    if before.layers.changes.get(key) != some(change) { @fresh.push(LineRow.of(id, key, change)) }
+  }
+}
+
+fn Difference.write(self, edit tx: Tx) {
+  if not @stale.is_empty() {
+    ids = @stale.map(((id, _)) => id)
+    parts = @stale.map(((_, key)) => key.part)
+    names = @stale.map(((_, key)) => copy key.name)
     tx.execute("""
-      delete from {access.all_lines()} where recipe_id = {id} and (part, name) in (
-        select * from unnest({stale.map(key => key.part)}::text[], {stale.map(key => copy key.name)}::text[]))
+      delete from {access.all_lines()} where (recipe_id, part, name) in (
+        select * from unnest({ids}::bigint[], {parts}::text[], {names}::text[]))
       """)
   }
 
-  fresh = only_in(after, before).map(key => LineRow.of(id, key, after.layers.changes[key]))
-  _ = tx.insert_all(access.all_lines(), fresh)
-}
-
-// The keys of the changes that one recipe has, and the other lacks or has differently.
-fn only_in(one: Recipe, other: Recipe) -> List<Key> {
-  one.layers.changes.filter_map((key, change) => {
-    if other.layers.changes.get(key) == some(change) { none } else { copy key }
-  })
+  _ = tx.insert_all(access.all_lines(), @fresh)
 }
