@@ -237,3 +237,46 @@ test "a version is its cook's alone" {
     expect bo.post("{original}/versions", `{}`).text_at("code") == "already_borrowed"
   })
 }
+
+// ## Deleting
+
+test "deleting an original leaves each version's text as it was" {
+  with_server(() => {
+    (ann, bo, cy) = (add_account("Ann"), add_account("Bo"), add_account("Cy"))
+    original = add_bread(ann)
+    (changed, unchanged) = (borrow(bo, original, with_pecans), borrow(cy, original, `{}`))
+    expect bo.delete(original).status() == 403 and ann.delete(changed).status() == 404
+    expect ann.delete(original).status() == 204 and ann.get(original).status() == 404
+    expect text_of(bo.get(changed)) == pecan_text and text_of(cy.get(unchanged)) == bread_text
+
+    // The step that Bo left out is stored only for Cy now.
+    expect test_db.rows("select 1 from line where name = 'bake'").size == 1
+
+    // A version is still private, and can still be edited, but has nothing to go back to.
+    expect ann.get(changed).status() == 404
+    expect bo.patch(changed, `{"revert": {"ingredients": ["nuts"]}}`).text_at("code")
+      == "no_original"
+    expect text_of(bo.patch(changed, `{"remove": {"steps": ["top"]}}`)) == pecan_text[..6]
+  })
+}
+
+test "deleting a version leaves its original alone" {
+  with_server(() => {
+    (ann, bo) = (add_account("Ann"), add_account("Bo"))
+    original = add_bread(ann)
+    expect bo.delete(borrow(bo, original, with_pecans)).status() == 204
+    expect text_of(ann.get(original)) == bread_text
+    expect text_of(bo.get(borrow(bo, original, `{}`))) == bread_text
+  })
+}
+
+test "every version is copied, however many batches that takes" {
+  with_server(() => {
+    ann = add_account("Ann")
+    original = add_bread(ann)
+    cooks = List.filled_by(21, i => add_account("Cook {i}"))
+    versions = cooks.map(cook => borrow(cook, original, `{}`))
+    expect ann.delete(original).status() == 204
+    for at, cook in cooks { expect text_of(cook.get(versions[at])) == bread_text }
+  })
+}

@@ -11,6 +11,7 @@ import ./view { View }
 
 pub fn add_routes(edit router: http.Router<Text>) {
   router.query("GET /recipes/:id", show)
+  router.change("DELETE /recipes/:id", delete)
 
   // This has room for the largest recipe, even if its JSON escapes every character.
   router.with(http.Options { max_body: 3 << 20 }, large => {
@@ -54,6 +55,8 @@ fn borrow(cook: Cook, edit tx: Tx, id: Int, patch: Patch) -> Created<View> {
   )
   Created(view.show(edit tx, header, version))
 }
+
+fn delete(cook: Cook, edit tx: Tx, id: Int) { storage.delete(edit tx, lock_own(edit tx, cook, id)) }
 
 // Someone else's recipe gets 403 if the cook can see it, and otherwise 404.
 fn lock_own(edit tx: Tx, cook: Cook, id: Int) -> Locked {

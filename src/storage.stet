@@ -170,6 +170,22 @@ pub fn update(
   after
 }
 
+// An original's versions get their own copies of its lines first.
+pub fn delete(edit tx: Tx, locked: Locked) {
+  id = locked.header.id
+  if not locked.header.is_version {
+    update_versions(
+      edit tx,
+      locked,
+      load(edit tx, locked.header),
+      version => version.after_loss(:deleted),
+    )
+    tx.execute("update {access.all_recipes()} set original_id = null where original_id = {id}")
+  }
+
+  tx.must_change("delete from {access.all_recipes()} where id = {id}")
+}
+
 // Saves what `change` makes of each version of an original, which was `before` until now.
 fn update_versions(
   edit tx: Tx,
