@@ -20,6 +20,7 @@ pub Role is Row
 
 // Anyone who's signed in. The library's staff are the moderators and the admin.
 pub type Cook = http.MaybeStaff<Text>
+pub type Moderator = http.Staff<Text>
 pub type Admin = verbs.HasRole<Text, 2>
 
 pub fn id_of(cook: Cook) -> Int {
@@ -77,7 +78,13 @@ pub Recipes is row_ids.Table {
 }
 
 // A recipe without its lines.
-pub data Header is Row { id: Int, cook_id: Int, is_version: Bool, original_id: Int? }
+pub data Header is Row {
+  id: Int,
+  cook_id: Int,
+  is_version: Bool,
+  original_id: Int?,
+  is_hidden: Bool,
+}
 
 pub fn own_recipes(cook: Cook) -> sql.Writable<Recipes, sql.Everyone> {
   Recipes.rows().restrict_to("cook_id = {id_of(cook)}")
@@ -85,12 +92,20 @@ pub fn own_recipes(cook: Cook) -> sql.Writable<Recipes, sql.Everyone> {
 
 // The originals that a cook may borrow. These are writable so that they can be locked.
 pub fn borrowable_recipes(_: Cook) -> sql.Writable<Recipes, sql.Everyone> {
+  Recipes.rows().where("not is_version and not is_hidden")
+}
+
+pub fn moderated_recipes(_: Moderator) -> sql.Writable<Recipes, sql.Everyone> {
   Recipes.rows().where("not is_version")
 }
 
-// A version is personal, so only its cook sees it.
+// A version is personal, so only its cook sees it. A hidden original is seen by its author and by
+// the moderators.
 pub fn visible_recipes(cook: Cook) -> sql.Rows<Recipes> {
-  Recipes.rows().where("cook_id = {id_of(cook)} or not is_version").read_only()
+  is_moderator = cook.staff is not none
+  Recipes.rows()
+    .where("cook_id = {id_of(cook)} or (not is_version and (not is_hidden or {is_moderator}))")
+    .read_only()
 }
 
 pub type StoredLines {}

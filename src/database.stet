@@ -55,5 +55,13 @@ pub Migrations is db.Schema {
           add constraint one_version_each unique (original_id, cook_id)
         """,
     ),
+    db.step(
+      "add_hiding",
+      """
+        alter table recipe
+          add column is_hidden boolean not null default false,
+          add constraint only_originals_hide check (not (is_version and is_hidden))
+        """,
+    ),
   ]
 }

@@ -280,3 +280,55 @@ test "every version is copied, however many batches that takes" {
     for at, cook in cooks { expect text_of(cook.get(versions[at])) == bread_text }
   })
 }
+
+// ## Hiding
+
+test "only its author and the moderators see a hidden original, and nobody borrows it" {
+  with_server(() => {
+    (ann, bo, mo) = (add_account("Ann"), add_account("Bo"), add_account("Mo", "moderator"))
+    original = add_bread(ann)
+    version = borrow(ann, original, `{}`)
+    expect bo.put("{original}/hidden", "").status() == 403
+    expect mo.put("{version}/hidden", "").status() == 404
+    expect mo.put("{original}/hidden", "").status() == 204
+    expect bo.get(original).status() == 404 and bo.delete(original).status() == 404
+    for cook in [ann, mo] { expect cook.get(original).json_at("is_hidden") == "true" }
+    for cook in [ann, bo, mo] {
+      expect cook.post("{original}/versions", `{}`).status() == 404
+    }
+
+    expect ann.delete("{original}/hidden").status() == 403
+    expect mo.delete("{original}/hidden").status() == 204
+    expect text_of(bo.get(original)) == bread_text
+  })
+}
+
+test "nothing flows from a hidden original until it's shown again" {
+  with_server(() => {
+    (ann, bo, mo) = (add_account("Ann"), add_account("Bo"), add_account("Mo", "moderator"))
+    original = add_bread(ann)
+    version = borrow(bo, original, with_pecans)
+    for _ in 0..2 { expect mo.put("{original}/hidden", "").status() == 204 }
+    mended = `{"title": "Mended", "steps": [{"key": "cool", "text": "Cool."}]}`
+    expect ann.patch(original, mended).status() == 200
+    expect text_of(bo.get(version)) == pecan_text
+    expect bo.patch(version, `{"revert": {"steps": ["bake"]}}`).text_at("code") == "no_original"
+    expect bo.patch(version, `{"remove": {"steps": ["top"]}}`).status() == 200
+
+    expect mo.delete("{original}/hidden").status() == 204
+    expect text_of(bo.get(version)) == ["Mended (Ann)"] + pecan_text[1..6] + ["Cool. (Ann)"]
+    expect stored_for_bo() == ["bake omitted", "nuts written", "toast written", "top omitted"]
+  })
+}
+
+test "deleting a hidden original doesn't pass on what was written while it was hidden" {
+  with_server(() => {
+    (ann, bo) = (add_account("Ann"), add_account("Bo"))
+    original = add_bread(ann)
+    version = borrow(bo, original, with_pecans)
+    expect admin().put("{original}/hidden", "").status() == 204
+    expect ann.patch(original, `{"steps": [{"key": "ad", "text": "Buy my book."}]}`).status() == 200
+    expect ann.delete(original).status() == 204
+    expect text_of(bo.get(version)) == pecan_text
+  })
+}

@@ -3,7 +3,7 @@ import error
 import server/db { Tx }
 import server/http { Created }
 import server/verbs { Verbs }
-import ./access { Cook, Header }
+import ./access { Cook, Header, Moderator }
 import ./recipe { Recipe }
 import ./requests { NewRecipe, Patch }
 import ./storage { Locked }
@@ -12,6 +12,8 @@ import ./view { View }
 pub fn add_routes(edit router: http.Router<Text>) {
   router.query("GET /recipes/:id", show)
   router.change("DELETE /recipes/:id", delete)
+  router.change("PUT /recipes/:id/hidden", hide)
+  router.change("DELETE /recipes/:id/hidden", show_again)
 
   // This has room for the largest recipe, even if its JSON escapes every character.
   router.with(http.Options { max_body: 3 << 20 }, large => {
@@ -57,6 +59,14 @@ fn borrow(cook: Cook, edit tx: Tx, id: Int, patch: Patch) -> Created<View> {
 }
 
 fn delete(cook: Cook, edit tx: Tx, id: Int) { storage.delete(edit tx, lock_own(edit tx, cook, id)) }
+
+fn hide(moderator: Moderator, edit tx: Tx, id: Int) {
+  storage.set_hidden(edit tx, storage.lock(edit tx, access.moderated_recipes(moderator), id), true)
+}
+
+fn show_again(moderator: Moderator, edit tx: Tx, id: Int) {
+  storage.set_hidden(edit tx, storage.lock(edit tx, access.moderated_recipes(moderator), id), false)
+}
 
 // Someone else's recipe gets 403 if the cook can see it, and otherwise 404.
 fn lock_own(edit tx: Tx, cook: Cook, id: Int) -> Locked {

@@ -61,13 +61,12 @@ fn LineRow.line(self) -> Line {
 // ## Loading
 
 pub fn load(edit tx: Tx, header: Header) -> Recipe {
-  original: Original = if header.original_id is some(id) {
-    :followed(load(edit tx, header_of(edit tx, id)).as_source())
-  } else {
-    :absent
-  }
+  assemble(original_of(edit tx, header), changes_of(edit tx, [header.id])[header.id])
+}
 
-  assemble(original, changes_of(edit tx, [header.id])[header.id])
+fn original_of(edit tx: Tx, version: Header) -> Original {
+  header = header_of(edit tx, version.original_id else return :absent)
+  if header.is_hidden { :hidden } else { :followed(load(edit tx, header).as_source()) }
 }
 
 fn header_of(edit tx: Tx, id: Int) -> Header {
@@ -162,12 +161,30 @@ pub fn update(
   before = load(edit tx, locked.header)
   after = change(before)
   Difference.of(locked.header.id, before, after).write(edit tx)
-  if not locked.header.is_version {
+  if not locked.header.is_version and not locked.header.is_hidden {
     edited = after.as_source()
     update_versions(edit tx, locked, before, version => version.following(edited))
   }
 
   after
+}
+
+// While an original is hidden, its versions have their own copies, so its author's edits don't
+// reach anyone until a moderator has shown it again.
+pub fn set_hidden(edit tx: Tx, original: Locked, is_hidden: Bool) {
+  if is_hidden == original.header.is_hidden { return }
+
+  current = load(edit tx, original.header)
+  source = current.as_source()
+  update_versions(edit tx, original, current, version => if is_hidden {
+    version.after_loss(:hidden)
+  } else {
+    version.following(source)
+  })
+
+  tx.must_change(
+    "update {access.all_recipes()} set is_hidden = {is_hidden} where id = {original.header.id}"
+  )
 }
 
 // An original's versions get their own copies of its lines first.
@@ -193,7 +210,12 @@ fn update_versions(
   before: Recipe,
   change: pure fn(Recipe) -> Recipe,
 ) {
-  inherited: Original = :followed(before.as_source())
+  inherited: Original = if original.header.is_hidden {
+    :hidden
+  } else {
+    :followed(before.as_source())
+  }
+
   for batch in versions_of(edit tx, original.header.id).chunks(versions_per_batch) {
     var difference = Difference {}
     for id, changes in changes_of(edit tx, batch) {

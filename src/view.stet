@@ -20,6 +20,7 @@ data Step is Json { key: Text, text: Text, reads: Text, credit: Credit }
 pub data View is Json {
   id: Id<Recipes>,
   cook: Credit,
+  is_hidden: Bool,
   title: Title,
   ingredients: List<Ingredient>,
   steps: List<Step>,
@@ -37,6 +38,7 @@ pub fn show(edit tx: Tx, header: Header, whole: Recipe) -> View {
   View {
     id: Id<Recipes>(header.id),
     cook: credits[header.cook_id],
+    is_hidden: header.is_hidden,
     title: Title { text: title.words.text, credit: credits[title.credit] },
     ingredients: Order.of(whole.layers, :ingredient).keys().map(key => {
       line = line_of(whole, key)
