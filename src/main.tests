@@ -332,3 +332,43 @@ test "deleting a hidden original doesn't pass on what was written while it was h
     expect text_of(bo.get(version)) == pecan_text
   })
 }
+
+// ## What a version says about itself
+
+test "a version says where each line comes from, and which steps are held back" {
+  with_server(() => {
+    (ann, bo) = (add_account("Ann"), add_account("Bo"))
+    original = add_bread(ann)
+    version = borrow(
+      bo,
+      original,
+      `{"title": "No nuts", "remove": {"ingredients": ["nuts"], "steps": ["top"]}}`,
+    )
+    nuttier = `{"steps": [{"key": "mix", "text": "Mix in {nuts}."}, {"key": "serve", "text": "Serve {nuts} and {fruit}."}]}`
+    expect ann.patch(original, nuttier).status() == 200
+
+    shown = bo.get(version)
+    expect text_of(shown)[3..] == ["Mix the wheat flour and bananas. (Ann)", "Bake. (Ann)"]
+    expect ["title", "steps.0", "steps.1"].map(line => shown.text_at("{line}.source"))
+      == ["own", "copied", "inherited"]
+    expect "/recipes/{shown.int_at("borrowed.original_id")}" == original
+    expect shown.text_at("borrowed.original_is") == "followed"
+    expect shown.json_at("borrowed.omitted_ingredients") == `["nuts"]`
+    expect shown.json_at("borrowed.omitted_steps") == `["top"]`
+    expect shown.json_at("borrowed.held_back")
+      == `[{"key":"mix","needs":["nuts"]},{"key":"serve","needs":["nuts"]}]`
+
+    // Bo can word a held step without the nuts, or leave it out.
+    settled = bo.patch(
+      version,
+      `{"steps": [{"key": "serve", "text": "Serve."}], "remove": {"steps": ["mix"]}}`,
+    )
+    expect text_of(settled)[3..] == ["Bake. (Ann)", "Serve. (Bo)"]
+    expect settled.int_at("borrowed.held_back.size") == 0
+
+    _ = admin().put("{original}/hidden", "")
+    expect bo.get(version).text_at("borrowed.original_is") == "hidden"
+    _ = ann.delete(original)
+    expect bo.get(version).text_at("borrowed.original_is") == "deleted"
+  })
+}

@@ -4,18 +4,35 @@ import sql { Row }
 import server/db { Tx }
 import server/row_ids { Id }
 import ./access { Header, Recipes }
-import ./lines { Key, Line, ingredient_key, title_key }
+import ./lines { Key, Line, Part, ingredient_key, title_key }
 import ./mentions
 import ./order { Order }
-import ./recipe { Recipe }
+import ./recipe { Layers, Recipe }
 
 pub data Credit is Json, Row { id: Int, name: Text }
 
-data Title is Json { text: Text, credit: Credit }
-data Ingredient is Json { key: Text, name: Text, amount: Text?, credit: Credit }
+// A line is the cook's own, is inherited from the original, or is a copy of one that was inherited.
+type Source = own | inherited | copied
+
+data Title is Json { text: Text, credit: Credit, source: Source }
+data Ingredient is Json { key: Text, name: Text, amount: Text?, credit: Credit, source: Source }
 
 // `text` is as it was written, and `reads` has the ingredients' names in place of their keys.
-data Step is Json { key: Text, text: Text, reads: Text, credit: Credit }
+data Step is Json { key: Text, text: Text, reads: Text, credit: Credit, source: Source }
+
+type OriginalIs = followed | hidden | deleted
+
+// A step of the original's that can't flow through, and the omitted ingredients that it needs.
+data HeldBack is Json { key: Text, needs: List<Text> }
+
+// What only a version has. These lists are sorted by key.
+data Borrowed is Json {
+  original_id: Int?,
+  original_is: OriginalIs,
+  omitted_ingredients: List<Text>,
+  omitted_steps: List<Text>,
+  held_back: List<HeldBack>,
+}
 
 pub data View is Json {
   id: Id<Recipes>,
@@ -24,10 +41,11 @@ pub data View is Json {
   title: Title,
   ingredients: List<Ingredient>,
   steps: List<Step>,
+  borrowed: Borrowed?,
 }
 
 // All of this text is the recipe's, so a reply isn't repeated once the recipe is deleted.
-pub View is row_ids.Searchable { skip cook, title, ingredients, steps }
+pub View is row_ids.Searchable { skip cook, title, ingredients, steps, borrowed }
 
 pub fn show(edit tx: Tx, header: Header, whole: Recipe) -> View {
   ids = Set.of(whole.layers.keys().map(key => line_of(whole, key).credit) + [header.cook_id]).keys()
@@ -39,7 +57,11 @@ pub fn show(edit tx: Tx, header: Header, whole: Recipe) -> View {
     id: Id<Recipes>(header.id),
     cook: credits[header.cook_id],
     is_hidden: header.is_hidden,
-    title: Title { text: title.words.text, credit: credits[title.credit] },
+    title: Title {
+      text: title.words.text,
+      credit: credits[title.credit],
+      source: source_of(whole, title_key),
+    },
     ingredients: Order.of(whole.layers, :ingredient).keys().map(key => {
       line = line_of(whole, key)
       Ingredient {
@@ -47,6 +69,7 @@ pub fn show(edit tx: Tx, header: Header, whole: Recipe) -> View {
         name: line.words.text,
         amount: line.words.amount,
         credit: credits[line.credit],
+        source: source_of(whole, key),
       }
     }),
     steps: Order.of(whole.layers, :step).keys().map(key => {
@@ -55,9 +78,49 @@ pub fn show(edit tx: Tx, header: Header, whole: Recipe) -> View {
         line.words.text,
         name => copy line_of(whole, ingredient_key(name)).words.text,
       )
-      Step { key: key.name, text: line.words.text, reads, credit: credits[line.credit] }
+      Step {
+        key: key.name,
+        text: line.words.text,
+        reads,
+        credit: credits[line.credit],
+        source: source_of(whole, key),
+      }
     }),
+    borrowed: if header.is_version { borrowed(header, whole.layers) } else { none },
   }
+}
+
+fn source_of(whole: Recipe, key: Key) -> Source {
+  change = whole.layers.changes.get(key) else return :inherited
+  if change.is_choice() { :own } else { :copied }
+}
+
+fn borrowed(header: Header, layers: Layers) -> Borrowed {
+  omitted =
+    layers.changes.filter((_, change) => change is :omitted).keys().sorted_by(key => key.name[..])
+  held_back = layers.changes.filter_map((key, change) => {
+    if key.part != :step or change.is_choice() { return none }
+    needs = (try layers.original.line(key)).words.needs.filter(
+      name => layers.changes.get(ingredient_key(name)) is some(:omitted)
+    )
+    HeldBack { key: key.name, needs: Set.of(needs).keys().sorted() }
+  })
+
+  Borrowed {
+    original_id: header.original_id,
+    original_is: match layers.original {
+      :followed(_) => :followed
+      :hidden => :hidden
+      :absent => :deleted
+    },
+    omitted_ingredients: names_of(omitted, :ingredient),
+    omitted_steps: names_of(omitted, :step),
+    held_back: held_back.sorted_by(step => step.key[..]),
+  }
+}
+
+fn names_of(keys: [Key], part: Part) -> List<Text> {
+  keys.filter(key => key.part == part).map(key => copy key.name)
 }
 
 fn line_of(whole: Recipe, key: Key) -> read Line {
