@@ -372,3 +372,26 @@ test "a version says where each line comes from, and which steps are held back" 
     expect bo.get(version).text_at("borrowed.original_is") == "deleted"
   })
 }
+
+// ## Lists
+
+fn titles(cook: TestClient, query: Str = "") -> List<Text> {
+  page = cook.get("/recipes{query}")
+  List.filled_by(page.int_at("items.size"), at => page.text_at("items.{at}.title"))
+}
+
+test "a list has the recipes that its reader may see, under the titles that they'd see" {
+  with_server(() => {
+    (ann, bo, cy) = (add_account("Ann"), add_account("Bo"), add_account("Cy"))
+    original = add_bread(ann)
+    _ = (borrow(bo, original, `{}`), borrow(cy, original, `{"title": "Cy's bread"}`))
+    _ = ann.patch(original, `{"title": "Loaf"}`)
+    expect titles(ann) == ["Loaf"] and titles(bo) == ["Loaf", "Loaf"]
+    expect titles(cy, "?cook_id=4") == ["Cy's bread"] and titles(bo, "?cook_id=4").is_empty()
+    expect titles(cy, "?after={cy.get("/recipes?limit=1").text_at("next")}") == ["Cy's bread"]
+
+    _ = admin().put("{original}/hidden", "")
+    _ = ann.patch(original, `{"title": "Spam"}`)
+    expect titles(ann) == ["Spam"] and titles(admin()) == ["Spam"] and titles(bo) == ["Loaf"]
+  })
+}

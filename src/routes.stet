@@ -1,15 +1,17 @@
 // The routes for recipes.
 import error
-import server/db { Tx }
+import server/db { Page, Tx }
 import server/http { Created }
+import server/owned
 import server/verbs { Verbs }
 import ./access { Cook, Header, Moderator }
 import ./recipe { Recipe }
 import ./requests { NewRecipe, Patch }
-import ./storage { Locked }
+import ./storage { Locked, Summary }
 import ./view { View }
 
 pub fn add_routes(edit router: http.Router<Text>) {
+  router.read("GET /recipes", list)
   router.query("GET /recipes/:id", show)
   router.change("DELETE /recipes/:id", delete)
   router.change("PUT /recipes/:id/hidden", hide)
@@ -21,6 +23,14 @@ pub fn add_routes(edit router: http.Router<Text>) {
     large.change("PATCH /recipes/:id", revise)
     large.change("POST /recipes/:id/versions", borrow)
   })
+}
+
+data Filter is http.Query { cook_id: Int? = none }
+
+fn list(cook: Cook, filter: Filter, paging: owned.Wanted<100>) -> Page<Summary> {
+  var rows = access.visible_recipes(cook)
+  if filter.cook_id is some(cook_id) { rows = rows.where("cook_id = {cook_id}") }
+  db.page<Summary>(storage.summaries(rows), "id", paging.page())
 }
 
 fn show(cook: Cook, edit tx: Tx, id: Int) -> View {

@@ -1,5 +1,6 @@
 // Loads and saves recipes. The table `line` has a row for each of a recipe's changes.
 import error
+import json { Json }
 import sql { Row }
 import server/db { Tx }
 import server/row
@@ -87,6 +88,31 @@ fn assemble(take original: Original, take changes: Changes) -> Recipe {
     fail error.other("a stored recipe has a step whose ingredient is missing")
   }
 }
+
+pub data Summary is Json, Row {
+  id: Int,
+  title: Text,
+  cook_id: Int,
+  cook_name: Text,
+  is_version: Bool,
+  is_hidden: Bool,
+}
+
+// A version of a hidden original always has a title of its own, so the hidden one is never shown.
+pub fn summaries(recipes: sql.Rows<Recipes>) -> sql.Rows<Summary> {
+  titles: sql.Rows<TitleRow> =
+    "select recipe_id, text from {access.all_lines()} where part = 'title'"
+  """
+    select recipe.id, coalesce(own.text, inherited.text) as title, cook_id, cook.name as cook_name,
+      is_version, is_hidden
+    from {recipes}
+    join {access.account_names()} cook on cook.id = cook_id
+    left join {titles} own on own.recipe_id = recipe.id
+    left join {titles} inherited on inherited.recipe_id = original_id
+    """
+}
+
+data TitleRow is Row { recipe_id: Int, text: Text? }
 
 // ## Locking
 
