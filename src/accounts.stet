@@ -1,4 +1,4 @@
-// The admin adds accounts.
+// The admin adds accounts, and hands out their tokens.
 import error
 import json { Json }
 import unicode
@@ -12,6 +12,7 @@ import ./words
 pub fn add_routes(edit router: http.Router<Text>) {
   // A token is never stored, so a retry can't be sent the same one.
   router.change("POST /accounts", add_account, key: :ignored)
+  router.change("POST /accounts/:id/token", replace_token, key: :ignored)
 }
 
 type Name = Text where words.is_one_line(it, 100), "must be one line of up to 100 bytes"
@@ -29,4 +30,13 @@ fn add_account(admin: Admin, edit tx: Tx, new: NewAccount) -> http.Response {
     else fail error.conflict("That name is taken.", code: "name_taken")
 
   http.json(201, json.object().int("id", id).finish()).with_token("token", token)
+}
+
+// For a token that's been lost or leaked. The account's last one stops working.
+fn replace_token(admin: Admin, edit tx: Tx, id: Int) -> http.Response {
+  token = auth.new_token()
+  tx.must_change(
+    "update {access.accounts_for_admin(admin)} set token_hash = {token.hash} where id = {id}"
+  )
+  http.json_with_token(201, "token", token)
 }

@@ -41,6 +41,16 @@ test "only the admin adds accounts, and each has its own name" {
   })
 }
 
+test "only the admin replaces a token, and that ends the last one" {
+  with_server(() => {
+    (ann, mo) = (add_account("Ann"), add_account("Mo", "moderator"))
+    for cook in [ann, mo] { expect cook.post("/accounts/2/token", "").status() == 403 }
+    renewed = with_token("Ann", admin().post("/accounts/2/token", "").text_at("token"))
+    expect ann.get("/recipes").status() == 401 and renewed.get("/recipes").status() == 200
+    expect admin().post("/accounts/99/token", "").status() == 404
+  })
+}
+
 // ## Originals
 
 const bread: Str = `
