@@ -1,34 +1,15 @@
 // These tests run the real server beside an empty database, on a simulated network and clock.
-import json
 import keys { FakeKeys }
 import tasks
-import server/db { Schema }
 import server/scenarios { Reply, TestClient, anonymous, as_user }
 import server/test_db
+import ./helpers { add_account, admin, admin_token, post_account, text_of, with_server, with_token }
 
 with scenarios
-
-const admin_token: Str = "the admin's token for tests"
 
 // The test database accepts any client, so its password is empty.
 with Keys, KeyChecks =
   FakeKeys.with_keys([("DATABASE_URL", "".bytes), ("ADMIN_TOKEN", admin_token.bytes)])
-
-fn with_server(scene: fn()) { test_db.run(main, database.Migrations.steps, scene) }
-
-fn with_token(name: Str, token: Str) -> TestClient {
-  as_user(name).with_header("authorization", "Bearer {token}")
-}
-
-fn admin() -> TestClient { with_token("admin", admin_token) }
-
-fn post_account(client: TestClient, name: Str, role: Str = "cook") -> Reply {
-  client.post("/accounts", json.object().text("name", name).text("role", role).finish())
-}
-
-fn add_account(name: Str, role: Str = "cook") -> TestClient {
-  with_token(name, post_account(admin(), name, role).text_at("token"))
-}
 
 // ## Accounts
 
@@ -68,22 +49,6 @@ const bread: Str = `
 
 fn add_bread(author: TestClient) -> Text {
   "/recipes/{author.post("/recipes", bread).int_at("id")}"
-}
-
-// Each line of a recipe as it's read, with its credit.
-fn text_of(reply: Reply) -> List<Text> {
-  var all: List<Text> = ["{reply.text_at("title.text")} ({reply.text_at("title.credit.name")})"]
-  doc = json.parse(reply.body)
-  for each in doc.at("ingredients").items() {
-    amount = each.at("amount").opt_text() else "some"
-    all.push("{amount} {each.at("name").text()} ({each.at("credit").at("name").text()})")
-  }
-
-  for each in doc.at("steps").items() {
-    all.push("{each.at("reads").text()} ({each.at("credit").at("name").text()})")
-  }
-
-  all
 }
 
 const bread_text: List<Text> = [

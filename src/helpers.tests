@@ -1,0 +1,41 @@
+// What the server's tests share.
+import json
+import server/db { Schema }
+import server/scenarios { Reply, TestClient, as_user }
+import server/test_db
+import ./database
+import ./main
+
+pub const admin_token: Str = "the admin's token for tests"
+
+pub fn with_server(scene: fn()) { test_db.run(main.main, database.Migrations.steps, scene) }
+
+pub fn with_token(name: Str, token: Str) -> TestClient {
+  as_user(name).with_header("authorization", "Bearer {token}")
+}
+
+pub fn admin() -> TestClient { with_token("admin", admin_token) }
+
+pub fn post_account(client: TestClient, name: Str, role: Str = "cook") -> Reply {
+  client.post("/accounts", json.object().text("name", name).text("role", role).finish())
+}
+
+pub fn add_account(name: Str, role: Str = "cook") -> TestClient {
+  with_token(name, post_account(admin(), name, role).text_at("token"))
+}
+
+// Each line of a recipe as it's read, with its credit.
+pub fn text_of(reply: Reply) -> List<Text> {
+  var all: List<Text> = ["{reply.text_at("title.text")} ({reply.text_at("title.credit.name")})"]
+  doc = json.parse(reply.body)
+  for each in doc.at("ingredients").items() {
+    amount = each.at("amount").opt_text() else "some"
+    all.push("{amount} {each.at("name").text()} ({each.at("credit").at("name").text()})")
+  }
+
+  for each in doc.at("steps").items() {
+    all.push("{each.at("reads").text()} ({each.at("credit").at("name").text()})")
+  }
+
+  all
+}
