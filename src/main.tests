@@ -1,6 +1,7 @@
 // These tests run the real server beside an empty database, on a simulated network and clock.
 import keys { FakeKeys }
 import tasks
+import server/access_test { Customer }
 import server/scenarios { Reply, TestClient, anonymous, as_user }
 import server/test_db
 import ./helpers { add_account, admin, admin_token, post_account, text_of, with_server, with_token }
@@ -439,4 +440,30 @@ test "a retry doesn't add a recipe twice, even if a reply is lost" {
     _ = simulate(only: [:lost_reply], () => ann.post("/recipes", bread))
     expect text_of(ann.post("/recipes", bread)) == bread_text and titles(ann).size == 1
   })
+}
+
+// ## Access
+
+fn set_up_cook(name: Str) -> Customer {
+  cook = add_account(name)
+  own_bread = bread.replace("Banana", name).replace(`"Bake."`, `"Bake.", "after": "top"`)
+  original = "/recipes/{cook.post("/recipes", own_bread).int_at("id")}"
+  _ = cook.patch(original, own_bread.replace("wheat", name))
+  _ = borrow(cook, original, with_pecans)
+  _ = cook.get("/recipes?after={cook.get("/recipes?limit=1").text_at("next")}")
+  Customer { people: [cook] }
+}
+
+// This finds each route by itself, including any that's added later. Anyone may read and borrow an
+// original, so "a version is its cook's alone" tests what those routes keep private.
+test "no route lets one cook change another's recipes" {
+  set_time_limit(5m)
+  access_test.run(with_server, set_up_cook, [
+    :shared_reply("GET /recipes"),
+    :shared_input("GET /recipes", "cook_id"),
+    :shared_input("GET /recipes/:id", "id"),
+    :shared_input("POST /recipes/:id/versions", "id"),
+    :untested("/accounts/*"),  // These are for the admin and the moderators, and are tested above.
+    :untested("/recipes/:id/hidden"),
+  ])
 }
