@@ -1,0 +1,61 @@
+#!/usr/bin/env python3
+"""Sends the largest recipe through each route. Its one argument is how many versions to make."""
+import sys
+import time
+from concurrent.futures import ThreadPoolExecutor
+
+sys.dont_write_bytecode = True
+from service import add_cook, admin, server, text_of
+
+VERSIONS = int(sys.argv[1]) if len(sys.argv) > 1 else 25
+MAX_VERSIONS = 1000
+INGREDIENT = "i" * 40
+
+
+def steps(prefix, word, count):
+    """Steps of 2000 bytes, with 30 mentions each."""
+    return [
+        {"key": f"{prefix}{n}".ljust(40, "-"), "text": (f"{{{INGREDIENT}}}" * 30 + word * 2000)[:2000]}
+        for n in range(count)
+    ]
+
+
+def timed(what, client, method, path, body=None):
+    start = time.monotonic()
+    reply = client.call(method, path, body)
+    print(f"{what}: {time.monotonic() - start:.2f} s", flush=True)
+    return reply
+
+
+with server() as process, ThreadPoolExecutor(4) as pool:
+    author = add_cook("Author")
+    ingredient = {"key": INGREDIENT, "name": "é" * 100, "amount": "é" * 100}
+    largest = {"title": "é" * 100, "ingredients": [ingredient], "steps": steps("a", "x", 198)}
+    original = "/recipes/%d" % timed("create", author, "POST", "/recipes", largest)["id"]
+    status, reply = author.send("PATCH", original, {"steps": steps("b", "x", 1)})
+    assert (status, reply["code"]) == (409, "too_many_lines")
+
+    # Each version adds as many steps of its own as it may.
+    def borrow(n):
+        cook = add_cook(f"Cook {n}")
+        version = cook.call("POST", f"{original}/versions", {"steps": steps("b", "y", 200)})
+        return cook, "/recipes/%d" % version["id"]
+
+    cook, version = list(pool.map(borrow, range(VERSIONS)))[-1]
+    if VERSIONS == MAX_VERSIONS:
+        status, reply = author.send("POST", f"{original}/versions", {})
+        assert (status, reply["code"]) == (409, "too_many_versions")
+
+    timed("edit a version", cook, "PATCH", version, {"steps": [dict(step, after=None) for step in steps("b", "z", 200)]})
+    timed("edit the original", author, "PATCH", original, {"steps": steps("a", "w", 198)})
+    timed("list", cook, "GET", "/recipes")
+    before = text_of(timed("read", cook, "GET", version))
+    assert len(before) == 400 and before[-1]["text"].endswith("w")
+
+    for what, client, method, path in [
+        ("hide", admin, "PUT", f"{original}/hidden"),
+        ("show again", admin, "DELETE", f"{original}/hidden"),
+        ("delete", author, "DELETE", original),
+    ]:
+        timed(what, client, method, path)
+        assert text_of(cook.call("GET", version)) == before

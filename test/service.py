@@ -1,0 +1,70 @@
+"""What the scripts share: starting the built server, and calling it."""
+import contextlib
+import http.client
+import json
+import os
+import subprocess
+import time
+
+ADMIN_TOKEN = "the-admin-token-for-scripts"
+PORT = int(os.environ["PORT"])
+
+
+class Client:
+    def __init__(self, token, port=PORT):
+        self.token, self.port = token, port
+
+    def send(self, method, path, body=None):
+        """Returns the reply's status and its JSON."""
+        headers = {"authorization": f"Bearer {self.token}", "content-type": "application/json"}
+        with contextlib.closing(http.client.HTTPConnection("127.0.0.1", self.port, timeout=180)) as link:
+            link.request(method, path, None if body is None else json.dumps(body), headers)
+            reply = link.getresponse()
+            content = reply.read()
+        return reply.status, json.loads(content) if content.startswith(b"{") else None
+
+    def call(self, method, path, body=None):
+        status, reply = self.send(method, path, body)
+        assert 200 <= status < 300, (method, path, status, reply)
+        return reply
+
+
+admin = Client(ADMIN_TOKEN)
+
+
+def add_cook(name, port=PORT):
+    return Client(admin.call("POST", "/accounts", {"name": name, "role": "cook"})["token"], port)
+
+
+def text_of(recipe):
+    """A recipe's lines, in order and with their credits, wherever they come from."""
+    lines = [recipe["title"], *recipe["ingredients"], *recipe["steps"]]
+    return [{name: value for name, value in line.items() if name != "source"} for line in lines]
+
+
+@contextlib.contextmanager
+def server(port=PORT):
+    settings = dict(os.environ, PORT=str(port), ADMIN_TOKEN=ADMIN_TOKEN)
+    log_name = f"server-{port}.log"
+    with open(log_name, "w") as log:
+        process = subprocess.Popen([os.environ["PROGRAM"]], env=settings, stdout=log, stderr=log)
+    try:
+        deadline = time.monotonic() + 60
+        while not is_ready(port):
+            assert process.poll() is None and time.monotonic() < deadline, "it didn't start"
+            time.sleep(0.1)
+        yield process
+    except BaseException:
+        with open(log_name) as log:
+            print(*[line for line in log if "audit:" not in line][-20:])
+        raise
+    finally:
+        process.terminate()
+        process.wait()
+
+
+def is_ready(port):
+    try:
+        return Client(ADMIN_TOKEN, port).send("GET", "/healthz")[0] == 200
+    except OSError:
+        return False
