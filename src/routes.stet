@@ -13,15 +13,16 @@ import ./view { View }
 pub fn add_routes(edit router: http.Router<Text>) {
   router.read("GET /recipes", list)
   router.query("GET /recipes/:id", show)
-  router.change("DELETE /recipes/:id", delete)
-  router.change("PUT /recipes/:id/hidden", hide)
-  router.change("DELETE /recipes/:id/hidden", show_again)
 
-  // This has room for the largest recipe, even if its JSON escapes every character.
-  router.with(http.Options { max_body: 3 << 20 }, large => {
+  // The body has room for the largest recipe, even if its JSON escapes every character. The time is
+  // for a change that goes through all of an original's versions, or waits for one that does.
+  router.with(http.Options { max_body: 3 << 20, time_limit: 2m }, large => {
     large.change("POST /recipes", create)
     large.change("PATCH /recipes/:id", revise)
+    large.change("DELETE /recipes/:id", delete)
     large.change("POST /recipes/:id/versions", borrow)
+    large.change("PUT /recipes/:id/hidden", hide)
+    large.change("DELETE /recipes/:id/hidden", show_again)
   })
 }
 

@@ -1,5 +1,6 @@
 #!/usr/bin/env python3
 """Sends the largest recipe through each route. Its one argument is how many versions to make."""
+import secrets
 import sys
 import time
 from concurrent.futures import ThreadPoolExecutor
@@ -9,13 +10,15 @@ from service import add_cook, admin, server, text_of
 
 VERSIONS = int(sys.argv[1]) if len(sys.argv) > 1 else 25
 MAX_VERSIONS = 1000
-INGREDIENT = "i" * 40
 
 
-def steps(prefix, word, count):
-    """Steps of 2000 bytes, with 30 mentions each."""
+def steps(prefix, ending, count):
+    """Steps of 2000 bytes, with 30 mentions each. The rest is random, so that it can't be compressed."""
     return [
-        {"key": f"{prefix}{n}".ljust(40, "-"), "text": (f"{{{INGREDIENT}}}" * 30 + word * 2000)[:2000]}
+        {
+            "key": f"{prefix}{n}".ljust(40, "-"),
+            "text": "{i}" * 30 + secrets.token_urlsafe(1500)[:1909] + ending,
+        }
         for n in range(count)
     ]
 
@@ -27,9 +30,9 @@ def timed(what, client, method, path, body=None):
     return reply
 
 
-with server() as process, ThreadPoolExecutor(4) as pool:
+with server(), ThreadPoolExecutor(4) as pool:
     author = add_cook("Author")
-    ingredient = {"key": INGREDIENT, "name": "é" * 100, "amount": "é" * 100}
+    ingredient = {"key": "i", "name": "é" * 100, "amount": "é" * 100}
     largest = {"title": "é" * 100, "ingredients": [ingredient], "steps": steps("a", "x", 198)}
     original = "/recipes/%d" % timed("create", author, "POST", "/recipes", largest)["id"]
     status, reply = author.send("PATCH", original, {"steps": steps("b", "x", 1)})
@@ -46,7 +49,8 @@ with server() as process, ThreadPoolExecutor(4) as pool:
         status, reply = author.send("POST", f"{original}/versions", {})
         assert (status, reply["code"]) == (409, "too_many_versions")
 
-    timed("edit a version", cook, "PATCH", version, {"steps": [dict(step, after=None) for step in steps("b", "z", 200)]})
+    moved = [dict(step, after=None) for step in steps("b", "z", 200)]
+    timed("edit a version", cook, "PATCH", version, {"steps": moved})
     timed("edit the original", author, "PATCH", original, {"steps": steps("a", "w", 198)})
     timed("list", cook, "GET", "/recipes")
     before = text_of(timed("read", cook, "GET", version))
