@@ -35,6 +35,17 @@ pub fn Original.line(self, key: Key) -> read Line? {
 
 // The line that the cook sees under this key.
 pub fn Layers.line(self, key: Key) -> read Line? {
+  // The other claims are in terms of this function, so these say what it has to mean.
+  claim if @changes.get(key) is some(:written(mine)) { result == some(mine) }
+  claim if @changes.get(key) is some(:omitted) { result is none }
+  claim if not @changes.has(key) {
+    if @original is :followed(source) {
+      result == source.lines.value.get(key)
+    } else {
+      result is none
+    }
+  }
+
   change = @changes.get(key) else return @original.line(key)
   match change {
     :written(line) | :kept(line) => line
@@ -152,7 +163,9 @@ spec fn is_needed(layers: Layers, key: Key) -> Bool {
 pub fn Recipe.following(self, edited: Source) -> Recipe {
   // Whatever the author does, the cook's own lines and omissions stay, and stay theirs.
   claim every key: Key {
-    if is_chosen(self, key) { result.line(key) == @line(key) }
+    if is_chosen(self, key) {
+      result.line(key) == @line(key) and result.layers.changes.get(key) == @layers.changes.get(key)
+    }
   }
 
   claim every key: Key { is_chosen(result, key) == is_chosen(self, key) }
@@ -175,6 +188,9 @@ pub fn Recipe.following(self, edited: Source) -> Recipe {
       result.line(key) == if is_needed(result.layers, key) { @line(key) } else { none }
     }
   }
+
+  // Whatever a borrower has done, it can't stop the author's edit.
+  claim never panics
 
   claim result.layers.original is :followed(source) and identical(source, edited)
 
