@@ -33,7 +33,7 @@ fn between(low: [Int], high: [Int]) -> Place {
     (some(below), some(above)) if above - below > 1 => place.push(below + (above - below) / 2)
     (some(below), some(_)) => {
       place.push(below)
-      place.append(between(low[same + 1..].first_items(1), []))
+      place.push(if low.get(same + 1) is some(next) { next + stride } else { 0 })
     }
   }
 

@@ -62,16 +62,17 @@ fn LineRow.line(self) -> Line {
 // ## Loading
 
 pub fn load(edit tx: Tx, header: Header) -> Recipe {
-  assemble(original_of(edit tx, header), changes_of(edit tx, [header.id])[header.id])
+  load_over(edit tx, header.id, original_of(edit tx, header))
 }
 
 fn original_of(edit tx: Tx, version: Header) -> Original {
-  header = header_of(edit tx, version.original_id else return :absent)
-  if header.is_hidden { :hidden } else { :followed(load(edit tx, header).as_source()) }
+  id = version.original_id else return :absent
+  if row.required(tx.find<Header>(access.all_recipes(), id)).is_hidden { return :hidden }
+  :followed(load_over(edit tx, id, :absent).as_source())
 }
 
-fn header_of(edit tx: Tx, id: Int) -> Header {
-  row.required(tx.find<Header>(access.all_recipes(), id))
+fn load_over(edit tx: Tx, id: Int, take original: Original) -> Recipe {
+  assemble(original, changes_of(edit tx, [id])[id])
 }
 
 fn changes_of(edit tx: Tx, ids: [Int]) -> Map<Int, Changes> {
