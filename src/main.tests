@@ -1,7 +1,9 @@
 // These tests run the real server beside an empty database, on a simulated network and clock.
 import keys { FakeKeys }
+import sql
 import tasks
 import server/access_test { Customer }
+import server/db
 import server/scenarios { Reply, TestClient, anonymous, as_user }
 import server/test_db
 import ./helpers { add_account, admin, admin_token, post_account, text_of, with_server, with_token }
@@ -442,13 +444,38 @@ test "a retry doesn't add a recipe twice, even if a reply is lost" {
   })
 }
 
+// ## Quotas and damaged rows
+
+fn run_sql(statement: sql.Statement) {
+  with db.Pool = db.new_pool(), db.Db = test_db.of_scene() { _ = db.execute(statement) }
+}
+
+test "two requests can't both take a cook's last place" {
+  with_server(() => {
+    ann = add_account("Ann")
+    run_sql("insert into recipe (cook_id) select 2 from generate_series(1, 9999)")
+    replies = simulate(only: [], () => tasks.map_index(2, _ => ann.post("/recipes", bread)))
+    expect replies.count(reply => reply.status() == 201) == 1
+    expect replies.any(reply => reply.contains("too_many_recipes"))
+  })
+}
+
+test "a stored recipe that has lost an ingredient is never shown" {
+  with_server(() => {
+    ann = add_account("Ann")
+    path = add_bread(ann)
+    run_sql("delete from line where name = 'nuts'")
+    expect ann.get(path).status() == 500
+  })
+}
+
 // ## Access
 
 fn set_up_cook(name: Str) -> Customer {
   cook = add_account(name)
   own_bread = bread.replace("Banana", name).replace(`"Bake."`, `"Bake.", "after": "top"`)
   original = "/recipes/{cook.post("/recipes", own_bread).int_at("id")}"
-  _ = cook.patch(original, own_bread.replace("wheat", name))
+  expect cook.patch(original, own_bread.replace("wheat", name)).status() == 200
   _ = borrow(cook, original, with_pecans)
   _ = cook.get("/recipes?after={cook.get("/recipes?limit=1").text_at("next")}")
   Customer { people: [cook] }
