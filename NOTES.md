@@ -20,3 +20,23 @@ SPEC.md is silent on these. Each has the answer that the service gives today.
 5. Every line is credited to the cook who wrote its words.
 6. Nobody else changes my recipes or sees my versions, and other cooks can't read or borrow a
    hidden original.
+
+## Other rules
+- Only the admin adds accounts. No two have the same name, whatever its case.
+- A cook has at most one version of each original, and may borrow their own.
+- Someone else's recipe gets 403 for a write if the caller may read it, and otherwise 404.
+- Moving a line makes it the borrower's, so the author's edits stop reaching it, but its credit stays.
+  A line that the borrower changed or added also stays in its place when the author moves lines.
+- Sending a line as it already is changes nothing. Changing it to just what the original has, in the
+  same place, makes it inherited again.
+- If the author adds a line under a key that the borrower has used, the borrower's line stands.
+- A key that a borrower removes stays out until they revert it, even if the line was their own, or the
+  author removes it and adds it again. Once the original is deleted, omissions are forgotten.
+- A borrower's step keeps its `text`, but `reads` with the current names of its ingredients, including
+  inherited ones that the author renames.
+- While a version follows its original, a copy lasts only as long as it's needed. It gives way when
+  the author mends the step or adds the ingredient again, and goes when no step needs it.
+- Nothing can be reverted while the original is hidden, or after it's deleted.
+- An author may still edit or delete a hidden original.
+- A step can't have a brace that isn't part of a reference.
+- After hundreds of lines have been put into the same gap, another there is refused as `crowded_spot`.
