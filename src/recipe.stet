@@ -262,6 +262,7 @@ fn needed_by(changes: Changes) -> List<Key> {
 
   var needed = List<Key>()
   for key, change in changes {
+    // So far it has just what the steps that are done need.
     invariant every other: Key {
       needed.has(other)
         == (other.part == :ingredient and any step, done in changes {
