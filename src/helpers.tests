@@ -1,5 +1,6 @@
 // What the server's tests share.
 import json
+import sql
 import server/db { Schema }
 import server/scenarios { Reply, TestClient, as_user }
 import server/test_db
@@ -9,6 +10,10 @@ import ./main
 pub const admin_token: Str = "the admin's token for tests"
 
 pub fn with_server(scene: fn()) { test_db.run(main.main, database.Migrations.steps, scene) }
+
+pub fn run_sql(statement: sql.Statement) {
+  with db.Pool = db.new_pool(), db.Db = test_db.of_scene() { _ = db.execute(statement) }
+}
 
 pub fn with_token(name: Str, token: Str) -> TestClient {
   as_user(name).with_header("authorization", "Bearer {token}")
@@ -22,6 +27,26 @@ pub fn post_account(client: TestClient, name: Str, role: Str = "cook") -> Reply 
 
 pub fn add_account(name: Str, role: Str = "cook") -> TestClient {
   with_token(name, post_account(admin(), name, role).text_at("token"))
+}
+
+pub const bread: Str = `
+  {"title": "Banana bread",
+  "ingredients": [
+    {"key": "flour", "name": "wheat flour", "amount": "250 g"},
+    {"key": "fruit", "name": "bananas", "amount": "3"},
+    {"key": "nuts", "name": "walnuts"}],
+  "steps": [
+    {"key": "mix", "text": "Mix the {flour} and {fruit}."},
+    {"key": "top", "text": "Top with {nuts}."},
+    {"key": "bake", "text": "Bake."}]}
+  `
+
+pub fn add_bread(author: TestClient) -> Text {
+  "/recipes/{author.post("/recipes", bread).int_at("id")}"
+}
+
+pub fn borrow(cook: TestClient, original: Str, changes: Str) -> Text {
+  "/recipes/{cook.post("{original}/versions", changes).int_at("id")}"
 }
 
 // Each line of a recipe as it's read, with its credit.

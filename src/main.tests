@@ -1,12 +1,13 @@
 // These tests run the real server beside an empty database, on a simulated network and clock.
 import keys { FakeKeys }
-import sql
 import tasks
 import server/access_test { Customer }
-import server/db
 import server/scenarios { Reply, TestClient, anonymous, as_user }
 import server/test_db
-import ./helpers { add_account, admin, admin_token, post_account, text_of, with_server, with_token }
+import ./helpers {
+  add_account, add_bread, admin, admin_token, borrow, bread, post_account, run_sql, text_of,
+  with_server, with_token,
+}
 
 with scenarios
 
@@ -37,22 +38,6 @@ test "only the admin replaces a token, and that ends the last one" {
 }
 
 // ## Originals
-
-const bread: Str = `
-  {"title": "Banana bread",
-  "ingredients": [
-    {"key": "flour", "name": "wheat flour", "amount": "250 g"},
-    {"key": "fruit", "name": "bananas", "amount": "3"},
-    {"key": "nuts", "name": "walnuts"}],
-  "steps": [
-    {"key": "mix", "text": "Mix the {flour} and {fruit}."},
-    {"key": "top", "text": "Top with {nuts}."},
-    {"key": "bake", "text": "Bake."}]}
-  `
-
-fn add_bread(author: TestClient) -> Text {
-  "/recipes/{author.post("/recipes", bread).int_at("id")}"
-}
 
 const bread_text: List<Text> = [
   "Banana bread (Ann)",
@@ -147,10 +132,6 @@ const pecan_text: List<Text> = [
   "Mix the wheat flour and bananas. (Ann)",
   "Top with pecans. (Ann)",
 ]
-
-fn borrow(cook: TestClient, original: Str, changes: Str) -> Text {
-  "/recipes/{cook.post("{original}/versions", changes).int_at("id")}"
-}
 
 // The rows that are stored for Bo's version.
 fn stored_for_bo() -> List<Text> {
@@ -464,10 +445,6 @@ test "a retry doesn't add a recipe twice, even if a reply is lost" {
 }
 
 // ## Quotas and damaged rows
-
-fn run_sql(statement: sql.Statement) {
-  with db.Pool = db.new_pool(), db.Db = test_db.of_scene() { _ = db.execute(statement) }
-}
 
 test "two requests can't both take a cook's last place" {
   with_server(() => {

@@ -1,0 +1,126 @@
+// Makes each two writes to one recipe overlap. A search of the tasks' orders only finds the bad
+// moment by luck, so here the database holds both back just as they're about to write.
+import keys { FakeKeys }
+import tasks
+import server/db
+import server/scenarios { Reply, TestClient, wait }
+import server/test_db
+import ./helpers {
+  add_account, add_bread, admin, admin_token, borrow, run_sql, text_of, with_server,
+}
+
+with scenarios
+
+with Keys, KeyChecks =
+  FakeKeys.with_keys([("DATABASE_URL", "".bytes), ("ADMIN_TOKEN", admin_token.bytes)])
+
+// Ann is the author, Bo has a version, and Cy hasn't yet.
+data Kitchen { ann: TestClient, bo: TestClient, cy: TestClient, original: Text, version: Text }
+
+type Write =
+  | author_removes_nuts
+  | author_uses_nuts
+  | author_deletes
+  | moderator_hides
+  | moderator_shows
+  | borrower_removes_nuts
+  | borrower_uses_nuts
+  | borrower_deletes
+  | another_borrows
+
+const without_nuts: Str = `{"remove": {"ingredients": ["nuts"], "steps": ["top"]}}`
+const using_nuts: Str = `{"steps": [{"key": "toast", "text": "Toast the {nuts}."}]}`
+
+fn Kitchen.send(self, write: Write) -> Reply {
+  match write {
+    :author_removes_nuts => @ann.patch(@original, without_nuts)
+    :author_uses_nuts => @ann.patch(@original, using_nuts)
+    :author_deletes => @ann.delete(@original)
+    :moderator_hides => admin().put("{@original}/hidden", "")
+    :moderator_shows => admin().delete("{@original}/hidden")
+    :borrower_removes_nuts => @bo.patch(@version, without_nuts)
+    :borrower_uses_nuts => @bo.patch(@version, using_nuts)
+    :borrower_deletes => @bo.delete(@version)
+    :another_borrows => @cy.post("{@original}/versions", using_nuts)
+  }
+}
+
+// A reply without its ids, which differ from one recipe to the next.
+fn gist(reply: Reply) -> (Int, List<Text>) {
+  (reply.status(), if reply.status() is 200 | 201 { text_of(reply) } else { [reply.body] })
+}
+
+// The two replies, and then each recipe as it's left.
+fn Kitchen.outcome(self, first: Reply, second: Reply) -> List<(Int, List<Text>)> {
+  var replies: List<Reply> = [first, second, @ann.get(@original), @bo.get(@version)]
+  for reply in [first, second] {
+    if reply.status() == 201 { replies.push(@cy.get("/recipes/{reply.int_at("id")}")) }
+  }
+
+  replies.map(reply => gist(reply))
+}
+
+// For this long, the server can read and lock rows, but has to wait to write any.
+fn hold_writes(time: Duration) {
+  end = Clock.monotonic() + time
+  with db.Pool = db.new_pool(), db.Db = test_db.of_scene() {
+    // A transaction may not sleep, but each statement takes a little of the test's time.
+    db.transaction(
+      tx => while Clock.monotonic() < end {
+        _ = tx.execute_and_count("lock table recipe, line in share mode")
+      }
+    )
+  }
+}
+
+// Sends the second write once the first has read all that it needs, and before it has written.
+fn Kitchen.overlap(self, first: Write, second: Write) -> (Reply, Reply) {
+  start = Clock.monotonic()
+  (_, (first_reply, first_end), second_reply) = tasks.all(
+    () => hold_writes(350ms),
+    () => {
+      wait(50ms)
+      (@send(first), Clock.monotonic())
+    },
+    () => {
+      wait(200ms)
+      @send(second)
+    },
+  )
+
+  // Only a write that had nothing to save can have ended before the second began.
+  expect first_end > start + 350ms
+    or first_reply.status() == 404
+    or first is :moderator_hides | :moderator_shows
+  (first_reply, second_reply)
+}
+
+test "two writes that overlap end just as if one had followed the other" {
+  set_time_limit(2m)
+  (first, starts_hidden) = (each(Write.all), each(false, true))
+  with_server(() => {
+    (ann, bo, cy) = (add_account("Ann"), add_account("Bo"), add_account("Cy"))
+    for second in Write.all {
+      kitchens = List.filled_by(2, _ => {
+        original = add_bread(ann)
+        kitchen = Kitchen { ann, bo, cy, original, version: borrow(bo, original, `{}`) }
+        if starts_hidden { expect kitchen.send(:moderator_hides).status() == 204 }
+        kitchen
+      })
+
+      (calm, busy) = (kitchens[0], kitchens[1])
+      expected = if starts_hidden and first == :moderator_shows and second == :another_borrows {
+        // The original is hidden until the commit, so Cy is refused without waiting for it.
+        refused = calm.send(second)
+        calm.outcome(calm.send(first), refused)
+      } else {
+        calm.outcome(calm.send(first), calm.send(second))
+      }
+
+      expect expected.all(((status, _)) => status < 500)
+
+      (first_reply, second_reply) = busy.overlap(first, second)
+      expect busy.outcome(first_reply, second_reply) == expected
+    }
+  })
+}
