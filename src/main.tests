@@ -1,5 +1,6 @@
 // These tests run the real server beside an empty database, on a simulated network and clock.
 import keys { FakeKeys }
+import sql
 import tasks
 import server/access_test { Customer }
 import server/scenarios { Reply, TestClient, anonymous, as_user }
@@ -537,26 +538,51 @@ test "a stored recipe that has lost an ingredient is never shown" {
 
 // ## Access
 
+// The lines that the set-up's cooks wrote or left out. A neighbor's name has a space.
+const cooks_choices: Sql = """
+  select line::text from line join recipe on recipe.id = recipe_id join account on account.id = cook_id
+  where state in ('written', 'omitted') and role = 'cook' and account.name not like '% %' order by 1
+  """
+
+// Each cook has an original, a version of it, and an original that's hidden.
 fn set_up_cook(name: Str) -> Customer {
-  cook = add_account(name)
+  (cook, moderator) = (add_account(name), add_account("{name}'s moderator", "moderator"))
   own_bread = bread.replace("Banana", name).replace(`"Bake."`, `"Bake.", "after": "top"`)
   original = "/recipes/{cook.post("/recipes", own_bread).int_at("id")}"
   expect cook.patch(original, own_bread.replace("wheat", name)).status() == 200
   _ = borrow(cook, original, with_pecans)
+  hidden = cook.post("/recipes", own_bread).int_at("id")
+  expect moderator.put("/recipes/{hidden}/hidden", "").status() == 204
   _ = cook.get("/recipes?after={cook.get("/recipes?limit=1").text_at("next")}")
-  Customer { people: [cook] }
+
+  // This cook has no recipes, and so may change none.
+  neighbor = add_account("{name}'s neighbor")
+  Customer {
+    people: [cook, neighbor],
+    staff: [admin(), moderator],
+    staff_only: ["/accounts/*", "/recipes/:id/hidden"],
+    refused: [(moderator, "/accounts/*")],
+    never_changes: [
+      ([cook, moderator], "select account::text from account"),
+      ([cook], "select id from recipe where is_hidden"),
+      ([neighbor, moderator, admin()], cooks_choices),
+    ],
+  }
 }
 
 // This finds each route by itself, including any that's added later. Anyone may read and borrow an
-// original, so "a version is its cook's alone" tests what those routes keep private.
-test "no route lets one cook change another's recipes" {
+// original, so privacy.tests tests what those routes keep private.
+test "no route lets one cook change another's recipes, or act as staff" {
   set_time_limit(5m)
-  access_test.run(with_server, set_up_cook, [
-    :shared_reply("GET /recipes"),
-    :shared_input("GET /recipes", "cook_id"),
-    :shared_input("GET /recipes/:id", "id"),
-    :shared_input("POST /recipes/:id/versions", "id"),
-    :untested("/accounts/*"),  // These are for the admin and the moderators, and are tested above.
-    :untested("/recipes/:id/hidden"),
-  ])
+  access_test.run(
+    with_server,
+    set_up_cook,
+    [
+      :shared_reply("GET /recipes"),
+      :shared_input("GET /recipes", "cook_id"),
+      :shared_input("GET /recipes/:id", "id"),
+      :shared_input("POST /recipes/:id/versions", "id"),
+    ],
+    read_rows: test_db.rows,
+  )
 }
