@@ -26,7 +26,7 @@ pub fn apply(before: Recipe, edits: Edits, cook: Int) -> Recipe {
   var orders = Part.all.map(part => Order.of(layers, part))
   for put in edits.put {
     edit in_order = orders[Int(put.key.part)]
-    place = place_for(layers, in_order, put)
+    place = as_inherited(layers, in_order, put, place_for(layers, in_order, put))
     in_order.put(put.key, place)
     write(edit layers, put.key, put.words, place, cook)
   }
@@ -78,6 +78,18 @@ fn place_for(layers: Layers, in_order: Order, put: Put) -> Place {
 
   if place.size > max_place_size { fail Refusal.crowded_spot(put.key) }
   place
+}
+
+// Many places put a line between the same two neighbors. If a line is changed to the original's
+// words, and the original's place is one of those, it gets that, so that it's inherited again.
+fn as_inherited(layers: Layers, in_order: Order, put: Put, take place: Place) -> Place {
+  theirs = layers.original.line(put.key) else return place
+  if theirs.words != put.words or theirs.place == place { return place }
+  if layers.line(put.key) is some(seen) and seen.words == put.words and seen.place == place {
+    return place
+  }
+
+  if in_order.has_line_between(put.key, place, theirs.place) { place } else { theirs.place }
 }
 
 fn write(edit layers: Layers, key: Key, words: Words, place: Place, cook: Int) {

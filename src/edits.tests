@@ -40,6 +40,22 @@ test "a line that's only moved keeps its credit" {
   expect Order.of(moved.layers, :step).keys() == [top, mix] and moved.line(top)?.credit == ann
 }
 
+test "a line that's put back as the original has it is inherited again" {
+  // The author's `rest` isn't halfway between its neighbors, where a moved line would go.
+  (rest, fold) = (step_key("rest"), step_key("fold"))
+  added = [put(rest, "Rest", spot: :after(mix)), put(fold, "Fold", spot: :after(mix))]
+  unchanged = version(Edits {}).following(apply(bread(), Edits { put: added }, ann).as_source())
+  moved = apply(unchanged, Edits { put: [put(rest, "Wait", spot: :first)] }, bo)
+  back = apply(moved, Edits { put: [put(rest, "Rest", spot: :after(fold))] }, bo)
+  expect back.layers.changes.is_empty()
+
+  // It's the same if its words only come back later, but not if it's somewhere else.
+  reworded = apply(moved, Edits { put: [put(rest, "Wait", spot: :after(fold))] }, bo)
+  expect apply(reworded, Edits { put: [put(rest, "Rest")] }, bo).layers.changes.is_empty()
+  elsewhere = apply(moved, Edits { put: [put(rest, "Rest")] }, bo)
+  expect Order.of(elsewhere.layers, :step).keys() == [rest, mix, fold, top]
+}
+
 test "no edit may leave a step without its ingredient" {
   expect apply(bread(), Edits { remove: [nuts] }, ann) fails MissingIngredient { step: "top", .. }
   expect version(Edits { remove: [nuts] }) fails MissingIngredient { step: "top", .. }

@@ -80,6 +80,12 @@ pub fn Order.place_at(self, spot: Spot, key: Key, usual: Place?) -> Place? {
   between(low, high)
 }
 
+// Whether moving a line from one place to the other would take it past another line.
+pub fn Order.has_line_between(self, key: Key, from: [Int], to: [Int]) -> Bool {
+  (start, end) = (rank(key, from), rank(key, to))
+  @entries.any(entry => entry.key != key and (entry.rank < start) != (entry.rank < end))
+}
+
 // Records that a line has been added or moved.
 pub fn Order.put(edit self, key: Key, place: [Int]) {
   @entries.retain(entry => entry.key != key)
