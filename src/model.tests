@@ -13,11 +13,14 @@ with Keys, KeyChecks =
 // Ann is the author. With so few keys, edits often meet.
 type Who = ann | bo | cy
 type Ingredient = egg | oil | rice
-type Step = fry | mix
+type Step = fry | mix | serve
+
+// Where a line is asked to go. The number picks one of the other lines in its part.
+type Where = unsaid | first | after(u8)
 
 type Edit =
-  | put_ingredient(Ingredient)
-  | put_step(Step, Ingredient?, Ingredient?)
+  | put_ingredient(Ingredient, Where)
+  | put_step(Step, Ingredient?, Ingredient?, Where)
   | remove_ingredient(Ingredient)
   | remove_with_its_steps(Ingredient)
   | remove_step(Step)
@@ -28,13 +31,52 @@ type Action = by_author(Edit) | by_bo(Edit) | by_anyone(Who, Edit) | hide_or_sho
 
 // ## The model
 
-data ModelLine { text: Text, credit: Text, needs: List<Text> = [] }
+// A line gets a new spot when it's added or moved. The rules don't say which comes first when two
+// cooks fill the same gap, so the model learns that from the replies. But once two spots have been
+// in one order, they have to keep it in every recipe, whatever is edited, hidden or deleted.
+type Spot = Int
 
-// A key that's touched but has no line was left out.
-data ModelRecipe { lines: Map<Text, ModelLine>, touched: Set<Text> = Set() }
+data ModelLine { text: Text, credit: Text, needs: List<Text> = [], spot: Spot = 0 }
+
+// A key that's touched but has no line was left out. `order` has the keys as they were last shown.
+data ModelRecipe { lines: Map<Text, ModelLine>, touched: Set<Text> = Set(), order: List<Text> = [] }
 
 type Status = shown | hidden | deleted
-data Model { recipes: List<ModelRecipe>, status: Status = :shown }
+
+data Model {
+  recipes: List<ModelRecipe>,
+  status: Status = :shown,
+  last_spot: Spot,
+  in_order: Set<(Spot, Spot)> = Set(),
+}
+
+fn ModelRecipe.others_in_part(self, key: Str) -> List<Text> {
+  @order.filter(other => other != key and is_step(other) == is_step(key))
+}
+
+fn Model.learn_order(edit self, spots: [Spot]) {
+  for at, earlier in spots {
+    for later in spots[at + 1..] {
+      expect not @in_order.has((later, earlier))
+      @in_order.add((earlier, later))
+    }
+  }
+}
+
+// `usual` is the line that the cook sees under this key, or else the one that they left out.
+fn Model.spot_for(edit self, mine: ModelRecipe, put: Put, usual: ModelLine?) -> Spot {
+  if put.position is none and usual is some(line) { return line.spot }
+
+  var spots = mine.others_in_part(put.key).map(key => mine.lines[key].spot)
+  at = put.position else spots.size
+  now_at = mine.order.filter(key => is_step(key) == is_step(put.key)).find(put.key)
+  if now_at == some(at) { return mine.lines[put.key].spot }
+
+  @last_spot += 1
+  spots.insert(at, @last_spot)
+  @learn_order(spots)
+  @last_spot
+}
 
 fn ModelRecipe.steps_needing(self, name: Str) -> List<Text> {
   @lines.filter((_, line) => line.needs.any(need => need == name)).keys()
@@ -67,8 +109,11 @@ fn Model.pass_on(edit self) {
   for edit version in @recipes[1..] { version.follow(original) }
 }
 
+// `position` is how many lines of its part have to come before it.
+data Put { key: Text, line: ModelLine, position: Int? = none }
+
 // One request, as the keys that it names.
-data Request { put: List<(Text, ModelLine)> = [], remove: List<Text> = [], revert: List<Text> = [] }
+data Request { put: List<Put> = [], remove: List<Text> = [], revert: List<Text> = [] }
 
 // Returns false if the request has to be refused.
 fn Model.apply(edit self, who: Who, request: Request) -> Bool {
@@ -95,9 +140,11 @@ fn Model.apply(edit self, who: Who, request: Request) -> Bool {
     mine.touched.add(key)
   }
 
-  for (key, line) in request.put {
-    mine.lines[key] = line
-    mine.touched.add(key)
+  for put in request.put {
+    theirs: ModelLine? = if is_following { copy @recipes[0].lines.get(put.key) } else { none }
+    spot = @spot_for(mine, put, copy mine.lines.get(put.key) else theirs)
+    mine.lines[put.key] = ModelLine { ..put.line, spot }
+    mine.touched.add(put.key)
   }
 
   if not mine.missing().is_empty() { return false }
@@ -109,15 +156,25 @@ fn Model.apply(edit self, who: Who, request: Request) -> Bool {
 
 // ## Requests and replies
 
+fn ModelRecipe.put(self, key: Str, line: ModelLine, asked: Where) -> Request {
+  position: Int? = match asked {
+    :unsaid => none
+    :first => 0
+    :after(choice) => min(Int(choice) % 2 + 1, @others_in_part(key).size)
+  }
+
+  Request { put: [Put { key, line, position }] }
+}
+
 // Every line that's put has words of its own, made from `turn`.
 fn request_for(edit_made: Edit, who: Who, turn: Int, current: ModelRecipe) -> Request {
   line = ModelLine { text: "turn {turn}", credit: who.name }
   match edit_made {
-    :put_ingredient(each) => Request { put: [(copy each.name, line)] }
-    :put_step(step, first, second) => {
+    :put_ingredient(each, asked) => current.put(each.name, line, asked)
+    :put_step(step, first, second, asked) => {
       needs = [first, second].filter_map(each => copy (try each).name)
       text = line.text + needs.map(name => " \{{name}}").join("")
-      Request { put: [(copy step.name, ModelLine { ..line, text, needs })] }
+      current.put(step.name, ModelLine { ..line, text, needs }, asked)
     }
     :remove_ingredient(each) => Request { remove: [each.name] }
     :remove_with_its_steps(each) => Request {
@@ -136,36 +193,41 @@ fn by_part(names: [Text]) -> Text {
   "\{\"ingredients\": {ingredients}, \"steps\": {json.encode(names.filter(key => is_step(key)))}}"
 }
 
-fn Request.body(self, extra: Str = "") -> Text {
-  var ingredients = List<Text>(), steps = List<Text>()
-  for (key, line) in @put {
-    entry = json.object().text("key", key)
-    if is_step(key) {
-      steps.push(entry.text("text", line.text).finish())
-    } else {
-      ingredients.push(entry.text("name", line.text).finish())
-    }
-  }
+fn Put.as_json(self, current: ModelRecipe) -> Text {
+  entry =
+    json.object().text("key", @key).text(if is_step(@key) { "text" } else { "name" }, @line.text)
+  position = @position else return entry.finish()
+  after: Text? = if position == 0 { none } else { current.others_in_part(@key)[position - 1] }
+  entry.put("after", after).finish()
+}
 
+fn Request.body(self, current: ModelRecipe, extra: Str) -> Text {
+  ingredients = @put.filter(put => not is_step(put.key)).map(put => put.as_json(current))
+  steps = @put.filter(put => is_step(put.key)).map(put => put.as_json(current))
   "\{{extra}, \"ingredients\": [{ingredients.join(",")}], \"steps\": [{steps.join(",")}]}"
 }
 
-fn Request.as_patch(self) -> Text {
-  @body("\"remove\": {by_part(@remove)}, \"revert\": {by_part(@revert)}")
+fn Request.as_patch(self, current: ModelRecipe) -> Text {
+  @body(current, "\"remove\": {by_part(@remove)}, \"revert\": {by_part(@revert)}")
 }
 
-fn expect_same(reply: Reply, expected: ModelRecipe) {
+fn Model.expect_shown(edit self, who: Who, reply: Reply) {
   doc = json.parse(reply.body)
   var shown = Map<Text, (Text, Text)>()
   for (part, field) in [("ingredients", "name"), ("steps", "text")] {
     for line in doc.at(part).items() {
-      shown[line.at("key").text()] = (line.at(field).text(), line.at("credit").at("name").text())
+      key = line.at("key").text()
+      expect not shown.has(key)
+      shown[key] = (line.at(field).text(), line.at("credit").at("name").text())
     }
   }
 
-  expect shown == Map.of_pairs(
-    expected.lines.map((key, line) => (copy key, (copy line.text, copy line.credit)))
-  )
+  expected = copy @recipes[Int(who)].lines
+  expect shown
+    == Map.of_pairs(expected.map((key, line) => (copy key, (copy line.text, copy line.credit))))
+
+  @learn_order(shown.keys().map(key => expected[key].spot))
+  @recipes[Int(who)].order = shown.keys()
 }
 
 // ## The test
@@ -173,21 +235,23 @@ fn expect_same(reply: Reply, expected: ModelRecipe) {
 data Kitchen { cooks: List<TestClient>, paths: List<Text>, model: Model, turn: Int = 0 }
 
 fn set_up() -> Kitchen {
-  first = Request {
-    put: [
-      ("egg", ModelLine { text: "eggs", credit: "ann" }),
-      ("oil", ModelLine { text: "olive oil", credit: "ann" }),
-      ("rice", ModelLine { text: "brown rice", credit: "ann" }),
-      ("fry", ModelLine { text: `Fry {egg}`, credit: "ann", needs: ["egg"] }),
-    ],
-  }
+  lines: Map<Text, ModelLine> = Map.of_pairs([
+    ("egg", ModelLine { text: "eggs", credit: "ann", spot: 1 }),
+    ("oil", ModelLine { text: "olive oil", credit: "ann", spot: 2 }),
+    ("rice", ModelLine { text: "brown rice", credit: "ann", spot: 3 }),
+    ("fry", ModelLine { text: `Fry {egg}`, credit: "ann", needs: ["egg"], spot: 4 }),
+    ("serve", ModelLine { text: "Serve", credit: "ann", spot: 5 }),
+  ])
 
+  first = ModelRecipe { lines, order: lines.keys() }
+  body = Request { put: lines.map((key, line) => Put { key, line }) }.body(first, `"title": "Rice"`)
   cooks = Who.all.map(who => add_account(who.name))
-  original = "/recipes/{cooks[0].post("/recipes", first.body(`"title": "Rice"`)).int_at("id")}"
+  original = "/recipes/{cooks[0].post("/recipes", body).int_at("id")}"
   versions =
     cooks[1..].map(cook => "/recipes/{cook.post("{original}/versions", `{}`).int_at("id")}")
-  recipes = List.filled(3, ModelRecipe { lines: Map.of_pairs(first.put) })
-  Kitchen { cooks, paths: [original] + versions, model: Model { recipes } }
+  var model = Model { recipes: List.filled(3, first), last_spot: 5 }
+  model.learn_order([1, 2, 3, 4, 5])
+  Kitchen { cooks, paths: [original] + versions, model }
 }
 
 fn Kitchen.version_texts(self) -> List<List<Text>> {
@@ -197,8 +261,9 @@ fn Kitchen.version_texts(self) -> List<List<Text>> {
 fn Kitchen.send(edit self, who: Who, edit_made: Edit) {
   if who == :ann and @model.status == :deleted { return }
   @turn += 1
-  request = request_for(edit_made, who, @turn, @model.recipes[Int(who)])
-  status = @cooks[Int(who)].patch(@paths[Int(who)], request.as_patch()).status()
+  current = copy @model.recipes[Int(who)]
+  request = request_for(edit_made, who, @turn, current)
+  status = @cooks[Int(who)].patch(@paths[Int(who)], request.as_patch(current)).status()
   expect status == if @model.apply(who, request) { 200 } else { 409 }
 }
 
@@ -222,9 +287,9 @@ fn Kitchen.play(edit self, action: Action) {
     }
   }
 
-  for at in 0..3 {
-    if at > 0 or @model.status != :deleted {
-      expect_same(@cooks[at].get(@paths[at]), @model.recipes[at])
+  for who in Who.all {
+    if who != :ann or @model.status != :deleted {
+      @model.expect_shown(who, @cooks[Int(who)].get(@paths[Int(who)]))
     }
   }
 }
