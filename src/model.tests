@@ -1,9 +1,9 @@
 // Runs generated edits on the server and on a model of NOTES.md's rules. The model stores no
 // differences: each of its recipes is a complete copy.
-import json
+import json { Json }
 import keys { FakeKeys }
 import server/scenarios { Reply, TestClient }
-import ./helpers { add_account, admin, admin_token, text_of, with_server }
+import ./helpers { add_account, admin, admin_token, borrow, text_of, with_server }
 
 with scenarios
 
@@ -18,16 +18,29 @@ type Step = fry | mix | serve
 // Where a line is asked to go. The number picks one of the other lines in its part.
 type Where = unsaid | first | after(u8)
 
+// What a line is to say. `as_in` takes the words from the same line of that cook's recipe.
+type Wording = new | new_amount | as_in(Who) | as_in_original
+
 type Edit =
-  | put_ingredient(Ingredient, Where)
-  | put_step(Step, Ingredient?, Ingredient?, Where)
+  | put_title(Wording)
+  | put_ingredient(Ingredient, Wording, Where)
+  | put_step(Step, Ingredient?, Ingredient?, Wording, Where)
   | remove_ingredient(Ingredient)
   | remove_with_its_steps(Ingredient)
   | remove_step(Step)
+  | revert_title
   | revert_ingredient(Ingredient)
   | revert_step(Step)
 
-type Action = by_author(Edit) | by_bo(Edit) | by_anyone(Who, Edit) | hide_or_show
+type Action =
+  | by_author(Edit)
+  | by_bo(Edit)
+  | by_anyone(Who, Edit, Edit?)
+  | hide_or_show
+  // These take several edits to line up, which chance would seldom do.
+  | clash(Ingredient, Step)
+  | strand(Ingredient, Step)
+  | move_and_put_back(Step, Where, Where)
 
 // ## The model
 
@@ -36,7 +49,8 @@ type Action = by_author(Edit) | by_bo(Edit) | by_anyone(Who, Edit) | hide_or_sho
 // in one order, they have to keep it in every recipe, whatever is edited, hidden or deleted.
 type Spot = Int
 
-data ModelLine { text: Text, credit: Text, needs: List<Text> = [], spot: Spot = 0 }
+data Words { text: Text, amount: Text? = none, needs: List<Text> = [] }
+data ModelLine { words: Words, credit: Text, spot: Spot }
 
 // A key that's touched but has no line was left out. `order` has the keys as they were last shown.
 data ModelRecipe { lines: Map<Text, ModelLine>, touched: Set<Text> = Set(), order: List<Text> = [] }
@@ -51,7 +65,7 @@ data Model {
 }
 
 fn ModelRecipe.others_in_part(self, key: Str) -> List<Text> {
-  @order.filter(other => other != key and is_step(other) == is_step(key))
+  @order.filter(other => other != key and part_of(other) == part_of(key))
 }
 
 fn Model.learn_order(edit self, spots: [Spot]) {
@@ -69,7 +83,7 @@ fn Model.spot_for(edit self, mine: ModelRecipe, put: Put, usual: ModelLine?) -> 
 
   var spots = mine.others_in_part(put.key).map(key => mine.lines[key].spot)
   at = put.position else spots.size
-  now_at = mine.order.filter(key => is_step(key) == is_step(put.key)).find(put.key)
+  now_at = mine.order.filter(key => part_of(key) == part_of(put.key)).find(put.key)
   if now_at == some(at) { return mine.lines[put.key].spot }
 
   @last_spot += 1
@@ -79,7 +93,7 @@ fn Model.spot_for(edit self, mine: ModelRecipe, put: Put, usual: ModelLine?) -> 
 }
 
 fn ModelRecipe.steps_needing(self, name: Str) -> List<Text> {
-  @lines.filter((_, line) => line.needs.any(need => need == name)).keys()
+  @lines.filter((_, line) => line.words.needs.any(need => need == name)).keys()
 }
 
 fn ModelRecipe.missing(self) -> List<Text> {
@@ -88,12 +102,21 @@ fn ModelRecipe.missing(self) -> List<Text> {
     .filter(name => not @lines.has(name) and not @steps_needing(name).is_empty())
 }
 
+fn ModelRecipe.left_out(self) -> List<Text> {
+  @touched.keys().filter(key => not @lines.has(key)).sorted()
+}
+
+// The ingredients that this line needs and the cook left out.
+fn ModelRecipe.clashes(self, line: ModelLine) -> List<Text> {
+  @left_out().filter(key => line.words.needs.has(key))
+}
+
 fn ModelRecipe.follow(edit self, original: ModelRecipe) {
   before = copy self
   @lines.retain((key, _) => before.touched.has(key))
   for key, line in original.lines {
     if before.touched.has(key) { continue }
-    if not line.needs.any(need => before.touched.has(need) and not before.lines.has(need)) {
+    if before.clashes(line).is_empty() {
       @lines[key] = line
     } else if before.lines.get(key) is some(seen) {
       @lines[key] = seen
@@ -110,25 +133,67 @@ fn Model.pass_on(edit self) {
 }
 
 // `position` is how many lines of its part have to come before it.
-data Put { key: Text, line: ModelLine, position: Int? = none }
+data Put { key: Text, words: Words, position: Int? = none }
 
 // One request, as the keys that it names.
 data Request { put: List<Put> = [], remove: List<Text> = [], revert: List<Text> = [] }
 
-// Returns false if the request has to be refused.
-fn Model.apply(edit self, who: Who, request: Request) -> Bool {
+// Whether a line at `spot` is known to have the same neighbors at `other`.
+fn Model.is_same_gap(self, mine: ModelRecipe, key: Str, spot: Spot, other: Spot) -> Bool {
+  mine.others_in_part(key)
+    .map(each => mine.lines[each].spot)
+    .all(
+      third => (@in_order.has((third, spot)) and @in_order.has((third, other)))
+        or (@in_order.has((spot, third)) and @in_order.has((other, third)))
+    )
+}
+
+fn Model.write(edit self, edit mine: ModelRecipe, who: Who, put: Put, said_inherited: [Text]) {
+  seen = copy mine.lines.get(put.key)
+  theirs: ModelLine? = if who != :ann and @status == :shown {
+    copy @recipes[0].lines.get(put.key)
+  } else {
+    none
+  }
+
+  earlier = [seen, theirs].filter_map(line => copy line)
+  credit = copy earlier.first_where(line => line.words == put.words)?.credit else who.name
+  line = ModelLine { words: put.words, credit, spot: @spot_for(mine, put, copy earlier.first()) }
+  if seen == some(line) { return }
+
+  // If no reply has yet shown where the original's spot falls among the cook's own, the server may
+  // say that it's here. The order that it then shows has to agree with all that's been learned.
+  if theirs is some(original)
+      and original.words == line.words
+      and original.credit == credit
+      and (@is_same_gap(mine, put.key, line.spot, original.spot) or said_inherited.has(put.key)) {
+    for third in mine.others_in_part(put.key).map(key => mine.lines[key].spot) {
+      is_after = @in_order.has((third, line.spot))
+      @learn_order(if is_after { [third, original.spot] } else { [original.spot, third] })
+    }
+
+    mine.lines[put.key] = original
+    mine.touched.swap_remove(put.key)
+  } else {
+    mine.lines[put.key] = line
+    mine.touched.add(put.key)
+  }
+}
+
+// Returns the code that the request has to be refused with, if any.
+fn Model.apply(edit self, who: Who, request: Request, said_inherited: [Text]) -> Text? {
   var mine = copy @recipes[Int(who)]
   is_following = who != :ann and @status == :shown
+  if not request.revert.is_empty() and not is_following { return "no_original" }
   for key in request.remove + request.revert {
     if not mine.lines.has(key)
         and not mine.touched.has(key)
         and not (is_following and @recipes[0].lines.has(key)) {
-      return false
+      return "no_such_line"
     }
   }
 
   for key in request.revert {
-    if not is_following { return false }
     if not mine.touched.has(key) { continue }
     mine.touched.swap_remove(key)
     mine.lines.swap_remove(key)
@@ -140,42 +205,52 @@ fn Model.apply(edit self, who: Who, request: Request) -> Bool {
     mine.touched.add(key)
   }
 
-  for put in request.put {
-    theirs: ModelLine? = if is_following { copy @recipes[0].lines.get(put.key) } else { none }
-    spot = @spot_for(mine, put, copy mine.lines.get(put.key) else theirs)
-    mine.lines[put.key] = ModelLine { ..put.line, spot }
-    mine.touched.add(put.key)
-  }
+  for put in request.put { @write(edit mine, who, put, said_inherited) }
 
-  if not mine.missing().is_empty() { return false }
-  if who == :ann or @status == :deleted { mine.touched.clear() }
+  if not mine.missing().is_empty() { return "missing_ingredient" }
+  if who == :ann or @status == :deleted { mine.forget_omissions() }
   @recipes[Int(who)] = mine
   @pass_on()
-  true
+  none
+}
+
+fn ModelRecipe.forget_omissions(edit self) {
+  for key in @left_out() { @touched.swap_remove(key) }
+}
+
+fn Model.source(self, who: Who, key: Str) -> Str {
+  mine = @recipes[Int(who)]
+  if mine.touched.has(key) { return "own" }
+  is_theirs = @status == :shown and @recipes[0].lines.get(key) == mine.lines.get(key)
+  if is_theirs { "inherited" } else { "copied" }
 }
 
 // ## Requests and replies
 
-fn ModelRecipe.put(self, key: Str, line: ModelLine, asked: Where) -> Request {
+fn ModelRecipe.put(self, key: Str, words: Words, asked: Where) -> Request {
   position: Int? = match asked {
     :unsaid => none
     :first => 0
     :after(choice) => min(Int(choice) % 2 + 1, @others_in_part(key).size)
   }
 
-  Request { put: [Put { key, line, position }] }
+  Request { put: [Put { key, words, position }] }
 }
 
-// Every line that's put has words of its own, made from `turn`.
-fn request_for(edit_made: Edit, who: Who, turn: Int, current: ModelRecipe) -> Request {
-  line = ModelLine { text: "turn {turn}", credit: who.name }
+// New words are made from `turn`, so no other line has them.
+fn Model.request_for(self, edit_made: Edit, who: Who, turn: Int) -> Request {
+  current = @recipes[Int(who)]
+  new = Words { text: "turn {turn}" }
   match edit_made {
-    :put_ingredient(each, asked) => current.put(each.name, line, asked)
-    :put_step(step, first, second, asked) => {
+    :put_title(wording) => current.put("title", @words(who, "title", wording, new), :unsaid)
+    :put_ingredient(each, wording, asked) =>
+      current.put(each.name, @words(who, each.name, wording, new), asked)
+    :put_step(step, first, second, wording, asked) => {
       needs = [first, second].filter_map(each => copy (try each).name)
-      text = line.text + needs.map(name => " \{{name}}").join("")
-      current.put(step.name, ModelLine { ..line, text, needs }, asked)
+      text = new.text + needs.map(name => " \{{name}}").join("")
+      current.put(step.name, @words(who, step.name, wording, Words { text, needs }), asked)
     }
+    :revert_title => Request { revert: ["title"] }
     :remove_ingredient(each) => Request { remove: [each.name] }
     :remove_with_its_steps(each) => Request {
       remove: current.steps_needing(each.name) + [copy each.name],
@@ -186,48 +261,138 @@ fn request_for(edit_made: Edit, who: Who, turn: Int, current: ModelRecipe) -> Re
   }
 }
 
-fn is_step(key: Str) -> Bool { Step.from_name(key) is not none }
+fn Model.words(self, who: Who, key: Str, wording: Wording, new: Words) -> Words {
+  from: Who = match wording {
+    :new => return new
+    :new_amount => who
+    :as_in(other) => other
+    :as_in_original => :ann
+  }
 
-fn by_part(names: [Text]) -> Text {
-  ingredients = json.encode(names.filter(key => not is_step(key)))
-  "\{\"ingredients\": {ingredients}, \"steps\": {json.encode(names.filter(key => is_step(key)))}}"
+  words = @recipes[Int(from)].lines.get(key)?.words else return new
+  if wording is :new_amount and part_of(key) == :ingredients {
+    return Words { text: words.text, amount: new.text }
+  }
+
+  words
+}
+
+type Part = title | ingredients | steps
+
+fn part_of(key: Str) -> Part {
+  if key == "title" { :title } else if Step.from_name(key) is none { :ingredients } else { :steps }
+}
+
+fn in_part(keys: [Text], part: Part) -> List<Text> { keys.filter(key => part_of(key) == part) }
+
+fn Request.parts(self) -> Set<Part> {
+  Set.of((@put.map(put => put.key) + @remove + @revert).map(key => part_of(key)))
 }
 
 fn Put.as_json(self, current: ModelRecipe) -> Text {
-  entry =
-    json.object().text("key", @key).text(if is_step(@key) { "text" } else { "name" }, @line.text)
+  field = if part_of(@key) == :steps { "text" } else { "name" }
+  var entry = json.object().text("key", @key).text(field, @words.text)
+  if @words.amount is some(amount) { entry = entry.text("amount", amount) }
   position = @position else return entry.finish()
   after: Text? = if position == 0 { none } else { current.others_in_part(@key)[position - 1] }
   entry.put("after", after).finish()
 }
 
-fn Request.body(self, current: ModelRecipe, extra: Str) -> Text {
-  ingredients = @put.filter(put => not is_step(put.key)).map(put => put.as_json(current))
-  steps = @put.filter(put => is_step(put.key)).map(put => put.as_json(current))
-  "\{{extra}, \"ingredients\": [{ingredients.join(",")}], \"steps\": [{steps.join(",")}]}"
+fn Request.body(self, current: ModelRecipe) -> Text {
+  var members = List<Text>()
+  for part in [Part.ingredients, :steps] {
+    entries = @put.filter(put => part_of(put.key) == part).map(put => put.as_json(current))
+    members.push("\"{part.name}\": [{entries.join(",")}]")
+  }
+
+  for put in @put {
+    if put.key == "title" { members.push("\"title\": {json.quote(put.words.text)}") }
+  }
+
+  for (name, keys) in [("remove", @remove), ("revert", @revert)] {
+    if keys.is_empty() { continue }
+    var named = json.object()
+      .put("ingredients", in_part(keys, :ingredients))
+      .put("steps", in_part(keys, :steps))
+    if keys.has("title") { named = named.put("title", true) }
+    members.push("\"{name}\": {named.finish()}")
+  }
+
+  "\{{members.join(",")}}"
 }
 
-fn Request.as_patch(self, current: ModelRecipe) -> Text {
-  @body(current, "\"remove\": {by_part(@remove)}, \"revert\": {by_part(@revert)}")
+data Credit is Json { name: Text }
+
+// A title, an ingredient or a step, as a reply has it.
+data Shown is Json {
+  key: Text = "title",
+  name: Text? = none,
+  text: Text? = none,
+  amount: Text? = none,
+  reads: Text? = none,
+  credit: Credit,
+  source: Text,
+}
+
+data HeldBack is Json { key: Text, needs: List<Text> }
+
+data Borrowed is Json {
+  original_is: Text,
+  omitted_ingredients: List<Text>,
+  omitted_steps: List<Text>,
+  held_back: List<HeldBack>,
+}
+
+data ShownRecipe is Json {
+  title: Shown,
+  ingredients: List<Shown>,
+  steps: List<Shown>,
+  borrowed: Borrowed? = none,
+}
+
+fn ShownRecipe.lines(self) -> List<Shown> { [@title] + @ingredients + @steps }
+
+fn Model.shown(self, who: Who, key: Str) -> Shown {
+  lines = @recipes[Int(who)].lines
+  ModelLine { words, credit, spot: _ } = lines[key]
+  plain = Shown { key, credit: Credit { name: credit }, source: @source(who, key) }
+  match part_of(key) {
+    :title => Shown { ..plain, text: words.text }
+    :ingredients => Shown { ..plain, name: words.text, amount: words.amount }
+    :steps => {
+      var reads = copy words.text
+      for need in words.needs { reads = reads.replace("\{{need}}", lines[need].words.text) }
+      Shown { ..plain, text: words.text, reads }
+    }
+  }
+}
+
+fn Model.borrowed(self, who: Who) -> Borrowed? {
+  if who == :ann { return none }
+  mine = @recipes[Int(who)]
+  held_back = @recipes[0].lines.filter_map((key, line) => {
+    if @status != :shown or mine.touched.has(key) or mine.clashes(line).is_empty() { return none }
+    HeldBack { key, needs: mine.clashes(line) }
+  })
+
+  Borrowed {
+    original_is: if @status == :shown { "followed" } else { @status.name },
+    omitted_ingredients: in_part(mine.left_out(), :ingredients),
+    omitted_steps: in_part(mine.left_out(), :steps),
+    held_back: held_back.sorted_by(step => step.key[..]),
+  }
 }
 
 fn Model.expect_shown(edit self, who: Who, reply: Reply) {
-  doc = json.parse(reply.body)
-  var shown = Map<Text, (Text, Text)>()
-  for (part, field) in [("ingredients", "name"), ("steps", "text")] {
-    for line in doc.at(part).items() {
-      key = line.at("key").text()
-      expect not shown.has(key)
-      shown[key] = (line.at(field).text(), line.at("credit").at("name").text())
-    }
-  }
-
+  shown = json.decode<ShownRecipe>(reply.body)
+  keys = shown.lines().map(line => line.key)
   expected = copy @recipes[Int(who)].lines
-  expect shown
-    == Map.of_pairs(expected.map((key, line) => (copy key, (copy line.text, copy line.credit))))
+  expect keys.sorted() == expected.keys().sorted()
+  for line in shown.lines() { expect line == @shown(who, line.key) }
+  expect shown.borrowed == @borrowed(who)
 
-  @learn_order(shown.keys().map(key => expected[key].spot))
-  @recipes[Int(who)].order = shown.keys()
+  @learn_order(keys.map(key => expected[key].spot))
+  @recipes[Int(who)].order = keys
 }
 
 // ## The test
@@ -235,22 +400,27 @@ fn Model.expect_shown(edit self, who: Who, reply: Reply) {
 data Kitchen { cooks: List<TestClient>, paths: List<Text>, model: Model, turn: Int = 0 }
 
 fn set_up() -> Kitchen {
-  lines: Map<Text, ModelLine> = Map.of_pairs([
-    ("egg", ModelLine { text: "eggs", credit: "ann", spot: 1 }),
-    ("oil", ModelLine { text: "olive oil", credit: "ann", spot: 2 }),
-    ("rice", ModelLine { text: "brown rice", credit: "ann", spot: 3 }),
-    ("fry", ModelLine { text: `Fry {egg}`, credit: "ann", needs: ["egg"], spot: 4 }),
-    ("serve", ModelLine { text: "Serve", credit: "ann", spot: 5 }),
-  ])
+  put: List<Put> = [
+    Put { key: "title", words: Words { text: "Rice" } },
+    Put { key: "egg", words: Words { text: "eggs", amount: "2" } },
+    Put { key: "oil", words: Words { text: "olive oil" } },
+    Put { key: "rice", words: Words { text: "brown rice" } },
+    Put { key: "fry", words: Words { text: `Fry {egg}`, needs: ["egg"] } },
+    Put { key: "serve", words: Words { text: "Serve" } },
+  ]
 
-  first = ModelRecipe { lines, order: lines.keys() }
-  body = Request { put: lines.map((key, line) => Put { key, line }) }.body(first, `"title": "Rice"`)
+  var first = ModelRecipe { lines: Map(), order: put.map(each => each.key) }
+  for spot, each in put {
+    first.lines[each.key] = ModelLine { words: each.words, credit: "ann", spot }
+  }
+
+  var model = Model { recipes: List.filled(3, first), last_spot: put.size }
+  model.recipes[0].touched = Set.of(first.order)
+  model.learn_order(List.filled_by(put.size, spot => spot))
+
   cooks = Who.all.map(who => add_account(who.name))
-  original = "/recipes/{cooks[0].post("/recipes", body).int_at("id")}"
-  versions =
-    cooks[1..].map(cook => "/recipes/{cook.post("{original}/versions", `{}`).int_at("id")}")
-  var model = Model { recipes: List.filled(3, first), last_spot: 5 }
-  model.learn_order([1, 2, 3, 4, 5])
+  original = "/recipes/{cooks[0].post("/recipes", Request { put }.body(first)).int_at("id")}"
+  versions = cooks[1..].map(cook => borrow(cook, original, `{}`))
   Kitchen { cooks, paths: [original] + versions, model }
 }
 
@@ -258,40 +428,83 @@ fn Kitchen.version_texts(self) -> List<List<Text>> {
   [1, 2].map(at => text_of(@cooks[at].get(@paths[at])))
 }
 
-fn Kitchen.send(edit self, who: Who, edit_made: Edit) {
+// Sends one patch, and compares every recipe. The second edit is only added if it's to another
+// part, since the model takes a position from the lines that were last shown.
+fn Kitchen.send(edit self, who: Who, edit_made: Edit, second: Edit? = none) {
   if who == :ann and @model.status == :deleted { return }
   @turn += 1
-  current = copy @model.recipes[Int(who)]
-  request = request_for(edit_made, who, @turn, current)
-  status = @cooks[Int(who)].patch(@paths[Int(who)], request.as_patch(current)).status()
-  expect status == if @model.apply(who, request) { 200 } else { 409 }
+  var request = @model.request_for(edit_made, who, @turn)
+  if second.map(each => @model.request_for(each, who, @turn)) is some(more)
+      and not request.parts().has_any(more.parts()) {
+    request = Request {
+      put: request.put + more.put,
+      remove: request.remove + more.remove,
+      revert: request.revert + more.revert,
+    }
+  }
+
+  reply = @cooks[Int(who)].patch(@paths[Int(who)], request.body(@model.recipes[Int(who)]))
+  lines = json.try_decode<ShownRecipe>(reply.body)?.lines() else []
+  said_inherited = lines.filter(line => line.source == "inherited").map(line => line.key)
+  if @model.apply(who, request, said_inherited) is some(code) {
+    expect reply.status() == 409 and reply.text_at("code") == code
+  } else {
+    expect reply.status() == 200
+    @model.expect_shown(who, reply)
+  }
+
+  @compare()
+}
+
+fn Kitchen.compare(edit self) {
+  for who in Who.all {
+    if who != :ann or @model.status != :deleted {
+      @model.expect_shown(who, @cooks[Int(who)].get(@paths[Int(who)]))
+    }
+  }
+
+  // Bo's account is the third.
+  listed = @cooks[1].get("/recipes?cook_id=3").text_at("items.0.title")
+  expect listed == @model.recipes[1].lines["title"].words.text
 }
 
 fn Kitchen.play(edit self, action: Action) {
   match action {
     :by_author(edit_made) => @send(:ann, edit_made)
     :by_bo(edit_made) => @send(:bo, edit_made)
-    :by_anyone(who, edit_made) => @send(who, edit_made)
-    :hide_or_show => match @model.status {
-      :shown => {
-        before = @version_texts()
-        expect admin().put("{@paths[0]}/hidden", "").status() == 204 and @version_texts() == before
-        @model.status = :hidden
-      }
-      :hidden => {
-        expect admin().delete("{@paths[0]}/hidden").status() == 204
-        @model.status = :shown
-        @model.pass_on()
-      }
-      :deleted => {}
+    :by_anyone(who, edit_made, second) => @send(who, edit_made, second)
+    :clash(ingredient, step) => {
+      @send(:bo, :remove_with_its_steps(ingredient))
+      @send(:ann, :put_step(step, ingredient, none, :new, :unsaid))
     }
+    :strand(ingredient, step) => {
+      @send(:bo, :put_step(step, ingredient, none, :new, :unsaid))
+      @send(:ann, :remove_with_its_steps(ingredient))
+    }
+    :move_and_put_back(step, away, back) => {
+      @send(:bo, :put_step(step, none, none, :new, away))
+      @send(:bo, :put_step(step, none, none, :as_in_original, back))
+    }
+    :hide_or_show => @hide_or_show()
+  }
+}
+
+fn Kitchen.hide_or_show(edit self) {
+  match @model.status {
+    :shown => {
+      before = @version_texts()
+      expect admin().put("{@paths[0]}/hidden", "").status() == 204 and @version_texts() == before
+      @model.status = :hidden
+    }
+    :hidden => {
+      expect admin().delete("{@paths[0]}/hidden").status() == 204
+      @model.status = :shown
+      @model.pass_on()
+    }
+    :deleted => {}
   }
 
-  for who in Who.all {
-    if who != :ann or @model.status != :deleted {
-      @model.expect_shown(who, @cooks[Int(who)].get(@paths[Int(who)]))
-    }
-  }
+  @compare()
 }
 
 type Few = List<Action> where it.size <= 3
@@ -309,7 +522,8 @@ test "the server agrees with a model that keeps complete copies" (
     expect kitchen.cooks[0].delete(kitchen.paths[0]).status() == 204
       and kitchen.version_texts() == before
     kitchen.model.status = :deleted
-    for edit version in kitchen.model.recipes { version.touched.clear() }
+    for edit version in kitchen.model.recipes { version.forget_omissions() }
+    kitchen.compare()
     for action in afterward { kitchen.play(action) }
   })
 }
