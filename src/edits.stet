@@ -17,32 +17,161 @@ pub const max_choices = 200
 // A place only gets this long after hundreds of lines have been put into the same gap.
 const max_place_size = 100
 
+spec fn is_put(puts: [Put], key: Key) -> Bool {
+  any put in puts { put.key == key }
+}
+
+spec fn names(edits: Edits, key: Key) -> Bool {
+  edits.revert.has(key) or edits.remove.has(key) or is_put(edits.put, key)
+}
+
+// The words of the last put under this key.
+spec fn words_put(puts: [Put], key: Key) -> Words? {
+  claim (result is not none) == is_put(puts, key)
+
+  last = try puts.last()
+  if last.key == key { last.words } else { words_put(puts[..puts.size - 1], key) }
+}
+
+spec fn is_chosen(layers: Layers, key: Key) -> Bool {
+  layers.changes.get(key) is some(:written(_)) | some(:omitted)
+}
+
+// The service is standing in for this line of a followed original, for as long as it has to.
+spec fn is_provisional(layers: Layers, key: Key) -> Bool {
+  layers.original is :followed(_) and layers.changes.get(key) is some(:kept(_)) | some(:held_back)
+}
+
+// The line is credited to the cook, or to whoever had the credit for the same words on it.
+spec fn is_fairly_credited(before: Layers, key: Key, line: Line, cook: Int) -> Bool {
+  line.credit == cook
+    or (before.line(key) is some(was) and was.words == line.words and was.credit == line.credit)
+    or (before.original.line(key) is some(theirs)
+      and theirs.words == line.words
+      and theirs.credit == line.credit)
+}
+
 // Makes all of the edits or none. Steps only have to have their ingredients once all are made.
 pub fn apply(before: Recipe, edits: Edits, cook: Int) -> Recipe {
-  var layers = copy before.layers
-  for key in edits.revert { revert(edit layers, key) }
-  for key in edits.remove { remove(edit layers, key) }
+  claim if succeeds { identical(result.layers.original, before.layers.original) }
 
-  var orders = Part.all.map(part => Order.of(layers, part))
-  for put in edits.put {
-    edit in_order = orders[Int(put.key.part)]
-    place = as_inherited(layers, in_order, put, place_for(layers, in_order, put))
-    in_order.put(put.key, place)
-    write(edit layers, put.key, put.words, place, cook)
+  // A line that isn't named stays as it is. Only one that was copied or held back may give way, and
+  // then to just what the original has.
+  claim every key: Key {
+    if succeeds and not names(edits, key) {
+      if is_provisional(before.layers, key) {
+        not is_chosen(result.layers, key)
+          and (result.line(key) == before.line(key)
+            or result.line(key) == before.layers.original.line(key))
+      } else {
+        result.line(key) == before.line(key)
+          and result.layers.changes.get(key) == before.layers.changes.get(key)
+      }
+    }
   }
 
+  // A line that's put has those words. But sending a copy as it is doesn't stop it giving way.
+  claim every key: Key {
+    if succeeds and words_put(edits.put, key) is some(words) {
+      result.line(key)?.words == words
+        or (is_provisional(before.layers, key) and before.line(key)?.words == words)
+    }
+  }
+
+  // A line that's removed is gone, and stays out for as long as there's an original.
+  claim every key in edits.remove {
+    if succeeds and not is_put(edits.put, key) {
+      result.line(key) is none
+        and (before.layers.original is :absent or result.layers.changes.get(key) is some(:omitted))
+    }
+  }
+
+  // A line of the cook's that's reverted is just what the original has, and isn't stored.
+  claim every key in edits.revert {
+    if succeeds
+        and is_chosen(before.layers, key)
+        and not edits.remove.has(key)
+        and not is_put(edits.put, key) {
+      result.line(key) == before.layers.original.line(key) and not result.layers.changes.has(key)
+    }
+  }
+
+  // Whatever the cook changes is stored as their own, where no edit of the author's can reach it.
+  claim every key: Key {
+    if succeeds and result.line(key) is some(line) {
+      result.layers.changes.get(key) is some(:written(_))
+        or before.line(key) == some(line)
+        or before.layers.original.line(key) == some(line)
+    }
+  }
+
+  claim every key: Key {
+    if succeeds and result.line(key) is some(line) {
+      is_fairly_credited(before.layers, key, line, cook)
+    }
+  }
+
+  var layers = copy before.layers
+  revert_all(edit layers, edits.revert)
+  remove_all(edit layers, edits.remove)
+  put_all(edit layers, edits.put, cook)
   if layers.changes.count((_, change) => change.is_choice()) > max_choices {
     fail Refusal.too_many_lines
   }
 
-  // The edits may have freed a step that was held back, or left a kept ingredient unused.
-  after = Recipe.of(layers)
-  if after.layers.original is :followed(source) { return after.following(source) }
-  after
+  settled(Recipe.of(layers))
+}
+
+// A cook's edits may have freed a step that was held back, or left a kept ingredient unused.
+fn settled(take edited: Recipe) -> Recipe {
+  claim identical(result.layers.original, (old edited).layers.original)
+  claim every key: Key {
+    if is_provisional((old edited).layers, key) {
+      not is_chosen(result.layers, key)
+        and (result.line(key) == (old edited).line(key)
+          or result.line(key) == (old edited).layers.original.line(key))
+    } else {
+      result.line(key) == (old edited).line(key)
+        and result.layers.changes.get(key) == (old edited).layers.changes.get(key)
+    }
+  }
+
+  if edited.layers.original is :followed(source) { return edited.following(source) }
+  edited
 }
 
 fn knows(layers: Layers, key: Key) -> Bool {
   layers.changes.has(key) or layers.original.line(key) is not none
+}
+
+fn revert_all(edit layers: Layers, keys: [Key]) {
+  claim identical(layers.original, (old layers).original)
+  claim if succeeds { keys.is_empty() or layers.original is :followed(_) }
+  claim every key: Key {
+    if succeeds {
+      layers.changes.get(key)
+        == if keys.has(key) and is_chosen(old layers, key) {
+          none
+        } else {
+          (old layers).changes.get(key)
+        }
+    }
+  }
+
+  for at, key in keys {
+    invariant identical(layers.original, (old layers).original)
+    invariant at == 0 or layers.original is :followed(_)
+    invariant every other: Key {
+      layers.changes.get(other)
+        == if keys[..at].has(other) and is_chosen(old layers, other) {
+          none
+        } else {
+          (old layers).changes.get(other)
+        }
+    }
+
+    revert(edit layers, key)
+  }
 }
 
 fn revert(edit layers: Layers, key: Key) {
@@ -50,6 +179,40 @@ fn revert(edit layers: Layers, key: Key) {
   if not knows(layers, key) { fail Refusal.no_such_line(key) }
   if layers.changes.get(key) is some(change) and change.is_choice() {
     layers.changes.swap_remove(key)
+  }
+}
+
+spec fn is_removed(layers: Layers, key: Key) -> Bool {
+  if layers.original is :absent {
+    not layers.changes.has(key)
+  } else {
+    layers.changes.get(key) is some(:omitted)
+  }
+}
+
+fn remove_all(edit layers: Layers, keys: [Key]) {
+  claim identical(layers.original, (old layers).original)
+  claim every key: Key {
+    if succeeds {
+      if keys.has(key) {
+        is_removed(layers, key)
+      } else {
+        layers.changes.get(key) == (old layers).changes.get(key)
+      }
+    }
+  }
+
+  for at, key in keys {
+    invariant identical(layers.original, (old layers).original)
+    invariant every other: Key {
+      if keys[..at].has(other) {
+        is_removed(layers, other)
+      } else {
+        layers.changes.get(other) == (old layers).changes.get(other)
+      }
+    }
+
+    remove(edit layers, key)
   }
 }
 
@@ -63,6 +226,37 @@ fn remove(edit layers: Layers, key: Key) {
     layers.changes.swap_remove(key)
   } else {
     layers.changes[key] = :omitted
+  }
+}
+
+// What has become of this key, once these lines have been put.
+spec fn shows_puts(before: Layers, after: Layers, puts: [Put], key: Key, cook: Int) -> Bool {
+  if words_put(puts, key) is some(words) {
+    after.line(key) is some(line)
+      and line.words == words
+      and is_fairly_credited(before, key, line, cook)
+      and (after.changes.get(key) is none | some(:written(_))
+        or after.changes.get(key) == before.changes.get(key))
+  } else {
+    after.changes.get(key) == before.changes.get(key)
+  }
+}
+
+fn put_all(edit layers: Layers, puts: [Put], cook: Int) {
+  claim identical(layers.original, (old layers).original)
+  claim every key: Key {
+    if succeeds { shows_puts(old layers, layers, puts, key, cook) }
+  }
+
+  var orders = Part.all.map(part => Order.of(layers, part))
+  for at, put in puts {
+    invariant identical(layers.original, (old layers).original)
+    invariant every key: Key { shows_puts(old layers, layers, puts[..at], key, cook) }
+
+    edit in_order = orders[Int(put.key.part)]
+    place = as_inherited(layers, in_order, put, place_for(layers, in_order, put))
+    in_order.put(put.key, place)
+    write(edit layers, put.key, put.words, place, cook)
   }
 }
 
