@@ -17,6 +17,8 @@ pub const max_choices = 200
 // A place only gets this long after hundreds of lines have been put into the same gap.
 const max_place_size = 100
 
+// ## Terms for the claims
+
 spec fn is_put(puts: [Put], key: Key) -> Bool {
   any put in puts { put.key == key }
 }
@@ -51,8 +53,84 @@ spec fn is_fairly_credited(before: Layers, key: Key, line: Line, cook: Int) -> B
       and theirs.credit == line.credit)
 }
 
+spec fn is_known(layers: Layers, key: Key) -> Bool {
+  layers.changes.has(key) or layers.original.line(key) is not none
+}
+
+spec fn has_no_repeats(keys: [Key]) -> Bool {
+  every at, key in keys { not keys[..at].has(key) }
+}
+
+spec fn puts_each_once(puts: [Put]) -> Bool {
+  every at, put in puts { not is_put(puts[..at], put.key) }
+}
+
+spec fn names_each_once(edits: Edits) -> Bool {
+  has_no_repeats(edits.revert)
+    and has_no_repeats(edits.remove)
+    and puts_each_once(edits.put)
+    and (every key in edits.revert { not edits.remove.has(key) and not is_put(edits.put, key) })
+    and (every key in edits.remove { not is_put(edits.put, key) })
+}
+
+// What the cook is asking this line to say.
+spec fn words_asked(before: Layers, edits: Edits, key: Key) -> Words? {
+  if is_put(edits.put, key) { return words_put(edits.put, key) }
+  if edits.remove.has(key) { return none }
+  if edits.revert.has(key) and is_chosen(before, key) { return before.original.line(key)?.words }
+  before.line(key)?.words
+}
+
+// Each line that's to follow another names one that was there, or has been put by then.
+spec fn has_its_spots(puts: [Put], was_there: fn(Key) -> Bool) -> Bool {
+  every at, put in puts {
+    if put.spot is some(:after(earlier)) {
+      earlier != put.key
+        and earlier.part == put.key.part
+        and (was_there(earlier) or is_put(puts[..at], earlier))
+    } else {
+      true
+    }
+  }
+}
+
+spec fn has_its_ingredients(before: Layers, edits: Edits) -> Bool {
+  every key: Key {
+    if key.part == :step and words_asked(before, edits, key) is some(words) {
+      every name in words.needs {
+        words_asked(before, edits, Key { part: :ingredient, name }) is not none
+      }
+    } else {
+      true
+    }
+  }
+}
+
+spec fn choices(layers: Layers) -> Int { layers.changes.count((_, change) => change.is_choice()) }
+
+// What a patch has to do to be sure of being accepted. The count takes no credit for the lines that
+// the patch itself frees.
+spec fn is_valid(before: Layers, edits: Edits) -> Bool {
+  without_puts = Edits { revert: edits.revert, remove: edits.remove }
+  names_each_once(edits)
+    and (edits.revert.is_empty() or before.original is :followed(_))
+    and (every key in edits.revert { is_known(before, key) })
+    and (every key in edits.remove { is_known(before, key) })
+    and has_its_spots(edits.put, key => words_asked(before, without_puts, key) is not none)
+    and has_its_ingredients(before, edits)
+    and choices(before)
+        + edits.remove.count(key => not is_chosen(before, key))
+        + edits.put.count(put => not is_chosen(before, put.key))
+      <= 200
+}
+
+// ## Applying edits
+
 // Makes all of the edits or none. Steps only have to have their ingredients once all are made.
 pub fn apply(before: Recipe, edits: Edits, cook: Int) -> Recipe {
+  // A valid patch is accepted, unless it puts a line in a gap that has no room left.
+  claim if is_valid(before.layers, edits) { succeeds or fails Refusal.crowded_spot(_) }
+
   claim if succeeds { identical(result.layers.original, before.layers.original) }
 
   // A line that isn't named stays as it is. Only one that was copied or held back may give way, and
@@ -147,6 +225,13 @@ fn knows(layers: Layers, key: Key) -> Bool {
 fn revert_all(edit layers: Layers, keys: [Key]) {
   claim identical(layers.original, (old layers).original)
   claim if succeeds { keys.is_empty() or layers.original is :followed(_) }
+  claim if (keys.is_empty() or (old layers).original is :followed(_))
+      and has_no_repeats(keys)
+      and every key in keys { is_known(old layers, key) } {
+    succeeds
+  }
+
+  claim choices(layers) <= choices(old layers)
   claim every key: Key {
     if succeeds {
       layers.changes.get(key)
@@ -161,6 +246,7 @@ fn revert_all(edit layers: Layers, keys: [Key]) {
   for at, key in keys {
     invariant identical(layers.original, (old layers).original)
     invariant at == 0 or layers.original is :followed(_)
+    invariant choices(layers) <= choices(old layers)
     invariant every other: Key {
       layers.changes.get(other)
         == if keys[..at].has(other) and is_chosen(old layers, other) {
@@ -191,6 +277,11 @@ spec fn is_removed(layers: Layers, key: Key) -> Bool {
 }
 
 fn remove_all(edit layers: Layers, keys: [Key]) {
+  claim if has_no_repeats(keys) and every key in keys { is_known(old layers, key) } { succeeds }
+  claim if succeeds and has_no_repeats(keys) {
+    choices(layers) <= choices(old layers) + keys.count(key => not is_chosen(old layers, key))
+  }
+
   claim identical(layers.original, (old layers).original)
   claim every key: Key {
     if succeeds {
@@ -204,6 +295,11 @@ fn remove_all(edit layers: Layers, keys: [Key]) {
 
   for at, key in keys {
     invariant identical(layers.original, (old layers).original)
+    invariant if has_no_repeats(keys) {
+      choices(layers)
+        <= choices(old layers) + keys[..at].count(done => not is_chosen(old layers, done))
+    }
+
     invariant every other: Key {
       if keys[..at].has(other) {
         is_removed(layers, other)
@@ -243,6 +339,14 @@ spec fn shows_puts(before: Layers, after: Layers, puts: [Put], key: Key, cook: I
 }
 
 fn put_all(edit layers: Layers, puts: [Put], cook: Int) {
+  claim if has_its_spots(puts, key => (old layers).line(key) is not none) {
+    succeeds or fails Refusal.crowded_spot(_)
+  }
+
+  claim if succeeds and puts_each_once(puts) {
+    choices(layers) <= choices(old layers) + puts.count(put => not is_chosen(old layers, put.key))
+  }
+
   claim identical(layers.original, (old layers).original)
   claim every key: Key {
     if succeeds { shows_puts(old layers, layers, puts, key, cook) }
@@ -252,6 +356,17 @@ fn put_all(edit layers: Layers, puts: [Put], cook: Int) {
   for at, put in puts {
     invariant identical(layers.original, (old layers).original)
     invariant every key: Key { shows_puts(old layers, layers, puts[..at], key, cook) }
+    invariant orders.size == 3
+    invariant every key: Key {
+      if is_put(puts[..at], key) or (old layers).line(key) is not none {
+        orders[Int(key.part)].has(key)
+      }
+    }
+
+    invariant if puts_each_once(puts) {
+      choices(layers)
+        <= choices(old layers) + puts[..at].count(done => not is_chosen(old layers, done.key))
+    }
 
     edit in_order = orders[Int(put.key.part)]
     place = as_inherited(layers, in_order, put, place_for(layers, in_order, put))

@@ -45,7 +45,15 @@ data Ranked { key: Key, rank: Rank }
 // The lines of one part of a recipe, in order.
 pub type Order { entries: List<Ranked> }
 
+pub spec fn Order.has(self, key: Key) -> Bool {
+  any entry in @entries { entry.key == key }
+}
+
 pub fn Order.of(layers: Layers, part: Part) -> Order {
+  claim every key: Key {
+    result.has(key) == (key.part == part and layers.line(key) is not none)
+  }
+
   var entries = layers.keys().filter_map(key => {
     if key.part != part { return none }
     Ranked { rank: rank(key, (try layers.line(key)).place), key }
@@ -55,13 +63,19 @@ pub fn Order.of(layers: Layers, part: Part) -> Order {
   Order { entries }
 }
 
-pub fn Order.keys(self) -> List<Key> { @entries.map(entry => entry.key) }
+pub fn Order.keys(self) -> List<Key> {
+  claim every key: Key { result.has(key) == @has(key) }
+
+  @entries.map(entry => entry.key)
+}
 
 pub type Spot = first | after(Key) | last
 
 // Returns the place that puts a line at `spot`, or none if that's after a line which isn't here. A
 // line that's there already stays in its `usual` place, so that it doesn't count as changed.
 pub fn Order.place_at(self, spot: Spot, key: Key, usual: Place?) -> Place? {
+  claim (result is none) == (spot is :after(earlier) and (earlier == key or not @has(earlier)))
+
   others = @entries.filter(entry => entry.key != key)
   at = match spot {
     :first => 0
@@ -88,6 +102,8 @@ pub fn Order.has_line_between(self, key: Key, from: [Int], to: [Int]) -> Bool {
 
 // Records that a line has been added or moved.
 pub fn Order.put(edit self, key: Key, place: [Int]) {
+  claim every other: Key { @has(other) == (other == key or (old self).has(other)) }
+
   @entries.retain(entry => entry.key != key)
   new = Ranked { key, rank: rank(key, place) }
   @entries.insert(@entries.partition_point(entry => entry.rank < new.rank), new)
