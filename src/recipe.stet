@@ -298,6 +298,16 @@ pub fn Recipe.after_loss(self, loss: Loss) -> Recipe {
     if loss == :hidden { is_chosen(result, key) == is_chosen(self, key) }
   }
 
+  // What the cook wrote stays theirs, and all that's new is a copy.
+  claim every key: Key {
+    if @layers.changes.get(key) is some(change)
+        and (change is :written(_) or (change is :omitted and loss == :hidden)) {
+      result.layers.changes.get(key) == some(change)
+    } else {
+      result.layers.changes.get(key) is none | some(:kept(_))
+    }
+  }
+
   var changes = @layers.changes.filter((_, change) => change.outlasts(loss))
   spec lasting = changes
   keys = @layers.keys()

@@ -6,7 +6,8 @@ import server/db { Tx }
 import server/row
 import ./access { Cook, Header, Recipes }
 import ./lines { Key, Line, Part, Place, Words }
-import ./recipe { Change, Changes, Layers, Original, Recipe }
+import ./mentions
+import ./recipe { Change, Changes, Layers, Loss, Original, Recipe, Source }
 
 type State = written | omitted | kept | held_back
 State is Row
@@ -22,7 +23,21 @@ data LineRow is Row {
   credit_id: Int? = none,
 }
 
+// A row doesn't store what a step needs, since that's found in its text again.
+spec fn is_storable(key: Key, change: Change) -> Bool {
+  :written(line) | :kept(line) = change else return true
+  if key.part == :step {
+    line.words.amount is none and mentions.names_in(line.words.text) == some(line.words.needs)
+  } else {
+    line.words.needs.is_empty()
+  }
+}
+
 fn LineRow.of(recipe_id: Int, key: Key, change: Change) -> LineRow {
+  claim result.recipe_id == recipe_id and result.key() == key
+  claim (result.state is :written | :omitted) == (change is :written(_) | :omitted)
+  claim if is_storable(key, change) { result.change() == change }
+
   state: State = match change {
     :written(_) => :written
     :omitted => :omitted
@@ -189,8 +204,7 @@ pub fn update(
   after = change(before)
   Difference.of(locked.header.id, before, after).write(edit tx)
   if not locked.header.is_version and not locked.header.is_hidden {
-    edited = after.as_source()
-    update_versions(edit tx, locked, before, version => version.following(edited))
+    update_versions(edit tx, locked, before, :shown(after.as_source()))
   }
 
   after
@@ -202,13 +216,8 @@ pub fn set_hidden(edit tx: Tx, original: Locked, is_hidden: Bool) {
   if is_hidden == original.header.is_hidden { return }
 
   current = load(edit tx, original.header)
-  source = current.as_source()
-  update_versions(edit tx, original, current, version => if is_hidden {
-    version.after_loss(:hidden)
-  } else {
-    version.following(source)
-  })
-
+  event: Event = if is_hidden { :lost(:hidden) } else { :shown(current.as_source()) }
+  update_versions(edit tx, original, current, event)
   tx.must_change(
     "update {access.all_recipes()} set is_hidden = {is_hidden} where id = {original.header.id}"
   )
@@ -218,25 +227,26 @@ pub fn set_hidden(edit tx: Tx, original: Locked, is_hidden: Bool) {
 pub fn delete(edit tx: Tx, locked: Locked) {
   id = locked.header.id
   if not locked.header.is_version {
-    update_versions(
-      edit tx,
-      locked,
-      load(edit tx, locked.header),
-      version => version.after_loss(:deleted),
-    )
+    update_versions(edit tx, locked, load(edit tx, locked.header), :lost(:deleted))
     tx.execute("update {access.all_recipes()} set original_id = null where original_id = {id}")
   }
 
   tx.must_change("delete from {access.all_recipes()} where id = {id}")
 }
 
-// Saves what `change` makes of each version of an original, which was `before` until now.
-fn update_versions(
-  edit tx: Tx,
-  original: Locked,
-  before: Recipe,
-  change: pure fn(Recipe) -> Recipe,
-) {
+// What has happened to an original. It's `shown` as these lines after an edit, or after being
+// hidden.
+type Event = shown(Source) | lost(Loss)
+
+fn Event.applied_to(self, version: Recipe) -> Recipe {
+  match self {
+    :shown(source) => version.following(source)
+    :lost(loss) => version.after_loss(loss)
+  }
+}
+
+// Saves what the event makes of each version of an original, which was `before` until now.
+fn update_versions(edit tx: Tx, original: Locked, before: Recipe, event: Event) {
   inherited: Original = if original.header.is_hidden {
     :hidden
   } else {
@@ -244,13 +254,7 @@ fn update_versions(
   }
 
   for batch in versions_of(edit tx, original.header.id).chunks(versions_per_batch) {
-    var difference = Difference {}
-    for id, changes in changes_of(edit tx, batch) {
-      version = assemble(inherited, changes)
-      difference.add(id, version, change(version))
-    }
-
-    difference.write(edit tx)
+    Difference.of_versions(changes_of(edit tx, batch), inherited, event).write(edit tx)
   }
 }
 
@@ -261,20 +265,116 @@ fn versions_of(edit tx: Tx, original_id: Int) -> List<Int> {
 // The rows to delete and then insert, so that some recipes are stored as they now are.
 type Difference { stale: List<(Int, Key)> = [], fresh: List<LineRow> = [] }
 
-fn Difference.of(id: Int, before: Recipe, after: Recipe) -> Difference {
-  var difference = Difference {}
-  difference.add(id, before, after)
-  difference
+// Once it's written, a recipe that was stored as `before` is stored as just `after`.
+spec fn Difference.turns(self, id: Int, before: Changes, after: Changes) -> Bool {
+  (every key: Key {
+    @stale.has((id, key)) == (before.has(key) and before.get(key) != after.get(key))
+  })
+    and (every key, change in after {
+      before.get(key) == some(change) or @fresh.has(LineRow.of(id, key, change))
+    })
+    and every added in @fresh {
+      added.recipe_id != id
+        or (after.get(added.key()) is some(change)
+          and before.get(added.key()) != some(change)
+          and added == LineRow.of(id, added.key(), change))
+    }
 }
 
-fn Difference.add(edit self, id: Int, before: Recipe, after: Recipe) {
+spec fn Difference.touches(self, id: Int) -> Bool {
+  (any removed in @stale { removed.0 == id }) or any added in @fresh { added.recipe_id == id }
+}
+
+fn Difference.of(id: Int, before: Recipe, after: Recipe) -> Difference {
+  claim result.turns(id, before.layers.changes, after.layers.changes)
+  claim every other: Int { other == id or not result.touches(other) }
+
+  var difference = Difference {}
   for key, change in before.layers.changes {
-    if after.layers.changes.get(key) != some(change) { @stale.push((id, key)) }
+    if after.layers.changes.get(key) != some(change) { difference.stale.push((id, key)) }
   }
 
   for key, change in after.layers.changes {
-    if before.layers.changes.get(key) != some(change) { @fresh.push(LineRow.of(id, key, change)) }
+    if before.layers.changes.get(key) != some(change) {
+      difference.fresh.push(LineRow.of(id, key, change))
+    }
   }
+
+  difference
+}
+
+// What the event does to the rows of one version, which has these changes.
+fn Difference.of_version(
+  id: Int,
+  changes: Changes,
+  inherited: Original,
+  event: Event,
+) -> Difference {
+  claim if succeeds {
+    result.turns(id, changes, event.applied_to(assemble(inherited, changes)).layers.changes)
+  }
+
+  claim every other: Int {
+    if succeeds { other == id or not result.touches(other) }
+  }
+
+  // No row that the borrower wrote is ever deleted, nor an omission unless the original is deleted.
+  claim every key, change in changes {
+    if succeeds
+        and (change is :written(_) or (change is :omitted and event is not :lost(:deleted))) {
+      not result.stale.has((id, key))
+    }
+  }
+
+  // Nothing is put down as the borrower's own choice.
+  claim if succeeds {
+    every added in result.fresh { added.state is :kept | :held_back }
+  }
+
+  version = assemble(inherited, changes)
+  Difference.of(id, version, event.applied_to(version))
+}
+
+spec fn Difference.agrees_with(self, other: Difference, id: Int) -> Bool {
+  (every key: Key { @stale.has((id, key)) == other.stale.has((id, key)) })
+    and (every added in other.fresh { @fresh.has(added) })
+    and every added in @fresh { added.recipe_id != id or other.fresh.has(added) }
+}
+
+// The same for several versions, by their ids.
+fn Difference.of_versions(
+  stored: Map<Int, Changes>,
+  inherited: Original,
+  event: Event,
+) -> Difference {
+  // No version is left out, and nothing else is written.
+  claim every id, changes in stored {
+    if succeeds {
+      result.agrees_with(Difference.of_version(id, changes, inherited, event), id)
+    }
+  }
+
+  claim every id: Int {
+    if succeeds { stored.has(id) or not result.touches(id) }
+  }
+
+  var all = Difference {}
+  for id, changes in stored {
+    invariant every done, its_changes in stored {
+      _rest.has(done)
+        or all.agrees_with(Difference.of_version(done, its_changes, inherited, event), done)
+    }
+
+    invariant every other: Int {
+      not all.touches(other) or (stored.has(other) and not _rest.has(other))
+    }
+
+    Difference { stale, fresh } = Difference.of_version(id, changes, inherited, event)
+    all.stale.append(stale)
+    all.fresh.append(fresh)
+  }
+
+  all
 }
 
 fn Difference.write(self, edit tx: Tx) {
