@@ -14,6 +14,17 @@ import ./accounts
 import ./database
 import ./requests
 import ./routes
+import ./storage
+
+// Only these write to the database, so no route can change an original and pass its versions by.
+claim never uses Db.write except [
+  accounts.add_account,
+  accounts.replace_token,
+  storage.add,
+  storage.update,
+  storage.set_hidden,
+  storage.delete,
+]
 
 fn add_routes(edit router: http.Router<Text>) {
   accounts.add_routes(edit router)

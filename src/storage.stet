@@ -91,6 +91,10 @@ fn load_over(edit tx: Tx, id: Int, take original: Original) -> Recipe {
 }
 
 fn changes_of(edit tx: Tx, ids: [Int]) -> Map<Int, Changes> {
+  claim every id: Int {
+    if succeeds { result.has(id) == ids.has(id) }
+  }
+
   var changes = Map.of(ids, id => (id, Map<Key, Change>()))
   for each in tx.all<LineRow>("select * from {access.all_lines()} where recipe_id = any({ids})") {
     changes[each.recipe_id].put(each.key(), each.change())
@@ -179,7 +183,13 @@ pub fn add_version(
   (add(edit tx, cook, id, new), new)
 }
 
+spec fn has_saved(id: Int, before: Changes, after: Recipe) -> Bool {
+  any Difference.write(written, _) returned _ { written.turns(id, before, after.layers.changes) }
+}
+
 fn add(edit tx: Tx, cook: Cook, original_id: Int?, new: Recipe) -> Header {
+  claim if succeeds { has_saved(result.id, Map(), new) }
+
   access.lock_account(edit tx, cook)  // so that two requests can't both take the last place
   mine = access.own_recipes(cook)
   if row.required(tx.one<Int>("select count(*) from {mine}")) >= max_recipes_per_cook {
@@ -194,12 +204,39 @@ fn add(edit tx: Tx, cook: Cook, original_id: Int?, new: Recipe) -> Header {
   header
 }
 
+// This original's versions have been given these lines to follow.
+spec fn has_passed_on(original: Locked, current: Recipe) -> Bool {
+  any update_versions(_, locked, _, event) returned _ {
+    locked.header == original.header
+      and event is :shown(source)
+      and every key: Key { source.lines.value.get(key) == current.line(key) }
+  }
+}
+
+spec fn has_passed_on_loss(original: Locked, loss: Loss) -> Bool {
+  any update_versions(_, locked, _, event) returned _ {
+    locked.header == original.header and event is :lost(told) and told == loss
+  }
+}
+
 // Saves what `change` makes of the recipe, and returns that. Its versions follow it.
 pub fn update(
   edit tx: Tx,
   locked: Locked,
   change: pure fn(Recipe) -> Recipe fails error.Error,
 ) -> Recipe {
+  claim if succeeds {
+    any load(_, header) returned loaded {
+      header == locked.header and has_saved(header.id, loaded.layers.changes, result)
+    }
+  }
+
+  claim if succeeds and not locked.header.is_version and not locked.header.is_hidden {
+    has_passed_on(locked, result)
+  }
+
+  claim if locked.header.is_hidden { update_versions never called }
+
   before = load(edit tx, locked.header)
   after = change(before)
   Difference.of(locked.header.id, before, after).write(edit tx)
@@ -213,6 +250,16 @@ pub fn update(
 // While an original is hidden, its versions have their own copies, so its author's edits don't
 // reach anyone until a moderator has shown it again.
 pub fn set_hidden(edit tx: Tx, original: Locked, is_hidden: Bool) {
+  claim if succeeds and is_hidden and not original.header.is_hidden {
+    has_passed_on_loss(original, :hidden)
+  }
+
+  claim if succeeds and not is_hidden and original.header.is_hidden {
+    any load(_, header) returned current {
+      header == original.header and has_passed_on(original, current)
+    }
+  }
+
   if is_hidden == original.header.is_hidden { return }
 
   current = load(edit tx, original.header)
@@ -225,6 +272,8 @@ pub fn set_hidden(edit tx: Tx, original: Locked, is_hidden: Bool) {
 
 // An original's versions get their own copies of its lines first.
 pub fn delete(edit tx: Tx, locked: Locked) {
+  claim if succeeds and not locked.header.is_version { has_passed_on_loss(locked, :deleted) }
+
   id = locked.header.id
   if not locked.header.is_version {
     update_versions(edit tx, locked, load(edit tx, locked.header), :lost(:deleted))
@@ -247,15 +296,45 @@ fn Event.applied_to(self, version: Recipe) -> Recipe {
 
 // Saves what the event makes of each version of an original, which was `before` until now.
 fn update_versions(edit tx: Tx, original: Locked, before: Recipe, event: Event) {
+  // Every version that's found is updated, however many batches that takes.
+  claim if succeeds {
+    any versions_of(_, original_id) returned ids {
+      original_id == original.header.id and every id in ids { was_updated(id, event) }
+    }
+  }
+
   inherited: Original = if original.header.is_hidden {
     :hidden
   } else {
     :followed(before.as_source())
   }
 
-  for batch in versions_of(edit tx, original.header.id).chunks(versions_per_batch) {
-    Difference.of_versions(changes_of(edit tx, batch), inherited, event).write(edit tx)
+  ids = versions_of(edit tx, original.header.id)
+  var done = 0
+  while done < ids.size {
+    invariant every id in ids[..done] { was_updated(id, event) }
+
+    end = min(done + versions_per_batch, ids.size)
+    update_batch(edit tx, ids[done..end], inherited, event)
+    done = end
   }
+}
+
+spec fn was_updated(id: Int, event: Event) -> Bool {
+  any update_batch(_, batch, _, told) returned _ { batch.has(id) and identical(told, event) }
+}
+
+fn update_batch(edit tx: Tx, ids: [Int], inherited: Original, event: Event) {
+  claim if succeeds {
+    any changes_of(_, asked) returned stored {
+      asked == ids
+        and any Difference.write(written, _) returned _ {
+          identical(written, Difference.of_versions(stored, inherited, event))
+        }
+    }
+  }
+
+  Difference.of_versions(changes_of(edit tx, ids), inherited, event).write(edit tx)
 }
 
 fn versions_of(edit tx: Tx, original_id: Int) -> List<Int> {
