@@ -536,6 +536,31 @@ test "a stored recipe that has lost an ingredient is never shown" {
   })
 }
 
+// Has the database drop the writes of some lines without a word, as a slip in a statement might.
+fn lose_writes_of(name: Str) {
+  run_sql("create table lost (name text)")
+  run_sql("insert into lost values ({name})")
+  run_sql("""
+    create function lose_write() returns trigger language plpgsql
+    as 'begin if new.name in (select name from lost) then return null; end if; return new; end'
+    """)
+  run_sql("create trigger lose before insert on line for each row execute function lose_write()")
+}
+
+test "a delete or a hide that would cost a version a line is rolled back" {
+  (lost, is_hidden) = (each("", "fruit", "top"), each(false, true))
+  with_server(() => {
+    (ann, bo) = (add_account("Ann"), add_account("Bo"))
+    original = add_bread(ann)
+    version = borrow(bo, original, with_pecans)
+    before = (bo.get(original).body, bo.get(version).body)
+
+    lose_writes_of(lost)
+    reply = if is_hidden { admin().put("{original}/hidden", "") } else { ann.delete(original) }
+    expect reply.status() == 500 and (bo.get(original).body, bo.get(version).body) == before
+  })
+}
+
 // ## Access
 
 // The lines that the set-up's cooks wrote or left out. A neighbor's name has a space.

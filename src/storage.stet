@@ -1,4 +1,6 @@
 // Loads and saves recipes. The table `line` has a row for each of a recipe's changes.
+part safeguards
+
 import error
 import json { Json }
 import sql { Row }
@@ -263,11 +265,13 @@ pub fn set_hidden(edit tx: Tx, original: Locked, is_hidden: Bool) {
   if is_hidden == original.header.is_hidden { return }
 
   current = load(edit tx, original.header)
+  to_keep = if is_hidden { outlines_of_versions(edit tx, original.header.id) } else { [] }
   event: Event = if is_hidden { :lost(:hidden) } else { :shown(current.as_source()) }
   update_versions(edit tx, original, current, event)
   tx.must_change(
     "update {access.all_recipes()} set is_hidden = {is_hidden} where id = {original.header.id}"
   )
+  check_unchanged(edit tx, to_keep)
 }
 
 // An original's versions get their own copies of its lines first.
@@ -275,12 +279,14 @@ pub fn delete(edit tx: Tx, locked: Locked) {
   claim if succeeds and not locked.header.is_version { has_passed_on_loss(locked, :deleted) }
 
   id = locked.header.id
+  to_keep = outlines_of_versions(edit tx, id)
   if not locked.header.is_version {
     update_versions(edit tx, locked, load(edit tx, locked.header), :lost(:deleted))
     tx.execute("update {access.all_recipes()} set original_id = null where original_id = {id}")
   }
 
   tx.must_change("delete from {access.all_recipes()} where id = {id}")
+  check_unchanged(edit tx, to_keep)
 }
 
 // What has happened to an original. It's `shown` as these lines after an edit, or after being

@@ -1,0 +1,48 @@
+// Checks of the saved rows, which a write makes before it commits. A proof can't see what a
+// statement does, so these read the rows again, in SQL, and share no code with the rules. One that
+// fails has found a bug, and the write is rolled back.
+//
+// They aren't db_rules, which can't tie a version's lines to its original's by one key. All of the
+// service's writers would take turns, and hiding the largest recipe would take three times as long.
+part of storage
+
+// Postgres would otherwise spend longer compiling these queries than running them.
+fn turn_off_jit(edit tx: Tx) { tx.execute("select set_config('jit', 'off', true)") }
+
+// ## Losing an original changes no version
+
+data Outline is Row { id: Int, digest: Text? }
+
+// A digest of the lines that each of these recipes shows. It has the size of a line's text and not
+// the text, which would take several times as long to read.
+fn outlines(edit tx: Tx, recipes: sql.Rows<Recipes>) -> List<Outline> {
+  all = access.all_lines()
+  turn_off_jit(edit tx)
+  tx.all<Outline>("""
+    select saved.id, (
+      select sum(hash_record_extended((part, name, amount, place, credit_id, size), 0))::text
+      from (
+        select part, name, amount, place, credit_id, octet_length(text) as size from {all} own
+        where own.recipe_id = saved.id and own.text is not null
+        union all
+        select part, name, amount, place, credit_id, octet_length(text) from {all} theirs
+        where theirs.recipe_id = original.id and (part, name) not in (
+          select own.part, own.name from {all} own where own.recipe_id = saved.id)) shown) as digest
+    from {recipes} saved
+    left join {access.all_recipes()} original
+      on original.id = saved.original_id and not original.is_hidden
+    order by saved.id
+    """)
+}
+
+fn outlines_of_versions(edit tx: Tx, original_id: Int) -> List<Outline> {
+  outlines(edit tx, access.all_recipes().where("original_id = {original_id}").read_only())
+}
+
+fn check_unchanged(edit tx: Tx, before: [Outline]) {
+  if before.is_empty() { return }
+  ids = before.map(outline => outline.id)
+  if outlines(edit tx, access.all_recipes().where("id = any({ids})").read_only()) != before {
+    fail error.other("a version wouldn't read as it did")
+  }
+}
