@@ -46,3 +46,50 @@ fn check_unchanged(edit tx: Tx, before: [Outline]) {
     fail error.other("a version wouldn't read as it did")
   }
 }
+
+// ## No step lacks an ingredient
+
+// Whether this edit of an original could leave a version's step without an ingredient. Most only
+// change words, and are spared the reading of every version's steps.
+fn endangers_versions(before: Recipe, after: Recipe) -> Bool {
+  before.layers.keys().any(key => key.part == :ingredient and after.line(key) is none)
+    or after.layers.keys().any(key => {
+      needs = after.line(key)?.words.needs else []
+      not needs.is_empty() and before.line(key)?.words.needs != some(needs)
+    })
+}
+
+// An inherited step has its ingredients in the original, so it's only read if one is left out.
+fn check_whole(edit tx: Tx, id: Int, with_versions: Bool = false) {
+  (recipes, all) = (access.all_recipes(), access.all_lines())
+  turn_off_jit(edit tx)
+  broken = tx.one<Int>("""
+    select saved.id from {recipes} saved
+    left join {recipes} original on original.id = saved.original_id and not original.is_hidden
+    where (saved.id = {id} or saved.original_id = {if with_versions { some(id) } else { none }})
+      and exists (
+        select split_part(unnest((string_to_array(text, '\{'))[2:]), '}', 1) from (
+          select text from {all} own where own.recipe_id = saved.id and own.part = 'step'
+          union all
+          select text from {all} theirs
+          where theirs.recipe_id = original.id and theirs.part = 'step'
+            and exists (
+              select from {all} own
+              where own.recipe_id = saved.id and own.part = 'ingredient' and own.text is null)
+            and name not in (
+              select own.name from {all} own
+              where own.recipe_id = saved.id and own.part = 'step')) step
+        except (
+          select name from {all} own
+          where own.recipe_id = saved.id and own.part = 'ingredient' and own.text is not null
+          union all
+          select name from {all} theirs
+          where theirs.recipe_id = original.id and theirs.part = 'ingredient' and name not in (
+            select own.name from {all} own
+            where own.recipe_id = saved.id and own.part = 'ingredient')))
+    limit 1
+    """)
+  if broken is not none {
+    fail error.other("a step would be saved without its ingredient")
+  }
+}

@@ -203,6 +203,7 @@ fn add(edit tx: Tx, cook: Cook, original_id: Int?, new: Recipe) -> Header {
     values ({access.id_of(cook)}, {original_id is not none}, {original_id}) returning *
     """))
   Difference.of(header.id, Recipe.blank(), new).write(edit tx)
+  check_whole(edit tx, header.id)
   header
 }
 
@@ -242,10 +243,16 @@ pub fn update(
   before = load(edit tx, locked.header)
   after = change(before)
   Difference.of(locked.header.id, before, after).write(edit tx)
-  if not locked.header.is_version and not locked.header.is_hidden {
+  is_followed = not locked.header.is_version and not locked.header.is_hidden
+  if is_followed {
     update_versions(edit tx, locked, before, :shown(after.as_source()))
   }
 
+  check_whole(
+    edit tx,
+    locked.header.id,
+    with_versions: is_followed and endangers_versions(before, after),
+  )
   after
 }
 
@@ -271,7 +278,11 @@ pub fn set_hidden(edit tx: Tx, original: Locked, is_hidden: Bool) {
   tx.must_change(
     "update {access.all_recipes()} set is_hidden = {is_hidden} where id = {original.header.id}"
   )
-  check_unchanged(edit tx, to_keep)
+  if is_hidden {
+    check_unchanged(edit tx, to_keep)
+  } else {
+    check_whole(edit tx, original.header.id, with_versions: true)
+  }
 }
 
 // An original's versions get their own copies of its lines first.
