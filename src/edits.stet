@@ -244,9 +244,6 @@ fn revert_all(edit layers: Layers, keys: [Key]) {
   }
 
   for at, key in keys {
-    invariant identical(layers.original, (old layers).original)
-    invariant at == 0 or layers.original is :followed(_)
-    invariant choices(layers) <= choices(old layers)
     invariant every other: Key {
       layers.changes.get(other)
         == if keys[..at].has(other) and is_chosen(old layers, other) {
@@ -294,7 +291,6 @@ fn remove_all(edit layers: Layers, keys: [Key]) {
   }
 
   for at, key in keys {
-    invariant identical(layers.original, (old layers).original)
     invariant if has_no_repeats(keys) {
       choices(layers)
         <= choices(old layers) + keys[..at].count(done => not is_chosen(old layers, done))
