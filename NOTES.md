@@ -4,6 +4,9 @@
 SPEC.md is silent on these. Each has the answer that the service gives today.
 - **Who sees a personal version?** Only its cook. So a version can't be borrowed in turn, and text
   that a moderator has hidden can't be published again through one.
+- **May others tell that a private recipe exists?** Only by counting. Ids come from one counter, so a
+  gap shows that some recipe is there, and `too_many_versions` shows that an original has 1,000.
+  Neither says whose they are or what's in them.
 - **What does hiding do to versions?** They keep their text, as their own copy, and nothing flows
   from the original while it's hidden. If it's shown again, they follow it again.
 - **What if the author's new or reworded step needs an ingredient that the borrower left out?** The
@@ -27,8 +30,8 @@ SPEC.md is silent on these. Each has the answer that the service gives today.
 - Someone else's recipe gets 403 for a write if the caller may read it, and otherwise 404.
 - Moving a line makes it the borrower's, so the author's edits stop reaching it, but its credit stays.
   A line that the borrower changed or added also stays in its place when the author moves lines.
-- Sending a line as it already is changes nothing. Changing it to just what the original has, in the
-  same place, makes it inherited again.
+- Sending a line as it already is changes nothing. Changing it to just what the original has, between
+  the lines where the original would put it, makes it inherited again.
 - If the author adds a line under a key that the borrower has used, the borrower's line stands.
 - A key that a borrower removes stays out until they revert it, even if the line was their own, or the
   author removes it and adds it again. Once the original is deleted, omissions are forgotten.

@@ -79,24 +79,59 @@ and names the `step` or `ingredient` at fault.
 **Limits.** A key has up to 40 of `a-z 0-9 - _`. A title, a name or an amount has up to 200 bytes,
 and a step 2,000 bytes and 30 references. A cook may write or leave out 200 lines in a recipe, and
 have 10,000 recipes. An original may have 1,000 versions. With all of those at their largest, deleting
-or hiding it took about 10 seconds, and its borrowers' edits wait for that.
+or hiding it took about 15 seconds, and its borrowers' edits wait for that.
 
 ## What's proved, and what's tested
 
-**Proved,** of the functions in src/recipe.stet and src/edits.stet that decide these things:
+**Proved, of what happens to a version** (src/recipe.stet):
 - An author's edit leaves each line that the borrower wrote or left out as it was.
 - Each of the author's other lines flows through with its credit, and isn't stored again, unless it's
   a step that needs an omitted ingredient. A removed line goes, unless it's an ingredient that a
   step still needs.
 - Deleting or hiding an original leaves each line of a version with the same words, place and credit.
 - None of those leaves a step without its ingredient.
-- Writing a line credits the writer, or whoever was credited with the same words on that line.
+
+**Proved, of a cook's patch** (src/edits.stet), once it's been read from its JSON:
+- A line that it doesn't name stays as it was. Only a line that was copied or held back may give way,
+  and then to just what the original has.
+- A line that it puts has those words, though a copy that's sent as it is may still give way. A line
+  that it removes is gone. A change that it reverts is forgotten, and the original's line is back.
+- Any line that then differs both from what it was and from the original's is stored as the cook's own.
+- Each line is credited to the cook, or to whoever was credited with the same words on that line.
+- It's accepted if it names each line once, removes, reverts and follows only lines that are there,
+  reverts only while an original is followed, and leaves each step its ingredients, and if the cook's
+  lines and omissions plus its new ones are at most 200. The exception is `crowded_spot`. When that's
+  given, and where a line lands, are only tested.
+
+**Proved, of saving** (src/storage.stet):
+- A save works out exactly the rows to delete and insert, so that the recipe that was loaded becomes the
+  new one, and has them written. A row reads back as the line that it was made from, if that line is
+  well formed: its references are those in its text, and only an ingredient has an amount.
+- When an original is edited, hidden, shown again or deleted, that's passed on to every version that
+  the database lists for it. But an edit of a hidden one is passed on to none.
+- Passing it on never deletes a row that a borrower wrote, or adds one as theirs. An omission is only
+  deleted along with the original.
+- The compiler refuses a write to the database from any function that src/main.stet doesn't list.
+
+These proofs stop at the SQL. They know which calls are made, but not which rows a statement finds
+or changes. The order of the statements is only tested.
 
 **Checked on every call:** a cook's own edit that would leave a step without its ingredient is
 refused, and a stored recipe in that state is never shown. That check is proved exact.
 
-**Only tested:** finding the references in a step's text; putting lines in order and writing the
-reply; applying a whole patch; loading and saving, and that every version is updated along with its
-original; the locks; and who may see and change what. The tests include a model that keeps complete
-copies, injected faults, and two real servers racing (test/races.py). slow/most_versions.sh tries the
-largest size.
+**Checked on the saved rows, before the server commits** (src/safeguards.stet). A write that fails
+one of these is rolled back. They don't cover another program's writes.
+- After a hide or a delete, each version has the same lines, with the same places, amounts and
+  credits, and texts of the same length.
+- No step of a new or edited recipe lacks an ingredient. An original's versions are checked too, when
+  it's shown again, or an edit removes an ingredient or gives a step new references.
+
+**Only tested:**
+
+| What | How |
+|-|-|
+| Reading a patch, finding a step's references, the SQL that loads and saves, the order of lines, and the reply | Scenes, injected faults, and a model that keeps complete copies (src/model.tests). The model has no rule for which comes first when two cooks fill the same gap, only that it then stays so |
+| The locks | Each two kinds of write are made to overlap, and have to end as if they hadn't (src/races.tests). Two real servers race in test/races.py |
+| That versions and hidden originals are private | Outsiders call every route with and without the secret, and have to get the same replies (src/privacy.tests). That leaves out timing, and what NOTES.md says that they can tell |
+| Who may change what, including the admin's and the moderators' routes | Scenes, and a test that finds each route by itself |
+| The limits | Scenes reach 1,000 versions and 10,000 recipes, and test/largest.py sends the largest recipe. Only slow/most_versions.sh tries it with 1,000 versions |
