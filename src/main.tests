@@ -38,6 +38,13 @@ test "only the admin replaces a token, and that ends the last one" {
   })
 }
 
+test "the first admin's token is a setting, so no request can replace it" {
+  with_server(() => {
+    refused = admin().post("/accounts/1/token", "")
+    expect refused.status() == 409 and refused.text_at("code") == "token_is_a_setting"
+  })
+}
+
 // ## Originals
 
 const bread_text: List<Text> = [
