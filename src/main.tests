@@ -5,6 +5,7 @@ import tasks
 import server/access_test { Customer }
 import server/scenarios { Reply, TestClient, anonymous, as_user }
 import server/test_db
+import ./access { Role }
 import ./helpers {
   add_account, add_bread, admin, admin_token, borrow, bread, post_account, run_sql, text_of,
   with_server, with_token,
@@ -42,6 +43,24 @@ test "the first admin's token is a setting, so no request can replace it" {
   with_server(() => {
     refused = admin().post("/accounts/1/token", "")
     expect refused.status() == 409 and refused.text_at("code") == "token_is_a_setting"
+  })
+}
+
+test "an account of any kind has just one token that works, which is its latest" {
+  with_server(() => {
+    var latest = [admin()] + Role.all.map(role => add_account("A {role.name}", role.name))
+    var ended = List<TestClient>()
+    for at in 0..latest.size {
+      reply = admin().post("/accounts/{at + 1}/token", "")
+      if reply.status() == 201 {
+        ended.push(replace(edit latest[at], with_token("renewed {at}", reply.text_at("token"))))
+      }
+
+      for client in latest { expect client.get("/recipes").status() == 200 }
+      for client in ended { expect client.get("/recipes").status() == 401 }
+    }
+
+    expect ended.size == Role.all.size
   })
 }
 
