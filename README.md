@@ -46,7 +46,7 @@ All but `GET /healthz` need a bearer token. A change to a recipe may have an `id
 | Route | Who | What it does |
 |-|-|-|
 | `POST /accounts` | The admin | Takes a `name` and a `role` (`cook`, `moderator` or `admin`), and returns an `id` and a `token` |
-| `POST /accounts/:id/token` | The admin | Replaces the account's token |
+| `POST /accounts/:id/token` | The admin | Replaces the account's token. Account 1's is `ADMIN_TOKEN`, so to replace that, change the setting and restart |
 | `GET /recipes` | Any cook | Lists the recipes that they may see. Takes `cook_id`, `limit`, and the last page's `next` as `after` |
 | `POST /recipes` | Any cook | Adds an original, from a `title`, `ingredients` and `steps` |
 | `GET /recipes/:id` | Any cook | Returns an original, or a version of their own, complete |

@@ -34,6 +34,13 @@ fn add_account(admin: Admin, edit tx: Tx, new: NewAccount) -> http.Response {
 
 // For a token that's been lost or leaked. The account's last one stops working.
 fn replace_token(admin: Admin, edit tx: Tx, id: Int) -> http.Response {
+  if id == access.first_admin_id {
+    fail error.conflict(
+      "To replace that token, restart the server with another ADMIN_TOKEN.",
+      code: "token_is_a_setting",
+    )
+  }
+
   token = auth.new_token()
   tx.must_change(
     "update {access.accounts_for_admin(admin)} set token_hash = {token.hash} where id = {id}"

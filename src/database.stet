@@ -63,5 +63,14 @@ pub Migrations is db.Schema {
           add constraint only_originals_hide check (not (is_version and is_hidden))
         """,
     ),
+    // A stored token for the first admin would outlast a change of ADMIN_TOKEN.
+    db.step(
+      "forbid_stored_token_for_first_admin",
+      """
+        update account set token_hash = null where id = 1;
+        alter table account
+          add constraint first_admin_has_no_stored_token check (id <> 1 or token_hash is null)
+        """,
+    ),
   ]
 }
