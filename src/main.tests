@@ -379,6 +379,42 @@ test "a version says where each line comes from, and which steps are held back" 
   })
 }
 
+test "a copied step that a patch sends stays, though the patch frees the author's" {
+  with_server(() => {
+    (ann, bo) = (add_account("Ann"), add_account("Bo"))
+    original = add_bread(ann)
+    version = borrow(bo, original, without_nuts)
+    expect ann.patch(original, `{"steps": [{"key": "mix", "text": "Mix {nuts}."}]}`).status() == 200
+
+    sent = bo.patch(version, `
+      {"revert": {"ingredients": ["nuts"]},
+       "steps": [{"key": "mix", "text": "Mix the {flour} and {fruit}."}]}
+      `)
+    expect text_of(sent) == bread_text[..5] + bread_text[6..]
+    expect sent.text_at("steps.0.source") == "own" and bo.get(version).body == sent.body
+  })
+}
+
+test "a copied ingredient that a patch sends stays, though no step needs it any more" {
+  with_server(() => {
+    (ann, bo) = (add_account("Ann"), add_account("Bo"))
+    original = add_bread(ann)
+    version = borrow(bo, original, toasting)
+    expect ann.patch(original, without_nuts).status() == 200
+
+    // While a step needs it, sending it changes nothing.
+    before = bo.get(version).body
+    expect bo.patch(version, `{"ingredients": [{"key": "nuts", "name": "walnuts"}]}`).body == before
+
+    sent = bo.patch(
+      version,
+      `{"ingredients": [{"key": "nuts", "name": "walnuts"}], "remove": {"steps": ["toast"]}}`,
+    )
+    expect text_of(sent) == bread_text[..5] + bread_text[6..]
+    expect sent.text_at("ingredients.2.source") == "own" and bo.get(version).body == sent.body
+  })
+}
+
 // ## Lists
 
 fn titles(cook: TestClient, query: Str = "") -> List<Text> {
