@@ -148,12 +148,9 @@ pub fn apply(before: Recipe, edits: Edits, cook: Int) -> Recipe {
     }
   }
 
-  // A line that's put has those words. But sending a copy as it is doesn't stop it giving way.
+  // A line that's put has those words, whatever else the patch does.
   claim every key: Key {
-    if succeeds and words_put(edits.put, key) is some(words) {
-      result.line(key)?.words == words
-        or (is_provisional(before.layers, key) and before.line(key)?.words == words)
-    }
+    if succeeds and words_put(edits.put, key) is some(words) { result.line(key)?.words == words }
   }
 
   // A line that's removed is gone, and stays out for as long as there's an original.
