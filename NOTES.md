@@ -38,7 +38,8 @@ SPEC.md is silent on these. Each has the answer that the service gives today.
 - A borrower's step keeps its `text`, but `reads` with the current names of its ingredients, including
   inherited ones that the author renames.
 - While a version follows its original, a copy lasts only as long as it's needed. It gives way when
-  the author mends the step or adds the ingredient again, and goes when no step needs it.
+  the author mends the step or adds the ingredient again, and goes when no step needs it. But if the
+  borrower sends a copy in the very patch that would make it give way, it stays, as their own line.
 - Nothing can be reverted while the original is hidden, or after it's deleted.
 - An author may still edit or delete a hidden original.
 - A step can't have a brace that isn't part of a reference.

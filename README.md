@@ -94,8 +94,8 @@ or hiding it took about 15 seconds, and its borrowers' edits wait for that.
 **Proved, of a cook's patch** (src/edits.stet), once it's been read from its JSON:
 - A line that it doesn't name stays as it was. Only a line that was copied or held back may give way,
   and then to just what the original has.
-- A line that it puts has those words, though a copy that's sent as it is may still give way. A line
-  that it removes is gone. A change that it reverts is forgotten, and the original's line is back.
+- A line that it puts has those words. A line that it removes is gone. A change that it reverts is
+  forgotten, and the original's line is back.
 - Any line that then differs both from what it was and from the original's is stored as the cook's own.
 - Each line is credited to the cook, or to whoever was credited with the same words on that line.
 - It's accepted if it names each line once, removes, reverts and follows only lines that are there,

@@ -189,29 +189,58 @@ pub fn apply(before: Recipe, edits: Edits, cook: Int) -> Recipe {
   var layers = copy before.layers
   revert_all(edit layers, edits.revert)
   remove_all(edit layers, edits.remove)
+  spec before_puts = layers
   put_all(edit layers, edits.put, cook)
-  if layers.changes.count((_, change) => change.is_choice()) > max_choices {
+  edited = settled(Recipe.of(layers), edits.put)
+  proof puts_add_one_choice_each(before_puts, edited.layers, edits.put)
+  if edited.layers.changes.count((_, change) => change.is_choice()) > max_choices {
     fail Refusal.too_many_lines
   }
 
-  settled(Recipe.of(layers))
+  edited
 }
 
-// A cook's edits may have freed a step that was held back, or left a kept ingredient unused.
-fn settled(take edited: Recipe) -> Recipe {
-  claim identical(result.layers.original, (old edited).layers.original)
+proof fn puts_add_one_choice_each(before: Layers, after: Layers, puts: [Put]) {
+  require every key: Key {
+    if is_chosen(after, key) { is_chosen(before, key) or is_put(puts, key) }
+  }
+
+  claim choices(after) <= choices(before) + puts.count(put => not is_chosen(before, put.key))
+
+  was = before.changes.entry_list().filter(entry => entry.value.is_choice())
+  now = after.changes.entry_list().filter(entry => entry.value.is_choice())
+  new = puts.filter(put => not is_chosen(before, put.key))
+  prove was.size == choices(before) and now.size == choices(after)
+  prove every key: Key {
+    is_chosen(before, key) == was.map(entry => entry.key).has(key)
+  }
+
+  prove every entry in now { is_chosen(after, entry.key) }
+  pigeonhole(now, entry => entry.key, was.map(entry => entry.key) + new.map(put => put.key))
+}
+
+// A cook's edits may have freed a step that was held back, or left a kept ingredient unused. But a
+// copy that they've just sent doesn't give way, since they've asked for it.
+fn settled(take edited: Recipe, puts: [Put]) -> Recipe {
+  spec before = (old edited).layers
+
+  claim identical(result.layers.original, before.original)
   claim every key: Key {
-    if is_provisional((old edited).layers, key) {
-      not is_chosen(result.layers, key)
-        and (result.line(key) == (old edited).line(key)
-          or result.line(key) == (old edited).layers.original.line(key))
+    if not is_provisional(before, key) {
+      result.line(key) == before.line(key)
+        and result.layers.changes.get(key) == before.changes.get(key)
+    } else if is_put(puts, key) and before.line(key) is some(line) {
+      result.line(key) == some(line)
     } else {
-      result.line(key) == (old edited).line(key)
-        and result.layers.changes.get(key) == (old edited).layers.changes.get(key)
+      not is_chosen(result.layers, key)
+        and (result.line(key) == before.line(key) or result.line(key) == before.original.line(key))
     }
   }
 
-  if edited.layers.original is :followed(source) { return edited.following(source) }
+  if edited.layers.original is :followed(source) {
+    return edited.following_but_keeping(source, puts.map(put => put.key))
+  }
+
   edited
 }
 
@@ -336,10 +365,6 @@ fn put_all(edit layers: Layers, puts: [Put], cook: Int) {
     succeeds or fails Refusal.crowded_spot(_)
   }
 
-  claim if succeeds and puts_each_once(puts) {
-    choices(layers) <= choices(old layers) + puts.count(put => not is_chosen(old layers, put.key))
-  }
-
   claim identical(layers.original, (old layers).original)
   claim every key: Key {
     if succeeds { shows_puts(old layers, layers, puts, key, cook) }
@@ -354,11 +379,6 @@ fn put_all(edit layers: Layers, puts: [Put], cook: Int) {
       if is_put(puts[..at], key) or (old layers).line(key) is not none {
         orders[Int(key.part)].has(key)
       }
-    }
-
-    invariant if puts_each_once(puts) {
-      choices(layers)
-        <= choices(old layers) + puts[..at].count(done => not is_chosen(old layers, done.key))
     }
 
     edit in_order = orders[Int(put.key.part)]

@@ -40,6 +40,8 @@ type Action =
   // These take several edits to line up, which chance would seldom do.
   | clash(Ingredient, Step)
   | strand(Ingredient, Step)
+  | clash_and_keep(Ingredient, Step)
+  | strand_and_keep(Ingredient, Step)
   | move_and_put_back(Step, Where, Where)
 
 // ## The model
@@ -208,6 +210,14 @@ fn Model.apply(edit self, who: Who, request: Request, said_inherited: [Text]) ->
   for put in request.put { @write(edit mine, who, put, said_inherited) }
 
   if not mine.missing().is_empty() { return "missing_ingredient" }
+  if is_following {
+    var followed = copy mine
+    followed.follow(@recipes[0])
+    for put in request.put {
+      if followed.lines.get(put.key) != mine.lines.get(put.key) { mine.touched.add(put.key) }
+    }
+  }
+
   if who == :ann or @status == :deleted { mine.forget_omissions() }
   @recipes[Int(who)] = mine
   @pass_on()
@@ -480,6 +490,14 @@ fn Kitchen.play(edit self, action: Action) {
     :strand(ingredient, step) => {
       @send(:bo, :put_step(step, ingredient, none, :new, :unsaid))
       @send(:ann, :remove_with_its_steps(ingredient))
+    }
+    :clash_and_keep(ingredient, step) => {
+      @play(:clash(ingredient, step))
+      @send(:bo, :put_step(step, none, none, :as_in(:bo), :unsaid), :revert_ingredient(ingredient))
+    }
+    :strand_and_keep(ingredient, step) => {
+      @play(:strand(ingredient, step))
+      @send(:bo, :put_ingredient(ingredient, :as_in(:bo), :unsaid), :remove_step(step))
     }
     :move_and_put_back(step, away, back) => {
       @send(:bo, :put_step(step, none, none, :new, away))

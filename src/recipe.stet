@@ -282,6 +282,85 @@ spec fn step_needs(key: Key, change: Change, name: Text) -> Bool {
   key.part == :step and change is :written(step) | :kept(step) and step.words.needs.has(name)
 }
 
+// Like `following`, but each copy among `wanted` that would give way becomes the cook's own
+// instead.
+pub fn Recipe.following_but_keeping(self, edited: Source, wanted: [Key]) -> Recipe {
+  claim result.layers.original is :followed(source) and identical(source, edited)
+  claim every key in wanted {
+    if @layers.changes.get(key) is some(:kept(line)) { result.line(key) == some(line) }
+  }
+
+  // While the original is the same, an inherited line stays inherited.
+  claim every key: Key {
+    if @layers.original is :followed(source)
+        and identical(source, edited)
+        and not @layers.changes.has(key) {
+      not result.layers.changes.has(key)
+    }
+  }
+
+  // Nothing else becomes the cook's, and each other line is as it was or as the original has it.
+  claim every key: Key {
+    if is_chosen(self, key) {
+      result.layers.changes.get(key) == @layers.changes.get(key)
+    } else if is_chosen(result, key) {
+      wanted.has(key)
+        and @layers.changes.get(key) is some(:kept(line))
+        and result.layers.changes.get(key) == some(:written(line))
+    } else {
+      result.line(key) == @line(key) or result.line(key) == edited.lines.value.get(key)
+    }
+  }
+
+  otherwise = @following(edited)
+  adopter = @adopting(wanted.filter(key => otherwise.line(key) != @line(key)))
+  kept = adopter.following(edited)
+  prove every key, line in edited.lines.value {
+    clashes(adopter, key, line) == clashes(self, key, line)
+  }
+
+  prove every key: Key {
+    if key.part == :step
+        and otherwise.line(key) is some(step)
+        and otherwise.line(key) == @line(key) {
+      kept.line(key) == some(step)
+    }
+  }
+
+  prove every key: Key {
+    if is_needed(otherwise.layers, key) and not edited.lines.value.has(key) {
+      is_needed(kept.layers, key)
+    }
+  }
+
+  kept
+}
+
+// Returns this recipe with the copies under these keys as the cook's own.
+fn Recipe.adopting(self, keys: [Key]) -> Recipe {
+  claim identical(result.layers.original, @layers.original)
+  claim every key: Key { result.line(key) == @line(key) }
+  claim every key: Key {
+    result.layers.changes.get(key) == adopted(@layers.changes, keys, key)
+  }
+
+  var changes = copy @layers.changes
+  for at, key in keys {
+    invariant every other: Key {
+      changes.get(other) == adopted(@layers.changes, keys[..at], other)
+    }
+
+    if @layers.changes.get(key) is some(:kept(line)) { changes[key] = :written(line) }
+  }
+
+  Recipe { layers: Layers { original: @layers.original, changes } }
+}
+
+spec fn adopted(changes: Changes, keys: [Key], key: Key) -> Change? {
+  if keys.has(key) and changes.get(key) is some(:kept(line)) { return :written(line) }
+  changes.get(key)
+}
+
 // ## Losing an original
 
 pub type Loss = deleted | hidden
