@@ -2,11 +2,10 @@
 """Sends the largest recipe through each route. Its one argument is how many versions to make."""
 import secrets
 import sys
-import time
 from concurrent.futures import ThreadPoolExecutor
 
 sys.dont_write_bytecode = True
-from service import add_cook, admin, server, text_of
+from service import add_cook, admin, server, text_of, timed
 
 VERSIONS = int(sys.argv[1]) if len(sys.argv) > 1 else 25
 MAX_VERSIONS = 1000
@@ -21,13 +20,6 @@ def steps(prefix, ending, count):
         }
         for n in range(count)
     ]
-
-
-def timed(what, client, method, path, body=None):
-    start = time.monotonic()
-    reply = client.call(method, path, body)
-    print(f"{what}: {time.monotonic() - start:.2f} s", flush=True)
-    return reply
 
 
 with server(), ThreadPoolExecutor(4) as pool:

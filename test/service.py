@@ -42,6 +42,13 @@ def text_of(recipe):
     return [{name: value for name, value in line.items() if name != "source"} for line in lines]
 
 
+def timed(what, client, method, path, body=None):
+    start = time.monotonic()
+    reply = client.call(method, path, body)
+    print(f"{what}: {time.monotonic() - start:.2f} s", flush=True)
+    return reply
+
+
 @contextlib.contextmanager
 def server(port=PORT):
     settings = dict(os.environ, PORT=str(port), ADMIN_TOKEN=ADMIN_TOKEN)
