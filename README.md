@@ -79,7 +79,8 @@ and names the `step` or `ingredient` at fault.
 **Limits.** A key has up to 40 of `a-z 0-9 - _`. A title, a name or an amount has up to 200 bytes,
 and a step 2,000 bytes and 30 references. A cook may write or leave out 200 lines in a recipe, and
 have 10,000 recipes. An original may have 1,000 versions. With all of those at their largest, deleting
-or hiding it took about 15 seconds, and its borrowers' edits wait for that.
+or hiding it took about 15 seconds, and its borrowers' edits wait for that. Copies don't count toward
+the 200, so a version can reach about 12,000 lines, and each like that adds about 0.2 seconds.
 
 ## What's proved, and what's tested
 
@@ -134,4 +135,4 @@ one of these is rolled back. They don't cover another program's writes.
 | The locks | Each two kinds of write are made to overlap, and have to end as if they hadn't (src/races.tests). Two real servers race in test/races.py |
 | That versions and hidden originals are private | Outsiders call every route with and without the secret, and have to get the same replies (src/privacy.tests). That leaves out timing, and what NOTES.md says that they can tell |
 | Who may change what, including the admin's and the moderators' routes | Scenes, and a test that finds each route by itself |
-| The limits | Scenes reach 1,000 versions and 10,000 recipes, and test/largest.py sends the largest recipe. Only slow/most_versions.sh tries it with 1,000 versions |
+| The limits | Scenes reach 1,000 versions and 10,000 recipes, test/largest.py sends the largest recipe, and test/most_copies.py a version with over 11,000 lines. Only the scripts in slow/ try the first with 1,000 versions, and the second with 20 |

@@ -76,15 +76,15 @@ pub type Spot = first | after(Key) | last
 pub fn Order.place_at(self, spot: Spot, key: Key, usual: Place?) -> Place? {
   claim (result is none) == (spot is :after(earlier) and (earlier == key or not @has(earlier)))
 
-  others = @entries.filter(entry => entry.key != key)
   at = match spot {
     :first => 0
-    :after(earlier) => (try others.find_where(entry => entry.key == earlier)) + 1
-    :last => others.size
+    :after(earlier) if earlier == key => return none
+    :after(earlier) => (try @entries.find_where(entry => entry.key == earlier)) + 1
+    :last => @entries.size
   }
 
-  low: Rank = if at > 0 { others[at - 1].rank } else { [] }
-  high: Rank = if at < others.size { others[at].rank } else { [] }
+  low: Rank = @entries[..at].last_where(entry => entry.key != key)?.rank else []
+  high: Rank = @entries[at..].first_where(entry => entry.key != key)?.rank else []
   if usual is some(place)
       and low < rank(key, place)
       and (high.is_empty() or rank(key, place) < high) {

@@ -10,13 +10,16 @@ import ./requests { NewRecipe, Patch }
 import ./storage { Locked, Summary }
 import ./view { View }
 
+// How long a request may compute without a pause. That has to cover a version with 12,000 lines.
+const max_cpu = 2s
+
 pub fn add_routes(edit router: http.Router<Text>) {
   router.read("GET /recipes", list)
-  router.query("GET /recipes/:id", show)
+  router.with(http.Options { cpu: max_cpu }, large => large.query("GET /recipes/:id", show))
 
   // The body has room for the largest recipe, even if its JSON escapes every character. The time is
   // for a change that goes through all of an original's versions, or waits for one that does.
-  router.with(http.Options { max_body: 3 << 20, time_limit: 2m }, large => {
+  router.with(http.Options { max_body: 3 << 20, time_limit: 2m, cpu: max_cpu }, large => {
     large.change("POST /recipes", create)
     large.change("PATCH /recipes/:id", revise)
     large.change("DELETE /recipes/:id", delete)

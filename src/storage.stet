@@ -159,7 +159,11 @@ const max_recipes_per_cook = 10_000
 
 // A change to an original goes through all of its versions in one transaction.
 const max_versions = 1000
+
+// They're loaded a batch at a time. One may have thousands of copies, so a batch goes by their
+// rows.
 const versions_per_batch = 20
+const rows_per_batch = 8000
 
 pub fn add_original(edit tx: Tx, cook: Cook, new: Recipe) -> Header {
   add(edit tx, cook, none, new)
@@ -327,14 +331,41 @@ fn update_versions(edit tx: Tx, original: Locked, before: Recipe, event: Event) 
   }
 
   ids = versions_of(edit tx, original.header.id)
+  sizes = row_counts(edit tx, ids)
   var done = 0
   while done < ids.size {
     invariant every id in ids[..done] { was_updated(id, event) }
 
-    end = min(done + versions_per_batch, ids.size)
+    end = done + batch_size(sizes[done..])
     update_batch(edit tx, ids[done..end], inherited, event)
     done = end
   }
+}
+
+// How many versions go in the next batch, when those that are left have this many rows each.
+fn batch_size(sizes: [Int]) -> Int {
+  require not sizes.is_empty()
+  claim 1 <= result <= min(sizes.size, versions_per_batch)
+  claim result == 1 or sizes[..result].sum() <= rows_per_batch
+
+  var count = min(sizes.size, versions_per_batch)
+  while count > 1 and sizes[..count].sum() > rows_per_batch { count -= 1 }
+  count
+}
+
+expect batch_size(List.filled(30, 400)) == 20 and batch_size([4000, 4000, 1]) == 2
+expect batch_size([12_000, 1]) == 1 and batch_size([1, 12_000]) == 1 and batch_size([0, 0]) == 2
+
+// How many rows each of these recipes has.
+fn row_counts(edit tx: Tx, ids: [Int]) -> List<Int> {
+  claim if succeeds { result.size == ids.size }
+
+  counts = tx.all<Int>("""
+    select (select count(*) from {access.all_lines()} where recipe_id = asked.id)
+    from unnest({ids}::bigint[]) with ordinality asked (id, position) order by position
+    """)
+  if counts.size != ids.size { panic("unnest gives a row for each id") }
+  counts
 }
 
 spec fn was_updated(id: Int, event: Event) -> Bool {

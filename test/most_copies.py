@@ -8,7 +8,7 @@ import sys
 sys.dont_write_bytecode = True
 from service import add_cook, admin, server, text_of, timed
 
-VERSIONS = int(sys.argv[1]) if len(sys.argv) > 1 else 20
+VERSIONS = int(sys.argv[1]) if len(sys.argv) > 1 else 3
 
 
 def steps_and_ingredients(prefix, numbers):
