@@ -30,5 +30,16 @@ test "a recipe that makes no sense is refused" {
   ) == "invalid"
 }
 
+test "a step that's blank or has a control character is told so" {
+  (text, reason) =
+    each((" ", "blank"), (`a\tb`, "control character"), (`a\r\nb`, "control character"))
+  _ = json.decode<NewRecipe>(with_steps(`{"key":"a","text":"` + text + `"}`)) catch e {
+    expect "{e}".contains(reason)
+    return
+  }
+
+  panic("it was accepted")
+}
+
 expect is_step_text(`{a}`.repeat(30)) and not is_step_text(`{a}`.repeat(31))
 expect is_step_text("a".repeat(2000)) and not is_step_text("a".repeat(2001))
