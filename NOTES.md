@@ -43,4 +43,5 @@ SPEC.md is silent on these. Each has the answer that the service gives today.
 - Nothing can be reverted while the original is hidden, or after it's deleted.
 - An author may still edit or delete a hidden original.
 - A step can't have a brace that isn't part of a reference.
+- No text may be blank, or have an ASCII control character such as a tab or a CR. A step may have LFs.
 - After hundreds of lines have been put into the same gap, another there is refused as `crowded_spot`.

@@ -15,7 +15,9 @@ pub fn add_routes(edit router: http.Router<Text>) {
   router.change("POST /accounts/:id/token", replace_token, key: :ignored)
 }
 
-type Name = Text where words.is_one_line(it, 100), "must be one line of up to 100 bytes"
+type Name = Text
+  where words.is_one_line(it, 100),
+    "must be one line of up to 100 bytes, not blank and with no control character"
 
 data NewAccount is Json { name: Name, role: Role }
 

@@ -10,11 +10,14 @@ import ./recipe { MissingIngredient, Recipe }
 import ./words
 
 type Name = Text where mentions.is_name(it), "must be 1 to 40 lower-case letters, digits, - or _"
-type Short = Text where words.is_one_line(it, 200), "must be one line of up to 200 bytes"
+
+type Short = Text
+  where words.is_one_line(it, 200),
+    "must be one line of up to 200 bytes, not blank and with no control character"
 
 type StepText = Text
   where is_step_text(it),
-    "must be up to 2000 bytes, with braces only around up to 30 ingredients' keys"
+    "must be up to 2000 bytes and not blank, with no control character but LF, and with braces only around up to 30 ingredients' keys"
 
 fn is_step_text(text: Str) -> Bool {
   words.is_prose(text, 2000) and mentions.names_in(text) is some(names) and names.size <= 30
