@@ -77,15 +77,19 @@ leaves out, and which steps are `held_back`.
 and names the `step` or `ingredient` at fault.
 
 **Limits.** A key has up to 40 of `a-z 0-9 - _`. A title, a name or an amount has up to 200 bytes,
-and a step 2,000 bytes and 30 references. A cook may write or leave out 200 lines in a recipe, and
-have 10,000 recipes. An original may have 1,000 versions. With all of those at their largest, deleting
-or hiding it took about 15 seconds, and its borrowers' edits wait for that. Copies don't count toward
-the 200, so a version can reach about 12,000 lines, and each like that adds about 0.2 seconds.
+and a step 2,000 bytes and 30 references. A patch may send 200 lines, even if they're unchanged.
+A cook may write or leave out 200 lines in a recipe, and have 10,000 recipes.
+
+An original may have 1,000 versions. With 400 of the longest lines in each, deleting or hiding it took
+about 15 seconds. Its borrowers' edits wait for that, and if 16 are waiting, so does everyone else.
+Copies don't count toward the 200, so a version can reach about 12,000 lines, and each like that adds
+about 0.2 seconds.
 
 ## What's proved, and what's tested
 
 **Proved, of what happens to a version** (src/recipe.stet):
-- An author's edit leaves each line that the borrower wrote or left out as it was.
+- An author's edit leaves each line that the borrower wrote or left out as it was. That's a step's
+  `text`, since its `reads` follows the names of its ingredients.
 - Each of the author's other lines flows through with its credit, and isn't stored again, unless it's
   a step that needs an omitted ingredient. A removed line goes, unless it's an ingredient that a
   step still needs.
@@ -99,6 +103,7 @@ the 200, so a version can reach about 12,000 lines, and each like that adds abou
   forgotten, and the original's line is back.
 - Any line that then differs both from what it was and from the original's is stored as the cook's own.
 - Each line is credited to the cook, or to whoever was credited with the same words on that line.
+  That going back to the original's words gives its author the credit again is only tested.
 - It's accepted if it names each line once, removes, reverts and follows only lines that are there,
   reverts only while an original is followed, and leaves each step its ingredients, and if the cook's
   lines and omissions plus its new ones are at most 200. The exception is `crowded_spot`. When that's
@@ -115,7 +120,8 @@ the 200, so a version can reach about 12,000 lines, and each like that adds abou
 - The compiler refuses a write to the database from any function that src/main.stet doesn't list.
 
 These proofs stop at the SQL. They know which calls are made, but not which rows a statement finds
-or changes. The order of the statements is only tested.
+or changes. The order of the statements is only tested, and so is loading each version over its
+original as that was before the change.
 
 **Checked on every call:** a cook's own edit that would leave a step without its ingredient is
 refused, and a stored recipe in that state is never shown. That check is proved exact.

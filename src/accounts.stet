@@ -21,7 +21,7 @@ type Name = Text
 
 data NewAccount is Json { name: Name, role: Role }
 
-// Lines are credited by name, so two accounts can't have names that differ only by case or spacing.
+// Lines are credited by name, so two accounts can't have names that differ only by case.
 fn add_account(admin: Admin, edit tx: Tx, new: NewAccount) -> http.Response {
   token = auth.new_token()
   id = tx.execute_one<Int>("""

@@ -315,6 +315,8 @@ pub fn Recipe.following_but_keeping(self, edited: Source, wanted: [Key]) -> Reci
   otherwise = @following(edited)
   adopter = @adopting(wanted.filter(key => otherwise.line(key) != @line(key)))
   kept = adopter.following(edited)
+
+  // Adopting can't make another copy give way. The same steps clash, and need the same ingredients.
   prove every key, line in edited.lines.value {
     clashes(adopter, key, line) == clashes(self, key, line)
   }
