@@ -81,7 +81,7 @@ and a step 2,000 bytes and 30 references. A patch may send 200 lines, even if th
 A cook may write or leave out 200 lines in a recipe, and have 10,000 recipes.
 
 An original may have 1,000 versions. With 400 of the longest lines in each, deleting or hiding it took
-about 15 seconds. Its borrowers' edits wait for that, and if 16 are waiting, so does everyone else.
+15 to 30 seconds. Its borrowers' edits wait for that, and if 16 are waiting, so does everyone else.
 Copies don't count toward the 200, so a version can reach about 12,000 lines, and each like that adds
 about 0.2 seconds.
 
