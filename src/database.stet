@@ -72,5 +72,17 @@ pub Migrations is db.Schema {
           add constraint first_admin_has_no_stored_token check (id <> 1 or token_hash is null)
         """,
     ),
+    // An older build would let omitted ingredients back in, and they'd then stay.
+    db.step("add_omitted_name", "alter table line add column omitted_name text").block_rollback(),
+    db.step(
+      "name_stored_omissions",
+      """
+        update line set omitted_name = theirs.text
+        from recipe, line theirs
+        where line.state = 'omitted' and line.part = 'ingredient' and recipe.id = line.recipe_id
+          and theirs.recipe_id = recipe.original_id
+          and theirs.part = 'ingredient' and theirs.name = line.name
+        """,
+    ),
   ]
 }

@@ -36,7 +36,7 @@ spec fn words_put(puts: [Put], key: Key) -> Words? {
 }
 
 spec fn is_chosen(layers: Layers, key: Key) -> Bool {
-  layers.changes.get(key) is some(:written(_)) | some(:omitted)
+  layers.changes.get(key) is some(:written(_)) | some(:omitted(_))
 }
 
 // The service is standing in for this line of a followed original, for as long as it has to.
@@ -79,6 +79,14 @@ spec fn words_asked(before: Layers, edits: Edits, key: Key) -> Words? {
   if edits.remove.has(key) { return none }
   if edits.revert.has(key) and is_chosen(before, key) { return before.original.line(key)?.words }
   before.line(key)?.words
+}
+
+// The name to remember if this line is left out. An omission that has one keeps it.
+spec fn name_known(layers: Layers, key: Key) -> Text? {
+  if key.part != :ingredient { return none }
+  if layers.line(key) is some(seen) { return seen.words.text }
+  if layers.changes.get(key) is some(:omitted(some(name))) { return name }
+  layers.original.line(key)?.words.text
 }
 
 // Each line that's to follow another names one that was there, or has been put by then.
@@ -157,7 +165,17 @@ pub fn apply(before: Recipe, edits: Edits, cook: Int) -> Recipe {
   claim every key in edits.remove {
     if succeeds and not is_put(edits.put, key) {
       result.line(key) is none
-        and (before.layers.original is :absent or result.layers.changes.get(key) is some(:omitted))
+        and (before.layers.original is :absent
+          or result.layers.changes.get(key) is some(:omitted(_)))
+    }
+  }
+
+  // Its omission has the name that the cook knew it by.
+  claim every key in edits.remove {
+    if succeeds
+        and not edits.revert.has(key)
+        and result.layers.changes.get(key) is some(:omitted(name)) {
+      name == name_known(before.layers, key)
     }
   }
 
@@ -291,11 +309,11 @@ fn revert(edit layers: Layers, key: Key) {
   }
 }
 
-spec fn is_removed(layers: Layers, key: Key) -> Bool {
-  if layers.original is :absent {
-    not layers.changes.has(key)
+spec fn is_removed(before: Layers, after: Layers, key: Key) -> Bool {
+  if before.original is :absent {
+    not after.changes.has(key)
   } else {
-    layers.changes.get(key) is some(:omitted)
+    after.changes.get(key) == some(:omitted(name_known(before, key)))
   }
 }
 
@@ -309,7 +327,7 @@ fn remove_all(edit layers: Layers, keys: [Key]) {
   claim every key: Key {
     if succeeds {
       if keys.has(key) {
-        is_removed(layers, key)
+        is_removed(old layers, layers, key)
       } else {
         layers.changes.get(key) == (old layers).changes.get(key)
       }
@@ -324,7 +342,7 @@ fn remove_all(edit layers: Layers, keys: [Key]) {
 
     invariant every other: Key {
       if keys[..at].has(other) {
-        is_removed(layers, other)
+        is_removed(old layers, layers, other)
       } else {
         layers.changes.get(other) == (old layers).changes.get(other)
       }
@@ -337,13 +355,18 @@ fn remove_all(edit layers: Layers, keys: [Key]) {
 fn remove(edit layers: Layers, key: Key) {
   // A version remembers what's left out, so that its original can't bring that back.
   claim if succeeds { layers.line(key) is none }
-  claim if succeeds and layers.original is not :absent { layers.changes.get(key) is some(:omitted) }
+  claim if succeeds and layers.original is not :absent {
+    layers.changes.get(key) is some(:omitted(_))
+  }
 
   if not knows(layers, key) { fail Refusal.no_such_line(key) }
   if layers.original is :absent {
     layers.changes.swap_remove(key)
-  } else {
-    layers.changes[key] = :omitted
+  } else if key.part != :ingredient {
+    layers.changes[key] = :omitted(none)
+  } else if layers.changes.get(key) is not some(:omitted(some(_))) {
+    name: Text? = copy (layers.line(key) else layers.original.line(key))?.words.text
+    layers.changes[key] = :omitted(name)
   }
 }
 

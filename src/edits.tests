@@ -74,6 +74,18 @@ test "taking an ingredient back frees the step that needed it" {
   expect Order.of(apply(held, Edits { revert: [nuts] }, bo).layers, :step).keys() == [toast, mix]
 }
 
+test "an omission remembers the name that the cook saw, for as long as it lasts" {
+  removal = Edits { remove: [nuts, top] }
+  expect version(removal).layers.changes.values() == [:omitted("walnuts"), :omitted(none)]
+  with_pecans = version(Edits { put: [put(nuts, "pecans")] })
+  expect apply(with_pecans, removal, bo).layers.changes[nuts] == :omitted("pecans")
+
+  edited = apply(bread(), each(removal, Edits { put: [put(nuts, "almonds")] }), ann)
+  later = version(removal).following(edited.as_source())
+  expect later.layers.changes[nuts] == :omitted("walnuts")
+  expect apply(later, removal, bo).layers.changes[nuts] == :omitted("walnuts")
+}
+
 test "edits that make no sense are refused" {
   salt = ingredient_key("salt")
   expect version(

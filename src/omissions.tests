@@ -1,7 +1,12 @@
 // An ingredient that a borrower leaves out stays out, under its key and under its name.
 import keys { FakeKeys }
+import sql
+import server/db { Schema }
 import server/scenarios { Reply, TestClient }
+import server/test_db
+import ./database
 import ./helpers { add_account, admin_token, borrow, text_of, with_server }
+import ./main
 
 with scenarios
 
@@ -61,4 +66,35 @@ fn Kitchen.ann_sends(self, patch: Str) -> Reply {
 test "an ingredient that's left out doesn't come back under another key" {
   patch = each(copy retyped, putting("seeds", "2 tbsp", "walnuts"))
   with_server(() => { expect text_of(set_up().ann_sends(patch)) == nutless_text })
+}
+
+// ## Omissions that were stored before they had names
+
+// Recipe 2 is hidden, and has no `fruit`.
+const old_rows: Sql = """
+  insert into recipe (id, cook_id, is_hidden, is_version, original_id) values
+    (1, 1, false, false, null), (2, 1, true, false, null),
+    (3, 1, false, true, 1), (4, 1, false, true, 2);
+  insert into line (recipe_id, part, name, text, state, place, credit_id)
+  select *, 'written', array[0], 1 from (values
+    (1, 'title', '', 'Loaf'), (1, 'ingredient', 'nuts', 'walnuts'), (1, 'step', 'nuts', 'Chop.'),
+    (1, 'ingredient', 'fruit', 'figs'), (2, 'ingredient', 'nuts', 'pecans')) written;
+  insert into line (recipe_id, part, name, state) values
+    (3, 'ingredient', 'nuts', 'omitted'), (3, 'step', 'nuts', 'omitted'),
+    (4, 'ingredient', 'nuts', 'omitted'), (4, 'ingredient', 'fruit', 'omitted')
+  """
+
+test "a stored omission takes the name that its original has under that key, if any" {
+  test_db.run(main.main, database.Migrations.steps[..7], inserts: [old_rows], () => {
+    named = test_db.rows("""
+      select concat_ws(' ', recipe_id, part, name, omitted_name) from line
+      where state = 'omitted' order by 1
+      """)
+    expect named.filter_map(found => copy found[0]) == [
+      "3 ingredient nuts walnuts",
+      "3 step nuts",
+      "4 ingredient fruit",
+      "4 ingredient nuts pecans",
+    ]
+  })
 }

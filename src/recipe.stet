@@ -10,14 +10,14 @@ pub type Original =
 // How one line differs from the original. The first two are the cook's choices. The others are the
 // service's, and last only as long as they're needed.
 pub type Change =
-  | written(Line)  // The cook added this line, or replaced the original's with it.
-  | omitted        // The cook left the line out.
-  | kept(Line)     // A copy of a line that can't be inherited any more.
-  | held_back      // A new step of the original's, which needs an ingredient that's left out.
+  | written(Line)   // The cook added this line, or replaced the original's with it.
+  | omitted(Text?)  // The cook left the line out. For an ingredient, this is the name it had.
+  | kept(Line)      // A copy of a line that can't be inherited any more.
+  | held_back       // A new step of the original's, which needs an ingredient that's left out.
 
 pub fn Change.is_choice(self) -> Bool {
   match self {
-    :written(_) | :omitted => true
+    :written(_) | :omitted(_) => true
     :kept(_) | :held_back => false
   }
 }
@@ -37,7 +37,7 @@ pub fn Original.line(self, key: Key) -> read Line? {
 pub fn Layers.line(self, key: Key) -> read Line? {
   // The other claims are in terms of this function, so these say what it has to mean.
   claim if @changes.get(key) is some(:written(mine)) { result == some(mine) }
-  claim if @changes.get(key) is some(:omitted) { result is none }
+  claim if @changes.get(key) is some(:omitted(_)) { result is none }
   claim if not @changes.has(key) {
     if @original is :followed(source) {
       result == source.lines.value.get(key)
@@ -49,7 +49,7 @@ pub fn Layers.line(self, key: Key) -> read Line? {
   change = @changes.get(key) else return @original.line(key)
   match change {
     :written(line) | :kept(line) => line
-    :omitted | :held_back => none
+    :omitted(_) | :held_back => none
   }
 }
 
@@ -142,13 +142,13 @@ pub fn Recipe.as_source(self) -> Source {
 
 // The cook wrote this line or left it out.
 spec fn is_chosen(version: Recipe, key: Key) -> Bool {
-  version.layers.changes.get(key) is some(:written(_)) | some(:omitted)
+  version.layers.changes.get(key) is some(:written(_)) | some(:omitted(_))
 }
 
 // This line is a step that needs an ingredient which the cook left out.
 spec fn clashes(version: Recipe, key: Key, line: Line) -> Bool {
   key.part == :step and any name in line.words.needs {
-    version.layers.changes.get(Key { part: :ingredient, name }) is some(:omitted)
+    version.layers.changes.get(Key { part: :ingredient, name }) is some(:omitted(_))
   }
 }
 
@@ -249,7 +249,7 @@ fn Recipe.needs_omitted(self, key: Key, line: Line) -> Bool {
   claim result == clashes(self, key, line)
 
   key.part == :step
-    and line.words.needs.any(name => @layers.changes.get(ingredient_key(name)) is some(:omitted))
+    and line.words.needs.any(name => @layers.changes.get(ingredient_key(name)) is some(:omitted(_)))
 }
 
 // The ingredients that the steps among these changes need.
@@ -382,7 +382,7 @@ pub fn Recipe.after_loss(self, loss: Loss) -> Recipe {
   // What the cook wrote stays theirs, and all that's new is a copy.
   claim every key: Key {
     if @layers.changes.get(key) is some(change)
-        and (change is :written(_) or (change is :omitted and loss == :hidden)) {
+        and (change is :written(_) or (change is :omitted(_) and loss == :hidden)) {
       result.layers.changes.get(key) == some(change)
     } else {
       result.layers.changes.get(key) is none | some(:kept(_))
@@ -415,7 +415,7 @@ pub fn Recipe.after_loss(self, loss: Loss) -> Recipe {
 fn Change.outlasts(self, loss: Loss) -> Bool {
   match self {
     :written(_) | :kept(_) => true
-    :omitted => loss == :hidden
+    :omitted(_) => loss == :hidden
     :held_back => false
   }
 }

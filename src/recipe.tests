@@ -32,7 +32,7 @@ test "a version has its own changes, and the original's other lines" {
   version = version_with([
     (flour, :written(line("spelt", bo))),
     (salt, :written(line("salt", bo))),
-    (top, :omitted),
+    (top, :omitted(none)),
   ])
   expect version.layers.keys() == [flour, salt, nuts, mix]
   expect version.text(flour) == "spelt" and version.text(nuts) == "walnuts"
@@ -40,12 +40,13 @@ test "a version has its own changes, and the original's other lines" {
 }
 
 test "an ingredient can only be left out along with the steps that need it" {
-  expect version_with([(nuts, :omitted)]) fails MissingIngredient {
+  expect version_with([(nuts, :omitted("walnuts"))]) fails MissingIngredient {
     step: "top",
     ingredient: "nuts",
   }
 
-  expect version_with([(nuts, :omitted), (top, :omitted)]).layers.keys() == [flour, mix]
+  expect version_with([(nuts, :omitted("walnuts")), (top, :omitted(none))]).layers.keys()
+    == [flour, mix]
 }
 
 // The bread, once its author has put some lines in it and removed others.
@@ -74,7 +75,7 @@ test "a removed ingredient is kept while the borrower's step needs it" {
 
 test "a step that needs an omitted ingredient doesn't flow through until it's mended" {
   toast = step_key("toast")
-  version = version_with([(nuts, :omitted), (top, :omitted)]).following(
+  version = version_with([(nuts, :omitted("walnuts")), (top, :omitted(none))]).following(
     bread_with(
       [(mix, line("Mix the nuts", ann, ["nuts"])), (toast, line("Toast", ann, ["nuts"]))],
       [flour],
@@ -88,14 +89,14 @@ test "a step that needs an omitted ingredient doesn't flow through until it's me
 }
 
 test "a version reads the same once its original is gone" {
-  before = version_with([(nuts, :written(line("pecans", bo))), (mix, :omitted)])
+  before = version_with([(nuts, :written(line("pecans", bo))), (mix, :omitted(none))])
   after = before.after_loss(each(Loss.all))
   expect after.as_source().lines.value == before.as_source().lines.value
   expect after.layers.changes[flour] == :kept(line("flour", ann))
 }
 
 test "once a hidden original is back, a version stores only its differences again" {
-  before = version_with([(nuts, :written(line("pecans", bo))), (mix, :omitted)])
+  before = version_with([(nuts, :written(line("pecans", bo))), (mix, :omitted(none))])
   after = before.after_loss(:hidden).following(bread_with([(flour, line("rye", ann))]))
   expect after.layers.changes == before.layers.changes and after.text(flour) == "rye"
 }

@@ -23,6 +23,7 @@ data LineRow is Row {
   amount: Text? = none,
   place: Place? = none,
   credit_id: Int? = none,
+  omitted_name: Text? = none,
 }
 
 // A row doesn't store what a step needs, since that's found in its text again.
@@ -37,17 +38,18 @@ spec fn is_storable(key: Key, change: Change) -> Bool {
 
 fn LineRow.of(recipe_id: Int, key: Key, change: Change) -> LineRow {
   claim result.recipe_id == recipe_id and result.key() == key
-  claim (result.state is :written | :omitted) == (change is :written(_) | :omitted)
+  claim (result.state is :written | :omitted) == (change is :written(_) | :omitted(_))
   claim if is_storable(key, change) { result.change() == change }
 
   state: State = match change {
     :written(_) => :written
-    :omitted => :omitted
+    :omitted(_) => :omitted
     :kept(_) => :kept
     :held_back => :held_back
   }
 
   bare = LineRow { recipe_id, part: key.part, name: key.name, state }
+  if change is :omitted(omitted_name) { return LineRow { ..bare, omitted_name } }
   :written(line) | :kept(line) = change else return bare
   LineRow {
     ..bare,
@@ -63,7 +65,7 @@ fn LineRow.key(self) -> Key { Key { part: @part, name: @name } }
 fn LineRow.change(self) -> Change {
   match @state {
     :written => :written(@line())
-    :omitted => :omitted
+    :omitted => :omitted(@omitted_name)
     :kept => :kept(@line())
     :held_back => :held_back
   }
@@ -448,7 +450,7 @@ fn Difference.of_version(
   // No row that the borrower wrote is ever deleted, nor an omission unless the original is deleted.
   claim every key, change in changes {
     if succeeds
-        and (change is :written(_) or (change is :omitted and event is not :lost(:deleted))) {
+        and (change is :written(_) or (change is :omitted(_) and event is not :lost(:deleted))) {
       not result.stale.has((id, key))
     }
   }

@@ -96,12 +96,14 @@ fn source_of(whole: Recipe, key: Key) -> Source {
 }
 
 fn borrowed(header: Header, layers: Layers) -> Borrowed {
-  omitted =
-    layers.changes.filter((_, change) => change is :omitted).keys().sorted_by(key => key.name[..])
+  omitted = layers.changes
+    .filter((_, change) => change is :omitted(_))
+    .keys()
+    .sorted_by(key => key.name[..])
   held_back = layers.changes.filter_map((key, change) => {
     if key.part != :step or change.is_choice() { return none }
     needs = (try layers.original.line(key)).words.needs.filter(
-      name => layers.changes.get(ingredient_key(name)) is some(:omitted)
+      name => layers.changes.get(ingredient_key(name)) is some(:omitted(_))
     )
     HeldBack { key: key.name, needs: Set.of(needs).keys().sorted() }
   })
