@@ -1,5 +1,6 @@
 // The rules of borrowing. A recipe is a cook's changes laid over an original. An original is stored
 // the same way, as changes laid over nothing.
+import unicode
 import ./lines { Key, Line, Lines, ingredient_key }
 
 pub type Original =
@@ -114,6 +115,24 @@ pub fn Recipe.blank() -> Recipe {
 
 pub fn Recipe.line(self, key: Key) -> read Line? { @layers.line(key) }
 
+// ## Names that are left out
+
+// They're the same, apart from case and spaces at either end.
+spec fn names_match(a: Str, b: Str) -> Bool { unicode.name_key(a) == unicode.name_key(b) }
+
+spec fn leaves_out(layers: Layers, name: Str) -> Bool {
+  any _, change in layers.changes {
+    change is :omitted(some(left_out)) and names_match(left_out, name)
+  }
+}
+
+// Showing this line would give an ingredient a name that the cook left out, and that it hasn't now.
+pub spec fn brings_back(layers: Layers, key: Key, line: Line) -> Bool {
+  key.part == :ingredient
+    and leaves_out(layers, line.words.text)
+    and not (layers.line(key) is some(seen) and names_match(seen.words.text, line.words.text))
+}
+
 // ## Following an original
 
 // An original's lines, as its versions inherit them. They all share one copy.
@@ -169,6 +188,11 @@ pub fn Recipe.following(self, edited: Source) -> Recipe {
   }
 
   claim every key: Key { is_chosen(result, key) == is_chosen(self, key) }
+
+  // Nor does an ingredient that they left out come back under any other key.
+  claim every key: Key {
+    if result.line(key) is some(line) { not brings_back(@layers, key, line) }
+  }
 
   // Each of the author's other lines flows through, and isn't stored again. If it clashes, the cook
   // goes on seeing what they saw.
