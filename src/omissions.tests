@@ -2,10 +2,10 @@
 import keys { FakeKeys }
 import sql
 import server/db { Schema }
-import server/scenarios { Reply, TestClient }
+import server/scenarios { Reply, TestClient, kill, start }
 import server/test_db
 import ./database
-import ./helpers { add_account, admin_token, borrow, text_of, with_server }
+import ./helpers { add_account, admin, admin_token, borrow, text_of, with_server }
 import ./main
 
 with scenarios
@@ -41,6 +41,16 @@ const nutless_text: List<Text> = [
   "Top with sesame, and bake. (Ann)",
 ]
 
+const retyped_text: List<Text> = [
+  "Loaf (Ann)",
+  "3 bananas (Ann)",
+  "1 tbsp sesame (Ann)",
+  "80 g Walnuts (Ann)",
+  "Mash the bananas. (Ann)",
+  "Stir in the Walnuts. (Ann)",
+  "Top with sesame, and bake. (Ann)",
+]
+
 // A patch that puts one ingredient.
 fn putting(key: Str, amount: Str, name: Str) -> Text {
   "\{\"ingredients\": [\{\"key\": \"{key}\", \"amount\": \"{amount}\", \"name\": \"{name}\"}]}"
@@ -57,15 +67,148 @@ fn set_up(bos_changes: Str = without_nuts) -> Kitchen {
 
 fn Kitchen.read(self) -> Reply { @bo.get(@version) }
 
-// Returns Bo's version as it is after the patch.
+// These two return Bo's version as it is after the patch.
 fn Kitchen.ann_sends(self, patch: Str) -> Reply {
   expect @ann.patch(@original, patch).status() == 200
   @read()
 }
 
+fn Kitchen.bo_sends(self, patch: Str) -> Reply {
+  reply = @bo.patch(@version, patch)
+  expect reply.status() == 200 and @read().body == reply.body
+  reply
+}
+
+// The ingredients and the steps that are held back.
+fn held(version: Reply) -> (Text, Text) {
+  (version.json_at("borrowed.held_back_ingredients"), version.json_at("borrowed.held_back"))
+}
+
+const nothing: (Text, Text) = ("[]", "[]")
+
+const walnuts_and_stir: (Text, Text) =
+  (`[{"key":"walnuts","like":["nuts"]}]`, `[{"key":"stir","needs":["walnuts"]}]`)
+
+fn sources(version: Reply, lines: [Str]) -> List<Text> {
+  lines.map(line => version.text_at("{line}.source"))
+}
+
+// ## What the author does
+
 test "an ingredient that's left out doesn't come back under another key" {
   patch = each(copy retyped, putting("seeds", "2 tbsp", "walnuts"))
   with_server(() => { expect text_of(set_up().ann_sends(patch)) == nutless_text })
+}
+
+test "a retyped ingredient is held back with its step, but only from whoever left it out" {
+  is_one_patch = each(true, false)
+  with_server(() => {
+    (kitchen, cy) = (set_up(), add_account("Cy"))
+    unchanged = borrow(cy, kitchen.original, `{}`)
+    if not is_one_patch {
+      _ = kitchen.ann_sends(without_nuts)
+      kill()
+      _ = start([])
+    }
+
+    additions = retyped.replace(`"remove": {"ingredients": ["nuts"], "steps": ["fold"]},`, "")
+    shown = kitchen.ann_sends(if is_one_patch { retyped } else { additions })
+    expect text_of(shown) == nutless_text and held(shown) == walnuts_and_stir
+    expect text_of(cy.get(unchanged)) == retyped_text and held(cy.get(unchanged)) == nothing
+  })
+}
+
+test "a renamed ingredient stays as a copy, until its name no longer matches" {
+  with_server(() => {
+    kitchen = set_up()
+    shown = kitchen.ann_sends(putting("seeds", "2 tbsp", "walnuts"))
+    expect text_of(shown) == nutless_text
+    expect sources(shown, ["ingredients.1", "steps.1"]) == ["copied", "inherited"]
+    expect held(shown) == (`[{"key":"seeds","like":["nuts"]}]`, "[]")
+
+    reworded = kitchen.ann_sends(`{"steps": [{"key": "bake", "text": "Add {seeds}."}]}`)
+    expect reworded.text_at("steps.1.reads") == "Add sesame."
+
+    mended = kitchen.ann_sends(putting("seeds", "2 tbsp", "poppy seeds"))
+    expect text_of(mended)[2] == "2 tbsp poppy seeds (Ann)" and held(mended) == nothing
+    expect sources(mended, ["ingredients.1"]) == ["inherited"]
+  })
+}
+
+test "an ingredient that the author removes is no longer held back" {
+  with_server(() => {
+    kitchen = set_up()
+    _ = kitchen.ann_sends(retyped)
+    shown = kitchen.ann_sends(`{"remove": {"ingredients": ["walnuts"], "steps": ["stir"]}}`)
+    expect text_of(shown) == nutless_text and held(shown) == nothing
+  })
+}
+
+test "a line that already has the name stays, and follows the author" {
+  with_server(() => {
+    kitchen = set_up(`{}`)
+    _ = kitchen.ann_sends(putting("topping", "20 g", "walnuts"))
+    expect text_of(kitchen.bo_sends(without_nuts))[3] == "20 g walnuts (Ann)"
+    for name in ["walnuts", "WALNUTS"] {
+      shown = kitchen.ann_sends(putting("topping", "30 g", name))
+      expect text_of(shown)[3] == "30 g {name} (Ann)" and held(shown) == nothing
+    }
+  })
+}
+
+test "showing an original again counts as an edit, and only a followed one has lines held back" {
+  with_server(() => {
+    kitchen = set_up()
+    expect admin().put("{kitchen.original}/hidden", "").status() == 204
+    hidden = kitchen.ann_sends(retyped)
+    expect text_of(hidden) == nutless_text and held(hidden) == nothing
+
+    expect admin().delete("{kitchen.original}/hidden").status() == 204
+    expect text_of(kitchen.read()) == nutless_text and held(kitchen.read()) == walnuts_and_stir
+
+    expect kitchen.ann.delete(kitchen.original).status() == 204
+    expect text_of(kitchen.read()) == nutless_text and held(kitchen.read()) == nothing
+  })
+}
+
+test "names match apart from case and spaces at either end, and in no other way" {
+  with_server(() => {
+    kitchen = set_up()
+    _ = kitchen.ann_sends(putting("cream", "1 cup", " Crème fraîche"))
+    _ = kitchen.bo_sends(`{"remove": {"ingredients": ["cream"]}}`)
+    for name in ["  wALNUTS ", "walnuts\u{a0}", "CRÈME FRAÎCHE", "cre\u{300}me fraîche"] {
+      expect text_of(kitchen.ann_sends(putting("extra", "20 g", name))) == nutless_text
+    }
+
+    for name in ["chopped walnuts", "walnut", "nuts", "creme fraiche", "crème  fraîche"] {
+      shown = kitchen.ann_sends(putting("extra", "20 g", name))
+      expect text_of(shown)[3] == "20 g {name} (Ann)" and held(shown) == nothing
+    }
+  })
+}
+
+// ## What the borrower does
+
+fn reverting(key: Str) -> Text { `{"revert": {"ingredients": ["KEY"]}}`.replace("KEY", key) }
+
+test "ending the omission frees what it held back" {
+  with_server(() => {
+    kitchen = set_up()
+    _ = kitchen.ann_sends(retyped)
+    shown = kitchen.bo_sends(reverting("nuts"))
+    expect text_of(shown) == retyped_text and held(shown) == nothing
+    expect sources(shown, ["ingredients.2", "steps.1"]) == ["inherited", "inherited"]
+  })
+}
+
+test "an ingredient is held back while any omission has its name" {
+  with_server(() => {
+    kitchen = set_up()
+    _ = kitchen.ann_sends(putting("extra", "20 g", "WALNUTS"))
+    expect held(kitchen.bo_sends(`{"remove": {"ingredients": ["extra"]}}`)) == nothing
+    expect held(kitchen.ann_sends(retyped)).0 == `[{"key":"walnuts","like":["extra","nuts"]}]`
+    expect held(kitchen.bo_sends(reverting("nuts"))).0 == `[{"key":"walnuts","like":["extra"]}]`
+  })
 }
 
 // ## Omissions that were stored before they had names

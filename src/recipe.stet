@@ -14,7 +14,7 @@ pub type Change =
   | written(Line)   // The cook added this line, or replaced the original's with it.
   | omitted(Text?)  // The cook left the line out. For an ingredient, this is the name it had.
   | kept(Line)      // A copy of a line that can't be inherited any more.
-  | held_back       // A new step of the original's, which needs an ingredient that's left out.
+  | held_back       // A new line of the original's, which clashes with what the cook left out.
 
 pub fn Change.is_choice(self) -> Bool {
   match self {
@@ -133,6 +133,44 @@ pub spec fn brings_back(layers: Layers, key: Key, line: Line) -> Bool {
     and not (layers.line(key) is some(seen) and names_match(seen.words.text, line.words.text))
 }
 
+// The keys of the ingredients that are left out, by the `name_key` of the name that each had.
+pub fn Layers.omissions_by_name(self) -> Map<Text, List<Text>> {
+  claim every folded: Text {
+    result.has(folded) == any _, change in @changes {
+      change is :omitted(some(name)) and unicode.name_key(name) == folded
+    }
+  }
+
+  var omissions = Map<Text, List<Text>>()
+  for key, change in @changes {
+    if change is :omitted(some(name)) {
+      omissions.get_or_insert(unicode.name_key(name), []).push(key.name)
+    }
+  }
+
+  omissions
+}
+
+// Those of an original's lines that would bring back what the cook left out.
+fn Layers.unwanted_among(self, offered: Lines) -> Lines {
+  claim every key: Key {
+    result.has(key) == (offered.get(key) is some(line) and brings_back(self, key, line))
+  }
+
+  omissions = @omissions_by_name()
+  offered.filter((key, line) => {
+    if key.part != :ingredient or omissions.is_empty() { return false }
+    name = unicode.name_key(line.words.text)
+    omissions.has(name)
+      and not (@line(key) is some(seen) and unicode.name_key(seen.words.text) == name)
+  })
+}
+
+// Whether the original has a line under this key that the service is keeping from the cook.
+pub fn Layers.holds_back(self, key: Key) -> Bool {
+  @changes.get(key) is some(:kept(_)) | some(:held_back) and @original.line(key) is not none
+}
+
 // ## Following an original
 
 // An original's lines, as its versions inherit them. They all share one copy.
@@ -164,11 +202,20 @@ spec fn is_chosen(version: Recipe, key: Key) -> Bool {
   version.layers.changes.get(key) is some(:written(_)) | some(:omitted(_))
 }
 
-// This line is a step that needs an ingredient which the cook left out.
-spec fn clashes(version: Recipe, key: Key, line: Line) -> Bool {
-  key.part == :step and any name in line.words.needs {
-    version.layers.changes.get(Key { part: :ingredient, name }) is some(:omitted(_))
-  }
+// The cook left this ingredient out, or it's held back and they have no line to keep in its place.
+spec fn goes_without(version: Recipe, edited: Source, key: Key) -> Bool {
+  version.layers.changes.get(key) is some(:omitted(_))
+    or (version.line(key) is none
+      and edited.lines.value.get(key) is some(line)
+      and brings_back(version.layers, key, line))
+}
+
+// This line would bring back what the cook left out, or is a step that needs what they go without.
+spec fn clashes(version: Recipe, edited: Source, key: Key, line: Line) -> Bool {
+  brings_back(version.layers, key, line)
+    or (key.part == :step and any name in line.words.needs {
+      goes_without(version, edited, Key { part: :ingredient, name })
+    })
 }
 
 // This is an ingredient that one of the recipe's steps needs.
@@ -198,7 +245,7 @@ pub fn Recipe.following(self, edited: Source) -> Recipe {
   // goes on seeing what they saw.
   claim every key, line in edited.lines.value {
     if not is_chosen(self, key) {
-      if clashes(self, key, line) {
+      if clashes(self, edited, key, line) {
         result.line(key) == @line(key)
       } else {
         result.line(key) == some(line) and not result.layers.changes.has(key)
@@ -241,15 +288,16 @@ pub fn Recipe.following(self, edited: Source) -> Recipe {
 spec fn held_change(version: Recipe, edited: Source, key: Key) -> Change? {
   if is_chosen(version, key) { return version.layers.changes.get(key) }
   line = try edited.lines.value.get(key)
-  if not clashes(version, key, line) { return none }
+  if not clashes(version, edited, key, line) { return none }
   if version.line(key) is some(seen) { :kept(seen) } else { :held_back }
 }
 
-// The cook's choices, and a change that stops each step which clashes with them from flowing
+// The cook's choices, and a change that stops each line which clashes with them from flowing
 // through.
 fn Recipe.holding_back(self, edited: Source) -> Changes {
   claim every key: Key { result.get(key) == held_change(self, edited, key) }
 
+  unwanted = @layers.unwanted_among(edited.lines.value)
   var changes = @layers.changes.filter((_, change) => change.is_choice())
   for key, line in edited.lines.value {
     invariant every other: Key {
@@ -261,7 +309,10 @@ fn Recipe.holding_back(self, edited: Source) -> Changes {
         }
     }
 
-    if not changes.has(key) and @needs_omitted(key, line) {
+    if changes.has(key) { continue }
+    if unwanted.has(key)
+        or (key.part == :step
+          and line.words.needs.any(name => @would_lack(ingredient_key(name), unwanted))) {
       changes[key] = if @line(key) is some(seen) { :kept(seen) } else { :held_back }
     }
   }
@@ -269,11 +320,8 @@ fn Recipe.holding_back(self, edited: Source) -> Changes {
   changes
 }
 
-fn Recipe.needs_omitted(self, key: Key, line: Line) -> Bool {
-  claim result == clashes(self, key, line)
-
-  key.part == :step
-    and line.words.needs.any(name => @layers.changes.get(ingredient_key(name)) is some(:omitted(_)))
+fn Recipe.would_lack(self, key: Key, unwanted: Lines) -> Bool {
+  @layers.changes.get(key) is some(:omitted(_)) or (unwanted.has(key) and @line(key) is none)
 }
 
 // The ingredients that the steps among these changes need.
@@ -342,7 +390,7 @@ pub fn Recipe.following_but_keeping(self, edited: Source, wanted: [Key]) -> Reci
 
   // Adopting can't make another copy give way. The same steps clash, and need the same ingredients.
   prove every key, line in edited.lines.value {
-    clashes(adopter, key, line) == clashes(self, key, line)
+    clashes(adopter, edited, key, line) == clashes(self, edited, key, line)
   }
 
   prove every key: Key {

@@ -1,10 +1,11 @@
 // A recipe as it's sent back: complete, in order, and with every line credited.
 import json { Json }
 import sql { Row }
+import unicode
 import server/db { Tx }
 import server/row_ids { Id }
 import ./access { Header, Recipes }
-import ./lines { Key, Line, Part, ingredient_key, title_key }
+import ./lines { Key, Line, Part, Words, ingredient_key, step_key, title_key }
 import ./mentions
 import ./order { Order }
 import ./recipe { Layers, Recipe }
@@ -22,8 +23,11 @@ data Step is Json { key: Text, text: Text, reads: Text, credit: Credit, source: 
 
 type OriginalIs = followed | hidden | deleted
 
-// A step of the original's that can't flow through, and the omitted ingredients that it needs.
+// A step of the original's that can't flow through, and the missing ingredients that it needs.
 data HeldBack is Json { key: Text, needs: List<Text> }
+
+// An ingredient of the original's that can't flow through, and the omitted ones that had its name.
+data HeldBackIngredient is Json { key: Text, like: List<Text> }
 
 // What only a version has. These lists are sorted by key.
 data Borrowed is Json {
@@ -32,6 +36,7 @@ data Borrowed is Json {
   omitted_ingredients: List<Text>,
   omitted_steps: List<Text>,
   held_back: List<HeldBack>,
+  held_back_ingredients: List<HeldBackIngredient>,
 }
 
 pub data View is Json {
@@ -100,13 +105,8 @@ fn borrowed(header: Header, layers: Layers) -> Borrowed {
     .filter((_, change) => change is :omitted(_))
     .keys()
     .sorted_by(key => key.name[..])
-  held_back = layers.changes.filter_map((key, change) => {
-    if key.part != :step or change.is_choice() { return none }
-    needs = (try layers.original.line(key)).words.needs.filter(
-      name => layers.changes.get(ingredient_key(name)) is some(:omitted(_))
-    )
-    HeldBack { key: key.name, needs: Set.of(needs).keys().sorted() }
-  })
+  held = layers.changes.keys().filter(key => layers.holds_back(key)).sorted_by(key => key.name[..])
+  omissions = layers.omissions_by_name()
 
   Borrowed {
     original_id: header.original_id,
@@ -117,8 +117,19 @@ fn borrowed(header: Header, layers: Layers) -> Borrowed {
     },
     omitted_ingredients: names_of(omitted, :ingredient),
     omitted_steps: names_of(omitted, :step),
-    held_back: held_back.sorted_by(step => step.key[..]),
+    held_back: names_of(held, :step).map(key => {
+      needs = held_words(layers, step_key(key)).needs.filter(name => layers.line(ingredient_key(name)) is none)
+      HeldBack { key, needs: Set.of(needs).keys().sorted() }
+    }),
+    held_back_ingredients: names_of(held, :ingredient).map(key => {
+      name = unicode.name_key(held_words(layers, ingredient_key(key)).text)
+      HeldBackIngredient { key, like: omissions[name].sorted() }
+    }),
   }
+}
+
+fn held_words(layers: Layers, key: Key) -> read Words {
+  (layers.original.line(key) else panic("only a line of the original's is held back")).words
 }
 
 fn names_of(keys: [Key], part: Part) -> List<Text> {
