@@ -44,6 +44,15 @@ spec fn is_provisional(layers: Layers, key: Key) -> Bool {
   layers.original is :followed(_) and layers.changes.get(key) is some(:kept(_)) | some(:held_back)
 }
 
+// The original has an ingredient under this key, which the cook has to ask for.
+spec fn is_on_offer(layers: Layers, key: Key) -> Bool {
+  key.part == :ingredient and is_provisional(layers, key) and layers.original.line(key) is not none
+}
+
+spec fn is_revertible(layers: Layers, key: Key) -> Bool {
+  is_chosen(layers, key) or is_on_offer(layers, key)
+}
+
 // The line is credited to the cook, or to whoever had the credit for the same words on it.
 spec fn is_fairly_credited(before: Layers, key: Key, line: Line, cook: Int) -> Bool {
   line.credit == cook
@@ -77,7 +86,10 @@ spec fn names_each_once(edits: Edits) -> Bool {
 spec fn words_asked(before: Layers, edits: Edits, key: Key) -> Words? {
   if is_put(edits.put, key) { return words_put(edits.put, key) }
   if edits.remove.has(key) { return none }
-  if edits.revert.has(key) and is_chosen(before, key) { return before.original.line(key)?.words }
+  if edits.revert.has(key) and is_revertible(before, key) {
+    return before.original.line(key)?.words
+  }
+
   before.line(key)?.words
 }
 
@@ -161,6 +173,16 @@ pub fn apply(before: Recipe, edits: Edits, cook: Int) -> Recipe {
     if succeeds and words_put(edits.put, key) is some(words) { result.line(key)?.words == words }
   }
 
+  // No ingredient gains a name that's still left out, unless the cook puts or reverts that one.
+  claim every key: Key {
+    if succeeds
+        and result.line(key) is some(line)
+        and recipe.gains_name(before.layers, key, line)
+        and recipe.leaves_out(result.layers, line.words.text) {
+      is_put(edits.put, key) or edits.revert.has(key)
+    }
+  }
+
   // A line that's removed is gone, and stays out for as long as there's an original.
   claim every key in edits.remove {
     if succeeds and not is_put(edits.put, key) {
@@ -179,10 +201,11 @@ pub fn apply(before: Recipe, edits: Edits, cook: Int) -> Recipe {
     }
   }
 
-  // A line of the cook's that's reverted is just what the original has, and isn't stored.
+  // Once it's reverted, a line of the cook's or an ingredient that was held back is just what the
+  // original has, and isn't stored.
   claim every key in edits.revert {
     if succeeds
-        and is_chosen(before.layers, key)
+        and is_revertible(before.layers, key)
         and not edits.remove.has(key)
         and not is_put(edits.put, key) {
       result.line(key) == before.layers.original.line(key) and not result.layers.changes.has(key)
@@ -237,7 +260,7 @@ proof fn puts_add_one_choice_each(before: Layers, after: Layers, puts: [Put]) {
   pigeonhole(now, entry => entry.key, was.map(entry => entry.key) + new.map(put => put.key))
 }
 
-// A cook's edits may have freed a step that was held back, or left a kept ingredient unused. But a
+// A cook's edits may have freed a line that was held back, or left a kept ingredient unused. But a
 // copy that they've just sent doesn't give way, since they've asked for it.
 fn settled(take edited: Recipe, puts: [Put]) -> Recipe {
   spec before = (old edited).layers
@@ -279,7 +302,7 @@ fn revert_all(edit layers: Layers, keys: [Key]) {
   claim every key: Key {
     if succeeds {
       layers.changes.get(key)
-        == if keys.has(key) and is_chosen(old layers, key) {
+        == if keys.has(key) and is_revertible(old layers, key) {
           none
         } else {
           (old layers).changes.get(key)
@@ -290,7 +313,7 @@ fn revert_all(edit layers: Layers, keys: [Key]) {
   for at, key in keys {
     invariant every other: Key {
       layers.changes.get(other)
-        == if keys[..at].has(other) and is_chosen(old layers, other) {
+        == if keys[..at].has(other) and is_revertible(old layers, other) {
           none
         } else {
           (old layers).changes.get(other)
@@ -304,7 +327,8 @@ fn revert_all(edit layers: Layers, keys: [Key]) {
 fn revert(edit layers: Layers, key: Key) {
   if layers.original is not :followed(_) { fail Refusal.no_original }
   if not knows(layers, key) { fail Refusal.no_such_line(key) }
-  if layers.changes.get(key) is some(change) and change.is_choice() {
+  change = layers.changes.get(key) else return
+  if change.is_choice() or (key.part == :ingredient and layers.holds_back(key)) {
     layers.changes.swap_remove(key)
   }
 }

@@ -211,6 +211,54 @@ test "an ingredient is held back while any omission has its name" {
   })
 }
 
+test "reverting an ingredient that's held back takes the author's line, and just that one" {
+  with_server(() => {
+    kitchen = set_up()
+    _ = kitchen.ann_sends(retyped)
+    shown = kitchen.bo_sends(reverting("walnuts"))
+    expect text_of(shown) == retyped_text and held(shown) == nothing
+    expect sources(shown, ["ingredients.2", "steps.1"]) == ["inherited", "inherited"]
+    expect shown.json_at("borrowed.omitted_ingredients") == `["nuts"]`
+
+    more = text_of(kitchen.ann_sends(putting("walnuts", "100 g", "Walnuts")))
+    expect more[3] == "100 g Walnuts (Ann)"
+    topped = kitchen.ann_sends(putting("topping", "20 g", "walnuts"))
+    expect text_of(topped) == more and held(topped) == (`[{"key":"topping","like":["nuts"]}]`, "[]")
+  })
+}
+
+test "a step can only use an ingredient that's held back once the borrower has put one" {
+  with_server(() => {
+    kitchen = set_up()
+    _ = kitchen.ann_sends(retyped)
+    refused = kitchen.bo.patch(
+      kitchen.version,
+      `{"steps": [{"key": "toast", "text": "Toast the {walnuts}."}]}`,
+    )
+    expect refused.status() == 409 and refused.text_at("code") == "missing_ingredient"
+
+    shown = kitchen.bo_sends(putting("walnuts", "80 g", "oats"))
+    expect text_of(shown)[3] == "80 g oats (Bo)" and text_of(shown)[5] == "Stir in the oats. (Ann)"
+    expect sources(shown, ["ingredients.2", "steps.1"]) == ["own", "inherited"]
+    expect held(shown) == nothing
+  })
+}
+
+test "reverting a copy or sending any line under its key ends the holding back" {
+  (patch, reads, source) = each(
+    (reverting("seeds"), "2 tbsp walnuts (Ann)", "inherited"),
+    (putting("seeds", "2 tbsp", "walnuts"), "2 tbsp walnuts (Ann)", "inherited"),
+    (putting("seeds", "1 tbsp", "sesame"), "1 tbsp sesame (Ann)", "own"),
+  )
+  with_server(() => {
+    kitchen = set_up()
+    _ = kitchen.ann_sends(putting("seeds", "2 tbsp", "walnuts"))
+    shown = kitchen.bo_sends(patch)
+    expect text_of(shown)[2] == reads and shown.text_at("ingredients.1.source") == source
+    expect held(shown) == nothing
+  })
+}
+
 // ## Omissions that were stored before they had names
 
 // Recipe 2 is hidden, and has no `fruit`.

@@ -120,17 +120,20 @@ pub fn Recipe.line(self, key: Key) -> read Line? { @layers.line(key) }
 // They're the same, apart from case and spaces at either end.
 spec fn names_match(a: Str, b: Str) -> Bool { unicode.name_key(a) == unicode.name_key(b) }
 
-spec fn leaves_out(layers: Layers, name: Str) -> Bool {
+pub spec fn leaves_out(layers: Layers, name: Str) -> Bool {
   any _, change in layers.changes {
     change is :omitted(some(left_out)) and names_match(left_out, name)
   }
 }
 
-// Showing this line would give an ingredient a name that the cook left out, and that it hasn't now.
-pub spec fn brings_back(layers: Layers, key: Key, line: Line) -> Bool {
+// Showing this line would give an ingredient a name that it hasn't now.
+pub spec fn gains_name(layers: Layers, key: Key, line: Line) -> Bool {
   key.part == :ingredient
-    and leaves_out(layers, line.words.text)
     and not (layers.line(key) is some(seen) and names_match(seen.words.text, line.words.text))
+}
+
+spec fn brings_back(layers: Layers, key: Key, line: Line) -> Bool {
+  gains_name(layers, key, line) and leaves_out(layers, line.words.text)
 }
 
 // The keys of the ingredients that are left out, by the `name_key` of the name that each had.
@@ -355,7 +358,7 @@ spec fn step_needs(key: Key, change: Change, name: Text) -> Bool {
 }
 
 // Like `following`, but each copy among `wanted` that would give way becomes the cook's own
-// instead.
+// instead. So does one that stands in for an ingredient, which is then no longer held back.
 pub fn Recipe.following_but_keeping(self, edited: Source, wanted: [Key]) -> Recipe {
   claim result.layers.original is :followed(source) and identical(source, edited)
   claim every key in wanted {
@@ -385,7 +388,12 @@ pub fn Recipe.following_but_keeping(self, edited: Source, wanted: [Key]) -> Reci
   }
 
   otherwise = @following(edited)
-  adopter = @adopting(wanted.filter(key => otherwise.line(key) != @line(key)))
+  adopter = @adopting(
+    wanted.filter(
+      key => otherwise.line(key) != @line(key)
+        or (key.part == :ingredient and otherwise.layers.holds_back(key))
+    )
+  )
   kept = adopter.following(edited)
 
   // Adopting can't make another copy give way. The same steps clash, and need the same ingredients.
