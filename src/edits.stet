@@ -232,6 +232,7 @@ pub fn apply(before: Recipe, edits: Edits, cook: Int) -> Recipe {
   remove_all(edit layers, edits.remove)
   spec before_puts = layers
   put_all(edit layers, edits.put, cook)
+  layers.free_ingredients()
   edited = settled(Recipe.of(layers), edits.put)
   proof puts_add_one_choice_each(before_puts, edited.layers, edits.put)
   if edited.layers.changes.count((_, change) => change.is_choice()) > max_choices {

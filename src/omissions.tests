@@ -201,6 +201,18 @@ test "ending the omission frees what it held back" {
   })
 }
 
+test "a step may use an ingredient that the same patch frees" {
+  with_server(() => {
+    kitchen = set_up()
+    _ = kitchen.ann_sends(retyped)
+    shown = kitchen.bo_sends(`
+      {"revert": {"ingredients": ["nuts"]},
+       "steps": [{"key": "toast", "text": "Toast the {walnuts}."}]}
+      `)
+    expect text_of(shown) == retyped_text + ["Toast the Walnuts. (Bo)"] and held(shown) == nothing
+  })
+}
+
 test "an ingredient is held back while any omission has its name" {
   with_server(() => {
     kitchen = set_up()

@@ -174,6 +174,27 @@ pub fn Layers.holds_back(self, key: Key) -> Bool {
   @changes.get(key) is some(:kept(_)) | some(:held_back) and @original.line(key) is not none
 }
 
+// Lets in each ingredient that the cook went without, if no omission has its name any more.
+pub fn Layers.free_ingredients(edit self) {
+  claim identical(@original, old @original)
+  claim every key: Key {
+    @changes.get(key) == if is_free(old self, key) { none } else { (old @changes).get(key) }
+  }
+
+  :followed(source) = @original else return
+  unwanted = @unwanted_among(source.lines.value)
+  @changes.retain(
+    (key, change) => key.part != :ingredient or change is not :held_back or unwanted.has(key)
+  )
+}
+
+spec fn is_free(layers: Layers, key: Key) -> Bool {
+  key.part == :ingredient
+    and layers.original is :followed(_)
+    and layers.changes.get(key) is some(:held_back)
+    and not (layers.original.line(key) is some(line) and leaves_out(layers, line.words.text))
+}
+
 // ## Following an original
 
 // An original's lines, as its versions inherit them. They all share one copy.
