@@ -170,8 +170,8 @@ fn Model.write(edit self, edit mine: ModelRecipe, who: Who, put: Put, said_inher
       and original.credit == credit
       and (@is_same_gap(mine, put.key, line.spot, original.spot) or said_inherited.has(put.key)) {
     for third in mine.others_in_part(put.key).map(key => mine.lines[key].spot) {
-      is_after = @in_order.has((third, line.spot))
-      @learn_order(if is_after { [third, original.spot] } else { [original.spot, third] })
+      if @in_order.has((third, line.spot)) { @learn_order([third, original.spot]) }
+      if @in_order.has((line.spot, third)) { @learn_order([original.spot, third]) }
     }
 
     mine.lines[put.key] = original
