@@ -19,7 +19,8 @@ type Step = fry | mix | serve
 type Where = unsaid | first | after(u8)
 
 // What a line is to say. `as_in` takes the words from the same line of that cook's recipe.
-type Wording = new | new_amount | as_in(Who) | as_in_original
+// `named_like` respells the name that Bo knows an ingredient by.
+type Wording = new | new_amount | as_in(Who) | as_in_original | named_like(Ingredient)
 
 type Edit =
   | put_title(Wording)
@@ -32,6 +33,9 @@ type Edit =
   | revert_ingredient(Ingredient)
   | revert_step(Step)
 
+// What happens once Ann has given an ingredient the name of one that Bo left out.
+type Sequel = nothing | take_it | send_it(Wording) | remove_it | end_omission | hide_and_show
+
 type Action =
   | by_author(Edit)
   | by_bo(Edit)
@@ -43,6 +47,8 @@ type Action =
   | clash_and_keep(Ingredient, Step)
   | strand_and_keep(Ingredient, Step)
   | move_and_put_back(Step, Where, Where)
+  | rename(Ingredient, Ingredient, Step, Sequel)
+  | retype(Ingredient, Ingredient, Step, Sequel)
 
 // ## The model
 
@@ -55,7 +61,13 @@ data Words { text: Text, amount: Text? = none, needs: List<Text> = [] }
 data ModelLine { words: Words, credit: Text, spot: Spot }
 
 // A key that's touched but has no line was left out. `order` has the keys as they were last shown.
-data ModelRecipe { lines: Map<Text, ModelLine>, touched: Set<Text> = Set(), order: List<Text> = [] }
+// `names` has the name that each ingredient had when it was last left out.
+data ModelRecipe {
+  lines: Map<Text, ModelLine>,
+  touched: Set<Text> = Set(),
+  order: List<Text> = [],
+  names: Map<Text, Text> = Map(),
+}
 
 type Status = shown | hidden | deleted
 
@@ -108,9 +120,26 @@ fn ModelRecipe.left_out(self) -> List<Text> {
   @touched.keys().filter(key => not @lines.has(key)).sorted()
 }
 
-// The ingredients that this line needs and the cook left out.
-fn ModelRecipe.clashes(self, line: ModelLine) -> List<Text> {
-  @left_out().filter(key => line.words.needs.has(key))
+fn ModelLine.is_named(self, name: Str) -> Bool {
+  @words.text.trim().equals_no_case_ascii(name.trim())
+}
+
+// The omissions that hold back the original's ingredient under this key.
+fn ModelRecipe.like(self, original: ModelRecipe, key: Str) -> List<Text> {
+  theirs = original.lines.get(key) else return []
+  if part_of(key) != :ingredients or @touched.has(key) { return [] }
+  if @lines.get(key) is some(seen) and seen.is_named(theirs.words.text) { return [] }
+  in_part(@left_out(), :ingredients).filter(omitted => theirs.is_named(@names[omitted]))
+}
+
+// The ingredients that this line needs and the cook goes without.
+fn ModelRecipe.clashes(self, original: ModelRecipe, line: ModelLine) -> List<Text> {
+  Set.of(line.words.needs)
+    .keys()
+    .sorted()
+    .filter(
+      key => not @lines.has(key) and (@touched.has(key) or not @like(original, key).is_empty())
+    )
 }
 
 fn ModelRecipe.follow(edit self, original: ModelRecipe) {
@@ -118,7 +147,7 @@ fn ModelRecipe.follow(edit self, original: ModelRecipe) {
   @lines.retain((key, _) => before.touched.has(key))
   for key, line in original.lines {
     if before.touched.has(key) { continue }
-    if before.clashes(line).is_empty() {
+    if before.clashes(original, line).is_empty() and before.like(original, key).is_empty() {
       @lines[key] = line
     } else if before.lines.get(key) is some(seen) {
       @lines[key] = seen
@@ -184,7 +213,8 @@ fn Model.write(edit self, edit mine: ModelRecipe, who: Who, put: Put, said_inher
 
 // Returns the code that the request has to be refused with, if any.
 fn Model.apply(edit self, who: Who, request: Request, said_inherited: [Text]) -> Text? {
-  var mine = copy @recipes[Int(who)]
+  before = copy @recipes[Int(who)]
+  var mine = copy before
   is_following = who != :ann and @status == :shown
   if not request.revert.is_empty() and not is_following { return "no_original" }
   for key in request.remove + request.revert {
@@ -196,25 +226,42 @@ fn Model.apply(edit self, who: Who, request: Request, said_inherited: [Text]) ->
   }
 
   for key in request.revert {
-    if not mine.touched.has(key) { continue }
+    if not mine.touched.has(key) and before.like(@recipes[0], key).is_empty() { continue }
     mine.touched.swap_remove(key)
     mine.lines.swap_remove(key)
     if @recipes[0].lines.get(key) is some(line) { mine.lines[key] = line }
   }
 
   for key in request.remove {
+    if not mine.left_out().has(key) {
+      mine.names[key] = (mine.lines.get(key) else @recipes[0].lines[key]).words.text
+    }
+
     mine.lines.swap_remove(key)
     mine.touched.add(key)
   }
 
   for put in request.put { @write(edit mine, who, put, said_inherited) }
 
+  // An ingredient that the patch has freed counts as there.
+  for key in mine.missing() {
+    if is_following
+        and not mine.touched.has(key)
+        and mine.like(@recipes[0], key).is_empty()
+        and @recipes[0].lines.get(key) is some(line) {
+      mine.lines[key] = line
+    }
+  }
+
   if not mine.missing().is_empty() { return "missing_ingredient" }
   if is_following {
     var followed = copy mine
     followed.follow(@recipes[0])
     for put in request.put {
-      if followed.lines.get(put.key) != mine.lines.get(put.key) { mine.touched.add(put.key) }
+      if followed.lines.get(put.key) != mine.lines.get(put.key)
+          or not mine.like(@recipes[0], put.key).is_empty() {
+        mine.touched.add(put.key)
+      }
     }
   }
 
@@ -277,6 +324,14 @@ fn Model.words(self, who: Who, key: Str, wording: Wording, new: Words) -> Words 
     :new_amount => who
     :as_in(other) => other
     :as_in_original => :ann
+    :named_like(other) => {
+      bos = @recipes[1]
+      name = bos.lines.get(other.name)?.words.text else bos.names.get(other.name) else return new
+      is_plain = name == name.lower_ascii()
+      return Words {
+        text: if is_plain { " {name.upper_ascii()} " } else { name.trim().lower_ascii() },
+      }
+    }
   }
 
   words = @recipes[Int(from)].lines.get(key)?.words else return new
@@ -345,12 +400,14 @@ data Shown is Json {
 }
 
 data HeldBack is Json { key: Text, needs: List<Text> }
+data HeldBackIngredient is Json { key: Text, like: List<Text> }
 
 data Borrowed is Json {
   original_is: Text,
   omitted_ingredients: List<Text>,
   omitted_steps: List<Text>,
   held_back: List<HeldBack>,
+  held_back_ingredients: List<HeldBackIngredient>,
 }
 
 data ShownRecipe is Json {
@@ -381,8 +438,15 @@ fn Model.borrowed(self, who: Who) -> Borrowed? {
   if who == :ann { return none }
   mine = @recipes[Int(who)]
   held_back = @recipes[0].lines.filter_map((key, line) => {
-    if @status != :shown or mine.touched.has(key) or mine.clashes(line).is_empty() { return none }
-    HeldBack { key, needs: mine.clashes(line) }
+    needs = mine.clashes(@recipes[0], line)
+    if @status != :shown or mine.touched.has(key) or needs.is_empty() { return none }
+    HeldBack { key, needs }
+  })
+
+  held_back_ingredients = Ingredient.all.filter_map(each => {
+    like = mine.like(@recipes[0], each.name)
+    if @status != :shown or like.is_empty() { return none }
+    HeldBackIngredient { key: each.name, like }
   })
 
   Borrowed {
@@ -390,6 +454,7 @@ fn Model.borrowed(self, who: Who) -> Borrowed? {
     omitted_ingredients: in_part(mine.left_out(), :ingredients),
     omitted_steps: in_part(mine.left_out(), :steps),
     held_back: held_back.sorted_by(step => step.key[..]),
+    held_back_ingredients,
   }
 }
 
@@ -503,7 +568,26 @@ fn Kitchen.play(edit self, action: Action) {
       @send(:bo, :put_step(step, none, none, :new, away))
       @send(:bo, :put_step(step, none, none, :as_in_original, back))
     }
+    :rename(omitted, other, step, sequel) => @rename(omitted, other, step, sequel)
+    :retype(omitted, other, step, sequel) => {
+      @send(:ann, :remove_with_its_steps(other))
+      @rename(omitted, other, step, sequel)
+    }
     :hide_or_show => @hide_or_show()
+  }
+}
+
+fn Kitchen.rename(edit self, omitted: Ingredient, other: Ingredient, step: Step, sequel: Sequel) {
+  using_it = Edit.put_step(step, other, none, :new, :unsaid)
+  @send(:bo, :remove_with_its_steps(omitted))
+  @send(:ann, :put_ingredient(other, :named_like(omitted), :unsaid), using_it)
+  match sequel {
+    :nothing => {}
+    :take_it => @send(:bo, :revert_ingredient(other))
+    :send_it(wording) => @send(:bo, :put_ingredient(other, wording, :unsaid))
+    :remove_it => @send(:bo, :remove_with_its_steps(other))
+    :end_omission => @send(:bo, :revert_ingredient(omitted), using_it)
+    :hide_and_show => for _ in 0..2 { @hide_or_show() }
   }
 }
 
@@ -523,6 +607,16 @@ fn Kitchen.hide_or_show(edit self) {
   }
 
   @compare()
+}
+
+test "the model agrees when a borrower has filled the gap of an ingredient that they never saw" {
+  with_server(() => {
+    var kitchen = set_up()
+    kitchen.play(:retype(:egg, :oil, :serve, :nothing))
+    kitchen.play(:clash(:oil, :mix))
+    kitchen.play(:strand_and_keep(:egg, :mix))
+    kitchen.play(:rename(:rice, :oil, :serve, :send_it(:as_in(:cy))))
+  })
 }
 
 type Few = List<Action> where it.size <= 3
