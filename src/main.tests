@@ -659,6 +659,23 @@ test "an author's edit that would leave a version without an ingredient is rolle
   })
 }
 
+test "a rename that frees a step is rolled back if the version would lack its ingredient" {
+  with_server(() => {
+    (ann, bo) = (add_account("Ann"), add_account("Bo"))
+    original = add_bread(ann)
+    version = borrow(bo, original, without_nuts)
+    more = `{"ingredients": [{"key": "more", "name": "walnuts"}], "steps": [{"key": "add", "text": "Add {more}."}]}`
+    expect ann.patch(original, more).status() == 200
+    before = bo.get(version).body
+    run_sql("""
+      create rule stick as on delete to line
+      where old.name = 'more' and old.state = 'held_back' do instead nothing
+      """)
+    expect ann.patch(original, more.replace("walnuts", "oats")).status() == 500
+    expect bo.get(version).body == before
+  })
+}
+
 test "showing an original again is rolled back if a version would lack an ingredient" {
   with_server(() => {
     (ann, bo) = (add_account("Ann"), add_account("Bo"))
