@@ -20,6 +20,7 @@ data Kitchen { ann: TestClient, bo: TestClient, cy: TestClient, original: Text, 
 type Write =
   | author_removes_nuts
   | author_uses_nuts
+  | author_renames_to_nuts
   | author_deletes
   | moderator_hides
   | moderator_shows
@@ -35,6 +36,8 @@ fn Kitchen.send(self, write: Write) -> Reply {
   match write {
     :author_removes_nuts => @ann.patch(@original, without_nuts)
     :author_uses_nuts => @ann.patch(@original, using_nuts)
+    :author_renames_to_nuts =>
+      @ann.patch(@original, `{"ingredients": [{"key": "fruit", "name": "walnuts"}]}`)
     :author_deletes => @ann.delete(@original)
     :moderator_hides => admin().put("{@original}/hidden", "")
     :moderator_shows => admin().delete("{@original}/hidden")
