@@ -284,6 +284,11 @@ pub fn Recipe.following(self, edited: Source) -> Recipe {
     }
   }
 
+  // Nor is it held back any longer.
+  claim every key: Key {
+    if result.layers.changes.get(key) is some(:held_back) { edited.lines.value.has(key) }
+  }
+
   // Whatever a borrower has done, it can't stop the author's edit.
   claim never panics
 
@@ -416,6 +421,13 @@ pub fn Recipe.following_but_keeping(self, edited: Source, wanted: [Key]) -> Reci
     )
   )
   kept = adopter.following(edited)
+
+  // A line that's inherited has its name and its ingredients already.
+  prove every key, line in edited.lines.value {
+    if @line(key) == some(line) {
+      has_what_it_needs(@layers, key) and not clashes(self, edited, key, line)
+    }
+  }
 
   // Adopting can't make another copy give way. The same steps clash, and need the same ingredients.
   prove every key, line in edited.lines.value {

@@ -53,7 +53,9 @@ fn check_unchanged(edit tx: Tx, before: [Outline]) {
 // change words, and are spared the reading of every version's steps. But an ingredient's name
 // decides whether it's held back.
 fn endangers_versions(before: Recipe, after: Recipe) -> Bool {
-  before.layers.keys().any(key => key.part == :ingredient and after.line(key)?.words.text != before.line(key)?.words.text)
+  before.layers.keys().any(
+    key => key.part == :ingredient and after.line(key)?.words.text != before.line(key)?.words.text
+  )
     or after.layers.keys().any(key => {
       needs = after.line(key)?.words.needs else []
       not needs.is_empty() and before.line(key)?.words.needs != some(needs)

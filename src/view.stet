@@ -118,7 +118,8 @@ fn borrowed(header: Header, layers: Layers) -> Borrowed {
     omitted_ingredients: names_of(omitted, :ingredient),
     omitted_steps: names_of(omitted, :step),
     held_back: names_of(held, :step).map(key => {
-      needs = held_words(layers, step_key(key)).needs.filter(name => layers.line(ingredient_key(name)) is none)
+      needs = held_words(layers, step_key(key)).needs
+        .filter(name => layers.line(ingredient_key(name)) is none)
       HeldBack { key, needs: Set.of(needs).keys().sorted() }
     }),
     held_back_ingredients: names_of(held, :ingredient).map(key => {
