@@ -1,12 +1,10 @@
 #!/usr/bin/env python3
 """Piles up copies in a version, far past the 200 lines that a cook may write, and then sends it
 through each route. Its one argument is how many versions to have like that."""
-import os
-import subprocess
 import sys
 
 sys.dont_write_bytecode = True
-from service import add_cook, admin, server, text_of, timed
+from service import add_cook, admin, repeat_version, server, text_of, timed
 
 VERSIONS = int(sys.argv[1]) if len(sys.argv) > 1 else 3
 
@@ -20,19 +18,6 @@ def steps_and_ingredients(prefix, numbers):
 
 def removal_of(ingredients):
     return {"remove": {"ingredients": [ingredient["key"] for ingredient in ingredients]}}
-
-
-def repeat_version(version_id, count):
-    """Gives this many new cooks a version with the same rows, which is quicker than by requests."""
-    subprocess.run(["psql", "--quiet", os.environ["DATABASE_URL"], "--command", f"""
-        with cook as (
-          insert into account (name, name_key, role)
-          select 'cook ' || n, 'cook ' || n, 'cook' from generate_series(1, {count}) n returning id),
-        version as (
-          insert into recipe (cook_id, is_version, original_id)
-          select cook.id, true, original_id from cook, recipe where recipe.id = {version_id} returning id)
-        insert into line select version.id, part, name, state, text, amount, place, credit_id
-        from version, line where recipe_id = {version_id}"""], check=True)
 
 
 with server():

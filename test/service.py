@@ -49,6 +49,19 @@ def timed(what, client, method, path, body=None):
     return reply
 
 
+def repeat_version(version_id, count):
+    """Gives this many new cooks a version with the same rows, which is quicker than by requests."""
+    subprocess.run(["psql", "--quiet", os.environ["DATABASE_URL"], "--command", f"""
+        with cook as (
+          insert into account (name, name_key, role)
+          select 'cook ' || n, 'cook ' || n, 'cook' from generate_series(1, {count}) n returning id),
+        version as (
+          insert into recipe (cook_id, is_version, original_id)
+          select cook.id, true, original_id from cook, recipe where recipe.id = {version_id} returning id)
+        insert into line select version.id, part, name, state, text, amount, place, credit_id, omitted_name
+        from version, line where recipe_id = {version_id}"""], check=True)
+
+
 @contextlib.contextmanager
 def server(port=PORT):
     settings = dict(os.environ, PORT=str(port), ADMIN_TOKEN=ADMIN_TOKEN)
