@@ -1,61 +1,55 @@
 # Notes
 
 ## Open questions
-SPEC.md is silent on these. Each has the answer that the service gives today.
-- **Who sees a personal version?** Only its cook. So a version can't be borrowed in turn, and text
-  that a moderator has hidden can't be published again through one.
-- **May others tell that a private recipe exists?** Only by counting. Ids come from one counter, so a
-  gap shows that some recipe is there, and `too_many_versions` shows that an original has 1,000.
-  Neither says whose they are or what's in them.
-- **What does hiding do to versions?** They keep their text, as their own copy, and nothing flows
-  from the original while it's hidden. If it's shown again, they follow it again.
-- **What if the author's new or reworded step needs an ingredient that the borrower left out?** The
-  omission wins, since it may be for an allergy. The step is held back, and the borrower is told.
-- **How does a step refer to an ingredient?** By its key in braces, as in `Fold in {nuts}`. The
-  service doesn't read the prose around that, so a step that just says "the walnuts" refers to
-  nothing.
-- **Should an omission go by an ingredient's name?** It goes by its key. If I leave out `nuts`, and
-  the author puts the same walnuts under the key `walnuts`, they're back in my version, unannounced.
-- **May an author's edit change how my own step reads?** Yes, by renaming an ingredient that I
-  inherit. The alternative is to keep the name that it had when I wrote the step.
-- **Who is credited for words that were on a line earlier?** Whoever sends them, since no history is
-  kept. So I get the credit if I put back the author's old wording, if I send their words under
-  another key, or if I change a line and change it back while the original is hidden or deleted.
-- **May the admin get into a cook's account?** Yes, by replacing its token. That's an exception to
-  rule 6, and the cook only sees that their token has stopped working.
-- **Should a cook's requests be rationed?** They aren't, so the admin has to trust whoever gets an
-  account. Each reply under an `idempotency-key` is stored for a day: 200 empty patches to a large
-  recipe took 13 seconds and 167 MB. And a write that waits for an original holds one of the 16
-  database connections, so while 20 borrowers waited for a hide, a stranger's read waited 5 s too.
-- **Should a version's copies be limited?** They aren't, since that would lose text or refuse an
-  author's edit. But at about 0.2 s for each of the largest versions, some 600 of those would take an
-  edit, a hide or a delete of their original past its limit of 2 minutes.
+Each has the answer that the service gives today.
+- **Should a substitute keep a name out too?** It doesn't, since only an omission remembers a name.
+  If I leave out `nuts` and later send pecans under that key, the omission is over, and the walnuts
+  that it held back under other keys flow in.
 
 ## Rules that must always hold
-1. An author's edit never overwrites a line that I changed, or brings back one that I left out.
+1. An author's edit never overwrites a line that I changed, or brings back one that I left out. An
+   ingredient stays out under its key and under its name: no line of my version gains that name
+   unless I ask for it.
 2. When the original is deleted or hidden, the text of my version stays exactly as it was.
 3. No step ever refers to an ingredient that's missing from its own recipe.
 4. The author's edits reach every line that I haven't changed, unless that would break rule 1 or 3.
 5. Every line is credited to the cook who wrote its words.
 6. Nobody else changes my recipes or sees my versions, and other cooks can't read or borrow a
-   hidden original.
+   hidden original. The admin is trusted, and may replace my token, which lets them act as me.
 
 ## Other rules
 - Only the admin adds accounts. No two have the same name, whatever its case.
+- A version can't be borrowed in turn.
+- Others can tell that a private recipe exists, but only by counting: from a gap in the ids, or from
+  `too_many_versions`. Neither says whose it is or what's in it.
 - A cook has at most one version of each original, and may borrow their own.
 - Someone else's recipe gets 403 for a write if the caller may read it, and otherwise 404.
+- A step refers to an ingredient only by its key in braces. Prose such as "the walnuts" isn't read.
+- Whoever sends words gets the credit, unless that line has them now, in their recipe or in the
+  original that it follows. No history is kept, so putting back the author's old wording takes it.
 - Moving a line makes it the borrower's, so the author's edits stop reaching it, but its credit stays.
   A line that the borrower changed or added also stays in its place when the author moves lines.
-- Sending a line as it already is changes nothing. Changing it to just what the original has, between
-  the lines where the original would put it, makes it inherited again, unless that's hidden.
+- Sending a line as it already is changes nothing, except for some copies (below). Changing it to just
+  what the original has, between the lines where the original would put it, makes it inherited again,
+  unless that's hidden.
 - If the author adds a line under a key that the borrower has used, the borrower's line stands.
 - A key that a borrower removes stays out until they revert it, even if the line was their own, or the
   author removes it and adds it again. Once the original is deleted, omissions are forgotten.
+- An omitted ingredient's name is the one that the version showed for it, or the original's if it
+  showed none. It lasts as long as the omission, whatever the author does to that key, and even if the
+  borrower removes the key again. One that was stored without a name took the original's, if any.
+- An ingredient is held back until the author removes it or gives it a name that doesn't match, no
+  omission with that name is left, or the borrower reverts, sends or removes its key.
+- Reverting an ingredient asks for the author's line, even if that has a name that's left out. That
+  goes for the borrower's own lines and omissions too, which are never listed as held back.
 - A borrower's step keeps its `text`, but `reads` with the current names of its ingredients, including
   inherited ones that the author renames.
 - While a version follows its original, a copy lasts only as long as it's needed. It gives way when
-  the author mends the step or adds the ingredient again, and goes when no step needs it. But if the
-  borrower sends a copy in the very patch that would make it give way, it stays, as their own line.
+  the author's line can flow again, and a copy of a removed ingredient goes when no step needs it. But
+  a copy becomes the borrower's own line, with the same credit, if they send it in the very patch that
+  would make it give way, or while it stands in for an ingredient that's held back.
+- A patch's steps may use an ingredient that the same patch frees by ending an omission, but its
+  `after` can't name that one yet.
 - Nothing can be reverted while the original is hidden, or after it's deleted.
 - A patch can't remove an ingredient that a copied step needs, even if the same patch would make that
   copy give way. That takes two patches.

@@ -7,9 +7,15 @@ personal version stores only its differences, and stays whole whatever happens t
 |-|-|
 | Line is reworded, added, moved or removed | Follows it, unless the borrower changed that line or left it out |
 | Ingredient is removed, and one of the version's steps needs it | Keeps its own copy of the ingredient |
-| Step comes to need an ingredient that the borrower left out | Keeps the old step, or goes without a new one, and lists it as held back |
+| Ingredient is added or renamed, with the name of one that the borrower left out | Keeps the old ingredient, or goes without a new one, and lists it as held back. A line that already has that name stays, and follows the author |
+| Step comes to need an ingredient that the version goes without | Keeps the old step, or goes without a new one, and lists it as held back |
 | Author deletes it | Gets its own copy of every line, with the same text, order and credits |
-| Moderator hides it | Gets the same copy, and follows it again if it's shown again |
+| Moderator hides it | Gets the same copy, and follows it again if it's shown again, which counts as the author's edit |
+
+**The service is no allergy check.** It can't know which names mean the same food. Two names match
+only if they're the same apart from case and spaces at either end, so leaving out "walnuts" keeps out
+"Walnuts", but not "walnut" or "chopped walnuts". An accented letter is the same letter whether it's
+typed as one character or two.
 
 ## Run it
 
@@ -63,7 +69,7 @@ All but `GET /healthz` need a bearer token. A change to a recipe may have an `id
 | `ingredients: [{key, name, amount?, after?}]` | Adds each, or replaces all of the one with that key |
 | `steps: [{key, text, after?}]` | The same for steps. `{key}` in the text refers to an ingredient |
 | `remove: {ingredients?, steps?}` | Leaves out the lines with these keys |
-| `revert: {title?, ingredients?, steps?}` | Forgets a version's changes to these lines. `title` is `true` |
+| `revert: {title?, ingredients?, steps?}` | Forgets a version's changes to these lines, or takes an ingredient that's held back. `title` is `true` |
 
 `after` is the key of the line to follow, or null to go first. Without it, a line stays where it is,
 and a new one goes last.
@@ -71,7 +77,9 @@ and a new one goes last.
 **In a reply,** each line has a `credit`, and a `source` of `own`, `inherited` or `copied`. A step
 has its `text` as written, and `reads`, with the ingredients' names filled in. A version has
 `borrowed`, which says whether its original is `followed`, `hidden` or `deleted`, which lines it
-leaves out, and which steps are `held_back`.
+leaves out, and which steps are `held_back`. Its `held_back_ingredients`, such as
+`[{"key": "walnuts", "like": ["nuts"]}]`, gives each with the omitted keys whose names match. Those
+lists are sorted by key, and nothing is held back unless the original is followed.
 
 **An error** has an `error` message. A refused edit also has a `code`, such as `missing_ingredient`,
 and names the `step` or `ingredient` at fault.
@@ -82,17 +90,24 @@ A cook may write or leave out 200 lines in a recipe, and have 10,000 recipes.
 
 An original may have 1,000 versions. With 400 of the longest lines in each, deleting or hiding it took
 15 to 30 seconds. Its borrowers' edits wait for that, and if 16 are waiting, so does everyone else.
-Copies don't count toward the 200, so a version can reach about 12,000 lines, and each like that adds
-about 0.2 seconds.
+Copies have no cap, and don't count toward the 200, so a version can reach about 12,000 lines. Each
+like that adds about 0.2 seconds, so some 600 of them would take an edit, a hide or a delete of their
+original past its limit of 2 minutes.
+
+Requests aren't rationed, so the admin has to trust whoever gets an account. Each reply under an
+`idempotency-key` is stored for a day, and 200 empty patches to a large recipe stored 167 MB.
 
 ## What's proved, and what's tested
 
 **Proved, of what happens to a version** (src/recipe.stet):
 - An author's edit leaves each line that the borrower wrote or left out as it was. That's a step's
   `text`, since its `reads` follows the names of its ingredients.
-- Each of the author's other lines flows through with its credit, and isn't stored again, unless it's
-  a step that needs an omitted ingredient. A removed line goes, unless it's an ingredient that a
-  step still needs.
+- An author's edit gives no ingredient a name that an omission remembers, unless it had that already.
+  Names are compared by the library's `unicode.name_key`, and which ones match is only tested.
+- Each of the author's other lines flows through with its credit, and isn't stored again, unless it
+  would bring back such a name, or is a step that needs an ingredient which the version goes without.
+  Then the version shows what it did under that key. A removed line goes, unless it's an ingredient
+  that a step still needs.
 - Deleting or hiding an original leaves each line of a version with the same words, place and credit.
 - None of those leaves a step without its ingredient.
 
@@ -100,7 +115,11 @@ about 0.2 seconds.
 - A line that it doesn't name stays as it was. Only a line that was copied or held back may give way,
   and then to just what the original has.
 - A line that it puts has those words. A line that it removes is gone. A change that it reverts is
-  forgotten, and the original's line is back.
+  forgotten, and the original's line is back, as it is for a reverted ingredient that was held back.
+- An ingredient that it leaves out is remembered by the name that the version showed, or else the one
+  that it already remembered, or else the original's.
+- No ingredient gains a name that's still left out, unless the patch puts or reverts that one. That
+  putting a line ends its holding back, and that a patch frees all that it should, are only tested.
 - Any line that then differs both from what it was and from the original's is stored as the cook's own.
 - Each line is credited to the cook, or to whoever was credited with the same words on that line.
   That going back to the original's words gives its author the credit again is only tested.
@@ -131,14 +150,14 @@ one of these is rolled back. They don't cover another program's writes.
 - After a hide or a delete, each version has the same lines, with the same places, amounts and
   credits, and texts of the same length.
 - No step of a new or edited recipe lacks an ingredient. An original's versions are checked too, when
-  it's shown again, or an edit removes an ingredient or gives a step new references.
+  it's shown again, or an edit removes or renames an ingredient or gives a step new references.
 
 **Only tested:**
 
 | What | How |
 |-|-|
-| Reading a patch, finding a step's references, the SQL that loads and saves, the order of lines, and the reply | Scenes, injected faults, and a model that keeps complete copies (src/model.tests). The model has no rule for which comes first when two cooks fill the same gap, only that it then stays so |
+| Reading a patch, finding a step's references, the SQL that loads, saves and migrates, the order of lines, and the reply | Scenes, injected faults, and a model that keeps complete copies (src/model.tests). The model has no rule for which comes first when two cooks fill the same gap, only that it then stays so |
 | The locks | Each two kinds of write are made to overlap, and have to end as if they hadn't (src/races.tests). Two real servers race in test/races.py |
 | That versions and hidden originals are private | Outsiders call every route with and without the secret, and have to get the same replies (src/privacy.tests). That leaves out timing, and what NOTES.md says that they can tell |
 | Who may change what, including the admin's and the moderators' routes | Scenes, and a test that finds each route by itself |
-| The limits | Scenes reach 1,000 versions and 10,000 recipes, test/largest.py sends the largest recipe, and test/most_copies.py a version with over 11,000 lines. Only the scripts in slow/ try the first with 1,000 versions, and the second with 20 |
+| The limits | Scenes reach 1,000 versions and 10,000 recipes, test/largest.py sends the largest recipe, test/most_omissions.py a version that holds back every ingredient, and test/most_copies.py one with over 11,000 lines. Only the scripts in slow/ try the first two with 1,000 versions, and the last with 20 |
