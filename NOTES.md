@@ -2,9 +2,9 @@
 
 ## Open questions
 Each has the answer that the service gives today.
-- **Should a substitute keep a name out too?** It doesn't, since only an omission remembers a name.
-  If I leave out `nuts` and later send pecans under that key, the omission is over, and the walnuts
-  that it held back under other keys flow in.
+- **Should a mark be good only once?** It isn't, since it stands for just the version, the line, `was`
+  and `now`. If the sugar goes from 150 g to 300 g, back, and up again, and I read the first two, then
+  the third has the first one's mark, and a very late retry of that would clear it.
 
 ## Rules that must always hold
 1. An author's edit never overwrites a line that I changed, or brings back one that I left out. An
@@ -16,6 +16,11 @@ Each has the answer that the service gives today.
 5. Every line is credited to the cook who wrote its words.
 6. Nobody else changes my recipes or sees my versions, and other cooks can't read or borrow a
    hidden original. The admin is trusted, and may replace my token, which lets them act as me.
+7. While I follow an original, every difference in its words since I last caught up is in my news,
+   until I send the mark that showed just that difference.
+8. Reading or marking news never changes a line of any recipe, or anyone else's news.
+9. Nobody else sees my news, or can tell what I've read. It never lets me read a hidden original, or
+   words that the original had only while it was hidden.
 
 ## Other rules
 - Only the admin adds accounts. No two have the same name, whatever its case.
@@ -57,3 +62,7 @@ Each has the answer that the service gives today.
 - A step can't have a brace that isn't part of a reference.
 - No text may be blank, or have an ASCII control character such as a tab or a CR. A step may have LFs.
 - After hundreds of lines have been put into the same gap, another there is refused as `crowded_spot`.
+- A cook who borrows their own original gets news of their own edits. Like anyone else, they have none
+  while it's hidden, and nor does a moderator.
+- `has_news=false` filters nothing. An original has no `news` in a list.
+- Marking news read ignores an `idempotency-key`, so a retry gets the news as it is by then.
