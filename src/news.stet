@@ -1,0 +1,71 @@
+// The rules of a version's news: how the original's words differ from what its cook last read.
+import codec
+import json
+import sha256
+import ./lines { Key, Words }
+import ./recipe { Layers, Recipe }
+
+// One of an original's lines, at two times. Its words are none when there's no such line.
+pub data Item { key: Key, was: Words?, now: Words? }
+
+// The lines whose words an author's edit has changed.
+pub fn between(before: Recipe, after: Recipe) -> List<Item> {
+  keys = before.layers.keys() + after.layers.keys().filter(key => before.line(key) is none)
+  keys
+    .filter(key => before.line(key)?.words != after.line(key)?.words)
+    .map(key => Item { key, was: before.line(key)?.words, now: after.line(key)?.words })
+}
+
+// What a line said when the cook last caught up with it. There's one only while that's out of date.
+pub data Unread { key: Key, was: Words? }
+
+// A version's news, in the order that it's shown.
+pub fn items(version: Layers, unread: [Unread]) -> List<Item> {
+  if version.original is not :followed(_) { return [] }
+  unread
+    .map(line => Item { key: line.key, was: line.was, now: version.original.line(line.key)?.words })
+    .sorted_by(item => (Int(item.key.part), item.key.name[..]))
+}
+
+// ## Marks
+
+// A mark needn't be secret, since it's only compared with news that its sender may read. Clients
+// hold on to marks, so a change to what's hashed would make theirs stop working.
+pub fn Item.mark(self, version_id: Int) -> Text {
+  meaning: List<Text?> = [
+    "{version_id}",
+    @key.part.name,
+    @key.name,
+    @was?.text,
+    @was?.amount,
+    @now?.text,
+    @now?.amount,
+  ]
+  codec.hex(sha256.sha256(json.encode(meaning))[..16])
+}
+
+// ## What an item means for the version
+
+pub type Outcome = own | omitted | held_back | copied | followed
+
+pub fn outcome(version: Layers, key: Key) -> Outcome {
+  change = version.changes.get(key) else return :followed
+  match change {
+    :written(_) => :own
+    :omitted(_) => :omitted
+    :held_back => :held_back
+    :kept(_) => if version.holds_back(key) { :held_back } else { :copied }
+  }
+}
+
+// The keys of the cook's own steps, by the key of each ingredient that they refer to.
+pub fn own_steps_by_ingredient(version: Layers) -> Map<Text, Set<Text>> {
+  var steps = Map<Text, Set<Text>>()
+  for key, change in version.changes {
+    if key.part == :step and change is :written(step) {
+      for name in step.words.needs { steps.get_or_insert(name, Set()).add(key.name) }
+    }
+  }
+
+  steps
+}
