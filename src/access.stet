@@ -111,6 +111,10 @@ pub fn visible_recipes(cook: Cook) -> sql.Rows<Recipes> {
 pub type StoredLines {}
 StoredLines is tables.Shared { name = "line" }
 
-// package.stet lets only storage.stet call these two.
+pub type UnreadLines {}
+UnreadLines is tables.Shared { name = "unread" }
+
+// package.stet lets only storage.stet call these three.
 pub fn all_recipes() -> sql.Writable<Recipes, sql.Everyone> { Recipes.rows() }
 pub fn all_lines() -> sql.Writable<StoredLines, sql.Everyone> { StoredLines.rows() }
+pub fn all_unread() -> sql.Writable<UnreadLines, sql.Everyone> { UnreadLines.rows() }

@@ -84,5 +84,18 @@ pub Migrations is db.Schema {
           and theirs.part = 'ingredient' and theirs.name = line.name
         """,
     ),
+    // An older build would edit originals without telling their borrowers.
+    db.step(
+      "create_unread",
+      """
+        create table unread (
+          recipe_id bigint not null references recipe on delete cascade,
+          part text not null,
+          name text not null,
+          was_text text,
+          was_amount text,
+          primary key (recipe_id, part, name))
+        """,
+    ).block_rollback(),
   ]
 }

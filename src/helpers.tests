@@ -49,6 +49,11 @@ pub fn borrow(cook: TestClient, original: Str, changes: Str) -> Text {
   "/recipes/{cook.post("{original}/versions", changes).int_at("id")}"
 }
 
+// A patch that puts one ingredient.
+pub fn putting(key: Str, amount: Str, name: Str) -> Text {
+  "\{\"ingredients\": [\{\"key\": \"{key}\", \"amount\": \"{amount}\", \"name\": \"{name}\"}]}"
+}
+
 // Each line of a recipe as it's read, with its credit.
 pub fn text_of(reply: Reply) -> List<Text> {
   var all: List<Text> = ["{reply.text_at("title.text")} ({reply.text_at("title.credit.name")})"]

@@ -5,7 +5,7 @@ import server/db { Schema }
 import server/scenarios { Reply, TestClient, kill, start }
 import server/test_db
 import ./database
-import ./helpers { add_account, admin, admin_token, borrow, text_of, with_server }
+import ./helpers { add_account, admin, admin_token, borrow, putting, text_of, with_server }
 import ./main
 
 with scenarios
@@ -50,11 +50,6 @@ const retyped_text: List<Text> = [
   "Stir in the Walnuts. (Ann)",
   "Top with sesame, and bake. (Ann)",
 ]
-
-// A patch that puts one ingredient.
-fn putting(key: Str, amount: Str, name: Str) -> Text {
-  "\{\"ingredients\": [\{\"key\": \"{key}\", \"amount\": \"{amount}\", \"name\": \"{name}\"}]}"
-}
 
 // Ann wrote the loaf, and Bo has a version of it.
 data Kitchen { ann: TestClient, bo: TestClient, original: Text, version: Text }

@@ -8,14 +8,17 @@ import ./access { Cook, Header, Moderator }
 import ./recipe { Recipe }
 import ./requests { NewRecipe, Patch }
 import ./storage { Locked, Summary }
-import ./view { View }
+import ./view { News, View }
 
 // How long a request may compute without a pause. That has to cover a version with 12,000 lines.
 const max_cpu = 2s
 
 pub fn add_routes(edit router: http.Router<Text>) {
   router.read("GET /recipes", list)
-  router.with(http.Options { cpu: max_cpu }, large => large.query("GET /recipes/:id", show))
+  router.with(http.Options { cpu: max_cpu }, large => {
+    large.query("GET /recipes/:id", show)
+    large.query("GET /recipes/:id/news", show_news)
+  })
 
   // The body has room for the largest recipe, even if its JSON escapes every character. The time is
   // for a change that goes through all of an original's versions, or waits for one that does.
@@ -80,6 +83,21 @@ fn hide(moderator: Moderator, edit tx: Tx, id: Int) {
 
 fn show_again(moderator: Moderator, edit tx: Tx, id: Int) {
   storage.set_hidden(edit tx, storage.lock(edit tx, access.moderated_recipes(moderator), id), false)
+}
+
+fn show_news(cook: Cook, edit tx: Tx, id: Int) -> News {
+  version = storage.load(edit tx, find_version(edit tx, cook, id))
+  view.show_news(id, version, storage.load_news(edit tx, id, version))
+}
+
+// A cook can't see anyone else's version, so this is one of their own.
+fn find_version(edit tx: Tx, cook: Cook, id: Int) -> Header {
+  header = find(edit tx, cook, id)
+  if not header.is_version {
+    fail error.conflict("Only a version has news.", code: "not_a_version")
+  }
+
+  header
 }
 
 // Someone else's recipe gets 403 if the cook can see it, and otherwise 404.

@@ -1,5 +1,5 @@
 // Loads and saves recipes. The table `line` has a row for each of a recipe's changes.
-part safeguards
+part safeguards, unread
 
 import error
 import json { Json }
@@ -9,6 +9,7 @@ import server/row
 import ./access { Cook, Header, Recipes }
 import ./lines { Key, Line, Part, Place, Words }
 import ./mentions
+import ./news { Item, Unread }
 import ./recipe { Change, Changes, Layers, Loss, Original, Recipe, Source }
 
 type State = written | omitted | kept | held_back
@@ -74,8 +75,11 @@ fn LineRow.change(self) -> Change {
 fn LineRow.line(self) -> Line {
   (some(text), some(place), some(credit)) =
     (@text, @place, @credit_id) else panic("the constraint line_has_words refuses such a row")
-  words = if @part == :step { lines.step_words(text) } else { Words { text, amount: @amount } }
-  Line { words, place, credit }
+  Line { words: stored_words(@part, text, @amount), place, credit }
+}
+
+fn stored_words(part: Part, text: Str, amount: Text?) -> Words {
+  if part == :step { lines.step_words(text) } else { Words { text, amount } }
 }
 
 // ## Loading
@@ -249,6 +253,8 @@ pub fn update(
   before = load(edit tx, locked.header)
   after = change(before)
   Difference.of(locked.header.id, before, after).write(edit tx)
+  if not locked.header.is_version { record_news(edit tx, locked, news.between(before, after)) }
+
   is_followed = not locked.header.is_version and not locked.header.is_hidden
   if is_followed {
     update_versions(edit tx, locked, before, :shown(after.as_source()))
@@ -299,6 +305,7 @@ pub fn delete(edit tx: Tx, locked: Locked) {
   to_keep = outlines_of_versions(edit tx, id)
   if not locked.header.is_version {
     update_versions(edit tx, locked, load(edit tx, locked.header), :lost(:deleted))
+    end_news(edit tx, locked)
     tx.execute("update {access.all_recipes()} set original_id = null where original_id = {id}")
   }
 

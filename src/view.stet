@@ -7,6 +7,7 @@ import server/row_ids { Id }
 import ./access { Header, Recipes }
 import ./lines { Key, Line, Part, Words, ingredient_key, step_key, title_key }
 import ./mentions
+import ./news { Item, Outcome }
 import ./order { Order }
 import ./recipe { Layers, Recipe }
 
@@ -139,4 +140,48 @@ fn names_of(keys: [Key], part: Part) -> List<Text> {
 
 fn line_of(whole: Recipe, key: Key) -> read Line {
   whole.line(key) else panic("a recipe has its title, and each ingredient that it mentions")
+}
+
+// ## News
+
+// An ingredient has a `name` and perhaps an `amount`. A title or a step has a `text`.
+data Wording is Json { text: Text? = none, name: Text? = none, amount: Text? = none }
+
+data NewsItem is Json {
+  part: Part,
+  key: Text?,
+  was: Wording?,
+  now: Wording?,
+  outcome: Outcome,
+  my_steps: List<Text>?,
+  mark: Text,
+}
+
+pub data News is Json { items: List<NewsItem> }
+
+pub fn show_news(id: Int, version: Recipe, items: [Item]) -> News {
+  own_steps = news.own_steps_by_ingredient(version.layers)
+  News {
+    items: items.map(item => {
+      Key { part, name } = item.key
+      NewsItem {
+        part,
+        key: if part == :title { none } else { name },
+        was: item.was.map(words => wording(part, words)),
+        now: item.now.map(words => wording(part, words)),
+        outcome: news.outcome(version.layers, item.key),
+        my_steps: if part == :ingredient {
+          own_steps.get(name)?.keys().sorted() else []
+        } else {
+          none
+        },
+        mark: item.mark(id),
+      }
+    }),
+  }
+}
+
+fn wording(part: Part, words: Words) -> Wording {
+  if part != :ingredient { return Wording { text: words.text } }
+  Wording { name: words.text, amount: words.amount }
 }

@@ -1,0 +1,266 @@
+// A borrower gets news of what the author has changed.
+import json
+import keys { FakeKeys }
+import server/scenarios { Reply, TestClient }
+import server/test_db
+import ./helpers { add_account, admin, admin_token, borrow, putting, text_of, with_server }
+
+with scenarios
+
+with Keys, KeyChecks =
+  FakeKeys.with_keys([("DATABASE_URL", "".bytes), ("ADMIN_TOKEN", admin_token.bytes)])
+
+const loaf: Str = `
+  {"title": "Loaf",
+  "ingredients": [
+    {"key": "fruit", "name": "bananas", "amount": "3"},
+    {"key": "sugar", "name": "sugar", "amount": "150 g"},
+    {"key": "nuts", "name": "walnuts", "amount": "80 g"}],
+  "steps": [
+    {"key": "mash", "text": "Mash the {fruit} with the {sugar}."},
+    {"key": "fold", "text": "Fold in the {nuts}."},
+    {"key": "bake", "text": "Bake for an hour."}]}
+  `
+
+const doubling: Str = `
+  {"title": "Two loaves",
+  "ingredients": [
+    {"key": "sugar", "name": "sugar", "amount": "300 g"},
+    {"key": "fruit", "name": "bananas", "amount": "6"}]}
+  `
+
+const doubled_news: List<Text> = [
+  "title: Loaf > Two loaves, followed",
+  "fruit: 3 bananas > 6 bananas, followed",
+  "sugar: 150 g sugar > 300 g sugar, own",
+]
+
+const without_nuts: Str = `{"remove": {"ingredients": ["nuts"], "steps": ["fold"]}}`
+
+// Ann wrote the loaf, and Bo has a version of it with less sugar.
+data Kitchen { ann: TestClient, bo: TestClient, original: Text, version: Text }
+
+fn set_up() -> Kitchen {
+  (ann, bo) = (add_account("Ann"), add_account("Bo"))
+  original = "/recipes/{ann.post("/recipes", loaf).int_at("id")}"
+  Kitchen { ann, bo, original, version: borrow(bo, original, putting("sugar", "100 g", "sugar")) }
+}
+
+fn set_up_doubled() -> Kitchen {
+  kitchen = set_up()
+  kitchen.ann_sends(doubling)
+  kitchen
+}
+
+fn Kitchen.ann_sends(self, patch: Str) { expect @ann.patch(@original, patch).status() == 200 }
+fn Kitchen.bo_sends(self, patch: Str) { expect @bo.patch(@version, patch).status() == 200 }
+fn Kitchen.hide(self) { expect admin().put("{@original}/hidden", "").status() == 204 }
+fn Kitchen.show(self) { expect admin().delete("{@original}/hidden").status() == 204 }
+fn Kitchen.news(self) -> Reply { @bo.get("{@version}/news") }
+fn Kitchen.text(self) -> List<Text> { text_of(@bo.get(@version)) }
+
+// Each item as "key: was > now, outcome".
+fn told(reply: Reply) -> List<Text> {
+  doc = json.parse(reply.body)
+  doc.at("items").items().map(item => {
+    key = item.at("key").opt_text() else item.at("part").text()
+    "{key}: {spelled(item.at("was"))} > {spelled(item.at("now"))}, {item.at("outcome").text()}"
+  })
+}
+
+fn spelled(words: json.Node) -> Text {
+  found = ["amount", "name", "text"].filter_map(field => words.at(field).opt_text())
+  if found.is_empty() { "nothing" } else { found.join(" ") }
+}
+
+fn marks(reply: Reply) -> List<Text> {
+  List.filled_by(reply.int_at("items.size"), at => reply.text_at("items.{at}.mark"))
+}
+
+fn rows_stored() -> Int { test_db.rows("select 1 from unread").size }
+
+// ## What's news
+
+test "each line that the author rewords is news, in the original's words" {
+  with_server(() => {
+    kitchen = set_up()
+    expect kitchen.news().body == `{"items":[]}`
+    kitchen.ann_sends(doubling)
+    reply = kitchen.news()
+    expect told(reply) == doubled_news and kitchen.text().has("100 g sugar (Bo)")
+    for at, expected in [
+      `{"part":"title","was":{"text":"Loaf"},"now":{"text":"Two loaves"},"outcome":"followed","mark":"MARK"}`,
+      `{"part":"ingredient","key":"fruit","was":{"name":"bananas","amount":"3"},"now":{"name":"bananas","amount":"6"},"outcome":"followed","my_steps":[],"mark":"MARK"}`,
+    ] {
+      expect reply.json_at("items.{at}") == expected.replace("MARK", marks(reply)[at])
+    }
+
+    cy = add_account("Cy")
+    expect told(cy.get("{borrow(cy, kitchen.original, `{}`)}/news")).is_empty()
+  })
+}
+
+test "an edit that's undone or a move isn't news, and nothing is kept for it" {
+  with_server(() => {
+    kitchen = set_up()
+    for patch in [
+      `{"steps": [{"key": "bake", "text": "Bake for 50 minutes."}]}`,
+      `{"steps": [{"key": "bake", "text": "Bake for an hour."}]}`,
+      `{"ingredients": [{"key": "salt", "name": "salt"}]}`,
+      `{"remove": {"ingredients": ["salt"]}}`,
+      `{"steps": [{"key": "bake", "text": "Bake for an hour.", "after": null}]}`,
+    ] {
+      kitchen.ann_sends(patch)
+    }
+
+    expect told(kitchen.news()).is_empty() and rows_stored() == 0
+  })
+}
+
+test "a patch to the version changes an item's outcome, but not its mark" {
+  with_server(() => {
+    kitchen = set_up()
+    kitchen.bo_sends(without_nuts)
+    kitchen.ann_sends(`
+      {"remove": {"ingredients": ["nuts"], "steps": ["fold"]},
+       "ingredients": [{"key": "walnuts", "name": "Walnuts", "amount": "80 g"}],
+       "steps": [{"key": "stir", "text": "Stir in the {walnuts}."}]}
+      `)
+    before = kitchen.news()
+    expect told(before) == [
+      "nuts: 80 g walnuts > nothing, omitted",
+      "walnuts: nothing > 80 g Walnuts, held_back",
+      `fold: Fold in the {nuts}. > nothing, omitted`,
+      `stir: nothing > Stir in the {walnuts}., held_back`,
+    ]
+    expect before.json_at("items.3").replace(marks(before)[3], "MARK")
+      == `{"part":"step","key":"stir","now":{"text":"Stir in the {walnuts}."},"outcome":"held_back","mark":"MARK"}`
+
+    kitchen.bo_sends(`{"revert": {"ingredients": ["nuts"]}}`)
+    expect marks(kitchen.news()) == marks(before)
+    expect told(kitchen.news()) == [
+      "nuts: 80 g walnuts > nothing, followed",
+      "walnuts: nothing > 80 g Walnuts, followed",
+      `fold: Fold in the {nuts}. > nothing, omitted`,
+      `stir: nothing > Stir in the {walnuts}., followed`,
+    ]
+  })
+}
+
+test "an ingredient's item names the borrower's steps that use it, even once it's a copy" {
+  with_server(() => {
+    kitchen = set_up()
+    kitchen.bo_sends(`{"steps": [{"key": "toast", "text": "Toast the {nuts}."}]}`)
+    kitchen.ann_sends(putting("nuts", "80 g", "chocolate chips"))
+    expect told(kitchen.news()) == ["nuts: 80 g walnuts > 80 g chocolate chips, followed"]
+    expect kitchen.news().json_at("items.0.my_steps") == `["toast"]`
+
+    kitchen.ann_sends(without_nuts)
+    expect told(kitchen.news())
+      == ["nuts: 80 g walnuts > nothing, copied", `fold: Fold in the {nuts}. > nothing, followed`]
+    expect kitchen.news().json_at("items.0.my_steps") == `["toast"]`
+
+    kitchen.bo_sends(`{"steps": [{"key": "chop", "text": "Chop {nuts}, and more {nuts}."}]}`)
+    expect kitchen.news().json_at("items.0.my_steps") == `["chop","toast"]`
+  })
+}
+
+test "a line that's added under one of the borrower's keys is news too" {
+  with_server(() => {
+    kitchen = set_up()
+    kitchen.bo_sends(putting("extra", "50 g", "raisins"))
+    kitchen.ann_sends(putting("extra", "10 g", "butter"))
+    kitchen.ann_sends(`{"steps": [{"key": "grease", "text": "Grease the tin with {extra}."}]}`)
+    expect told(kitchen.news()) == [
+      "extra: nothing > 10 g butter, own",
+      `grease: nothing > Grease the tin with {extra}., followed`,
+    ]
+  })
+}
+
+test "words that mean something to the database are only words" {
+  with_server(() => {
+    kitchen = set_up()
+    kitchen.ann_sends(putting("null", "NULL", "NULL"))
+    cy = add_account("Cy")
+    version = borrow(cy, kitchen.original, `{}`)
+    kitchen.ann_sends(`
+      {"ingredients": [{"key": "null", "name": "NULL"}], "steps": [{"key": "null", "text": "\"a\",\\'"}]}
+      `)
+    expect told(cy.get("{version}/news"))
+      == ["null: NULL NULL > NULL, followed", `null: nothing > "a",\', followed`]
+  })
+}
+
+test "what happens to one original isn't news of another" {
+  with_server(() => {
+    kitchen = set_up_doubled()
+    other = "/recipes/{kitchen.ann.post("/recipes", loaf).int_at("id")}"
+    for patch in [doubling, loaf, without_nuts] {
+      expect kitchen.ann.patch(other, patch).status() == 200
+    }
+
+    expect kitchen.ann.delete(other).status() == 204 and told(kitchen.news()) == doubled_news
+  })
+}
+
+// ## Hiding and deleting
+
+test "a hidden original has no news until it's shown again, and a deleted one has none" {
+  with_server(() => {
+    kitchen = set_up_doubled()
+    kitchen.hide()
+    expect told(kitchen.news()).is_empty()
+    kitchen.bo_sends(putting("fruit", "4", "bananas"))
+    kitchen.ann_sends(putting("sugar", "1 g", "secret"))
+    expect told(kitchen.news()).is_empty()
+    kitchen.ann_sends(putting("sugar", "200 g", "sugar"))
+
+    kitchen.show()
+    expect told(kitchen.news()) == [
+      "title: Loaf > Two loaves, followed",
+      "fruit: 3 bananas > 6 bananas, own",
+      "sugar: 150 g sugar > 200 g sugar, own",
+    ]
+
+    before = kitchen.text()
+    expect kitchen.ann.delete(kitchen.original).status() == 204
+    expect told(kitchen.news()).is_empty() and kitchen.text() == before and rows_stored() == 0
+  })
+}
+
+test "a line that first changed while hidden has its words from before that" {
+  with_server(() => {
+    kitchen = set_up()
+    kitchen.hide()
+    for key in ["nuts", "spice"] { kitchen.ann_sends(putting(key, "1 g", "secret")) }
+    kitchen.ann_sends(putting("nuts", "80 g", "pecans"))
+    kitchen.ann_sends(`{"remove": {"ingredients": ["spice"]}}`)
+    kitchen.show()
+    expect told(kitchen.news()) == ["nuts: 80 g walnuts > 80 g pecans, followed"]
+  })
+}
+
+test "deleting a version ends its news, and borrowing again starts with none" {
+  with_server(() => {
+    Kitchen { bo, original, version, ann: _ } = set_up_doubled()
+    expect bo.delete(version).status() == 204 and rows_stored() == 0
+    expect told(bo.get("{borrow(bo, original, `{}`)}/news")).is_empty()
+  })
+}
+
+// ## Refusals
+
+test "only a version has news, and only for its cook" {
+  with_server(() => {
+    kitchen = set_up_doubled()
+    for other in [kitchen.ann, add_account("Cy"), add_account("Mo", "moderator"), admin()] {
+      expect other.get("{kitchen.version}/news").status() == 404
+    }
+
+    refused = kitchen.bo.get("{kitchen.original}/news")
+    expect refused.status() == 409 and refused.text_at("code") == "not_a_version"
+    kitchen.hide()
+    expect kitchen.bo.get("{kitchen.original}/news").status() == 404
+  })
+}

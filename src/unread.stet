@@ -1,0 +1,60 @@
+// Stores the news. The table `unread` has a row for each line whose words in the original differ
+// from what a version's cook last read, and the row has those earlier words.
+//
+// That holds while the original is hidden too, though nobody is told then. A row only ever has the
+// words from before a line's first unread change, so never any that were only there while hidden.
+part of storage
+
+data UnreadRow is Row { part: Part, name: Text, was_text: Text?, was_amount: Text? }
+
+pub fn load_news(edit tx: Tx, id: Int, version: Recipe) -> List<Item> {
+  rows = tx.all<UnreadRow>(
+    "select part, name, was_text, was_amount from {access.all_unread()} where recipe_id = {id}"
+  )
+  news.items(version.layers, rows.map(each => Unread {
+    key: Key { part: each.part, name: each.name },
+    was: each.was_text.map(text => stored_words(each.part, text, each.was_amount)),
+  }))
+}
+
+fn unread_by_borrowers(original: Locked) -> sql.Writable<access.UnreadLines, sql.Everyone> {
+  access.all_unread().where(
+    "recipe_id in (select id from {access.all_recipes()} where original_id = {original.header.id})"
+  )
+}
+
+// Tells each version of these changes. A line that was already unread keeps its earlier words, and
+// stops being news if it's back to them. There may be 400,000 rows, so the database makes them.
+fn record_news(edit tx: Tx, original: Locked, changed: [Item]) {
+  if changed.is_empty() { return }
+  parts = changed.map(item => item.key.part)
+  names = changed.map(item => copy item.key.name)
+  (was_texts, was_amounts) = columns_of(changed.map(item => item.was))
+  tx.execute("""
+    insert into {access.all_unread()} (recipe_id, part, name, was_text, was_amount)
+    select version.id, was.part, was.name, was.text, was.amount
+    from {access.all_recipes()} version,
+      unnest({parts}::text[], {names}::text[], {was_texts}::text[], {was_amounts}::text[])
+        was (part, name, text, amount)
+    where version.original_id = {original.header.id}
+    on conflict (recipe_id, part, name) do nothing
+    """)
+
+  // Unlike rows, arrays are equal if they have nulls in the same places.
+  (now_texts, now_amounts) = columns_of(changed.map(item => item.now))
+  tx.execute("""
+    delete from {unread_by_borrowers(original)}
+    where (part, name, array[was_text, was_amount]) in (
+      select today.part, today.name, array[today.text, today.amount]
+      from unnest({parts}::text[], {names}::text[], {now_texts}::text[], {now_amounts}::text[])
+        today (part, name, text, amount))
+    """)
+}
+
+fn columns_of(all: [Words?]) -> (List<Text?>, List<Text?>) {
+  (all.map(words => copy words?.text), all.map(words => copy words?.amount))
+}
+
+fn end_news(edit tx: Tx, original: Locked) {
+  tx.execute("delete from {unread_by_borrowers(original)}")
+}
