@@ -1,9 +1,11 @@
 // A borrower gets news of what the author has changed.
 import json
 import keys { FakeKeys }
-import server/scenarios { Reply, TestClient }
+import server/scenarios { Reply, TestClient, kill, start }
 import server/test_db
-import ./helpers { add_account, admin, admin_token, borrow, putting, text_of, with_server }
+import ./helpers {
+  add_account, admin, admin_token, borrow, mark_read, marks, putting, text_of, with_server,
+}
 
 with scenarios
 
@@ -57,6 +59,7 @@ fn Kitchen.bo_sends(self, patch: Str) { expect @bo.patch(@version, patch).status
 fn Kitchen.hide(self) { expect admin().put("{@original}/hidden", "").status() == 204 }
 fn Kitchen.show(self) { expect admin().delete("{@original}/hidden").status() == 204 }
 fn Kitchen.news(self) -> Reply { @bo.get("{@version}/news") }
+fn Kitchen.bo_marks(self, sent: List<Text>) -> Reply { mark_read(@bo, @version, sent) }
 fn Kitchen.text(self) -> List<Text> { text_of(@bo.get(@version)) }
 
 // Each item as "key: was > now, outcome".
@@ -71,10 +74,6 @@ fn told(reply: Reply) -> List<Text> {
 fn spelled(words: json.Node) -> Text {
   found = ["amount", "name", "text"].filter_map(field => words.at(field).opt_text())
   if found.is_empty() { "nothing" } else { found.join(" ") }
-}
-
-fn marks(reply: Reply) -> List<Text> {
-  List.filled_by(reply.int_at("items.size"), at => reply.text_at("items.{at}.mark"))
 }
 
 fn rows_stored() -> Int { test_db.rows("select 1 from unread").size }
@@ -162,6 +161,10 @@ test "an ingredient's item names the borrower's steps that use it, even once it'
 
     kitchen.bo_sends(`{"steps": [{"key": "chop", "text": "Chop {nuts}, and more {nuts}."}]}`)
     expect kitchen.news().json_at("items.0.my_steps") == `["chop","toast"]`
+
+    before = kitchen.text()
+    expect told(kitchen.bo_marks(marks(kitchen.news()))).is_empty() and rows_stored() == 0
+    expect kitchen.text() == before and before.has("80 g chocolate chips (Ann)")
   })
 }
 
@@ -204,13 +207,57 @@ test "what happens to one original isn't news of another" {
   })
 }
 
+// ## Marking it read
+
+test "a mark outlasts a restart, and clears only the difference that it showed" {
+  with_server(() => {
+    (kitchen, cy) = (set_up_doubled(), add_account("Cy"))
+    cys_version = borrow(cy, kitchen.original, `{}`)
+    noted = marks(kitchen.news())
+    kill()
+    _ = start([])
+    kitchen.ann_sends(putting("sugar", "280 g", "sugar"))
+
+    left = kitchen.bo_marks(noted)
+    expect told(left) == ["sugar: 150 g sugar > 280 g sugar, own"]
+    expect kitchen.bo_marks(noted).body == left.body and kitchen.news().body == left.body
+    expect told(kitchen.bo_marks(marks(left))).is_empty() and told(kitchen.news()).is_empty()
+
+    kitchen.ann_sends(putting("sugar", "250 g", "sugar"))
+    expect told(kitchen.news()) == ["sugar: 280 g sugar > 250 g sugar, own"]
+    expect told(cy.get("{cys_version}/news")) == ["sugar: 300 g sugar > 250 g sugar, followed"]
+  })
+}
+
+test "a mark is good for only one version, even if another has the same news" {
+  with_server(() => {
+    (kitchen, cy) = (set_up(), add_account("Cy"))
+    cys_version = borrow(cy, kitchen.original, putting("sugar", "100 g", "sugar"))
+    kitchen.ann_sends(doubling)
+    noted = marks(kitchen.news())
+    expect told(kitchen.bo_marks(noted)).is_empty()
+    expect told(mark_read(cy, cys_version, noted)) == doubled_news
+  })
+}
+
+test "a retry under an idempotency key doesn't repeat the news of a hidden original" {
+  with_server(() => {
+    kitchen = set_up_doubled()
+    (bo, first) = (kitchen.bo.with_header("idempotency-key", "k"), marks(kitchen.news())[0])
+    expect told(mark_read(bo, kitchen.version, [first])) == doubled_news[1..]
+    kitchen.hide()
+    expect told(mark_read(bo, kitchen.version, [first])).is_empty()
+  })
+}
+
 // ## Hiding and deleting
 
 test "a hidden original has no news until it's shown again, and a deleted one has none" {
   with_server(() => {
     kitchen = set_up_doubled()
+    noted = marks(kitchen.news())
     kitchen.hide()
-    expect told(kitchen.news()).is_empty()
+    expect told(kitchen.news()).is_empty() and told(kitchen.bo_marks(noted)).is_empty()
     kitchen.bo_sends(putting("fruit", "4", "bananas"))
     kitchen.ann_sends(putting("sugar", "1 g", "secret"))
     expect told(kitchen.news()).is_empty()
@@ -251,16 +298,37 @@ test "deleting a version ends its news, and borrowing again starts with none" {
 
 // ## Refusals
 
+fn on_both_routes(cook: TestClient, path: Str, sent: List<Text>) -> List<Reply> {
+  [cook.get("{path}/news"), mark_read(cook, path, sent)]
+}
+
 test "only a version has news, and only for its cook" {
   with_server(() => {
     kitchen = set_up_doubled()
+    noted = marks(kitchen.news())
     for other in [kitchen.ann, add_account("Cy"), add_account("Mo", "moderator"), admin()] {
-      expect other.get("{kitchen.version}/news").status() == 404
+      for reply in on_both_routes(other, kitchen.version, noted) { expect reply.status() == 404 }
     }
 
-    refused = kitchen.bo.get("{kitchen.original}/news")
-    expect refused.status() == 409 and refused.text_at("code") == "not_a_version"
+    for reply in on_both_routes(kitchen.bo, kitchen.original, noted) {
+      expect reply.status() == 409 and reply.text_at("code") == "not_a_version"
+    }
+
+    expect told(kitchen.news()) == doubled_news
     kitchen.hide()
-    expect kitchen.bo.get("{kitchen.original}/news").status() == 404
+    for reply in on_both_routes(kitchen.bo, kitchen.original, []) { expect reply.status() == 404 }
+    for reply in on_both_routes(kitchen.ann, kitchen.original, []) { expect reply.status() == 409 }
+  })
+}
+
+test "a body needs a list of strings, and those that aren't marks are ignored" {
+  with_server(() => {
+    kitchen = set_up_doubled()
+    for body in [`{"marks": "all"}`, `{"marks": [1]}`, `{"marks": null}`, `{}`, ""] {
+      expect kitchen.bo.post("{kitchen.version}/news/read", body).status() == 400
+    }
+
+    reply = kitchen.bo_marks(["nonsense", "", "\0"])
+    expect reply.status() == 200 and told(reply) == doubled_news
   })
 }

@@ -69,3 +69,12 @@ pub fn text_of(reply: Reply) -> List<Text> {
 
   all
 }
+
+// The mark of each item of news.
+pub fn marks(reply: Reply) -> List<Text> {
+  List.filled_by(reply.int_at("items.size"), at => reply.text_at("items.{at}.mark"))
+}
+
+pub fn mark_read(cook: TestClient, version: Str, sent: List<Text>) -> Reply {
+  cook.post("{version}/news/read", json.object().put("marks", sent).finish())
+}

@@ -24,6 +24,7 @@ claim never uses Db.write except [
   storage.update,
   storage.set_hidden,
   storage.delete,
+  storage.mark_read,
 ]
 
 fn add_routes(edit router: http.Router<Text>) {

@@ -44,6 +44,15 @@ pub fn Item.mark(self, version_id: Int) -> Text {
   codec.hex(sha256.sha256(json.encode(meaning))[..16])
 }
 
+pub data Marked { cleared: List<Key>, left: List<Item> }
+
+pub fn marked(all: [Item], version_id: Int, marks: Set<Text>) -> Marked {
+  Marked {
+    cleared: all.filter(item => marks.has(item.mark(version_id))).map(item => item.key),
+    left: all.filter(item => not marks.has(item.mark(version_id))),
+  }
+}
+
 // ## What an item means for the version
 
 pub type Outcome = own | omitted | held_back | copied | followed

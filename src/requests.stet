@@ -91,6 +91,9 @@ fn checked(take sent: Edits) -> Edits {
   sent
 }
 
+// The marks of the news that a cook has read.
+pub data Marks is Json { marks: List<Text> }
+
 // ## Refusals
 
 pub fn apply(before: Recipe, sent: Edits, cook: Int) -> Recipe {

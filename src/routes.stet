@@ -6,7 +6,7 @@ import server/owned
 import server/verbs { Verbs }
 import ./access { Cook, Header, Moderator }
 import ./recipe { Recipe }
-import ./requests { NewRecipe, Patch }
+import ./requests { Marks, NewRecipe, Patch }
 import ./storage { Locked, Summary }
 import ./view { News, View }
 
@@ -29,6 +29,9 @@ pub fn add_routes(edit router: http.Router<Text>) {
     large.change("POST /recipes/:id/versions", borrow)
     large.change("PUT /recipes/:id/hidden", hide)
     large.change("DELETE /recipes/:id/hidden", show_again)
+
+    // A stored reply would repeat an original's words after it had been hidden.
+    large.change("POST /recipes/:id/news/read", mark_read, key: :ignored)
   })
 }
 
@@ -88,6 +91,13 @@ fn show_again(moderator: Moderator, edit tx: Tx, id: Int) {
 fn show_news(cook: Cook, edit tx: Tx, id: Int) -> News {
   version = storage.load(edit tx, find_version(edit tx, cook, id))
   view.show_news(id, version, storage.load_news(edit tx, id, version))
+}
+
+fn mark_read(cook: Cook, edit tx: Tx, id: Int, sent: Marks) -> News {
+  _ = find_version(edit tx, cook, id)
+  locked = storage.lock(edit tx, access.own_recipes(cook), id)
+  (version, left) = storage.mark_read(edit tx, locked, Set.of(sent.marks))
+  view.show_news(id, version, left)
 }
 
 // A cook can't see anyone else's version, so this is one of their own.

@@ -17,6 +17,23 @@ pub fn load_news(edit tx: Tx, id: Int, version: Recipe) -> List<Item> {
   }))
 }
 
+// Clears the items that have these marks, and returns the version and the news that's left.
+pub fn mark_read(edit tx: Tx, locked: Locked, marks: Set<Text>) -> (Recipe, List<Item>) {
+  id = locked.header.id
+  version = load(edit tx, locked.header)
+  news.Marked { cleared, left } = news.marked(load_news(edit tx, id, version), id, marks)
+  if not cleared.is_empty() {
+    parts = cleared.map(key => key.part)
+    names = cleared.map(key => copy key.name)
+    tx.execute("""
+      delete from {access.all_unread()} where recipe_id = {id}
+        and (part, name) in (select * from unnest({parts}::text[], {names}::text[]))
+      """)
+  }
+
+  (version, left)
+}
+
 fn unread_by_borrowers(original: Locked) -> sql.Writable<access.UnreadLines, sql.Everyone> {
   access.all_unread().where(
     "recipe_id in (select id from {access.all_recipes()} where original_id = {original.header.id})"

@@ -159,6 +159,9 @@ data NewsItem is Json {
 
 pub data News is Json { items: List<NewsItem> }
 
+// This reply is never stored, so it needs no ids.
+pub News is row_ids.Searchable { skip items }
+
 pub fn show_news(id: Int, version: Recipe, items: [Item]) -> News {
   own_steps = news.own_steps_by_ingredient(version.layers)
   News {
