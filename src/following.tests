@@ -4,7 +4,8 @@ import keys { FakeKeys }
 import server/scenarios { Reply, TestClient, kill, start }
 import server/test_db
 import ./helpers {
-  add_account, admin, admin_token, borrow, mark_read, marks, putting, text_of, with_server,
+  add_account, add_bread, admin, admin_token, borrow, mark_read, marks, putting, text_of,
+  with_server,
 }
 
 with scenarios
@@ -250,6 +251,57 @@ test "a retry under an idempotency key doesn't repeat the news of a hidden origi
   })
 }
 
+// ## Finding it
+
+fn listed(page: Reply) -> List<Text> {
+  List.filled_by(page.int_at("items.size"), at => "/recipes/{page.int_at("items.{at}.id")}")
+}
+
+// Bo's account is the third.
+fn Kitchen.expect_count(self, count: Int) {
+  expect @bo.get(@version).int_at("borrowed.news") == count
+  expect @bo.patch(@version, `{}`).int_at("borrowed.news") == count
+  expect @bo.get("/recipes?cook_id=3").int_at("items.0.news") == count
+  expect listed(@bo.get("/recipes?has_news=true")) == List.filled(min(count, 1), @version)
+}
+
+test "a version and a list count its news, while its original is followed" {
+  with_server(() => {
+    (kitchen, cy) = (set_up(), add_account("Cy"))
+    kitchen.expect_count(0)
+    kitchen.ann_sends(doubling)
+    kitchen.expect_count(3)
+    expect cy.post("{kitchen.original}/versions", `{}`).int_at("borrowed.news") == 0
+    for other in [kitchen.ann, cy, admin()] {
+      expect listed(other.get("/recipes?has_news=true")).is_empty()
+    }
+
+    expect not kitchen.ann.get("/recipes").body.contains("news")
+    kitchen.hide()
+    kitchen.expect_count(0)
+    kitchen.show()
+    kitchen.expect_count(3)
+    expect kitchen.ann.delete(kitchen.original).status() == 204
+    kitchen.expect_count(0)
+  })
+}
+
+test "the versions that have news are listed a page at a time" {
+  with_server(() => {
+    (ann, bo) = (add_account("Ann"), add_account("Bo"))
+    originals = List.filled_by(5, _ => add_bread(ann))
+    versions = originals.map(original => borrow(bo, original, `{}`))
+    for at in [0, 2, 4] { expect ann.patch(originals[at], doubling).status() == 200 }
+
+    first = bo.get("/recipes?has_news=true&limit=2")
+    expect listed(first) == [versions[0], versions[2]]
+    expect listed(bo.get("/recipes?has_news=true&after={first.text_at("next")}")) == [versions[4]]
+    expect listed(bo.get("/recipes?has_news=true&cook_id=2")).is_empty()
+    expect listed(bo.get("/recipes?has_news=false")) == originals + versions
+    expect bo.get("/recipes?has_news=maybe").status() == 400
+  })
+}
+
 // ## Hiding and deleting
 
 test "a hidden original has no news until it's shown again, and a deleted one has none" {
@@ -285,6 +337,22 @@ test "a line that first changed while hidden has its words from before that" {
     kitchen.ann_sends(`{"remove": {"ingredients": ["spice"]}}`)
     kitchen.show()
     expect told(kitchen.news()) == ["nuts: 80 g walnuts > 80 g pecans, followed"]
+  })
+}
+
+test "not even its author or a moderator has news of a hidden original" {
+  with_server(() => {
+    kitchen = set_up()
+    cooks = [kitchen.ann, add_account("Mo", "moderator")]
+    versions = cooks.map(cook => borrow(cook, kitchen.original, putting("sugar", "1 g", "sugar")))
+    kitchen.ann_sends(doubling)
+    for at, cook in cooks { expect told(cook.get("{versions[at]}/news")) == doubled_news }
+
+    kitchen.hide()
+    for at, cook in cooks {
+      expect told(cook.get("{versions[at]}/news")).is_empty()
+      expect listed(cook.get("/recipes?has_news=true")).is_empty()
+    }
   })
 }
 

@@ -35,11 +35,12 @@ pub fn add_routes(edit router: http.Router<Text>) {
   })
 }
 
-data Filter is http.Query { cook_id: Int? = none }
+data Filter is http.Query { cook_id: Int? = none, has_news: Bool = false }
 
 fn list(cook: Cook, filter: Filter, paging: owned.Wanted<100>) -> Page<Summary> {
   var rows = access.visible_recipes(cook)
   if filter.cook_id is some(cook_id) { rows = rows.where("cook_id = {cook_id}") }
+  if filter.has_news { rows = storage.with_news(rows) }
   db.page<Summary>(storage.summaries(rows), "id", paging.page())
 }
 

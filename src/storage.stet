@@ -124,6 +124,7 @@ pub data Summary is Json, Row {
   cook_name: Text,
   is_version: Bool,
   is_hidden: Bool,
+  news: Int?,  // Only a version has this.
 }
 
 // A version of a hidden original always has a title of its own, so the hidden one is never shown.
@@ -132,7 +133,9 @@ pub fn summaries(recipes: sql.Rows<Recipes>) -> sql.Rows<Summary> {
     "select recipe_id, text from {access.all_lines()} where part = 'title'"
   """
     select recipe.id, coalesce(own.text, inherited.text) as title, cook_id, cook.name as cook_name,
-      is_version, is_hidden
+      is_version, is_hidden,
+      case when is_version then (
+        select count(*) from {all_news()} item where item.recipe_id = recipe.id) end as news
     from {recipes}
     join {access.account_names()} cook on cook.id = cook_id
     left join {titles} own on own.recipe_id = recipe.id

@@ -17,6 +17,26 @@ pub fn load_news(edit tx: Tx, id: Int, version: Recipe) -> List<Item> {
   }))
 }
 
+data NewsRow is Row { recipe_id: Int }
+
+// A row for each item of news, which is enough to count them without loading any recipe.
+fn all_news() -> sql.Rows<NewsRow> {
+  """
+    select recipe_id from {access.all_unread()}
+    join {access.all_recipes()} version on version.id = recipe_id
+    join {access.all_recipes()} original
+      on original.id = version.original_id and not original.is_hidden
+    """
+}
+
+pub fn count_news(edit tx: Tx, id: Int) -> Int {
+  row.required(tx.one<Int>("select count(*) from {all_news()} item where recipe_id = {id}"))
+}
+
+pub fn with_news(recipes: sql.Rows<Recipes>) -> sql.Rows<Recipes> {
+  recipes.where("exists (select 1 from {all_news()} item where item.recipe_id = recipe.id)")
+}
+
 // Clears the items that have these marks, and returns the version and the news that's left.
 pub fn mark_read(edit tx: Tx, locked: Locked, marks: Set<Text>) -> (Recipe, List<Item>) {
   id = locked.header.id

@@ -10,6 +10,7 @@ import ./mentions
 import ./news { Item, Outcome }
 import ./order { Order }
 import ./recipe { Layers, Recipe }
+import ./storage
 
 pub data Credit is Json, Row { id: Int, name: Text }
 
@@ -38,6 +39,7 @@ data Borrowed is Json {
   omitted_steps: List<Text>,
   held_back: List<HeldBack>,
   held_back_ingredients: List<HeldBackIngredient>,
+  news: Int,
 }
 
 pub data View is Json {
@@ -92,7 +94,7 @@ pub fn show(edit tx: Tx, header: Header, whole: Recipe) -> View {
         source: source_of(whole, key),
       }
     }),
-    borrowed: if header.is_version { borrowed(header, whole.layers) } else { none },
+    borrowed: if header.is_version { borrowed(edit tx, header, whole.layers) } else { none },
   }
 }
 
@@ -101,7 +103,7 @@ fn source_of(whole: Recipe, key: Key) -> Source {
   if change.is_choice() { :own } else { :copied }
 }
 
-fn borrowed(header: Header, layers: Layers) -> Borrowed {
+fn borrowed(edit tx: Tx, header: Header, layers: Layers) -> Borrowed {
   omitted = layers.changes
     .filter((_, change) => change is :omitted(_))
     .keys()
@@ -127,6 +129,7 @@ fn borrowed(header: Header, layers: Layers) -> Borrowed {
       name = unicode.name_key(held_words(layers, ingredient_key(key)).text)
       HeldBackIngredient { key, like: omissions[name].sorted() }
     }),
+    news: storage.count_news(edit tx, header.id),
   }
 }
 
