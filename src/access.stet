@@ -84,6 +84,7 @@ pub data Header is Row {
   is_version: Bool,
   original_id: Int?,
   is_hidden: Bool,
+  makes_news: Bool,  // False only if it's been hidden since before the service kept news.
 }
 
 pub fn own_recipes(cook: Cook) -> sql.Writable<Recipes, sql.Everyone> {

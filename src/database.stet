@@ -97,5 +97,14 @@ pub Migrations is db.Schema {
           primary key (recipe_id, part, name))
         """,
     ).block_rollback(),
+    // An original that's already hidden may have words that no borrower has seen. They mustn't be
+    // kept as what a line was, so it makes no news until it's shown again.
+    db.step(
+      "add_makes_news",
+      """
+        alter table recipe add column makes_news boolean not null default true;
+        update recipe set makes_news = false where is_hidden
+        """,
+    ),
   ]
 }

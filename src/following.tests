@@ -1,12 +1,16 @@
 // A borrower gets news of what the author has changed.
 import json
 import keys { FakeKeys }
+import sql
+import server/db { Schema }
 import server/scenarios { Reply, TestClient, kill, start }
 import server/test_db
+import ./database
 import ./helpers {
   add_account, add_bread, admin, admin_token, borrow, mark_read, marks, putting, text_of,
   with_server,
 }
+import ./main
 
 with scenarios
 
@@ -398,5 +402,39 @@ test "a body needs a list of strings, and those that aren't marks are ignored" {
 
     reply = kitchen.bo_marks(["nonsense", "", "\0"])
     expect reply.status() == 200 and told(reply) == doubled_news
+  })
+}
+
+// ## Versions that were stored before there was news
+
+// Recipe 3 follows recipe 1. Recipe 4's original is hidden, and has been given a new title since.
+const old_rows: Sql = """
+  insert into recipe (id, cook_id, is_hidden, is_version, original_id) values
+    (1, 1, false, false, null), (2, 1, true, false, null),
+    (3, 1, false, true, 1), (4, 1, false, true, 2);
+  insert into line (recipe_id, text, state, part, name, place, credit_id)
+  select *, 'title', '', array[0], 1 from (values
+    (1, 'Loaf', 'written'), (2, 'Secret', 'written'), (4, 'Cake', 'kept')) title
+  """
+
+fn retitle(id: Int, title: Str) {
+  expect admin().patch("/recipes/{id}", json.object().text("title", title).finish()).status() == 200
+}
+
+test "a stored version starts with no news, and not until its original is shown" {
+  test_db.run(main.main, database.Migrations.steps[..9], inserts: [old_rows], () => {
+    expect told(admin().get("/recipes/3/news")).is_empty()
+    retitle(1, "Two loaves")
+    expect told(admin().get("/recipes/3/news")) == ["title: Loaf > Two loaves, followed"]
+
+    expect admin().put("/recipes/2/hidden", "").status() == 204
+    retitle(2, "Mended")
+    expect admin().delete("/recipes/2/hidden").status() == 204
+    expect told(admin().get("/recipes/4/news")).is_empty()
+
+    expect admin().put("/recipes/2/hidden", "").status() == 204
+    retitle(2, "Tart")
+    expect admin().delete("/recipes/2/hidden").status() == 204
+    expect told(admin().get("/recipes/4/news")) == ["title: Mended > Tart, followed"]
   })
 }

@@ -256,7 +256,9 @@ pub fn update(
   before = load(edit tx, locked.header)
   after = change(before)
   Difference.of(locked.header.id, before, after).write(edit tx)
-  if not locked.header.is_version { record_news(edit tx, locked, news.between(before, after)) }
+  if not locked.header.is_version and locked.header.makes_news {
+    record_news(edit tx, locked, news.between(before, after))
+  }
 
   is_followed = not locked.header.is_version and not locked.header.is_hidden
   if is_followed {
@@ -290,9 +292,10 @@ pub fn set_hidden(edit tx: Tx, original: Locked, is_hidden: Bool) {
   to_keep = if is_hidden { outlines_of_versions(edit tx, original.header.id) } else { [] }
   event: Event = if is_hidden { :lost(:hidden) } else { :shown(current.as_source()) }
   update_versions(edit tx, original, current, event)
-  tx.must_change(
-    "update {access.all_recipes()} set is_hidden = {is_hidden} where id = {original.header.id}"
-  )
+  tx.must_change("""
+    update {access.all_recipes()} set is_hidden = {is_hidden}, makes_news = true
+    where id = {original.header.id}
+    """)
   if is_hidden {
     check_unchanged(edit tx, to_keep)
   } else {
