@@ -3,7 +3,8 @@
 import json { Json }
 import keys { FakeKeys }
 import server/scenarios { Reply, TestClient }
-import ./helpers { add_account, admin, admin_token, borrow, text_of, with_server }
+import server/test_db
+import ./helpers { add_account, admin, admin_token, borrow, mark_read, text_of, with_server }
 
 with scenarios
 
@@ -41,6 +42,7 @@ type Action =
   | by_bo(Edit)
   | by_anyone(Who, Edit, Edit?)
   | hide_or_show
+  | mark_read(Who, u8)
   // These take several edits to line up, which chance would seldom do.
   | clash(Ingredient, Step)
   | strand(Ingredient, Step)
@@ -61,12 +63,14 @@ data Words { text: Text, amount: Text? = none, needs: List<Text> = [] }
 data ModelLine { words: Words, credit: Text, spot: Spot }
 
 // A key that's touched but has no line was left out. `order` has the keys as they were last shown.
-// `names` has the name that each ingredient had when it was last left out.
+// `names` has the name that each ingredient had when it was last left out. `caught_up` has the
+// original's words as they were when the cook borrowed it, or last marked each line read.
 data ModelRecipe {
   lines: Map<Text, ModelLine>,
   touched: Set<Text> = Set(),
   order: List<Text> = [],
   names: Map<Text, Text> = Map(),
+  caught_up: Map<Text, Words> = Map(),
 }
 
 type Status = shown | hidden | deleted
@@ -282,6 +286,34 @@ fn Model.source(self, who: Who, key: Str) -> Str {
   if is_theirs { "inherited" } else { "copied" }
 }
 
+data Difference { key: Text, was: Words?, now: Words? }
+
+// These are in the order that news is shown.
+const all_keys: List<Text> = ["title", "egg", "oil", "rice", "fry", "mix", "serve"]
+
+fn Model.news(self, who: Who) -> List<Difference> {
+  if @status != :shown { return [] }
+  all_keys
+    .map(key => Difference {
+      key,
+      was: @recipes[Int(who)].caught_up.get(key),
+      now: @recipes[0].lines.get(key)?.words,
+    })
+    .filter(difference => difference.was != difference.now)
+}
+
+fn Model.outcome(self, who: Who, key: Str) -> Str {
+  (mine, original) = (@recipes[Int(who)], @recipes[0])
+  if mine.touched.has(key) {
+    return if mine.lines.has(key) { "own" } else { "omitted" }
+  }
+
+  theirs = original.lines.get(key)
+    else return if mine.lines.has(key) { "copied" } else { "followed" }
+  flows = mine.clashes(original, theirs).is_empty() and mine.like(original, key).is_empty()
+  if flows { "followed" } else { "held_back" }
+}
+
 // ## Requests and replies
 
 fn ModelRecipe.put(self, key: Str, words: Words, asked: Where) -> Request {
@@ -408,6 +440,7 @@ data Borrowed is Json {
   omitted_steps: List<Text>,
   held_back: List<HeldBack>,
   held_back_ingredients: List<HeldBackIngredient>,
+  news: Int,
 }
 
 data ShownRecipe is Json {
@@ -455,6 +488,7 @@ fn Model.borrowed(self, who: Who) -> Borrowed? {
     omitted_steps: in_part(mine.left_out(), :steps),
     held_back: held_back.sorted_by(step => step.key[..]),
     held_back_ingredients,
+    news: @news(who).size,
   }
 }
 
@@ -470,9 +504,48 @@ fn Model.expect_shown(edit self, who: Who, reply: Reply) {
   @recipes[Int(who)].order = keys
 }
 
+data ShownWords is Json { text: Text? = none, name: Text? = none, amount: Text? = none }
+
+data ShownItem is Json {
+  key: Text = "title",
+  was: ShownWords?,
+  now: ShownWords?,
+  outcome: Text,
+  my_steps: List<Text>?,
+  mark: Text,
+}
+
+data ShownNews is Json { items: List<ShownItem> }
+
+fn Words.shown(self, key: Str) -> ShownWords {
+  if part_of(key) == :ingredients { return ShownWords { name: @text, amount: @amount } }
+  ShownWords { text: @text }
+}
+
+fn Model.shown_item(self, who: Who, difference: Difference, mark: Str) -> ShownItem {
+  Difference { key, was, now } = difference
+  mine = @recipes[Int(who)]
+  my_steps = mine.steps_needing(key).filter(step => mine.touched.has(step)).sorted()
+  ShownItem {
+    key,
+    was: was?.shown(key),
+    now: now?.shown(key),
+    outcome: @outcome(who, key),
+    my_steps: if part_of(key) == :ingredients { my_steps } else { none },
+    mark,
+  }
+}
+
 // ## The test
 
-data Kitchen { cooks: List<TestClient>, paths: List<Text>, model: Model, turn: Int = 0 }
+// `marks` has what each mark that's been shown stood for.
+data Kitchen {
+  cooks: List<TestClient>,
+  paths: List<Text>,
+  model: Model,
+  turn: Int = 0,
+  marks: Map<Text, (Who, Difference)> = Map(),
+}
 
 fn set_up() -> Kitchen {
   put: List<Put> = [
@@ -487,6 +560,7 @@ fn set_up() -> Kitchen {
   var first = ModelRecipe { lines: Map(), order: put.map(each => each.key) }
   for spot, each in put {
     first.lines[each.key] = ModelLine { words: each.words, credit: "ann", spot }
+    first.caught_up[each.key] = each.words
   }
 
   var model = Model { recipes: List.filled(3, first), last_spot: put.size }
@@ -538,9 +612,40 @@ fn Kitchen.compare(edit self) {
     }
   }
 
+  for who in [Who.bo, :cy] {
+    @expect_news(who, @cooks[Int(who)].get("{@paths[Int(who)]}/news"))
+  }
+
   // Bo's account is the third.
-  listed = @cooks[1].get("/recipes?cook_id=3").text_at("items.0.title")
-  expect listed == @model.recipes[1].lines["title"].words.text
+  listed = @cooks[1].get("/recipes?cook_id=3")
+  expect listed.text_at("items.0.title") == @model.recipes[1].lines["title"].words.text
+  expect listed.int_at("items.0.news") == @model.news(:bo).size
+}
+
+fn Kitchen.expect_news(edit self, who: Who, reply: Reply) {
+  (items, expected) = (json.decode<ShownNews>(reply.body).items, @model.news(who))
+  expect items.size == expected.size
+  for at, item in items {
+    expect item == @model.shown_item(who, expected[at], item.mark)
+    meaning = (who, expected[at])
+    expect @marks.all((mark, earlier) => (mark == item.mark) == (earlier == meaning))
+    @marks[item.mark] = meaning
+  }
+}
+
+// Sends every mark that anyone has ever been shown for some lines, which `bits` picks.
+fn Kitchen.mark_read(edit self, who: Who, bits: u8) {
+  if who == :ann { return }
+  keys = all_keys.filter(key => all_keys.find(key) is some(at) and ((bits >> at) & 1) == 0)
+  sent = @marks.filter((_, meaning) => keys.has(meaning.1.key)).keys()
+  for difference in @model.news(who).filter(each => keys.has(each.key)) {
+    edit caught_up = @model.recipes[Int(who)].caught_up
+    caught_up.swap_remove(difference.key)
+    if difference.now is some(words) { caught_up[difference.key] = words }
+  }
+
+  @expect_news(who, mark_read(@cooks[Int(who)], @paths[Int(who)], sent))
+  @compare()
 }
 
 fn Kitchen.play(edit self, action: Action) {
@@ -574,6 +679,7 @@ fn Kitchen.play(edit self, action: Action) {
       @rename(omitted, other, step, sequel)
     }
     :hide_or_show => @hide_or_show()
+    :mark_read(who, bits) => @mark_read(who, bits)
   }
 }
 
@@ -629,6 +735,10 @@ test "the server agrees with a model that keeps complete copies" (
   with_server(() => {
     var kitchen = set_up()
     for action in actions { kitchen.play(action) }
+    if kitchen.model.status == :shown {
+      expect test_db.rows("select 1 from unread").size
+        == kitchen.model.news(:bo).size + kitchen.model.news(:cy).size
+    }
 
     before = kitchen.version_texts()
     expect kitchen.cooks[0].delete(kitchen.paths[0]).status() == 204
