@@ -7,8 +7,8 @@ import server/scenarios { Reply, TestClient, anonymous, as_user }
 import server/test_db
 import ./access { Role }
 import ./helpers {
-  add_account, add_bread, admin, admin_token, borrow, bread, post_account, run_sql, text_of,
-  with_server, with_token,
+  add_account, add_bread, admin, admin_token, borrow, bread, mark_read, marks, post_account,
+  run_sql, text_of, with_server, with_token,
 }
 
 with scenarios
@@ -697,13 +697,18 @@ const cooks_choices: Sql = """
   where state in ('written', 'omitted') and role = 'cook' and account.name not like '% %' order by 1
   """
 
-// Each cook has an original, a version of it, and an original that's hidden.
+// Each cook has an original, a version of it with news, and an original that's hidden.
 fn set_up_cook(name: Str) -> Customer {
   (cook, moderator) = (add_account(name), add_account("{name}'s moderator", "moderator"))
   own_bread = bread.replace("Banana", name).replace(`"Bake."`, `"Bake.", "after": "top"`)
   original = "/recipes/{cook.post("/recipes", own_bread).int_at("id")}"
   expect cook.patch(original, own_bread.replace("wheat", name)).status() == 200
-  _ = borrow(cook, original, with_pecans)
+  version = borrow(cook, original, with_pecans)
+  expect cook.patch(original, own_bread.replace("bread", "loaf").replace("wheat", "{name}'s"))
+      .status()
+    == 200
+  first_mark = marks(cook.get("{version}/news"))[0]
+  expect mark_read(cook, version, [first_mark]).int_at("items.size") == 1
   hidden = cook.post("/recipes", own_bread).int_at("id")
   expect moderator.put("/recipes/{hidden}/hidden", "").status() == 204
   _ = cook.get("/recipes?after={cook.get("/recipes?limit=1").text_at("next")}")
@@ -719,6 +724,7 @@ fn set_up_cook(name: Str) -> Customer {
       ([cook, moderator], "select account::text from account"),
       ([cook], "select id from recipe where is_hidden"),
       ([neighbor, moderator, admin()], cooks_choices),
+      ([neighbor, moderator, admin()], "select unread::text from unread order by 1"),
     ],
   }
 }

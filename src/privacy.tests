@@ -3,7 +3,9 @@
 import keys { FakeKeys }
 import server/scenarios { TestClient, anonymous }
 import server/two_worlds
-import ./helpers { add_account, add_bread, admin, admin_token, borrow, bread, with_server }
+import ./helpers {
+  add_account, add_bread, admin, admin_token, borrow, bread, mark_read, marks, with_server,
+}
 
 with scenarios
 
@@ -21,7 +23,15 @@ const secret_changes: Str = `
 const routes_that_give_an_id: List<Str> = ["POST /recipes", "POST /recipes/:id/versions"]
 
 fn lists() -> List<Text> {
-  ["/recipes?limit=1", "/recipes?limit=2"] + List.filled_by(5, id => "/recipes?cook_id={id}")
+  ["/recipes?limit=1", "/recipes?limit=2", "/recipes?has_news=true"]
+    + List.filled_by(5, id => "/recipes?cook_id={id}")
+}
+
+// The library can't make up a request to this route. No scene has more than three recipes.
+fn try_marking(outsiders: [TestClient], sent: List<Text> = ["guess"]) {
+  for outsider in outsiders {
+    for id in 1..=3 { _ = mark_read(outsider, "/recipes/{id}", sent) }
+  }
 }
 
 // The author changes just what the version depends on, and the original is hidden for a while.
@@ -46,6 +56,7 @@ test "nobody else can tell what a version says" {
       () => bo.patch(version, secret_changes),
     )
     disturb(ann, original)
+    try_marking([ann, cy, admin()])
     worlds.also_get(lists())
   })
 }
@@ -63,8 +74,28 @@ test "nobody else can tell that a version exists, but for a gap in the ids" {
     )
     disturb(ann, original)
     if is_deleted { expect ann.delete(original).status() == 204 }
+    try_marking([ann, mo, anonymous()])
     worlds.also_get(lists())
   }, except: routes_that_give_an_id)
+}
+
+test "nobody else can tell what news a borrower has read" {
+  set_time_limit(5m)
+  two_worlds.run(with_server, worlds => {
+    (ann, bo, cy) = (add_account("Ann"), add_account("Bo"), add_account("Cy"))
+    original = add_bread(ann)
+    (version, _) = (borrow(bo, original, `{}`), borrow(cy, original, `{}`))
+    expect ann.patch(original, `{"title": "Loaf"}`).status() == 200
+    noted = marks(bo.get("{version}/news"))
+    _ = worlds.secretly(
+      owner: bo,
+      outsiders: [ann, cy, admin()],
+      () => mark_read(bo, version, noted),
+    )
+    disturb(ann, original)
+    try_marking([ann, cy, admin()], noted)
+    worlds.also_get(lists())
+  })
 }
 
 test "other cooks can't tell what a hidden original says, even through their versions" {
@@ -73,6 +104,8 @@ test "other cooks can't tell what a hidden original says, even through their ver
     (ann, bo, cy) = (add_account("Ann"), add_account("Bo"), add_account("Cy"))
     original = add_bread(ann)
     version = borrow(bo, original, `{}`)
+    expect ann.patch(original, `{"title": "Loaf"}`).status() == 200
+    noted = marks(bo.get("{version}/news"))
     expect admin().put("{original}/hidden", "").status() == 204
     _ = worlds.secretly(
       owner: ann,
@@ -92,6 +125,7 @@ test "other cooks can't tell what a hidden original says, even through their ver
       _ = (bo.patch(version, guess), cy.post("{original}/versions", guess))
     }
 
+    try_marking([bo, cy, anonymous()], noted)
     worlds.also_get(lists())
   })
 }
@@ -107,6 +141,7 @@ test "other cooks can't tell that a hidden original exists, but for a gap in the
       added
     })
 
+    try_marking([bo, anonymous()])
     worlds.also_get(lists())
   }, except: routes_that_give_an_id)
 }
