@@ -7,7 +7,7 @@ import server/scenarios { Reply, TestClient, kill, start }
 import server/test_db
 import ./database
 import ./helpers {
-  add_account, add_bread, admin, admin_token, borrow, mark_read, marks, putting, text_of,
+  add_account, add_bread, admin, admin_token, borrow, mark_read, marks, putting, text_of, told,
   with_server,
 }
 import ./main
@@ -66,20 +66,6 @@ fn Kitchen.show(self) { expect admin().delete("{@original}/hidden").status() == 
 fn Kitchen.news(self) -> Reply { @bo.get("{@version}/news") }
 fn Kitchen.bo_marks(self, sent: List<Text>) -> Reply { mark_read(@bo, @version, sent) }
 fn Kitchen.text(self) -> List<Text> { text_of(@bo.get(@version)) }
-
-// Each item as "key: was > now, outcome".
-fn told(reply: Reply) -> List<Text> {
-  doc = json.parse(reply.body)
-  doc.at("items").items().map(item => {
-    key = item.at("key").opt_text() else item.at("part").text()
-    "{key}: {spelled(item.at("was"))} > {spelled(item.at("now"))}, {item.at("outcome").text()}"
-  })
-}
-
-fn spelled(words: json.Node) -> Text {
-  found = ["amount", "name", "text"].filter_map(field => words.at(field).opt_text())
-  if found.is_empty() { "nothing" } else { found.join(" ") }
-}
 
 fn rows_stored() -> Int { test_db.rows("select 1 from unread").size }
 
@@ -209,6 +195,18 @@ test "what happens to one original isn't news of another" {
     }
 
     expect kitchen.ann.delete(other).status() == 204 and told(kitchen.news()) == doubled_news
+  })
+}
+
+test "an edit and its news are saved together, whatever fails" {
+  set_time_limit(5m)
+  with_server(() => {
+    kitchen = set_up()
+    reply = simulate(() => kitchen.ann.patch(kitchen.original, doubling))
+    version = kitchen.bo.get(kitchen.version)
+    is_saved = version.text_at("title.text") == "Two loaves"
+    expect version.int_at("borrowed.news") == if is_saved { 3 } else { 0 }
+    if reply.end is :status(200) { expect is_saved }
   })
 }
 

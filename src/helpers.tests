@@ -70,6 +70,20 @@ pub fn text_of(reply: Reply) -> List<Text> {
   all
 }
 
+// Each item of news as "key: was > now, outcome".
+pub fn told(reply: Reply) -> List<Text> {
+  doc = json.parse(reply.body)
+  doc.at("items").items().map(item => {
+    key = item.at("key").opt_text() else item.at("part").text()
+    "{key}: {spelled(item.at("was"))} > {spelled(item.at("now"))}, {item.at("outcome").text()}"
+  })
+}
+
+fn spelled(words: json.Node) -> Text {
+  found = ["amount", "name", "text"].filter_map(field => words.at(field).opt_text())
+  if found.is_empty() { "nothing" } else { found.join(" ") }
+}
+
 // The mark of each item of news.
 pub fn marks(reply: Reply) -> List<Text> {
   List.filled_by(reply.int_at("items.size"), at => reply.text_at("items.{at}.mark"))

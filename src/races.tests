@@ -6,7 +6,8 @@ import server/db
 import server/scenarios { Reply, TestClient, wait }
 import server/test_db
 import ./helpers {
-  add_account, add_bread, admin, admin_token, borrow, run_sql, text_of, with_server,
+  add_account, add_bread, admin, admin_token, borrow, mark_read, marks, putting, run_sql, text_of,
+  told, with_server,
 }
 
 with scenarios
@@ -14,8 +15,15 @@ with scenarios
 with Keys, KeyChecks =
   FakeKeys.with_keys([("DATABASE_URL", "".bytes), ("ADMIN_TOKEN", admin_token.bytes)])
 
-// Ann is the author, Bo has a version, and Cy hasn't yet.
-data Kitchen { ann: TestClient, bo: TestClient, cy: TestClient, original: Text, version: Text }
+// Ann is the author, Bo has a version, and Cy hasn't yet. `noted` has the marks of Bo's news.
+data Kitchen {
+  ann: TestClient,
+  bo: TestClient,
+  cy: TestClient,
+  original: Text,
+  version: Text,
+  noted: List<Text>,
+}
 
 type Write =
   | author_removes_nuts
@@ -26,6 +34,7 @@ type Write =
   | moderator_shows
   | borrower_removes_nuts
   | borrower_uses_nuts
+  | borrower_marks_news
   | borrower_deletes
   | another_borrows
 
@@ -43,6 +52,7 @@ fn Kitchen.send(self, write: Write) -> Reply {
     :moderator_shows => admin().delete("{@original}/hidden")
     :borrower_removes_nuts => @bo.patch(@version, without_nuts)
     :borrower_uses_nuts => @bo.patch(@version, using_nuts)
+    :borrower_marks_news => mark_read(@bo, @version, @noted)
     :borrower_deletes => @bo.delete(@version)
     :another_borrows => @cy.post("{@original}/versions", using_nuts)
   }
@@ -50,14 +60,24 @@ fn Kitchen.send(self, write: Write) -> Reply {
 
 // A reply without its ids, which differ from one recipe to the next.
 fn gist(reply: Reply) -> (Int, List<Text>) {
-  (reply.status(), if reply.status() is 200 | 201 { text_of(reply) } else { [reply.body] })
+  if reply.status() is not 200 | 201 { return (reply.status(), [reply.body]) }
+  (reply.status(), if reply.body.starts_with(`{"items"`) { told(reply) } else { text_of(reply) })
 }
 
-// The two replies, and then each recipe as it's left.
+// The two replies, and then each recipe and its news as they're left.
 fn Kitchen.outcome(self, first: Reply, second: Reply) -> List<(Int, List<Text>)> {
-  var replies: List<Reply> = [first, second, @ann.get(@original), @bo.get(@version)]
+  var replies: List<Reply> = [
+    first,
+    second,
+    @ann.get(@original),
+    @bo.get(@version),
+    @bo.get("{@version}/news"),
+  ]
   for reply in [first, second] {
-    if reply.status() == 201 { replies.push(@cy.get("/recipes/{reply.int_at("id")}")) }
+    if reply.status() != 201 { continue }
+    for route in ["", "/news"] {
+      replies.push(@cy.get("/recipes/{reply.int_at("id")}{route}"))
+    }
   }
 
   replies.map(reply => gist(reply))
@@ -70,14 +90,14 @@ fn hold_writes(time: Duration) {
     // A transaction may not sleep, but each statement takes a little of the test's time.
     db.transaction(
       tx => while Clock.monotonic() < end {
-        _ = tx.execute_and_count("lock table recipe, line in share mode")
+        _ = tx.execute_and_count("lock table recipe, line, unread in share mode")
       }
     )
   }
 }
 
 // Sends the second write once the first has read all that it needs, and before it has written.
-fn Kitchen.overlap(self, first: Write, second: Write) -> (Reply, Reply) {
+fn Kitchen.overlap(self, first: Write, second: Write, is_hidden: Bool) -> (Reply, Reply) {
   start = Clock.monotonic()
   (_, (first_reply, first_end), second_reply) = tasks.all(
     () => hold_writes(350ms),
@@ -95,6 +115,7 @@ fn Kitchen.overlap(self, first: Write, second: Write) -> (Reply, Reply) {
   expect first_end > start + 350ms
     or first_reply.status() == 404
     or first is :moderator_hides | :moderator_shows
+    or (first == :borrower_marks_news and is_hidden)
   (first_reply, second_reply)
 }
 
@@ -106,7 +127,9 @@ test "two writes that overlap end just as if one had followed the other" {
     for second in Write.all {
       kitchens = List.filled_by(2, _ => {
         original = add_bread(ann)
-        kitchen = Kitchen { ann, bo, cy, original, version: borrow(bo, original, `{}`) }
+        version = borrow(bo, original, `{}`)
+        expect ann.patch(original, putting("nuts", "80 g", "walnuts")).status() == 200
+        kitchen = Kitchen { ann, bo, cy, original, version, noted: marks(bo.get("{version}/news")) }
         if starts_hidden { expect kitchen.send(:moderator_hides).status() == 204 }
         kitchen
       })
@@ -122,7 +145,7 @@ test "two writes that overlap end just as if one had followed the other" {
 
       expect expected.all(((status, _)) => status < 500)
 
-      (first_reply, second_reply) = busy.overlap(first, second)
+      (first_reply, second_reply) = busy.overlap(first, second, starts_hidden)
       expect busy.outcome(first_reply, second_reply) == expected
     }
   })

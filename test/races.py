@@ -50,7 +50,30 @@ def tinker(cook, version, seed):
         assert {step["key"]: step["text"] for step in shown["steps"]}.get("taste") == mine, shown
 
 
-with server(), server(PORT + 1), ThreadPoolExecutor(8) as pool:
+def words_of(recipe):
+    return {
+        line.get("key"): {field: line[field] for field in ("text", "name", "amount") if field in line}
+        for line in text_of(recipe)
+    }
+
+
+def catch_up(cook, version, known):
+    """Marks the news read, and checks that each item goes on from words that the cook was told of."""
+    items = cook.call("GET", f"{version}/news")["items"]
+    cook.call("POST", f"{version}/news/read", {"marks": [item["mark"] for item in items]})
+    for item in items:
+        key, was, now = item.get("key"), item.get("was"), item.get("now")
+        assert was != now and was in known.get(key, [None]), (item, known)
+        known[key] = [was, now]  # Its mark came too late if the author had changed the line again.
+
+
+def keep_up(cook, version, first_words):
+    known = {key: [words] for key, words in first_words.items()}
+    for _ in range(TURNS):
+        catch_up(cook, version, known)
+
+
+with server(), server(PORT + 1), ThreadPoolExecutor(10) as pool:
     author = add_cook("Author")
     original = "/recipes/%d" % author.call("POST", "/recipes", {
         "title": "Fried things",
@@ -60,8 +83,10 @@ with server(), server(PORT + 1), ThreadPoolExecutor(8) as pool:
     cooks = [add_cook(f"Cook {n}", PORT + n % 2) for n in range(6)]
     versions = ["/recipes/%d" % cook.call("POST", f"{original}/versions", {})["id"] for cook in cooks]
 
+    first_words = words_of(author.call("GET", original))
     jobs = [pool.submit(write, author, original), pool.submit(moderate, original)]
     jobs += [pool.submit(tinker, cooks[n], versions[n], n) for n in range(6)]
+    jobs += [pool.submit(keep_up, cooks[n], versions[n], first_words) for n in range(2)]
     for job in jobs:
         job.result()
 
