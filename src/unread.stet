@@ -47,7 +47,7 @@ pub fn mark_read(edit tx: Tx, locked: Locked, marks: Set<Text>) -> (Recipe, List
     names = cleared.map(key => copy key.name)
     tx.execute("""
       delete from {access.all_unread()} where recipe_id = {id}
-        and (part, name) in (select * from unnest({parts}::text[], {names}::text[]))
+        and ((part, name) in (select * from unnest({parts}::text[], {names}::text[]))) is true
       """)
   }
 
@@ -55,9 +55,10 @@ pub fn mark_read(edit tx: Tx, locked: Locked, marks: Set<Text>) -> (Recipe, List
 }
 
 fn unread_by_borrowers(original: Locked) -> sql.Writable<access.UnreadLines, sql.Everyone> {
-  access.all_unread().where(
-    "recipe_id in (select id from {access.all_recipes()} where original_id = {original.header.id})"
-  )
+  access.all_unread().where("""
+    recipe_id = any(array(
+      select id from {access.all_recipes()} where original_id = {original.header.id}))
+    """)
 }
 
 // Tells each version of these changes. A line that was already unread keeps its earlier words, and
@@ -77,14 +78,15 @@ fn record_news(edit tx: Tx, original: Locked, changed: [Item]) {
     on conflict (recipe_id, part, name) do nothing
     """)
 
-  // Unlike rows, arrays are equal if they have nulls in the same places.
+  // Unlike rows, arrays are equal if they have nulls in the same places. `is true` makes Postgres
+  // hash the list. A join can take minutes, if the table was nearly empty when it was analyzed.
   (now_texts, now_amounts) = columns_of(changed.map(item => item.now))
   tx.execute("""
     delete from {unread_by_borrowers(original)}
-    where (part, name, array[was_text, was_amount]) in (
+    where ((part, name, array[was_text, was_amount]) in (
       select today.part, today.name, array[today.text, today.amount]
       from unnest({parts}::text[], {names}::text[], {now_texts}::text[], {now_amounts}::text[])
-        today (part, name, text, amount))
+        today (part, name, text, amount))) is true
     """)
 }
 

@@ -49,9 +49,13 @@ def timed(what, client, method, path, body=None):
     return reply
 
 
+def run_sql(statement):
+    subprocess.run(["psql", "--quiet", os.environ["DATABASE_URL"], "--command", statement], check=True)
+
+
 def repeat_version(version_id, count):
     """Gives this many new cooks a version with the same rows, which is quicker than by requests."""
-    subprocess.run(["psql", "--quiet", os.environ["DATABASE_URL"], "--command", f"""
+    run_sql(f"""
         with cook as (
           insert into account (name, name_key, role)
           select 'cook ' || n, 'cook ' || n, 'cook' from generate_series(1, {count}) n returning id),
@@ -59,7 +63,7 @@ def repeat_version(version_id, count):
           insert into recipe (cook_id, is_version, original_id)
           select cook.id, true, original_id from cook, recipe where recipe.id = {version_id} returning id)
         insert into line select version.id, part, name, state, text, amount, place, credit_id, omitted_name
-        from version, line where recipe_id = {version_id}"""], check=True)
+        from version, line where recipe_id = {version_id}""")
 
 
 @contextlib.contextmanager
