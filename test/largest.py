@@ -43,8 +43,25 @@ with server(), ThreadPoolExecutor(4) as pool:
 
     moved = [dict(step, after=None) for step in steps("b", "z", 200)]
     timed("edit a version", cook, "PATCH", version, {"steps": moved})
-    timed("edit the original", author, "PATCH", original, {"steps": steps("a", "w", 198)})
+
+    def rewrite(what, patch, count):
+        timed(what, author, "PATCH", original, patch)
+        items = timed("read the news", cook, "GET", f"{version}/news")["items"]
+        assert len(items) == count
+        return [item["mark"] for item in items]
+
+    def in_place_of(prefix, new_steps):
+        return {"steps": new_steps, "remove": {"steps": [step["key"] for step in steps(prefix, "", 198)]}}
+
+    every_line = {"title": "è" * 100, "ingredients": [dict(ingredient, name="è" * 100)], "steps": steps("a", "v", 198)}
+    rewrite("rewrite every line", every_line, 200)
+    rewrite("undo that", largest, 0)
+    rewrite("rewrite every line, under new keys", every_line | in_place_of("a", steps("c", "v", 198)), 398)
+    marks = rewrite("edit the original", {"steps": steps("c", "w", 198)}, 398)
     timed("list", cook, "GET", "/recipes")
+    assert [each["news"] for each in timed("list by news", cook, "GET", "/recipes?has_news=true")["items"]] == [398]
+    assert timed("mark it read", cook, "POST", f"{version}/news/read", {"marks": marks}) == {"items": []}
+
     before = text_of(timed("read", cook, "GET", version))
     assert len(before) == 400 and before[-1]["text"].endswith("w")
 

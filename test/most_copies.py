@@ -64,3 +64,7 @@ with server():
     ]:
         timed(what, client, method, path, body)
         assert text_of(cook.call("GET", version)) == before
+        if what == "show again":
+            marks = [item["mark"] for item in timed("read the news", cook, "GET", f"{version}/news")["items"]]
+            assert len(marks) == 1 + count  # the nuts, and each of the author's steps
+            assert timed("mark it read", cook, "POST", f"{version}/news/read", {"marks": marks}) == {"items": []}
