@@ -10,10 +10,21 @@ pub data Item { key: Key, was: Words?, now: Words? }
 
 // The lines whose words an author's edit has changed.
 pub fn between(before: Recipe, after: Recipe) -> List<Item> {
+  claim every key: Key {
+    before.line(key)?.words == after.line(key)?.words
+      or result.has(Item { key, was: before.line(key)?.words, now: after.line(key)?.words })
+  }
+
+  claim every item in result {
+    item.was != item.now
+      and item.was == before.line(item.key)?.words
+      and item.now == after.line(item.key)?.words
+  }
+
   keys = before.layers.keys() + after.layers.keys().filter(key => before.line(key) is none)
   keys
-    .filter(key => before.line(key)?.words != after.line(key)?.words)
     .map(key => Item { key, was: before.line(key)?.words, now: after.line(key)?.words })
+    .filter(item => item.was != item.now)
 }
 
 // What a line said when the cook last caught up with it. There's one only while that's out of date.
@@ -21,6 +32,15 @@ pub data Unread { key: Key, was: Words? }
 
 // A version's news, in the order that it's shown.
 pub fn items(version: Layers, unread: [Unread]) -> List<Item> {
+  // Nothing is told of an original that's hidden or deleted, whatever is stored.
+  claim version.original is :followed(_) or result.is_empty()
+
+  claim if version.original is :followed(_) {
+    result.size == unread.size and every line in unread {
+      result.has(Item { key: line.key, was: line.was, now: version.original.line(line.key)?.words })
+    }
+  }
+
   if version.original is not :followed(_) { return [] }
   unread
     .map(line => Item { key: line.key, was: line.was, now: version.original.line(line.key)?.words })
@@ -47,6 +67,17 @@ pub fn Item.mark(self, version_id: Int) -> Text {
 pub data Marked { cleared: List<Key>, left: List<Item> }
 
 pub fn marked(all: [Item], version_id: Int, marks: Set<Text>) -> Marked {
+  claim every key: Key {
+    result.cleared.has(key)
+      == any item in all { item.key == key and marks.has(item.mark(version_id)) }
+  }
+
+  claim every item in all {
+    result.left.has(item) == not marks.has(item.mark(version_id))
+  }
+
+  claim every item in result.left { all.has(item) }
+
   Marked {
     cleared: all.filter(item => marks.has(item.mark(version_id))).map(item => item.key),
     left: all.filter(item => not marks.has(item.mark(version_id))),
@@ -58,6 +89,16 @@ pub fn marked(all: [Item], version_id: Int, marks: Set<Text>) -> Marked {
 pub type Outcome = own | omitted | held_back | copied | followed
 
 pub fn outcome(version: Layers, key: Key) -> Outcome {
+  // A cook is never told that they have the author's line when they haven't.
+  claim if result == :followed { version.line(key) == version.original.line(key) }
+
+  claim (result == :own) == (version.changes.get(key) is some(:written(_)))
+  claim (result == :omitted) == (version.changes.get(key) is some(:omitted(_)))
+  claim if version.holds_back(key) { result == :held_back }
+  claim if result == :copied {
+    version.line(key) is not none and version.original.line(key) is none
+  }
+
   change = version.changes.get(key) else return :followed
   match change {
     :written(_) => :own

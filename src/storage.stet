@@ -253,6 +253,17 @@ pub fn update(
 
   claim if locked.header.is_hidden { update_versions never called }
 
+  // Each edit of an original is recorded as news, even while it's hidden. A version's never is.
+  claim if succeeds and not locked.header.is_version and locked.header.makes_news {
+    any load(_, header) returned loaded {
+      header == locked.header and any record_news(_, original, changed) returned _ {
+        original.header == header and changed == news.between(loaded, result)
+      }
+    }
+  }
+
+  claim if locked.header.is_version { record_news never called }
+
   before = load(edit tx, locked.header)
   after = change(before)
   Difference.of(locked.header.id, before, after).write(edit tx)

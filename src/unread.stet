@@ -39,6 +39,12 @@ pub fn with_news(recipes: sql.Rows<Recipes>) -> sql.Rows<Recipes> {
 
 // Clears the items that have these marks, and returns the version and the news that's left.
 pub fn mark_read(edit tx: Tx, locked: Locked, marks: Set<Text>) -> (Recipe, List<Item>) {
+  // It saves no line, and tells nothing of an original that isn't followed.
+  claim Difference.write never called
+  claim if succeeds {
+    result.0.layers.original is :followed(_) or result.1.is_empty()
+  }
+
   id = locked.header.id
   version = load(edit tx, locked.header)
   news.Marked { cleared, left } = news.marked(load_news(edit tx, id, version), id, marks)
