@@ -15,7 +15,8 @@ personal version stores only its differences, and stays whole whatever happens t
 **The service is no allergy check.** It can't know which names mean the same food. Two names match
 only if they're the same apart from case and spaces at either end, so leaving out "walnuts" keeps out
 "Walnuts", but not "walnut" or "chopped walnuts". An accented letter is the same letter whether it's
-typed as one character or two.
+typed as one character or two. A substitute doesn't keep a name out: if you put pecans under `nuts`,
+walnuts can still arrive under another key. The version's news tells you what has arrived.
 
 ## Run it
 
@@ -28,7 +29,8 @@ export ADMIN_TOKEN=$(openssl rand -hex 16)
 kit/bin/with-database tmp/main &
 ```
 
-Once it's ready, add two cooks. Ann writes a recipe, and Bo borrows it with pecans:
+Once it's ready, add two cooks. Ann writes a recipe, and Bo borrows it with pecans. She then adds a
+step, which is news to him:
 
 ```sh
 api() { token=$1 method=$2 route=$3; shift 3; curl -s -X $method 127.0.0.1:8080$route -H "Authorization: Bearer $token" "$@"; }
@@ -41,6 +43,11 @@ api $ANN POST /recipes --json '{"title": "Banana bread",
 api $BO POST /recipes/1/versions --json '{"ingredients": [{"key": "nuts", "name": "pecans"}]}'
 
 api $ANN PATCH /recipes/1 --json '{"steps": [{"key": "bake", "text": "Bake for an hour."}]}'
+api $BO GET /recipes/2/news
+# {"items":[{"part":"step","key":"bake","now":{"text":"Bake for an hour."},"outcome":"followed","mark":"…"}]}
+MARK=$(api $BO GET /recipes/2/news | sed 's/.*"mark":"\([^"]*\)".*/\1/')
+api $BO POST /recipes/2/news/read --json '{"marks": ["'$MARK'"]}'    # {"items":[]}
+
 api $ANN DELETE /recipes/1
 api $BO GET /recipes/2    # It reads "Mash the bananas, and fold in the pecans.", "Bake for an hour."
 ```
@@ -53,12 +60,14 @@ All but `GET /healthz` need a bearer token. A change to a recipe may have an `id
 |-|-|-|
 | `POST /accounts` | The admin | Takes a `name` and a `role` (`cook`, `moderator` or `admin`), and returns an `id` and a `token` |
 | `POST /accounts/:id/token` | The admin | Replaces the account's token. Account 1's is `ADMIN_TOKEN`, so to replace that, change the setting and restart |
-| `GET /recipes` | Any cook | Lists the recipes that they may see. Takes `cook_id`, `limit`, and the last page's `next` as `after` |
+| `GET /recipes` | Any cook | Lists the recipes that they may see. Takes `cook_id`, `has_news=true` for just their versions that have news, `limit`, and the last page's `next` as `after` |
 | `POST /recipes` | Any cook | Adds an original, from a `title`, `ingredients` and `steps` |
 | `GET /recipes/:id` | Any cook | Returns an original, or a version of their own, complete |
 | `POST /recipes/:id/versions` | Any cook | Borrows an original. The body is a patch, or `{}` |
 | `PATCH /recipes/:id` | Its cook | Applies a patch, all of it or none |
 | `DELETE /recipes/:id` | Its cook | Deletes it |
+| `GET /recipes/:id/news` | Its cook | Returns a version's news, as `items`. An original gets 409 `not_a_version` |
+| `POST /recipes/:id/news/read` | Its cook | Takes `marks`, clears the items that have them, and returns the news that's left. Other strings are ignored |
 | `PUT /recipes/:id/hidden` | A moderator | Hides an original. `DELETE` shows it again |
 
 **A patch** has any of these, and names each line at most once:
@@ -81,6 +90,23 @@ leaves out, and which steps are `held_back`. Its `held_back_ingredients`, such a
 `[{"key": "walnuts", "like": ["nuts"]}]`, gives each with the omitted keys whose names match. Those
 lists are sorted by key, and nothing is held back unless the original is followed.
 
+**News** has an item for each of the original's lines whose words differ from when you borrowed it, or
+last marked that line read. So several edits make one item, and a move or an undone edit makes none.
+The title comes first, then ingredients, then steps, each sorted by key. A version's `borrowed`, and
+its entry in a list, have the number of items as `news`.
+
+| An item's | Is |
+|-|-|
+| `part`, `key` | `title`, `ingredient` or `step`, and the line's key. The title has none |
+| `was`, `now` | The original's `text`, or `name` and `amount`, then and today. Either is left out if there was no such line |
+| `outcome` | The first that's true of your version: your `own` line has that key, you `omitted` it, it's `held_back`, the author removed it and it's `copied`, or it `followed` the author |
+| `my_steps` | For an ingredient, the sorted keys of your own steps that refer to it |
+| `mark` | A string that stands for this version, line, `was` and `now`. A patch to your version doesn't change it |
+
+There's no news while the original is hidden. When it's shown again, the unread items return, with what
+changed meanwhile. Deleting the original or the version ends it. A version from before the service
+kept news starts with none, and if its original was hidden then, it starts when that's shown again.
+
 **An error** has an `error` message. A refused edit also has a `code`, such as `missing_ingredient`,
 and names the `step` or `ingredient` at fault.
 
@@ -93,6 +119,11 @@ An original may have 1,000 versions. With 400 of the longest lines in each, dele
 Copies have no cap, and don't count toward the 200, so a version can reach about 12,000 lines. Each
 like that adds about 0.2 seconds, so some 600 of them would take an edit, a hide or a delete of their
 original past its limit of 2 minutes.
+
+Rewriting every line of the largest original, with 1,000 versions, took 21 seconds, or 24 under new
+keys, which gives each version 398 items of news. Each stores a line's earlier words until it's read.
+A borrower can pile up more, by reading of lines' arrivals and never of their removals. That has no
+cap and no paging, and a reply with 30,000 of the longest items took 0.5 seconds.
 
 Requests aren't rationed, so the admin has to trust whoever gets an account. Each reply under an
 `idempotency-key` is stored for a day, and 200 empty patches to a large recipe stored 167 MB.
@@ -128,12 +159,25 @@ Requests aren't rationed, so the admin has to trust whoever gets an account. Eac
   lines and omissions plus its new ones are at most 200. The exception is `crowded_spot`. When that's
   given, and where a line lands, are only tested.
 
+**Proved, of news** (src/news.stet):
+- An edit's changes are just the lines whose words differ, with their words before and after.
+- A version has no items unless its original is followed. If it is, there's one for each line that's
+  stored as unread, with the original's words today. Keeping those rows right is SQL, and is only
+  tested, as are the counts and `has_news`.
+- Marking picks out just the items whose marks were sent, and returns the rest. A mark is 128 bits of
+  a SHA-256, and that different items have different ones is only tested.
+- An outcome is `own` or `omitted` just when the cook wrote the line or left it out, and `held_back` if
+  it's held back. It's `copied` only if the version has a line that the original lacks, and `followed`
+  only if both have the same line or none. `my_steps` and the items' order are only tested.
+
 **Proved, of saving** (src/storage.stet):
 - A save works out exactly the rows to delete and insert, so that the recipe that was loaded becomes the
   new one, and has them written. A row reads back as the line that it was made from, if that line is
   well formed: its references are those in its text, and only an ingredient has an amount.
 - When an original is edited, hidden, shown again or deleted, that's passed on to every version that
   the database lists for it. But an edit of a hidden one is passed on to none.
+- Each edit of an original has its changes handed to the statements that record news, unless it's been
+  hidden since before there was news. A patch to a version never does.
 - Passing it on never deletes a row that a borrower wrote, or adds one as theirs. An omission is only
   deleted along with the original.
 - The compiler refuses a write to the database from any function that src/main.stet doesn't list.
@@ -157,7 +201,8 @@ one of these is rolled back. They don't cover another program's writes.
 | What | How |
 |-|-|
 | Reading a patch, finding a step's references, the SQL that loads, saves and migrates, the order of lines, and the reply | Scenes, injected faults, and a model that keeps complete copies (src/model.tests). The model has no rule for which comes first when two cooks fill the same gap, only that it then stays so |
+| That every difference stays news until it's marked, that marking changes no line and nobody else's news, and that words from only while an original was hidden never appear | Scenes and injected faults (src/following.tests), and the same model, which keeps a complete copy of what each cook has read |
 | The locks | Each two kinds of write are made to overlap, and have to end as if they hadn't (src/races.tests). Two real servers race in test/races.py |
-| That versions and hidden originals are private | Outsiders call every route with and without the secret, and have to get the same replies (src/privacy.tests). That leaves out timing, and what NOTES.md says that they can tell |
+| That versions, their news and hidden originals are private | Outsiders call every route with and without the secret, and have to get the same replies (src/privacy.tests). That leaves out timing, and what NOTES.md says that they can tell |
 | Who may change what, including the admin's and the moderators' routes | Scenes, and a test that finds each route by itself |
-| The limits | Scenes reach 1,000 versions and 10,000 recipes, test/largest.py sends the largest recipe, test/most_omissions.py a version that holds back every ingredient, and test/most_copies.py one with over 11,000 lines. Only the scripts in slow/ try the first two with 1,000 versions, and the last with 20 |
+| The limits | Scenes reach 1,000 versions and 10,000 recipes, test/largest.py sends the largest recipe, test/most_omissions.py a version that holds back every ingredient, and test/most_copies.py one with over 11,000 lines. Only the scripts in slow/ try the first two with 1,000 versions, and the last with 20. test/most_news.py piles up 3,000 items of news, and test/sudden_news.py gives 399 to each of 1,000 versions at once |
