@@ -84,15 +84,17 @@ fn record_news(edit tx: Tx, original: Locked, changed: [Item]) {
     on conflict (recipe_id, part, name) do nothing
     """)
 
+  // The first two tests let the index skip the news of other lines, so a small edit stays quick.
   // Unlike rows, arrays are equal if they have nulls in the same places. `is true` makes Postgres
   // hash the list. A join can take minutes, if the table was nearly empty when it was analyzed.
   (now_texts, now_amounts) = columns_of(changed.map(item => item.now))
   tx.execute("""
     delete from {unread_by_borrowers(original)}
-    where ((part, name, array[was_text, was_amount]) in (
-      select today.part, today.name, array[today.text, today.amount]
-      from unnest({parts}::text[], {names}::text[], {now_texts}::text[], {now_amounts}::text[])
-        today (part, name, text, amount))) is true
+    where part = any({parts}::text[]) and name = any({names}::text[])
+      and ((part, name, array[was_text, was_amount]) in (
+        select today.part, today.name, array[today.text, today.amount]
+        from unnest({parts}::text[], {names}::text[], {now_texts}::text[], {now_amounts}::text[])
+          today (part, name, text, amount))) is true
     """)
 }
 

@@ -55,7 +55,8 @@ with server(), ThreadPoolExecutor(4) as pool:
 
     every_line = {"title": "è" * 100, "ingredients": [dict(ingredient, name="è" * 100)], "steps": steps("a", "v", 198)}
     rewrite("rewrite every line", every_line, 200)
-    rewrite("undo that", largest, 0)
+    rewrite("undo one line", {"title": largest["title"]}, 199)
+    rewrite("undo the rest", largest, 0)
     rewrite("rewrite every line, under new keys", every_line | in_place_of("a", steps("c", "v", 198)), 398)
     marks = rewrite("edit the original", {"steps": steps("c", "w", 198)}, 398)
     timed("list", cook, "GET", "/recipes")
