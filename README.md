@@ -120,7 +120,7 @@ Copies have no cap, and don't count toward the 200, so a version can reach about
 like that adds about 0.2 seconds, so some 600 of them would take an edit, a hide or a delete of their
 original past its limit of 2 minutes.
 
-Rewriting every line of the largest original, with 1,000 versions, took 21 seconds, or 24 under new
+Rewriting every line of the largest original, with 1,000 versions, took 21 seconds, or 26 under new
 keys, which gives each version 398 items of news. Each stores a line's earlier words until it's read.
 A borrower can pile up more, by reading of lines' arrivals and never of their removals. That has no
 cap and no paging, and a reply with 30,000 of the longest items took 0.5 seconds.
