@@ -2,9 +2,10 @@
 
 ## Open questions
 Each has the answer that the service gives today.
-- **Should a mark be good only once?** It isn't, since it stands for just the version, the line, `was`
-  and `now`. If the sugar goes from 150 g to 300 g, back, and up again, and I read the first two, then
-  the third has the first one's mark, and a very late retry of that would clear it.
+- **What does a list say of a version's original while that's hidden?** The ticket on search asks for
+  the title that it has today, but rule 6 says that other cooks can't read it. So for them the entry has
+  no `original_title`, and `q` finds the version only by its own title, until the original is shown
+  again. Its author and the moderators may read it, so their own versions keep both.
 
 ## Rules that must always hold
 1. An author's edit never overwrites a line that I changed, or brings back one that I left out. An
@@ -21,6 +22,8 @@ Each has the answer that the service gives today.
 8. Reading or marking news never changes a line of any recipe, or anyone else's news.
 9. Nobody else sees my news, or can tell what I've read. It never lets me read a hidden original, or
    words that the original had only while it was hidden.
+10. Paging through a search gives each match exactly once, even a version that matches by both titles.
+11. Searching changes no recipe, and marks no news as read.
 
 ## Other rules
 - Only the admin adds accounts. No two have the same name, whatever its case.
@@ -66,3 +69,7 @@ Each has the answer that the service gives today.
   while it's hidden, and nor does a moderator.
 - `has_news=false` filters nothing. An original has no `news` in a list.
 - Marking news read ignores an `idempotency-key`, so a retry gets the news as it is by then.
+- A mark may be used again: if the very same change comes back, I've already read it, so the old mark
+  clears it. It's still listed as news until that mark is sent.
+- Each page of a search goes by the titles as they are then. A recipe that's renamed between two pages
+  never comes twice, but is missed if it only starts to match once its place has been passed.
