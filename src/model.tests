@@ -492,6 +492,11 @@ fn Model.borrowed(self, who: Who) -> Borrowed? {
   }
 }
 
+// A borrower can't read an original that's hidden.
+fn Model.original_title(self) -> Text? {
+  if @status == :shown { @recipes[0].lines["title"].words.text } else { none }
+}
+
 fn Model.expect_shown(edit self, who: Who, reply: Reply) {
   shown = json.decode<ShownRecipe>(reply.body)
   keys = shown.lines().map(line => line.key)
@@ -620,6 +625,8 @@ fn Kitchen.compare(edit self) {
   listed = @cooks[1].get("/recipes?cook_id=3")
   expect listed.text_at("items.0.title") == @model.recipes[1].lines["title"].words.text
   expect listed.int_at("items.0.news") == @model.news(:bo).size
+  expect json.parse(listed.body).at("items").item(0).at("original_title").opt_text()
+    == @model.original_title()
 }
 
 fn Kitchen.expect_news(edit self, who: Who, reply: Reply) {

@@ -41,7 +41,7 @@ fn list(cook: Cook, filter: Filter, paging: owned.Wanted<100>) -> Page<Summary> 
   var rows = access.visible_recipes(cook)
   if filter.cook_id is some(cook_id) { rows = rows.where("cook_id = {cook_id}") }
   if filter.has_news { rows = storage.with_news(rows) }
-  db.page<Summary>(storage.summaries(rows), "id", paging.page())
+  db.page<Summary>(storage.summaries(cook, rows), "id", paging.page())
 }
 
 fn show(cook: Cook, edit tx: Tx, id: Int) -> View {

@@ -120,6 +120,7 @@ fn assemble(take original: Original, take changes: Changes) -> Recipe {
 pub data Summary is Json, Row {
   id: Int,
   title: Text,
+  original_title: Text?,  // Only a version has this, and only if its cook may read the original.
   cook_id: Int,
   cook_name: Text,
   is_version: Bool,
@@ -128,12 +129,14 @@ pub data Summary is Json, Row {
 }
 
 // A version of a hidden original always has a title of its own, so the hidden one is never shown.
-pub fn summaries(recipes: sql.Rows<Recipes>) -> sql.Rows<Summary> {
+pub fn summaries(reader: Cook, recipes: sql.Rows<Recipes>) -> sql.Rows<Summary> {
   titles: sql.Rows<TitleRow> =
     "select recipe_id, text from {access.all_lines()} where part = 'title'"
   """
-    select recipe.id, coalesce(own.text, inherited.text) as title, cook_id, cook.name as cook_name,
-      is_version, is_hidden,
+    select recipe.id, coalesce(own.text, inherited.text) as title,
+      (select inherited.text from {access.visible_recipes(reader)} original
+        where original.id = recipe.original_id) as original_title,
+      cook_id, cook.name as cook_name, is_version, is_hidden,
       case when is_version then (
         select count(*) from {all_news()} item where item.recipe_id = recipe.id) end as news
     from {recipes}
