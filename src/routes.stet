@@ -9,6 +9,7 @@ import ./recipe { Recipe }
 import ./requests { Marks, NewRecipe, Patch }
 import ./storage { Locked, Summary }
 import ./view { News, View }
+import ./words
 
 // How long a request may compute without a pause. That has to cover a version with 12,000 lines.
 const max_cpu = 2s
@@ -35,13 +36,18 @@ pub fn add_routes(edit router: http.Router<Text>) {
   })
 }
 
-data Filter is http.Query { cook_id: Int? = none, has_news: Bool = false }
+type SearchText = Text
+  where words.is_search(it, 200), "must be up to 200 bytes, with no control character"
+
+data Filter is http.Query { cook_id: Int? = none, has_news: Bool = false, q: SearchText? = none }
 
 fn list(cook: Cook, filter: Filter, paging: owned.Wanted<100>) -> Page<Summary> {
   var rows = access.visible_recipes(cook)
   if filter.cook_id is some(cook_id) { rows = rows.where("cook_id = {cook_id}") }
   if filter.has_news { rows = storage.with_news(rows) }
-  db.page<Summary>(storage.summaries(cook, rows), "id", paging.page())
+  var entries = storage.summaries(cook, rows)
+  if filter.q is some(text) { entries = storage.titled(entries, text) }
+  db.page<Summary>(entries, "id", paging.page())
 }
 
 fn show(cook: Cook, edit tx: Tx, id: Int) -> View {

@@ -2,7 +2,7 @@
 import json { Json }
 import keys { FakeKeys }
 import server/scenarios { TestClient }
-import ./helpers { add_account, admin, admin_token, borrow, with_server }
+import ./helpers { add_account, admin, admin_token, borrow, told, with_server }
 
 with scenarios
 
@@ -88,5 +88,120 @@ test "only its author and the moderators are told a hidden original's title" {
 
     expect admin().delete("{kitchen.original}/hidden").status() == 204
     expect found(kitchen.bo).last() == "Sunday cake < Spam"
+  })
+}
+
+// ## Searching
+
+const sunday_cake: Str = "Sunday cake < Banana loaf"
+
+test "a search finds part of a title, or of the original's, but no ingredient or step" {
+  with_server(() => {
+    Kitchen { ann, bo, cy, .. } = set_up()
+    expect found(bo, "q=LOAF") == ["Banana loaf", "Lemon Loaf", sunday_cake]
+    expect found(bo, "q=na%20lo") == ["Banana loaf", sunday_cake]
+    expect found(bo, "q=sunday") == [sunday_cake]
+    for other in [ann, cy, admin()] { expect found(other, "q=sunday").is_empty() }
+    for text in ["walnuts", "fold", "Ann", "cakeBanana", "cake%20Banana"] {
+      expect found(bo, "q={text}").is_empty()
+    }
+  })
+}
+
+test "only the letters A to Z match in either case, and nothing is a wildcard" {
+  with_server(() => {
+    Kitchen { bo, .. } = set_up()
+    expect found(bo, "q=%25") == ["100% rye"]
+    expect found(bo, "q=_").is_empty() and found(bo, "q=%5C").is_empty()
+    expect found(bo, "q=%C3%89CLAIR") == ["Éclairs"] and found(bo, "q=%C3%A9clair").is_empty()
+    expect found(bo, "q=eclair").is_empty() and found(bo, "q=E%CC%81clair").is_empty()
+
+    odd = `Bo's "mac_+\cheese"`
+    _ = add_titled(bo, odd)
+    for text in ["_", "%5C", "%2B", "'", "%22"] { expect found(bo, "q={text}") == [odd] }
+  })
+}
+
+test "a space in a search counts, even at either end or alone" {
+  with_server(() => {
+    Kitchen { bo, .. } = set_up()
+    expect found(bo, "q=%20") == by_ann[..3] + [sunday_cake]
+    expect found(bo, "q=%20l") == ["Banana loaf", "Lemon Loaf", sunday_cake]
+    expect found(bo, "q=lemon+loaf") == ["Lemon Loaf"]
+    for text in ["%20lemon", "loaf%20", "lemon%20%20loaf"] {
+      expect found(bo, "q={text}").is_empty()
+    }
+  })
+}
+
+test "each match is on just one page, even if it matches by both titles" {
+  with_server(() => {
+    Kitchen { cy, .. } = set_up()
+    (hers, limit) = ("Banana loaf < Banana loaf", each(1..=3))
+    expect found(cy, "q=loaf&limit={limit}") == ["Banana loaf", "Lemon Loaf", hers]
+    expect cy.get("/recipes?q=loaf&limit={limit}").int_at("items.size") == limit
+
+    // Cy's account is the fourth.
+    expect found(cy, "q=loaf&limit={limit}&cook_id=4") == [hers]
+    expect found(cy, "q=loaf&limit={limit}&cook_id=3").is_empty()
+  })
+}
+
+test "a search follows a rename, works with has_news, and leaves the news unread" {
+  with_server(() => {
+    kitchen = set_up()
+    kitchen.rename("Plantain bread")
+    (bo, his) = (kitchen.bo, "Sunday cake < Plantain bread")
+    before = bo.get(kitchen.version).body
+    expect found(bo, "q=banana").is_empty()
+    expect found(bo, "q=plantain") == ["Plantain bread", his]
+    expect found(bo, "q=plantain&has_news=true") == [his]
+    expect found(bo, "q=lemon&has_news=true").is_empty()
+    expect told(bo.get("{kitchen.version}/news")) == ["title: Banana loaf > Plantain bread, own"]
+    expect bo.get(kitchen.version).body == before
+  })
+}
+
+test "a version whose original was deleted is found by its own title alone" {
+  with_server(() => {
+    Kitchen { ann, bo, cy, original, .. } = set_up()
+    expect ann.delete(original).status() == 204
+    expect found(bo, "q=banana").is_empty() and found(bo, "q=cake") == ["Sunday cake"]
+    expect found(cy, "q=banana") == ["Banana loaf"]
+  })
+}
+
+test "a hidden original's title finds nothing, except for its author and the moderators" {
+  with_server(() => {
+    (kitchen, mo) = (set_up(), add_account("Mo", "moderator"))
+    for cook in [kitchen.ann, mo] { _ = borrow(cook, kitchen.original, `{}`) }
+    expect admin().put("{kitchen.original}/hidden", "").status() == 204
+    expect found(kitchen.bo, "q=banana").is_empty()
+      and found(kitchen.bo, "q=cake") == ["Sunday cake"]
+
+    kitchen.rename("Spam")
+    for cook in [kitchen.bo, kitchen.cy] { expect found(cook, "q=spam").is_empty() }
+    expect found(kitchen.cy, "q=banana") == ["Banana loaf"]
+    for cook in [kitchen.ann, mo] {
+      expect found(cook, "q=spam") == ["Spam", "Banana loaf < Spam"]
+    }
+
+    expect admin().delete("{kitchen.original}/hidden").status() == 204
+    expect found(kitchen.bo, "q=spam") == ["Spam", "Sunday cake < Spam"]
+  })
+}
+
+test "an empty search filters nothing, and one that's too long or has a control character is refused" {
+  with_server(() => {
+    Kitchen { bo, .. } = set_up()
+    expect found(bo, "q=") == by_ann + [sunday_cake]
+    for longest in ["a".repeat(200), "%C3%A9".repeat(100)] {
+      expect found(bo, "q={longest}").is_empty()
+      expect bo.get("/recipes?q={longest}a").status() == 400
+    }
+
+    for text in ["a%00", "a%09b", "%0A", "a%0D", "%1F", "%7F", "%FF", "%C3"] {
+      expect bo.get("/recipes?q={text}").status() == 400
+    }
   })
 }

@@ -146,6 +146,16 @@ pub fn summaries(reader: Cook, recipes: sql.Rows<Recipes>) -> sql.Rows<Summary> 
     """
 }
 
+// Keeps those that have the text in either title. Under the collation "C", `lower` only changes the
+// letters A to Z, whatever the database's locale is.
+pub fn titled(all: sql.Rows<Summary>, text: Str) -> sql.Rows<Summary> {
+  wanted = text.lower_ascii()
+  all.where("""
+    strpos(lower(title collate "C"), {wanted}) > 0
+      or strpos(lower(original_title collate "C"), {wanted}) > 0
+    """)
+}
+
 data TitleRow is Row { recipe_id: Int, text: Text? }
 
 // ## Locking

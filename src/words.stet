@@ -9,8 +9,15 @@ pub fn is_one_line(text: Str, max_bytes: Int) -> Bool {
 pub fn is_prose(text: Str, max_bytes: Int) -> Bool {
   text.size <= max_bytes
     and not unicode.trim(text).is_empty()
-    and text.bytes.all(byte => byte == '\n' or (byte >= ' ' and byte != 127))
+    and text.bytes.all(byte => byte == '\n' or not is_control(byte))
 }
+
+// Unlike a title, this may be blank, since it's only a part of one.
+pub fn is_search(text: Str, max_bytes: Int) -> Bool {
+  text.size <= max_bytes and not text.bytes.any(byte => is_control(byte))
+}
+
+fn is_control(byte: u8) -> Bool { byte < ' ' or byte == 127 }
 
 expect is_one_line("Crème brûlée", 15) and not is_one_line("Crème brûlée", 14)
 expect is_prose("Stir.\nWait.", 99) and not is_one_line("Stir.\nWait.", 99)
