@@ -497,6 +497,11 @@ fn Model.original_title(self) -> Text? {
   if @status == :shown { @recipes[0].lines["title"].words.text } else { none }
 }
 
+fn Model.finds(self, who: Who, lower_text: Str) -> Bool {
+  @recipes[Int(who)].lines["title"].words.text.lower_ascii().contains(lower_text)
+    or (@original_title() is some(title) and title.lower_ascii().contains(lower_text))
+}
+
 fn Model.expect_shown(edit self, who: Who, reply: Reply) {
   shown = json.decode<ShownRecipe>(reply.body)
   keys = shown.lines().map(line => line.key)
@@ -627,6 +632,10 @@ fn Kitchen.compare(edit self) {
   expect listed.int_at("items.0.news") == @model.news(:bo).size
   expect json.parse(listed.body).at("items").item(0).at("original_title").opt_text()
     == @model.original_title()
+
+  // This finds a title that was written in this turn.
+  searched = @cooks[1].get("/recipes?cook_id=3&q=TURN+{@turn}")
+  expect searched.int_at("items.size") == if @model.finds(:bo, "turn {@turn}") { 1 } else { 0 }
 }
 
 fn Kitchen.expect_news(edit self, who: Who, reply: Reply) {

@@ -25,6 +25,7 @@ const routes_that_give_an_id: List<Str> = ["POST /recipes", "POST /recipes/:id/v
 fn lists() -> List<Text> {
   ["/recipes?limit=1", "/recipes?limit=2", "/recipes?has_news=true"]
     + List.filled_by(5, id => "/recipes?cook_id={id}")
+    + ["/recipes?q=saffron", "/recipes?q=loaf&limit=1", "/recipes?q=banana&limit=1"]
 }
 
 // The library can't make up a request to this route. No scene has more than three recipes.

@@ -1,7 +1,9 @@
 // A cook finds a recipe by its title, or a version by its original's.
 import json { Json }
 import keys { FakeKeys }
+import tasks
 import server/scenarios { TestClient }
+import server/test_db
 import ./helpers { add_account, admin, admin_token, borrow, told, with_server }
 
 with scenarios
@@ -203,5 +205,77 @@ test "an empty search filters nothing, and one that's too long or has a control 
     for text in ["a%00", "a%09b", "%0A", "a%0D", "%1F", "%7F", "%FF", "%C3"] {
       expect bo.get("/recipes?q={text}").status() == 400
     }
+  })
+}
+
+test "renames that race with the pages neither repeat a match nor lose one that stays" {
+  with_server(() => {
+    kitchen = set_up()
+    simulate(only: [], () => {
+      (pages, _, _) = tasks.all(
+        () => found(kitchen.bo, "q=loaf&limit=1"),
+        () => for title in ["Nut loaf", "Banana loaf"] { kitchen.rename(title) },
+        () => for title in ["Sunday loaf", "Sunday cake"] {
+          expect kitchen.bo.patch(kitchen.version, "\{\"title\": \"{title}\"}").status() == 200
+        },
+      )
+      expect pages.size == 3 and pages[1] == "Lemon Loaf"
+      expect not pages[0].starts_with("Sunday") and pages[2].starts_with("Sunday")
+    })
+  })
+}
+
+// ## Against a plain search
+
+// These mean something to LIKE or to a URL, or have another case under Unicode's rules. The last is
+// the Kelvin sign, whose lower case is k.
+const odd_letters: List<Str> = ["k", "K", "%", "_", "\\", " ", "+", "é", "É", "\u{212A}"]
+
+type Letter = Int where 0 <= it < 10
+type PageSize = Int where 1 <= it <= 3
+
+fn spell(letters: [Letter]) -> Text { letters.map(at => odd_letters[at]).join("") }
+
+fn plain_contains(title: Str, text: Str) -> Bool {
+  for at in 0..=title.size - text.size {
+    if title.bytes[at..at + text.size].equals_no_case_ascii(text) { return true }
+  }
+
+  false
+}
+
+fn stored_rows() -> List<List<Text?>> {
+  test_db.rows("""
+    select recipe::text from recipe union all select line::text from line
+    union all select unread::text from unread order by 1
+    """)
+}
+
+test "the pages have just what a plain search finds, and searching saves nothing" (
+  pairs: [([Letter; 3], [Letter; 3]); 4],
+  sought: [[Letter; 2]; 4],
+  limit: PageSize,
+) {
+  with_server(() => {
+    (ann, bo) = (add_account("Ann"), add_account("Bo"))
+
+    // Each entry of Bo's list, as its titles. Ann renames each original, so that he has news.
+    var entries = List<List<Text>>()
+    for (first, second) in pairs {
+      (hers, his) = ("x{spell(first)}", "{spell(second)}x")
+      original = add_titled(ann, "Untitled")
+      _ = borrow(bo, original, json.object().text("title", his).finish())
+      expect ann.patch(original, json.object().text("title", hers).finish()).status() == 200
+      entries.append([[hers], [his, hers]])
+    }
+
+    before = stored_rows()
+    for text in odd_letters.map(letter => copy letter) + sought.map(letters => spell(letters)) {
+      matches = entries.filter(titles => titles.any(title => plain_contains(title, text)))
+      expect found(bo, "q={text.percent_encode()}&limit={limit}")
+        == matches.map(titles => titles.join(" < "))
+    }
+
+    expect stored_rows() == before
   })
 }
