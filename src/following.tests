@@ -232,6 +232,20 @@ test "a mark outlasts a restart, and clears only the difference that it showed" 
   })
 }
 
+test "a mark may be used again, if the very same change comes back" {
+  with_server(() => {
+    kitchen = set_up()
+    (up, down) = (putting("sugar", "300 g", "sugar"), putting("sugar", "150 g", "sugar"))
+    kitchen.ann_sends(up)
+    first = marks(kitchen.news())
+    expect told(kitchen.bo_marks(first)).is_empty()
+    kitchen.ann_sends(down)
+    expect told(kitchen.bo_marks(marks(kitchen.news()))).is_empty()
+    kitchen.ann_sends(up)
+    expect marks(kitchen.news()) == first and told(kitchen.bo_marks(first)).is_empty()
+  })
+}
+
 test "a mark is good for only one version, even if another has the same news" {
   with_server(() => {
     (kitchen, cy) = (set_up(), add_account("Cy"))
