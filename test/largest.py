@@ -3,6 +3,7 @@
 import secrets
 import sys
 from concurrent.futures import ThreadPoolExecutor
+from urllib.parse import quote
 
 sys.dont_write_bytecode = True
 from service import add_cook, admin, server, text_of, timed
@@ -61,6 +62,8 @@ with server(), ThreadPoolExecutor(4) as pool:
     marks = rewrite("edit the original", {"steps": steps("c", "w", 198)}, 398)
     timed("list", cook, "GET", "/recipes")
     assert [each["news"] for each in timed("list by news", cook, "GET", "/recipes?has_news=true")["items"]] == [398]
+    found = timed("search", cook, "GET", "/recipes?has_news=true&q=" + quote("è" * 100))["items"]
+    assert [(each["original_title"], each["news"]) for each in found] == [("è" * 100, 398)]
     assert timed("mark it read", cook, "POST", f"{version}/news/read", {"marks": marks}) == {"items": []}
 
     before = text_of(timed("read", cook, "GET", version))
