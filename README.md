@@ -60,7 +60,7 @@ All but `GET /healthz` need a bearer token. A change to a recipe may have an `id
 |-|-|-|
 | `POST /accounts` | The admin | Takes a `name` and a `role` (`cook`, `moderator` or `admin`), and returns an `id` and a `token` |
 | `POST /accounts/:id/token` | The admin | Replaces the account's token. Account 1's is `ADMIN_TOKEN`, so to replace that, change the setting and restart |
-| `GET /recipes` | Any cook | Lists the recipes that they may see. Takes `cook_id`, `has_news=true` for just their versions that have news, `limit`, and the last page's `next` as `after` |
+| `GET /recipes` | Any cook | Lists the recipes that they may see. Takes `cook_id`, `has_news=true` for just their versions that have news, `q` to search by title, `limit`, and the last page's `next` as `after` |
 | `POST /recipes` | Any cook | Adds an original, from a `title`, `ingredients` and `steps` |
 | `GET /recipes/:id` | Any cook | Returns an original, or a version of their own, complete |
 | `POST /recipes/:id/versions` | Any cook | Borrows an original. The body is a patch, or `{}` |
@@ -89,6 +89,17 @@ has its `text` as written, and `reads`, with the ingredients' names filled in. A
 leaves out, and which steps are `held_back`. Its `held_back_ingredients`, such as
 `[{"key": "walnuts", "like": ["nuts"]}]`, gives each with the omitted keys whose names match. Those
 lists are sorted by key, and nothing is held back unless the original is followed.
+
+**In a list,** a version has `original_title`, which is its original's title today. It has none once
+the original is deleted. Nor has it while that's hidden, unless you're its author or a moderator.
+
+**A search,** such as `GET /recipes?q=banana`, keeps the entries that have that text in their `title`
+or their `original_title`. It works with the other filters and the paging, in the same order, and an
+empty `q` filters nothing. Ingredients and steps aren't searched. **Only the letters A to Z match in
+either case.** Every other character matches only itself, including spaces, `%`, `_` and `\`. So
+"ÉCLAIR" finds "Éclairs", but "éclair" and "eclair" don't, and nor does an É that's typed as two
+characters. As in any query, `+` stands for a space, so send a plus as `%2B`. A `q` of over 200 bytes,
+or with an ASCII control character, gets 400.
 
 **News** has an item for each of the original's lines whose words differ from when you borrowed it, or
 last marked that line read. So several edits make one item, and a move or an undone edit makes none.
@@ -124,6 +135,9 @@ Rewriting every line of the largest original, with 1,000 versions, took 21 secon
 keys, which gives each version 398 items of news. Each stores a line's earlier words until it's read.
 A borrower can pile up more, by reading of lines' arrivals and never of their removals. That has no
 cap and no paging, and a reply with 30,000 of the longest items took 0.5 seconds.
+
+A search has no index, and reads titles until its page is full. Among 210,000 recipes, one that found
+nothing took 0.5 seconds.
 
 Requests aren't rationed, so the admin has to trust whoever gets an account. Each reply under an
 `idempotency-key` is stored for a day, and 200 empty patches to a large recipe stored 167 MB.
@@ -202,7 +216,8 @@ one of these is rolled back. They don't cover another program's writes.
 |-|-|
 | Reading a patch, finding a step's references, the SQL that loads, saves and migrates, the order of lines, and the reply | Scenes, injected faults, and a model that keeps complete copies (src/model.tests). The model has no rule for which comes first when two cooks fill the same gap, only that it then stays so |
 | That every difference stays news until it's marked, that marking changes no line and nobody else's news, and that words from only while an original was hidden never appear | Scenes and injected faults (src/following.tests), and the same model, which keeps a complete copy of what each cook has read |
+| `original_title`, what a search finds, that its pages have each match once, and that it changes no recipe or news | Scenes, a race with renames, and generated titles against a plain search (src/search.tests), and the same model |
 | The locks | Each two kinds of write are made to overlap, and have to end as if they hadn't (src/races.tests). Two real servers race in test/races.py |
 | That versions, their news and hidden originals are private | Outsiders call every route with and without the secret, and have to get the same replies (src/privacy.tests). That leaves out timing, and what NOTES.md says that they can tell |
 | Who may change what, including the admin's and the moderators' routes | Scenes, and a test that finds each route by itself |
-| The limits | Scenes reach 1,000 versions and 10,000 recipes, test/largest.py sends the largest recipe, test/most_omissions.py a version that holds back every ingredient, and test/most_copies.py one with over 11,000 lines. Only the scripts in slow/ try the first two with 1,000 versions, and the last with 20. test/most_news.py piles up 3,000 items of news, and test/sudden_news.py gives 399 to each of 1,000 versions at once |
+| The limits | Scenes reach 1,000 versions and 10,000 recipes, test/largest.py sends the largest recipe, test/most_omissions.py a version that holds back every ingredient, and test/most_copies.py one with over 11,000 lines. Only the scripts in slow/ try the first two with 1,000 versions, and the last with 20. test/most_news.py piles up 3,000 items of news, and test/sudden_news.py gives 399 to each of 1,000 versions at once. test/most_recipes.py searches 30,000 recipes |
