@@ -144,40 +144,51 @@ Requests aren't rationed, so the admin has to trust whoever gets an account. Eac
 
 ## What's proved, and what's tested
 
+The proofs share three gaps:
+- **The order of lines is only tested,** except that a hide or a delete is proved to keep it. When an
+  author moves lines, one that the borrower changed can end up out of order (see REVIEWS.md).
+- **Reading text is only tested.** That's a patch's JSON, which ingredients a step refers to, and which
+  names match.
+- **The SQL is only tested.** The proofs know which calls are made, but not in what order, or which
+  rows a statement finds or changes.
+
 **Proved, of what happens to a version** (src/recipe.stet):
-- An author's edit leaves each line that the borrower wrote or left out as it was. That's a step's
-  `text`, since its `reads` follows the names of its ingredients.
-- An author's edit gives no ingredient a name that an omission remembers, unless it had that already.
-  Names are compared by the library's `unicode.name_key`, and which ones match is only tested.
-- Each of the author's other lines flows through with its credit, and isn't stored again, unless it
-  would bring back such a name, or is a step that needs an ingredient which the version goes without.
-  Then the version shows what it did under that key. A removed line goes, unless it's an ingredient
-  that a step still needs.
+- An author's edit never changes a line that the borrower wrote, or brings back one that they left out.
+  Their step keeps its `text`, but its `reads` follows the names of its ingredients.
+- An author's edit gives no ingredient a name that the borrower left out, unless it had that already.
+- Each of the author's other lines reaches the version with its credit, and isn't stored again. But a
+  line is held back if it would bring back such a name, or is a step that needs an ingredient which
+  the version goes without. The version then keeps what it had.
+- A line that the author removes goes, unless the borrower wrote their own, or it's an ingredient that
+  a step still needs.
 - Deleting or hiding an original leaves each line of a version with the same words, place and credit.
 - None of those leaves a step without its ingredient.
 
-**Proved, of a cook's patch** (src/edits.stet), once it's been read from its JSON:
-- A line that it doesn't name stays as it was. Only a line that was copied or held back may give way,
-  and then to just what the original has.
-- A line that it puts has those words. A line that it removes is gone. A change that it reverts is
-  forgotten, and the original's line is back, as it is for a reverted ingredient that was held back.
+**Proved, of a cook's patch** (src/edits.stet):
+- A line that it doesn't name stays as it was. But one that was copied or held back may become just
+  what the original has, which may be no line.
+- A line that it sends has those words, and a line that it removes is gone.
+- Reverting one of the cook's changes, or an ingredient that's held back, gives what the original has.
 - An ingredient that it leaves out is remembered by the name that the version showed, or else the one
   that it already remembered, or else the original's.
-- No ingredient gains a name that's still left out, unless the patch puts or reverts that one. That
-  putting a line ends its holding back, and that a patch frees all that it should, are only tested.
-- Any line that then differs both from what it was and from the original's is stored as the cook's own.
+- No ingredient gains a name that's still left out, unless the patch sends or reverts that ingredient.
+  That a line stops being held back when it should is only tested.
+- A line that it changes becomes the cook's own, unless it's now just the original's. It isn't proved
+  that a line which is sent unchanged stays inherited, and with `after` it may not (see REVIEWS.md).
 - Each line is credited to the cook, or to whoever was credited with the same words on that line.
   That going back to the original's words gives its author the credit again is only tested.
-- It's accepted if it names each line once, removes, reverts and follows only lines that are there,
-  reverts only while an original is followed, and leaves each step its ingredients, and if the cook's
-  lines and omissions plus its new ones are at most 200. The exception is `crowded_spot`. When that's
-  given, and where a line lands, are only tested.
+- A valid patch is accepted, or else gets `crowded_spot`, and when it gets that is only tested. To be
+  valid, a patch has to:
+  - name each line once, and leave each step its ingredients
+  - name only lines that are there in `remove`, `revert` and `after`
+  - revert only while the original is followed
+  - keep the cook within 200 lines and omissions, without counting on any that it frees.
 
 **Proved, of news** (src/news.stet):
-- An edit's changes are just the lines whose words differ, with their words before and after.
-- A version has no items unless its original is followed. If it is, there's one for each line that's
-  stored as unread, with the original's words today. Keeping those rows right is SQL, and is only
-  tested, as are the counts and `has_news`.
+- The news of an edit is just the lines whose words it changed, with their words before and after.
+- A version has no news while its original is hidden, or once it's deleted. Otherwise it has an item for
+  each line that's stored as unread, with the original's words today. Which lines are stored as unread
+  is only tested, as are the counts and `has_news`.
 - Marking picks out just the items whose marks were sent, and returns the rest. A mark is 128 bits of
   a SHA-256, and that different items have different ones is only tested.
 - An outcome is `own` or `omitted` just when the cook wrote the line or left it out, and `held_back` if
@@ -185,20 +196,17 @@ Requests aren't rationed, so the admin has to trust whoever gets an account. Eac
   only if both have the same line or none. `my_steps` and the items' order are only tested.
 
 **Proved, of saving** (src/storage.stet):
-- A save works out exactly the rows to delete and insert, so that the recipe that was loaded becomes the
-  new one, and has them written. A row reads back as the line that it was made from, if that line is
-  well formed: its references are those in its text, and only an ingredient has an amount.
+- A save asks the database to change just the rows that differ between the old recipe and the new one.
+  A row reads back as the line that it was made from, if that line is well formed: its references are
+  those in its text, and a step has no amount.
 - When an original is edited, hidden, shown again or deleted, that's passed on to every version that
-  the database lists for it. But an edit of a hidden one is passed on to none.
-- Each edit of an original has its changes handed to the statements that record news, unless it's been
-  hidden since before there was news. A patch to a version never does.
-- Passing it on never deletes a row that a borrower wrote, or adds one as theirs. An omission is only
-  deleted along with the original.
+  the database lists for it. But an edit of a hidden one is passed on to none. That each version is
+  first loaded as it was before the change is only tested.
+- Passing that on never deletes a line that a borrower wrote, or adds one as theirs. What they left out
+  is only forgotten when the original is deleted.
+- Each edit of an original is sent to be recorded as news, unless it's been hidden since before the
+  service kept news. A patch to a version never is.
 - The compiler refuses a write to the database from any function that src/main.stet doesn't list.
-
-These proofs stop at the SQL. They know which calls are made, but not which rows a statement finds
-or changes. The order of the statements is only tested, and so is loading each version over its
-original as that was before the change.
 
 **Checked on every call:** a cook's own edit that would leave a step without its ingredient is
 refused, and a stored recipe in that state is never shown. That check is proved exact.
