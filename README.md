@@ -182,7 +182,8 @@ The proofs share three gaps:
   - name each line once, and leave each step its ingredients
   - name only lines that are there in `remove`, `revert` and `after`
   - revert only while the original is followed
-  - keep the cook within 200 lines and omissions, without counting on any that it frees.
+  - keep within 200, counting the cook's own lines and omissions so far, and each other line that it
+    sends or removes.
 
 **Proved, of news** (src/news.stet):
 - The news of an edit is just the lines whose words it changed, with their words before and after.
