@@ -62,3 +62,66 @@ README.md or NOTES.md allows each of these. Each was seen, and could hurt a cook
   longer: with 700 of over 11,000 lines, each write to the original took 43 to 57 seconds.
 - **One cook can fill the disk.** 200 empty patches to a large recipe, each under its own
   `idempotency-key`, got 192 MB of replies, and README.md says that those are stored for a day.
+
+## 2027-01-07, a second review, of 63e88e4
+
+The code is as it was for the review above, so what that found still stands.
+
+**Tried,** over HTTP on Postgres, where that review hadn't looked:
+
+- Undoing an edit, and 35,000 random actions, checking that what should change nothing doesn't: a
+  refused or empty patch, resending a recipe, a hide and a show, and moving one line there and back.
+- Upgrading filled databases from the builds before omitted names and before news.
+- Two servers, with readers, and with 70 of their transactions cut off and retried under a key. No
+  write was lost or done twice, and no read showed half of an edit.
+- Names in other scripts, names that are slow to compare, and each route on recipes among 210,000.
+  All took under half a second once Postgres had analyzed the tables. Straight after that bulk load
+  by SQL, one edit took 83 seconds. Growing a small database by requests gave 5 at worst.
+
+### Bug
+
+**1. Removing steps and putting them back scrambles a borrower's version, with no warning.** Unlike
+bug 1 above, nobody moves a line. Ann's steps are `mix`, `bake`, `cool`. Bo borrows them, and rewords
+`bake` as "Bake longer". Ann removes two by mistake, and puts them back with a second patch:
+
+```json
+{"remove": {"steps": ["mix", "bake"]}}
+{"steps": [{"key": "mix", "text": "Mix", "after": null}, {"key": "bake", "text": "Bake", "after": "mix"}]}
+```
+
+- Right: Bo has Mix, Bake longer, Cool. Her recipe is exactly as it was, and neither cook ever put
+  baking before mixing.
+- Seen: Bo has **Bake longer, Mix, Cool**, and no news. It stays so once she deletes the original.
+- A step that he added goes astray too. Ann has Heat, Mix, Bake, Cool, and Bo puts "Add nuts" after
+  Mix. She removes the first three and puts them back. He has **Add nuts, Heat, Mix, Bake, Cool**.
+- So does saving by removing every step and adding them again. If Ann does that to Mix, Bake, Cool,
+  with a new first step, Bo has **Heat, Bake longer, Mix, Cool**, and news only of Heat.
+
+### For the owner to decide
+
+Each was seen, and could hurt a cook. The first two follow the rules, but news doesn't warn of them.
+
+- **A substitute lets in walnuts that were held back.** Bo leaves out `nuts` ("walnuts"). Ann adds
+  "walnuts" as `top`, with a step. His news says that both are `held_back`, and he marks it read. He
+  then puts sunflower seeds under `nuts`. He now has the walnuts and "Top with walnuts", with no news,
+  though README.md says that news "tells you what has arrived". Only the recipe itself shows it. Should
+  a line that stops being held back be news again?
+- **An author's undone slip can stay in a version.** Ann has "sugar" in the batter and for dusting, and
+  Bo leaves out the dusting. She renames the batter's to "salt" by mistake, and then back. He keeps
+  **150 g of salt**, credited to her. If she instead removes it and the mixing step, and puts both back,
+  he loses both. They're listed as held back, but he has no news, so `has_news` doesn't find the
+  version. Should a line be let back in under the key and name that it had before?
+- **A version can lose its baking step for good.** Bo leaves out the nuts. Ann replaces `bake` with a
+  new step, "Top with {nuts}, and bake an hour". He has neither. If she then deletes the original,
+  nothing in his version says that a step is missing.
+- **A held-back step doesn't move with the author's.** Ann adds nuts to the icing step, and Bo keeps the
+  old one. She later moves it from first to last. He still ices before he mixes, and that isn't news.
+- **A new step doesn't always go last,** as README.md says that it does. Bo leaves out `s1`, and later
+  adds "Serve" as `s1`, with no `after`. It goes where Ann's `s1` is, which is first.
+- **Some names that a cook would call the same don't match.** Leaving out "fındık" (Turkish for
+  hazelnut) doesn't keep out "FINDIK", nor "İncir" "incir", though they differ only in case. Nor does
+  "cow's milk" keep out "cow’s milk", or "pine nuts" the same with a no-break space.
+- **A server from before news goes on serving after the upgrade.** An edit through it reached Bo and
+  made no news. README.md doesn't say to stop the old ones first.
+- **Too much news can't be read.** With 60,000 of the longest items (added by SQL), reading it gets 507
+  and marking gets 500. 45,000 works. A borrower would need some 300 full rewrites to get there.
