@@ -1,0 +1,108 @@
+// A version's lines stay in a sensible order, whoever moves them.
+import json
+import keys { FakeKeys }
+import server/scenarios { Reply, TestClient }
+import ./helpers { add_account, admin_token, borrow, told, with_server }
+
+with scenarios
+
+with Keys, KeyChecks =
+  FakeKeys.with_keys([("DATABASE_URL", "".bytes), ("ADMIN_TOKEN", admin_token.bytes)])
+
+// A step's key is its first word, in lower case.
+fn step(text: Str) -> Text {
+  json.object()
+    .text("key", text.cut(' ').0.trim_suffix(",").lower_ascii())
+    .text("text", text)
+    .finish()
+}
+
+fn step_after(text: Str, earlier: Str?) -> Text {
+  after = if earlier is some(key) { json.quote(key) } else { "null" }
+  "{step(text).trim_suffix("}")}, \"after\": {after}}"
+}
+
+fn sending(steps: [Text]) -> Text { "\{\"steps\": [{steps.join(",")}]}" }
+
+// Sends the first with `after` null, and each other after the one before.
+fn in_order(texts: [Str]) -> Text {
+  sending(List.filled_by(texts.size, at => {
+    step_after(texts[at], if at == 0 { none } else { texts[at - 1].lower_ascii() })
+  }))
+}
+
+fn removing(keys: List<Text>) -> Text {
+  json.object().object("remove", json.object().put("steps", keys)).finish()
+}
+
+// Ann wrote some steps, and Bo has a version of them.
+data Kitchen { ann: TestClient, bo: TestClient, original: Text, version: Text }
+
+fn set_up(texts: [Str]) -> Kitchen {
+  (ann, bo) = (add_account("Ann"), add_account("Bo"))
+  new = `{"title": "Cake", "ingredients": [{"key": "nuts", "name": "walnuts"}], "steps": [STEPS]}`.replace(
+    "STEPS",
+    texts.map(text => step(text)).join(","),
+  )
+  original = "/recipes/{ann.post("/recipes", new).int_at("id")}"
+  Kitchen { ann, bo, original, version: borrow(bo, original, `{}`) }
+}
+
+fn Kitchen.read(self) -> Reply { @bo.get(@version) }
+fn Kitchen.news(self) -> List<Text> { told(@bo.get("{@version}/news")) }
+
+fn Kitchen.steps(self) -> Text {
+  doc = json.parse(@read().body)
+  doc.at("steps").items().map(each => each.at("text").text()).join(", ")
+}
+
+// These two return Bo's steps as they are after the patch.
+fn Kitchen.ann_sends(self, patch: Str) -> Text {
+  expect @ann.patch(@original, patch).status() == 200
+  @steps()
+}
+
+fn Kitchen.bo_sends(self, patch: Str) -> Text {
+  reply = @bo.patch(@version, patch)
+  expect reply.status() == 200 and @read().body == reply.body
+  @steps()
+}
+
+// ## What the author does
+
+test "a reworded step stands where the author has it, however she moves her steps" {
+  with_server(() => {
+    kitchen = set_up(["Ice", "Mix", "Bake", "Cool"])
+    _ = kitchen.bo_sends(sending([step("Bake longer")]))
+    expect kitchen.ann_sends(in_order(["Mix", "Bake", "Cool", "Ice"]))
+      == "Mix, Bake longer, Cool, Ice"
+    expect kitchen.news().is_empty()
+    expect kitchen.ann_sends(sending([step_after("Bake", "cool")])) == "Mix, Cool, Bake longer, Ice"
+    expect kitchen.ann_sends(sending([step_after("Cool", "bake")])) == "Mix, Bake longer, Cool, Ice"
+  })
+}
+
+test "a borrower's steps go back when the author puts back those that she removed" {
+  with_server(() => {
+    kitchen = set_up(["Heat", "Mix", "Bake", "Cool"])
+    _ = kitchen.bo_sends(sending([step("Bake longer"), step_after("Add nuts", "mix")]))
+    expect kitchen.ann_sends(removing(["heat", "mix", "bake"])) == "Add nuts, Bake longer, Cool"
+    expect kitchen.ann_sends(in_order(["Heat", "Mix", "Bake"]))
+      == "Heat, Mix, Add nuts, Bake longer, Cool"
+    expect kitchen.news().is_empty()
+
+    moved = kitchen.ann_sends(sending([step_after("Mix", none)]))
+    expect moved == "Mix, Add nuts, Heat, Bake longer, Cool"
+    expect kitchen.ann.delete(kitchen.original).status() == 204 and kitchen.steps() == moved
+  })
+}
+
+test "a copy of a step that's held back moves with the author's" {
+  with_server(() => {
+    kitchen = set_up(["Ice", "Mix", "Bake"])
+    _ = kitchen.bo_sends(`{"remove": {"ingredients": ["nuts"]}}`)
+    expect kitchen.ann_sends(sending([step(`Ice, with {nuts}`)])) == "Ice, Mix, Bake"
+    expect kitchen.ann_sends(sending([step_after(`Ice, with {nuts}`, "bake")])) == "Mix, Bake, Ice"
+    expect kitchen.read().json_at("borrowed.held_back") == `[{"key":"ice","needs":["nuts"]}]`
+  })
+}
