@@ -11,7 +11,7 @@ Each has the answer that the service gives today.
 1. An author's edit never overwrites a line that I changed, or brings back one that I left out. An
    ingredient stays out under its key and under its name: no line of my version gains that name
    unless I ask for it.
-2. When the original is deleted or hidden, the text of my version stays exactly as it was.
+2. When the original is deleted or hidden, the text and order of my version stay exactly as they were.
 3. No step ever refers to an ingredient that's missing from its own recipe.
 4. The author's edits reach every line that I haven't changed, unless that would break rule 1 or 3.
 5. Every line is credited to the cook who wrote its words.
@@ -24,6 +24,8 @@ Each has the answer that the service gives today.
    words that the original had only while it was hidden.
 10. Paging through a search gives each match exactly once, even a version that matches by both titles.
 11. Searching changes no recipe, and marks no news as read.
+12. While I follow an original, those of its lines that I didn't add or move are in the author's order,
+    however she arrived at it.
 
 ## Other rules
 - Only the admin adds accounts. No two have the same name, whatever its case.
@@ -36,7 +38,13 @@ Each has the answer that the service gives today.
 - Whoever sends words gets the credit, unless that line has them now, in their recipe or in the
   original that it follows. No history is kept, so putting back the author's old wording takes it.
 - Moving a line makes it the borrower's, so the author's edits stop reaching it, but its credit stays.
-  A line that the borrower changed or added also stays in its place when the author moves lines.
+  A line that's moved and then moved back still counts as moved, unless it's inherited again.
+- A borrower's patch moves only the lines that it sends, so a line of theirs may then follow another.
+  But if they leave out the author's line that it followed, it follows the one before only until that
+  key returns.
+- When a borrower's own patch brings a missing key back, the line that followed it goes back too,
+  unless the patch adds that key as a new line, gives either line an `after`, or names either in one.
+  It doesn't while the original is hidden.
 - Sending a line as it already is changes nothing, except for some copies (below). Changing it to just
   what the original has, between the lines where the original would put it, makes it inherited again,
   unless that's hidden.

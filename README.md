@@ -5,7 +5,8 @@ personal version stores only its differences, and stays whole whatever happens t
 
 | When the original's | The version |
 |-|-|
-| Line is reworded, added, moved or removed | Follows it, unless the borrower changed that line or left it out |
+| Line is reworded, added or removed | Follows it, unless the borrower changed that line or left it out |
+| Line is moved | Moves it too, unless the borrower added or moved that line (see "Order") |
 | Ingredient is removed, and one of the version's steps needs it | Keeps its own copy of the ingredient |
 | Ingredient is added or renamed, with the name of one that the borrower left out | Keeps the old ingredient, or goes without a new one, and lists it as held back. A line that already has that name stays, and follows the author |
 | Step comes to need an ingredient that the version goes without | Keeps the old step, or goes without a new one, and lists it as held back |
@@ -81,7 +82,22 @@ All but `GET /healthz` need a bearer token. A change to a recipe may have an `id
 | `revert: {title?, ingredients?, steps?}` | Forgets a version's changes to these lines, or takes an ingredient that's held back. `title` is `true` |
 
 `after` is the key of the line to follow, or null to go first. Without it, a line stays where it is,
-and a new one goes last.
+and a new one goes last. But one under a key that's left out or held back goes where the original has
+that key.
+
+**Order.** These rules are the same for steps and ingredients:
+- A line that you reworded but didn't move, or that's kept for you as a copy, stands where the original
+  has that key. So does one that you send without `after` under a key that you'd left out.
+- Through the author's edits, a line that you added or moved stays right after the line that it
+  followed, or first if it was first.
+- While that key is missing, the line keeps its place among the others. It goes back when the key
+  returns.
+
+The service doesn't know what a step means, so they have limits. A line that you added goes wherever
+the author takes the one before it, even if it belonged with the one after. While its key is missing, a
+new line of hers can land on either side of it. A move is never news. A version that was stored before
+these rules opens in the order that it had. Each of your lines in it counts as added or moved, unless
+it's still at the original's very place, and a copy goes to the author's place at her next edit.
 
 **In a reply,** each line has a `credit`, and a `source` of `own`, `inherited` or `copied`. A step
 has its `text` as written, and `reads`, with the ingredients' names filled in. A version has
@@ -145,16 +161,18 @@ Requests aren't rationed, so the admin has to trust whoever gets an account. Eac
 ## What's proved, and what's tested
 
 The proofs share three gaps:
-- **The order of lines is only tested,** except that a hide or a delete is proved to keep it. When an
-  author moves lines, one that the borrower changed can end up out of order (see REVIEWS.md).
+- **The order of lines is only tested,** except where it's named below. That includes which lines count
+  as added or moved.
 - **Reading text is only tested.** That's a patch's JSON, which ingredients a step refers to, and which
   names match.
 - **The SQL is only tested.** The proofs know which calls are made, but not in what order, or which
   rows a statement finds or changes.
 
-**Proved, of what happens to a version** (src/recipe.stet):
-- An author's edit never changes a line that the borrower wrote, or brings back one that they left out.
-  Their step keeps its `text`, but its `reads` follows the names of its ingredients.
+**Proved, of what happens to a version** (src/recipe.stet and src/layout.stet):
+- An author's edit never changes the words or the credit of a line that the borrower wrote, or brings
+  back one that they left out. Their step keeps its `text`, but its `reads` follows the names of its
+  ingredients.
+- After an author's edit, each of her lines that the borrower didn't add or move has her place for it.
 - An author's edit gives no ingredient a name that the borrower left out, unless it had that already.
 - Each of the author's other lines reaches the version with its credit, and isn't stored again. But a
   line is held back if it would bring back such a name, or is a step that needs an ingredient which
@@ -164,7 +182,8 @@ The proofs share three gaps:
 - Deleting or hiding an original leaves each line of a version with the same words, place and credit.
 - None of those leaves a step without its ingredient.
 
-**Proved, of a cook's patch** (src/edits.stet):
+**Proved, of a cook's patch** (src/edits.stet). A last step may move a line back after a key that has
+returned, and is proved to change nothing but the order:
 - A line that it doesn't name stays as it was. But one that was copied or held back may become just
   what the original has, which may be no line.
 - A line that it sends has those words, and a line that it removes is gone.
@@ -203,8 +222,8 @@ The proofs share three gaps:
 - When an original is edited, hidden, shown again or deleted, that's passed on to every version that
   the database lists for it. But an edit of a hidden one is passed on to none. That each version is
   first loaded as it was before the change is only tested.
-- Passing that on never deletes a line that a borrower wrote, or adds one as theirs. What they left out
-  is only forgotten when the original is deleted.
+- Passing that on may move a line that a borrower wrote, but never loses one, or adds one as theirs.
+  What they left out is only forgotten when the original is deleted.
 - Each edit of an original is sent to be recorded as news, unless it's been hidden since before the
   service kept news. A patch to a version never is.
 - The compiler refuses a write to the database from any function that src/main.stet doesn't list.
@@ -223,7 +242,8 @@ one of these is rolled back. They don't cover another program's writes.
 
 | What | How |
 |-|-|
-| Reading a patch, finding a step's references, the SQL that loads, saves and migrates, the order of lines, and the reply | Scenes, injected faults, and a model that keeps complete copies (src/model.tests). The model has no rule for which comes first when two cooks fill the same gap, only that it then stays so |
+| Reading a patch, finding a step's references, the SQL that loads, saves and migrates, and the reply | Scenes, injected faults, and a model that keeps complete copies (src/model.tests) |
+| The order of lines | Scenes (src/ordering.tests), generated edits that are checked against the rules above (src/layout.tests), and the same model |
 | That every difference stays news until it's marked, that marking changes no line and nobody else's news, and that words from only while an original was hidden never appear | Scenes and injected faults (src/following.tests), and the same model, which keeps a complete copy of what each cook has read |
 | `original_title`, what a search finds, that its pages have each match once, and that it changes no recipe or news | Scenes, a race with renames, and generated titles against a plain search (src/search.tests), and the same model |
 | The locks | Each two kinds of write are made to overlap, and have to end as if they hadn't (src/races.tests). Two real servers race in test/races.py |

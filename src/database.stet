@@ -106,5 +106,29 @@ pub Migrations is db.Schema {
         update recipe set makes_news = false where is_hidden
         """,
     ),
+    // An older build would store a borrower's new lines as if they'd only been reworded.
+    db.step(
+      "add_anchors",
+      """
+        alter table line
+          add column is_placed boolean not null default false,
+          add column awaited_name text
+        """,
+    ).block_rollback(),
+    // Nothing says who moved a stored line, so it counts as the borrower's doing unless it's still
+    // at the original's place.
+    db.step(
+      "anchor_stored_lines",
+      """
+        update line set is_placed = true
+        from recipe
+        where line.state = 'written' and line.part <> 'title'
+          and recipe.id = line.recipe_id and recipe.original_id is not null
+          and not exists (
+            select from line theirs
+            where theirs.recipe_id = recipe.original_id and theirs.part = line.part
+              and theirs.name = line.name and theirs.place = line.place)
+        """,
+    ),
   ]
 }

@@ -1,5 +1,5 @@
 // What a cook can do to a recipe of their own, whether it's an original or a version.
-import ./lines { Key, Line, Part, Place, Words }
+import ./lines { Anchor, Key, Line, Part, Place, Words }
 import ./order { Order, Spot }
 import ./recipe { Layers, Recipe }
 
@@ -430,9 +430,11 @@ fn put_all(edit layers: Layers, puts: [Put], cook: Int) {
     }
 
     edit in_order = orders[Int(put.key.part)]
-    place = as_inherited(layers, in_order, put, place_for(layers, in_order, put))
+    asked = place_for(layers, in_order, put)
+    anchor = anchor_for(layers, put, asked)
+    place = as_inherited(layers, in_order, put, asked)
     in_order.put(put.key, place)
-    write(edit layers, put.key, put.words, place, cook)
+    write(edit layers, put.key, put.words, place, anchor, cook)
   }
 }
 
@@ -450,6 +452,17 @@ fn place_for(layers: Layers, in_order: Order, put: Put) -> Place {
   place
 }
 
+// A line that's sent with no spot isn't added if it's under a key that the cook left out, or that
+// the original has.
+fn anchor_for(layers: Layers, put: Put, place: Place) -> Anchor {
+  if layers.original is :absent { return :original }
+  if layers.line(put.key) is some(seen) {
+    return if seen.place == place { seen.anchor } else { :previous }
+  }
+
+  if put.spot is none and knows(layers, put.key) { :original } else { :previous }
+}
+
 // Many places put a line between the same two neighbors. If a line is changed to the original's
 // words, and the original's place is one of those, it gets that, so that it's inherited again.
 fn as_inherited(layers: Layers, in_order: Order, put: Put, take place: Place) -> Place {
@@ -462,7 +475,7 @@ fn as_inherited(layers: Layers, in_order: Order, put: Put, take place: Place) ->
   if in_order.has_line_between(put.key, place, theirs.place) { place } else { theirs.place }
 }
 
-fn write(edit layers: Layers, key: Key, words: Words, place: Place, cook: Int) {
+fn write(edit layers: Layers, key: Key, words: Words, place: Place, anchor: Anchor, cook: Int) {
   spec seen = (old layers).line(key)
   spec inherited = (old layers).original.line(key)
 
@@ -479,7 +492,7 @@ fn write(edit layers: Layers, key: Key, words: Words, place: Place, cook: Int) {
       or (inherited is some(theirs) and theirs.words == words and theirs.credit == line.credit))
 
   // A line that has changed is stored as the cook's choice, unless it's now just the original's.
-  claim if layers.line(key) == seen {
+  claim if seen is some(was) and (was.words, was.place, was.anchor) == (words, place, anchor) {
     layers.changes.get(key) == (old layers).changes.get(key)
   } else if layers.line(key) == inherited {
     not layers.changes.has(key)
@@ -489,9 +502,10 @@ fn write(edit layers: Layers, key: Key, words: Words, place: Place, cook: Int) {
 
   credit =
     credit_for(layers.line(key), words) else credit_for(layers.original.line(key), words) else cook
-  line = Line { words, place, credit }
+  line = Line { words, place, credit, anchor }
   if layers.line(key) == some(line) { return }
-  if layers.original.line(key) == some(line) {
+  if layers.original.line(key) is some(theirs)
+      and (theirs.words, theirs.place, theirs.credit) == (words, place, credit) {
     layers.changes.swap_remove(key)
   } else {
     layers.changes[key] = :written(line)

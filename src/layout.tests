@@ -1,9 +1,8 @@
 // Plays generated edits on one version, and checks README.md's rules of order after each. The lines
 // are ingredients, since those can be held back, and copied for either reason.
-import ./edits { Edits, Put }
-import ./lines { Key, Words, ingredient_key, step_key }
-import ./order { Order, Spot }
-import ./recipe { Recipe }
+import ./edits { Put }
+import ./lines { Words, ingredient_key, step_key }
+import ./order { Spot }
 
 const ann = 1
 const bo = 2
@@ -99,7 +98,8 @@ fn Kitchen.ann_patches(edit self, patch: Edits) {
 
 fn Kitchen.follow(edit self, moved: [Key]) {
   (before, hers) = (order_of(@version), order_of(@original))
-  @version = @version.following(@original.as_source())
+  were_hers = before.filter(key => @version.layers.original.line(key) is not none)
+  @version = after_edit(@version, @original.as_source())
   after = order_of(@version)
   @expect_authors_order()
 
@@ -124,7 +124,8 @@ fn Kitchen.follow(edit self, moved: [Key]) {
   // A line whose key is missing keeps its place among the others like it, and those that stay put.
   expect among(after, adrift) == among(before, adrift)
   if moved.size <= 1 {
-    still = among(hers, before).filter(key => not @placed.has(key) and not moved.has(key)) + adrift
+    still =
+      among(hers, were_hers).filter(key => not @placed.has(key) and not moved.has(key)) + adrift
     expect among(after, still) == among(before, among(still, after))
   }
 }
@@ -132,7 +133,7 @@ fn Kitchen.follow(edit self, moved: [Key]) {
 // Each patch names one line.
 fn Kitchen.bo_patches(edit self, patch: Edits) {
   (was, before) = (copy @version, order_of(@version))
-  @version = edits.apply(@version, patch, bo) catch _ { return }
+  @version = after_patch(@version, patch, bo) catch _ { return }
   after = order_of(@version)
 
   // A line that he has just got isn't in the way of where he asked for his own.

@@ -31,7 +31,14 @@ pub fn step_words(text: Str) -> Words {
 // Where a line goes among the others of its part.
 pub type Place = List<Int>
 
+// What decides a version's line's place when the author edits the original. Only a line that the
+// borrower added or moved has the second or the third.
+pub type Anchor =
+  | original       // It stands where the original has its key.
+  | previous       // It stays right after the line before it, or first.
+  | missing(Text)  // It followed the line with this key, and goes back when that returns.
+
 // `credit` is the id of the cook who wrote the words.
-pub data Line { words: Words, place: Place, credit: Int }
+pub data Line { words: Words, place: Place, credit: Int, anchor: Anchor = :original }
 
 pub type Lines = Map<Key, Line>

@@ -54,60 +54,55 @@ type Action =
 
 // ## The model
 
-// A line gets a new spot when it's added or moved. The rules don't say which comes first when two
-// cooks fill the same gap, so the model learns that from the replies. But once two spots have been
-// in one order, they have to keep it in every recipe, whatever is edited, hidden or deleted.
-type Spot = Int
-
 data Words { text: Text, amount: Text? = none, needs: List<Text> = [] }
-data ModelLine { words: Words, credit: Text, spot: Spot }
+data ModelLine { words: Words, credit: Text }
 
 // A key that's touched but has no line was left out. `order` has the keys as they were last shown.
 // `names` has the name that each ingredient had when it was last left out. `caught_up` has the
 // original's words as they were when the cook borrowed it, or last marked each line read.
+//
+// `placed` has the lines that the cook added or moved, and `waiting` those of them that have lost
+// the line which they followed. It's layout.tests that says where those go.
 data ModelRecipe {
   lines: Map<Text, ModelLine>,
   touched: Set<Text> = Set(),
   order: List<Text> = [],
   names: Map<Text, Text> = Map(),
   caught_up: Map<Text, Words> = Map(),
+  placed: Set<Text> = Set(),
+  waiting: Set<Text> = Set(),
+  has_just_followed: Bool = false,
 }
 
 type Status = shown | hidden | deleted
 
-data Model {
-  recipes: List<ModelRecipe>,
-  status: Status = :shown,
-  last_spot: Spot,
-  in_order: Set<(Spot, Spot)> = Set(),
-}
+data Model { recipes: List<ModelRecipe>, status: Status = :shown }
 
 fn ModelRecipe.others_in_part(self, key: Str) -> List<Text> {
   @order.filter(other => other != key and part_of(other) == part_of(key))
 }
 
-fn Model.learn_order(edit self, spots: [Spot]) {
-  for at, earlier in spots {
-    for later in spots[at + 1..] {
-      expect not @in_order.has((later, earlier))
-      @in_order.add((earlier, later))
-    }
-  }
+fn among(keys: [Text], others: [Text]) -> List<Text> { keys.filter(key => others.has(key)) }
+
+fn previous(keys: [Text], key: Text) -> Text? {
+  same_part = in_part(keys, part_of(key))
+  copy same_part.get((try same_part.find(key)) - 1)
 }
 
-// `usual` is the line that the cook sees under this key, or else the one that they left out.
-fn Model.spot_for(edit self, mine: ModelRecipe, put: Put, usual: ModelLine?) -> Spot {
-  if put.position is none and usual is some(line) { return line.spot }
+// Returns whether that adds or moves the line.
+fn ModelRecipe.put_in_order(edit self, put: Put, original_has_it: Bool) -> Bool {
+  if put.position is none and (@lines.has(put.key) or original_has_it) { return false }
 
-  var spots = mine.others_in_part(put.key).map(key => mine.lines[key].spot)
-  at = put.position else spots.size
-  now_at = mine.order.filter(key => part_of(key) == part_of(put.key)).find(put.key)
-  if now_at == some(at) { return mine.lines[put.key].spot }
+  var keys = @others_in_part(put.key)
+  keys.insert(put.position else keys.size, put.key)
+  if keys == in_part(@order, part_of(put.key)) { return false }
+  @order = Part.all.flat_map(part => if part == part_of(put.key) {
+    copy keys
+  } else {
+    in_part(@order, part)
+  })
 
-  @last_spot += 1
-  spots.insert(at, @last_spot)
-  @learn_order(spots)
-  @last_spot
+  put.position is not none or not @touched.has(put.key)
 }
 
 fn ModelRecipe.steps_needing(self, name: Str) -> List<Text> {
@@ -161,10 +156,13 @@ fn ModelRecipe.follow(edit self, original: ModelRecipe) {
   for name in @missing() { @lines[name] = before.lines[name] }
 }
 
-fn Model.pass_on(edit self) {
+fn Model.pass_on(edit self, is_authors_doing: Bool = true) {
   if @status != :shown { return }
   original = copy @recipes[0]
-  for edit version in @recipes[1..] { version.follow(original) }
+  for edit version in @recipes[1..] {
+    version.follow(original)
+    version.has_just_followed = is_authors_doing
+  }
 }
 
 // `position` is how many lines of its part have to come before it.
@@ -173,14 +171,13 @@ data Put { key: Text, words: Words, position: Int? = none }
 // One request, as the keys that it names.
 data Request { put: List<Put> = [], remove: List<Text> = [], revert: List<Text> = [] }
 
-// Whether a line at `spot` is known to have the same neighbors at `other`.
-fn Model.is_same_gap(self, mine: ModelRecipe, key: Str, spot: Spot, other: Spot) -> Bool {
-  mine.others_in_part(key)
-    .map(each => mine.lines[each].spot)
-    .all(
-      third => (@in_order.has((third, spot)) and @in_order.has((third, other)))
-        or (@in_order.has((spot, third)) and @in_order.has((other, third)))
-    )
+// Whether this line is between just the lines where the original would put it.
+fn ModelRecipe.is_at_home(self, original: ModelRecipe, key: Text) -> Bool {
+  hers = in_part(original.order, part_of(key))
+    .filter(other => other == key or (@order.has(other) and not @placed.has(other)))
+  mine = in_part(@order, part_of(key))
+  previous(mine, key) == previous(hers, key)
+    and previous(mine.reversed(), key) == previous(hers.reversed(), key)
 }
 
 fn Model.write(edit self, edit mine: ModelRecipe, who: Who, put: Put, said_inherited: [Text]) {
@@ -193,24 +190,23 @@ fn Model.write(edit self, edit mine: ModelRecipe, who: Who, put: Put, said_inher
 
   earlier = [seen, theirs].filter_map(line => copy line)
   credit = copy earlier.first_where(line => line.words == put.words)?.credit else who.name
-  line = ModelLine { words: put.words, credit, spot: @spot_for(mine, put, copy earlier.first()) }
-  if seen == some(line) { return }
+  line = ModelLine { words: put.words, credit }
+  if mine.put_in_order(put, theirs is not none) {
+    mine.placed.add(put.key)
+    mine.waiting.swap_remove(put.key)
+  } else if seen == some(line) {
+    return
+  }
 
-  // If no reply has yet shown where the original's spot falls among the cook's own, the server may
-  // say that it's here. The order that it then shows has to agree with all that's been learned.
-  if theirs is some(original)
-      and original.words == line.words
-      and original.credit == credit
-      and (@is_same_gap(mine, put.key, line.spot, original.spot) or said_inherited.has(put.key)) {
-    for third in mine.others_in_part(put.key).map(key => mine.lines[key].spot) {
-      if @in_order.has((third, line.spot)) { @learn_order([third, original.spot]) }
-      if @in_order.has((line.spot, third)) { @learn_order([original.spot, third]) }
-    }
-
-    mine.lines[put.key] = original
+  // The rules don't say where the original would put a line among the cook's own, so the server may
+  // say that it's here. It then has to show it in the author's order.
+  mine.lines[put.key] = line
+  if theirs == some(line)
+      and (not mine.placed.has(put.key)
+        or mine.is_at_home(@recipes[0], put.key)
+        or said_inherited.has(put.key)) {
     mine.touched.swap_remove(put.key)
   } else {
-    mine.lines[put.key] = line
     mine.touched.add(put.key)
   }
 }
@@ -233,6 +229,7 @@ fn Model.apply(edit self, who: Who, request: Request, said_inherited: [Text]) ->
     if not mine.touched.has(key) and before.like(@recipes[0], key).is_empty() { continue }
     mine.touched.swap_remove(key)
     mine.lines.swap_remove(key)
+    if mine.placed.has(key) { mine.order.retain(other => other != key) }
     if @recipes[0].lines.get(key) is some(line) { mine.lines[key] = line }
   }
 
@@ -270,8 +267,9 @@ fn Model.apply(edit self, who: Who, request: Request, said_inherited: [Text]) ->
   }
 
   if who == :ann or @status == :deleted { mine.forget_omissions() }
+  mine.placed.retain(key => mine.touched.has(key) and mine.lines.has(key))
   @recipes[Int(who)] = mine
-  @pass_on()
+  @pass_on(is_authors_doing: who == :ann)
   none
 }
 
@@ -454,7 +452,7 @@ fn ShownRecipe.lines(self) -> List<Shown> { [@title] + @ingredients + @steps }
 
 fn Model.shown(self, who: Who, key: Str) -> Shown {
   lines = @recipes[Int(who)].lines
-  ModelLine { words, credit, spot: _ } = lines[key]
+  ModelLine { words, credit } = lines[key]
   plain = Shown { key, credit: Credit { name: credit }, source: @source(who, key) }
   match part_of(key) {
     :title => Shown { ..plain, text: words.text }
@@ -509,9 +507,31 @@ fn Model.expect_shown(edit self, who: Who, reply: Reply) {
   expect keys.sorted() == expected.keys().sorted()
   for line in shown.lines() { expect line == @shown(who, line.key) }
   expect shown.borrowed == @borrowed(who)
+  @expect_order(who, keys)
+}
 
-  @learn_order(keys.map(key => expected[key].spot))
-  @recipes[Int(who)].order = keys
+fn Model.expect_order(edit self, who: Who, keys: [Text]) {
+  hers = copy @recipes[0].order
+  edit mine = @recipes[Int(who)]
+  if who != :ann and @status == :shown {
+    unplaced = keys.filter(key => not mine.placed.has(key))
+    expect among(unplaced, hers) == among(hers, unplaced)
+  }
+
+  mine.waiting.retain(key => mine.placed.has(key))
+  for key in mine.placed {
+    leader = previous(mine.order, key)
+    if leader is some(gone) and not keys.has(gone) { mine.waiting.add(key) }
+    if mine.has_just_followed and not mine.waiting.has(key) { expect previous(keys, key) == leader }
+  }
+
+  may_go_back = not mine.waiting.is_empty() and keys.any(key => not mine.order.has(key))
+  if not mine.has_just_followed and not may_go_back {
+    expect among(keys, mine.order) == among(mine.order, keys)
+  }
+
+  mine.order = copy keys
+  mine.has_just_followed = false
 }
 
 data ShownWords is Json { text: Text? = none, name: Text? = none, amount: Text? = none }
@@ -568,14 +588,13 @@ fn set_up() -> Kitchen {
   ]
 
   var first = ModelRecipe { lines: Map(), order: put.map(each => each.key) }
-  for spot, each in put {
-    first.lines[each.key] = ModelLine { words: each.words, credit: "ann", spot }
+  for each in put {
+    first.lines[each.key] = ModelLine { words: each.words, credit: "ann" }
     first.caught_up[each.key] = each.words
   }
 
-  var model = Model { recipes: List.filled(3, first), last_spot: put.size }
+  var model = Model { recipes: List.filled(3, first) }
   model.recipes[0].touched = Set.of(first.order)
-  model.learn_order(List.filled_by(put.size, spot => spot))
 
   cooks = Who.all.map(who => add_account(who.name))
   original = "/recipes/{cooks[0].post("/recipes", Request { put }.body(first)).int_at("id")}"

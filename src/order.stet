@@ -1,15 +1,14 @@
 // The order of a recipe's lines. A place is a list of numbers, compared from the left, so there's
-// always room between two lines. Adding a line never renumbers another, and so an author's edit
-// can't scatter the lines that borrowers have added.
+// always room between two lines, and adding one never renumbers another.
 import ./lines { Key, Part, Place }
 import ./recipe { Layers }
 
 // What lines are sorted by. An author and a borrower can pick the same place without seeing each
 // other's line, so the name follows it. No name has a zero byte, so no two lines have the same
 // rank.
-type Rank = List<Int>
+pub type Rank = List<Int>
 
-fn rank(key: Key, place: [Int]) -> Rank {
+pub fn rank(key: Key, place: [Int]) -> Rank {
   var numbers: Rank = copy place
   numbers.push(0)
   for byte in key.name.bytes { numbers.push(byte) }
@@ -85,12 +84,7 @@ pub fn Order.place_at(self, spot: Spot, key: Key, usual: Place?) -> Place? {
 
   low: Rank = @entries[..at].last_where(entry => entry.key != key)?.rank else []
   high: Rank = @entries[at..].first_where(entry => entry.key != key)?.rank else []
-  if usual is some(place)
-      and low < rank(key, place)
-      and (high.is_empty() or rank(key, place) < high) {
-    return place
-  }
-
+  if usual is some(place) and is_between(low, rank(key, place), high) { return place }
   between(low, high)
 }
 
@@ -107,4 +101,46 @@ pub fn Order.put(edit self, key: Key, place: [Int]) {
   @entries.retain(entry => entry.key != key)
   new = Ranked { key, rank: rank(key, place) }
   @entries.insert(@entries.partition_point(entry => entry.rank < new.rank), new)
+}
+
+// A line in a new order, and the place that it would like. It's sure to get that if it's fixed.
+pub data Slot { key: Key, place: Place, is_fixed: Bool }
+
+// Returns places that put these lines in this order. The fixed ones have to be in order already.
+pub fn places_for(slots: [Slot]) -> List<Place> {
+  var places = List<Place>(), low: Rank = []
+  for run in runs(slots) {
+    for slot in slots[run.start..run.end] {
+      wanted = rank(slot.key, slot.place)
+      place = if slot.is_fixed or is_between(low, wanted, run.high) {
+        copy slot.place
+      } else {
+        between(low, run.high)
+      }
+
+      low = rank(slot.key, place)
+      places.push(place)
+    }
+  }
+
+  places
+}
+
+// Some slots up to and including a fixed one, whose rank is `high`. The last run has neither.
+data Run { start: Int, end: Int, high: Rank }
+
+fn runs(slots: [Slot]) -> List<Run> {
+  var all = List<Run>(), start = 0
+  for at, slot in slots {
+    if not slot.is_fixed { continue }
+    all.push(Run { start, end: at + 1, high: rank(slot.key, slot.place) })
+    start = at + 1
+  }
+
+  all.push(Run { start, end: slots.size, high: [] })
+  all
+}
+
+fn is_between(low: Rank, middle: Rank, high: Rank) -> Bool {
+  low < middle and (high.is_empty() or middle < high)
 }

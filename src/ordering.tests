@@ -1,8 +1,13 @@
 // A version's lines stay in a sensible order, whoever moves them.
 import json
 import keys { FakeKeys }
+import sql
+import server/db { Schema }
 import server/scenarios { Reply, TestClient }
-import ./helpers { add_account, admin_token, borrow, told, with_server }
+import server/test_db
+import ./database
+import ./helpers { add_account, admin, admin_token, borrow, told, with_server }
+import ./main
 
 with scenarios
 
@@ -104,5 +109,80 @@ test "a copy of a step that's held back moves with the author's" {
     expect kitchen.ann_sends(sending([step(`Ice, with {nuts}`)])) == "Ice, Mix, Bake"
     expect kitchen.ann_sends(sending([step_after(`Ice, with {nuts}`, "bake")])) == "Mix, Bake, Ice"
     expect kitchen.read().json_at("borrowed.held_back") == `[{"key":"ice","needs":["nuts"]}]`
+  })
+}
+
+test "a step that's added stays right after the one that it followed, or first" {
+  with_server(() => {
+    kitchen = set_up(["Mix", "Bake"])
+    _ = kitchen.bo_sends(sending([step_after("Grease", none), step("Slice")]))
+    expect kitchen.ann_sends(sending([step_after("Heat", none), step("Cool")]))
+      == "Grease, Heat, Mix, Bake, Slice, Cool"
+  })
+}
+
+test "a step whose key is missing keeps its place, though the author renumbers hers unseen" {
+  with_server(() => {
+    kitchen = set_up(["Mix", "Bake", "Cool"])
+    _ = kitchen.bo_sends(sending([step("Bake longer")]))
+    expect admin().put("{kitchen.original}/hidden", "").status() == 204
+    _ = kitchen.ann_sends(removing(["mix", "bake", "cool"]))
+    _ = kitchen.ann_sends(in_order(["Heat", "Grease", "Sift", "Mix", "Cool"]))
+    expect admin().delete("{kitchen.original}/hidden").status() == 204
+    expect kitchen.steps() == "Heat, Grease, Sift, Mix, Bake longer, Cool"
+  })
+}
+
+// ## What the borrower does
+
+test "a step that's sent under a key that was left out stands where the author has that key" {
+  with_server(() => {
+    kitchen = set_up(["Mix", "Bake", "Cool"])
+    _ = kitchen.bo_sends(removing(["mix", "bake"]))
+    _ = kitchen.ann_sends(removing(["mix"]))
+    expect kitchen.bo_sends(sending([step("Mix well"), step("Bake longer")]))
+      == "Bake longer, Cool, Mix well"
+    expect kitchen.ann_sends(in_order(["Cool", "Mix", "Bake"])) == "Cool, Mix well, Bake longer"
+  })
+}
+
+test "a step follows the one before while its own is left out, and then goes back" {
+  with_server(() => {
+    kitchen = set_up(["Heat", "Mix", "Bake"])
+    _ = kitchen.bo_sends(sending([step_after("Add nuts", "mix")]))
+    expect kitchen.bo_sends(removing(["mix"])) == "Heat, Add nuts, Bake"
+    expect kitchen.ann_sends(sending([step_after("Sift", "heat")])) == "Heat, Add nuts, Sift, Bake"
+    expect kitchen.bo_sends(`{"revert": {"steps": ["mix"]}}`) == "Heat, Sift, Mix, Add nuts, Bake"
+  })
+}
+
+// ## Versions that were stored before their lines had anchors
+
+// In recipe 2, Mix is reworded, Fold is added, Bake was moved by someone, and Ice is a stray copy.
+const old_rows: Sql = """
+  insert into recipe (id, cook_id, is_version, original_id) values (1, 1, false, null), (2, 1, true, 1);
+  insert into line (recipe_id, part, name, text, state, place, credit_id)
+  select *, 1 from (values
+    (1, 'title', '', 'Cake', 'written', array[0]),
+    (1, 'ingredient', 'nuts', 'walnuts', 'written', array[0]),
+    (1, 'step', 'mix', 'Mix', 'written', array[10]),
+    (1, 'step', 'bake', 'Bake', 'written', array[20]),
+    (1, 'step', 'cool', 'Cool', 'written', array[30]),
+    (1, 'step', 'ice', 'Ice, with \{nuts}', 'written', array[40]),
+    (2, 'step', 'ice', 'Ice', 'kept', array[0]),
+    (2, 'step', 'mix', 'Mix well', 'written', array[10]),
+    (2, 'step', 'fold', 'Fold', 'written', array[15]),
+    (2, 'step', 'bake', 'Bake longer', 'written', array[35])) stored;
+  insert into line (recipe_id, part, name, state, omitted_name)
+  values (2, 'ingredient', 'nuts', 'omitted', 'walnuts')
+  """
+
+test "a stored version opens in the order that it had, and then follows the author" {
+  test_db.run(main.main, database.Migrations.steps[..11], inserts: [old_rows], () => {
+    kitchen = Kitchen { ann: admin(), bo: admin(), original: "/recipes/1", version: "/recipes/2" }
+    expect kitchen.steps() == "Ice, Mix well, Fold, Cool, Bake longer"
+    expect kitchen.bo_sends(`{"title": "Mine"}`) == "Ice, Mix well, Fold, Cool, Bake longer"
+    expect kitchen.ann_sends(sending([step_after("Mix", "cool")]))
+      == "Cool, Bake longer, Mix well, Fold, Ice"
   })
 }

@@ -1,7 +1,7 @@
 // The rules of borrowing. A recipe is a cook's changes laid over an original. An original is stored
 // the same way, as changes laid over nothing.
 import unicode
-import ./lines { Key, Line, Lines, ingredient_key }
+import ./lines { Anchor, Key, Line, Lines, Place, ingredient_key }
 
 pub type Original =
   | absent  // It never had one, or that was deleted.
@@ -114,6 +114,35 @@ pub fn Recipe.blank() -> Recipe {
 }
 
 pub fn Recipe.line(self, key: Key) -> read Line? { @layers.line(key) }
+
+pub fn Layers.omits(self, key: Key) -> Bool { @changes.get(key) is some(:omitted(_)) }
+
+// ## Moving lines
+
+// These are the same, apart from where the cook's lines and the copies stand.
+pub spec fn differs_only_in_order(a: Layers, b: Layers) -> Bool {
+  identical(a.original, b.original) and every key: Key {
+    match (a.changes.get(key), b.changes.get(key)) {
+      (some(:written(x)), some(:written(y))) | (some(:kept(x)), some(:kept(y))) =>
+        x.words == y.words and x.credit == y.credit
+      (x, y) => x == y
+    }
+  }
+}
+
+// Moves a line that the recipe stores. An inherited one can't be moved.
+pub fn Recipe.move(edit self, key: Key, place: Place, anchor: Anchor) {
+  claim differs_only_in_order(@layers, (old self).layers)
+  claim every other: Key { other == key or @line(other) == (old self).line(other) }
+  claim if @layers.changes.has(key) and @line(key) is some(line) {
+    line.place == place and line.anchor == anchor
+  }
+
+  if edit @layers.changes.get(key) is some(:written(line)) | some(:kept(line)) {
+    line.place = place
+    line.anchor = anchor
+  }
+}
 
 // ## Names that are left out
 
@@ -249,7 +278,8 @@ spec fn is_needed(layers: Layers, key: Key) -> Bool {
   }
 }
 
-// Returns this version as it is once its original has become `edited`.
+// Returns this version with the words that it has once its original has become `edited`. It's
+// layout.after_edit that then moves the cook's lines and the copies.
 pub fn Recipe.following(self, edited: Source) -> Recipe {
   // Whatever the author does, the cook's own lines and omissions stay, and stay theirs.
   claim every key: Key {
@@ -350,7 +380,7 @@ fn Recipe.holding_back(self, edited: Source) -> Changes {
 }
 
 fn Recipe.would_lack(self, key: Key, unwanted: Lines) -> Bool {
-  @layers.changes.get(key) is some(:omitted(_)) or (unwanted.has(key) and @line(key) is none)
+  @layers.omits(key) or (unwanted.has(key) and @line(key) is none)
 }
 
 // The ingredients that the steps among these changes need.

@@ -7,7 +7,8 @@ import sql { Row }
 import server/db { Tx }
 import server/row
 import ./access { Cook, Header, Recipes }
-import ./lines { Key, Line, Part, Place, Words }
+import ./layout
+import ./lines { Anchor, Key, Line, Part, Place, Words }
 import ./mentions
 import ./news { Item, Unread }
 import ./recipe { Change, Changes, Layers, Loss, Original, Recipe, Source }
@@ -25,6 +26,8 @@ data LineRow is Row {
   place: Place? = none,
   credit_id: Int? = none,
   omitted_name: Text? = none,
+  is_placed: Bool = false,     // The cook added or moved this line.
+  awaited_name: Text? = none,  // It followed the line with this key, which is missing.
 }
 
 // A row doesn't store what a step needs, since that's found in its text again.
@@ -58,6 +61,8 @@ fn LineRow.of(recipe_id: Int, key: Key, change: Change) -> LineRow {
     amount: line.words.amount,
     place: line.place,
     credit_id: line.credit,
+    is_placed: line.anchor is not :original,
+    awaited_name: if line.anchor is :missing(name) { name } else { none },
   }
 }
 
@@ -75,7 +80,12 @@ fn LineRow.change(self) -> Change {
 fn LineRow.line(self) -> Line {
   (some(text), some(place), some(credit)) =
     (@text, @place, @credit_id) else panic("the constraint line_has_words refuses such a row")
-  Line { words: stored_words(@part, text, @amount), place, credit }
+  Line { words: stored_words(@part, text, @amount), place, credit, anchor: @anchor() }
+}
+
+fn LineRow.anchor(self) -> Anchor {
+  if not @is_placed { return :original }
+  if @awaited_name is some(name) { :missing(name) } else { :previous }
 }
 
 fn stored_words(part: Part, text: Str, amount: Text?) -> Words {
@@ -349,7 +359,7 @@ type Event = shown(Source) | lost(Loss)
 
 fn Event.applied_to(self, version: Recipe) -> Recipe {
   match self {
-    :shown(source) => version.following(source)
+    :shown(source) => layout.after_edit(version, source)
     :lost(loss) => version.after_loss(loss)
   }
 }
@@ -469,6 +479,15 @@ fn Difference.of(id: Int, before: Recipe, after: Recipe) -> Difference {
   difference
 }
 
+spec fn LineRow.is_move_of(self, id: Int, key: Key, line: Line) -> Bool {
+  @recipe_id == id
+    and @key() == key
+    and @state is :written
+    and @text == line.words.text
+    and @amount == line.words.amount
+    and @credit_id == line.credit
+}
+
 // What the event does to the rows of one version, which has these changes.
 fn Difference.of_version(
   id: Int,
@@ -484,17 +503,27 @@ fn Difference.of_version(
     if succeeds { other == id or not result.touches(other) }
   }
 
-  // No row that the borrower wrote is ever deleted, nor an omission unless the original is deleted.
+  // A row that the borrower wrote is only deleted to be stored in another place.
   claim every key, change in changes {
-    if succeeds
-        and (change is :written(_) or (change is :omitted(_) and event is not :lost(:deleted))) {
+    if succeeds and change is :written(line) and result.stale.has((id, key)) {
+      any added in result.fresh { added.is_move_of(id, key, line) }
+    }
+  }
+
+  // Nor is an omission deleted, unless the original is.
+  claim every key, change in changes {
+    if succeeds and change is :omitted(_) and event is not :lost(:deleted) {
       not result.stale.has((id, key))
     }
   }
 
-  // Nothing is put down as the borrower's own choice.
+  // Nothing else is put down as the borrower's own choice.
   claim if succeeds {
-    every added in result.fresh { added.state is :kept | :held_back }
+    every added in result.fresh {
+      added.state is :kept | :held_back
+        or (changes.get(added.key()) is some(:written(line))
+          and added.is_move_of(id, added.key(), line))
+    }
   }
 
   version = assemble(inherited, changes)

@@ -62,7 +62,8 @@ def repeat_version(version_id, count):
         version as (
           insert into recipe (cook_id, is_version, original_id)
           select cook.id, true, original_id from cook, recipe where recipe.id = {version_id} returning id)
-        insert into line select version.id, part, name, state, text, amount, place, credit_id, omitted_name
+        insert into line
+        select version.id, part, name, state, text, amount, place, credit_id, omitted_name, is_placed, awaited_name
         from version, line where recipe_id = {version_id}""")
 
 

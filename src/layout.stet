@@ -1,0 +1,241 @@
+// Where a version's own lines and copies go when the lines around them change. Each has a stored
+// place, so reading a version is only a sort, and so is reading one that has lost its original.
+import ./edits { Edits }
+import ./lines { Anchor, Key, Line, Part, Place }
+import ./order { Order, Slot }
+import ./recipe { Layers, Recipe, Source, differs_only_in_order }
+
+const ordered_parts: List<Part> = [:ingredient, :step]
+
+// Unless the cook added or moved this line, it's at the place that the original has for its key.
+spec fn is_in_authors_order(version: Layers, key: Key) -> Bool {
+  if version.line(key) is some(line)
+      and line.anchor is :original
+      and version.original.line(key) is some(theirs) {
+    line.place == theirs.place
+  } else {
+    true
+  }
+}
+
+// Returns a version as it is once its original has become `edited`.
+pub fn after_edit(before: Recipe, edited: Source) -> Recipe {
+  claim differs_only_in_order(result.layers, before.following(edited).layers)
+  claim every key: Key { is_in_authors_order(result.layers, key) }
+
+  var version = before.following(edited)
+  lay_out(edit version, part => Order.of(before.layers, part).keys())
+  version
+}
+
+// `order_before` gives a part's keys in the order that the cook has had them.
+fn lay_out(edit version: Recipe, order_before: fn(Part) -> List<Key>) {
+  claim differs_only_in_order(version.layers, (old version).layers)
+  claim every key: Key { is_in_authors_order(version.layers, key) }
+
+  moves = ordered_parts.flat_map(part => {
+    if not version.layers.changes.any((key, _) => key.part == part) { return [] }
+    moves_for(version.layers, part, order_before(part))
+  })
+
+  move_all(edit version, moves)
+
+  keys = version.layers.changes.keys()
+  for at, key in keys {
+    invariant differs_only_in_order(version.layers, (old version).layers)
+    invariant every done in keys[..at] { is_in_authors_order(version.layers, done) }
+
+    if version.line(key)?.anchor == :original
+        and version.layers.original.line(key) is some(theirs) {
+      version.move(key, copy theirs.place, :original)
+    }
+  }
+}
+
+data Move { key: Key, place: Place, anchor: Anchor }
+
+fn move_all(edit version: Recipe, moves: [Move]) {
+  claim differs_only_in_order(version.layers, (old version).layers)
+
+  for each in moves {
+    invariant differs_only_in_order(version.layers, (old version).layers)
+
+    version.move(each.key, each.place, each.anchor)
+  }
+}
+
+fn line_of(version: Layers, key: Key) -> read Line {
+  version.line(key) else panic("only the version's lines are laid out")
+}
+
+// The moves for the lines whose places the original doesn't give: those that the cook added or
+// moved, and those whose keys it lacks.
+fn moves_for(version: Layers, part: Part, before: [Key]) -> List<Move> {
+  var followers = Map<Key?, Key>(), adrift = List<Key>(), anchors = Map<Key, Anchor>()
+  for at, key in before {
+    line = version.line(key) else continue
+    if line.anchor is :original {
+      if version.original.line(key) is none { adrift.push(key) }
+      continue
+    }
+
+    // If the cook left out the line that it followed, it follows the one before for now.
+    is_waiting = awaited(key, line) is some(missing) and not version.omits(missing)
+    leader = if is_waiting { awaited(key, line) } else { copy before.get(at - 1) }
+    if leader is some(missing) and version.line(missing) is none {
+      anchors[key] = :missing(missing.name)
+      adrift.push(key)
+    } else {
+      if is_waiting { anchors[key] = :previous }
+      followers[leader] = key
+    }
+  }
+
+  var slots = List<Slot>()
+  add_followers(edit slots, version, followers, none)
+  for slot in merged(authors_slots(version, part), adrift.map(key => loose(version, key)), before) {
+    slots.push(slot)
+    add_followers(edit slots, version, followers, slot.key)
+  }
+
+  var moves = List<Move>()
+  for at, place in order.places_for(slots) {
+    Slot { key, is_fixed, place: _ } = slots[at]
+    anchor = copy anchors.get(key) else line_of(version, key).anchor
+    if not is_fixed { moves.push(Move { key, place, anchor }) }
+  }
+
+  moves
+}
+
+fn awaited(key: Key, line: Line) -> Key? {
+  :missing(name) = line.anchor else return none
+  Key { part: key.part, name }
+}
+
+fn loose(version: Layers, key: Key) -> Slot {
+  Slot { key, place: line_of(version, key).place, is_fixed: false }
+}
+
+// The lines that stand where the original has them, in its order.
+fn authors_slots(version: Layers, part: Part) -> List<Slot> {
+  original = Layers { original: version.original, changes: Map() }
+  Order.of(original, part)
+    .keys()
+    .filter(key => version.line(key)?.anchor == :original)
+    .map(key => Slot { key, place: line_of(original, key).place, is_fixed: true })
+}
+
+// Adds the line that follows `leader`, the line that follows that, and so on.
+fn add_followers(
+  edit slots: List<Slot>,
+  version: Layers,
+  followers: Map<Key?, Key>,
+  take leader: Key?,
+) {
+  var last = leader
+  while followers.get(last) is some(key) {
+    slots.push(loose(version, key))
+    last = key
+  }
+}
+
+// Puts each line that's adrift among the author's, where it changes sides with the fewest of them.
+// If several gaps are as good, it gets the one that's nearest to its place.
+fn merged(authors: [Slot], adrift: [Slot], before: [Key]) -> List<Slot> {
+  var positions = Map<Key, Int>()
+  for at, key in before { positions[key] = at }
+  were_at = authors.map(slot => copy positions.get(slot.key))
+  ranks = authors.map(slot => order.rank(slot.key, slot.place))
+
+  var all = List<Slot>(), done = 0
+  for slot in adrift {
+    (own_rank, position) = (order.rank(slot.key, slot.place), positions[slot.key])
+    usual = ranks.partition_point(rank => rank < own_rank)
+    var best = done, least = (0, (done - usual).abs()), crossed = 0
+    for passed in done..authors.size {
+      if were_at[passed] is some(at) {
+        crossed += if at < position { -1 } else { 1 }
+      }
+
+      cost = (crossed, (passed + 1 - usual).abs())
+      if cost < least {
+        best = passed + 1
+        least = cost
+      }
+    }
+
+    // A new line of the author's goes where she put it, which is right after the one before.
+    best += were_at[best..].find_where(at => at is not none) else 0
+    all.extend(authors[done..best])
+    all.push(slot)
+    done = best
+  }
+
+  all.extend(authors[done..])
+  all
+}
+
+// ## A cook's own patch
+
+// Applies a patch. If that leaves out the line which one of the cook's follows, or brings back one
+// which it followed, the cook's line is told so, or goes back.
+pub fn after_patch(before: Recipe, patch: Edits, cook: Int) -> Recipe {
+  claim if succeeds {
+    differs_only_in_order(result.layers, edits.apply(before, patch, cook).layers)
+  }
+
+  var version = edits.apply(before, patch, cook)
+  if version.layers.original is :absent { return version }
+
+  // Where the patch says that a line goes, it stays.
+  var named = Set<Key>()
+  for put in patch.put {
+    if put.spot is not none { named.add(put.key) }
+    if put.spot is some(:after(earlier)) { named.add(earlier) }
+  }
+
+  var moves = left_waiting(before.layers, version.layers, named), returned = Set<Key>()
+  for key, _ in version.layers.changes {
+    line = version.line(key) else continue
+    leader = awaited(key, line) else continue
+    back = version.line(leader) else continue
+    is_authors = back.anchor is :original and version.layers.original.line(leader) is not none
+    if is_authors and not named.has(key) and not named.has(leader) {
+      returned.add(leader)
+    } else {
+      moves.push(Move { key, place: line.place, anchor: :previous })
+    }
+  }
+
+  move_all(edit version, moves)
+  if not returned.is_empty() {
+    patched = copy version.layers
+    lay_out(
+      edit version,
+      part => Order.of(patched, part).keys().filter(key => not returned.has(key)),
+    )
+  }
+
+  version
+}
+
+// The cook's lines that followed one of the author's, which has just been left out.
+fn left_waiting(before: Layers, after: Layers, named: Set<Key>) -> List<Move> {
+  var moves = List<Move>()
+  for part in ordered_parts {
+    keys = Order.of(before, part).keys()
+    for at in 1..keys.size {
+      (earlier, key) = (keys[at - 1], keys[at])
+      if after.omits(earlier)
+          and line_of(before, earlier).anchor is :original
+          and after.line(key) is some(line)
+          and line.anchor is :previous
+          and not named.has(key) {
+        moves.push(Move { key, place: line.place, anchor: :missing(earlier.name) })
+      }
+    }
+  }
+
+  moves
+}
