@@ -135,6 +135,23 @@ test "a step whose key is missing keeps its place, though the author renumbers h
 
 // ## What the borrower does
 
+fn Kitchen.own_steps(self) -> List<Text> {
+  doc = json.parse(@read().body)
+  doc.at("steps")
+    .items()
+    .filter(each => each.at("source").text() == "own")
+    .map(each => each.at("key").text())
+}
+
+test "sending the whole order makes only the step that moved the borrower's" {
+  with_server(() => {
+    kitchen = set_up(["Ice", "Mix", "Bake", "Cool"])
+    expect kitchen.bo_sends(in_order(["Mix", "Bake", "Cool", "Ice"])) == "Mix, Bake, Cool, Ice"
+    expect kitchen.own_steps() == ["ice"]
+    expect kitchen.ann_sends(sending([step("Bake at 180")])) == "Mix, Bake at 180, Cool, Ice"
+  })
+}
+
 test "a step that's sent under a key that was left out stands where the author has that key" {
   with_server(() => {
     kitchen = set_up(["Mix", "Bake", "Cool"])
