@@ -112,3 +112,74 @@ test "a recipe's lines and places are limited" {
 
   expect version(Edits { put: zigzag }) fails Refusal.crowded_spot(_)
 }
+
+// ## Which lines count as moved
+
+type Step = a | b | c | d | e | f
+type Where = unsaid | first | after(Step)
+
+fn steps_of(whole: Recipe) -> List<Key> { Order.of(whole.layers, :step).keys() }
+fn without(keys: [Key], others: [Key]) -> List<Key> { keys.filter(key => not others.has(key)) }
+
+fn six_steps() -> Recipe {
+  original = apply(Recipe.blank(), Edits { put: Step.all.map(step => resend(step, :unsaid)) }, ann)
+  Recipe.blank().following(original.as_source())
+}
+
+fn resend(step: Step, asked: Where) -> Put {
+  put(step_key(step.name), "Stir", spot: match asked {
+    :unsaid => none
+    :first => :first
+    :after(earlier) => if earlier == step { none } else { :after(step_key(earlier.name)) }
+  })
+}
+
+fn in_order(steps: [Step]) -> List<Put> {
+  List.filled_by(
+    steps.size,
+    at => resend(steps[at], if at == 0 { :first } else { :after(steps[at - 1]) }),
+  )
+}
+
+// Moves each line in turn, as a patch says.
+fn order_asked(before: [Key], puts: [Put]) -> List<Key> {
+  var keys = copy before
+  for each in puts {
+    spot = each.spot else continue
+    keys.retain(key => key != each.key)
+    keys.insert(
+      if spot is :after(earlier) { (keys.find(earlier) else panic("it's there")) + 1 } else { 0 },
+      each.key,
+    )
+  }
+
+  keys
+}
+
+// Tries each set of the lines that were sent.
+fn fewest_to_move(before: [Key], after: [Key], sent: [Key]) -> Int {
+  if before == after { return 0 }
+  key = sent.first() else return before.size
+  min(
+    fewest_to_move(before, after, sent[1..]),
+    1 + fewest_to_move(without(before, [key]), without(after, [key]), sent[1..]),
+  )
+}
+
+test "a patch gives the order that it asks for, and only the fewest lines stop being inherited" (
+  moves: List<(Step, Where)>,
+  is_a_run: Bool,
+) {
+  spots = Map.of_pairs(moves)
+  puts = if is_a_run {
+    in_order(spots.keys())
+  } else {
+    spots.map((step, asked) => resend(step, asked))
+  }
+
+  (before, sent) = (steps_of(six_steps()), puts.map(each => each.key))
+  patched = apply(six_steps(), Edits { put: puts }, bo)
+  (after, own) = (steps_of(patched), patched.layers.changes.keys())
+  expect after == order_asked(before, puts)
+  expect without(own, sent).is_empty() and own.size == fewest_to_move(before, after, sent)
+}
