@@ -39,6 +39,7 @@ Each has the answer that the service gives today.
   original that it follows. No history is kept, so putting back the author's old wording takes it.
 - Moving a line makes it the borrower's, so the author's edits stop reaching it, but its credit stays.
   A line that's moved and then moved back still counts as moved, unless it's inherited again.
+- A line that's sent without `after` can count as moved, if fewer lines then do.
 - A borrower's patch moves only the lines that it sends, so a line of theirs may then follow another.
   But if they leave out the author's line that it followed, it follows the one before only until that
   key returns.

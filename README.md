@@ -92,6 +92,9 @@ that key.
   followed, or first if it was first.
 - While that key is missing, the line keeps its place among the others. It goes back when the key
   returns.
+- Of the lines that a patch sends, only the fewest that are needed to give the new order count as moved.
+  A tie spares those sent without `after`, then those that aren't your `own`, then those that you
+  haven't added or moved before, and then those that come first in the new order.
 
 The service doesn't know what a step means, so they have limits. A line that you added goes wherever
 the author takes the one before it, even if it belonged with the one after. While its key is missing, a
@@ -192,8 +195,8 @@ returned, and is proved to change nothing but the order:
   that it already remembered, or else the original's.
 - No ingredient gains a name that's still left out, unless the patch sends or reverts that ingredient.
   That a line stops being held back when it should is only tested.
-- A line that it changes becomes the cook's own, unless it's now just the original's. It isn't proved
-  that a line which is sent unchanged stays inherited, and with `after` it may not (see REVIEWS.md).
+- A line that it changes becomes the cook's own, unless it's now just the original's. That a line
+  which is sent unchanged stays inherited, unless it has to count as moved, is only tested.
 - Each line is credited to the cook, or to whoever was credited with the same words on that line.
   That going back to the original's words gives its author the credit again is only tested.
 - A valid patch is accepted, or else gets `crowded_spot`, and when it gets that is only tested. To be
@@ -243,7 +246,7 @@ one of these is rolled back. They don't cover another program's writes.
 | What | How |
 |-|-|
 | Reading a patch, finding a step's references, the SQL that loads, saves and migrates, and the reply | Scenes, injected faults, and a model that keeps complete copies (src/model.tests) |
-| The order of lines | Scenes (src/ordering.tests), generated edits that are checked against the rules above (src/layout.tests), and the same model |
+| The order of lines | Scenes (src/ordering.tests), generated edits that are checked against the rules above (src/layout.tests), a search for the fewest lines to move (src/edits.tests), and the same model |
 | That every difference stays news until it's marked, that marking changes no line and nobody else's news, and that words from only while an original was hidden never appear | Scenes and injected faults (src/following.tests), and the same model, which keeps a complete copy of what each cook has read |
 | `original_title`, what a search finds, that its pages have each match once, and that it changes no recipe or news | Scenes, a race with renames, and generated titles against a plain search (src/search.tests), and the same model |
 | The locks | Each two kinds of write are made to overlap, and have to end as if they hadn't (src/races.tests). Two real servers race in test/races.py |

@@ -1,6 +1,8 @@
 // What a cook can do to a recipe of their own, whether it's an original or a version.
+part moves
+
 import ./lines { Anchor, Key, Line, Part, Place, Words }
-import ./order { Order, Spot }
+import ./order { Order, Slot, Spot }
 import ./recipe { Layers, Recipe }
 
 // Adds a line or replaces one. With no spot, a line stays where it is, and a new one goes last.
@@ -13,9 +15,6 @@ pub type Refusal = no_such_line(Key) | no_original | too_many_lines | crowded_sp
 
 // How many lines a cook may write or leave out in one recipe.
 pub const max_choices = 200
-
-// A place only gets this long after hundreds of lines have been put into the same gap.
-const max_place_size = 100
 
 // ## Terms for the claims
 
@@ -418,61 +417,14 @@ fn put_all(edit layers: Layers, puts: [Put], cook: Int) {
     if succeeds { shows_puts(old layers, layers, puts, key, cook) }
   }
 
-  var orders = Part.all.map(part => Order.of(layers, part))
+  positions = positions_for(layers, puts)
   for at, put in puts {
     invariant identical(layers.original, (old layers).original)
     invariant every key: Key { shows_puts(old layers, layers, puts[..at], key, cook) }
-    invariant orders.size == 3
-    invariant every key: Key {
-      if is_put(puts[..at], key) or (old layers).line(key) is not none {
-        orders[Int(key.part)].has(key)
-      }
-    }
 
-    edit in_order = orders[Int(put.key.part)]
-    asked = place_for(layers, in_order, put)
-    anchor = anchor_for(layers, put, asked)
-    place = as_inherited(layers, in_order, put, asked)
-    in_order.put(put.key, place)
+    Position { place, anchor } = positions[put.key]
     write(edit layers, put.key, put.words, place, anchor, cook)
   }
-}
-
-fn place_for(layers: Layers, in_order: Order, put: Put) -> Place {
-  usual: Place? = (layers.line(put.key) else layers.original.line(put.key))?.place
-  if put.spot is none and usual is some(place) { return place }
-
-  spot = put.spot else Spot.last
-  place = in_order.place_at(spot, put.key, usual) else {
-    :after(earlier) = spot else panic("there's always a first and a last spot")
-    fail Refusal.no_such_line(earlier)
-  }
-
-  if place.size > max_place_size { fail Refusal.crowded_spot(put.key) }
-  place
-}
-
-// A line that's sent with no spot isn't added if it's under a key that the cook left out, or that
-// the original has.
-fn anchor_for(layers: Layers, put: Put, place: Place) -> Anchor {
-  if layers.original is :absent { return :original }
-  if layers.line(put.key) is some(seen) {
-    return if seen.place == place { seen.anchor } else { :previous }
-  }
-
-  if put.spot is none and knows(layers, put.key) { :original } else { :previous }
-}
-
-// Many places put a line between the same two neighbors. If a line is changed to the original's
-// words, and the original's place is one of those, it gets that, so that it's inherited again.
-fn as_inherited(layers: Layers, in_order: Order, put: Put, take place: Place) -> Place {
-  theirs = layers.original.line(put.key) else return place
-  if theirs.words != put.words or theirs.place == place { return place }
-  if layers.line(put.key) is some(seen) and seen.words == put.words and seen.place == place {
-    return place
-  }
-
-  if in_order.has_line_between(put.key, place, theirs.place) { place } else { theirs.place }
 }
 
 fn write(edit layers: Layers, key: Key, words: Words, place: Place, anchor: Anchor, cook: Int) {

@@ -102,15 +102,16 @@ test "a recipe's lines and places are limited" {
   many = List.filled_by(max_choices + 1, i => put(step_key("s{i}"), "Stir"))
   expect version(Edits { put: copy many[1..] }).layers.changes.size == max_choices
   expect version(Edits { put: many }) fails Refusal.too_many_lines
+  expect zigzag(3000) fails Refusal.crowded_spot(_)
+}
 
-  // One line after another goes between the other two, so the gap gets ever narrower.
-  var low = mix, high = top, spare = step_key("spare"), zigzag = List<Put>()
-  for turn in 0..3000 {
-    zigzag.push(put(spare, "Stir", spot: :after(low)))
+// One line after another goes between the other two, so the gap gets ever narrower.
+fn zigzag(turns: Int) {
+  var low = mix, high = top, spare = step_key("spare"), patched = version(Edits {})
+  for turn in 0..turns {
+    patched = apply(patched, Edits { put: [put(spare, "Stir", spot: :after(low))] }, bo)
     if turn % 2 == 0 { swap(edit spare, edit low) } else { swap(edit spare, edit high) }
   }
-
-  expect version(Edits { put: zigzag }) fails Refusal.crowded_spot(_)
 }
 
 // ## Which lines count as moved
@@ -182,4 +183,30 @@ test "a patch gives the order that it asks for, and only the fewest lines stop b
   (after, own) = (steps_of(patched), patched.layers.changes.keys())
   expect after == order_asked(before, puts)
   expect without(own, sent).is_empty() and own.size == fewest_to_move(before, after, sent)
+}
+
+fn own_steps(patched: Recipe) -> List<Text> {
+  patched.layers.changes.keys().map(key => copy key.name).sorted()
+}
+
+test "when two steps change places, the one that loses least counts as moved" {
+  swapping = Edits { put: in_order([:b, :a]) }
+  swapped = apply(six_steps(), swapping, bo)
+  expect own_steps(swapped) == ["a"]
+  expect own_steps(apply(swapped, Edits { put: in_order([:a, :b]) }, bo)).is_empty()
+
+  no_spot = Edits { put: [resend(:a, :unsaid), resend(:b, :first)] }
+  expect own_steps(apply(six_steps(), no_spot, bo)) == ["b"]
+
+  reworded = Edits { put: [put(step_key("b"), "Whisk", spot: :first), resend(:a, :after(:b))] }
+  expect own_steps(apply(six_steps(), reworded, bo)) == ["b"]
+
+  // Both are the cook's, but only `b` has been moved before.
+  both = [put(step_key("a"), "Sift"), put(step_key("b"), "Whisk", spot: :first)]
+  back = [
+    put(step_key("a"), "Sift", spot: :first),
+    put(step_key("b"), "Whisk", spot: :after(step_key("a"))),
+  ]
+  twice = apply(apply(six_steps(), Edits { put: both }, bo), Edits { put: back }, bo)
+  expect twice.line(step_key("a"))?.anchor == :original
 }

@@ -88,12 +88,6 @@ pub fn Order.place_at(self, spot: Spot, key: Key, usual: Place?) -> Place? {
   between(low, high)
 }
 
-// Whether moving a line from one place to the other would take it past another line.
-pub fn Order.has_line_between(self, key: Key, from: [Int], to: [Int]) -> Bool {
-  (start, end) = (rank(key, from), rank(key, to))
-  @entries.any(entry => entry.key != key and (entry.rank < start) != (entry.rank < end))
-}
-
 // Records that a line has been added or moved.
 pub fn Order.put(edit self, key: Key, place: [Int]) {
   claim every other: Key { @has(other) == (other == key or (old self).has(other)) }
@@ -124,6 +118,55 @@ pub fn places_for(slots: [Slot]) -> List<Place> {
   }
 
   places
+}
+
+// Returns the places of the fixed slots, and of the others that are worth the most in all and can
+// keep theirs in this order. In a tie, the earlier ones do.
+pub fn best_in_order(slots: [Slot], worth: fn(Key) -> Int) -> Map<Key, Place> {
+  var kept = Map<Key, Place>(), low: Rank = []
+  for run in runs(slots) {
+    in_run = slots[run.start..run.end]
+    fitting = in_run.filter(slot => is_between(low, rank(slot.key, slot.place), run.high))
+    for slot in best_rising(fitting, worth) + in_run.filter(slot => slot.is_fixed) {
+      kept[slot.key] = slot.place
+    }
+
+    low = run.high
+  }
+
+  kept
+}
+
+// A slot, and the best way to go on from it with ever higher ranks.
+data Rise { rank: Rank, total: Int = 0, next: Int? = none }
+
+fn best_rising(slots: [Slot], worth: fn(Key) -> Int) -> List<Slot> {
+  var rises = slots.map(slot => Rise { rank: rank(slot.key, slot.place) })
+  for at in reverse 0..slots.size {
+    next = best_rise(rises, at + 1, rises[at].rank)
+    rises[at].total = worth(slots[at].key) + (next.map(later => rises[later].total) else 0)
+    rises[at].next = next
+  }
+
+  var rising = List<Slot>(), next = best_rise(rises, 0, [])
+  while next is some(at) {
+    rising.push(slots[at])
+    next = rises[at].next
+  }
+
+  rising
+}
+
+fn best_rise(rises: [Rise], from: Int, above: Rank) -> Int? {
+  var best: Int? = none, most = 0
+  for at in from..rises.size {
+    if rises[at].total > most and rises[at].rank > above {
+      best = at
+      most = rises[at].total
+    }
+  }
+
+  best
 }
 
 // Some slots up to and including a fixed one, whose rank is `high`. The last run has neither.
