@@ -24,18 +24,18 @@ pub fn after_edit(before: Recipe, edited: Source) -> Recipe {
   claim every key: Key { is_in_authors_order(result.layers, key) }
 
   var version = before.following(edited)
-  lay_out(edit version, part => Order.of(before.layers, part).keys())
+  lay_out(edit version, before.layers)
   version
 }
 
-// `order_before` gives a part's keys in the order that the cook has had them.
-fn lay_out(edit version: Recipe, order_before: fn(Part) -> List<Key>) {
+// Lays out the version's lines, which were in the order that they have `before`.
+fn lay_out(edit version: Recipe, before: Layers) {
   claim differs_only_in_order(version.layers, (old version).layers)
   claim every key: Key { is_in_authors_order(version.layers, key) }
 
   moves = ordered_parts.flat_map(part => {
     if not version.layers.changes.any((key, _) => key.part == part) { return [] }
-    moves_for(version.layers, part, order_before(part))
+    moves_for(version.layers, part, before)
   })
 
   move_all(edit version, moves)
@@ -70,9 +70,10 @@ fn line_of(version: Layers, key: Key) -> read Line {
 
 // The moves for the lines whose places the original doesn't give: those that the cook added or
 // moved, and those whose keys it lacks.
-fn moves_for(version: Layers, part: Part, before: [Key]) -> List<Move> {
+fn moves_for(version: Layers, part: Part, before: Layers) -> List<Move> {
+  keys = Order.of(before, part).keys()
   var followers = Map<Key?, Key>(), adrift = List<Key>(), anchors = Map<Key, Anchor>()
-  for at, key in before {
+  for at, key in keys {
     line = version.line(key) else continue
     if line.anchor is :original {
       if version.original.line(key) is none { adrift.push(key) }
@@ -81,7 +82,7 @@ fn moves_for(version: Layers, part: Part, before: [Key]) -> List<Move> {
 
     // If the cook left out the line that it followed, it follows the one before for now.
     is_waiting = awaited(key, line) is some(missing) and not version.omits(missing)
-    leader = if is_waiting { awaited(key, line) } else { copy before.get(at - 1) }
+    leader = if is_waiting { awaited(key, line) } else { copy keys.get(at - 1) }
     if leader is some(missing) and version.line(missing) is none {
       anchors[key] = :missing(missing.name)
       adrift.push(key)
@@ -140,33 +141,35 @@ fn add_followers(
   }
 }
 
-// Puts each line that's adrift among the author's, where it changes sides with the fewest of them.
-// If several gaps are as good, it gets the one that's nearest to its place.
-fn merged(authors: [Slot], adrift: [Slot], before: [Key]) -> List<Slot> {
-  var positions = Map<Key, Int>()
-  for at, key in before { positions[key] = at }
-  were_at = authors.map(slot => copy positions.get(slot.key))
+// Puts each line that's adrift among the author's, where it changes sides with none that has kept
+// its place, and with the fewest others. If several gaps are as good, it gets the nearest to its
+// place.
+fn merged(authors: [Slot], adrift: [Slot], before: Layers) -> List<Slot> {
   ranks = authors.map(slot => order.rank(slot.key, slot.place))
+  old_ranks =
+    authors.map(slot => before.line(slot.key).map(line => order.rank(slot.key, line.place)))
+  weights =
+    List.filled_by(authors.size, at => if old_ranks[at] == ranks[at] { authors.size } else { 1 })
 
   var all = List<Slot>(), done = 0
   for slot in adrift {
-    (own_rank, position) = (order.rank(slot.key, slot.place), positions[slot.key])
+    own_rank = order.rank(slot.key, slot.place)
     usual = ranks.partition_point(rank => rank < own_rank)
     var best = done, least = (0, (done - usual).abs()), crossed = 0
-    for passed in done..authors.size {
-      if were_at[passed] is some(at) {
-        crossed += if at < position { -1 } else { 1 }
+    for at in done..authors.size {
+      if old_ranks[at] is some(rank) {
+        crossed += if rank < own_rank { -weights[at] } else { weights[at] }
       }
 
-      cost = (crossed, (passed + 1 - usual).abs())
+      cost = (crossed, (at + 1 - usual).abs())
       if cost < least {
-        best = passed + 1
+        best = at + 1
         least = cost
       }
     }
 
     // A new line of the author's goes where she put it, which is right after the one before.
-    best += were_at[best..].find_where(at => at is not none) else 0
+    best += old_ranks[best..].find_where(rank => rank is not none) else 0
     all.extend(authors[done..best])
     all.push(slot)
     done = best
@@ -210,11 +213,9 @@ pub fn after_patch(before: Recipe, patch: Edits, cook: Int) -> Recipe {
 
   move_all(edit version, moves)
   if not returned.is_empty() {
-    patched = copy version.layers
-    lay_out(
-      edit version,
-      part => Order.of(patched, part).keys().filter(key => not returned.has(key)),
-    )
+    var without_them = copy version.layers
+    for key in returned { without_them.changes[key] = :held_back }
+    lay_out(edit version, without_them)
   }
 
   version

@@ -90,7 +90,7 @@ fn Kitchen.ann_patches(edit self, patch: Edits) {
   @original = edits.apply(@original, patch, ann) catch _ { return }
   if not @is_followed() { return }
 
-  // Of several lines that change places, there's no saying which she moved.
+  // If her order has changed, she may have moved any line that she sent.
   now = order_of(@original)
   is_reordered = among(hers, now) != among(now, hers)
   @follow(moved: if is_reordered { patch.put.map(put => put.key) } else { [] })
@@ -123,11 +123,8 @@ fn Kitchen.follow(edit self, moved: [Key]) {
 
   // A line whose key is missing keeps its place among the others like it, and those that stay put.
   expect among(after, adrift) == among(before, adrift)
-  if moved.size <= 1 {
-    still =
-      among(hers, were_hers).filter(key => not @placed.has(key) and not moved.has(key)) + adrift
-    expect among(after, still) == among(before, among(still, after))
-  }
+  still = among(hers, were_hers).filter(key => not @placed.has(key) and not moved.has(key)) + adrift
+  expect among(after, still) == among(before, still)
 }
 
 // Each patch names one line.
@@ -244,4 +241,12 @@ test "a version keeps to the rules of order, whatever either cook does" (actions
   var kitchen = set_up()
   for action in actions { kitchen.play(action) }
   expect order_of(kitchen.version.after_loss(:deleted)) == order_of(kitchen.version)
+}
+
+test "a line whose key is missing isn't taken along by two that go back elsewhere" {
+  var kitchen = set_up()
+  for name in [Name.a, :b, :c] { kitchen.play(:bo_rewords(name)) }
+  kitchen.play(:ann_removes([:a, :b, :c]))
+  kitchen.play(:ann_sends_in_order([:d, :a, :b]))
+  expect order_of(kitchen.version) == [Name.c, :d, :a, :b].map(name => key_of(name))
 }
