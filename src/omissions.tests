@@ -266,6 +266,43 @@ test "reverting a copy or sending any line under its key ends the holding back" 
   })
 }
 
+// ## Names that the version has shown since
+
+const cake: Str = `
+  {"title": "Cake",
+  "ingredients": [
+    {"key": "batter", "name": "sugar", "amount": "150 g"},
+    {"key": "dust", "name": "sugar", "amount": "1 tbsp"}],
+  "steps": [{"key": "mix", "text": "Mix in the {batter}"}]}
+  `
+
+const undusted_text: List<Text> = ["Cake (Ann)", "150 g sugar (Ann)", "Mix in the sugar (Ann)"]
+const without_dust: Str = `{"remove": {"ingredients": ["dust"]}}`
+
+fn set_up_cake() -> Kitchen {
+  (ann, bo) = (add_account("Ann"), add_account("Bo"))
+  original = "/recipes/{ann.post("/recipes", cake).int_at("id")}"
+  Kitchen { ann, bo, original, version: borrow(bo, original, without_dust) }
+}
+
+test "an author's slip that's undone leaves the version as it was" {
+  slip = each(
+    putting("batter", "150 g", "salt"),
+    `{"remove": {"ingredients": ["batter"], "steps": ["mix"]}}`,
+  )
+  with_server(() => {
+    kitchen = set_up_cake()
+    expect text_of(kitchen.ann_sends(slip)) != undusted_text
+    shown = kitchen.ann_sends(cake)
+    expect text_of(shown) == undusted_text and sources(shown, ["ingredients.0"]) == ["inherited"]
+    expect held(shown) == nothing and shown.int_at("borrowed.news") == 0
+
+    glazed = kitchen.ann_sends(putting("glaze", "20 g", "sugar"))
+    expect text_of(glazed) == undusted_text
+      and held(glazed).0 == `[{"key":"glaze","like":["dust"]}]`
+  })
+}
+
 // ## Omissions that were stored before they had names
 
 // Recipe 2 is hidden, and has no `fruit`.
