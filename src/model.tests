@@ -37,6 +37,9 @@ type Edit =
 // What happens once Ann has given an ingredient the name of one that Bo left out.
 type Sequel = nothing | take_it | send_it(Wording) | remove_it | end_omission | hide_and_show
 
+// How a line of Bo's loses a name that he has left out under another key.
+type Absence = renamed | removed | was_his_own | hidden
+
 type Action =
   | by_author(Edit)
   | by_bo(Edit)
@@ -51,6 +54,7 @@ type Action =
   | move_and_put_back(Step, Where, Where)
   | rename(Ingredient, Ingredient, Step, Sequel)
   | retype(Ingredient, Ingredient, Step, Sequel)
+  | name_comes_back(Ingredient, Ingredient, Absence, Sequel)
 
 // ## The model
 
@@ -60,6 +64,7 @@ data ModelLine { words: Words, credit: Text }
 // A key that's touched but has no line was left out. `order` has the keys as they were last shown.
 // `names` has the name that each ingredient had when it was last left out. `caught_up` has the
 // original's words as they were when the cook borrowed it, or last marked each line read.
+// `familiar` has each key and name that have been shown together while that name was left out.
 //
 // `placed` has the lines that the cook added or moved, and `waiting` those of them that have lost
 // the line which they followed. It's layout.tests that says where those go.
@@ -69,6 +74,7 @@ data ModelRecipe {
   order: List<Text> = [],
   names: Map<Text, Text> = Map(),
   caught_up: Map<Text, Words> = Map(),
+  familiar: Set<(Text, Text)> = Set(),
   placed: Set<Text> = Set(),
   waiting: Set<Text> = Set(),
   has_just_followed: Bool = false,
@@ -119,8 +125,17 @@ fn ModelRecipe.left_out(self) -> List<Text> {
   @touched.keys().filter(key => not @lines.has(key)).sorted()
 }
 
-fn ModelLine.is_named(self, name: Str) -> Bool {
-  @words.text.trim().equals_no_case_ascii(name.trim())
+fn plain(name: Str) -> Text { name.trim().lower_ascii() }
+
+fn ModelLine.is_named(self, name: Str) -> Bool { plain(@words.text) == plain(name) }
+
+fn ModelRecipe.note_names(edit self) {
+  for key in in_part(@lines.keys(), :ingredients) {
+    @familiar.add((copy key, plain(@lines[key].words.text)))
+  }
+
+  left_out = in_part(@left_out(), :ingredients).map(key => plain(@names[key]))
+  @familiar.retain(((_, name)) => left_out.has(name))
 }
 
 // The omissions that hold back the original's ingredient under this key.
@@ -128,6 +143,7 @@ fn ModelRecipe.like(self, original: ModelRecipe, key: Str) -> List<Text> {
   theirs = original.lines.get(key) else return []
   if part_of(key) != :ingredients or @touched.has(key) { return [] }
   if @lines.get(key) is some(seen) and seen.is_named(theirs.words.text) { return [] }
+  if @familiar.has((copy key, plain(theirs.words.text))) { return [] }
   in_part(@left_out(), :ingredients).filter(omitted => theirs.is_named(@names[omitted]))
 }
 
@@ -453,14 +469,14 @@ fn ShownRecipe.lines(self) -> List<Shown> { [@title] + @ingredients + @steps }
 fn Model.shown(self, who: Who, key: Str) -> Shown {
   lines = @recipes[Int(who)].lines
   ModelLine { words, credit } = lines[key]
-  plain = Shown { key, credit: Credit { name: credit }, source: @source(who, key) }
+  bare = Shown { key, credit: Credit { name: credit }, source: @source(who, key) }
   match part_of(key) {
-    :title => Shown { ..plain, text: words.text }
-    :ingredients => Shown { ..plain, name: words.text, amount: words.amount }
+    :title => Shown { ..bare, text: words.text }
+    :ingredients => Shown { ..bare, name: words.text, amount: words.amount }
     :steps => {
       var reads = copy words.text
       for need in words.needs { reads = reads.replace("\{{need}}", lines[need].words.text) }
-      Shown { ..plain, text: words.text, reads }
+      Shown { ..bare, text: words.text, reads }
     }
   }
 }
@@ -508,6 +524,7 @@ fn Model.expect_shown(edit self, who: Who, reply: Reply) {
   for line in shown.lines() { expect line == @shown(who, line.key) }
   expect shown.borrowed == @borrowed(who)
   @expect_order(who, keys)
+  @recipes[Int(who)].note_names()
 }
 
 fn Model.expect_order(edit self, who: Who, keys: [Text]) {
@@ -713,6 +730,8 @@ fn Kitchen.play(edit self, action: Action) {
       @send(:ann, :remove_with_its_steps(other))
       @rename(omitted, other, step, sequel)
     }
+    :name_comes_back(omitted, other, absence, sequel) =>
+      @name_comes_back(omitted, other, absence, sequel)
     :hide_or_show => @hide_or_show()
     :mark_read(who, bits) => @mark_read(who, bits)
   }
@@ -730,6 +749,35 @@ fn Kitchen.rename(edit self, omitted: Ingredient, other: Ingredient, step: Step,
     :end_omission => @send(:bo, :revert_ingredient(omitted), using_it)
     :hide_and_show => for _ in 0..2 { @hide_or_show() }
   }
+}
+
+fn Kitchen.name_comes_back(
+  edit self,
+  omitted: Ingredient,
+  other: Ingredient,
+  absence: Absence,
+  sequel: Sequel,
+) {
+  (naming, renaming) = (
+    Edit.put_ingredient(other, :named_like(omitted), :unsaid),
+    Edit.put_ingredient(other, :new, :unsaid),
+  )
+  @send(if absence == :was_his_own { :bo } else { :ann }, naming)
+  @send(:bo, :remove_with_its_steps(omitted))
+  match absence {
+    :renamed => @send(:ann, renaming)
+    :removed => @send(:ann, :remove_with_its_steps(other))
+    :was_his_own => @send(:bo, :revert_ingredient(other))
+    :hidden => {
+      @hide_or_show()
+      @send(:ann, renaming)
+      @hide_or_show()
+    }
+  }
+
+  // Leaving the name out afresh starts the count again.
+  if sequel is :end_omission { @send(:bo, :revert_ingredient(omitted)) }
+  @rename(omitted, other, :mix, sequel)
 }
 
 fn Kitchen.hide_or_show(edit self) {
