@@ -10,7 +10,7 @@ Each has the answer that the service gives today.
 ## Rules that must always hold
 1. An author's edit never overwrites a line that I changed, or brings back one that I left out. An
    ingredient stays out under its key and under its name: no line of my version gains that name
-   unless I ask for it.
+   unless I ask for it, or my version has shown it under that key since I left the name out.
 2. When the original is deleted or hidden, the text and order of my version stay exactly as they were.
 3. No step ever refers to an ingredient that's missing from its own recipe.
 4. The author's edits reach every line that I haven't changed, unless that would break rule 1 or 3.
@@ -55,7 +55,10 @@ Each has the answer that the service gives today.
 - An omitted ingredient's name is the one that the version showed for it, or the original's if it
   showed none. It lasts as long as the omission, whatever the author does to that key, and even if the
   borrower removes the key again. One that was stored without a name took the original's, if any.
-- An ingredient is held back until the author removes it or gives it a name that doesn't match, no
+- A name has been left out for as long as one omission or another has had it without a break. Once
+  none has, what the version showed meanwhile is forgotten. That count includes the borrower's own
+  lines, and for a version that was stored before it was kept, starts from what it showed then.
+- An ingredient is held back until the author removes it or gives it a name that rule 1 lets in, no
   omission with that name is left, or the borrower reverts, sends or removes its key.
 - Reverting an ingredient asks for the author's line, even if that has a name that's left out. That
   goes for the borrower's own lines and omissions too, which are never listed as held back.

@@ -8,7 +8,7 @@ personal version stores only its differences, and stays whole whatever happens t
 | Line is reworded, added or removed | Follows it, unless the borrower changed that line or left it out |
 | Line is moved | Moves it too, unless the borrower added or moved that line (see "Order") |
 | Ingredient is removed, and one of the version's steps needs it | Keeps its own copy of the ingredient |
-| Ingredient is added or renamed, with the name of one that the borrower left out | Keeps the old ingredient, or goes without a new one, and lists it as held back. A line that already has that name stays, and follows the author |
+| Ingredient is added or renamed, with the name of one that the borrower left out | Keeps the old ingredient, or goes without a new one, and lists it as held back. But a line follows the author if it has that name, or has had it since the borrower left it out |
 | Step comes to need an ingredient that the version goes without | Keeps the old step, or goes without a new one, and lists it as held back |
 | Author deletes it | Gets its own copy of every line, with the same text, order and credits |
 | Moderator hides it | Gets the same copy, and follows it again if it's shown again, which counts as the author's edit |
@@ -176,7 +176,9 @@ The proofs share three gaps:
   back one that they left out. Their step keeps its `text`, but its `reads` follows the names of its
   ingredients.
 - After an author's edit, each of her lines that the borrower didn't add or move has her place for it.
-- An author's edit gives no ingredient a name that the borrower left out, unless it had that already.
+- An author's edit gives no ingredient a name that the borrower left out, unless it had that already,
+  or the name is stored as familiar under that key. The names that are picked out to be stored are just
+  those that a line loses while they're left out. Storing, loading and forgetting them is only tested.
 - Each of the author's other lines reaches the version with its credit, and isn't stored again. But a
   line is held back if it would bring back such a name, or is a step that needs an ingredient which
   the version goes without. The version then keeps what it had.
@@ -193,8 +195,8 @@ returned, and is proved to change nothing but the order:
 - Reverting one of the cook's changes, or an ingredient that's held back, gives what the original has.
 - An ingredient that it leaves out is remembered by the name that the version showed, or else the one
   that it already remembered, or else the original's.
-- No ingredient gains a name that's still left out, unless the patch sends or reverts that ingredient.
-  That a line stops being held back when it should is only tested.
+- No ingredient gains a name that's still left out, unless it's familiar, or the patch sends or reverts
+  that ingredient. That a line stops being held back when it should is only tested.
 - A line that it changes becomes the cook's own, unless it's now just the original's. That a line
   which is sent unchanged stays inherited, unless it has to count as moved, is only tested.
 - Each line is credited to the cook, or to whoever was credited with the same words on that line.

@@ -115,7 +115,11 @@ StoredLines is tables.Shared { name = "line" }
 pub type UnreadLines {}
 UnreadLines is tables.Shared { name = "unread" }
 
-// package.stet lets only storage.stet call these three.
+pub type FamiliarNames {}
+FamiliarNames is tables.Shared { name = "familiar" }
+
+// package.stet lets only storage.stet call these.
 pub fn all_recipes() -> sql.Writable<Recipes, sql.Everyone> { Recipes.rows() }
 pub fn all_lines() -> sql.Writable<StoredLines, sql.Everyone> { StoredLines.rows() }
 pub fn all_unread() -> sql.Writable<UnreadLines, sql.Everyone> { UnreadLines.rows() }
+pub fn all_familiar() -> sql.Writable<FamiliarNames, sql.Everyone> { FamiliarNames.rows() }

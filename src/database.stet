@@ -130,5 +130,15 @@ pub Migrations is db.Schema {
               and theirs.name = line.name and theirs.place = line.place)
         """,
     ),
+    db.step(
+      "create_familiar",
+      """
+        create table familiar (
+          recipe_id bigint not null references recipe on delete cascade,
+          name text not null,
+          name_key text not null,
+          primary key (recipe_id, name, name_key))
+        """,
+    ),
   ]
 }

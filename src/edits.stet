@@ -231,8 +231,17 @@ pub fn apply(before: Recipe, edits: Edits, cook: Int) -> Recipe {
   remove_all(edit layers, edits.remove)
   spec before_puts = layers
   put_all(edit layers, edits.put, cook)
+  spec after_puts = layers
   layers.free_ingredients()
+  spec freed = layers
   edited = settled(Recipe.of(layers), edits.put)
+  prove identical(after_puts.familiar, before.layers.familiar)
+  prove every name: Text {
+    if recipe.leaves_out(edited.layers, name) {
+      recipe.leaves_out(freed, name) and recipe.leaves_out(after_puts, name)
+    }
+  }
+
   proof puts_add_one_choice_each(before_puts, edited.layers, edits.put)
   if edited.layers.changes.count((_, change) => change.is_choice()) > max_choices {
     fail Refusal.too_many_lines
@@ -278,6 +287,10 @@ fn settled(take edited: Recipe, puts: [Put]) -> Recipe {
     }
   }
 
+  claim every key: Key {
+    if result.line(key) is some(line) { not recipe.brings_back(before, key, line) }
+  }
+
   if edited.layers.original is :followed(source) {
     return edited.following_but_keeping(source, puts.map(put => put.key))
   }
@@ -285,12 +298,16 @@ fn settled(take edited: Recipe, puts: [Put]) -> Recipe {
   edited
 }
 
+spec fn is_only_patched(before: Layers, after: Layers) -> Bool {
+  identical(after, Layers { ..before, changes: after.changes })
+}
+
 fn knows(layers: Layers, key: Key) -> Bool {
   layers.changes.has(key) or layers.original.line(key) is not none
 }
 
 fn revert_all(edit layers: Layers, keys: [Key]) {
-  claim identical(layers.original, (old layers).original)
+  claim is_only_patched(old layers, layers)
   claim if succeeds { keys.is_empty() or layers.original is :followed(_) }
   claim if (keys.is_empty() or (old layers).original is :followed(_))
       and has_no_repeats(keys)
@@ -347,7 +364,7 @@ fn remove_all(edit layers: Layers, keys: [Key]) {
     choices(layers) <= choices(old layers) + keys.count(key => not is_chosen(old layers, key))
   }
 
-  claim identical(layers.original, (old layers).original)
+  claim is_only_patched(old layers, layers)
   claim every key: Key {
     if succeeds {
       if keys.has(key) {
@@ -412,14 +429,14 @@ fn put_all(edit layers: Layers, puts: [Put], cook: Int) {
     succeeds or fails Refusal.crowded_spot(_)
   }
 
-  claim identical(layers.original, (old layers).original)
+  claim is_only_patched(old layers, layers)
   claim every key: Key {
     if succeeds { shows_puts(old layers, layers, puts, key, cook) }
   }
 
   positions = positions_for(layers, puts)
   for at, put in puts {
-    invariant identical(layers.original, (old layers).original)
+    invariant is_only_patched(old layers, layers)
     invariant every key: Key { shows_puts(old layers, layers, puts[..at], key, cook) }
 
     Position { place, anchor } = positions[put.key]

@@ -303,6 +303,32 @@ test "an author's slip that's undone leaves the version as it was" {
   })
 }
 
+test "a name is familiar only for as long as it's left out" {
+  with_server(() => {
+    kitchen = set_up_cake()
+    _ = kitchen.ann_sends(putting("batter", "150 g", "honey"))
+    expect test_db.rows("select 1 from familiar").size == 1
+    _ = (kitchen.bo_sends(reverting("dust")), kitchen.bo_sends(without_dust))
+    expect held(kitchen.ann_sends(cake)).0 == `[{"key":"batter","like":["dust"]}]`
+
+    _ = kitchen.bo_sends(reverting("batter"))
+    _ = kitchen.ann_sends(putting("batter", "150 g", "honey"))
+    expect kitchen.ann.delete(kitchen.original).status() == 204
+    expect test_db.rows("select 1 from familiar").is_empty()
+  })
+}
+
+test "a name that grows as it's compared can be familiar too" {
+  name = "\u{fdfa}".repeat(66)
+  with_server(() => {
+    kitchen = set_up(`{}`)
+    for key in ["one", "two"] { _ = kitchen.ann_sends(putting(key, "1", name)) }
+    before = text_of(kitchen.bo_sends(`{"remove": {"ingredients": ["one"]}}`))
+    _ = kitchen.ann_sends(putting("two", "1", "salt"))
+    expect text_of(kitchen.ann_sends(putting("two", "1", name))) == before
+  })
+}
+
 // ## Omissions that were stored before they had names
 
 // Recipe 2 is hidden, and has no `fruit`.

@@ -25,7 +25,15 @@ pub fn Change.is_choice(self) -> Bool {
 
 pub type Changes = Map<Key, Change>
 
-pub data Layers { original: Original, changes: Changes }
+// An ingredient's key, and the `name_key` of a name for it.
+pub data Naming { key: Key, name: Text }
+
+pub fn Naming.of(key: Key, line: Line) -> Naming {
+  Naming { key, name: unicode.name_key(line.words.text) }
+}
+
+// `familiar` has names that the cook has left out, and that a line has shown since but then lost.
+pub data Layers { original: Original, changes: Changes, familiar: Set<Naming> = Set() }
 
 pub fn Original.line(self, key: Key) -> read Line? {
   match self {
@@ -121,7 +129,7 @@ pub fn Layers.omits(self, key: Key) -> Bool { @changes.get(key) is some(:omitted
 
 // These are the same, apart from where the cook's lines and the copies stand.
 pub spec fn differs_only_in_order(a: Layers, b: Layers) -> Bool {
-  identical(a.original, b.original) and every key: Key {
+  identical(a.original, b.original) and identical(a.familiar, b.familiar) and every key: Key {
     match (a.changes.get(key), b.changes.get(key)) {
       (some(:written(x)), some(:written(y))) | (some(:kept(x)), some(:kept(y))) =>
         x.words == y.words and x.credit == y.credit
@@ -155,13 +163,14 @@ pub spec fn leaves_out(layers: Layers, name: Str) -> Bool {
   }
 }
 
-// Showing this line would give an ingredient a name that it hasn't now.
+// Showing this line would give an ingredient a name that it hasn't now, and that isn't familiar.
 pub spec fn gains_name(layers: Layers, key: Key, line: Line) -> Bool {
   key.part == :ingredient
     and not (layers.line(key) is some(seen) and names_match(seen.words.text, line.words.text))
+    and not layers.familiar.has(Naming { key, name: unicode.name_key(line.words.text) })
 }
 
-spec fn brings_back(layers: Layers, key: Key, line: Line) -> Bool {
+pub spec fn brings_back(layers: Layers, key: Key, line: Line) -> Bool {
   gains_name(layers, key, line) and leaves_out(layers, line.words.text)
 }
 
@@ -195,7 +204,56 @@ fn Layers.unwanted_among(self, offered: Lines) -> Lines {
     name = unicode.name_key(line.words.text)
     omissions.has(name)
       and not (@line(key) is some(seen) and unicode.name_key(seen.words.text) == name)
+      and not @familiar.has(Naming { key, name })
   })
+}
+
+// This line has a name that's left out, both before and after, and it has lost that name.
+spec fn loses_name(before: Layers, after: Layers, key: Key, seen: Line) -> Bool {
+  key.part == :ingredient
+    and leaves_out(before, seen.words.text)
+    and leaves_out(after, seen.words.text)
+    and not (after.line(key) is some(line) and names_match(line.words.text, seen.words.text))
+}
+
+// The names that become familiar when a version changes. It needn't store one that it still shows.
+pub fn names_lost(before: Layers, after: Layers) -> List<Naming> {
+  claim every key: Key {
+    if before.line(key) is some(seen) and loses_name(before, after, key, seen) {
+      result.has(Naming.of(key, seen))
+    }
+  }
+
+  claim every lost in result {
+    before.line(lost.key) is some(seen)
+      and loses_name(before, after, lost.key, seen)
+      and lost == Naming.of(lost.key, seen)
+  }
+
+  renamed = before.keys().filter(
+    key => key.part == :ingredient and before.line(key)?.words.text != after.line(key)?.words.text
+  )
+  if renamed.is_empty() { return [] }
+
+  (were_out, are_out) = (before.omissions_by_name(), after.omissions_by_name())
+  renamed.filter_map(key => {
+    lost = Naming.of(key, try before.line(key))
+    if after.line(key) is some(line) and Naming.of(key, line) == lost { return none }
+    if were_out.has(lost.name) and are_out.has(lost.name) { lost } else { none }
+  })
+}
+
+// The `name_key` of each name that's no longer left out, and so stops being familiar.
+pub fn names_let_in(before: Layers, after: Layers) -> List<Text> {
+  ended = before.changes.filter_map((key, change) => {
+    :omitted(some(name)) = change else return none
+    if after.changes.get(key) == some(change) { none } else { unicode.name_key(name) }
+  })
+
+  if ended.is_empty() { return [] }
+
+  are_out = after.omissions_by_name()
+  Set.of(ended).keys().filter(name => not are_out.has(name))
 }
 
 // Whether the original has a line under this key that the service is keeping from the cook.
@@ -205,7 +263,7 @@ pub fn Layers.holds_back(self, key: Key) -> Bool {
 
 // Lets in each ingredient that the cook went without, if no omission has its name any more.
 pub fn Layers.free_ingredients(edit self) {
-  claim identical(@original, old @original)
+  claim identical(self, Layers { ..old self, changes: @changes })
   claim every key: Key {
     @changes.get(key) == if is_free(old self, key) { none } else { (old @changes).get(key) }
   }
@@ -221,7 +279,7 @@ spec fn is_free(layers: Layers, key: Key) -> Bool {
   key.part == :ingredient
     and layers.original is :followed(_)
     and layers.changes.get(key) is some(:held_back)
-    and not (layers.original.line(key) is some(line) and leaves_out(layers, line.words.text))
+    and not (layers.original.line(key) is some(line) and brings_back(layers, key, line))
 }
 
 // ## Following an original
@@ -323,6 +381,7 @@ pub fn Recipe.following(self, edited: Source) -> Recipe {
   claim never panics
 
   claim result.layers.original is :followed(source) and identical(source, edited)
+  claim identical(result.layers.familiar, @layers.familiar)
 
   var changes = @holding_back(edited)
   spec held = changes
@@ -341,7 +400,7 @@ pub fn Recipe.following(self, edited: Source) -> Recipe {
     }
   }
 
-  Recipe { layers: Layers { original: :followed(edited), changes } }
+  Recipe { layers: Layers { original: :followed(edited), changes, familiar: @layers.familiar } }
 }
 
 spec fn held_change(version: Recipe, edited: Source, key: Key) -> Change? {
@@ -421,6 +480,10 @@ pub fn Recipe.following_but_keeping(self, edited: Source, wanted: [Key]) -> Reci
     if @layers.changes.get(key) is some(:kept(line)) { result.line(key) == some(line) }
   }
 
+  claim every key: Key {
+    if result.line(key) is some(line) { not brings_back(@layers, key, line) }
+  }
+
   // While the original is the same, an inherited line stays inherited.
   claim every key: Key {
     if @layers.original is :followed(source)
@@ -484,6 +547,7 @@ pub fn Recipe.following_but_keeping(self, edited: Source, wanted: [Key]) -> Reci
 // Returns this recipe with the copies under these keys as the cook's own.
 fn Recipe.adopting(self, keys: [Key]) -> Recipe {
   claim identical(result.layers.original, @layers.original)
+  claim identical(result.layers.familiar, @layers.familiar)
   claim every key: Key { result.line(key) == @line(key) }
   claim every key: Key {
     result.layers.changes.get(key) == adopted(@layers.changes, keys, key)
@@ -498,7 +562,7 @@ fn Recipe.adopting(self, keys: [Key]) -> Recipe {
     if @layers.changes.get(key) is some(:kept(line)) { changes[key] = :written(line) }
   }
 
-  Recipe { layers: Layers { original: @layers.original, changes } }
+  Recipe { layers: Layers { original: @layers.original, changes, familiar: @layers.familiar } }
 }
 
 spec fn adopted(changes: Changes, keys: [Key], key: Key) -> Change? {
@@ -552,7 +616,7 @@ pub fn Recipe.after_loss(self, loss: Loss) -> Recipe {
     :hidden => :hidden
   }
 
-  Recipe { layers: Layers { original, changes } }
+  Recipe { layers: Layers { original, changes, familiar: @layers.familiar } }
 }
 
 fn Change.outlasts(self, loss: Loss) -> Bool {

@@ -1,5 +1,5 @@
 // Loads and saves recipes. The table `line` has a row for each of a recipe's changes.
-part safeguards, unread
+part familiar, safeguards, unread
 
 import error
 import json { Json }
@@ -11,7 +11,7 @@ import ./layout
 import ./lines { Anchor, Key, Line, Part, Place, Words }
 import ./mentions
 import ./news { Item, Unread }
-import ./recipe { Change, Changes, Layers, Loss, Original, Recipe, Source }
+import ./recipe { Change, Changes, Layers, Loss, Naming, Original, Recipe, Source }
 
 type State = written | omitted | kept | held_back
 State is Row
@@ -105,24 +105,37 @@ fn original_of(edit tx: Tx, version: Header) -> Original {
 }
 
 fn load_over(edit tx: Tx, id: Int, take original: Original) -> Recipe {
-  assemble(original, changes_of(edit tx, [id])[id])
+  stored = stored_for(edit tx, [id], original)
+  assemble(original, stored[id])
 }
 
-fn changes_of(edit tx: Tx, ids: [Int]) -> Map<Int, Changes> {
+// A recipe's own layers.
+data Stored { changes: Changes = Map(), familiar: Set<Naming> = Set() }
+
+// These recipes are about to follow `offered`, or already do.
+fn stored_for(edit tx: Tx, ids: [Int], offered: Original) -> Map<Int, Stored> {
   claim every id: Int {
     if succeeds { result.has(id) == ids.has(id) }
   }
 
-  var changes = Map.of(ids, id => (id, Map<Key, Change>()))
+  var stored = Map.of(ids, id => (id, Stored {})), has_omissions = false
   for each in tx.all<LineRow>("select * from {access.all_lines()} where recipe_id = any({ids})") {
-    changes[each.recipe_id].put(each.key(), each.change())
+    stored[each.recipe_id].changes.put(each.key(), each.change())
+    if each.omitted_name is not none { has_omissions = true }
   }
 
-  changes
+  if has_omissions and offered is :followed(source) {
+    for each in familiar_rows(edit tx, ids, source) {
+      stored[each.recipe_id].familiar.add(each.naming())
+    }
+  }
+
+  stored
 }
 
-fn assemble(take original: Original, take changes: Changes) -> Recipe {
-  Recipe.of(Layers { original, changes }) catch _ {
+fn assemble(take original: Original, take stored: Stored) -> Recipe {
+  Stored { changes, familiar } = take stored
+  Recipe.of(Layers { original, changes, familiar }) catch _ {
     fail error.other("a stored recipe has a step whose ingredient is missing")
   }
 }
@@ -423,7 +436,7 @@ spec fn was_updated(id: Int, event: Event) -> Bool {
 
 fn update_batch(edit tx: Tx, ids: [Int], inherited: Original, event: Event) {
   claim if succeeds {
-    any changes_of(_, asked) returned stored {
+    any stored_for(_, asked, _) returned stored {
       asked == ids
         and any Difference.write(written, _) returned _ {
           identical(written, Difference.of_versions(stored, inherited, event))
@@ -431,7 +444,8 @@ fn update_batch(edit tx: Tx, ids: [Int], inherited: Original, event: Event) {
     }
   }
 
-  Difference.of_versions(changes_of(edit tx, ids), inherited, event).write(edit tx)
+  offered: Original = if event is :shown(source) { :followed(source) } else { :absent }
+  Difference.of_versions(stored_for(edit tx, ids, offered), inherited, event).write(edit tx)
 }
 
 fn versions_of(edit tx: Tx, original_id: Int) -> List<Int> {
@@ -439,7 +453,12 @@ fn versions_of(edit tx: Tx, original_id: Int) -> List<Int> {
 }
 
 // The rows to delete and then insert, so that some recipes are stored as they now are.
-type Difference { stale: List<(Int, Key)> = [], fresh: List<LineRow> = [] }
+type Difference {
+  stale: List<(Int, Key)> = [],
+  fresh: List<LineRow> = [],
+  forgotten: List<(Int, Text)> = [],  // These names stop being familiar, under any key.
+  familiar: List<FamiliarRow> = [],
+}
 
 // Once it's written, a recipe that was stored as `before` is stored as just `after`.
 spec fn Difference.turns(self, id: Int, before: Changes, after: Changes) -> Bool {
@@ -465,7 +484,11 @@ fn Difference.of(id: Int, before: Recipe, after: Recipe) -> Difference {
   claim result.turns(id, before.layers.changes, after.layers.changes)
   claim every other: Int { other == id or not result.touches(other) }
 
-  var difference = Difference {}
+  var difference = Difference {
+    forgotten: recipe.names_let_in(before.layers, after.layers).map(name => (id, name)),
+    familiar: recipe.names_lost(before.layers, after.layers).map(lost => FamiliarRow.of(id, lost)),
+  }
+
   for key, change in before.layers.changes {
     if after.layers.changes.get(key) != some(change) { difference.stale.push((id, key)) }
   }
@@ -488,15 +511,12 @@ spec fn LineRow.is_move_of(self, id: Int, key: Key, line: Line) -> Bool {
     and @credit_id == line.credit
 }
 
-// What the event does to the rows of one version, which has these changes.
-fn Difference.of_version(
-  id: Int,
-  changes: Changes,
-  inherited: Original,
-  event: Event,
-) -> Difference {
+// What the event does to the rows of one version.
+fn Difference.of_version(id: Int, stored: Stored, inherited: Original, event: Event) -> Difference {
+  spec changes = stored.changes
+
   claim if succeeds {
-    result.turns(id, changes, event.applied_to(assemble(inherited, changes)).layers.changes)
+    result.turns(id, changes, event.applied_to(assemble(inherited, stored)).layers.changes)
   }
 
   claim every other: Int {
@@ -526,7 +546,7 @@ fn Difference.of_version(
     }
   }
 
-  version = assemble(inherited, changes)
+  version = assemble(inherited, stored)
   Difference.of(id, version, event.applied_to(version))
 }
 
@@ -538,14 +558,14 @@ spec fn Difference.agrees_with(self, other: Difference, id: Int) -> Bool {
 
 // The same for several versions, by their ids.
 fn Difference.of_versions(
-  stored: Map<Int, Changes>,
+  stored: Map<Int, Stored>,
   inherited: Original,
   event: Event,
 ) -> Difference {
   // No version is left out, and nothing else is written.
-  claim every id, changes in stored {
+  claim every id, version in stored {
     if succeeds {
-      result.agrees_with(Difference.of_version(id, changes, inherited, event), id)
+      result.agrees_with(Difference.of_version(id, version, inherited, event), id)
     }
   }
 
@@ -554,19 +574,22 @@ fn Difference.of_versions(
   }
 
   var all = Difference {}
-  for id, changes in stored {
-    invariant every done, its_changes in stored {
+  for id, version in stored {
+    invariant every done, its_rows in stored {
       _rest.has(done)
-        or all.agrees_with(Difference.of_version(done, its_changes, inherited, event), done)
+        or all.agrees_with(Difference.of_version(done, its_rows, inherited, event), done)
     }
 
     invariant every other: Int {
       not all.touches(other) or (stored.has(other) and not _rest.has(other))
     }
 
-    Difference { stale, fresh } = Difference.of_version(id, changes, inherited, event)
+    Difference { stale, fresh, forgotten, familiar } =
+      Difference.of_version(id, version, inherited, event)
     all.stale.append(stale)
     all.fresh.append(fresh)
+    all.forgotten.append(forgotten)
+    all.familiar.append(familiar)
   }
 
   all
@@ -584,4 +607,6 @@ fn Difference.write(self, edit tx: Tx) {
   }
 
   _ = tx.insert_all(access.all_lines(), @fresh)
+  forget_names(edit tx, @forgotten)
+  remember_names(edit tx, @familiar)
 }
