@@ -210,6 +210,62 @@ test "an edit and its news are saved together, whatever fails" {
   })
 }
 
+// ## An ingredient that stops being held back
+
+const topping: Str = `
+  {"ingredients": [{"key": "top", "name": "walnuts"}],
+   "steps": [{"key": "finish", "text": "Finish with {top}."}]}
+  `
+
+const with_seeds: Str = `{"ingredients": [{"key": "nuts", "name": "sunflower seeds"}]}`
+const walnuts_arrive: List<Text> = ["top: nothing > walnuts, followed"]
+
+fn Kitchen.catch_up(self) { expect told(@bo_marks(marks(@news()))).is_empty() }
+
+// Bo has left out the nuts, and read that Ann's topping is held back.
+fn set_up_held_back() -> Kitchen {
+  kitchen = set_up()
+  kitchen.bo_sends(without_nuts)
+  kitchen.ann_sends(topping)
+  expect told(kitchen.news())[0] == "top: nothing > walnuts, held_back"
+  kitchen.catch_up()
+  kitchen
+}
+
+test "walnuts that a substitute lets in are news, even if it was sent while the original was hidden" {
+  is_hidden = each(false, true)
+  with_server(() => {
+    kitchen = set_up_held_back()
+    if is_hidden { kitchen.hide() }
+    kitchen.bo_sends(with_seeds)
+    if is_hidden {
+      kitchen.expect_count(0)
+      kitchen.show()
+    }
+
+    for line in ["some sunflower seeds (Bo)", "some walnuts (Ann)", "Finish with walnuts. (Ann)"] {
+      expect kitchen.text().has(line)
+    }
+
+    expect told(kitchen.news()) == walnuts_arrive
+    kitchen.expect_count(1)
+    kitchen.catch_up()
+    kitchen.expect_count(0)
+  })
+}
+
+test "walnuts that the borrower asks for aren't news" {
+  patch = each(
+    `{"revert": {"ingredients": ["top"]}}`,
+    `{"ingredients": [{"key": "top", "name": "walnuts"}]}`,
+  )
+  with_server(() => {
+    kitchen = set_up_held_back()
+    kitchen.bo_sends(patch)
+    expect kitchen.text().has("some walnuts (Ann)") and told(kitchen.news()).is_empty()
+  })
+}
+
 // ## Marking it read
 
 test "a mark outlasts a restart, and clears only the difference that it showed" {
