@@ -40,6 +40,12 @@ type Sequel = nothing | take_it | send_it(Wording) | remove_it | end_omission | 
 // How a line of Bo's loses a name that he has left out under another key.
 type Absence = renamed | removed | was_his_own | hidden
 
+// How an ingredient that's held back, and that Bo has read of, stops being so.
+type Opening = substitute | substitute_while_hidden | reverted_omission | renamed | unread_edit
+
+// What Ann then does to it.
+type Afterthought = nothing | removes_it | gives_it(Wording)
+
 type Action =
   | by_author(Edit)
   | by_bo(Edit)
@@ -55,6 +61,7 @@ type Action =
   | rename(Ingredient, Ingredient, Step, Sequel)
   | retype(Ingredient, Ingredient, Step, Sequel)
   | name_comes_back(Ingredient, Ingredient, Absence, Sequel)
+  | let_in(Ingredient, Ingredient, Opening, Afterthought)
 
 // ## The model
 
@@ -65,6 +72,9 @@ data ModelLine { words: Words, credit: Text }
 // `names` has the name that each ingredient had when it was last left out. `caught_up` has the
 // original's words as they were when the cook borrowed it, or last marked each line read.
 // `familiar` has each key and name that have been shown together while that name was left out.
+// `withheld` has the ingredients that were held back when the original was last followed, and the
+// words that stood in for each. `untold` has two earlier wordings of each that has arrived since,
+// until it's marked read.
 //
 // `placed` has the lines that the cook added or moved, and `waiting` those of them that have lost
 // the line which they followed. It's layout.tests that says where those go.
@@ -75,6 +85,8 @@ data ModelRecipe {
   names: Map<Text, Text> = Map(),
   caught_up: Map<Text, Words> = Map(),
   familiar: Set<(Text, Text)> = Set(),
+  withheld: Map<Text, Words?> = Map(),
+  untold: Map<Text, List<Words?>> = Map(),
   placed: Set<Text> = Set(),
   waiting: Set<Text> = Set(),
   has_just_followed: Bool = false,
@@ -172,12 +184,29 @@ fn ModelRecipe.follow(edit self, original: ModelRecipe) {
   for name in @missing() { @lines[name] = before.lines[name] }
 }
 
+// Whoever lets in an ingredient that was held back, and however they do, the cook has to be told.
+fn ModelRecipe.note_arrivals(edit self, original: ModelRecipe) {
+  for key, shown in copy @withheld {
+    now = original.lines.get(key)?.words else continue
+    if @touched.has(key) or not @like(original, key).is_empty() or @untold.has(key) { continue }
+    read: Words? = copy @caught_up.get(key)
+    if shown != now and shown != read {
+      @untold[key] = if read == now { [shown, read] } else { [read, shown] }
+    }
+  }
+
+  held =
+    in_part(original.lines.keys(), :ingredients).filter(key => not @like(original, key).is_empty())
+  @withheld = Map.of(held, key => (copy key, copy @lines.get(key)?.words))
+}
+
 fn Model.pass_on(edit self, is_authors_doing: Bool = true) {
   if @status != :shown { return }
   original = copy @recipes[0]
   for edit version in @recipes[1..] {
     version.follow(original)
     version.has_just_followed = is_authors_doing
+    version.note_arrivals(original)
   }
 }
 
@@ -283,6 +312,10 @@ fn Model.apply(edit self, who: Who, request: Request, said_inherited: [Text]) ->
   }
 
   if who == :ann or @status == :deleted { mine.forget_omissions() }
+  if is_following {
+    for key in request.revert + request.put.map(put => put.key) { mine.withheld.swap_remove(key) }
+  }
+
   mine.placed.retain(key => mine.touched.has(key) and mine.lines.has(key))
   @recipes[Int(who)] = mine
   @pass_on(is_authors_doing: who == :ann)
@@ -307,13 +340,12 @@ const all_keys: List<Text> = ["title", "egg", "oil", "rice", "fry", "mix", "serv
 
 fn Model.news(self, who: Who) -> List<Difference> {
   if @status != :shown { return [] }
-  all_keys
-    .map(key => Difference {
-      key,
-      was: @recipes[Int(who)].caught_up.get(key),
-      now: @recipes[0].lines.get(key)?.words,
-    })
-    .filter(difference => difference.was != difference.now)
+  mine = @recipes[Int(who)]
+  all_keys.filter_map(key => {
+    now = copy @recipes[0].lines.get(key)?.words
+    earlier: List<Words?> = copy mine.untold.get(key) else [copy mine.caught_up.get(key)]
+    Difference { key, was: try earlier.first_where(was => was != now), now }
+  })
 }
 
 fn Model.outcome(self, who: Who, key: Str) -> Str {
@@ -691,6 +723,7 @@ fn Kitchen.mark_read(edit self, who: Who, bits: u8) {
   keys = all_keys.filter(key => all_keys.find(key) is some(at) and ((bits >> at) & 1) == 0)
   sent = @marks.filter((_, meaning) => keys.has(meaning.1.key)).keys()
   for difference in @model.news(who).filter(each => keys.has(each.key)) {
+    @model.recipes[Int(who)].untold.swap_remove(difference.key)
     edit caught_up = @model.recipes[Int(who)].caught_up
     caught_up.swap_remove(difference.key)
     if difference.now is some(words) { caught_up[difference.key] = words }
@@ -732,6 +765,7 @@ fn Kitchen.play(edit self, action: Action) {
     }
     :name_comes_back(omitted, other, absence, sequel) =>
       @name_comes_back(omitted, other, absence, sequel)
+    :let_in(omitted, other, opening, afterthought) => @let_in(omitted, other, opening, afterthought)
     :hide_or_show => @hide_or_show()
     :mark_read(who, bits) => @mark_read(who, bits)
   }
@@ -780,6 +814,38 @@ fn Kitchen.name_comes_back(
   @rename(omitted, other, :mix, sequel)
 }
 
+fn Kitchen.let_in(
+  edit self,
+  omitted: Ingredient,
+  other: Ingredient,
+  opening: Opening,
+  afterthought: Afterthought,
+) {
+  @rename(omitted, other, :mix, :nothing)
+  @mark_read(:bo, 0)
+  substitute = Edit.put_ingredient(omitted, :new, :unsaid)
+  match opening {
+    :substitute => @send(:bo, substitute)
+    :substitute_while_hidden => {
+      @hide_or_show()
+      @send(:bo, substitute)
+      @hide_or_show()
+    }
+    :reverted_omission => @send(:bo, :revert_ingredient(omitted))
+    :renamed => @send(:ann, :put_ingredient(other, :new, :unsaid))
+    :unread_edit => {
+      @send(:ann, :put_ingredient(other, :new_amount, :unsaid))
+      @send(:bo, substitute)
+    }
+  }
+
+  match afterthought {
+    :nothing => {}
+    :removes_it => @send(:ann, :remove_with_its_steps(other))
+    :gives_it(wording) => @send(:ann, :put_ingredient(other, wording, :unsaid))
+  }
+}
+
 fn Kitchen.hide_or_show(edit self) {
   match @model.status {
     :shown => {
@@ -805,6 +871,16 @@ test "the model agrees when a borrower has filled the gap of an ingredient that 
     kitchen.play(:clash(:oil, :mix))
     kitchen.play(:strand_and_keep(:egg, :mix))
     kitchen.play(:rename(:rice, :oil, :serve, :send_it(:as_in(:cy))))
+  })
+}
+
+test "the model agrees however an ingredient that was held back is let in" {
+  (opening, is_new) = (each(Opening.all), each(false, true))
+  afterthought = each(Afterthought.nothing, :removes_it, :gives_it(:named_like(:egg)))
+  with_server(() => {
+    var kitchen = set_up()
+    if is_new { kitchen.play(:by_author(:remove_ingredient(:oil))) }
+    kitchen.play(:let_in(:egg, :oil, opening, afterthought))
   })
 }
 
