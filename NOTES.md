@@ -26,6 +26,7 @@ Each has the answer that the service gives today.
 11. Searching changes no recipe, and marks no news as read.
 12. While I follow an original, those of its lines that I didn't add or move are in the author's order,
     however she arrived at it.
+13. An ingredient that was held back never changes my version unasked without being in my news.
 
 ## Other rules
 - Only the admin adds accounts. No two have the same name, whatever its case.
@@ -79,6 +80,13 @@ Each has the answer that the service gives today.
 - After hundreds of lines have been put into the same gap, another there is refused as `crowded_spot`.
 - A cook who borrows their own original gets news of their own edits. Like anyone else, they have none
   while it's hidden, and nor does a moderator.
+- If it's the author's own edit that lets in an ingredient which was held back, and that edit is news,
+  the item's `was` is the original's earlier words, as for any edit.
+- An ingredient that has arrived has two pasts: what the version showed, and what the borrower last read
+  of the original. If they differ and the author goes back to one, the item stays, with the other as
+  its `was`. Rules 7 and 13 both need that.
+- An ingredient still counts as one that was held back if the author removes it and puts it back, unless
+  she removed it before the service kept track of that.
 - `has_news=false` filters nothing. An original has no `news` in a list.
 - Marking news read ignores an `idempotency-key`, so a retry gets the news as it is by then.
 - A mark may be used again: if the very same change comes back, I've already read it, so the old mark

@@ -125,6 +125,11 @@ last marked that line read. So several edits make one item, and a move or an und
 The title comes first, then ingredients, then steps, each sorted by key. A version's `borrowed`, and
 its entry in a list, have the number of items as `news`.
 
+An ingredient that was held back is news again when it reaches your version without your sending or
+reverting its key, as when you send a substitute for what you left out. Its `was` is then what your
+version showed. If those words are the same, or it already has an unread item, nothing is added. Steps
+get no such item.
+
 | An item's | Is |
 |-|-|
 | `part`, `key` | `title`, `ingredient` or `step`, and the line's key. The title has none |
@@ -211,6 +216,9 @@ returned, and is proved to change nothing but the order:
 
 **Proved, of news** (src/news.stet):
 - The news of an edit is just the lines whose words it changed, with their words before and after.
+- The ingredients that are picked out as having arrived are just those that were held back, are now
+  inherited in other words, and weren't asked for. Neither a hide nor the author's removing one forgets
+  that it was held back. Storing all that, and which lines a patch asks for, is only tested.
 - A version has no news while its original is hidden, or once it's deleted. Otherwise it has an item for
   each line that's stored as unread, with the original's words today. Which lines are stored as unread
   is only tested, as are the counts and `has_news`.
@@ -230,7 +238,7 @@ returned, and is proved to change nothing but the order:
 - Passing that on may move a line that a borrower wrote, but never loses one, or adds one as theirs.
   What they left out is only forgotten when the original is deleted.
 - Each edit of an original is sent to be recorded as news, unless it's been hidden since before the
-  service kept news. A patch to a version never is.
+  service kept news. A patch to a version never is, apart from the ingredients that it lets in.
 - The compiler refuses a write to the database from any function that src/main.stet doesn't list.
 
 **Checked on every call:** a cook's own edit that would leave a step without its ingredient is
@@ -249,7 +257,7 @@ one of these is rolled back. They don't cover another program's writes.
 |-|-|
 | Reading a patch, finding a step's references, the SQL that loads, saves and migrates, and the reply | Scenes, injected faults, and a model that keeps complete copies (src/model.tests) |
 | The order of lines | Scenes (src/ordering.tests), generated edits that are checked against the rules above (src/layout.tests), a search for the fewest lines to move (src/edits.tests), and the same model |
-| That every difference stays news until it's marked, that marking changes no line and nobody else's news, and that words from only while an original was hidden never appear | Scenes and injected faults (src/following.tests), and the same model, which keeps a complete copy of what each cook has read |
+| That every difference and every arrival stays news until it's marked, that marking changes no line and nobody else's news, and that words from only while an original was hidden never appear | Scenes and injected faults (src/following.tests), and the same model, which keeps a complete copy of what each cook has read |
 | `original_title`, what a search finds, that its pages have each match once, and that it changes no recipe or news | Scenes, a race with renames, and generated titles against a plain search (src/search.tests), and the same model |
 | The locks | Each two kinds of write are made to overlap, and have to end as if they hadn't (src/races.tests). Two real servers race in test/races.py |
 | That versions, their news and hidden originals are private | Outsiders call every route with and without the secret, and have to get the same replies (src/privacy.tests). That leaves out timing, and what NOTES.md says that they can tell |

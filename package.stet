@@ -7,5 +7,6 @@ limits src/main.stet
 
   // One file says which rows a statement can reach. Plain SQL can reach any.
   only src/access may use server/tables
-  only src/storage may use src/access.all_recipes, src/access.all_lines, src/access.all_unread, src/access.all_familiar
+  only src/storage may use src/access.all_recipes, src/access.all_lines, src/access.all_unread
+  only src/storage may use src/access.all_familiar, src/access.all_withheld
   nobody may use db.unchecked

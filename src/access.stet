@@ -118,8 +118,12 @@ UnreadLines is tables.Shared { name = "unread" }
 pub type FamiliarNames {}
 FamiliarNames is tables.Shared { name = "familiar" }
 
+pub type WithheldKeys {}
+WithheldKeys is tables.Shared { name = "withheld" }
+
 // package.stet lets only storage.stet call these.
 pub fn all_recipes() -> sql.Writable<Recipes, sql.Everyone> { Recipes.rows() }
 pub fn all_lines() -> sql.Writable<StoredLines, sql.Everyone> { StoredLines.rows() }
 pub fn all_unread() -> sql.Writable<UnreadLines, sql.Everyone> { UnreadLines.rows() }
 pub fn all_familiar() -> sql.Writable<FamiliarNames, sql.Everyone> { FamiliarNames.rows() }
+pub fn all_withheld() -> sql.Writable<WithheldKeys, sql.Everyone> { WithheldKeys.rows() }

@@ -140,5 +140,40 @@ pub Migrations is db.Schema {
           primary key (recipe_id, name, name_key))
         """,
     ),
+    db.step(
+      "add_fallbacks",
+      """
+        alter table unread
+          add column has_fallback boolean not null default false,
+          add column fallback_text text,
+          add column fallback_amount text
+        """,
+    ),
+    db.step(
+      "create_withheld",
+      """
+        create table withheld (
+          recipe_id bigint not null references recipe on delete cascade,
+          name text not null,
+          primary key (recipe_id, name))
+        """,
+    ),
+    // Nothing says what was held back when an original that's hidden now was hidden. It can only be
+    // an ingredient that the version lacks, or has a copy of in other words.
+    db.step(
+      "fill_withheld",
+      """
+        insert into withheld
+        select version.id, theirs.name
+        from recipe version
+        join recipe original
+          on original.id = version.original_id and original.is_hidden and original.makes_news
+        join line theirs on theirs.recipe_id = original.id and theirs.part = 'ingredient'
+        where not exists (
+          select from line own
+          where own.recipe_id = version.id and own.part = 'ingredient' and own.name = theirs.name
+            and (own.state <> 'kept' or own.text = theirs.text))
+        """,
+    ),
   ]
 }

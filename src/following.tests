@@ -266,6 +266,49 @@ test "walnuts that the borrower asks for aren't news" {
   })
 }
 
+test "an arrival stays news if the author then goes back to words that were read or shown" {
+  (has_read, amount, item) = each(
+    (true, "", "top: 60 g walnuts > nothing, followed"),
+    (false, "50 g", "top: nothing > 50 g walnuts, followed"),
+  )
+  with_server(() => {
+    kitchen = set_up()
+    kitchen.bo_sends(without_nuts)
+    kitchen.ann_sends(putting("top", "50 g", "walnuts"))
+    kitchen.catch_up()
+    kitchen.ann_sends(putting("top", "60 g", "walnuts"))
+    if has_read { kitchen.catch_up() }
+    before = marks(kitchen.news())
+    kitchen.bo_sends(with_seeds)
+    expect has_read or marks(kitchen.news()) == before
+
+    removal = `{"remove": {"ingredients": ["top"]}}`
+    kitchen.ann_sends(if has_read { removal } else { putting("top", amount, "walnuts") })
+    expect told(kitchen.news()) == [item]
+    kitchen.catch_up()
+  })
+}
+
+test "walnuts that are let in while the author has removed them are news when she puts them back" {
+  is_let_in = each(true, false)
+  with_server(() => {
+    kitchen = set_up_held_back()
+    kitchen.ann_sends(`{"remove": {"ingredients": ["top"], "steps": ["finish"]}}`)
+    if is_let_in { kitchen.bo_sends(with_seeds) }
+    kitchen.ann_sends(topping)
+    expect told(kitchen.news()) == if is_let_in { walnuts_arrive } else { [] }
+  })
+}
+
+test "a slip that's held back and then undone isn't news" {
+  with_server(() => {
+    kitchen = set_up()
+    kitchen.bo_sends(without_nuts)
+    for name in ["walnuts", "bananas"] { kitchen.ann_sends(putting("fruit", "3", name)) }
+    expect told(kitchen.news()).is_empty() and rows_stored() == 0
+  })
+}
+
 // ## Marking it read
 
 test "a mark outlasts a restart, and clears only the difference that it showed" {
@@ -504,5 +547,29 @@ test "a stored version starts with no news, and not until its original is shown"
     retitle(2, "Tart")
     expect admin().delete("/recipes/2/hidden").status() == 204
     expect told(admin().get("/recipes/4/news")) == ["title: Mended > Tart, followed"]
+  })
+}
+
+// Recipe 1 is hidden. Until then, recipe 2 had `top` held back, and a copy in place of `seeds`.
+const old_hidden_rows: Sql = """
+  insert into recipe (id, cook_id, is_hidden, is_version, original_id) values
+    (1, 1, true, false, null), (2, 1, false, true, 1);
+  insert into line (recipe_id, part, name, text, state, place, credit_id)
+  select *, array[0], 1 from (values
+    (1, 'title', '', 'Loaf', 'written'), (2, 'title', '', 'Loaf', 'kept'),
+    (1, 'ingredient', 'fruit', 'figs', 'written'), (2, 'ingredient', 'fruit', 'figs', 'kept'),
+    (1, 'ingredient', 'seeds', 'walnuts', 'written'), (2, 'ingredient', 'seeds', 'sesame', 'kept'),
+    (1, 'ingredient', 'top', 'walnuts', 'written'), (1, 'ingredient', 'nuts', 'walnuts', 'written')) stored;
+  insert into line (recipe_id, part, name, state, omitted_name)
+  values (2, 'ingredient', 'nuts', 'omitted', 'walnuts')
+  """
+
+test "what was held back of an original that was stored as hidden is news when it arrives" {
+  test_db.run(main.main, database.Migrations.steps[..11], inserts: [old_hidden_rows], () => {
+    expect admin().patch("/recipes/2", with_seeds).status() == 200
+    expect admin().delete("/recipes/1/hidden").status() == 204
+    expect told(admin().get("/recipes/2/news"))
+      == ["seeds: sesame > walnuts, followed"] + walnuts_arrive
+    expect test_db.rows("select 1 from withheld").is_empty()
   })
 }

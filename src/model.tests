@@ -41,7 +41,13 @@ type Sequel = nothing | take_it | send_it(Wording) | remove_it | end_omission | 
 type Absence = renamed | removed | was_his_own | hidden
 
 // How an ingredient that's held back, and that Bo has read of, stops being so.
-type Opening = substitute | substitute_while_hidden | reverted_omission | renamed | unread_edit
+type Opening =
+  | substitute
+  | substitute_while_hidden
+  | reverted_omission
+  | renamed
+  | unread_edit
+  | put_back
 
 // What Ann then does to it.
 type Afterthought = nothing | removes_it | gives_it(Wording)
@@ -72,7 +78,7 @@ data ModelLine { words: Words, credit: Text }
 // `names` has the name that each ingredient had when it was last left out. `caught_up` has the
 // original's words as they were when the cook borrowed it, or last marked each line read.
 // `familiar` has each key and name that have been shown together while that name was left out.
-// `withheld` has the ingredients that were held back when the original was last followed, and the
+// `withheld` has the ingredients that were held back when the original last offered them, and the
 // words that stood in for each. `untold` has two earlier wordings of each that has arrived since,
 // until it's marked read.
 //
@@ -195,8 +201,12 @@ fn ModelRecipe.note_arrivals(edit self, original: ModelRecipe) {
     }
   }
 
-  held =
-    in_part(original.lines.keys(), :ingredients).filter(key => not @like(original, key).is_empty())
+  held = in_part(all_keys, :ingredients).filter(key => if original.lines.has(key) {
+    not @like(original, key).is_empty()
+  } else {
+    @withheld.has(key)
+  })
+
   @withheld = Map.of(held, key => (copy key, copy @lines.get(key)?.words))
 }
 
@@ -313,7 +323,8 @@ fn Model.apply(edit self, who: Who, request: Request, said_inherited: [Text]) ->
 
   if who == :ann or @status == :deleted { mine.forget_omissions() }
   if is_following {
-    for key in request.revert + request.put.map(put => put.key) { mine.withheld.swap_remove(key) }
+    asked = request.revert + request.put.map(put => put.key)
+    for key in among(asked, @recipes[0].lines.keys()) { mine.withheld.swap_remove(key) }
   }
 
   mine.placed.retain(key => mine.touched.has(key) and mine.lines.has(key))
@@ -833,6 +844,11 @@ fn Kitchen.let_in(
     }
     :reverted_omission => @send(:bo, :revert_ingredient(omitted))
     :renamed => @send(:ann, :put_ingredient(other, :new, :unsaid))
+    :put_back => {
+      @send(:ann, :remove_with_its_steps(other))
+      @send(:bo, :revert_ingredient(omitted))
+      @send(:ann, :put_ingredient(other, :named_like(omitted), :unsaid))
+    }
     :unread_edit => {
       @send(:ann, :put_ingredient(other, :new_amount, :unsaid))
       @send(:bo, substitute)

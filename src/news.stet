@@ -27,8 +27,39 @@ pub fn between(before: Recipe, after: Recipe) -> List<Item> {
     .filter(item => item.was != item.now)
 }
 
+// The version now inherits this ingredient, which was held back, and has other words for it.
+spec fn has_arrived(before: Layers, after: Layers, key: Key) -> Bool {
+  recipe.withholds(before, key)
+    and not after.changes.has(key)
+    and after.line(key) is some(line)
+    and before.line(key)?.words != line.words
+}
+
+// The ingredients that have stopped being held back, with what the version showed as `was`. The
+// cook needn't be told of those that they `asked` for.
+pub fn arrivals(before: Layers, after: Layers, asked: [Key]) -> List<Item> {
+  claim every key: Key {
+    if has_arrived(before, after, key) and not asked.has(key) {
+      result.has(Item { key, was: before.line(key)?.words, now: after.line(key)?.words })
+    }
+  }
+
+  claim every item in result {
+    has_arrived(before, after, item.key) and not asked.has(item.key)
+  }
+
+  before.withheld_ingredients()
+    .filter(key => not after.changes.has(key) and not asked.has(key))
+    .map(key => Item { key, was: before.line(key)?.words, now: after.line(key)?.words })
+    .filter(item => item.now is not none and item.was != item.now)
+}
+
 // What a line said when the cook last caught up with it. There's one only while that's out of date.
-pub data Unread { key: Key, was: Words? }
+//
+// An ingredient that has arrived has two pasts: what the version showed, and what the cook last
+// read of the original. If the author goes back to one, it still differs from the other, its
+// `fallback`.
+pub data Unread { key: Key, was: Words?, fallback: Words?? = none }
 
 // A version's news, in the order that it's shown.
 pub fn items(version: Layers, unread: [Unread]) -> List<Item> {
@@ -37,14 +68,21 @@ pub fn items(version: Layers, unread: [Unread]) -> List<Item> {
 
   claim if version.original is :followed(_) {
     result.size == unread.size and every line in unread {
-      result.has(Item { key: line.key, was: line.was, now: version.original.line(line.key)?.words })
+      result.has(line.item(version.original.line(line.key)?.words))
     }
   }
 
   if version.original is not :followed(_) { return [] }
   unread
-    .map(line => Item { key: line.key, was: line.was, now: version.original.line(line.key)?.words })
+    .map(line => line.item(version.original.line(line.key)?.words))
     .sorted_by(item => (Int(item.key.part), item.key.name[..]))
+}
+
+fn Unread.item(self, now: Words?) -> Item {
+  claim result.key == @key and result.now == now
+  claim result.was == @was or (@was == now and @fallback == some(result.was))
+
+  Item { key: @key, was: if @was == now and @fallback is some(other) { other } else { @was }, now }
 }
 
 // ## Marks

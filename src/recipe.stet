@@ -32,8 +32,15 @@ pub fn Naming.of(key: Key, line: Line) -> Naming {
   Naming { key, name: unicode.name_key(line.words.text) }
 }
 
-// `familiar` has names that the cook has left out, and that a line has shown since but then lost.
-pub data Layers { original: Original, changes: Changes, familiar: Set<Naming> = Set() }
+// `familiar` has names that are left out, and that a line has since shown and lost. `withheld` has
+// the ingredients that were held back until the original was hidden, or the author removed them.
+// Either may be loaded only in part, for the lines that the original is offering.
+pub data Layers {
+  original: Original,
+  changes: Changes,
+  familiar: Set<Naming> = Set(),
+  withheld: List<Key> = [],
+}
 
 pub fn Original.line(self, key: Key) -> read Line? {
   match self {
@@ -129,7 +136,7 @@ pub fn Layers.omits(self, key: Key) -> Bool { @changes.get(key) is some(:omitted
 
 // These are the same, apart from where the cook's lines and the copies stand.
 pub spec fn differs_only_in_order(a: Layers, b: Layers) -> Bool {
-  identical(a.original, b.original) and identical(a.familiar, b.familiar) and every key: Key {
+  identical(a, Layers { ..b, changes: a.changes }) and every key: Key {
     match (a.changes.get(key), b.changes.get(key)) {
       (some(:written(x)), some(:written(y))) | (some(:kept(x)), some(:kept(y))) =>
         x.words == y.words and x.credit == y.credit
@@ -261,6 +268,17 @@ pub fn Layers.holds_back(self, key: Key) -> Bool {
   @changes.get(key) is some(:kept(_)) | some(:held_back) and @original.line(key) is not none
 }
 
+// This ingredient is held back, or was when the original last offered it.
+pub spec fn withholds(layers: Layers, key: Key) -> Bool {
+  layers.withheld.has(key) or (key.part == :ingredient and layers.holds_back(key))
+}
+
+pub fn Layers.withheld_ingredients(self) -> List<Key> {
+  claim every key: Key { result.has(key) == withholds(self, key) }
+
+  @withheld + @changes.keys().filter(key => key.part == :ingredient and @holds_back(key))
+}
+
 // Lets in each ingredient that the cook went without, if no omission has its name any more.
 pub fn Layers.free_ingredients(edit self) {
   claim identical(self, Layers { ..old self, changes: @changes })
@@ -377,6 +395,11 @@ pub fn Recipe.following(self, edited: Source) -> Recipe {
     if result.layers.changes.get(key) is some(:held_back) { edited.lines.value.has(key) }
   }
 
+  // But it's remembered, since the cook has to be told if it comes back and is let in.
+  claim every key: Key {
+    if withholds(@layers, key) and not edited.lines.value.has(key) { withholds(result.layers, key) }
+  }
+
   // Whatever a borrower has done, it can't stop the author's edit.
   claim never panics
 
@@ -400,7 +423,10 @@ pub fn Recipe.following(self, edited: Source) -> Recipe {
     }
   }
 
-  Recipe { layers: Layers { original: :followed(edited), changes, familiar: @layers.familiar } }
+  withheld = @layers.withheld_ingredients().filter(key => not edited.lines.value.has(key))
+  Recipe {
+    layers: Layers { original: :followed(edited), changes, familiar: @layers.familiar, withheld },
+  }
 }
 
 spec fn held_change(version: Recipe, edited: Source, key: Key) -> Change? {
@@ -562,7 +588,7 @@ fn Recipe.adopting(self, keys: [Key]) -> Recipe {
     if @layers.changes.get(key) is some(:kept(line)) { changes[key] = :written(line) }
   }
 
-  Recipe { layers: Layers { original: @layers.original, changes, familiar: @layers.familiar } }
+  Recipe { layers: Layers { ..copy @layers, changes } }
 }
 
 spec fn adopted(changes: Changes, keys: [Key], key: Key) -> Change? {
@@ -584,6 +610,11 @@ pub fn Recipe.after_loss(self, loss: Loss) -> Recipe {
   // A hidden original may come back, so what the cook chose is still told from what was copied.
   claim every key: Key {
     if loss == :hidden { is_chosen(result, key) == is_chosen(self, key) }
+  }
+
+  // Nor is it forgotten what was held back, since the cook has to be told if that arrives.
+  claim every key: Key {
+    if loss == :hidden { withholds(result.layers, key) == withholds(@layers, key) }
   }
 
   // What the cook wrote stays theirs, and all that's new is a copy.
@@ -616,7 +647,8 @@ pub fn Recipe.after_loss(self, loss: Loss) -> Recipe {
     :hidden => :hidden
   }
 
-  Recipe { layers: Layers { original, changes, familiar: @layers.familiar } }
+  withheld = if loss == :hidden { @layers.withheld_ingredients() } else { [] }
+  Recipe { layers: Layers { original, changes, familiar: @layers.familiar, withheld } }
 }
 
 fn Change.outlasts(self, loss: Loss) -> Bool {

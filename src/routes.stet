@@ -62,10 +62,12 @@ fn create(cook: Cook, edit tx: Tx, new: NewRecipe) -> Created<View> {
 
 fn revise(cook: Cook, edit tx: Tx, id: Int, patch: Patch) -> View {
   locked = lock_own(edit tx, cook, id)
+  sent = patch.edits()
   revised = storage.update(
     edit tx,
     locked,
-    before => requests.apply(before, patch.edits(), access.id_of(cook)),
+    sent.revert + sent.put.map(put => put.key),
+    before => requests.apply(before, sent, access.id_of(cook)),
   )
   view.show(edit tx, locked.header, revised)
 }

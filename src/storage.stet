@@ -105,15 +105,15 @@ fn original_of(edit tx: Tx, version: Header) -> Original {
 }
 
 fn load_over(edit tx: Tx, id: Int, take original: Original) -> Recipe {
-  stored = stored_for(edit tx, [id], original)
+  stored = stored_for(edit tx, [id], original, is_new: false)
   assemble(original, stored[id])
 }
 
 // A recipe's own layers.
-data Stored { changes: Changes = Map(), familiar: Set<Naming> = Set() }
+data Stored { changes: Changes = Map(), familiar: Set<Naming> = Set(), withheld: List<Key> = [] }
 
-// These recipes are about to follow `offered`, or already do.
-fn stored_for(edit tx: Tx, ids: [Int], offered: Original) -> Map<Int, Stored> {
+// `offered` is the original that these recipes follow, or are about to if it `is_new`.
+fn stored_for(edit tx: Tx, ids: [Int], offered: Original, is_new: Bool) -> Map<Int, Stored> {
   claim every id: Int {
     if succeeds { result.has(id) == ids.has(id) }
   }
@@ -130,12 +130,18 @@ fn stored_for(edit tx: Tx, ids: [Int], offered: Original) -> Map<Int, Stored> {
     }
   }
 
+  if is_new and offered is :followed(source) {
+    for each in withheld_rows(edit tx, ids, source) {
+      stored[each.recipe_id].withheld.push(lines.ingredient_key(each.name))
+    }
+  }
+
   stored
 }
 
 fn assemble(take original: Original, take stored: Stored) -> Recipe {
-  Stored { changes, familiar } = take stored
-  Recipe.of(Layers { original, changes, familiar }) catch _ {
+  Stored { changes, familiar, withheld } = take stored
+  Recipe.of(Layers { original, changes, familiar, withheld }) catch _ {
     fail error.other("a stored recipe has a step whose ingredient is missing")
   }
 }
@@ -271,10 +277,12 @@ spec fn has_passed_on_loss(original: Locked, loss: Loss) -> Bool {
   }
 }
 
-// Saves what `change` makes of the recipe, and returns that. Its versions follow it.
+// Saves what `change` makes of the recipe, and returns that. Its versions follow it. `asked` has
+// the lines that the change sends or reverts.
 pub fn update(
   edit tx: Tx,
   locked: Locked,
+  asked: [Key],
   change: pure fn(Recipe) -> Recipe fails error.Error,
 ) -> Recipe {
   claim if succeeds {
@@ -289,7 +297,8 @@ pub fn update(
 
   claim if locked.header.is_hidden { update_versions never called }
 
-  // Each edit of an original is recorded as news, even while it's hidden. A version's never is.
+  // Each edit of an original is recorded as news, even while it's hidden. A version's never is,
+  // though it can let an ingredient in, which its Difference tells of.
   claim if succeeds and not locked.header.is_version and locked.header.makes_news {
     any load(_, header) returned loaded {
       header == locked.header and any record_news(_, original, changed) returned _ {
@@ -302,7 +311,7 @@ pub fn update(
 
   before = load(edit tx, locked.header)
   after = change(before)
-  Difference.of(locked.header.id, before, after).write(edit tx)
+  Difference.of(locked.header.id, before, after, asked).write(edit tx)
   if not locked.header.is_version and locked.header.makes_news {
     record_news(edit tx, locked, news.between(before, after))
   }
@@ -436,7 +445,7 @@ spec fn was_updated(id: Int, event: Event) -> Bool {
 
 fn update_batch(edit tx: Tx, ids: [Int], inherited: Original, event: Event) {
   claim if succeeds {
-    any stored_for(_, asked, _) returned stored {
+    any stored_for(_, asked, _, _) returned stored {
       asked == ids
         and any Difference.write(written, _) returned _ {
           identical(written, Difference.of_versions(stored, inherited, event))
@@ -445,7 +454,8 @@ fn update_batch(edit tx: Tx, ids: [Int], inherited: Original, event: Event) {
   }
 
   offered: Original = if event is :shown(source) { :followed(source) } else { :absent }
-  Difference.of_versions(stored_for(edit tx, ids, offered), inherited, event).write(edit tx)
+  Difference.of_versions(stored_for(edit tx, ids, offered, is_new: true), inherited, event)
+    .write(edit tx)
 }
 
 fn versions_of(edit tx: Tx, original_id: Int) -> List<Int> {
@@ -458,6 +468,9 @@ type Difference {
   fresh: List<LineRow> = [],
   forgotten: List<(Int, Text)> = [],  // These names stop being familiar, under any key.
   familiar: List<FamiliarRow> = [],
+  released: List<WithheldRow> = [],
+  withheld: List<WithheldRow> = [],
+  arrivals: List<(Int, Item)> = [],
 }
 
 // Once it's written, a recipe that was stored as `before` is stored as just `after`.
@@ -480,13 +493,17 @@ spec fn Difference.touches(self, id: Int) -> Bool {
   (any removed in @stale { removed.0 == id }) or any added in @fresh { added.recipe_id == id }
 }
 
-fn Difference.of(id: Int, before: Recipe, after: Recipe) -> Difference {
+// `asked` has the lines that the recipe's cook has just sent or reverted.
+fn Difference.of(id: Int, before: Recipe, after: Recipe, asked: [Key] = []) -> Difference {
   claim result.turns(id, before.layers.changes, after.layers.changes)
   claim every other: Int { other == id or not result.touches(other) }
 
   var difference = Difference {
     forgotten: recipe.names_let_in(before.layers, after.layers).map(name => (id, name)),
     familiar: recipe.names_lost(before.layers, after.layers).map(lost => FamiliarRow.of(id, lost)),
+    released: withheld_only_in(id, before.layers.withheld, after.layers.withheld),
+    withheld: withheld_only_in(id, after.layers.withheld, before.layers.withheld),
+    arrivals: news.arrivals(before.layers, after.layers, asked).map(item => (id, item)),
   }
 
   for key, change in before.layers.changes {
@@ -584,12 +601,15 @@ fn Difference.of_versions(
       not all.touches(other) or (stored.has(other) and not _rest.has(other))
     }
 
-    Difference { stale, fresh, forgotten, familiar } =
+    Difference { stale, fresh, forgotten, familiar, released, withheld, arrivals } =
       Difference.of_version(id, version, inherited, event)
     all.stale.append(stale)
     all.fresh.append(fresh)
     all.forgotten.append(forgotten)
     all.familiar.append(familiar)
+    all.released.append(released)
+    all.withheld.append(withheld)
+    all.arrivals.append(arrivals)
   }
 
   all
@@ -609,4 +629,7 @@ fn Difference.write(self, edit tx: Tx) {
   _ = tx.insert_all(access.all_lines(), @fresh)
   forget_names(edit tx, @forgotten)
   remember_names(edit tx, @familiar)
+  remove_withheld(edit tx, @released)
+  add_withheld(edit tx, @withheld)
+  record_arrivals(edit tx, @arrivals)
 }

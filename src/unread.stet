@@ -3,18 +3,33 @@
 //
 // That holds while the original is hidden too, though nobody is told then. A row only ever has the
 // words from before a line's first unread change, so never any that were only there while hidden.
+//
+// An ingredient that stops being held back gets a row too. If that has a fallback, it lasts until
+// it's marked read.
 part of storage
 
-data UnreadRow is Row { part: Part, name: Text, was_text: Text?, was_amount: Text? }
+data UnreadRow is Row {
+  part: Part,
+  name: Text,
+  was_text: Text?,
+  was_amount: Text?,
+  has_fallback: Bool,
+  fallback_text: Text?,
+  fallback_amount: Text?,
+}
+
+fn UnreadRow.unread(self) -> Unread {
+  fallback: Words? = @fallback_text.map(text => stored_words(@part, text, @fallback_amount))
+  Unread {
+    key: Key { part: @part, name: @name },
+    was: @was_text.map(text => stored_words(@part, text, @was_amount)),
+    fallback: if @has_fallback { some(fallback) } else { none },
+  }
+}
 
 pub fn load_news(edit tx: Tx, id: Int, version: Recipe) -> List<Item> {
-  rows = tx.all<UnreadRow>(
-    "select part, name, was_text, was_amount from {access.all_unread()} where recipe_id = {id}"
-  )
-  news.items(version.layers, rows.map(each => Unread {
-    key: Key { part: each.part, name: each.name },
-    was: each.was_text.map(text => stored_words(each.part, text, each.was_amount)),
-  }))
+  rows = tx.all<UnreadRow>("select * from {access.all_unread()} where recipe_id = {id}")
+  news.items(version.layers, rows.map(each => each.unread()))
 }
 
 data NewsRow is Row { recipe_id: Int }
@@ -90,11 +105,31 @@ fn record_news(edit tx: Tx, original: Locked, changed: [Item]) {
   (now_texts, now_amounts) = columns_of(changed.map(item => item.now))
   tx.execute("""
     delete from {unread_by_borrowers(original)}
-    where part = any({parts}::text[]) and name = any({names}::text[])
+    where part = any({parts}::text[]) and name = any({names}::text[]) and not has_fallback
       and ((part, name, array[was_text, was_amount]) in (
         select today.part, today.name, array[today.text, today.amount]
         from unnest({parts}::text[], {names}::text[], {now_texts}::text[], {now_amounts}::text[])
           today (part, name, text, amount))) is true
+    """)
+}
+
+// Tells each of these versions of an ingredient that has arrived. If it's unread already, it keeps
+// that item. So an edit's own news has to be recorded first.
+fn record_arrivals(edit tx: Tx, arrivals: [(Int, Item)]) {
+  if arrivals.is_empty() { return }
+  ids = arrivals.map(((id, _)) => id)
+  names = arrivals.map(((_, item)) => copy item.key.name)
+  (was_texts, was_amounts) = columns_of(arrivals.map(((_, item)) => item.was))
+  (now_texts, now_amounts) = columns_of(arrivals.map(((_, item)) => item.now))
+  tx.execute("""
+    insert into {access.all_unread()}
+      (recipe_id, name, was_text, was_amount, fallback_text, fallback_amount, has_fallback, part)
+    select *, true, 'ingredient' from unnest({ids}::bigint[], {names}::text[],
+      {was_texts}::text[], {was_amounts}::text[], {now_texts}::text[], {now_amounts}::text[])
+    on conflict (recipe_id, part, name) do update
+    set has_fallback = true, fallback_text = excluded.was_text, fallback_amount = excluded.was_amount
+    where not unread.has_fallback
+      and (unread.was_text, unread.was_amount) is distinct from (excluded.was_text, excluded.was_amount)
     """)
 }
 
@@ -104,4 +139,43 @@ fn columns_of(all: [Words?]) -> (List<Text?>, List<Text?>) {
 
 fn end_news(edit tx: Tx, original: Locked) {
   tx.execute("delete from {unread_by_borrowers(original)}")
+  tx.execute("""
+    delete from {access.all_withheld()} where recipe_id = any(array(
+      select id from {access.all_recipes()} where original_id = {original.header.id}))
+    """)
+}
+
+// ## Ingredients that were held back, and that the original isn't offering
+
+data WithheldRow is Row { recipe_id: Int, name: Text }
+
+fn withheld_rows(edit tx: Tx, ids: [Int], offered: Source) -> List<WithheldRow> {
+  names =
+    offered.lines.value.keys().filter(key => key.part == :ingredient).map(key => copy key.name)
+  tx.all<WithheldRow>(
+    "select * from {access.all_withheld()} where recipe_id = any({ids}) and (name = any({names})) is true"
+  )
+}
+
+// Those of a recipe's keys that aren't among the others.
+fn withheld_only_in(id: Int, keys: [Key], others: [Key]) -> List<WithheldRow> {
+  keys.filter(key => not others.has(key)).map(key => WithheldRow { recipe_id: id, name: key.name })
+}
+
+fn add_withheld(edit tx: Tx, rows: [WithheldRow]) {
+  if rows.is_empty() { return }
+  (ids, names) = (rows.map(each => each.recipe_id), rows.map(each => copy each.name))
+  tx.execute("""
+    insert into {access.all_withheld()} (recipe_id, name)
+    select * from unnest({ids}::bigint[], {names}::text[])
+    """)
+}
+
+fn remove_withheld(edit tx: Tx, rows: [WithheldRow]) {
+  if rows.is_empty() { return }
+  (ids, names) = (rows.map(each => each.recipe_id), rows.map(each => copy each.name))
+  tx.execute("""
+    delete from {access.all_withheld()} where recipe_id = any({Set.of(ids).keys()})
+      and ((recipe_id, name) in (select * from unnest({ids}::bigint[], {names}::text[]))) is true
+    """)
 }
