@@ -50,7 +50,9 @@ def timed(what, client, method, path, body=None):
 
 
 def run_sql(statement):
-    subprocess.run(["psql", "--quiet", os.environ["DATABASE_URL"], "--command", statement], check=True)
+    """Returns the rows as text."""
+    options = ["--quiet", "--tuples-only", "--no-align"]
+    return subprocess.check_output(["psql", *options, os.environ["DATABASE_URL"], "--command", statement], text=True)
 
 
 def repeat_version(version_id, count):
