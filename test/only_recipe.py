@@ -2,10 +2,9 @@
 """Hides, shows and deletes a new service's only recipe, which 1,000 cooks have borrowed. Times vary
 with the machine, so this counts the rows that Postgres reads."""
 import sys
-import time
 
 sys.dont_write_bytecode = True
-from service import add_cook, admin, repeat_version, run_sql, server, timed
+from service import add_cook, admin, repeat_version, rows_read, run_sql, server, timed
 
 RECIPE = {
     "title": "Feast",
@@ -14,18 +13,6 @@ RECIPE = {
 }
 LINES = 200
 VERSIONS = 1000
-
-
-def rows_read():
-    """A connection reports its counts as it ends, so this waits for the server's."""
-    while int(run_sql("""
-            select count(*) from pg_stat_activity
-            where datname = current_database() and backend_type = 'client backend'""")) > 1:
-        time.sleep(0.1)
-    return int(run_sql("""
-        select (select sum(seq_tup_read) from pg_stat_user_tables)
-          + (select sum(idx_tup_read) from pg_stat_user_indexes)"""))
-
 
 with server():
     run_sql("alter table line set (autovacuum_enabled = false)")

@@ -55,6 +55,17 @@ def run_sql(statement):
     return subprocess.check_output(["psql", *options, os.environ["DATABASE_URL"], "--command", statement], text=True)
 
 
+def rows_read():
+    """How many Postgres has read so far. A connection reports that as it ends, so stop the server first."""
+    while int(run_sql("""
+            select count(*) from pg_stat_activity
+            where datname = current_database() and backend_type = 'client backend'""")) > 1:
+        time.sleep(0.1)
+    return int(run_sql("""
+        select (select coalesce(sum(seq_tup_read), 0) from pg_stat_user_tables)
+          + (select coalesce(sum(idx_tup_read), 0) from pg_stat_user_indexes)"""))
+
+
 def repeat_version(version_id, count):
     """Gives this many new cooks a version with the same rows, which is quicker than by requests."""
     run_sql(f"""
