@@ -263,3 +263,4 @@ one of these is rolled back. They don't cover another program's writes.
 | That versions, their news and hidden originals are private | Outsiders call every route with and without the secret, and have to get the same replies (src/privacy.tests). That leaves out timing, and what NOTES.md says that they can tell |
 | Who may change what, including the admin's and the moderators' routes | Scenes, and a test that finds each route by itself |
 | The limits | Scenes reach 1,000 versions and 10,000 recipes, test/largest.py sends the largest recipe, test/most_omissions.py a version that holds back every ingredient, and test/most_copies.py one with over 11,000 lines. Only the scripts in slow/ try the first two with 1,000 versions, and the last with 20. test/most_news.py piles up 3,000 items of news, and test/sudden_news.py gives 399 to each of 1,000 versions at once. test/most_recipes.py searches 30,000 recipes |
+| That a write to an original is as quick whatever Postgres believes of the tables | test/only_recipe.py and test/stale_statistics.py count the rows that it reads |

@@ -6,9 +6,6 @@
 // service's writers would take turns, and hiding the largest recipe would take three times as long.
 part of storage
 
-// Postgres would otherwise spend longer compiling these queries than running them.
-fn turn_off_jit(edit tx: Tx) { tx.execute("select set_config('jit', 'off', true)") }
-
 // ## Losing an original changes no version
 
 data Outline is Row { id: Int, digest: Text? }
@@ -17,7 +14,6 @@ data Outline is Row { id: Int, digest: Text? }
 // the text, which would take several times as long to read.
 fn outlines(edit tx: Tx, recipes: sql.Rows<Recipes>) -> List<Outline> {
   all = access.all_lines()
-  turn_off_jit(edit tx)
   tx.all<Outline>("""
     select saved.id, (
       select sum(hash_record_extended((part, name, amount, place, credit_id, size), 0))::text
@@ -65,7 +61,6 @@ fn endangers_versions(before: Recipe, after: Recipe) -> Bool {
 // An inherited step has its ingredients in the original, so it's only read if one is left out.
 fn check_whole(edit tx: Tx, id: Int, with_versions: Bool = false) {
   (recipes, all) = (access.all_recipes(), access.all_lines())
-  turn_off_jit(edit tx)
   broken = tx.one<Int>("""
     select saved.id from {recipes} saved
     left join {recipes} original on original.id = saved.original_id and not original.is_hidden

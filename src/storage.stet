@@ -216,6 +216,13 @@ const max_versions = 1000
 const versions_per_batch = 20
 const rows_per_batch = 8000
 
+// Each statement of a write finds its rows by an index. But one write can make a table a thousand
+// times larger, and if Postgres last saw all of its rows in one recipe, it would scan them for each
+// version. It would also spend longer compiling the safeguards' queries than running them.
+fn plan_by_index(edit tx: Tx) {
+  tx.execute("select set_config('enable_seqscan', 'off', true), set_config('jit', 'off', true)")
+}
+
 pub fn add_original(edit tx: Tx, cook: Cook, new: Recipe) -> Header {
   add(edit tx, cook, none, new)
 }
@@ -247,6 +254,7 @@ spec fn has_saved(id: Int, before: Changes, after: Recipe) -> Bool {
 fn add(edit tx: Tx, cook: Cook, original_id: Int?, new: Recipe) -> Header {
   claim if succeeds { has_saved(result.id, Map(), new) }
 
+  plan_by_index(edit tx)
   access.lock_account(edit tx, cook)  // so that two requests can't both take the last place
   mine = access.own_recipes(cook)
   if row.required(tx.one<Int>("select count(*) from {mine}")) >= max_recipes_per_cook {
@@ -309,6 +317,7 @@ pub fn update(
 
   claim if locked.header.is_version { record_news never called }
 
+  plan_by_index(edit tx)
   before = load(edit tx, locked.header)
   after = change(before)
   Difference.of(locked.header.id, before, after, asked).write(edit tx)
@@ -344,6 +353,7 @@ pub fn set_hidden(edit tx: Tx, original: Locked, is_hidden: Bool) {
 
   if is_hidden == original.header.is_hidden { return }
 
+  plan_by_index(edit tx)
   current = load(edit tx, original.header)
   to_keep = if is_hidden { outlines_of_versions(edit tx, original.header.id) } else { [] }
   event: Event = if is_hidden { :lost(:hidden) } else { :shown(current.as_source()) }
@@ -363,6 +373,7 @@ pub fn set_hidden(edit tx: Tx, original: Locked, is_hidden: Bool) {
 pub fn delete(edit tx: Tx, locked: Locked) {
   claim if succeeds and not locked.header.is_version { has_passed_on_loss(locked, :deleted) }
 
+  plan_by_index(edit tx)
   id = locked.header.id
   to_keep = outlines_of_versions(edit tx, id)
   if not locked.header.is_version {
