@@ -33,12 +33,9 @@ fn lay_out(edit version: Recipe, before: Layers) {
   claim differs_only_in_order(version.layers, (old version).layers)
   claim every key: Key { is_in_authors_order(version.layers, key) }
 
-  moves = ordered_parts.flat_map(part => {
-    if not version.layers.changes.any((key, _) => key.part == part) { return [] }
-    moves_for(version.layers, part, before)
-  })
-
-  move_all(edit version, moves)
+  if is_disturbed(before, version.layers) {
+    move_all(edit version, ordered_parts.flat_map(part => moves_for(version.layers, part, before)))
+  }
 
   keys = version.layers.changes.keys()
   for at, key in keys {
@@ -50,6 +47,28 @@ fn lay_out(edit version: Recipe, before: Layers) {
       version.move(key, copy theirs.place, :original)
     }
   }
+}
+
+// Whether a line has come, gone or moved, in a version that stores any. Most edits only change
+// words, and an original may have 1,000 versions, so those are spared the sorting.
+fn is_disturbed(before: Layers, after: Layers) -> Bool {
+  if after.changes.is_empty() { return false }
+  var is_changed = before.changes.any((key, _) => has_shifted(before, after, key))
+  for original in [before.original, after.original] {
+    if original is :followed(source) and not is_changed {
+      is_changed = source.lines.value.any((key, _) => has_shifted(before, after, key))
+    }
+  }
+
+  is_changed
+}
+
+fn has_shifted(before: Layers, after: Layers, key: Key) -> Bool {
+  line = after.line(key) else return before.line(key) is not none
+  was = before.line(key) else return true
+  line.anchor is :original
+    and after.original.line(key) is some(theirs)
+    and theirs.place != was.place
 }
 
 data Move { key: Key, place: Place, anchor: Anchor }

@@ -237,6 +237,7 @@ pub fn names_lost(before: Layers, after: Layers) -> List<Naming> {
       and lost == Naming.of(lost.key, seen)
   }
 
+  if not before.changes.any((_, change) => change is :omitted(some(_))) { return [] }
   renamed = before.keys().filter(
     key => key.part == :ingredient and before.line(key)?.words.text != after.line(key)?.words.text
   )
@@ -276,7 +277,10 @@ pub spec fn withholds(layers: Layers, key: Key) -> Bool {
 pub fn Layers.withheld_ingredients(self) -> List<Key> {
   claim every key: Key { result.has(key) == withholds(self, key) }
 
-  @withheld + @changes.keys().filter(key => key.part == :ingredient and @holds_back(key))
+  held = @changes.filter_map(
+    (key, _) => if key.part == :ingredient and @holds_back(key) { copy key } else { none }
+  )
+  @withheld + held
 }
 
 // Lets in each ingredient that the cook went without, if no omission has its name any more.
