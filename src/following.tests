@@ -2,6 +2,7 @@
 import json
 import keys { FakeKeys }
 import sql
+import tasks
 import server/db { Schema }
 import server/scenarios { Reply, TestClient, kill, start }
 import server/test_db
@@ -251,6 +252,18 @@ test "walnuts that a substitute lets in are news, even if it was sent while the 
     kitchen.expect_count(1)
     kitchen.catch_up()
     kitchen.expect_count(0)
+  })
+}
+
+test "walnuts are news even if the substitute is sent just as the original is hidden" {
+  with_server(() => {
+    kitchen = set_up_held_back()
+    _ = simulate(
+      only: [],
+      () => tasks.all(() => kitchen.hide(), () => kitchen.bo_sends(with_seeds)),
+    )
+    kitchen.show()
+    expect told(kitchen.news()) == walnuts_arrive
   })
 }
 

@@ -42,6 +42,13 @@ with server(), ThreadPoolExecutor(4) as pool:
         status, reply = author.send("POST", f"{original}/versions", {})
         assert (status, reply["code"]) == (409, "too_many_versions")
 
+    # The author takes along every step that a version has added after her last one.
+    last, before_last = largest["steps"][-1], largest["steps"][-2]
+    for what, after, first_own in [("move the last step first", None, 1), ("move it back", before_last["key"], 198)]:
+        timed(what, author, "PATCH", original, {"steps": [dict(last, after=after)]})
+        sources = [step["source"] for step in cook.call("GET", version)["steps"]]
+        assert sources[first_own : first_own + 200] == ["own"] * 200
+
     moved = [dict(step, after=None) for step in steps("b", "z", 200)]
     timed("edit a version", cook, "PATCH", version, {"steps": moved})
 

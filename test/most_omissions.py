@@ -31,6 +31,13 @@ with server():
 
     retyping = {"remove": {"ingredients": last}, "ingredients": named("É" * 100, retyped)}
     all_held = [{"key": key, "like": omitted} for key in retyped]
+
+    # Each arrives under another name, and is then removed, so that it can be held back afresh.
+    author.call("PATCH", original, retyping)
+    timed("let them all in", author, "PATCH", original, {"ingredients": named("ö" * 100, retyped)})
+    assert len(cook.call("GET", version)["ingredients"]) == 199
+    author.call("PATCH", original, {"remove": {"ingredients": retyped}, "ingredients": named("é" * 100, last)})
+
     for what, client, method, path, body, held in [
         ("retype the original", author, "PATCH", original, retyping, all_held),
         ("edit a version", cook, "PATCH", version, {}, all_held),
