@@ -2,10 +2,11 @@
 
 ## Open questions
 Each has the answer that the service gives today.
-- **What does a list say of a version's original while that's hidden?** The ticket on search asks for
-  the title that it has today, but rule 6 says that other cooks can't read it. So for them the entry has
-  no `original_title`, and `q` finds the version only by its own title, until the original is shown
-  again. Its author and the moderators may read it, so their own versions keep both.
+- **Does an arrival stay news if the author then undoes it?** Bo has read of walnuts that are held back,
+  and lets them in, so his item goes from nothing to walnuts. Ann then removes them. His version is as
+  it was, but the original isn't as he last read it, so by rule 7 he has an item from walnuts to nothing.
+- **Is a key "missing" if the borrower left it out himself?** In part. His line that followed it goes
+  back when he reverts that key, but until then it follows the line before, through the author's edits.
 
 ## Rules that must always hold
 1. An author's edit never overwrites a line that I changed, or brings back one that I left out. An
@@ -16,7 +17,8 @@ Each has the answer that the service gives today.
 4. The author's edits reach every line that I haven't changed, unless that would break rule 1 or 3.
 5. Every line is credited to the cook who wrote its words.
 6. Nobody else changes my recipes or sees my versions, and other cooks can't read or borrow a
-   hidden original. The admin is trusted, and may replace my token, which lets them act as me.
+   hidden original. Its title reaches only its author and the moderators, even in a version's entry in
+   a list, or by a search. The admin is trusted, and may replace my token, which lets them act as me.
 7. While I follow an original, every difference in its words since I last caught up is in my news,
    until I send the mark that showed just that difference.
 8. Reading or marking news never changes a line of any recipe, or anyone else's news.
@@ -42,8 +44,6 @@ Each has the answer that the service gives today.
   A line that's moved and then moved back still counts as moved, unless it's inherited again.
 - A line that's sent without `after` can count as moved, if fewer lines then do.
 - A borrower's patch moves only the lines that it sends, so a line of theirs may then follow another.
-  But if they leave out the author's line that it followed, it follows the one before only until that
-  key returns.
 - When a borrower's own patch brings a missing key back, the line that followed it goes back too,
   unless the patch adds that key as a new line, gives either line an `after`, or names either in one.
   It doesn't while the original is hidden.

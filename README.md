@@ -30,6 +30,9 @@ export ADMIN_TOKEN=$(openssl rand -hex 16)
 kit/bin/with-database tmp/main &
 ```
 
+**Stop the old servers before an upgrade.** One that's left running goes by its own rules, so its edits
+can make no news, and leave a version out of order.
+
 Once it's ready, add two cooks. Ann writes a recipe, and Bo borrows it with pecans. She then adds a
 step, which is news to him:
 
@@ -158,7 +161,11 @@ original past its limit of 2 minutes.
 Rewriting every line of the largest original, with 1,000 versions, took 21 seconds, or 26 under new
 keys, which gives each version 398 items of news. Each stores a line's earlier words until it's read.
 A borrower can pile up more, by reading of lines' arrivals and never of their removals. That has no
-cap and no paging, and a reply with 30,000 of the longest items took 0.5 seconds.
+cap and no paging, and a reply with 30,000 of the longest items took 0.5 seconds. At about 57,000 of
+those, news can't be read (507) or marked (500).
+
+An author's move takes along the lines that borrowers have added after hers. With 200 of the longest in
+each of 1,000 versions, that took 12 to 18 seconds.
 
 A search has no index, and reads titles until its page is full. Among 210,000 recipes, one that found
 nothing took 0.5 seconds.
@@ -182,8 +189,9 @@ The proofs share three gaps:
   ingredients.
 - After an author's edit, each of her lines that the borrower didn't add or move has her place for it.
 - An author's edit gives no ingredient a name that the borrower left out, unless it had that already,
-  or the name is stored as familiar under that key. The names that are picked out to be stored are just
-  those that a line loses while they're left out. Storing, loading and forgetting them is only tested.
+  or the name is *familiar*, which is to say remembered for that key. The names that are picked out to be
+  remembered are just those that a line loses while they're left out. Storing, loading and forgetting
+  them is only tested.
 - Each of the author's other lines reaches the version with its credit, and isn't stored again. But a
   line is held back if it would bring back such a name, or is a step that needs an ingredient which
   the version goes without. The version then keeps what it had.
@@ -229,7 +237,7 @@ returned, and is proved to change nothing but the order:
   only if both have the same line or none. `my_steps` and the items' order are only tested.
 
 **Proved, of saving** (src/storage.stet):
-- A save asks the database to change just the rows that differ between the old recipe and the new one.
+- A save asks the database to change just the lines that differ between the old recipe and the new one.
   A row reads back as the line that it was made from, if that line is well formed: its references are
   those in its text, and a step has no amount.
 - When an original is edited, hidden, shown again or deleted, that's passed on to every version that
