@@ -99,7 +99,7 @@ that key.
   A tie spares those sent without `after`, then those that aren't your `own`, then those that you
   haven't added or moved before, and then those that come first in the new order.
 
-The service doesn't know what a step means, so they have limits. A line that you added goes wherever
+The service doesn't know what a step means, so these have limits. A line that you added goes wherever
 the author takes the one before it, even if it belonged with the one after. While its key is missing, a
 new line of hers can land on either side of it. A move is never news. A version that was stored before
 these rules opens in the order that it had. Each of your lines in it counts as added or moved, unless

@@ -76,11 +76,7 @@ data Move { key: Key, place: Place, anchor: Anchor }
 fn move_all(edit version: Recipe, moves: [Move]) {
   claim differs_only_in_order(version.layers, (old version).layers)
 
-  for each in moves {
-    invariant differs_only_in_order(version.layers, (old version).layers)
-
-    version.move(each.key, each.place, each.anchor)
-  }
+  for each in moves { version.move(each.key, each.place, each.anchor) }
 }
 
 fn line_of(version: Layers, key: Key) -> read Line {

@@ -15,7 +15,6 @@ fn positions_for(layers: Layers, puts: [Put]) -> Map<Key, Position> {
   // Moving each line in turn gives the new order.
   var orders = Part.all.map(part => Order.of(layers, part)), sent = Map<Key, Sent>()
   for at, put in puts {
-    invariant orders.size == 3
     invariant every key: Key {
       if is_put(puts[..at], key) or layers.line(key) is not none { orders[Int(key.part)].has(key) }
     }
