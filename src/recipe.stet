@@ -277,9 +277,11 @@ pub spec fn withholds(layers: Layers, key: Key) -> Bool {
 pub fn Layers.withheld_ingredients(self) -> List<Key> {
   claim every key: Key { result.has(key) == withholds(self, key) }
 
-  held = @changes.filter_map(
-    (key, _) => if key.part == :ingredient and @holds_back(key) { copy key } else { none }
-  )
+  held = @changes.filter_map((key, _) => {
+    if key.part != :ingredient or not @holds_back(key) { return none }
+    copy key
+  })
+
   @withheld + held
 }
 
