@@ -6,7 +6,7 @@ import server/access_test { Customer }
 import server/scenarios { Reply, TestClient, anonymous, as_user }
 import server/test_db
 import ./access { Role }
-import ./helpers {
+import ./scenes/helpers {
   add_account, add_bread, admin, admin_token, borrow, bread, mark_read, marks, post_account,
   run_sql, text_of, with_server, with_token,
 }

@@ -4,8 +4,8 @@ import sql
 import server/db { Schema }
 import server/scenarios { Reply, TestClient, as_user }
 import server/test_db
-import ./database
-import ./main
+import ../database
+import ../main
 
 pub const admin_token: Str = "the admin's token for tests"
 

@@ -6,12 +6,12 @@ import tasks
 import server/db { Schema }
 import server/scenarios { Reply, TestClient, kill, start }
 import server/test_db
-import ./database
+import ../database
 import ./helpers {
   add_account, add_bread, admin, admin_token, borrow, mark_read, marks, putting, text_of, told,
   with_server,
 }
-import ./main
+import ../main
 
 with scenarios
 

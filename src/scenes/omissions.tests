@@ -4,9 +4,9 @@ import sql
 import server/db { Schema }
 import server/scenarios { Reply, TestClient, kill, start }
 import server/test_db
-import ./database
+import ../database
 import ./helpers { add_account, admin, admin_token, borrow, putting, text_of, with_server }
-import ./main
+import ../main
 
 with scenarios
 

@@ -5,9 +5,9 @@ import sql
 import server/db { Schema }
 import server/scenarios { Reply, TestClient }
 import server/test_db
-import ./database
+import ../database
 import ./helpers { add_account, admin, admin_token, borrow, told, with_server }
-import ./main
+import ../main
 
 with scenarios
 
