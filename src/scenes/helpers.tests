@@ -1,13 +1,21 @@
-// What the server's tests share.
+// What the scenes share. A scene runs the real server beside an empty database, on a simulated
+// network and clock.
 import json
+import keys { FakeKeys }
 import sql
 import server/db { Schema }
 import server/scenarios { Reply, TestClient, as_user }
 import server/test_db
 import ../database
 import ../main
+import ./samples { bread }
 
-pub const admin_token: Str = "the admin's token for tests"
+const admin_token: Str = "the admin's token for tests"
+
+// The test database accepts any client, so its password is empty.
+pub fn fake_keys() -> FakeKeys {
+  FakeKeys.with_keys([("DATABASE_URL", "".bytes), ("ADMIN_TOKEN", admin_token.bytes)])
+}
 
 pub fn with_server(scene: fn()) { test_db.run(main.main, database.Migrations.steps, scene) }
 
@@ -28,18 +36,6 @@ pub fn post_account(client: TestClient, name: Str, role: Str = "cook") -> Reply 
 pub fn add_account(name: Str, role: Str = "cook") -> TestClient {
   with_token(name, post_account(admin(), name, role).text_at("token"))
 }
-
-pub const bread: Str = `
-  {"title": "Banana bread",
-  "ingredients": [
-    {"key": "flour", "name": "wheat flour", "amount": "250 g"},
-    {"key": "fruit", "name": "bananas", "amount": "3"},
-    {"key": "nuts", "name": "walnuts"}],
-  "steps": [
-    {"key": "mix", "text": "Mix the {flour} and {fruit}."},
-    {"key": "top", "text": "Top with {nuts}."},
-    {"key": "bake", "text": "Bake."}]}
-  `
 
 pub fn add_bread(author: TestClient) -> Text {
   "/recipes/{author.post("/recipes", bread).int_at("id")}"
@@ -68,6 +64,12 @@ pub fn text_of(reply: Reply) -> List<Text> {
   }
 
   all
+}
+
+// The titles on the first page of a list.
+pub fn titles(cook: TestClient, query: Str = "") -> List<Text> {
+  page = cook.get("/recipes{query}")
+  List.filled_by(page.int_at("items.size"), at => page.text_at("items.{at}.title"))
 }
 
 // Each item of news as "key: was > now, outcome".

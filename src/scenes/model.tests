@@ -1,15 +1,14 @@
 // Runs generated edits on the server and on a model of NOTES.md's rules. The model stores no
 // differences: each of its recipes is a complete copy.
 import json { Json }
-import keys { FakeKeys }
+import keys
 import server/scenarios { Reply, TestClient }
 import server/test_db
-import ./helpers { add_account, admin, admin_token, borrow, mark_read, text_of, with_server }
+import ./helpers { add_account, admin, borrow, fake_keys, mark_read, text_of, with_server }
 
 with scenarios
 
-with Keys, KeyChecks =
-  FakeKeys.with_keys([("DATABASE_URL", "".bytes), ("ADMIN_TOKEN", admin_token.bytes)])
+with Keys, keys.KeyChecks = fake_keys()
 
 // Ann is the author. With so few keys, edits often meet.
 type Who = ann | bo | cy

@@ -1,6 +1,6 @@
 // A borrower gets news of what the author has changed.
 import json
-import keys { FakeKeys }
+import keys
 import sql
 import tasks
 import server/db { Schema }
@@ -8,15 +8,14 @@ import server/scenarios { Reply, TestClient, kill, start }
 import server/test_db
 import ../database
 import ./helpers {
-  add_account, add_bread, admin, admin_token, borrow, mark_read, marks, putting, text_of, told,
+  add_account, add_bread, admin, borrow, fake_keys, mark_read, marks, putting, text_of, told,
   with_server,
 }
 import ../main
 
 with scenarios
 
-with Keys, KeyChecks =
-  FakeKeys.with_keys([("DATABASE_URL", "".bytes), ("ADMIN_TOKEN", admin_token.bytes)])
+with Keys, keys.KeyChecks = fake_keys()
 
 const loaf: Str = `
   {"title": "Loaf",

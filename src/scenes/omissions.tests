@@ -1,17 +1,16 @@
 // An ingredient that a borrower leaves out stays out, under its key and under its name.
-import keys { FakeKeys }
+import keys
 import sql
 import server/db { Schema }
 import server/scenarios { Reply, TestClient, kill, start }
 import server/test_db
 import ../database
-import ./helpers { add_account, admin, admin_token, borrow, putting, text_of, with_server }
+import ./helpers { add_account, admin, borrow, fake_keys, putting, text_of, with_server }
 import ../main
 
 with scenarios
 
-with Keys, KeyChecks =
-  FakeKeys.with_keys([("DATABASE_URL", "".bytes), ("ADMIN_TOKEN", admin_token.bytes)])
+with Keys, keys.KeyChecks = fake_keys()
 
 const loaf: Str = `
   {"title": "Loaf",

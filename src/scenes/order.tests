@@ -1,18 +1,17 @@
 // A version's lines stay in a sensible order, whoever moves them.
 import json
-import keys { FakeKeys }
+import keys
 import sql
 import server/db { Schema }
 import server/scenarios { Reply, TestClient }
 import server/test_db
 import ../database
-import ./helpers { add_account, admin, admin_token, borrow, told, with_server }
+import ./helpers { add_account, admin, borrow, fake_keys, told, with_server }
 import ../main
 
 with scenarios
 
-with Keys, KeyChecks =
-  FakeKeys.with_keys([("DATABASE_URL", "".bytes), ("ADMIN_TOKEN", admin_token.bytes)])
+with Keys, keys.KeyChecks = fake_keys()
 
 // A step's key is its first word, in lower case.
 fn step(text: Str) -> Text {

@@ -1,16 +1,14 @@
 // Each test plays one scene twice, with a difference that's private, and then has the outsiders
 // call every route. It fails if they're sent anything different, even a count or a refusal.
-import keys { FakeKeys }
+import keys
 import server/scenarios { TestClient, anonymous }
 import server/two_worlds
-import ./helpers {
-  add_account, add_bread, admin, admin_token, borrow, bread, mark_read, marks, with_server,
-}
+import ./helpers { add_account, add_bread, admin, borrow, fake_keys, mark_read, marks, with_server }
+import ./samples { bread }
 
 with scenarios
 
-with Keys, KeyChecks =
-  FakeKeys.with_keys([("DATABASE_URL", "".bytes), ("ADMIN_TOKEN", admin_token.bytes)])
+with Keys, keys.KeyChecks = fake_keys()
 
 const secret_changes: Str = `
   {"title": "Saffron loaf",

@@ -1,19 +1,18 @@
 // Makes each two writes to one recipe overlap. A search of the tasks' orders only finds the bad
 // moment by luck, so here the database holds both back just as they're about to write.
-import keys { FakeKeys }
+import keys
 import tasks
 import server/db
 import server/scenarios { Reply, TestClient, wait }
 import server/test_db
 import ./helpers {
-  add_account, add_bread, admin, admin_token, borrow, mark_read, marks, putting, run_sql, text_of,
+  add_account, add_bread, admin, borrow, fake_keys, mark_read, marks, putting, run_sql, text_of,
   told, with_server,
 }
 
 with scenarios
 
-with Keys, KeyChecks =
-  FakeKeys.with_keys([("DATABASE_URL", "".bytes), ("ADMIN_TOKEN", admin_token.bytes)])
+with Keys, keys.KeyChecks = fake_keys()
 
 // Ann is the author, Bo has a version, and Cy hasn't yet. `noted` has the marks of Bo's news.
 data Kitchen {

@@ -1,15 +1,14 @@
 // A cook finds a recipe by its title, or a version by its original's.
 import json { Json }
-import keys { FakeKeys }
+import keys
 import tasks
 import server/scenarios { TestClient }
 import server/test_db
-import ./helpers { add_account, admin, admin_token, borrow, told, with_server }
+import ./helpers { add_account, admin, borrow, fake_keys, told, with_server }
 
 with scenarios
 
-with Keys, KeyChecks =
-  FakeKeys.with_keys([("DATABASE_URL", "".bytes), ("ADMIN_TOKEN", admin_token.bytes)])
+with Keys, keys.KeyChecks = fake_keys()
 
 fn add_titled(author: TestClient, title: Str) -> Text {
   body = "\{\"title\": {json.quote(title)}, \"ingredients\": [], \"steps\": []}"
