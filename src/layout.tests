@@ -28,7 +28,7 @@ type Action =
 
 // `placed` has the lines that Bo added or moved. `awaited` has the key that one of them followed,
 // while that's missing.
-data Kitchen {
+data Trial {
   original: Recipe,
   version: Recipe,
   placed: Set<Key> = Set(),
@@ -45,22 +45,22 @@ fn spot_after(earlier: Key?) -> Spot {
   if earlier is some(key) { :after(key) } else { :first }
 }
 
-fn Kitchen.is_followed(self) -> Bool { @version.layers.original is :followed(_) }
-fn Kitchen.omits(self, key: Key) -> Bool { @version.layers.changes.get(key) is some(:omitted(_)) }
+fn Trial.is_followed(self) -> Bool { @version.layers.original is :followed(_) }
+fn Trial.omits(self, key: Key) -> Bool { @version.layers.changes.get(key) is some(:omitted(_)) }
 
-fn set_up() -> Kitchen {
+fn set_up() -> Trial {
   put = [Name.a, :b, :c, :d, :nuts].map(name => Put {
     key: key_of(name),
     words: Words { text: name.name },
   })
 
   original = edits.apply(Recipe.blank(), Edits { put }, ann)
-  var kitchen = Kitchen { version: Recipe.blank().following(original.as_source()), original }
-  kitchen.bo_patches(Edits { remove: [key_of(:nuts)] })
-  kitchen
+  var trial = Trial { version: Recipe.blank().following(original.as_source()), original }
+  trial.bo_patches(Edits { remove: [key_of(:nuts)] })
+  trial
 }
 
-fn Kitchen.put(self, seen: Recipe, key: Key, wording: Wording, spot: Spot?) -> Put {
+fn Trial.put(self, seen: Recipe, key: Key, wording: Wording, spot: Spot?) -> Put {
   new = Words { text: "turn {@turn}" }
   words = match wording {
     :same => copy seen.line(key)?.words else copy @original.line(key)?.words else new
@@ -79,13 +79,13 @@ fn Where.spot(self) -> Spot? {
   }
 }
 
-fn Kitchen.expect_authors_order(self) {
+fn Trial.expect_authors_order(self) {
   if not @is_followed() { return }
   (mine, hers) = (order_of(@version).filter(key => not @placed.has(key)), order_of(@original))
   expect among(mine, hers) == among(hers, mine)
 }
 
-fn Kitchen.ann_patches(edit self, patch: Edits) {
+fn Trial.ann_patches(edit self, patch: Edits) {
   hers = order_of(@original)
   @original = edits.apply(@original, patch, ann) catch _ { return }
   if not @is_followed() { return }
@@ -96,7 +96,7 @@ fn Kitchen.ann_patches(edit self, patch: Edits) {
   @follow(moved: if is_reordered { patch.put.map(put => put.key) } else { [] })
 }
 
-fn Kitchen.follow(edit self, moved: [Key]) {
+fn Trial.follow(edit self, moved: [Key]) {
   (before, hers) = (order_of(@version), order_of(@original))
   were_hers = before.filter(key => @version.layers.original.line(key) is not none)
   @version = after_edit(@version, @original.as_source())
@@ -128,7 +128,7 @@ fn Kitchen.follow(edit self, moved: [Key]) {
 }
 
 // Each patch names one line.
-fn Kitchen.bo_patches(edit self, patch: Edits) {
+fn Trial.bo_patches(edit self, patch: Edits) {
   (was, before) = (copy @version, order_of(@version))
   @version = after_patch(@version, patch, bo) catch _ { return }
   after = order_of(@version)
@@ -181,7 +181,7 @@ fn Kitchen.bo_patches(edit self, patch: Edits) {
   if not has_gone_back { expect among(after, asked) == asked }
 }
 
-fn Kitchen.bo_removes(edit self, key: Key) {
+fn Trial.bo_removes(edit self, key: Key) {
   before = order_of(@version)
   next = copy before.first_where(other => previous(before, other) == some(key))
   was_placed = @placed.has(key)
@@ -195,7 +195,7 @@ fn Kitchen.bo_removes(edit self, key: Key) {
   }
 }
 
-fn Kitchen.play(edit self, action: Action) {
+fn Trial.play(edit self, action: Action) {
   @turn += 1
   hers = order_of(@original)
   match action {
@@ -238,15 +238,15 @@ fn Kitchen.play(edit self, action: Action) {
 }
 
 test "a version keeps to the rules of order, whatever either cook does" (actions: [Action; 40]) {
-  var kitchen = set_up()
-  for action in actions { kitchen.play(action) }
-  expect order_of(kitchen.version.after_loss(:deleted)) == order_of(kitchen.version)
+  var trial = set_up()
+  for action in actions { trial.play(action) }
+  expect order_of(trial.version.after_loss(:deleted)) == order_of(trial.version)
 }
 
 test "a line whose key is missing isn't taken along by two that go back elsewhere" {
-  var kitchen = set_up()
-  for name in [Name.a, :b, :c] { kitchen.play(:bo_rewords(name)) }
-  kitchen.play(:ann_removes([:a, :b, :c]))
-  kitchen.play(:ann_sends_in_order([:d, :a, :b]))
-  expect order_of(kitchen.version) == [Name.c, :d, :a, :b].map(name => key_of(name))
+  var trial = set_up()
+  for name in [Name.a, :b, :c] { trial.play(:bo_rewords(name)) }
+  trial.play(:ann_removes([:a, :b, :c]))
+  trial.play(:ann_sends_in_order([:d, :a, :b]))
+  expect order_of(trial.version) == [Name.c, :d, :a, :b].map(name => key_of(name))
 }

@@ -4,7 +4,9 @@ import sql
 import server/access_test { Customer }
 import server/scenarios
 import server/test_db
-import ./helpers { add_account, admin, borrow, fake_keys, mark_read, marks, with_server }
+import ./helpers {
+  add_account, add_recipe, admin, borrow, fake_keys, mark_read, marks, with_server,
+}
 import ./samples { bread, with_pecans }
 
 with scenarios
@@ -21,7 +23,7 @@ const cooks_choices: Sql = """
 fn set_up_cook(name: Str) -> Customer {
   (cook, moderator) = (add_account(name), add_account("{name}'s moderator", "moderator"))
   own_bread = bread.replace("Banana", name).replace(`"Bake."`, `"Bake.", "after": "top"`)
-  original = "/recipes/{cook.post("/recipes", own_bread).int_at("id")}"
+  original = add_recipe(cook, own_bread)
   expect cook.patch(original, own_bread.replace("wheat", name)).status() == 200
   version = borrow(cook, original, with_pecans)
   expect cook.patch(original, own_bread.replace("bread", "loaf").replace("wheat", "{name}'s"))

@@ -3,7 +3,7 @@ import keys
 import tasks
 import server/scenarios
 import ./helpers { add_account, add_bread, admin, borrow, fake_keys, text_of, titles, with_server }
-import ./samples { bread, bread_text, pecan_text, with_pecans, without_nuts }
+import ./samples { bread, bread_text, pecan_text, with_pecans, without_nuts_or_top }
 
 with scenarios
 
@@ -17,7 +17,7 @@ test "an author removes an ingredient just as a borrower starts to use it" {
     (removed, used) = simulate(
       only: [],
       () => tasks.all(
-        () => ann.patch(original, without_nuts).status(),
+        () => ann.patch(original, without_nuts_or_top).status(),
         () => bo.patch(version, `{"steps": [{"key": "toast", "text": "Toast {nuts}."}]}`).status(),
       ),
     )

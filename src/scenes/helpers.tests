@@ -19,6 +19,16 @@ pub fn fake_keys() -> FakeKeys {
 
 pub fn with_server(scene: fn()) { test_db.run(main.main, database.Migrations.steps, scene) }
 
+// Starts the server on a database that has these rows, and hasn't yet run the one migration whose
+// SQL has the words `from_before`, or any later one.
+pub fn with_upgrade(from_before: Str, old_rows: Sql, scene: fn()) {
+  steps = database.Migrations.steps
+  matches = steps.map(step => step.statement().opening().contains(from_before))
+  expect matches.count(is_match => is_match) == 1
+  first_new = matches.find(true) else panic("one matches")
+  test_db.run(main.main, steps[..first_new], inserts: [old_rows], scene)
+}
+
 pub fn run_sql(statement: sql.Statement) {
   with db.Pool = db.new_pool(), db.Db = test_db.of_scene() { _ = db.execute(statement) }
 }
@@ -37,9 +47,12 @@ pub fn add_account(name: Str, role: Str = "cook") -> TestClient {
   with_token(name, post_account(admin(), name, role).text_at("token"))
 }
 
-pub fn add_bread(author: TestClient) -> Text {
-  "/recipes/{author.post("/recipes", bread).int_at("id")}"
+// Returns its path.
+pub fn add_recipe(author: TestClient, recipe: Str) -> Text {
+  "/recipes/{author.post("/recipes", recipe).int_at("id")}"
 }
+
+pub fn add_bread(author: TestClient) -> Text { add_recipe(author, bread) }
 
 pub fn borrow(cook: TestClient, original: Str, changes: Str) -> Text {
   "/recipes/{cook.post("{original}/versions", changes).int_at("id")}"
@@ -49,6 +62,8 @@ pub fn borrow(cook: TestClient, original: Str, changes: Str) -> Text {
 pub fn putting(key: Str, amount: Str, name: Str) -> Text {
   "\{\"ingredients\": [\{\"key\": \"{key}\", \"amount\": \"{amount}\", \"name\": \"{name}\"}]}"
 }
+
+pub fn retitling(title: Str) -> Text { json.object().text("title", title).finish() }
 
 // Each line of a recipe as it's read, with its credit.
 pub fn text_of(reply: Reply) -> List<Text> {

@@ -628,7 +628,7 @@ fn Model.shown_item(self, who: Who, difference: Difference, mark: Str) -> ShownI
 // ## The test
 
 // `marks` has what each mark that's been shown stood for.
-data Kitchen {
+data Trial {
   cooks: List<TestClient>,
   paths: List<Text>,
   model: Model,
@@ -636,7 +636,7 @@ data Kitchen {
   marks: Map<Text, (Who, Difference)> = Map(),
 }
 
-fn set_up() -> Kitchen {
+fn set_up() -> Trial {
   put: List<Put> = [
     Put { key: "title", words: Words { text: "Rice" } },
     Put { key: "egg", words: Words { text: "eggs", amount: "2" } },
@@ -658,16 +658,16 @@ fn set_up() -> Kitchen {
   cooks = Who.all.map(who => add_account(who.name))
   original = "/recipes/{cooks[0].post("/recipes", Request { put }.body(first)).int_at("id")}"
   versions = cooks[1..].map(cook => borrow(cook, original, `{}`))
-  Kitchen { cooks, paths: [original] + versions, model }
+  Trial { cooks, paths: [original] + versions, model }
 }
 
-fn Kitchen.version_texts(self) -> List<List<Text>> {
+fn Trial.version_texts(self) -> List<List<Text>> {
   [1, 2].map(at => text_of(@cooks[at].get(@paths[at])))
 }
 
 // Sends one patch, and compares every recipe. The second edit is only added if it's to another
 // part, since the model takes a position from the lines that were last shown.
-fn Kitchen.send(edit self, who: Who, edit_made: Edit, second: Edit? = none) {
+fn Trial.send(edit self, who: Who, edit_made: Edit, second: Edit? = none) {
   if who == :ann and @model.status == :deleted { return }
   @turn += 1
   var request = @model.request_for(edit_made, who, @turn)
@@ -693,7 +693,7 @@ fn Kitchen.send(edit self, who: Who, edit_made: Edit, second: Edit? = none) {
   @compare()
 }
 
-fn Kitchen.compare(edit self) {
+fn Trial.compare(edit self) {
   for who in Who.all {
     if who != :ann or @model.status != :deleted {
       @model.expect_shown(who, @cooks[Int(who)].get(@paths[Int(who)]))
@@ -716,7 +716,7 @@ fn Kitchen.compare(edit self) {
   expect searched.int_at("items.size") == if @model.finds(:bo, "turn {@turn}") { 1 } else { 0 }
 }
 
-fn Kitchen.expect_news(edit self, who: Who, reply: Reply) {
+fn Trial.expect_news(edit self, who: Who, reply: Reply) {
   (items, expected) = (json.decode<ShownNews>(reply.body).items, @model.news(who))
   expect items.size == expected.size
   for at, item in items {
@@ -728,7 +728,7 @@ fn Kitchen.expect_news(edit self, who: Who, reply: Reply) {
 }
 
 // Sends every mark that anyone has ever been shown for some lines, which `bits` picks.
-fn Kitchen.mark_read(edit self, who: Who, bits: u8) {
+fn Trial.mark_read(edit self, who: Who, bits: u8) {
   if who == :ann { return }
   keys = all_keys.filter(key => all_keys.find(key) is some(at) and ((bits >> at) & 1) == 0)
   sent = @marks.filter((_, meaning) => keys.has(meaning.1.key)).keys()
@@ -743,7 +743,7 @@ fn Kitchen.mark_read(edit self, who: Who, bits: u8) {
   @compare()
 }
 
-fn Kitchen.play(edit self, action: Action) {
+fn Trial.play(edit self, action: Action) {
   match action {
     :by_author(edit_made) => @send(:ann, edit_made)
     :by_bo(edit_made) => @send(:bo, edit_made)
@@ -781,7 +781,7 @@ fn Kitchen.play(edit self, action: Action) {
   }
 }
 
-fn Kitchen.rename(edit self, omitted: Ingredient, other: Ingredient, step: Step, sequel: Sequel) {
+fn Trial.rename(edit self, omitted: Ingredient, other: Ingredient, step: Step, sequel: Sequel) {
   using_it = Edit.put_step(step, other, none, :new, :unsaid)
   @send(:bo, :remove_with_its_steps(omitted))
   @send(:ann, :put_ingredient(other, :named_like(omitted), :unsaid), using_it)
@@ -795,7 +795,7 @@ fn Kitchen.rename(edit self, omitted: Ingredient, other: Ingredient, step: Step,
   }
 }
 
-fn Kitchen.name_comes_back(
+fn Trial.name_comes_back(
   edit self,
   omitted: Ingredient,
   other: Ingredient,
@@ -824,7 +824,7 @@ fn Kitchen.name_comes_back(
   @rename(omitted, other, :mix, sequel)
 }
 
-fn Kitchen.let_in(
+fn Trial.let_in(
   edit self,
   omitted: Ingredient,
   other: Ingredient,
@@ -861,7 +861,7 @@ fn Kitchen.let_in(
   }
 }
 
-fn Kitchen.hide_or_show(edit self) {
+fn Trial.hide_or_show(edit self) {
   match @model.status {
     :shown => {
       before = @version_texts()
@@ -881,11 +881,11 @@ fn Kitchen.hide_or_show(edit self) {
 
 test "the model agrees when a borrower has filled the gap of an ingredient that they never saw" {
   with_server(() => {
-    var kitchen = set_up()
-    kitchen.play(:retype(:egg, :oil, :serve, :nothing))
-    kitchen.play(:clash(:oil, :mix))
-    kitchen.play(:strand_and_keep(:egg, :mix))
-    kitchen.play(:rename(:rice, :oil, :serve, :send_it(:as_in(:cy))))
+    var trial = set_up()
+    trial.play(:retype(:egg, :oil, :serve, :nothing))
+    trial.play(:clash(:oil, :mix))
+    trial.play(:strand_and_keep(:egg, :mix))
+    trial.play(:rename(:rice, :oil, :serve, :send_it(:as_in(:cy))))
   })
 }
 
@@ -893,9 +893,9 @@ test "the model agrees however an ingredient that was held back is let in" {
   (opening, is_new) = (each(Opening.all), each(false, true))
   afterthought = each(Afterthought.nothing, :removes_it, :gives_it(:named_like(:egg)))
   with_server(() => {
-    var kitchen = set_up()
-    if is_new { kitchen.play(:by_author(:remove_ingredient(:oil))) }
-    kitchen.play(:let_in(:egg, :oil, opening, afterthought))
+    var trial = set_up()
+    if is_new { trial.play(:by_author(:remove_ingredient(:oil))) }
+    trial.play(:let_in(:egg, :oil, opening, afterthought))
   })
 }
 
@@ -907,19 +907,18 @@ test "the server agrees with a model that keeps complete copies" (
 ) {
   set_time_limit(5m)
   with_server(() => {
-    var kitchen = set_up()
-    for action in actions { kitchen.play(action) }
-    if kitchen.model.status == :shown {
+    var trial = set_up()
+    for action in actions { trial.play(action) }
+    if trial.model.status == :shown {
       expect test_db.rows("select 1 from unread").size
-        == kitchen.model.news(:bo).size + kitchen.model.news(:cy).size
+        == trial.model.news(:bo).size + trial.model.news(:cy).size
     }
 
-    before = kitchen.version_texts()
-    expect kitchen.cooks[0].delete(kitchen.paths[0]).status() == 204
-      and kitchen.version_texts() == before
-    kitchen.model.status = :deleted
-    for edit version in kitchen.model.recipes { version.forget_omissions() }
-    kitchen.compare()
-    for action in afterward { kitchen.play(action) }
+    before = trial.version_texts()
+    expect trial.cooks[0].delete(trial.paths[0]).status() == 204 and trial.version_texts() == before
+    trial.model.status = :deleted
+    for edit version in trial.model.recipes { version.forget_omissions() }
+    trial.compare()
+    for action in afterward { trial.play(action) }
   })
 }

@@ -1,23 +1,21 @@
 // A borrower gets news of what the author has changed.
-import json
 import keys
 import sql
 import tasks
-import server/db { Schema }
 import server/scenarios { Reply, TestClient, kill, start }
 import server/test_db
-import ../database
 import ./helpers {
-  add_account, add_bread, admin, borrow, fake_keys, mark_read, marks, putting, text_of, told,
-  with_server,
+  add_account, add_bread, add_recipe, admin, borrow, fake_keys, mark_read, marks, putting,
+  retitling, told, with_server, with_upgrade,
 }
-import ../main
+import ./kitchen { Kitchen }
+import ./samples { without_nuts_or_fold }
 
 with scenarios
 
 with Keys, keys.KeyChecks = fake_keys()
 
-const loaf: Str = `
+const sweet_loaf: Str = `
   {"title": "Loaf",
   "ingredients": [
     {"key": "fruit", "name": "bananas", "amount": "3"},
@@ -42,30 +40,14 @@ const doubled_news: List<Text> = [
   "sugar: 150 g sugar > 300 g sugar, own",
 ]
 
-const without_nuts: Str = `{"remove": {"ingredients": ["nuts"], "steps": ["fold"]}}`
-
-// Ann wrote the loaf, and Bo has a version of it with less sugar.
-data Kitchen { ann: TestClient, bo: TestClient, original: Text, version: Text }
-
-fn set_up() -> Kitchen {
-  (ann, bo) = (add_account("Ann"), add_account("Bo"))
-  original = "/recipes/{ann.post("/recipes", loaf).int_at("id")}"
-  Kitchen { ann, bo, original, version: borrow(bo, original, putting("sugar", "100 g", "sugar")) }
-}
+// Bo's version has less sugar.
+fn set_up() -> Kitchen { Kitchen(sweet_loaf, putting("sugar", "100 g", "sugar")) }
 
 fn set_up_doubled() -> Kitchen {
   kitchen = set_up()
   kitchen.ann_sends(doubling)
   kitchen
 }
-
-fn Kitchen.ann_sends(self, patch: Str) { expect @ann.patch(@original, patch).status() == 200 }
-fn Kitchen.bo_sends(self, patch: Str) { expect @bo.patch(@version, patch).status() == 200 }
-fn Kitchen.hide(self) { expect admin().put("{@original}/hidden", "").status() == 204 }
-fn Kitchen.show(self) { expect admin().delete("{@original}/hidden").status() == 204 }
-fn Kitchen.news(self) -> Reply { @bo.get("{@version}/news") }
-fn Kitchen.bo_marks(self, sent: List<Text>) -> Reply { mark_read(@bo, @version, sent) }
-fn Kitchen.text(self) -> List<Text> { text_of(@bo.get(@version)) }
 
 fn rows_stored() -> Int { test_db.rows("select 1 from unread").size }
 
@@ -110,7 +92,7 @@ test "an edit that's undone or a move isn't news, and nothing is kept for it" {
 test "a patch to the version changes an item's outcome, but not its mark" {
   with_server(() => {
     kitchen = set_up()
-    kitchen.bo_sends(without_nuts)
+    kitchen.bo_sends(without_nuts_or_fold)
     kitchen.ann_sends(`
       {"remove": {"ingredients": ["nuts"], "steps": ["fold"]},
        "ingredients": [{"key": "walnuts", "name": "Walnuts", "amount": "80 g"}],
@@ -145,7 +127,7 @@ test "an ingredient's item names the borrower's steps that use it, even once it'
     expect told(kitchen.news()) == ["nuts: 80 g walnuts > 80 g chocolate chips, followed"]
     expect kitchen.news().json_at("items.0.my_steps") == `["toast"]`
 
-    kitchen.ann_sends(without_nuts)
+    kitchen.ann_sends(without_nuts_or_fold)
     expect told(kitchen.news())
       == ["nuts: 80 g walnuts > nothing, copied", `fold: Fold in the {nuts}. > nothing, followed`]
     expect kitchen.news().json_at("items.0.my_steps") == `["toast"]`
@@ -189,8 +171,8 @@ test "words that mean something to the database are only words" {
 test "what happens to one original isn't news of another" {
   with_server(() => {
     kitchen = set_up_doubled()
-    other = "/recipes/{kitchen.ann.post("/recipes", loaf).int_at("id")}"
-    for patch in [doubling, loaf, without_nuts] {
+    other = add_recipe(kitchen.ann, sweet_loaf)
+    for patch in [doubling, sweet_loaf, without_nuts_or_fold] {
       expect kitchen.ann.patch(other, patch).status() == 200
     }
 
@@ -225,7 +207,7 @@ fn Kitchen.catch_up(self) { expect told(@bo_marks(marks(@news()))).is_empty() }
 // Bo has left out the nuts, and read that Ann's topping is held back.
 fn set_up_held_back() -> Kitchen {
   kitchen = set_up()
-  kitchen.bo_sends(without_nuts)
+  kitchen.bo_sends(without_nuts_or_fold)
   kitchen.ann_sends(topping)
   expect told(kitchen.news())[0] == "top: nothing > walnuts, held_back"
   kitchen.catch_up()
@@ -257,10 +239,11 @@ test "walnuts that a substitute lets in are news, even if it was sent while the 
 test "walnuts are news even if the substitute is sent just as the original is hidden" {
   with_server(() => {
     kitchen = set_up_held_back()
-    _ = simulate(
+    (_, sent) = simulate(
       only: [],
-      () => tasks.all(() => kitchen.hide(), () => kitchen.bo_sends(with_seeds)),
+      () => tasks.all(() => kitchen.hide(), () => kitchen.bo.patch(kitchen.version, with_seeds)),
     )
+    expect sent.status() == 200
     kitchen.show()
     expect told(kitchen.news()) == walnuts_arrive
   })
@@ -285,7 +268,7 @@ test "an arrival stays news if the author then goes back to words that were read
   )
   with_server(() => {
     kitchen = set_up()
-    kitchen.bo_sends(without_nuts)
+    kitchen.bo_sends(without_nuts_or_fold)
     kitchen.ann_sends(putting("top", "50 g", "walnuts"))
     kitchen.catch_up()
     kitchen.ann_sends(putting("top", "60 g", "walnuts"))
@@ -315,7 +298,7 @@ test "walnuts that are let in while the author has removed them are news when sh
 test "a slip that's held back and then undone isn't news" {
   with_server(() => {
     kitchen = set_up()
-    kitchen.bo_sends(without_nuts)
+    kitchen.bo_sends(without_nuts_or_fold)
     for name in ["walnuts", "bananas"] { kitchen.ann_sends(putting("fruit", "3", name)) }
     expect told(kitchen.news()).is_empty() and rows_stored() == 0
   })
@@ -408,7 +391,7 @@ test "a version and a list count its news, while its original is followed" {
     kitchen.expect_count(0)
     kitchen.show()
     kitchen.expect_count(3)
-    expect kitchen.ann.delete(kitchen.original).status() == 204
+    kitchen.ann_deletes()
     kitchen.expect_count(0)
   })
 }
@@ -450,7 +433,7 @@ test "a hidden original has no news until it's shown again, and a deleted one ha
     ]
 
     before = kitchen.text()
-    expect kitchen.ann.delete(kitchen.original).status() == 204
+    kitchen.ann_deletes()
     expect told(kitchen.news()).is_empty() and kitchen.text() == before and rows_stored() == 0
   })
 }
@@ -541,11 +524,11 @@ const old_rows: Sql = """
   """
 
 fn retitle(id: Int, title: Str) {
-  expect admin().patch("/recipes/{id}", json.object().text("title", title).finish()).status() == 200
+  expect admin().patch("/recipes/{id}", retitling(title)).status() == 200
 }
 
 test "a stored version starts with no news, and not until its original is shown" {
-  test_db.run(main.main, database.Migrations.steps[..9], inserts: [old_rows], () => {
+  with_upgrade(from_before: "create table unread", old_rows, () => {
     expect told(admin().get("/recipes/3/news")).is_empty()
     retitle(1, "Two loaves")
     expect told(admin().get("/recipes/3/news")) == ["title: Loaf > Two loaves, followed"]
@@ -577,7 +560,7 @@ const old_hidden_rows: Sql = """
   """
 
 test "what was held back of an original that was stored as hidden is news when it arrives" {
-  test_db.run(main.main, database.Migrations.steps[..11], inserts: [old_hidden_rows], () => {
+  with_upgrade(from_before: "add column is_placed", old_hidden_rows, () => {
     expect admin().patch("/recipes/2", with_seeds).status() == 200
     expect admin().delete("/recipes/1/hidden").status() == 204
     expect told(admin().get("/recipes/2/news"))

@@ -1,18 +1,17 @@
 // An ingredient that a borrower leaves out stays out, under its key and under its name.
 import keys
 import sql
-import server/db { Schema }
 import server/scenarios { Reply, TestClient, kill, start }
 import server/test_db
-import ../database
-import ./helpers { add_account, admin, borrow, fake_keys, putting, text_of, with_server }
-import ../main
+import ./helpers { add_account, borrow, fake_keys, putting, text_of, with_server, with_upgrade }
+import ./kitchen { Kitchen }
+import ./samples { without_nuts_or_fold }
 
 with scenarios
 
 with Keys, keys.KeyChecks = fake_keys()
 
-const loaf: Str = `
+const seeded_loaf: Str = `
   {"title": "Loaf",
   "ingredients": [
     {"key": "fruit", "name": "bananas", "amount": "3"},
@@ -23,8 +22,6 @@ const loaf: Str = `
     {"key": "fold", "text": "Fold in the {nuts}."},
     {"key": "bake", "text": "Top with {seeds}, and bake."}]}
   `
-
-const without_nuts: Str = `{"remove": {"ingredients": ["nuts"], "steps": ["fold"]}}`
 
 const retyped: Str = `
   {"remove": {"ingredients": ["nuts"], "steps": ["fold"]},
@@ -50,28 +47,7 @@ const retyped_text: List<Text> = [
   "Top with sesame, and bake. (Ann)",
 ]
 
-// Ann wrote the loaf, and Bo has a version of it.
-data Kitchen { ann: TestClient, bo: TestClient, original: Text, version: Text }
-
-fn set_up(bos_changes: Str = without_nuts) -> Kitchen {
-  (ann, bo) = (add_account("Ann"), add_account("Bo"))
-  original = "/recipes/{ann.post("/recipes", loaf).int_at("id")}"
-  Kitchen { ann, bo, original, version: borrow(bo, original, bos_changes) }
-}
-
-fn Kitchen.read(self) -> Reply { @bo.get(@version) }
-
-// These two return Bo's version as it is after the patch.
-fn Kitchen.ann_sends(self, patch: Str) -> Reply {
-  expect @ann.patch(@original, patch).status() == 200
-  @read()
-}
-
-fn Kitchen.bo_sends(self, patch: Str) -> Reply {
-  reply = @bo.patch(@version, patch)
-  expect reply.status() == 200 and @read().body == reply.body
-  reply
-}
+fn set_up(bos_changes: Str = without_nuts_or_fold) -> Kitchen { Kitchen(seeded_loaf, bos_changes) }
 
 // The ingredients and the steps that are held back.
 fn held(version: Reply) -> (Text, Text) {
@@ -91,7 +67,11 @@ fn sources(version: Reply, lines: [Str]) -> List<Text> {
 
 test "an ingredient that's left out doesn't come back under another key" {
   patch = each(copy retyped, putting("seeds", "2 tbsp", "walnuts"))
-  with_server(() => { expect text_of(set_up().ann_sends(patch)) == nutless_text })
+  with_server(() => {
+    kitchen = set_up()
+    kitchen.ann_sends(patch)
+    expect kitchen.text() == nutless_text
+  })
 }
 
 test "a retyped ingredient is held back with its step, but only from whoever left it out" {
@@ -100,13 +80,14 @@ test "a retyped ingredient is held back with its step, but only from whoever lef
     (kitchen, cy) = (set_up(), add_account("Cy"))
     unchanged = borrow(cy, kitchen.original, `{}`)
     if not is_one_patch {
-      _ = kitchen.ann_sends(without_nuts)
+      kitchen.ann_sends(without_nuts_or_fold)
       kill()
       _ = start([])
     }
 
     additions = retyped.replace(`"remove": {"ingredients": ["nuts"], "steps": ["fold"]},`, "")
-    shown = kitchen.ann_sends(if is_one_patch { retyped } else { additions })
+    kitchen.ann_sends(if is_one_patch { retyped } else { additions })
+    shown = kitchen.read()
     expect text_of(shown) == nutless_text and held(shown) == walnuts_and_stir
     expect text_of(cy.get(unchanged)) == retyped_text and held(cy.get(unchanged)) == nothing
   })
@@ -115,15 +96,18 @@ test "a retyped ingredient is held back with its step, but only from whoever lef
 test "a renamed ingredient stays as a copy, until its name no longer matches" {
   with_server(() => {
     kitchen = set_up()
-    shown = kitchen.ann_sends(putting("seeds", "2 tbsp", "walnuts"))
+    kitchen.ann_sends(putting("seeds", "2 tbsp", "walnuts"))
+    shown = kitchen.read()
     expect text_of(shown) == nutless_text
     expect sources(shown, ["ingredients.1", "steps.1"]) == ["copied", "inherited"]
     expect held(shown) == (`[{"key":"seeds","like":["nuts"]}]`, "[]")
 
-    reworded = kitchen.ann_sends(`{"steps": [{"key": "bake", "text": "Add {seeds}."}]}`)
+    kitchen.ann_sends(`{"steps": [{"key": "bake", "text": "Add {seeds}."}]}`)
+    reworded = kitchen.read()
     expect reworded.text_at("steps.1.reads") == "Add sesame."
 
-    mended = kitchen.ann_sends(putting("seeds", "2 tbsp", "poppy seeds"))
+    kitchen.ann_sends(putting("seeds", "2 tbsp", "poppy seeds"))
+    mended = kitchen.read()
     expect text_of(mended)[2] == "2 tbsp poppy seeds (Ann)" and held(mended) == nothing
     expect sources(mended, ["ingredients.1"]) == ["inherited"]
   })
@@ -132,8 +116,9 @@ test "a renamed ingredient stays as a copy, until its name no longer matches" {
 test "an ingredient that the author removes is no longer held back" {
   with_server(() => {
     kitchen = set_up()
-    _ = kitchen.ann_sends(retyped)
-    shown = kitchen.ann_sends(`{"remove": {"ingredients": ["walnuts"], "steps": ["stir"]}}`)
+    kitchen.ann_sends(retyped)
+    kitchen.ann_sends(`{"remove": {"ingredients": ["walnuts"], "steps": ["stir"]}}`)
+    shown = kitchen.read()
     expect text_of(shown) == nutless_text and held(shown) == nothing
   })
 }
@@ -141,10 +126,12 @@ test "an ingredient that the author removes is no longer held back" {
 test "a line that already has the name stays, and follows the author" {
   with_server(() => {
     kitchen = set_up(`{}`)
-    _ = kitchen.ann_sends(putting("topping", "20 g", "walnuts"))
-    expect text_of(kitchen.bo_sends(without_nuts))[3] == "20 g walnuts (Ann)"
+    kitchen.ann_sends(putting("topping", "20 g", "walnuts"))
+    kitchen.bo_sends(without_nuts_or_fold)
+    expect kitchen.text()[3] == "20 g walnuts (Ann)"
     for name in ["walnuts", "WALNUTS"] {
-      shown = kitchen.ann_sends(putting("topping", "30 g", name))
+      kitchen.ann_sends(putting("topping", "30 g", name))
+      shown = kitchen.read()
       expect text_of(shown)[3] == "30 g {name} (Ann)" and held(shown) == nothing
     }
   })
@@ -153,29 +140,32 @@ test "a line that already has the name stays, and follows the author" {
 test "showing an original again counts as an edit, and only a followed one has lines held back" {
   with_server(() => {
     kitchen = set_up()
-    expect admin().put("{kitchen.original}/hidden", "").status() == 204
-    hidden = kitchen.ann_sends(retyped)
+    kitchen.hide()
+    kitchen.ann_sends(retyped)
+    hidden = kitchen.read()
     expect text_of(hidden) == nutless_text and held(hidden) == nothing
 
-    expect admin().delete("{kitchen.original}/hidden").status() == 204
-    expect text_of(kitchen.read()) == nutless_text and held(kitchen.read()) == walnuts_and_stir
+    kitchen.show()
+    expect kitchen.text() == nutless_text and held(kitchen.read()) == walnuts_and_stir
 
-    expect kitchen.ann.delete(kitchen.original).status() == 204
-    expect text_of(kitchen.read()) == nutless_text and held(kitchen.read()) == nothing
+    kitchen.ann_deletes()
+    expect kitchen.text() == nutless_text and held(kitchen.read()) == nothing
   })
 }
 
 test "names match apart from case and spaces at either end, and in no other way" {
   with_server(() => {
     kitchen = set_up()
-    _ = kitchen.ann_sends(putting("cream", "1 cup", " Crème fraîche"))
-    _ = kitchen.bo_sends(`{"remove": {"ingredients": ["cream"]}}`)
+    kitchen.ann_sends(putting("cream", "1 cup", " Crème fraîche"))
+    kitchen.bo_sends(`{"remove": {"ingredients": ["cream"]}}`)
     for name in ["  wALNUTS ", "walnuts\u{a0}", "CRÈME FRAÎCHE", "cre\u{300}me fraîche"] {
-      expect text_of(kitchen.ann_sends(putting("extra", "20 g", name))) == nutless_text
+      kitchen.ann_sends(putting("extra", "20 g", name))
+      expect kitchen.text() == nutless_text
     }
 
     for name in ["chopped walnuts", "walnut", "nuts", "creme fraiche", "crème  fraîche"] {
-      shown = kitchen.ann_sends(putting("extra", "20 g", name))
+      kitchen.ann_sends(putting("extra", "20 g", name))
+      shown = kitchen.read()
       expect text_of(shown)[3] == "20 g {name} (Ann)" and held(shown) == nothing
     }
   })
@@ -188,8 +178,9 @@ fn reverting(key: Str) -> Text { `{"revert": {"ingredients": ["KEY"]}}`.replace(
 test "ending the omission frees what it held back" {
   with_server(() => {
     kitchen = set_up()
-    _ = kitchen.ann_sends(retyped)
-    shown = kitchen.bo_sends(reverting("nuts"))
+    kitchen.ann_sends(retyped)
+    kitchen.bo_sends(reverting("nuts"))
+    shown = kitchen.read()
     expect text_of(shown) == retyped_text and held(shown) == nothing
     expect sources(shown, ["ingredients.2", "steps.1"]) == ["inherited", "inherited"]
   })
@@ -198,11 +189,12 @@ test "ending the omission frees what it held back" {
 test "a step may use an ingredient that the same patch frees" {
   with_server(() => {
     kitchen = set_up()
-    _ = kitchen.ann_sends(retyped)
-    shown = kitchen.bo_sends(`
+    kitchen.ann_sends(retyped)
+    kitchen.bo_sends(`
       {"revert": {"ingredients": ["nuts"]},
        "steps": [{"key": "toast", "text": "Toast the {walnuts}."}]}
       `)
+    shown = kitchen.read()
     expect text_of(shown) == retyped_text + ["Toast the Walnuts. (Bo)"] and held(shown) == nothing
   })
 }
@@ -210,25 +202,31 @@ test "a step may use an ingredient that the same patch frees" {
 test "an ingredient is held back while any omission has its name" {
   with_server(() => {
     kitchen = set_up()
-    _ = kitchen.ann_sends(putting("extra", "20 g", "WALNUTS"))
-    expect held(kitchen.bo_sends(`{"remove": {"ingredients": ["extra"]}}`)) == nothing
-    expect held(kitchen.ann_sends(retyped)).0 == `[{"key":"walnuts","like":["extra","nuts"]}]`
-    expect held(kitchen.bo_sends(reverting("nuts"))).0 == `[{"key":"walnuts","like":["extra"]}]`
+    kitchen.ann_sends(putting("extra", "20 g", "WALNUTS"))
+    kitchen.bo_sends(`{"remove": {"ingredients": ["extra"]}}`)
+    expect held(kitchen.read()) == nothing
+    kitchen.ann_sends(retyped)
+    expect held(kitchen.read()).0 == `[{"key":"walnuts","like":["extra","nuts"]}]`
+    kitchen.bo_sends(reverting("nuts"))
+    expect held(kitchen.read()).0 == `[{"key":"walnuts","like":["extra"]}]`
   })
 }
 
 test "reverting an ingredient that's held back takes the author's line, and just that one" {
   with_server(() => {
     kitchen = set_up()
-    _ = kitchen.ann_sends(retyped)
-    shown = kitchen.bo_sends(reverting("walnuts"))
+    kitchen.ann_sends(retyped)
+    kitchen.bo_sends(reverting("walnuts"))
+    shown = kitchen.read()
     expect text_of(shown) == retyped_text and held(shown) == nothing
     expect sources(shown, ["ingredients.2", "steps.1"]) == ["inherited", "inherited"]
     expect shown.json_at("borrowed.omitted_ingredients") == `["nuts"]`
 
-    more = text_of(kitchen.ann_sends(putting("walnuts", "100 g", "Walnuts")))
+    kitchen.ann_sends(putting("walnuts", "100 g", "Walnuts"))
+    more = kitchen.text()
     expect more[3] == "100 g Walnuts (Ann)"
-    topped = kitchen.ann_sends(putting("topping", "20 g", "walnuts"))
+    kitchen.ann_sends(putting("topping", "20 g", "walnuts"))
+    topped = kitchen.read()
     expect text_of(topped) == more and held(topped) == (`[{"key":"topping","like":["nuts"]}]`, "[]")
   })
 }
@@ -236,14 +234,15 @@ test "reverting an ingredient that's held back takes the author's line, and just
 test "a step can only use an ingredient that's held back once the borrower has put one" {
   with_server(() => {
     kitchen = set_up()
-    _ = kitchen.ann_sends(retyped)
+    kitchen.ann_sends(retyped)
     refused = kitchen.bo.patch(
       kitchen.version,
       `{"steps": [{"key": "toast", "text": "Toast the {walnuts}."}]}`,
     )
     expect refused.status() == 409 and refused.text_at("code") == "missing_ingredient"
 
-    shown = kitchen.bo_sends(putting("walnuts", "80 g", "oats"))
+    kitchen.bo_sends(putting("walnuts", "80 g", "oats"))
+    shown = kitchen.read()
     expect text_of(shown)[3] == "80 g oats (Bo)" and text_of(shown)[5] == "Stir in the oats. (Ann)"
     expect sources(shown, ["ingredients.2", "steps.1"]) == ["own", "inherited"]
     expect held(shown) == nothing
@@ -258,8 +257,9 @@ test "reverting a copy or sending any line under its key ends the holding back" 
   )
   with_server(() => {
     kitchen = set_up()
-    _ = kitchen.ann_sends(putting("seeds", "2 tbsp", "walnuts"))
-    shown = kitchen.bo_sends(patch)
+    kitchen.ann_sends(putting("seeds", "2 tbsp", "walnuts"))
+    kitchen.bo_sends(patch)
+    shown = kitchen.read()
     expect text_of(shown)[2] == reads and shown.text_at("ingredients.1.source") == source
     expect held(shown) == nothing
   })
@@ -278,25 +278,22 @@ const cake: Str = `
 const undusted_text: List<Text> = ["Cake (Ann)", "150 g sugar (Ann)", "Mix in the sugar (Ann)"]
 const without_dust: Str = `{"remove": {"ingredients": ["dust"]}}`
 
-fn set_up_cake() -> Kitchen {
-  (ann, bo) = (add_account("Ann"), add_account("Bo"))
-  original = "/recipes/{ann.post("/recipes", cake).int_at("id")}"
-  Kitchen { ann, bo, original, version: borrow(bo, original, without_dust) }
-}
-
 test "an author's slip that's undone leaves the version as it was" {
   slip = each(
     putting("batter", "150 g", "salt"),
     `{"remove": {"ingredients": ["batter"], "steps": ["mix"]}}`,
   )
   with_server(() => {
-    kitchen = set_up_cake()
-    expect text_of(kitchen.ann_sends(slip)) != undusted_text
-    shown = kitchen.ann_sends(cake)
+    kitchen = Kitchen(cake, without_dust)
+    kitchen.ann_sends(slip)
+    expect kitchen.text() != undusted_text
+    kitchen.ann_sends(cake)
+    shown = kitchen.read()
     expect text_of(shown) == undusted_text and sources(shown, ["ingredients.0"]) == ["inherited"]
     expect held(shown) == nothing and shown.int_at("borrowed.news") == 0
 
-    glazed = kitchen.ann_sends(putting("glaze", "20 g", "sugar"))
+    kitchen.ann_sends(putting("glaze", "20 g", "sugar"))
+    glazed = kitchen.read()
     expect text_of(glazed) == undusted_text
       and held(glazed).0 == `[{"key":"glaze","like":["dust"]}]`
   })
@@ -304,15 +301,17 @@ test "an author's slip that's undone leaves the version as it was" {
 
 test "a name is familiar only for as long as it's left out" {
   with_server(() => {
-    kitchen = set_up_cake()
-    _ = kitchen.ann_sends(putting("batter", "150 g", "honey"))
+    kitchen = Kitchen(cake, without_dust)
+    kitchen.ann_sends(putting("batter", "150 g", "honey"))
     expect test_db.rows("select 1 from familiar").size == 1
-    _ = (kitchen.bo_sends(reverting("dust")), kitchen.bo_sends(without_dust))
-    expect held(kitchen.ann_sends(cake)).0 == `[{"key":"batter","like":["dust"]}]`
+    kitchen.bo_sends(reverting("dust"))
+    kitchen.bo_sends(without_dust)
+    kitchen.ann_sends(cake)
+    expect held(kitchen.read()).0 == `[{"key":"batter","like":["dust"]}]`
 
-    _ = kitchen.bo_sends(reverting("batter"))
-    _ = kitchen.ann_sends(putting("batter", "150 g", "honey"))
-    expect kitchen.ann.delete(kitchen.original).status() == 204
+    kitchen.bo_sends(reverting("batter"))
+    kitchen.ann_sends(putting("batter", "150 g", "honey"))
+    kitchen.ann_deletes()
     expect test_db.rows("select 1 from familiar").is_empty()
   })
 }
@@ -321,10 +320,12 @@ test "a name that grows as it's compared can be familiar too" {
   name = "\u{fdfa}".repeat(66)
   with_server(() => {
     kitchen = set_up(`{}`)
-    for key in ["one", "two"] { _ = kitchen.ann_sends(putting(key, "1", name)) }
-    before = text_of(kitchen.bo_sends(`{"remove": {"ingredients": ["one"]}}`))
-    _ = kitchen.ann_sends(putting("two", "1", "salt"))
-    expect text_of(kitchen.ann_sends(putting("two", "1", name))) == before
+    for key in ["one", "two"] { kitchen.ann_sends(putting(key, "1", name)) }
+    kitchen.bo_sends(`{"remove": {"ingredients": ["one"]}}`)
+    before = kitchen.text()
+    kitchen.ann_sends(putting("two", "1", "salt"))
+    kitchen.ann_sends(putting("two", "1", name))
+    expect kitchen.text() == before
   })
 }
 
@@ -345,7 +346,7 @@ const old_rows: Sql = """
   """
 
 test "a stored omission takes the name that its original has under that key, if any" {
-  test_db.run(main.main, database.Migrations.steps[..7], inserts: [old_rows], () => {
+  with_upgrade(from_before: "add column omitted_name", old_rows, () => {
     named = test_db.rows("""
       select concat_ws(' ', recipe_id, part, name, omitted_name) from line
       where state = 'omitted' order by 1

@@ -2,12 +2,9 @@
 import json
 import keys
 import sql
-import server/db { Schema }
-import server/scenarios { Reply, TestClient }
-import server/test_db
-import ../database
-import ./helpers { add_account, admin, borrow, fake_keys, told, with_server }
-import ../main
+import server/scenarios
+import ./helpers { admin, fake_keys, told, with_server, with_upgrade }
+import ./kitchen { Kitchen }
 
 with scenarios
 
@@ -39,37 +36,9 @@ fn removing(keys: List<Text>) -> Text {
   json.object().object("remove", json.object().put("steps", keys)).finish()
 }
 
-// Ann wrote some steps, and Bo has a version of them.
-data Kitchen { ann: TestClient, bo: TestClient, original: Text, version: Text }
-
-fn set_up(texts: [Str]) -> Kitchen {
-  (ann, bo) = (add_account("Ann"), add_account("Bo"))
-  new = `{"title": "Cake", "ingredients": [{"key": "nuts", "name": "walnuts"}], "steps": [STEPS]}`.replace(
-    "STEPS",
-    texts.map(text => step(text)).join(","),
-  )
-  original = "/recipes/{ann.post("/recipes", new).int_at("id")}"
-  Kitchen { ann, bo, original, version: borrow(bo, original, `{}`) }
-}
-
-fn Kitchen.read(self) -> Reply { @bo.get(@version) }
-fn Kitchen.news(self) -> List<Text> { told(@bo.get("{@version}/news")) }
-
-fn Kitchen.steps(self) -> Text {
-  doc = json.parse(@read().body)
-  doc.at("steps").items().map(each => each.at("text").text()).join(", ")
-}
-
-// These two return Bo's steps as they are after the patch.
-fn Kitchen.ann_sends(self, patch: Str) -> Text {
-  expect @ann.patch(@original, patch).status() == 200
-  @steps()
-}
-
-fn Kitchen.bo_sends(self, patch: Str) -> Text {
-  reply = @bo.patch(@version, patch)
-  expect reply.status() == 200 and @read().body == reply.body
-  @steps()
+fn set_up(steps: [Str]) -> Kitchen {
+  cake = `{"title": "Cake", "ingredients": [{"key": "nuts", "name": "walnuts"}], "steps": [STEPS]}`
+  Kitchen(cake.replace("STEPS", steps.map(text => step(text)).join(",")))
 }
 
 // ## What the author does
@@ -77,36 +46,43 @@ fn Kitchen.bo_sends(self, patch: Str) -> Text {
 test "a reworded step stands where the author has it, however she moves her steps" {
   with_server(() => {
     kitchen = set_up(["Ice", "Mix", "Bake", "Cool"])
-    _ = kitchen.bo_sends(sending([step("Bake longer")]))
-    expect kitchen.ann_sends(in_order(["Mix", "Bake", "Cool", "Ice"]))
-      == "Mix, Bake longer, Cool, Ice"
-    expect kitchen.news().is_empty()
-    expect kitchen.ann_sends(sending([step_after("Bake", "cool")])) == "Mix, Cool, Bake longer, Ice"
-    expect kitchen.ann_sends(sending([step_after("Cool", "bake")])) == "Mix, Bake longer, Cool, Ice"
+    kitchen.bo_sends(sending([step("Bake longer")]))
+    kitchen.ann_sends(in_order(["Mix", "Bake", "Cool", "Ice"]))
+    expect kitchen.steps() == "Mix, Bake longer, Cool, Ice"
+    expect told(kitchen.news()).is_empty()
+    kitchen.ann_sends(sending([step_after("Bake", "cool")]))
+    expect kitchen.steps() == "Mix, Cool, Bake longer, Ice"
+    kitchen.ann_sends(sending([step_after("Cool", "bake")]))
+    expect kitchen.steps() == "Mix, Bake longer, Cool, Ice"
   })
 }
 
 test "a borrower's steps go back when the author puts back those that she removed" {
   with_server(() => {
     kitchen = set_up(["Heat", "Mix", "Bake", "Cool"])
-    _ = kitchen.bo_sends(sending([step("Bake longer"), step_after("Add nuts", "mix")]))
-    expect kitchen.ann_sends(removing(["heat", "mix", "bake"])) == "Add nuts, Bake longer, Cool"
-    expect kitchen.ann_sends(in_order(["Heat", "Mix", "Bake"]))
-      == "Heat, Mix, Add nuts, Bake longer, Cool"
-    expect kitchen.news().is_empty()
+    kitchen.bo_sends(sending([step("Bake longer"), step_after("Add nuts", "mix")]))
+    kitchen.ann_sends(removing(["heat", "mix", "bake"]))
+    expect kitchen.steps() == "Add nuts, Bake longer, Cool"
+    kitchen.ann_sends(in_order(["Heat", "Mix", "Bake"]))
+    expect kitchen.steps() == "Heat, Mix, Add nuts, Bake longer, Cool"
+    expect told(kitchen.news()).is_empty()
 
-    moved = kitchen.ann_sends(sending([step_after("Mix", none)]))
+    kitchen.ann_sends(sending([step_after("Mix", none)]))
+    moved = kitchen.steps()
     expect moved == "Mix, Add nuts, Heat, Bake longer, Cool"
-    expect kitchen.ann.delete(kitchen.original).status() == 204 and kitchen.steps() == moved
+    kitchen.ann_deletes()
+    expect kitchen.steps() == moved
   })
 }
 
 test "a copy of a step that's held back moves with the author's" {
   with_server(() => {
     kitchen = set_up(["Ice", "Mix", "Bake"])
-    _ = kitchen.bo_sends(`{"remove": {"ingredients": ["nuts"]}}`)
-    expect kitchen.ann_sends(sending([step(`Ice, with {nuts}`)])) == "Ice, Mix, Bake"
-    expect kitchen.ann_sends(sending([step_after(`Ice, with {nuts}`, "bake")])) == "Mix, Bake, Ice"
+    kitchen.bo_sends(`{"remove": {"ingredients": ["nuts"]}}`)
+    kitchen.ann_sends(sending([step(`Ice, with {nuts}`)]))
+    expect kitchen.steps() == "Ice, Mix, Bake"
+    kitchen.ann_sends(sending([step_after(`Ice, with {nuts}`, "bake")]))
+    expect kitchen.steps() == "Mix, Bake, Ice"
     expect kitchen.read().json_at("borrowed.held_back") == `[{"key":"ice","needs":["nuts"]}]`
   })
 }
@@ -114,20 +90,20 @@ test "a copy of a step that's held back moves with the author's" {
 test "a step that's added stays right after the one that it followed, or first" {
   with_server(() => {
     kitchen = set_up(["Mix", "Bake"])
-    _ = kitchen.bo_sends(sending([step_after("Grease", none), step("Slice")]))
-    expect kitchen.ann_sends(sending([step_after("Heat", none), step("Cool")]))
-      == "Grease, Heat, Mix, Bake, Slice, Cool"
+    kitchen.bo_sends(sending([step_after("Grease", none), step("Slice")]))
+    kitchen.ann_sends(sending([step_after("Heat", none), step("Cool")]))
+    expect kitchen.steps() == "Grease, Heat, Mix, Bake, Slice, Cool"
   })
 }
 
 test "a step whose key is missing keeps its place, though the author renumbers hers unseen" {
   with_server(() => {
     kitchen = set_up(["Mix", "Bake", "Cool"])
-    _ = kitchen.bo_sends(sending([step("Bake longer")]))
-    expect admin().put("{kitchen.original}/hidden", "").status() == 204
-    _ = kitchen.ann_sends(removing(["mix", "bake", "cool"]))
-    _ = kitchen.ann_sends(in_order(["Heat", "Grease", "Sift", "Mix", "Cool"]))
-    expect admin().delete("{kitchen.original}/hidden").status() == 204
+    kitchen.bo_sends(sending([step("Bake longer")]))
+    kitchen.hide()
+    kitchen.ann_sends(removing(["mix", "bake", "cool"]))
+    kitchen.ann_sends(in_order(["Heat", "Grease", "Sift", "Mix", "Cool"]))
+    kitchen.show()
     expect kitchen.steps() == "Heat, Grease, Sift, Mix, Bake longer, Cool"
   })
 }
@@ -145,30 +121,36 @@ fn Kitchen.own_steps(self) -> List<Text> {
 test "sending the whole order makes only the step that moved the borrower's" {
   with_server(() => {
     kitchen = set_up(["Ice", "Mix", "Bake", "Cool"])
-    expect kitchen.bo_sends(in_order(["Mix", "Bake", "Cool", "Ice"])) == "Mix, Bake, Cool, Ice"
+    kitchen.bo_sends(in_order(["Mix", "Bake", "Cool", "Ice"]))
+    expect kitchen.steps() == "Mix, Bake, Cool, Ice"
     expect kitchen.own_steps() == ["ice"]
-    expect kitchen.ann_sends(sending([step("Bake at 180")])) == "Mix, Bake at 180, Cool, Ice"
+    kitchen.ann_sends(sending([step("Bake at 180")]))
+    expect kitchen.steps() == "Mix, Bake at 180, Cool, Ice"
   })
 }
 
 test "a step that's sent under a key that was left out stands where the author has that key" {
   with_server(() => {
     kitchen = set_up(["Mix", "Bake", "Cool"])
-    _ = kitchen.bo_sends(removing(["mix", "bake"]))
-    _ = kitchen.ann_sends(removing(["mix"]))
-    expect kitchen.bo_sends(sending([step("Mix well"), step("Bake longer")]))
-      == "Bake longer, Cool, Mix well"
-    expect kitchen.ann_sends(in_order(["Cool", "Mix", "Bake"])) == "Cool, Mix well, Bake longer"
+    kitchen.bo_sends(removing(["mix", "bake"]))
+    kitchen.ann_sends(removing(["mix"]))
+    kitchen.bo_sends(sending([step("Mix well"), step("Bake longer")]))
+    expect kitchen.steps() == "Bake longer, Cool, Mix well"
+    kitchen.ann_sends(in_order(["Cool", "Mix", "Bake"]))
+    expect kitchen.steps() == "Cool, Mix well, Bake longer"
   })
 }
 
 test "a step follows the one before while its own is left out, and then goes back" {
   with_server(() => {
     kitchen = set_up(["Heat", "Mix", "Bake"])
-    _ = kitchen.bo_sends(sending([step_after("Add nuts", "mix")]))
-    expect kitchen.bo_sends(removing(["mix"])) == "Heat, Add nuts, Bake"
-    expect kitchen.ann_sends(sending([step_after("Sift", "heat")])) == "Heat, Add nuts, Sift, Bake"
-    expect kitchen.bo_sends(`{"revert": {"steps": ["mix"]}}`) == "Heat, Sift, Mix, Add nuts, Bake"
+    kitchen.bo_sends(sending([step_after("Add nuts", "mix")]))
+    kitchen.bo_sends(removing(["mix"]))
+    expect kitchen.steps() == "Heat, Add nuts, Bake"
+    kitchen.ann_sends(sending([step_after("Sift", "heat")]))
+    expect kitchen.steps() == "Heat, Add nuts, Sift, Bake"
+    kitchen.bo_sends(`{"revert": {"steps": ["mix"]}}`)
+    expect kitchen.steps() == "Heat, Sift, Mix, Add nuts, Bake"
   })
 }
 
@@ -194,11 +176,12 @@ const old_rows: Sql = """
   """
 
 test "a stored version opens in the order that it had, and then follows the author" {
-  test_db.run(main.main, database.Migrations.steps[..11], inserts: [old_rows], () => {
+  with_upgrade(from_before: "add column is_placed", old_rows, () => {
     kitchen = Kitchen { ann: admin(), bo: admin(), original: "/recipes/1", version: "/recipes/2" }
     expect kitchen.steps() == "Ice, Mix well, Fold, Cool, Bake longer"
-    expect kitchen.bo_sends(`{"title": "Mine"}`) == "Ice, Mix well, Fold, Cool, Bake longer"
-    expect kitchen.ann_sends(sending([step_after("Mix", "cool")]))
-      == "Cool, Bake longer, Mix well, Fold, Ice"
+    kitchen.bo_sends(`{"title": "Mine"}`)
+    expect kitchen.steps() == "Ice, Mix well, Fold, Cool, Bake longer"
+    kitchen.ann_sends(sending([step_after("Mix", "cool")]))
+    expect kitchen.steps() == "Cool, Bake longer, Mix well, Fold, Ice"
   })
 }

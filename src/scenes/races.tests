@@ -9,20 +9,15 @@ import ./helpers {
   add_account, add_bread, admin, borrow, fake_keys, mark_read, marks, putting, run_sql, text_of,
   told, with_server,
 }
+import ./kitchen { Kitchen }
+import ./samples { toasting, without_nuts_or_top }
 
 with scenarios
 
 with Keys, keys.KeyChecks = fake_keys()
 
-// Ann is the author, Bo has a version, and Cy hasn't yet. `noted` has the marks of Bo's news.
-data Kitchen {
-  ann: TestClient,
-  bo: TestClient,
-  cy: TestClient,
-  original: Text,
-  version: Text,
-  noted: List<Text>,
-}
+// Cy has no version yet. `noted` has the marks of Bo's news.
+data Race { kitchen: Kitchen, cy: TestClient, noted: List<Text> }
 
 type Write =
   | author_removes_nuts
@@ -37,23 +32,21 @@ type Write =
   | borrower_deletes
   | another_borrows
 
-const without_nuts: Str = `{"remove": {"ingredients": ["nuts"], "steps": ["top"]}}`
-const using_nuts: Str = `{"steps": [{"key": "toast", "text": "Toast the {nuts}."}]}`
-
-fn Kitchen.send(self, write: Write) -> Reply {
+fn Race.send(self, write: Write) -> Reply {
+  Kitchen { ann, bo, original, version } = @kitchen
   match write {
-    :author_removes_nuts => @ann.patch(@original, without_nuts)
-    :author_uses_nuts => @ann.patch(@original, using_nuts)
+    :author_removes_nuts => ann.patch(original, without_nuts_or_top)
+    :author_uses_nuts => ann.patch(original, toasting)
     :author_renames_to_nuts =>
-      @ann.patch(@original, `{"ingredients": [{"key": "fruit", "name": "walnuts"}]}`)
-    :author_deletes => @ann.delete(@original)
-    :moderator_hides => admin().put("{@original}/hidden", "")
-    :moderator_shows => admin().delete("{@original}/hidden")
-    :borrower_removes_nuts => @bo.patch(@version, without_nuts)
-    :borrower_uses_nuts => @bo.patch(@version, using_nuts)
-    :borrower_marks_news => mark_read(@bo, @version, @noted)
-    :borrower_deletes => @bo.delete(@version)
-    :another_borrows => @cy.post("{@original}/versions", using_nuts)
+      ann.patch(original, `{"ingredients": [{"key": "fruit", "name": "walnuts"}]}`)
+    :author_deletes => ann.delete(original)
+    :moderator_hides => admin().put("{original}/hidden", "")
+    :moderator_shows => admin().delete("{original}/hidden")
+    :borrower_removes_nuts => bo.patch(version, without_nuts_or_top)
+    :borrower_uses_nuts => bo.patch(version, toasting)
+    :borrower_marks_news => mark_read(bo, version, @noted)
+    :borrower_deletes => bo.delete(version)
+    :another_borrows => @cy.post("{original}/versions", toasting)
   }
 }
 
@@ -64,13 +57,13 @@ fn gist(reply: Reply) -> (Int, List<Text>) {
 }
 
 // The two replies, and then each recipe and its news as they're left.
-fn Kitchen.outcome(self, first: Reply, second: Reply) -> List<(Int, List<Text>)> {
+fn Race.outcome(self, first: Reply, second: Reply) -> List<(Int, List<Text>)> {
   var replies: List<Reply> = [
     first,
     second,
-    @ann.get(@original),
-    @bo.get(@version),
-    @bo.get("{@version}/news"),
+    @kitchen.ann.get(@kitchen.original),
+    @kitchen.read(),
+    @kitchen.news(),
   ]
   for reply in [first, second] {
     if reply.status() != 201 { continue }
@@ -96,7 +89,7 @@ fn hold_writes(time: Duration) {
 }
 
 // Sends the second write once the first has read all that it needs, and before it has written.
-fn Kitchen.overlap(self, first: Write, second: Write, is_hidden: Bool) -> (Reply, Reply) {
+fn Race.overlap(self, first: Write, second: Write, is_hidden: Bool) -> (Reply, Reply) {
   start = Clock.monotonic()
   (_, (first_reply, first_end), second_reply) = tasks.all(
     () => hold_writes(350ms),
@@ -124,16 +117,16 @@ test "two writes that overlap end just as if one had followed the other" {
   with_server(() => {
     (ann, bo, cy) = (add_account("Ann"), add_account("Bo"), add_account("Cy"))
     for second in Write.all {
-      kitchens = List.filled_by(2, _ => {
+      races = List.filled_by(2, _ => {
         original = add_bread(ann)
-        version = borrow(bo, original, `{}`)
-        expect ann.patch(original, putting("nuts", "80 g", "walnuts")).status() == 200
-        kitchen = Kitchen { ann, bo, cy, original, version, noted: marks(bo.get("{version}/news")) }
-        if starts_hidden { expect kitchen.send(:moderator_hides).status() == 204 }
-        kitchen
+        kitchen = Kitchen { ann, bo, original, version: borrow(bo, original, `{}`) }
+        kitchen.ann_sends(putting("nuts", "80 g", "walnuts"))
+        noted = marks(kitchen.news())
+        if starts_hidden { kitchen.hide() }
+        Race { kitchen, cy, noted }
       })
 
-      (calm, busy) = (kitchens[0], kitchens[1])
+      (calm, busy) = (races[0], races[1])
       expected = if starts_hidden and first == :moderator_shows and second == :another_borrows {
         // The original is hidden until the commit, so Cy is refused without waiting for it.
         refused = calm.send(second)

@@ -4,7 +4,7 @@ import server/scenarios
 import ./helpers {
   add_account, add_bread, admin, borrow, fake_keys, run_sql, text_of, titles, with_server,
 }
-import ./samples { bread, bread_text, toasting, with_pecans, without_nuts }
+import ./samples { bread, bread_text, toasting, with_pecans, without_nuts_or_top }
 
 with scenarios
 
@@ -66,8 +66,10 @@ test "a new recipe or an edit that would be saved without an ingredient is rolle
 }
 
 test "an author's edit that would leave a version without an ingredient is rolled back" {
-  (borrowers, authors, lost) =
-    each((toasting, without_nuts, "nuts kept"), (without_nuts, toasting, "toast held_back"))
+  (borrowers, authors, lost) = each(
+    (toasting, without_nuts_or_top, "nuts kept"),
+    (without_nuts_or_top, toasting, "toast held_back"),
+  )
   with_server(() => {
     (ann, bo) = (add_account("Ann"), add_account("Bo"))
     original = add_bread(ann)
@@ -82,7 +84,7 @@ test "a rename that frees a step is rolled back if the version would lack its in
   with_server(() => {
     (ann, bo) = (add_account("Ann"), add_account("Bo"))
     original = add_bread(ann)
-    version = borrow(bo, original, without_nuts)
+    version = borrow(bo, original, without_nuts_or_top)
     more = `{"ingredients": [{"key": "more", "name": "walnuts"}], "steps": [{"key": "add", "text": "Add {more}."}]}`
     expect ann.patch(original, more).status() == 200
     before = bo.get(version).body
@@ -99,7 +101,7 @@ test "showing an original again is rolled back if a version would lack an ingred
   with_server(() => {
     (ann, bo) = (add_account("Ann"), add_account("Bo"))
     original = add_bread(ann)
-    version = borrow(bo, original, without_nuts)
+    version = borrow(bo, original, without_nuts_or_top)
     expect admin().put("{original}/hidden", "").status() == 204
     expect ann.patch(original, toasting).status() == 200
     before = bo.get(version).body

@@ -39,5 +39,9 @@ pub const pecan_text: List<Text> = [
   "Top with pecans. (Ann)",
 ]
 
-pub const without_nuts: Str = `{"remove": {"ingredients": ["nuts"], "steps": ["top"]}}`
 pub const toasting: Str = `{"steps": [{"key": "toast", "text": "Toast {nuts}."}]}`
+
+// The nuts can only be removed along with the step that needs them. That's `top` in the bread, and
+// `fold` in the loaves of news.tests and omissions.tests.
+pub const without_nuts_or_top: Str = `{"remove": {"ingredients": ["nuts"], "steps": ["top"]}}`
+pub const without_nuts_or_fold: Str = `{"remove": {"ingredients": ["nuts"], "steps": ["fold"]}}`

@@ -4,15 +4,15 @@ import keys
 import tasks
 import server/scenarios { TestClient }
 import server/test_db
-import ./helpers { add_account, admin, borrow, fake_keys, told, with_server }
+import ./helpers { add_account, add_recipe, admin, borrow, fake_keys, retitling, told, with_server }
+import ./kitchen { Kitchen }
 
 with scenarios
 
 with Keys, keys.KeyChecks = fake_keys()
 
 fn add_titled(author: TestClient, title: Str) -> Text {
-  body = "\{\"title\": {json.quote(title)}, \"ingredients\": [], \"steps\": []}"
-  "/recipes/{author.post("/recipes", body).int_at("id")}"
+  add_recipe(author, "\{\"title\": {json.quote(title)}, \"ingredients\": [], \"steps\": []}")
 }
 
 const banana_loaf: Str = `
@@ -23,20 +23,14 @@ const banana_loaf: Str = `
 
 const by_ann: List<Text> = ["Banana loaf", "Lemon Loaf", "100% rye", "Éclairs"]
 
-// Bo and Cy have borrowed Ann's banana loaf, and `version` is Bo's.
-data Kitchen { ann: TestClient, bo: TestClient, cy: TestClient, original: Text, version: Text }
-
-fn set_up() -> Kitchen {
+// Bo and Cy have borrowed Ann's banana loaf. Returns Cy beside the kitchen.
+fn set_up() -> (Kitchen, TestClient) {
   (ann, bo, cy) = (add_account("Ann"), add_account("Bo"), add_account("Cy"))
-  original = "/recipes/{ann.post("/recipes", banana_loaf).int_at("id")}"
+  original = add_recipe(ann, banana_loaf)
   for title in by_ann[1..] { _ = add_titled(ann, title) }
-  version = borrow(bo, original, `{"title": "Sunday cake"}`)
+  version = borrow(bo, original, retitling("Sunday cake"))
   _ = borrow(cy, original, `{}`)
-  Kitchen { ann, bo, cy, original, version }
-}
-
-fn Kitchen.rename(self, title: Str) {
-  expect @ann.patch(@original, json.object().text("title", title).finish()).status() == 200
+  (Kitchen { ann, bo, original, version }, cy)
 }
 
 data Entry is Json { title: Text, original_title: Text? }
@@ -59,7 +53,7 @@ fn found(cook: TestClient, query: Str = "") -> List<Text> {
 
 test "a version's entry has its original's title, even if that's the same as its own" {
   with_server(() => {
-    Kitchen { ann, bo, cy, .. } = set_up()
+    (Kitchen { ann, bo, .. }, cy) = set_up()
     expect found(bo) == by_ann + ["Sunday cake < Banana loaf"]
     expect found(cy) == by_ann + ["Banana loaf < Banana loaf"]
     expect not ann.get("/recipes").body.contains("original_title")
@@ -68,10 +62,10 @@ test "a version's entry has its original's title, even if that's the same as its
 
 test "the original's title is today's, and goes when the original is deleted" {
   with_server(() => {
-    kitchen = set_up()
-    kitchen.rename("Plantain bread")
+    (kitchen, _) = set_up()
+    kitchen.ann_sends(retitling("Plantain bread"))
     expect found(kitchen.bo).last() == "Sunday cake < Plantain bread"
-    expect kitchen.ann.delete(kitchen.original).status() == 204
+    kitchen.ann_deletes()
     expect found(kitchen.bo) == by_ann[1..] + ["Sunday cake"]
     expect not kitchen.bo.get("/recipes").body.contains("original_title")
   })
@@ -79,15 +73,15 @@ test "the original's title is today's, and goes when the original is deleted" {
 
 test "only its author and the moderators are told a hidden original's title" {
   with_server(() => {
-    (kitchen, mo) = (set_up(), add_account("Mo", "moderator"))
+    ((kitchen, cy), mo) = (set_up(), add_account("Mo", "moderator"))
     for cook in [kitchen.ann, mo] { _ = borrow(cook, kitchen.original, `{}`) }
-    expect admin().put("{kitchen.original}/hidden", "").status() == 204
-    kitchen.rename("Spam")
+    kitchen.hide()
+    kitchen.ann_sends(retitling("Spam"))
     expect found(kitchen.bo) == by_ann[1..] + ["Sunday cake"]
-    expect found(kitchen.cy) == by_ann[1..] + ["Banana loaf"]
+    expect found(cy) == by_ann[1..] + ["Banana loaf"]
     for cook in [kitchen.ann, mo] { expect found(cook).last() == "Banana loaf < Spam" }
 
-    expect admin().delete("{kitchen.original}/hidden").status() == 204
+    kitchen.show()
     expect found(kitchen.bo).last() == "Sunday cake < Spam"
   })
 }
@@ -98,7 +92,7 @@ const sunday_cake: Str = "Sunday cake < Banana loaf"
 
 test "a search finds part of a title, or of the original's, but no ingredient or step" {
   with_server(() => {
-    Kitchen { ann, bo, cy, .. } = set_up()
+    (Kitchen { ann, bo, .. }, cy) = set_up()
     expect found(bo, "q=LOAF") == ["Banana loaf", "Lemon Loaf", sunday_cake]
     expect found(bo, "q=na%20lo") == ["Banana loaf", sunday_cake]
     expect found(bo, "q=sunday") == [sunday_cake]
@@ -111,7 +105,7 @@ test "a search finds part of a title, or of the original's, but no ingredient or
 
 test "only the letters A to Z match in either case, and nothing is a wildcard" {
   with_server(() => {
-    Kitchen { bo, .. } = set_up()
+    (Kitchen { bo, .. }, _) = set_up()
     expect found(bo, "q=%25") == ["100% rye"]
     expect found(bo, "q=_").is_empty() and found(bo, "q=%5C").is_empty()
     expect found(bo, "q=%C3%89CLAIR") == ["Éclairs"] and found(bo, "q=%C3%A9clair").is_empty()
@@ -125,7 +119,7 @@ test "only the letters A to Z match in either case, and nothing is a wildcard" {
 
 test "a space in a search counts, even at either end or alone" {
   with_server(() => {
-    Kitchen { bo, .. } = set_up()
+    (Kitchen { bo, .. }, _) = set_up()
     expect found(bo, "q=%20") == by_ann[..3] + [sunday_cake]
     expect found(bo, "q=%20l") == ["Banana loaf", "Lemon Loaf", sunday_cake]
     expect found(bo, "q=lemon+loaf") == ["Lemon Loaf"]
@@ -137,7 +131,7 @@ test "a space in a search counts, even at either end or alone" {
 
 test "each match is on just one page, even if it matches by both titles" {
   with_server(() => {
-    Kitchen { cy, .. } = set_up()
+    (_, cy) = set_up()
     (hers, limit) = ("Banana loaf < Banana loaf", each(1..=3))
     expect found(cy, "q=loaf&limit={limit}") == ["Banana loaf", "Lemon Loaf", hers]
     expect cy.get("/recipes?q=loaf&limit={limit}").int_at("items.size") == limit
@@ -150,8 +144,8 @@ test "each match is on just one page, even if it matches by both titles" {
 
 test "a search follows a rename, works with has_news, and leaves the news unread" {
   with_server(() => {
-    kitchen = set_up()
-    kitchen.rename("Plantain bread")
+    (kitchen, _) = set_up()
+    kitchen.ann_sends(retitling("Plantain bread"))
     (bo, his) = (kitchen.bo, "Sunday cake < Plantain bread")
     before = bo.get(kitchen.version).body
     expect found(bo, "q=banana").is_empty()
@@ -165,7 +159,7 @@ test "a search follows a rename, works with has_news, and leaves the news unread
 
 test "a version whose original was deleted is found by its own title alone" {
   with_server(() => {
-    Kitchen { ann, bo, cy, original, .. } = set_up()
+    (Kitchen { ann, bo, original, .. }, cy) = set_up()
     expect ann.delete(original).status() == 204
     expect found(bo, "q=banana").is_empty() and found(bo, "q=cake") == ["Sunday cake"]
     expect found(cy, "q=banana") == ["Banana loaf"]
@@ -174,27 +168,27 @@ test "a version whose original was deleted is found by its own title alone" {
 
 test "a hidden original's title finds nothing, except for its author and the moderators" {
   with_server(() => {
-    (kitchen, mo) = (set_up(), add_account("Mo", "moderator"))
+    ((kitchen, cy), mo) = (set_up(), add_account("Mo", "moderator"))
     for cook in [kitchen.ann, mo] { _ = borrow(cook, kitchen.original, `{}`) }
-    expect admin().put("{kitchen.original}/hidden", "").status() == 204
+    kitchen.hide()
     expect found(kitchen.bo, "q=banana").is_empty()
       and found(kitchen.bo, "q=cake") == ["Sunday cake"]
 
-    kitchen.rename("Spam")
-    for cook in [kitchen.bo, kitchen.cy] { expect found(cook, "q=spam").is_empty() }
-    expect found(kitchen.cy, "q=banana") == ["Banana loaf"]
+    kitchen.ann_sends(retitling("Spam"))
+    for cook in [kitchen.bo, cy] { expect found(cook, "q=spam").is_empty() }
+    expect found(cy, "q=banana") == ["Banana loaf"]
     for cook in [kitchen.ann, mo] {
       expect found(cook, "q=spam") == ["Spam", "Banana loaf < Spam"]
     }
 
-    expect admin().delete("{kitchen.original}/hidden").status() == 204
+    kitchen.show()
     expect found(kitchen.bo, "q=spam") == ["Spam", "Sunday cake < Spam"]
   })
 }
 
 test "an empty search filters nothing, and one that's too long or has a control character is refused" {
   with_server(() => {
-    Kitchen { bo, .. } = set_up()
+    (Kitchen { bo, .. }, _) = set_up()
     expect found(bo, "q=") == by_ann + [sunday_cake]
     for longest in ["a".repeat(200), "%C3%A9".repeat(100)] {
       expect found(bo, "q={longest}").is_empty()
@@ -209,13 +203,13 @@ test "an empty search filters nothing, and one that's too long or has a control 
 
 test "renames that race with the pages neither repeat a match nor lose one that stays" {
   with_server(() => {
-    kitchen = set_up()
+    (kitchen, _) = set_up()
     simulate(only: [], () => {
       (pages, _, _) = tasks.all(
         () => found(kitchen.bo, "q=loaf&limit=1"),
-        () => for title in ["Nut loaf", "Banana loaf"] { kitchen.rename(title) },
+        () => for title in ["Nut loaf", "Banana loaf"] { kitchen.ann_sends(retitling(title)) },
         () => for title in ["Sunday loaf", "Sunday cake"] {
-          expect kitchen.bo.patch(kitchen.version, "\{\"title\": \"{title}\"}").status() == 200
+          expect kitchen.bo.patch(kitchen.version, retitling(title)).status() == 200
         },
       )
       expect pages.size == 3 and pages[1] == "Lemon Loaf"
@@ -263,8 +257,8 @@ test "the pages have just what a plain search finds, and searching saves nothing
     for (first, second) in pairs {
       (hers, his) = ("x{spell(first)}", "{spell(second)}x")
       original = add_titled(ann, "Untitled")
-      _ = borrow(bo, original, json.object().text("title", his).finish())
-      expect ann.patch(original, json.object().text("title", hers).finish()).status() == 200
+      _ = borrow(bo, original, retitling(his))
+      expect ann.patch(original, retitling(hers)).status() == 200
       entries.append([[hers], [his, hers]])
     }
 

@@ -3,7 +3,7 @@ import keys
 import server/scenarios
 import server/test_db
 import ./helpers { add_account, add_bread, admin, borrow, fake_keys, text_of, titles, with_server }
-import ./samples { bread_text, pecan_text, toasting, with_pecans, without_nuts }
+import ./samples { bread_text, pecan_text, toasting, with_pecans, without_nuts_or_top }
 
 with scenarios
 
@@ -234,7 +234,7 @@ test "a copied step that a patch sends stays, though the patch frees the author'
   with_server(() => {
     (ann, bo) = (add_account("Ann"), add_account("Bo"))
     original = add_bread(ann)
-    version = borrow(bo, original, without_nuts)
+    version = borrow(bo, original, without_nuts_or_top)
     expect ann.patch(original, `{"steps": [{"key": "mix", "text": "Mix {nuts}."}]}`).status() == 200
 
     sent = bo.patch(version, `
@@ -251,7 +251,7 @@ test "a copied ingredient that a patch sends stays, though no step needs it any 
     (ann, bo) = (add_account("Ann"), add_account("Bo"))
     original = add_bread(ann)
     version = borrow(bo, original, toasting)
-    expect ann.patch(original, without_nuts).status() == 200
+    expect ann.patch(original, without_nuts_or_top).status() == 200
 
     // While a step needs it, sending it changes nothing.
     before = bo.get(version).body
