@@ -1,0 +1,174 @@
+// Works out which rows a change to some recipes deletes and inserts, and writes those.
+part of storage
+
+// The rows to delete and then insert, so that some recipes are stored as they now are.
+type Difference {
+  stale: List<(Int, Key)> = [],
+  fresh: List<LineRow> = [],
+  forgotten: List<(Int, Text)> = [],  // These names stop being familiar, under any key.
+  familiar: List<FamiliarRow> = [],
+  released: List<WithheldRow> = [],
+  withheld: List<WithheldRow> = [],
+  arrivals: List<(Int, Item)> = [],
+}
+
+// Once it's written, a recipe that was stored as `before` is stored as just `after`.
+spec fn Difference.turns(self, id: Int, before: Changes, after: Changes) -> Bool {
+  (every key: Key {
+    @stale.has((id, key)) == (before.has(key) and before.get(key) != after.get(key))
+  })
+    and (every key, change in after {
+      before.get(key) == some(change) or @fresh.has(LineRow.of(id, key, change))
+    })
+    and every added in @fresh {
+      added.recipe_id != id
+        or (after.get(added.key()) is some(change)
+          and before.get(added.key()) != some(change)
+          and added == LineRow.of(id, added.key(), change))
+    }
+}
+
+spec fn Difference.touches(self, id: Int) -> Bool {
+  (any removed in @stale { removed.0 == id }) or any added in @fresh { added.recipe_id == id }
+}
+
+// `asked` has the lines that the recipe's cook has just sent or reverted.
+fn Difference.of(id: Int, before: Recipe, after: Recipe, asked: [Key] = []) -> Difference {
+  claim result.turns(id, before.layers.changes, after.layers.changes)
+  claim every other: Int { other == id or not result.touches(other) }
+
+  var difference = Difference {
+    forgotten: recipe.names_let_in(before.layers, after.layers).map(name => (id, name)),
+    familiar: recipe.names_lost(before.layers, after.layers).map(lost => FamiliarRow.of(id, lost)),
+    released: withheld_only_in(id, before.layers.withheld, after.layers.withheld),
+    withheld: withheld_only_in(id, after.layers.withheld, before.layers.withheld),
+    arrivals: news.arrivals(before.layers, after.layers, asked).map(item => (id, item)),
+  }
+
+  for key, change in before.layers.changes {
+    if after.layers.changes.get(key) != some(change) { difference.stale.push((id, key)) }
+  }
+
+  for key, change in after.layers.changes {
+    if before.layers.changes.get(key) != some(change) {
+      difference.fresh.push(LineRow.of(id, key, change))
+    }
+  }
+
+  difference
+}
+
+spec fn LineRow.is_move_of(self, id: Int, key: Key, line: Line) -> Bool {
+  @recipe_id == id
+    and @key() == key
+    and @state is :written
+    and @text == line.words.text
+    and @amount == line.words.amount
+    and @credit_id == line.credit
+}
+
+// What the event does to the rows of one version.
+fn Difference.of_version(id: Int, stored: Stored, inherited: Original, event: Event) -> Difference {
+  spec changes = stored.changes
+
+  claim if succeeds {
+    result.turns(id, changes, event.applied_to(assemble(inherited, stored)).layers.changes)
+  }
+
+  claim every other: Int {
+    if succeeds { other == id or not result.touches(other) }
+  }
+
+  // A row that the borrower wrote is only deleted to be stored in another place.
+  claim every key, change in changes {
+    if succeeds and change is :written(line) and result.stale.has((id, key)) {
+      any added in result.fresh { added.is_move_of(id, key, line) }
+    }
+  }
+
+  // Nor is an omission deleted, unless the original is.
+  claim every key, change in changes {
+    if succeeds and change is :omitted(_) and event is not :lost(:deleted) {
+      not result.stale.has((id, key))
+    }
+  }
+
+  // Nothing else is put down as the borrower's own choice.
+  claim if succeeds {
+    every added in result.fresh {
+      added.state is :kept | :held_back
+        or (changes.get(added.key()) is some(:written(line))
+          and added.is_move_of(id, added.key(), line))
+    }
+  }
+
+  version = assemble(inherited, stored)
+  Difference.of(id, version, event.applied_to(version))
+}
+
+spec fn Difference.agrees_with(self, other: Difference, id: Int) -> Bool {
+  (every key: Key { @stale.has((id, key)) == other.stale.has((id, key)) })
+    and (every added in other.fresh { @fresh.has(added) })
+    and every added in @fresh { added.recipe_id != id or other.fresh.has(added) }
+}
+
+// The same for several versions, by their ids.
+fn Difference.of_versions(
+  stored: Map<Int, Stored>,
+  inherited: Original,
+  event: Event,
+) -> Difference {
+  // No version is left out, and nothing else is written.
+  claim every id, version in stored {
+    if succeeds {
+      result.agrees_with(Difference.of_version(id, version, inherited, event), id)
+    }
+  }
+
+  claim every id: Int {
+    if succeeds { stored.has(id) or not result.touches(id) }
+  }
+
+  var all = Difference {}
+  for id, version in stored {
+    invariant every done, its_rows in stored {
+      _rest.has(done)
+        or all.agrees_with(Difference.of_version(done, its_rows, inherited, event), done)
+    }
+
+    invariant every other: Int {
+      not all.touches(other) or (stored.has(other) and not _rest.has(other))
+    }
+
+    Difference { stale, fresh, forgotten, familiar, released, withheld, arrivals } =
+      Difference.of_version(id, version, inherited, event)
+    all.stale.append(stale)
+    all.fresh.append(fresh)
+    all.forgotten.append(forgotten)
+    all.familiar.append(familiar)
+    all.released.append(released)
+    all.withheld.append(withheld)
+    all.arrivals.append(arrivals)
+  }
+
+  all
+}
+
+fn Difference.write(self, edit tx: Tx) {
+  if not @stale.is_empty() {
+    ids = @stale.map(((id, _)) => id)
+    parts = @stale.map(((_, key)) => key.part)
+    names = @stale.map(((_, key)) => copy key.name)
+    tx.execute("""
+      delete from {access.all_lines()} where (recipe_id, part, name) in (
+        select * from unnest({ids}::bigint[], {parts}::text[], {names}::text[]))
+      """)
+  }
+
+  _ = tx.insert_all(access.all_lines(), @fresh)
+  forget_names(edit tx, @forgotten)
+  remember_names(edit tx, @familiar)
+  remove_withheld(edit tx, @released)
+  add_withheld(edit tx, @withheld)
+  record_arrivals(edit tx, @arrivals)
+}

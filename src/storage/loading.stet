@@ -1,0 +1,54 @@
+// Reads a recipe from its rows, and those of its original.
+part of storage
+
+pub fn load(edit tx: Tx, header: Header) -> Recipe {
+  load_over(edit tx, header.id, original_of(edit tx, header))
+}
+
+fn original_of(edit tx: Tx, version: Header) -> Original {
+  id = version.original_id else return :absent
+  if row.required(tx.find<Header>(access.all_recipes(), id)).is_hidden { return :hidden }
+  :followed(load_over(edit tx, id, :absent).as_source())
+}
+
+fn load_over(edit tx: Tx, id: Int, take original: Original) -> Recipe {
+  stored = stored_for(edit tx, [id], original, is_new: false)
+  assemble(original, stored[id])
+}
+
+// A recipe's own layers.
+data Stored { changes: Changes = Map(), familiar: Set<Naming> = Set(), withheld: List<Key> = [] }
+
+// `offered` is the original that these recipes follow, or are about to if it `is_new`.
+fn stored_for(edit tx: Tx, ids: [Int], offered: Original, is_new: Bool) -> Map<Int, Stored> {
+  claim every id: Int {
+    if succeeds { result.has(id) == ids.has(id) }
+  }
+
+  var stored = Map.of(ids, id => (id, Stored {})), has_omissions = false
+  for each in tx.all<LineRow>("select * from {access.all_lines()} where recipe_id = any({ids})") {
+    stored[each.recipe_id].changes.put(each.key(), each.change())
+    if each.omitted_name is not none { has_omissions = true }
+  }
+
+  if has_omissions and offered is :followed(source) {
+    for each in familiar_rows(edit tx, ids, source) {
+      stored[each.recipe_id].familiar.add(each.naming())
+    }
+  }
+
+  if is_new and offered is :followed(source) {
+    for each in withheld_rows(edit tx, ids, source) {
+      stored[each.recipe_id].withheld.push(lines.ingredient_key(each.name))
+    }
+  }
+
+  stored
+}
+
+fn assemble(take original: Original, take stored: Stored) -> Recipe {
+  Stored { changes, familiar, withheld } = take stored
+  Recipe.of(Layers { original, changes, familiar, withheld }) catch _ {
+    fail error.other("a stored recipe has a step whose ingredient is missing")
+  }
+}

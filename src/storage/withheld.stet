@@ -1,0 +1,44 @@
+// The table `withheld`, which has a row for each ingredient that a version held back until its
+// original was hidden, or the author removed it. The cook has to be told if that ever arrives.
+part of storage
+
+data WithheldRow is Row { recipe_id: Int, name: Text }
+
+fn withheld_rows(edit tx: Tx, ids: [Int], offered: Source) -> List<WithheldRow> {
+  names =
+    offered.lines.value.keys().filter(key => key.part == :ingredient).map(key => copy key.name)
+  tx.all<WithheldRow>(
+    "select * from {access.all_withheld()} where recipe_id = any({ids}) and (name = any({names})) is true"
+  )
+}
+
+// Those of a recipe's keys that aren't among the others.
+fn withheld_only_in(id: Int, keys: [Key], others: [Key]) -> List<WithheldRow> {
+  keys.filter(key => not others.has(key)).map(key => WithheldRow { recipe_id: id, name: key.name })
+}
+
+fn add_withheld(edit tx: Tx, rows: [WithheldRow]) {
+  if rows.is_empty() { return }
+  (ids, names) = (rows.map(each => each.recipe_id), rows.map(each => copy each.name))
+  tx.execute("""
+    insert into {access.all_withheld()} (recipe_id, name)
+    select * from unnest({ids}::bigint[], {names}::text[])
+    """)
+}
+
+fn remove_withheld(edit tx: Tx, rows: [WithheldRow]) {
+  if rows.is_empty() { return }
+  (ids, names) = (rows.map(each => each.recipe_id), rows.map(each => copy each.name))
+  tx.execute("""
+    delete from {access.all_withheld()} where recipe_id = any({Set.of(ids).keys()})
+      and ((recipe_id, name) in (select * from unnest({ids}::bigint[], {names}::text[]))) is true
+    """)
+}
+
+// Nothing can arrive from an original that's deleted.
+fn clear_withheld(edit tx: Tx, original: Locked) {
+  tx.execute("""
+    delete from {access.all_withheld()} where recipe_id = any(array(
+      select id from {access.all_recipes()} where original_id = {original.header.id}))
+    """)
+}
