@@ -132,21 +132,22 @@ pub fn update(
   before = load(edit tx, locked.header)
   after = change(before)
   Difference.of(locked.header.id, before, after, asked).write(edit tx)
-  if not locked.header.is_version and locked.header.makes_news {
-    record_news(edit tx, locked, news.between(before, after))
+  if locked.header.is_version {
+    check_whole(edit tx, locked.header.id)
+  } else {
+    finish_authors_edit(edit tx, locked, before, after)
   }
 
-  is_followed = not locked.header.is_version and not locked.header.is_hidden
-  if is_followed {
-    update_versions(edit tx, locked, before, :shown(after.as_source()))
-  }
-
-  check_whole(
-    edit tx,
-    locked.header.id,
-    with_versions: is_followed and endangers_versions(before, after),
-  )
   after
+}
+
+// Does the rest of an edit to an original, once its own rows are saved.
+fn finish_authors_edit(edit tx: Tx, original: Locked, before: Recipe, after: Recipe) {
+  if original.header.makes_news { record_news(edit tx, original, news.between(before, after)) }
+  if original.header.is_hidden { return check_whole(edit tx, original.header.id) }
+
+  update_versions(edit tx, original, before, :shown(after.as_source()))
+  check_whole(edit tx, original.header.id, with_versions: endangers_versions(before, after))
 }
 
 // While an original is hidden, its versions have their own copies, so its author's edits don't

@@ -12,15 +12,15 @@ fn original_of(edit tx: Tx, version: Header) -> Original {
 }
 
 fn load_over(edit tx: Tx, id: Int, take original: Original) -> Recipe {
-  stored = stored_for(edit tx, [id], original, is_new: false)
+  stored = stored_for(edit tx, [id], original)
   assemble(original, stored[id])
 }
 
 // A recipe's own layers.
 data Stored { changes: Changes = Map(), familiar: Set<Naming> = Set(), withheld: List<Key> = [] }
 
-// `offered` is the original that these recipes follow, or are about to if it `is_new`.
-fn stored_for(edit tx: Tx, ids: [Int], offered: Original, is_new: Bool) -> Map<Int, Stored> {
+// Loads these recipes' changes, and the familiar names that matter to the `offered` original.
+fn stored_for(edit tx: Tx, ids: [Int], offered: Original) -> Map<Int, Stored> {
   claim every id: Int {
     if succeeds { result.has(id) == ids.has(id) }
   }
@@ -37,10 +37,20 @@ fn stored_for(edit tx: Tx, ids: [Int], offered: Original, is_new: Bool) -> Map<I
     }
   }
 
-  if is_new and offered is :followed(source) {
-    for each in withheld_rows(edit tx, ids, source) {
-      stored[each.recipe_id].withheld.push(lines.ingredient_key(each.name))
-    }
+  stored
+}
+
+// Loads what it takes to pass an event on to these versions. Only lines that are newly shown can
+// have a familiar name, or let in an ingredient that was held back.
+fn stored_before(edit tx: Tx, ids: [Int], event: Event) -> Map<Int, Stored> {
+  claim every id: Int {
+    if succeeds { result.has(id) == ids.has(id) }
+  }
+
+  :shown(source) = event else return stored_for(edit tx, ids, :absent)
+  var stored = stored_for(edit tx, ids, :followed(source))
+  for each in withheld_rows(edit tx, ids, source) {
+    stored[each.recipe_id].withheld.push(lines.ingredient_key(each.name))
   }
 
   stored

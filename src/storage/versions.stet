@@ -75,7 +75,7 @@ spec fn was_updated(id: Int, event: Event) -> Bool {
 
 fn update_batch(edit tx: Tx, ids: [Int], inherited: Original, event: Event) {
   claim if succeeds {
-    any stored_for(_, asked, _, _) returned stored {
+    any stored_before(_, asked, _) returned stored {
       asked == ids
         and any Difference.write(written, _) returned _ {
           identical(written, Difference.of_versions(stored, inherited, event))
@@ -83,9 +83,7 @@ fn update_batch(edit tx: Tx, ids: [Int], inherited: Original, event: Event) {
     }
   }
 
-  offered: Original = if event is :shown(source) { :followed(source) } else { :absent }
-  Difference.of_versions(stored_for(edit tx, ids, offered, is_new: true), inherited, event)
-    .write(edit tx)
+  Difference.of_versions(stored_before(edit tx, ids, event), inherited, event).write(edit tx)
 }
 
 fn versions_of(edit tx: Tx, original_id: Int) -> List<Int> {
