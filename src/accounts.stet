@@ -7,7 +7,7 @@ import server/db { Tx }
 import server/http
 import server/verbs { Verbs }
 import ./access { Admin, Role }
-import ./words
+import ./text_checks
 
 pub fn add_routes(edit router: http.Router<Text>) {
   // A token is never stored, so a retry can't be sent the same one.
@@ -16,7 +16,7 @@ pub fn add_routes(edit router: http.Router<Text>) {
 }
 
 type Name = Text
-  where words.is_one_line(it, 100),
+  where text_checks.is_one_line(it, 100),
     "must be one line of up to 100 bytes, not blank and with no control character"
 
 data NewAccount is Json { name: Name, role: Role }

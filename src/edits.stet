@@ -116,8 +116,8 @@ spec fn has_its_spots(puts: [Put], was_there: fn(Key) -> Bool) -> Bool {
 spec fn has_its_ingredients(before: Layers, edits: Edits) -> Bool {
   every key: Key {
     if key.part == :step and words_asked(before, edits, key) is some(words) {
-      every name in words.needs {
-        words_asked(before, edits, Key { part: :ingredient, name }) is not none
+      every slug in words.needs {
+        words_asked(before, edits, Key { part: :ingredient, slug }) is not none
       }
     } else {
       true
@@ -291,8 +291,8 @@ fn settled(take edited: Recipe, puts: [Put]) -> Recipe {
     if result.line(key) is some(line) { not recipe.brings_back(before, key, line) }
   }
 
-  if edited.layers.original is :followed(source) {
-    return edited.following_but_keeping(source, puts.map(put => put.key))
+  if edited.layers.original is :followed(edition) {
+    return edited.following_but_keeping(edition, puts.map(put => put.key))
   }
 
   edited

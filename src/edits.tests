@@ -24,7 +24,7 @@ fn bread() -> Recipe {
 }
 
 fn version(edits: Edits) -> Recipe {
-  apply(Recipe.of(Layers { original: :followed(bread().as_source()), changes: Map() }), edits, bo)
+  apply(Recipe.of(Layers { original: :followed(bread().as_edition()), changes: Map() }), edits, bo)
 }
 
 test "a version stores only the lines that differ" {
@@ -44,7 +44,7 @@ test "a line that's put back as the original has it is inherited again" {
   // The author's `rest` isn't halfway between its neighbors, where a moved line would go.
   (rest, fold) = (step_key("rest"), step_key("fold"))
   added = [put(rest, "Rest", spot: :after(mix)), put(fold, "Fold", spot: :after(mix))]
-  unchanged = version(Edits {}).following(apply(bread(), Edits { put: added }, ann).as_source())
+  unchanged = version(Edits {}).following(apply(bread(), Edits { put: added }, ann).as_edition())
   moved = apply(unchanged, Edits { put: [put(rest, "Wait", spot: :first)] }, bo)
   back = apply(moved, Edits { put: [put(rest, "Rest", spot: :after(fold))] }, bo)
   expect back.layers.changes.is_empty()
@@ -69,7 +69,7 @@ test "no edit may leave a step without its ingredient" {
 test "taking an ingredient back frees the step that needed it" {
   toast = step_key("toast")
   edited = apply(bread(), Edits { put: [put(toast, "Toast", ["nuts"], :first)] }, ann)
-  held = version(Edits { remove: [nuts, top] }).following(edited.as_source())
+  held = version(Edits { remove: [nuts, top] }).following(edited.as_edition())
   expect Order.of(held.layers, :step).keys() == [mix]
   expect Order.of(apply(held, Edits { revert: [nuts] }, bo).layers, :step).keys() == [toast, mix]
 }
@@ -81,7 +81,7 @@ test "an omission remembers the name that the cook saw, for as long as it lasts"
   expect apply(with_pecans, removal, bo).layers.changes[nuts] == :omitted("pecans")
 
   edited = apply(bread(), each(removal, Edits { put: [put(nuts, "almonds")] }), ann)
-  later = version(removal).following(edited.as_source())
+  later = version(removal).following(edited.as_edition())
   expect later.layers.changes[nuts] == :omitted("walnuts")
   expect apply(later, removal, bo).layers.changes[nuts] == :omitted("walnuts")
 }
@@ -124,7 +124,7 @@ fn without(keys: [Key], others: [Key]) -> List<Key> { keys.filter(key => not oth
 
 fn six_steps() -> Recipe {
   original = apply(Recipe.blank(), Edits { put: Step.all.map(step => resend(step, :unsaid)) }, ann)
-  Recipe.blank().following(original.as_source())
+  Recipe.blank().following(original.as_edition())
 }
 
 fn resend(step: Step, asked: Where) -> Put {
@@ -186,7 +186,7 @@ test "a patch gives the order that it asks for, and only the fewest lines stop b
 }
 
 fn own_steps(patched: Recipe) -> List<Text> {
-  patched.layers.changes.keys().map(key => copy key.name).sorted()
+  patched.layers.changes.keys().map(key => copy key.slug).sorted()
 }
 
 test "when two steps change places, the one that loses least counts as moved" {

@@ -3,7 +3,7 @@
 import ./edits { Edits }
 import ./lines { Anchor, Key, Line, Part, Place }
 import ./order { Order, Slot }
-import ./recipe { Layers, Recipe, Source, differs_only_in_order }
+import ./recipe { Layers, Recipe, Edition, differs_only_in_order }
 
 const ordered_parts: List<Part> = [:ingredient, :step]
 
@@ -19,7 +19,7 @@ spec fn is_in_authors_order(version: Layers, key: Key) -> Bool {
 }
 
 // Returns a version as it is once its original has become `edited`.
-pub fn after_edit(before: Recipe, edited: Source) -> Recipe {
+pub fn after_edit(before: Recipe, edited: Edition) -> Recipe {
   claim differs_only_in_order(result.layers, before.following(edited).layers)
   claim every key: Key { is_in_authors_order(result.layers, key) }
 
@@ -55,8 +55,8 @@ fn is_disturbed(before: Layers, after: Layers) -> Bool {
   if after.changes.is_empty() { return false }
   var is_changed = before.changes.any((key, _) => has_shifted(before, after, key))
   for original in [before.original, after.original] {
-    if original is :followed(source) and not is_changed {
-      is_changed = source.lines.value.any((key, _) => has_shifted(before, after, key))
+    if original is :followed(edition) and not is_changed {
+      is_changed = edition.lines.value.any((key, _) => has_shifted(before, after, key))
     }
   }
 
@@ -99,7 +99,7 @@ fn moves_for(version: Layers, part: Part, before: Layers) -> List<Move> {
     is_waiting = awaited(key, line) is some(missing) and not version.omits(missing)
     leader = if is_waiting { awaited(key, line) } else { copy keys.get(at - 1) }
     if leader is some(missing) and version.line(missing) is none {
-      anchors[key] = :missing(missing.name)
+      anchors[key] = :missing(missing.slug)
       adrift.push(key)
     } else {
       if is_waiting { anchors[key] = :previous }
@@ -125,8 +125,8 @@ fn moves_for(version: Layers, part: Part, before: Layers) -> List<Move> {
 }
 
 fn awaited(key: Key, line: Line) -> Key? {
-  :missing(name) = line.anchor else return none
-  Key { part: key.part, name }
+  :missing(slug) = line.anchor else return none
+  Key { part: key.part, slug }
 }
 
 fn loose(version: Layers, key: Key) -> Slot {
@@ -248,7 +248,7 @@ fn left_waiting(before: Layers, after: Layers, named: Set<Key>) -> List<Move> {
           and after.line(key) is some(line)
           and line.anchor is :previous
           and not named.has(key) {
-        moves.push(Move { key, place: line.place, anchor: :missing(earlier.name) })
+        moves.push(Move { key, place: line.place, anchor: :missing(earlier.slug) })
       }
     }
   }

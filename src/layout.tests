@@ -55,7 +55,7 @@ fn set_up() -> Trial {
   })
 
   original = edits.apply(Recipe.blank(), Edits { put }, ann)
-  var trial = Trial { version: Recipe.blank().following(original.as_source()), original }
+  var trial = Trial { version: Recipe.blank().following(original.as_edition()), original }
   trial.bo_patches(Edits { remove: [key_of(:nuts)] })
   trial
 }
@@ -99,7 +99,7 @@ fn Trial.ann_patches(edit self, patch: Edits) {
 fn Trial.follow(edit self, moved: [Key]) {
   (before, hers) = (order_of(@version), order_of(@original))
   were_hers = before.filter(key => @version.layers.original.line(key) is not none)
-  @version = after_edit(@version, @original.as_source())
+  @version = after_edit(@version, @original.as_edition())
   after = order_of(@version)
   @expect_authors_order()
 

@@ -6,25 +6,28 @@ pub type Part = title | ingredient | step
 pub Part is Row
 
 // A line keeps its key through every edit. That's how a version's line is matched with the
-// original's, and how a step refers to an ingredient.
-pub data Key { part: Part, name: Text }
+// original's, and how a step refers to an ingredient. The `slug` is the text that the cook picked,
+// such as "nuts". Requests and replies call that the `key`, and the tables' column for it is
+// `name`.
+pub data Key { part: Part, slug: Text }
 
-pub const title_key: Key = Key { part: :title, name: "" }
+pub const title_key: Key = Key { part: :title, slug: "" }
 
-pub fn ingredient_key(name: Str) -> Key { Key { part: :ingredient, name } }
+pub fn ingredient_key(slug: Str) -> Key { Key { part: :ingredient, slug } }
 
-pub fn step_key(name: Str) -> Key { Key { part: :step, name } }
+pub fn step_key(slug: Str) -> Key { Key { part: :step, slug } }
 
+// What a line says.
 pub data Words {
-  text: Text,
+  text: Text,              // For an ingredient, this is its name, such as "walnuts".
   amount: Text? = none,    // Only an ingredient has one.
-  needs: List<Text> = [],  // The names of the ingredients that a step refers to.
+  needs: List<Text> = [],  // The slugs of the ingredients that a step refers to.
 }
 
 pub fn step_words(text: Str) -> Words {
   Words {
     text,
-    needs: mentions.names_in(text) else panic("a step's braces are checked as it comes in"),
+    needs: mentions.slugs_in(text) else panic("a step's braces are checked as it comes in"),
   }
 }
 

@@ -75,7 +75,7 @@ pub fn items(version: Layers, unread: [Unread]) -> List<Item> {
   if version.original is not :followed(_) { return [] }
   unread
     .map(line => line.item(version.original.line(line.key)?.words))
-    .sorted_by(item => (Int(item.key.part), item.key.name[..]))
+    .sorted_by(item => (Int(item.key.part), item.key.slug[..]))
 }
 
 fn Unread.item(self, now: Words?) -> Item {
@@ -93,7 +93,7 @@ pub fn Item.mark(self, version_id: Int) -> Text {
   meaning: List<Text?> = [
     "{version_id}",
     @key.part.name,
-    @key.name,
+    @key.slug,
     @was?.text,
     @was?.amount,
     @now?.text,
@@ -151,7 +151,7 @@ pub fn own_steps_by_ingredient(version: Layers) -> Map<Text, Set<Text>> {
   var steps = Map<Text, Set<Text>>()
   for key, change in version.changes {
     if key.part == :step and change is :written(step) {
-      for name in step.words.needs { steps.get_or_insert(name, Set()).add(key.name) }
+      for slug in step.words.needs { steps.get_or_insert(slug, Set()).add(key.slug) }
     }
   }
 

@@ -32,7 +32,7 @@ test "a line that's reworded, removed or added is news, and one that's moved isn
 
 test "news has the title, the ingredients and then the steps, but only of a followed original" {
   keys: List<Key> = [step_key("bake"), sugar, title_key, nuts]
-  version = Recipe.blank().following(original(keys.map(key => (key, line("new")))).as_source())
+  version = Recipe.blank().following(original(keys.map(key => (key, line("new")))).as_edition())
   unread = keys.map(key => Unread { key, was: words("old") })
   expect items(version.layers, unread).map(item => item.key)
     == [title_key, nuts, sugar, step_key("bake")]

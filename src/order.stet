@@ -4,21 +4,21 @@ import ./lines { Key, Part, Place }
 import ./recipe { Layers }
 
 // What lines are sorted by. An author and a borrower can pick the same place without seeing each
-// other's line, so the name follows it. No name has a zero byte, so no two lines have the same
+// other's line, so the slug follows it. No slug has a zero byte, so no two lines have the same
 // rank.
 pub type Rank = List<Int>
 
 pub fn rank(key: Key, place: [Int]) -> Rank {
   var numbers: Rank = copy place
   numbers.push(0)
-  for byte in key.name.bytes { numbers.push(byte) }
+  for byte in key.slug.bytes { numbers.push(byte) }
   numbers
 }
 
 // The gap that's left for later lines, so that places stay short.
 const stride = 1024
 
-// Returns a place that sorts between two ranks, whatever name follows it. An empty `low` is the
+// Returns a place that sorts between two ranks, whatever slug follows it. An empty `low` is the
 // start of the recipe, and an empty `high` is its end.
 fn between(low: [Int], high: [Int]) -> Place {
   var same = 0

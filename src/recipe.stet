@@ -6,7 +6,7 @@ import ./lines { Anchor, Key, Line, Lines, Place, ingredient_key }
 pub type Original =
   | absent  // It never had one, or that was deleted.
   | hidden  // Nothing is inherited until a moderator shows it again.
-  | followed(Source)
+  | followed(Edition)
 
 // How one line differs from the original. The first two are the cook's choices. The others are the
 // service's, and last only as long as they're needed.
@@ -25,11 +25,12 @@ pub fn Change.is_choice(self) -> Bool {
 
 pub type Changes = Map<Key, Change>
 
-// An ingredient's key, and the `name_key` of a name for it.
-pub data Naming { key: Key, name: Text }
+// An ingredient's key, and a name for it. A name is folded by `unicode.name_key`, so that two which
+// match are equal.
+pub data Naming { key: Key, folded_name: Text }
 
 pub fn Naming.of(key: Key, line: Line) -> Naming {
-  Naming { key, name: unicode.name_key(line.words.text) }
+  Naming { key, folded_name: unicode.name_key(line.words.text) }
 }
 
 // `familiar` has names that are left out, and that a line has since shown and lost. `withheld` has
@@ -44,7 +45,7 @@ pub data Layers {
 
 pub fn Original.line(self, key: Key) -> read Line? {
   match self {
-    :followed(source) => source.lines.value.get(key)
+    :followed(edition) => edition.lines.value.get(key)
     :absent | :hidden => none
   }
 }
@@ -55,8 +56,8 @@ pub fn Layers.line(self, key: Key) -> read Line? {
   claim if @changes.get(key) is some(:written(mine)) { result == some(mine) }
   claim if @changes.get(key) is some(:omitted(_)) { result is none }
   claim if not @changes.has(key) {
-    if @original is :followed(source) {
-      result == source.lines.value.get(key)
+    if @original is :followed(edition) {
+      result == edition.lines.value.get(key)
     } else {
       result is none
     }
@@ -74,8 +75,8 @@ pub fn Layers.keys(self) -> List<Key> {
   claim every key: Key { result.has(key) == (@line(key) is not none) }
 
   var keys = @changes.keys()
-  if @original is :followed(source) {
-    keys.append(source.lines.value.keys().filter(key => not @changes.has(key)))
+  if @original is :followed(edition) {
+    keys.append(edition.lines.value.keys().filter(key => not @changes.has(key)))
   }
 
   keys.filter(key => @line(key) is not none)
@@ -88,7 +89,7 @@ pub spec fn is_whole(layers: Layers) -> Bool {
 
 spec fn has_what_it_needs(layers: Layers, key: Key) -> Bool {
   if key.part == :step and layers.line(key) is some(step) {
-    every name in step.words.needs { layers.line(Key { part: :ingredient, name }) is not none }
+    every slug in step.words.needs { layers.line(Key { part: :ingredient, slug }) is not none }
   } else {
     true
   }
@@ -100,7 +101,7 @@ fn Layers.missing_from(self, key: Key) -> Text? {
 
   if key.part != :step { return none }
   step = try @line(key)
-  copy try step.words.needs.first_where(name => @line(ingredient_key(name)) is none)
+  copy try step.words.needs.first_where(slug => @line(ingredient_key(slug)) is none)
 }
 
 // Only a Recipe can be saved or shown.
@@ -117,7 +118,7 @@ pub fn Recipe.of(take layers: Layers) -> Recipe {
     invariant every done in keys[..at] { has_what_it_needs(layers, done) }
 
     if layers.missing_from(key) is some(ingredient) {
-      fail MissingIngredient { step: key.name, ingredient }
+      fail MissingIngredient { step: key.slug, ingredient }
     }
   }
 
@@ -174,14 +175,14 @@ pub spec fn leaves_out(layers: Layers, name: Str) -> Bool {
 pub spec fn gains_name(layers: Layers, key: Key, line: Line) -> Bool {
   key.part == :ingredient
     and not (layers.line(key) is some(seen) and names_match(seen.words.text, line.words.text))
-    and not layers.familiar.has(Naming { key, name: unicode.name_key(line.words.text) })
+    and not layers.familiar.has(Naming { key, folded_name: unicode.name_key(line.words.text) })
 }
 
 pub spec fn brings_back(layers: Layers, key: Key, line: Line) -> Bool {
   gains_name(layers, key, line) and leaves_out(layers, line.words.text)
 }
 
-// The keys of the ingredients that are left out, by the `name_key` of the name that each had.
+// The keys of the ingredients that are left out, by the folded name that each had.
 pub fn Layers.omissions_by_name(self) -> Map<Text, List<Text>> {
   claim every folded: Text {
     result.has(folded) == any _, change in @changes {
@@ -192,7 +193,7 @@ pub fn Layers.omissions_by_name(self) -> Map<Text, List<Text>> {
   var omissions = Map<Text, List<Text>>()
   for key, change in @changes {
     if change is :omitted(some(name)) {
-      omissions.get_or_insert(unicode.name_key(name), []).push(key.name)
+      omissions.get_or_insert(unicode.name_key(name), []).push(key.slug)
     }
   }
 
@@ -208,10 +209,10 @@ fn Layers.unwanted_among(self, offered: Lines) -> Lines {
   omissions = @omissions_by_name()
   offered.filter((key, line) => {
     if key.part != :ingredient or omissions.is_empty() { return false }
-    name = unicode.name_key(line.words.text)
-    omissions.has(name)
-      and not (@line(key) is some(seen) and unicode.name_key(seen.words.text) == name)
-      and not @familiar.has(Naming { key, name })
+    folded_name = unicode.name_key(line.words.text)
+    omissions.has(folded_name)
+      and not (@line(key) is some(seen) and unicode.name_key(seen.words.text) == folded_name)
+      and not @familiar.has(Naming { key, folded_name })
   })
 }
 
@@ -247,11 +248,11 @@ pub fn names_lost(before: Layers, after: Layers) -> List<Naming> {
   renamed.filter_map(key => {
     lost = Naming.of(key, try before.line(key))
     if after.line(key) is some(line) and Naming.of(key, line) == lost { return none }
-    if were_out.has(lost.name) and are_out.has(lost.name) { lost } else { none }
+    if were_out.has(lost.folded_name) and are_out.has(lost.folded_name) { lost } else { none }
   })
 }
 
-// The `name_key` of each name that's no longer left out, and so stops being familiar.
+// The folded names that are no longer left out, and so stop being familiar.
 pub fn names_let_in(before: Layers, after: Layers) -> List<Text> {
   ended = before.changes.filter_map((key, change) => {
     :omitted(some(name)) = change else return none
@@ -261,7 +262,7 @@ pub fn names_let_in(before: Layers, after: Layers) -> List<Text> {
   if ended.is_empty() { return [] }
 
   are_out = after.omissions_by_name()
-  Set.of(ended).keys().filter(name => not are_out.has(name))
+  Set.of(ended).keys().filter(folded_name => not are_out.has(folded_name))
 }
 
 // Whether the original has a line under this key that the service is keeping from the cook.
@@ -292,8 +293,8 @@ pub fn Layers.free_ingredients(edit self) {
     @changes.get(key) == if is_free(old self, key) { none } else { (old @changes).get(key) }
   }
 
-  :followed(source) = @original else return
-  unwanted = @unwanted_among(source.lines.value)
+  :followed(edition) = @original else return
+  unwanted = @unwanted_among(edition.lines.value)
   @changes.retain(
     (key, change) => key.part != :ingredient or change is not :held_back or unwanted.has(key)
   )
@@ -308,15 +309,15 @@ spec fn is_free(layers: Layers, key: Key) -> Bool {
 
 // ## Following an original
 
-// An original's lines, as its versions inherit them. They all share one copy.
-pub type Source { pub readonly lines: Frozen<Lines> }
+// An original's lines at one time, as its versions inherit them. They all share one copy.
+pub type Edition { pub readonly lines: Frozen<Lines> }
   claim every key, line in @lines.value {
     if key.part == :step {
-      every name in line.words.needs { @lines.value.has(Key { part: :ingredient, name }) }
+      every slug in line.words.needs { @lines.value.has(Key { part: :ingredient, slug }) }
     }
   }
 
-pub fn Recipe.as_source(self) -> Source {
+pub fn Recipe.as_edition(self) -> Edition {
   claim every key: Key { result.lines.value.get(key) == @line(key) }
 
   var all = Map<Key, Line>()
@@ -329,7 +330,7 @@ pub fn Recipe.as_source(self) -> Source {
     if @line(key) is some(line) { all[key] = line }
   }
 
-  Source { lines: Frozen.of(all) }
+  Edition { lines: Frozen.of(all) }
 }
 
 // The cook wrote this line or left it out.
@@ -338,7 +339,7 @@ spec fn is_chosen(version: Recipe, key: Key) -> Bool {
 }
 
 // The cook left this ingredient out, or it's held back and they have no line to keep in its place.
-spec fn goes_without(version: Recipe, edited: Source, key: Key) -> Bool {
+spec fn goes_without(version: Recipe, edited: Edition, key: Key) -> Bool {
   version.layers.changes.get(key) is some(:omitted(_))
     or (version.line(key) is none
       and edited.lines.value.get(key) is some(line)
@@ -346,23 +347,23 @@ spec fn goes_without(version: Recipe, edited: Source, key: Key) -> Bool {
 }
 
 // This line would bring back what the cook left out, or is a step that needs what they go without.
-spec fn clashes(version: Recipe, edited: Source, key: Key, line: Line) -> Bool {
+spec fn clashes(version: Recipe, edited: Edition, key: Key, line: Line) -> Bool {
   brings_back(version.layers, key, line)
-    or (key.part == :step and any name in line.words.needs {
-      goes_without(version, edited, Key { part: :ingredient, name })
+    or (key.part == :step and any slug in line.words.needs {
+      goes_without(version, edited, Key { part: :ingredient, slug })
     })
 }
 
 // This is an ingredient that one of the recipe's steps needs.
 spec fn is_needed(layers: Layers, key: Key) -> Bool {
   key.part == :ingredient and any step: Key {
-    step.part == :step and layers.line(step) is some(line) and line.words.needs.has(key.name)
+    step.part == :step and layers.line(step) is some(line) and line.words.needs.has(key.slug)
   }
 }
 
 // Returns this version with the words that it has once its original has become `edited`. It's
 // layout.after_edit that then moves the cook's lines and the copies.
-pub fn Recipe.following(self, edited: Source) -> Recipe {
+pub fn Recipe.following(self, edited: Edition) -> Recipe {
   // Whatever the author does, the cook's own lines and omissions stay, and stay theirs.
   claim every key: Key {
     if is_chosen(self, key) {
@@ -409,7 +410,7 @@ pub fn Recipe.following(self, edited: Source) -> Recipe {
   // Whatever a borrower has done, it can't stop the author's edit.
   claim never panics
 
-  claim result.layers.original is :followed(source) and identical(source, edited)
+  claim result.layers.original is :followed(edition) and identical(edition, edited)
   claim identical(result.layers.familiar, @layers.familiar)
 
   var changes = @holding_back(edited)
@@ -435,7 +436,7 @@ pub fn Recipe.following(self, edited: Source) -> Recipe {
   }
 }
 
-spec fn held_change(version: Recipe, edited: Source, key: Key) -> Change? {
+spec fn held_change(version: Recipe, edited: Edition, key: Key) -> Change? {
   if is_chosen(version, key) { return version.layers.changes.get(key) }
   line = try edited.lines.value.get(key)
   if not clashes(version, edited, key, line) { return none }
@@ -444,7 +445,7 @@ spec fn held_change(version: Recipe, edited: Source, key: Key) -> Change? {
 
 // The cook's choices, and a change that stops each line which clashes with them from flowing
 // through.
-fn Recipe.holding_back(self, edited: Source) -> Changes {
+fn Recipe.holding_back(self, edited: Edition) -> Changes {
   claim every key: Key { result.get(key) == held_change(self, edited, key) }
 
   unwanted = @layers.unwanted_among(edited.lines.value)
@@ -462,7 +463,7 @@ fn Recipe.holding_back(self, edited: Source) -> Changes {
     if changes.has(key) { continue }
     if unwanted.has(key)
         or (key.part == :step
-          and line.words.needs.any(name => @would_lack(ingredient_key(name), unwanted))) {
+          and line.words.needs.any(slug => @would_lack(ingredient_key(slug), unwanted))) {
       changes[key] = if @line(key) is some(seen) { :kept(seen) } else { :held_back }
     }
   }
@@ -479,7 +480,7 @@ fn needed_by(changes: Changes) -> List<Key> {
   claim every key: Key {
     result.has(key)
       == (key.part == :ingredient
-        and any step, change in changes { step_needs(step, change, key.name) })
+        and any step, change in changes { step_needs(step, change, key.slug) })
   }
 
   var needed = List<Key>()
@@ -488,26 +489,26 @@ fn needed_by(changes: Changes) -> List<Key> {
     invariant every other: Key {
       needed.has(other)
         == (other.part == :ingredient and any step, done in changes {
-          not _rest.has(step) and step_needs(step, done, other.name)
+          not _rest.has(step) and step_needs(step, done, other.slug)
         })
     }
 
     if key.part == :step and change is :written(step) | :kept(step) {
-      needed.append(step.words.needs.map(name => ingredient_key(name)))
+      needed.append(step.words.needs.map(slug => ingredient_key(slug)))
     }
   }
 
   needed
 }
 
-spec fn step_needs(key: Key, change: Change, name: Text) -> Bool {
-  key.part == :step and change is :written(step) | :kept(step) and step.words.needs.has(name)
+spec fn step_needs(key: Key, change: Change, slug: Text) -> Bool {
+  key.part == :step and change is :written(step) | :kept(step) and step.words.needs.has(slug)
 }
 
 // Like `following`, but each copy among `wanted` that would give way becomes the cook's own
 // instead. So does one that stands in for an ingredient, which is then no longer held back.
-pub fn Recipe.following_but_keeping(self, edited: Source, wanted: [Key]) -> Recipe {
-  claim result.layers.original is :followed(source) and identical(source, edited)
+pub fn Recipe.following_but_keeping(self, edited: Edition, wanted: [Key]) -> Recipe {
+  claim result.layers.original is :followed(edition) and identical(edition, edited)
   claim every key in wanted {
     if @layers.changes.get(key) is some(:kept(line)) { result.line(key) == some(line) }
   }
@@ -518,8 +519,8 @@ pub fn Recipe.following_but_keeping(self, edited: Source, wanted: [Key]) -> Reci
 
   // While the original is the same, an inherited line stays inherited.
   claim every key: Key {
-    if @layers.original is :followed(source)
-        and identical(source, edited)
+    if @layers.original is :followed(edition)
+        and identical(edition, edited)
         and not @layers.changes.has(key) {
       not result.layers.changes.has(key)
     }

@@ -50,12 +50,12 @@ test "an ingredient can only be left out along with the steps that need it" {
 }
 
 // The bread, once its author has put some lines in it and removed others.
-fn bread_with(put: List<(Key, Line)>, removed: List<Key> = []) -> Source {
+fn bread_with(put: List<(Key, Line)>, removed: List<Key> = []) -> Edition {
   var all = bread()
   for (key, new) in put { all[key] = new }
   for key in removed { all.swap_remove(key) }
   changes = Map.of_pairs(all.map((key, each) => (key, Change.written(each))))
-  Recipe.of(Layers { original: :absent, changes }).as_source()
+  Recipe.of(Layers { original: :absent, changes }).as_edition()
 }
 
 test "an author's edit reaches only the lines that the borrower didn't change" {
@@ -91,7 +91,7 @@ test "a step that needs an omitted ingredient doesn't flow through until it's me
 test "a version reads the same once its original is gone" {
   before = version_with([(nuts, :written(line("pecans", bo))), (mix, :omitted(none))])
   after = before.after_loss(each(Loss.all))
-  expect after.as_source().lines.value == before.as_source().lines.value
+  expect after.as_edition().lines.value == before.as_edition().lines.value
   expect after.layers.changes[flour] == :kept(line("flour", ann))
 }
 

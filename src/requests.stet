@@ -8,12 +8,12 @@ import ./lines { Key, Words, ingredient_key, step_key, title_key }
 import ./mentions
 import ./order { Spot }
 import ./recipe { MissingIngredient, Recipe }
-import ./words
+import ./text_checks
 
-type Name = Text where mentions.is_name(it), "must be 1 to 40 lower-case letters, digits, - or _"
+type Slug = Text where mentions.is_slug(it), "must be 1 to 40 lower-case letters, digits, - or _"
 
 type Short = Text
-  where words.is_one_line(it, 200),
+  where text_checks.is_one_line(it, 200),
     "must be one line of up to 200 bytes, not blank and with no control character"
 
 type StepText = Text
@@ -21,19 +21,19 @@ type StepText = Text
     "must be up to 2000 bytes and not blank, with no control character but LF, and with braces only around up to 30 ingredients' keys"
 
 fn is_step_text(text: Str) -> Bool {
-  words.is_prose(text, 2000) and mentions.names_in(text) is some(names) and names.size <= 30
+  text_checks.is_prose(text, 2000) and mentions.slugs_in(text) is some(slugs) and slugs.size <= 30
 }
 
 // `after` is the key of the line to follow, or null to go first.
-data Ingredient is Json { key: Name, name: Short, amount: Short? = none, after: Name?? = none }
-data Step is Json { key: Name, text: StepText, after: Name?? = none }
+data Ingredient is Json { key: Slug, name: Short, amount: Short? = none, after: Slug?? = none }
+data Step is Json { key: Slug, text: StepText, after: Slug?? = none }
 
 pub data NewRecipe is Json { title: Short, ingredients: List<Ingredient>, steps: List<Step> }
 
 pub fn NewRecipe.edits(self) -> Edits { checked(Edits { put: puts(@title, @ingredients, @steps) }) }
 
-data ToRemove is Json { ingredients: List<Name> = [], steps: List<Name> = [] }
-data ToRevert is Json { title: Bool = false, ingredients: List<Name> = [], steps: List<Name> = [] }
+data ToRemove is Json { ingredients: List<Slug> = [], steps: List<Slug> = [] }
+data ToRevert is Json { title: Bool = false, ingredients: List<Slug> = [], steps: List<Slug> = [] }
 
 pub data Patch is Json {
   title: Short? = none,
@@ -50,8 +50,8 @@ pub fn Patch.edits(self) -> Edits {
   checked(Edits { revert, remove, put: puts(@title, @ingredients, @steps) })
 }
 
-fn keys_of(ingredients: [Name], steps: [Name]) -> List<Key> {
-  ingredients.map(name => ingredient_key(name)) + steps.map(name => step_key(name))
+fn keys_of(ingredients: [Slug], steps: [Slug]) -> List<Key> {
+  ingredients.map(slug => ingredient_key(slug)) + steps.map(slug => step_key(slug))
 }
 
 fn puts(title: Str?, ingredients: [Ingredient], steps: [Step]) -> List<Put> {
@@ -74,8 +74,8 @@ fn puts(title: Str?, ingredients: [Ingredient], steps: [Step]) -> List<Put> {
   all
 }
 
-fn spot_of(after: Name??, key_of: fn(Str) -> Key) -> Spot? {
-  if (try after) is some(name) { :after(key_of(name)) } else { :first }
+fn spot_of(after: Slug??, key_of: fn(Str) -> Key) -> Spot? {
+  if (try after) is some(slug) { :after(key_of(slug)) } else { :first }
 }
 
 // One of two edits to the same line would be lost, so such a request is refused.
@@ -131,7 +131,7 @@ fn about(take refusal: error.Error, keys: [Key]) -> error.Error {
   error.with_sentence(
     refusal,
     "These lines are at fault.",
-    keys.map(key => (copy key.part.name, copy key.name)),
+    keys.map(key => (copy key.part.name, copy key.slug)),
   )
 }
 
@@ -139,6 +139,6 @@ fn about(take refusal: error.Error, keys: [Key]) -> error.Error {
 pub fn error_reply(request: http.Request, e: error.Error) -> http.Response {
   (_, named) = e.sentence() else return http.json_errors(request, e)
   var body = json.object().text("error", e.public_message()).text("code", e.client_code())
-  for (part, name) in named { body = body.text(part, name) }
+  for (part, slug) in named { body = body.text(part, slug) }
   http.json(e.status, body.finish())
 }

@@ -8,8 +8,8 @@ import ./access { Cook, Header, Moderator }
 import ./recipe { Recipe }
 import ./requests { Marks, NewRecipe, Patch }
 import ./storage { Locked, Summary }
+import ./text_checks
 import ./view { News, View }
-import ./words
 
 // How long a request may compute without a pause. That has to cover a version with 12,000 lines.
 const max_cpu = 2s
@@ -37,7 +37,7 @@ pub fn add_routes(edit router: http.Router<Text>) {
 }
 
 type SearchText = Text
-  where words.is_search(it, 200), "must be up to 200 bytes, with no control character"
+  where text_checks.is_search(it, 200), "must be up to 200 bytes, with no control character"
 
 data Filter is http.Query { cook_id: Int? = none, has_news: Bool = false, q: SearchText? = none }
 

@@ -20,7 +20,7 @@ import ./layout
 import ./lines { Anchor, Key, Line, Part, Place, Words }
 import ./mentions
 import ./news { Item, Unread }
-import ./recipe { Change, Changes, Layers, Loss, Naming, Original, Recipe, Source }
+import ./recipe { Change, Changes, Layers, Loss, Naming, Original, Recipe, Edition }
 
 const max_recipes_per_cook = 10_000
 
@@ -54,7 +54,7 @@ pub fn add_version(
     fail error.conflict("That recipe has too many versions.", code: "too_many_versions")
   }
 
-  new = change(Recipe.blank().following(load(edit tx, original.header).as_source()))
+  new = change(Recipe.blank().following(load(edit tx, original.header).as_edition()))
   (add(edit tx, cook, id, new), new)
 }
 
@@ -85,8 +85,8 @@ fn add(edit tx: Tx, cook: Cook, original_id: Int?, new: Recipe) -> Header {
 spec fn has_passed_on(original: Locked, current: Recipe) -> Bool {
   any update_versions(_, locked, _, event) returned _ {
     locked.header == original.header
-      and event is :shown(source)
-      and every key: Key { source.lines.value.get(key) == current.line(key) }
+      and event is :shown(edition)
+      and every key: Key { edition.lines.value.get(key) == current.line(key) }
   }
 }
 
@@ -146,7 +146,7 @@ fn finish_authors_edit(edit tx: Tx, original: Locked, before: Recipe, after: Rec
   if original.header.makes_news { record_news(edit tx, original, news.between(before, after)) }
   if original.header.is_hidden { return check_whole(edit tx, original.header.id) }
 
-  update_versions(edit tx, original, before, :shown(after.as_source()))
+  update_versions(edit tx, original, before, :shown(after.as_edition()))
   check_whole(edit tx, original.header.id, with_versions: endangers_versions(before, after))
 }
 
@@ -168,7 +168,7 @@ pub fn set_hidden(edit tx: Tx, original: Locked, is_hidden: Bool) {
   plan_by_index(edit tx)
   current = load(edit tx, original.header)
   to_keep = if is_hidden { outlines_of_versions(edit tx, original.header.id) } else { [] }
-  event: Event = if is_hidden { :lost(:hidden) } else { :shown(current.as_source()) }
+  event: Event = if is_hidden { :lost(:hidden) } else { :shown(current.as_edition()) }
   update_versions(edit tx, original, current, event)
   tx.must_change("""
     update {access.all_recipes()} set is_hidden = {is_hidden}, makes_news = true

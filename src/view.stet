@@ -73,7 +73,7 @@ pub fn show(edit tx: Tx, header: Header, whole: Recipe) -> View {
     ingredients: Order.of(whole.layers, :ingredient).keys().map(key => {
       line = line_of(whole, key)
       Ingredient {
-        key: key.name,
+        key: key.slug,
         name: line.words.text,
         amount: line.words.amount,
         credit: credits[line.credit],
@@ -84,10 +84,10 @@ pub fn show(edit tx: Tx, header: Header, whole: Recipe) -> View {
       line = line_of(whole, key)
       reads = mentions.spell_out(
         line.words.text,
-        name => copy line_of(whole, ingredient_key(name)).words.text,
+        slug => copy line_of(whole, ingredient_key(slug)).words.text,
       )
       Step {
-        key: key.name,
+        key: key.slug,
         text: line.words.text,
         reads,
         credit: credits[line.credit],
@@ -107,8 +107,8 @@ fn borrowed(edit tx: Tx, header: Header, layers: Layers) -> Borrowed {
   omitted = layers.changes
     .filter((_, change) => change is :omitted(_))
     .keys()
-    .sorted_by(key => key.name[..])
-  held = layers.changes.keys().filter(key => layers.holds_back(key)).sorted_by(key => key.name[..])
+    .sorted_by(key => key.slug[..])
+  held = layers.changes.keys().filter(key => layers.holds_back(key)).sorted_by(key => key.slug[..])
   omissions = layers.omissions_by_name()
 
   Borrowed {
@@ -118,16 +118,16 @@ fn borrowed(edit tx: Tx, header: Header, layers: Layers) -> Borrowed {
       :hidden => :hidden
       :absent => :deleted
     },
-    omitted_ingredients: names_of(omitted, :ingredient),
-    omitted_steps: names_of(omitted, :step),
-    held_back: names_of(held, :step).map(key => {
+    omitted_ingredients: slugs_of(omitted, :ingredient),
+    omitted_steps: slugs_of(omitted, :step),
+    held_back: slugs_of(held, :step).map(key => {
       needs = held_words(layers, step_key(key)).needs
-        .filter(name => layers.line(ingredient_key(name)) is none)
+        .filter(slug => layers.line(ingredient_key(slug)) is none)
       HeldBack { key, needs: Set.of(needs).keys().sorted() }
     }),
-    held_back_ingredients: names_of(held, :ingredient).map(key => {
-      name = unicode.name_key(held_words(layers, ingredient_key(key)).text)
-      HeldBackIngredient { key, like: omissions[name].sorted() }
+    held_back_ingredients: slugs_of(held, :ingredient).map(key => {
+      folded_name = unicode.name_key(held_words(layers, ingredient_key(key)).text)
+      HeldBackIngredient { key, like: omissions[folded_name].sorted() }
     }),
     news: storage.count_news(edit tx, header.id),
   }
@@ -137,8 +137,8 @@ fn held_words(layers: Layers, key: Key) -> read Words {
   (layers.original.line(key) else panic("only a line of the original's is held back")).words
 }
 
-fn names_of(keys: [Key], part: Part) -> List<Text> {
-  keys.filter(key => key.part == part).map(key => copy key.name)
+fn slugs_of(keys: [Key], part: Part) -> List<Text> {
+  keys.filter(key => key.part == part).map(key => copy key.slug)
 }
 
 fn line_of(whole: Recipe, key: Key) -> read Line {
@@ -169,15 +169,15 @@ pub fn show_news(id: Int, version: Recipe, items: [Item]) -> News {
   own_steps = news.own_steps_by_ingredient(version.layers)
   News {
     items: items.map(item => {
-      Key { part, name } = item.key
+      Key { part, slug } = item.key
       NewsItem {
         part,
-        key: if part == :title { none } else { name },
+        key: if part == :title { none } else { slug },
         was: item.was.map(words => wording(part, words)),
         now: item.now.map(words => wording(part, words)),
         outcome: news.outcome(version.layers, item.key),
         my_steps: if part == :ingredient {
-          own_steps.get(name)?.keys().sorted() else []
+          own_steps.get(slug)?.keys().sorted() else []
         } else {
           none
         },

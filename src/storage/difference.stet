@@ -158,10 +158,10 @@ fn Difference.write(self, edit tx: Tx) {
   if not @stale.is_empty() {
     ids = @stale.map(((id, _)) => id)
     parts = @stale.map(((_, key)) => key.part)
-    names = @stale.map(((_, key)) => copy key.name)
+    slugs = @stale.map(((_, key)) => copy key.slug)
     tx.execute("""
       delete from {access.all_lines()} where (recipe_id, part, name) in (
-        select * from unnest({ids}::bigint[], {parts}::text[], {names}::text[]))
+        select * from unnest({ids}::bigint[], {parts}::text[], {slugs}::text[]))
       """)
   }
 

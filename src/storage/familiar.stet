@@ -2,49 +2,56 @@
 // leaves out, and each key that has shown it since and then lost it.
 part of storage
 
-data FamiliarRow is Row { recipe_id: Int, name: Text, name_key: Text }
+data FamiliarRow { recipe_id: Int, slug: Text, folded_name: Text }
+
+FamiliarRow is Row {
+  slug as "name"
+  folded_name as "name_key"
+}
 
 fn FamiliarRow.of(recipe_id: Int, naming: Naming) -> FamiliarRow {
-  FamiliarRow { recipe_id, name: naming.key.name, name_key: naming.name }
+  FamiliarRow { recipe_id, slug: naming.key.slug, folded_name: naming.folded_name }
 }
 
 fn FamiliarRow.naming(self) -> Naming {
-  Naming { key: lines.ingredient_key(@name), name: @name_key }
+  Naming { key: lines.ingredient_key(@slug), folded_name: @folded_name }
 }
 
 // A borrower can pile up any number, so this loads only those that the original is offering.
-fn familiar_rows(edit tx: Tx, ids: [Int], offered: Source) -> List<FamiliarRow> {
+fn familiar_rows(edit tx: Tx, ids: [Int], offered: Edition) -> List<FamiliarRow> {
   namings = offered.lines.value.filter_map((key, line) => if key.part == :ingredient {
     Naming.of(key, line)
   } else {
     none
   })
 
-  (names, name_keys) =
-    (namings.map(each => copy each.key.name), namings.map(each => copy each.name))
+  (slugs, folded_names) =
+    (namings.map(each => copy each.key.slug), namings.map(each => copy each.folded_name))
   tx.all<FamiliarRow>("""
     select * from {access.all_familiar()} where recipe_id = any({ids})
-      and ((name, name_key) in (select * from unnest({names}::text[], {name_keys}::text[]))) is true
+      and ((name, name_key) in (select * from unnest({slugs}::text[], {folded_names}::text[]))) is true
     """)
 }
 
 fn remember_names(edit tx: Tx, rows: [FamiliarRow]) {
   if rows.is_empty() { return }
   ids = rows.map(each => each.recipe_id)
-  (names, name_keys) = (rows.map(each => copy each.name), rows.map(each => copy each.name_key))
+  (slugs, folded_names) =
+    (rows.map(each => copy each.slug), rows.map(each => copy each.folded_name))
   tx.execute("""
     insert into {access.all_familiar()} (recipe_id, name, name_key)
-    select * from unnest({ids}::bigint[], {names}::text[], {name_keys}::text[])
+    select * from unnest({ids}::bigint[], {slugs}::text[], {folded_names}::text[])
     on conflict (recipe_id, name, name_key) do nothing
     """)
 }
 
 fn forget_names(edit tx: Tx, forgotten: [(Int, Text)]) {
   if forgotten.is_empty() { return }
-  (ids, name_keys) = (forgotten.map(((id, _)) => id), forgotten.map(((_, name)) => copy name))
+  (ids, folded_names) =
+    (forgotten.map(((id, _)) => id), forgotten.map(((_, folded)) => copy folded))
   tx.execute("""
     delete from {access.all_familiar()} where recipe_id = any({ids})
       and ((recipe_id, name_key) in (
-        select * from unnest({ids}::bigint[], {name_keys}::text[]))) is true
+        select * from unnest({ids}::bigint[], {folded_names}::text[]))) is true
     """)
 }

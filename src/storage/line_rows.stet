@@ -4,10 +4,10 @@ part of storage
 type State = written | omitted | kept | held_back
 State is Row
 
-data LineRow is Row {
+data LineRow {
   recipe_id: Int,
   part: Part,
-  name: Text,
+  slug: Text,
   state: State,
   text: Text? = none,
   amount: Text? = none,
@@ -15,14 +15,19 @@ data LineRow is Row {
   credit_id: Int? = none,
   omitted_name: Text? = none,
   is_placed: Bool = false,     // The cook added or moved this line.
-  awaited_name: Text? = none,  // It followed the line with this key, which is missing.
+  awaited_slug: Text? = none,  // It followed the line with this key, which is missing.
+}
+
+LineRow is Row {
+  slug as "name"
+  awaited_slug as "awaited_name"
 }
 
 // A row doesn't store what a step needs, since that's found in its text again.
 spec fn is_storable(key: Key, change: Change) -> Bool {
   :written(line) | :kept(line) = change else return true
   if key.part == :step {
-    line.words.amount is none and mentions.names_in(line.words.text) == some(line.words.needs)
+    line.words.amount is none and mentions.slugs_in(line.words.text) == some(line.words.needs)
   } else {
     line.words.needs.is_empty()
   }
@@ -40,7 +45,7 @@ fn LineRow.of(recipe_id: Int, key: Key, change: Change) -> LineRow {
     :held_back => :held_back
   }
 
-  bare = LineRow { recipe_id, part: key.part, name: key.name, state }
+  bare = LineRow { recipe_id, part: key.part, slug: key.slug, state }
   if change is :omitted(omitted_name) { return LineRow { ..bare, omitted_name } }
   :written(line) | :kept(line) = change else return bare
   LineRow {
@@ -50,11 +55,11 @@ fn LineRow.of(recipe_id: Int, key: Key, change: Change) -> LineRow {
     place: line.place,
     credit_id: line.credit,
     is_placed: line.anchor is not :original,
-    awaited_name: if line.anchor is :missing(name) { name } else { none },
+    awaited_slug: if line.anchor is :missing(slug) { slug } else { none },
   }
 }
 
-fn LineRow.key(self) -> Key { Key { part: @part, name: @name } }
+fn LineRow.key(self) -> Key { Key { part: @part, slug: @slug } }
 
 fn LineRow.change(self) -> Change {
   match @state {
@@ -73,7 +78,7 @@ fn LineRow.line(self) -> Line {
 
 fn LineRow.anchor(self) -> Anchor {
   if not @is_placed { return :original }
-  if @awaited_name is some(name) { :missing(name) } else { :previous }
+  if @awaited_slug is some(slug) { :missing(slug) } else { :previous }
 }
 
 fn stored_words(part: Part, text: Str, amount: Text?) -> Words {

@@ -8,7 +8,7 @@ pub fn load(edit tx: Tx, header: Header) -> Recipe {
 fn original_of(edit tx: Tx, version: Header) -> Original {
   id = version.original_id else return :absent
   if row.required(tx.find<Header>(access.all_recipes(), id)).is_hidden { return :hidden }
-  :followed(load_over(edit tx, id, :absent).as_source())
+  :followed(load_over(edit tx, id, :absent).as_edition())
 }
 
 fn load_over(edit tx: Tx, id: Int, take original: Original) -> Recipe {
@@ -31,8 +31,8 @@ fn stored_for(edit tx: Tx, ids: [Int], offered: Original) -> Map<Int, Stored> {
     if each.omitted_name is not none { has_omissions = true }
   }
 
-  if has_omissions and offered is :followed(source) {
-    for each in familiar_rows(edit tx, ids, source) {
+  if has_omissions and offered is :followed(edition) {
+    for each in familiar_rows(edit tx, ids, edition) {
       stored[each.recipe_id].familiar.add(each.naming())
     }
   }
@@ -47,10 +47,10 @@ fn stored_before(edit tx: Tx, ids: [Int], event: Event) -> Map<Int, Stored> {
     if succeeds { result.has(id) == ids.has(id) }
   }
 
-  :shown(source) = event else return stored_for(edit tx, ids, :absent)
-  var stored = stored_for(edit tx, ids, :followed(source))
-  for each in withheld_rows(edit tx, ids, source) {
-    stored[each.recipe_id].withheld.push(lines.ingredient_key(each.name))
+  :shown(edition) = event else return stored_for(edit tx, ids, :absent)
+  var stored = stored_for(edit tx, ids, :followed(edition))
+  for each in withheld_rows(edit tx, ids, edition) {
+    stored[each.recipe_id].withheld.push(lines.ingredient_key(each.slug))
   }
 
   stored

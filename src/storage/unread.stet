@@ -8,9 +8,9 @@
 // it's marked read.
 part of storage
 
-data UnreadRow is Row {
+data UnreadRow {
   part: Part,
-  name: Text,
+  slug: Text,
   was_text: Text?,
   was_amount: Text?,
   has_fallback: Bool,
@@ -18,10 +18,12 @@ data UnreadRow is Row {
   fallback_amount: Text?,
 }
 
+UnreadRow is Row { slug as "name" }
+
 fn UnreadRow.unread(self) -> Unread {
   fallback: Words? = @fallback_text.map(text => stored_words(@part, text, @fallback_amount))
   Unread {
-    key: Key { part: @part, name: @name },
+    key: Key { part: @part, slug: @slug },
     was: @was_text.map(text => stored_words(@part, text, @was_amount)),
     fallback: if @has_fallback { some(fallback) } else { none },
   }
@@ -65,10 +67,10 @@ pub fn mark_read(edit tx: Tx, locked: Locked, marks: Set<Text>) -> (Recipe, List
   news.Marked { cleared, left } = news.marked(load_news(edit tx, id, version), id, marks)
   if not cleared.is_empty() {
     parts = cleared.map(key => key.part)
-    names = cleared.map(key => copy key.name)
+    slugs = cleared.map(key => copy key.slug)
     tx.execute("""
       delete from {access.all_unread()} where recipe_id = {id}
-        and ((part, name) in (select * from unnest({parts}::text[], {names}::text[]))) is true
+        and ((part, name) in (select * from unnest({parts}::text[], {slugs}::text[]))) is true
       """)
   }
 
@@ -87,13 +89,13 @@ fn unread_by_borrowers(original: Locked) -> sql.Writable<access.UnreadLines, sql
 fn record_news(edit tx: Tx, original: Locked, changed: [Item]) {
   if changed.is_empty() { return }
   parts = changed.map(item => item.key.part)
-  names = changed.map(item => copy item.key.name)
+  slugs = changed.map(item => copy item.key.slug)
   (was_texts, was_amounts) = columns_of(changed.map(item => item.was))
   tx.execute("""
     insert into {access.all_unread()} (recipe_id, part, name, was_text, was_amount)
     select version.id, was.part, was.name, was.text, was.amount
     from {access.all_recipes()} version,
-      unnest({parts}::text[], {names}::text[], {was_texts}::text[], {was_amounts}::text[])
+      unnest({parts}::text[], {slugs}::text[], {was_texts}::text[], {was_amounts}::text[])
         was (part, name, text, amount)
     where version.original_id = {original.header.id}
     on conflict (recipe_id, part, name) do nothing
@@ -105,10 +107,10 @@ fn record_news(edit tx: Tx, original: Locked, changed: [Item]) {
   (now_texts, now_amounts) = columns_of(changed.map(item => item.now))
   tx.execute("""
     delete from {unread_by_borrowers(original)}
-    where part = any({parts}::text[]) and name = any({names}::text[]) and not has_fallback
+    where part = any({parts}::text[]) and name = any({slugs}::text[]) and not has_fallback
       and ((part, name, array[was_text, was_amount]) in (
         select today.part, today.name, array[today.text, today.amount]
-        from unnest({parts}::text[], {names}::text[], {now_texts}::text[], {now_amounts}::text[])
+        from unnest({parts}::text[], {slugs}::text[], {now_texts}::text[], {now_amounts}::text[])
           today (part, name, text, amount))) is true
     """)
 }
@@ -118,13 +120,13 @@ fn record_news(edit tx: Tx, original: Locked, changed: [Item]) {
 fn record_arrivals(edit tx: Tx, arrivals: [(Int, Item)]) {
   if arrivals.is_empty() { return }
   ids = arrivals.map(((id, _)) => id)
-  names = arrivals.map(((_, item)) => copy item.key.name)
+  slugs = arrivals.map(((_, item)) => copy item.key.slug)
   (was_texts, was_amounts) = columns_of(arrivals.map(((_, item)) => item.was))
   (now_texts, now_amounts) = columns_of(arrivals.map(((_, item)) => item.now))
   tx.execute("""
     insert into {access.all_unread()}
       (recipe_id, name, was_text, was_amount, fallback_text, fallback_amount, has_fallback, part)
-    select *, true, 'ingredient' from unnest({ids}::bigint[], {names}::text[],
+    select *, true, 'ingredient' from unnest({ids}::bigint[], {slugs}::text[],
       {was_texts}::text[], {was_amounts}::text[], {now_texts}::text[], {now_amounts}::text[])
     on conflict (recipe_id, part, name) do update
     set has_fallback = true, fallback_text = excluded.was_text, fallback_amount = excluded.was_amount

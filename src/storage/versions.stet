@@ -7,11 +7,11 @@ const rows_per_batch = 8000
 
 // What has happened to an original. It's `shown` as these lines after an edit, or after being
 // hidden.
-type Event = shown(Source) | lost(Loss)
+type Event = shown(Edition) | lost(Loss)
 
 fn Event.applied_to(self, version: Recipe) -> Recipe {
   match self {
-    :shown(source) => layout.after_edit(version, source)
+    :shown(edition) => layout.after_edit(version, edition)
     :lost(loss) => version.after_loss(loss)
   }
 }
@@ -28,7 +28,7 @@ fn update_versions(edit tx: Tx, original: Locked, before: Recipe, event: Event) 
   inherited: Original = if original.header.is_hidden {
     :hidden
   } else {
-    :followed(before.as_source())
+    :followed(before.as_edition())
   }
 
   ids = versions_of(edit tx, original.header.id)
