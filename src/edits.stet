@@ -38,18 +38,19 @@ spec fn is_chosen(layers: Layers, key: Key) -> Bool {
   layers.changes.get(key) is some(:written(_)) | some(:omitted(_))
 }
 
-// The service is standing in for this line of a followed original, for as long as it has to.
-spec fn is_provisional(layers: Layers, key: Key) -> Bool {
-  layers.original is :followed(_) and layers.changes.get(key) is some(:kept(_)) | some(:held_back)
+// This is a copy or a vacancy in a version that follows its original, so it lasts only as long as
+// it has to. That's any line that's held back, and a copy of an ingredient that the author removed.
+spec fn may_give_way(layers: Layers, key: Key) -> Bool {
+  layers.original is :followed(_) and layers.changes.get(key) is some(:copied(_)) | some(:vacant)
 }
 
-// The original has an ingredient under this key, which the cook has to ask for.
-spec fn is_on_offer(layers: Layers, key: Key) -> Bool {
-  key.part == :ingredient and is_provisional(layers, key) and layers.original.line(key) is not none
+// Unlike a step, this can be asked for by reverting it.
+spec fn is_held_back_ingredient(layers: Layers, key: Key) -> Bool {
+  key.part == :ingredient and may_give_way(layers, key) and layers.original.line(key) is not none
 }
 
 spec fn is_revertible(layers: Layers, key: Key) -> Bool {
-  is_chosen(layers, key) or is_on_offer(layers, key)
+  is_chosen(layers, key) or is_held_back_ingredient(layers, key)
 }
 
 // The line is credited to the cook, or to whoever had the credit for the same words on it.
@@ -156,7 +157,7 @@ pub fn apply(before: Recipe, edits: Edits, cook: Int) -> Recipe {
   // then to just what the original has.
   claim every key: Key {
     if succeeds and not names(edits, key) {
-      if is_provisional(before.layers, key) {
+      if may_give_way(before.layers, key) {
         not is_chosen(result.layers, key)
           and (result.line(key) == before.line(key)
             or result.line(key) == before.layers.original.line(key))
@@ -269,14 +270,14 @@ proof fn puts_add_one_choice_each(before: Layers, after: Layers, puts: [Put]) {
   pigeonhole(now, entry => entry.key, was.map(entry => entry.key) + new.map(put => put.key))
 }
 
-// A cook's edits may have freed a line that was held back, or left a kept ingredient unused. But a
-// copy that they've just sent doesn't give way, since they've asked for it.
+// A cook's edits may have freed a line that was held back, or left a copied ingredient unused. But
+// a copy that they've just sent doesn't give way, since they've asked for it.
 fn settled(take edited: Recipe, puts: [Put]) -> Recipe {
   spec before = (old edited).layers
 
   claim identical(result.layers.original, before.original)
   claim every key: Key {
-    if not is_provisional(before, key) {
+    if not may_give_way(before, key) {
       result.line(key) == before.line(key)
         and result.layers.changes.get(key) == before.changes.get(key)
     } else if is_put(puts, key) and before.line(key) is some(line) {

@@ -229,7 +229,7 @@ pub fn after_patch(before: Recipe, patch: Edits, cook: Int) -> Recipe {
   move_all(edit version, moves)
   if not returned.is_empty() {
     var without_them = copy version.layers
-    for key in returned { without_them.changes[key] = :held_back }
+    for key in returned { without_them.changes[key] = :vacant }
     lay_out(edit version, without_them)
   }
 

@@ -29,7 +29,7 @@ pub fn between(before: Recipe, after: Recipe) -> List<Item> {
 
 // The version now inherits this ingredient, which was held back, and has other words for it.
 spec fn has_arrived(before: Layers, after: Layers, key: Key) -> Bool {
-  recipe.withholds(before, key)
+  recipe.is_or_was_held_back(before, key)
     and not after.changes.has(key)
     and after.line(key) is some(line)
     and before.line(key)?.words != line.words
@@ -48,7 +48,7 @@ pub fn arrivals(before: Layers, after: Layers, asked: [Key]) -> List<Item> {
     has_arrived(before, after, item.key) and not asked.has(item.key)
   }
 
-  before.withheld_ingredients()
+  before.are_or_were_held_back()
     .filter(key => not after.changes.has(key) and not asked.has(key))
     .map(key => Item { key, was: before.line(key)?.words, now: after.line(key)?.words })
     .filter(item => item.now is not none and item.was != item.now)
@@ -141,8 +141,8 @@ pub fn outcome(version: Layers, key: Key) -> Outcome {
   match change {
     :written(_) => :own
     :omitted(_) => :omitted
-    :held_back => :held_back
-    :kept(_) => if version.holds_back(key) { :held_back } else { :copied }
+    :vacant => :held_back
+    :copied(_) => if version.holds_back(key) { :held_back } else { :copied }
   }
 }
 

@@ -55,7 +55,7 @@ test "only a step that the cook wrote counts as theirs, and only once" {
   step = Line { words: step_words(`Chop {nuts}, and toast {nuts}.`), place: [0], credit: 1 }
   changes: List<(Key, Change)> = [
     (step_key("mine"), :written(step)),
-    (step_key("old"), :kept(step)),
+    (step_key("old"), :copied(step)),
   ]
   steps = own_steps_by_ingredient(Layers { original: :absent, changes: Map.of_pairs(changes) })
   expect steps.keys() == ["nuts"] and steps["nuts"].keys() == ["mine"]

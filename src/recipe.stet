@@ -13,13 +13,13 @@ pub type Original =
 pub type Change =
   | written(Line)   // The cook added this line, or replaced the original's with it.
   | omitted(Text?)  // The cook left the line out. For an ingredient, this is the name it had.
-  | kept(Line)      // A copy of a line that can't be inherited any more.
-  | held_back       // A new line of the original's, which clashes with what the cook left out.
+  | copied(Line)    // A copy of a line that can't be inherited any more.
+  | vacant          // The original's line is held back, and there's no earlier one to show instead.
 
 pub fn Change.is_choice(self) -> Bool {
   match self {
     :written(_) | :omitted(_) => true
-    :kept(_) | :held_back => false
+    :copied(_) | :vacant => false
   }
 }
 
@@ -33,14 +33,14 @@ pub fn Naming.of(key: Key, line: Line) -> Naming {
   Naming { key, folded_name: unicode.name_key(line.words.text) }
 }
 
-// `familiar` has names that are left out, and that a line has since shown and lost. `withheld` has
-// the ingredients that were held back until the original was hidden, or the author removed them.
-// Either may be loaded only in part, for the lines that the original is offering.
+// `familiar` has names that are left out, and that a line has since shown and lost.
+// `were_held_back` has the ingredients that were held back until the original was hidden, or the
+// author removed them. Either may be loaded only in part, for the lines that the original has now.
 pub data Layers {
   original: Original,
   changes: Changes,
   familiar: Set<Naming> = Set(),
-  withheld: List<Key> = [],
+  were_held_back: List<Key> = [],
 }
 
 pub fn Original.line(self, key: Key) -> read Line? {
@@ -65,8 +65,8 @@ pub fn Layers.line(self, key: Key) -> read Line? {
 
   change = @changes.get(key) else return @original.line(key)
   match change {
-    :written(line) | :kept(line) => line
-    :omitted(_) | :held_back => none
+    :written(line) | :copied(line) => line
+    :omitted(_) | :vacant => none
   }
 }
 
@@ -139,7 +139,7 @@ pub fn Layers.omits(self, key: Key) -> Bool { @changes.get(key) is some(:omitted
 pub spec fn differs_only_in_order(a: Layers, b: Layers) -> Bool {
   identical(a, Layers { ..b, changes: a.changes }) and every key: Key {
     match (a.changes.get(key), b.changes.get(key)) {
-      (some(:written(x)), some(:written(y))) | (some(:kept(x)), some(:kept(y))) =>
+      (some(:written(x)), some(:written(y))) | (some(:copied(x)), some(:copied(y))) =>
         x.words == y.words and x.credit == y.credit
       (x, y) => x == y
     }
@@ -154,7 +154,7 @@ pub fn Recipe.move(edit self, key: Key, place: Place, anchor: Anchor) {
     line.place == place and line.anchor == anchor
   }
 
-  if edit @layers.changes.get(key) is some(:written(line)) | some(:kept(line)) {
+  if edit @layers.changes.get(key) is some(:written(line)) | some(:copied(line)) {
     line.place = place
     line.anchor = anchor
   }
@@ -201,7 +201,7 @@ pub fn Layers.omissions_by_name(self) -> Map<Text, List<Text>> {
 }
 
 // Those of an original's lines that would bring back what the cook left out.
-fn Layers.unwanted_among(self, offered: Lines) -> Lines {
+fn Layers.bringing_back(self, offered: Lines) -> Lines {
   claim every key: Key {
     result.has(key) == (offered.get(key) is some(line) and brings_back(self, key, line))
   }
@@ -265,25 +265,26 @@ pub fn names_let_in(before: Layers, after: Layers) -> List<Text> {
   Set.of(ended).keys().filter(folded_name => not are_out.has(folded_name))
 }
 
-// Whether the original has a line under this key that the service is keeping from the cook.
+// Whether the original has a line under this key that the service is keeping from the cook. The
+// version shows a copy of what it had there before, or else is vacant.
 pub fn Layers.holds_back(self, key: Key) -> Bool {
-  @changes.get(key) is some(:kept(_)) | some(:held_back) and @original.line(key) is not none
+  @changes.get(key) is some(:copied(_)) | some(:vacant) and @original.line(key) is not none
 }
 
-// This ingredient is held back, or was when the original last offered it.
-pub spec fn withholds(layers: Layers, key: Key) -> Bool {
-  layers.withheld.has(key) or (key.part == :ingredient and layers.holds_back(key))
+// This ingredient is held back, or was when the version could last have inherited it.
+pub spec fn is_or_was_held_back(layers: Layers, key: Key) -> Bool {
+  layers.were_held_back.has(key) or (key.part == :ingredient and layers.holds_back(key))
 }
 
-pub fn Layers.withheld_ingredients(self) -> List<Key> {
-  claim every key: Key { result.has(key) == withholds(self, key) }
+pub fn Layers.are_or_were_held_back(self) -> List<Key> {
+  claim every key: Key { result.has(key) == is_or_was_held_back(self, key) }
 
   held = @changes.filter_map((key, _) => {
     if key.part != :ingredient or not @holds_back(key) { return none }
     copy key
   })
 
-  @withheld + held
+  @were_held_back + held
 }
 
 // Lets in each ingredient that the cook went without, if no omission has its name any more.
@@ -294,16 +295,16 @@ pub fn Layers.free_ingredients(edit self) {
   }
 
   :followed(edition) = @original else return
-  unwanted = @unwanted_among(edition.lines.value)
+  brought_back = @bringing_back(edition.lines.value)
   @changes.retain(
-    (key, change) => key.part != :ingredient or change is not :held_back or unwanted.has(key)
+    (key, change) => key.part != :ingredient or change is not :vacant or brought_back.has(key)
   )
 }
 
 spec fn is_free(layers: Layers, key: Key) -> Bool {
   key.part == :ingredient
     and layers.original is :followed(_)
-    and layers.changes.get(key) is some(:held_back)
+    and layers.changes.get(key) is some(:vacant)
     and not (layers.original.line(key) is some(line) and brings_back(layers, key, line))
 }
 
@@ -399,12 +400,14 @@ pub fn Recipe.following(self, edited: Edition) -> Recipe {
 
   // Nor is it held back any longer.
   claim every key: Key {
-    if result.layers.changes.get(key) is some(:held_back) { edited.lines.value.has(key) }
+    if result.layers.changes.get(key) is some(:vacant) { edited.lines.value.has(key) }
   }
 
   // But it's remembered, since the cook has to be told if it comes back and is let in.
   claim every key: Key {
-    if withholds(@layers, key) and not edited.lines.value.has(key) { withholds(result.layers, key) }
+    if is_or_was_held_back(@layers, key) and not edited.lines.value.has(key) {
+      is_or_was_held_back(result.layers, key)
+    }
   }
 
   // Whatever a borrower has done, it can't stop the author's edit.
@@ -419,20 +422,25 @@ pub fn Recipe.following(self, edited: Edition) -> Recipe {
   for at, key in needed {
     invariant every other: Key {
       if needed[..at].has(other) and not held.has(other) and not edited.lines.value.has(other) {
-        changes.get(other) is some(:kept(line)) and @line(other) == some(line)
+        changes.get(other) is some(:copied(line)) and @line(other) == some(line)
       } else {
         changes.get(other) == held.get(other)
       }
     }
 
     if not changes.has(key) and not edited.lines.value.has(key) {
-      changes[key] = :kept(@line(key) else panic("this version's steps had their ingredients"))
+      changes[key] = :copied(@line(key) else panic("this version's steps had their ingredients"))
     }
   }
 
-  withheld = @layers.withheld_ingredients().filter(key => not edited.lines.value.has(key))
+  were_held_back = @layers.are_or_were_held_back().filter(key => not edited.lines.value.has(key))
   Recipe {
-    layers: Layers { original: :followed(edited), changes, familiar: @layers.familiar, withheld },
+    layers: Layers {
+      original: :followed(edited),
+      changes,
+      familiar: @layers.familiar,
+      were_held_back,
+    },
   }
 }
 
@@ -440,7 +448,7 @@ spec fn held_change(version: Recipe, edited: Edition, key: Key) -> Change? {
   if is_chosen(version, key) { return version.layers.changes.get(key) }
   line = try edited.lines.value.get(key)
   if not clashes(version, edited, key, line) { return none }
-  if version.line(key) is some(seen) { :kept(seen) } else { :held_back }
+  if version.line(key) is some(seen) { :copied(seen) } else { :vacant }
 }
 
 // The cook's choices, and a change that stops each line which clashes with them from flowing
@@ -448,7 +456,7 @@ spec fn held_change(version: Recipe, edited: Edition, key: Key) -> Change? {
 fn Recipe.holding_back(self, edited: Edition) -> Changes {
   claim every key: Key { result.get(key) == held_change(self, edited, key) }
 
-  unwanted = @layers.unwanted_among(edited.lines.value)
+  brought_back = @layers.bringing_back(edited.lines.value)
   var changes = @layers.changes.filter((_, change) => change.is_choice())
   for key, line in edited.lines.value {
     invariant every other: Key {
@@ -461,18 +469,18 @@ fn Recipe.holding_back(self, edited: Edition) -> Changes {
     }
 
     if changes.has(key) { continue }
-    if unwanted.has(key)
+    if brought_back.has(key)
         or (key.part == :step
-          and line.words.needs.any(slug => @would_lack(ingredient_key(slug), unwanted))) {
-      changes[key] = if @line(key) is some(seen) { :kept(seen) } else { :held_back }
+          and line.words.needs.any(slug => @would_lack(ingredient_key(slug), brought_back))) {
+      changes[key] = if @line(key) is some(seen) { :copied(seen) } else { :vacant }
     }
   }
 
   changes
 }
 
-fn Recipe.would_lack(self, key: Key, unwanted: Lines) -> Bool {
-  @layers.omits(key) or (unwanted.has(key) and @line(key) is none)
+fn Recipe.would_lack(self, key: Key, brought_back: Lines) -> Bool {
+  @layers.omits(key) or (brought_back.has(key) and @line(key) is none)
 }
 
 // The ingredients that the steps among these changes need.
@@ -493,7 +501,7 @@ fn needed_by(changes: Changes) -> List<Key> {
         })
     }
 
-    if key.part == :step and change is :written(step) | :kept(step) {
+    if key.part == :step and change is :written(step) | :copied(step) {
       needed.append(step.words.needs.map(slug => ingredient_key(slug)))
     }
   }
@@ -502,7 +510,7 @@ fn needed_by(changes: Changes) -> List<Key> {
 }
 
 spec fn step_needs(key: Key, change: Change, slug: Text) -> Bool {
-  key.part == :step and change is :written(step) | :kept(step) and step.words.needs.has(slug)
+  key.part == :step and change is :written(step) | :copied(step) and step.words.needs.has(slug)
 }
 
 // Like `following`, but each copy among `wanted` that would give way becomes the cook's own
@@ -510,7 +518,7 @@ spec fn step_needs(key: Key, change: Change, slug: Text) -> Bool {
 pub fn Recipe.following_but_keeping(self, edited: Edition, wanted: [Key]) -> Recipe {
   claim result.layers.original is :followed(edition) and identical(edition, edited)
   claim every key in wanted {
-    if @layers.changes.get(key) is some(:kept(line)) { result.line(key) == some(line) }
+    if @layers.changes.get(key) is some(:copied(line)) { result.line(key) == some(line) }
   }
 
   claim every key: Key {
@@ -532,7 +540,7 @@ pub fn Recipe.following_but_keeping(self, edited: Edition, wanted: [Key]) -> Rec
       result.layers.changes.get(key) == @layers.changes.get(key)
     } else if is_chosen(result, key) {
       wanted.has(key)
-        and @layers.changes.get(key) is some(:kept(line))
+        and @layers.changes.get(key) is some(:copied(line))
         and result.layers.changes.get(key) == some(:written(line))
     } else {
       result.line(key) == @line(key) or result.line(key) == edited.lines.value.get(key)
@@ -592,14 +600,14 @@ fn Recipe.adopting(self, keys: [Key]) -> Recipe {
       changes.get(other) == adopted(@layers.changes, keys[..at], other)
     }
 
-    if @layers.changes.get(key) is some(:kept(line)) { changes[key] = :written(line) }
+    if @layers.changes.get(key) is some(:copied(line)) { changes[key] = :written(line) }
   }
 
   Recipe { layers: Layers { ..copy @layers, changes } }
 }
 
 spec fn adopted(changes: Changes, keys: [Key], key: Key) -> Change? {
-  if keys.has(key) and changes.get(key) is some(:kept(line)) { return :written(line) }
+  if keys.has(key) and changes.get(key) is some(:copied(line)) { return :written(line) }
   changes.get(key)
 }
 
@@ -621,7 +629,9 @@ pub fn Recipe.after_loss(self, loss: Loss) -> Recipe {
 
   // Nor is it forgotten what was held back, since the cook has to be told if that arrives.
   claim every key: Key {
-    if loss == :hidden { withholds(result.layers, key) == withholds(@layers, key) }
+    if loss == :hidden {
+      is_or_was_held_back(result.layers, key) == is_or_was_held_back(@layers, key)
+    }
   }
 
   // What the cook wrote stays theirs, and all that's new is a copy.
@@ -630,7 +640,7 @@ pub fn Recipe.after_loss(self, loss: Loss) -> Recipe {
         and (change is :written(_) or (change is :omitted(_) and loss == :hidden)) {
       result.layers.changes.get(key) == some(change)
     } else {
-      result.layers.changes.get(key) is none | some(:kept(_))
+      result.layers.changes.get(key) is none | some(:copied(_))
     }
   }
 
@@ -640,13 +650,13 @@ pub fn Recipe.after_loss(self, loss: Loss) -> Recipe {
   for at, key in keys {
     invariant every other: Key {
       if keys[..at].has(other) and not lasting.has(other) {
-        changes.get(other) is some(:kept(line)) and @line(other) == some(line)
+        changes.get(other) is some(:copied(line)) and @line(other) == some(line)
       } else {
         changes.get(other) == lasting.get(other)
       }
     }
 
-    if not changes.has(key) and @line(key) is some(line) { changes[key] = :kept(line) }
+    if not changes.has(key) and @line(key) is some(line) { changes[key] = :copied(line) }
   }
 
   original: Original = match loss {
@@ -654,14 +664,14 @@ pub fn Recipe.after_loss(self, loss: Loss) -> Recipe {
     :hidden => :hidden
   }
 
-  withheld = if loss == :hidden { @layers.withheld_ingredients() } else { [] }
-  Recipe { layers: Layers { original, changes, familiar: @layers.familiar, withheld } }
+  were_held_back = if loss == :hidden { @layers.are_or_were_held_back() } else { [] }
+  Recipe { layers: Layers { original, changes, familiar: @layers.familiar, were_held_back } }
 }
 
 fn Change.outlasts(self, loss: Loss) -> Bool {
   match self {
-    :written(_) | :kept(_) => true
+    :written(_) | :copied(_) => true
     :omitted(_) => loss == :hidden
-    :held_back => false
+    :vacant => false
   }
 }

@@ -65,10 +65,10 @@ test "an author's edit reaches only the lines that the borrower didn't change" {
   expect version.layers.changes.keys() == [nuts]
 }
 
-test "a removed ingredient is kept while the borrower's step needs it" {
+test "a removed ingredient is copied while the borrower's step needs it" {
   version = version_with([(top, :written(line("Toast", bo, ["nuts"])))])
     .following(bread_with([], [nuts, top]))
-  expect version.layers.changes[nuts] == :kept(line("walnuts", ann))
+  expect version.layers.changes[nuts] == :copied(line("walnuts", ann))
   expect version.following(bread_with([(nuts, line("almonds", ann))])).text(nuts) == "almonds"
   expect version_with([]).following(bread_with([], [nuts, top])).layers.keys() == [flour, mix]
 }
@@ -82,9 +82,9 @@ test "a step that needs an omitted ingredient doesn't flow through until it's me
     )
   )
 
-  // The old step is kept, and so is the flour that it needs.
+  // The old step is copied, and so is the flour that it needs.
   expect version.text(mix) == "Mix" and version.text(flour) == "flour"
-  expect version.text(nuts) is none and version.layers.changes[toast] == :held_back
+  expect version.text(nuts) is none and version.layers.changes[toast] == :vacant
   expect version.following(bread_with([])).layers.changes.keys() == [nuts, top]
 }
 
@@ -92,7 +92,7 @@ test "a version reads the same once its original is gone" {
   before = version_with([(nuts, :written(line("pecans", bo))), (mix, :omitted(none))])
   after = before.after_loss(each(Loss.all))
   expect after.as_edition().lines.value == before.as_edition().lines.value
-  expect after.layers.changes[flour] == :kept(line("flour", ann))
+  expect after.layers.changes[flour] == :copied(line("flour", ann))
 }
 
 test "once a hidden original is back, a version stores only its differences again" {

@@ -77,9 +77,9 @@ data ModelLine { words: Words, credit: Text }
 // `names` has the name that each ingredient had when it was last left out. `caught_up` has the
 // original's words as they were when the cook borrowed it, or last marked each line read.
 // `familiar` has each key and name that have been shown together while that name was left out.
-// `withheld` has the ingredients that were held back when the original last offered them, and the
-// words that stood in for each. `untold` has two earlier wordings of each that has arrived since,
-// until it's marked read.
+// `were_held_back` has the ingredients that were held back when the original last offered them, and
+// the words that stood in for each. `untold` has two earlier wordings of each that has arrived
+// since, until it's marked read.
 //
 // `placed` has the lines that the cook added or moved, and `waiting` those of them that have lost
 // the line which they followed. It's layout.tests that says where those go.
@@ -90,7 +90,7 @@ data ModelRecipe {
   names: Map<Text, Text> = Map(),
   caught_up: Map<Text, Words> = Map(),
   familiar: Set<(Text, Text)> = Set(),
-  withheld: Map<Text, Words?> = Map(),
+  were_held_back: Map<Text, Words?> = Map(),
   untold: Map<Text, List<Words?>> = Map(),
   placed: Set<Text> = Set(),
   waiting: Set<Text> = Set(),
@@ -191,7 +191,7 @@ fn ModelRecipe.follow(edit self, original: ModelRecipe) {
 
 // Whoever lets in an ingredient that was held back, and however they do, the cook has to be told.
 fn ModelRecipe.note_arrivals(edit self, original: ModelRecipe) {
-  for key, shown in copy @withheld {
+  for key, shown in copy @were_held_back {
     now = original.lines.get(key)?.words else continue
     if @touched.has(key) or not @like(original, key).is_empty() or @untold.has(key) { continue }
     read: Words? = copy @caught_up.get(key)
@@ -203,10 +203,10 @@ fn ModelRecipe.note_arrivals(edit self, original: ModelRecipe) {
   held = in_part(all_keys, :ingredients).filter(key => if original.lines.has(key) {
     not @like(original, key).is_empty()
   } else {
-    @withheld.has(key)
+    @were_held_back.has(key)
   })
 
-  @withheld = Map.of(held, key => (copy key, copy @lines.get(key)?.words))
+  @were_held_back = Map.of(held, key => (copy key, copy @lines.get(key)?.words))
 }
 
 fn Model.pass_on(edit self, is_authors_doing: Bool = true) {
@@ -323,7 +323,7 @@ fn Model.apply(edit self, who: Who, request: Request, said_inherited: [Text]) ->
   if who == :ann or @status == :deleted { mine.forget_omissions() }
   if is_following {
     asked = request.revert + request.put.map(put => put.key)
-    for key in among(asked, @recipes[0].lines.keys()) { mine.withheld.swap_remove(key) }
+    for key in among(asked, @recipes[0].lines.keys()) { mine.were_held_back.swap_remove(key) }
   }
 
   mine.placed.retain(key => mine.touched.has(key) and mine.lines.has(key))

@@ -1,14 +1,15 @@
 // Works out which rows a change to some recipes deletes and inserts, and writes those.
 part of storage
 
-// The rows to delete and then insert, so that some recipes are stored as they now are.
+// The rows to delete and then insert, so that some recipes are stored as they now are. `stale` and
+// `fresh` are those of the table `line`, and the other pairs are named for theirs.
 type Difference {
   stale: List<(Int, Key)> = [],
   fresh: List<LineRow> = [],
-  forgotten: List<(Int, Text)> = [],  // These names stop being familiar, under any key.
-  familiar: List<FamiliarRow> = [],
-  released: List<WithheldRow> = [],
-  withheld: List<WithheldRow> = [],
+  stale_familiar: List<(Int, Text)> = [],  // These folded names go, under any key.
+  fresh_familiar: List<FamiliarRow> = [],
+  stale_withheld: List<WithheldRow> = [],
+  fresh_withheld: List<WithheldRow> = [],
   arrivals: List<(Int, Item)> = [],
 }
 
@@ -38,10 +39,11 @@ fn Difference.of(id: Int, before: Recipe, after: Recipe, asked: [Key] = []) -> D
   claim every other: Int { other == id or not result.touches(other) }
 
   var difference = Difference {
-    forgotten: recipe.names_let_in(before.layers, after.layers).map(name => (id, name)),
-    familiar: recipe.names_lost(before.layers, after.layers).map(lost => FamiliarRow.of(id, lost)),
-    released: withheld_only_in(id, before.layers.withheld, after.layers.withheld),
-    withheld: withheld_only_in(id, after.layers.withheld, before.layers.withheld),
+    stale_familiar: recipe.names_let_in(before.layers, after.layers).map(folded => (id, folded)),
+    fresh_familiar: recipe.names_lost(before.layers, after.layers)
+      .map(lost => FamiliarRow.of(id, lost)),
+    stale_withheld: withheld_only_in(id, before.layers.were_held_back, after.layers.were_held_back),
+    fresh_withheld: withheld_only_in(id, after.layers.were_held_back, before.layers.were_held_back),
     arrivals: news.arrivals(before.layers, after.layers, asked).map(item => (id, item)),
   }
 
@@ -140,18 +142,20 @@ fn Difference.of_versions(
       not all.touches(other) or (stored.has(other) and not _rest.has(other))
     }
 
-    Difference { stale, fresh, forgotten, familiar, released, withheld, arrivals } =
-      Difference.of_version(id, version, inherited, event)
-    all.stale.append(stale)
-    all.fresh.append(fresh)
-    all.forgotten.append(forgotten)
-    all.familiar.append(familiar)
-    all.released.append(released)
-    all.withheld.append(withheld)
-    all.arrivals.append(arrivals)
+    all.add(Difference.of_version(id, version, inherited, event))
   }
 
   all
+}
+
+fn Difference.add(edit self, take more: Difference) {
+  @stale.append(take more.stale)
+  @fresh.append(take more.fresh)
+  @stale_familiar.append(take more.stale_familiar)
+  @fresh_familiar.append(take more.fresh_familiar)
+  @stale_withheld.append(take more.stale_withheld)
+  @fresh_withheld.append(take more.fresh_withheld)
+  @arrivals.append(take more.arrivals)
 }
 
 fn Difference.write(self, edit tx: Tx) {
@@ -166,9 +170,9 @@ fn Difference.write(self, edit tx: Tx) {
   }
 
   _ = tx.insert_all(access.all_lines(), @fresh)
-  forget_names(edit tx, @forgotten)
-  remember_names(edit tx, @familiar)
-  remove_withheld(edit tx, @released)
-  add_withheld(edit tx, @withheld)
+  remove_familiar(edit tx, @stale_familiar)
+  add_familiar(edit tx, @fresh_familiar)
+  remove_withheld(edit tx, @stale_withheld)
+  add_withheld(edit tx, @fresh_withheld)
   record_arrivals(edit tx, @arrivals)
 }

@@ -1,4 +1,4 @@
-// Stores the names that are familiar. The table `familiar` has a row for each name that a version
+// The table `familiar`, which stores `Layers.familiar`. It has a row for each name that a version
 // leaves out, and each key that has shown it since and then lost it.
 part of storage
 
@@ -33,7 +33,7 @@ fn familiar_rows(edit tx: Tx, ids: [Int], offered: Edition) -> List<FamiliarRow>
     """)
 }
 
-fn remember_names(edit tx: Tx, rows: [FamiliarRow]) {
+fn add_familiar(edit tx: Tx, rows: [FamiliarRow]) {
   if rows.is_empty() { return }
   ids = rows.map(each => each.recipe_id)
   (slugs, folded_names) =
@@ -45,10 +45,9 @@ fn remember_names(edit tx: Tx, rows: [FamiliarRow]) {
     """)
 }
 
-fn forget_names(edit tx: Tx, forgotten: [(Int, Text)]) {
-  if forgotten.is_empty() { return }
-  (ids, folded_names) =
-    (forgotten.map(((id, _)) => id), forgotten.map(((_, folded)) => copy folded))
+fn remove_familiar(edit tx: Tx, stale: [(Int, Text)]) {
+  if stale.is_empty() { return }
+  (ids, folded_names) = (stale.map(((id, _)) => id), stale.map(((_, folded)) => copy folded))
   tx.execute("""
     delete from {access.all_familiar()} where recipe_id = any({ids})
       and ((recipe_id, name_key) in (

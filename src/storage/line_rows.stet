@@ -1,6 +1,7 @@
 // The table `line`, which has a row for each of a recipe's changes.
 part of storage
 
+// A change's case, as the table spells it. `kept` is a copy, and `held_back` a vacancy.
 type State = written | omitted | kept | held_back
 State is Row
 
@@ -25,7 +26,7 @@ LineRow is Row {
 
 // A row doesn't store what a step needs, since that's found in its text again.
 spec fn is_storable(key: Key, change: Change) -> Bool {
-  :written(line) | :kept(line) = change else return true
+  :written(line) | :copied(line) = change else return true
   if key.part == :step {
     line.words.amount is none and mentions.slugs_in(line.words.text) == some(line.words.needs)
   } else {
@@ -41,13 +42,13 @@ fn LineRow.of(recipe_id: Int, key: Key, change: Change) -> LineRow {
   state: State = match change {
     :written(_) => :written
     :omitted(_) => :omitted
-    :kept(_) => :kept
-    :held_back => :held_back
+    :copied(_) => :kept
+    :vacant => :held_back
   }
 
   bare = LineRow { recipe_id, part: key.part, slug: key.slug, state }
   if change is :omitted(omitted_name) { return LineRow { ..bare, omitted_name } }
-  :written(line) | :kept(line) = change else return bare
+  :written(line) | :copied(line) = change else return bare
   LineRow {
     ..bare,
     text: line.words.text,
@@ -65,8 +66,8 @@ fn LineRow.change(self) -> Change {
   match @state {
     :written => :written(@line())
     :omitted => :omitted(@omitted_name)
-    :kept => :kept(@line())
-    :held_back => :held_back
+    :kept => :copied(@line())
+    :held_back => :vacant
   }
 }
 

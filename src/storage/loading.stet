@@ -17,7 +17,11 @@ fn load_over(edit tx: Tx, id: Int, take original: Original) -> Recipe {
 }
 
 // A recipe's own layers.
-data Stored { changes: Changes = Map(), familiar: Set<Naming> = Set(), withheld: List<Key> = [] }
+data Stored {
+  changes: Changes = Map(),
+  familiar: Set<Naming> = Set(),
+  were_held_back: List<Key> = [],
+}
 
 // Loads these recipes' changes, and the familiar names that matter to the `offered` original.
 fn stored_for(edit tx: Tx, ids: [Int], offered: Original) -> Map<Int, Stored> {
@@ -50,15 +54,15 @@ fn stored_before(edit tx: Tx, ids: [Int], event: Event) -> Map<Int, Stored> {
   :shown(edition) = event else return stored_for(edit tx, ids, :absent)
   var stored = stored_for(edit tx, ids, :followed(edition))
   for each in withheld_rows(edit tx, ids, edition) {
-    stored[each.recipe_id].withheld.push(lines.ingredient_key(each.slug))
+    stored[each.recipe_id].were_held_back.push(lines.ingredient_key(each.slug))
   }
 
   stored
 }
 
 fn assemble(take original: Original, take stored: Stored) -> Recipe {
-  Stored { changes, familiar, withheld } = take stored
-  Recipe.of(Layers { original, changes, familiar, withheld }) catch _ {
+  Stored { changes, familiar, were_held_back } = take stored
+  Recipe.of(Layers { original, changes, familiar, were_held_back }) catch _ {
     fail error.other("a stored recipe has a step whose ingredient is missing")
   }
 }

@@ -1,5 +1,5 @@
-// The table `withheld`, which has a row for each ingredient that a version held back until its
-// original was hidden, or the author removed it. The cook has to be told if that ever arrives.
+// The table `withheld`, which stores `Layers.were_held_back`. It has a row for each ingredient that
+// a version held back until its original was hidden, or the author removed it.
 part of storage
 
 data WithheldRow { recipe_id: Int, slug: Text }
