@@ -1,8 +1,8 @@
 // What a cook can do to a recipe of their own, whether it's an original or a version.
-part moves
-
-import ./lines { Anchor, Key, Line, Part, Place, Words }
-import ./order { Order, Slot, Spot }
+import ./lines { Anchor, Key, Line, Place, Words }
+import ./order/moves { Position }
+import ./order/places { Spot }
+import ./order/waiting
 import ./recipe { Layers, Recipe }
 
 // Adds a line or replaces one. With no spot, a line stays where it is, and a new one goes last.
@@ -18,7 +18,7 @@ pub const max_choices = 200
 
 // ## Terms for the claims
 
-spec fn is_put(puts: [Put], key: Key) -> Bool {
+pub spec fn is_put(puts: [Put], key: Key) -> Bool {
   any put in puts { put.key == key }
 }
 
@@ -102,7 +102,7 @@ spec fn name_known(layers: Layers, key: Key) -> Text? {
 }
 
 // Each line that's to follow another names one that was there, or has been put by then.
-spec fn has_its_spots(puts: [Put], was_there: fn(Key) -> Bool) -> Bool {
+pub spec fn has_its_spots(puts: [Put], was_there: fn(Key) -> Bool) -> Bool {
   every at, put in puts {
     if put.spot is some(:after(earlier)) {
       earlier != put.key
@@ -148,6 +148,20 @@ spec fn is_valid(before: Layers, edits: Edits) -> Bool {
 
 // Makes all of the edits or none. Steps only have to have their ingredients once all are made.
 pub fn apply(before: Recipe, edits: Edits, cook: Int) -> Recipe {
+  claim if is_valid(before.layers, edits) { succeeds or fails Refusal.crowded_spot(_) }
+
+  // The last step changes only the order, so the claims on words and credit below hold here too.
+  claim if succeeds {
+    recipe.differs_only_in_order(result.layers, apply_as_sent(before, edits, cook).layers)
+  }
+
+  var edited = apply_as_sent(before, edits, cook)
+  waiting.after_patch(edit edited, before.layers, edits.put)
+  edited
+}
+
+// Does all of `apply` but move the lines that the edits don't send.
+fn apply_as_sent(before: Recipe, edits: Edits, cook: Int) -> Recipe {
   // A valid patch is accepted, unless it puts a line in a gap that has no room left.
   claim if is_valid(before.layers, edits) { succeeds or fails Refusal.crowded_spot(_) }
 
@@ -303,10 +317,6 @@ spec fn is_only_patched(before: Layers, after: Layers) -> Bool {
   identical(after, Layers { ..before, changes: after.changes })
 }
 
-fn knows(layers: Layers, key: Key) -> Bool {
-  layers.changes.has(key) or layers.original.line(key) is not none
-}
-
 fn revert_all(edit layers: Layers, keys: [Key]) {
   claim is_only_patched(old layers, layers)
   claim if succeeds { keys.is_empty() or layers.original is :followed(_) }
@@ -344,7 +354,7 @@ fn revert_all(edit layers: Layers, keys: [Key]) {
 
 fn revert(edit layers: Layers, key: Key) {
   if layers.original is not :followed(_) { fail Refusal.no_original }
-  if not knows(layers, key) { fail Refusal.no_such_line(key) }
+  if not layers.knows(key) { fail Refusal.no_such_line(key) }
   change = layers.changes.get(key) else return
   if change.is_choice() or (key.part == :ingredient and layers.holds_back(key)) {
     layers.changes.swap_remove(key)
@@ -401,7 +411,7 @@ fn remove(edit layers: Layers, key: Key) {
     layers.changes.get(key) is some(:omitted(_))
   }
 
-  if not knows(layers, key) { fail Refusal.no_such_line(key) }
+  if not layers.knows(key) { fail Refusal.no_such_line(key) }
   if layers.original is :absent {
     layers.changes.swap_remove(key)
   } else if key.part != :ingredient {
@@ -435,7 +445,7 @@ fn put_all(edit layers: Layers, puts: [Put], cook: Int) {
     if succeeds { shows_puts(old layers, layers, puts, key, cook) }
   }
 
-  positions = positions_for(layers, puts)
+  positions = moves.positions_for(layers, puts)
   for at, put in puts {
     invariant is_only_patched(old layers, layers)
     invariant every key: Key { shows_puts(old layers, layers, puts[..at], key, cook) }

@@ -1,4 +1,5 @@
 import ./lines { ingredient_key, step_key }
+import ./order/places { Order }
 import ./recipe { MissingIngredient }
 
 const ann = 1

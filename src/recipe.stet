@@ -130,6 +130,9 @@ pub fn Recipe.line(self, key: Key) -> read Line? { @layers.line(key) }
 
 pub fn Layers.omits(self, key: Key) -> Bool { @changes.get(key) is some(:omitted(_)) }
 
+// Whether this key is the recipe's or its original's, even if the recipe shows no line under it.
+pub fn Layers.knows(self, key: Key) -> Bool { @changes.has(key) or @original.line(key) is not none }
+
 // The cook wrote this line or left it out.
 spec fn is_chosen(version: Recipe, key: Key) -> Bool {
   version.layers.changes.get(key) is some(:written(_)) | some(:omitted(_))

@@ -3,10 +3,9 @@ import error
 import json { Json }
 import server/http
 import ./edits { Edits, Put, Refusal }
-import ./layout
 import ./lines { Key, Words, ingredient_key, step_key, title_key }
 import ./mentions
-import ./order { Spot }
+import ./order/places { Spot }
 import ./recipe { MissingIngredient, Recipe }
 import ./text_checks
 
@@ -98,7 +97,7 @@ pub data Marks is Json { marks: List<Text> }
 // ## Refusals
 
 pub fn apply(before: Recipe, sent: Edits, cook: Int) -> Recipe {
-  layout.after_patch(before, sent, cook) catch e {
+  edits.apply(before, sent, cook) catch e {
     fail match e {
       Refusal(refusal) => explain(refusal)
       MissingIngredient(missing) => about(

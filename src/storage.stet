@@ -16,11 +16,11 @@ import sql { Row }
 import server/db { Tx }
 import server/row
 import ./access { Cook, Header, Recipes }
-import ./layout
 import ./lines { Anchor, Key, Line, Part, Place, Words }
 import ./mentions
 import ./news { Item, Unread }
-import ./recipe { Change, Changes, Layers, Loss, Naming, Original, Recipe, Edition }
+import ./order/layout
+import ./recipe { Change, Changes, Edition, Layers, Loss, Naming, Original, Recipe }
 
 const max_recipes_per_cook = 10_000
 

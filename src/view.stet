@@ -8,7 +8,7 @@ import ./access { Header, Recipes }
 import ./lines { Key, Line, Part, Words, ingredient_key, step_key, title_key }
 import ./mentions
 import ./news { Item, Outcome }
-import ./order { Order }
+import ./order/places { Order }
 import ./recipe { Layers, Recipe }
 import ./storage
 

@@ -82,7 +82,7 @@ data ModelLine { words: Words, credit: Text }
 // since, until it's marked read.
 //
 // `placed` has the lines that the cook added or moved, and `waiting` those of them that have lost
-// the line which they followed. It's layout.tests that says where those go.
+// the line which they followed. order/generated_edits.tests says where those go.
 data ModelRecipe {
   lines: Map<Text, ModelLine>,
   touched: Set<Text> = Set(),

@@ -1,4 +1,5 @@
-import ./lines { step_key }
+// The arithmetic of places. generated_edits.tests and scenes/order.tests test the rules of order.
+import ../lines { step_key }
 
 fn Order.move(edit self, slug: Str, spot: Spot) -> Place {
   place = @place_at(spot, step_key(slug), none) else panic("the test names lines that are there")

@@ -1,7 +1,18 @@
-// The order of a recipe's lines. A place is a list of numbers, compared from the left, so there's
-// always room between two lines, and adding one never renumbers another.
-import ./lines { Key, Part, Place }
-import ./recipe { Layers }
+// The order of a recipe's lines. Each line stores a place, so reading a recipe is only a sort. The
+// files in this folder decide those places:
+//
+// - This one has the arithmetic, and doesn't know whose a line is.
+// - moves.stet places the lines that a patch sends, and says which of them count as moved.
+// - layout.stet moves a version's lines when the author's change around them.
+// - waiting.stet does the same when a borrower's own patch takes away or brings back a line which
+//   one of theirs followed.
+//
+// A place is a list of numbers, compared from the left, so there's always room between two lines. A
+// patch therefore needn't renumber the lines that it doesn't send. But an author's edit may
+// renumber a borrower's, even if she only adds a line, to keep those right after the ones that they
+// follow.
+import ../lines { Key, Part, Place }
+import ../recipe { Layers }
 
 // What lines are sorted by. An author and a borrower can pick the same place without seeing each
 // other's line, so the slug follows it. No slug has a zero byte, so no two lines have the same
@@ -68,6 +79,13 @@ pub fn Order.keys(self) -> List<Key> {
   @entries.map(entry => entry.key)
 }
 
+// The same order, apart from these lines.
+pub fn Order.without(self, keys: Set<Key>) -> Order {
+  Order { entries: @entries.filter(entry => not keys.has(entry.key)) }
+}
+
+pub fn Order.ranks(self) -> Map<Key, Rank> { Map.of(@entries, entry => (entry.key, entry.rank)) }
+
 pub type Spot = first | after(Key) | last
 
 // Returns the place that puts a line at `spot`, or none if that's after a line which isn't here. A
@@ -102,7 +120,7 @@ pub data Slot { key: Key, place: Place, is_fixed: Bool }
 
 // Returns places that put these lines in this order. The fixed ones have to be in order already.
 pub fn places_for(slots: [Slot]) -> List<Place> {
-  var places = List<Place>(), low: Rank = []
+  var all = List<Place>(), low: Rank = []
   for run in runs(slots) {
     for slot in slots[run.start..run.end] {
       wanted = rank(slot.key, slot.place)
@@ -113,11 +131,11 @@ pub fn places_for(slots: [Slot]) -> List<Place> {
       }
 
       low = rank(slot.key, place)
-      places.push(place)
+      all.push(place)
     }
   }
 
-  places
+  all
 }
 
 // Returns the places of the fixed slots, and of the others that are worth the most in all and can

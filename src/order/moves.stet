@@ -1,13 +1,16 @@
 // Where the lines that a patch sends go, and which of them count as moved. The same order can be
 // asked for in many ways, so that's worked out from the order itself.
-part of edits
+import ../edits { Put, Refusal, has_its_spots, is_put, max_choices }
+import ../lines { Anchor, Key, Part, Place }
+import ../recipe { Layers }
+import ./places { Order, Slot, Spot }
 
 // A place only gets this long after hundreds of lines have been put into the same gap.
 const max_place_size = 100
 
-data Position { place: Place, anchor: Anchor }
+pub data Position { place: Place, anchor: Anchor }
 
-fn positions_for(layers: Layers, puts: [Put]) -> Map<Key, Position> {
+pub fn positions_for(layers: Layers, puts: [Put]) -> Map<Key, Position> {
   claim if has_its_spots(puts, key => layers.line(key) is not none) {
     succeeds or fails Refusal.crowded_spot(_)
   }
@@ -65,7 +68,7 @@ fn add_positions(
     Slot { key, place: layers.original.line(key)?.place else sent[key].place, is_fixed: false }
   })
 
-  for at, place in order.places_for(slots) {
+  for at, place in places.places_for(slots) {
     put = sent.get(keys[at])?.put else continue
     stays = staying.has(put.key)
     if not stays and place.size > max_place_size { fail Refusal.crowded_spot(put.key) }
@@ -81,7 +84,7 @@ fn staying_among(layers: Layers, keys: [Key], sent: Map<Key, Sent>) -> Map<Key, 
     if sent[key].put.spot is none { Slot { key, place, is_fixed: true } } else { none }
   })
 
-  order.best_in_order(slots, key => worth_of_staying(layers, sent[key].put))
+  places.best_in_order(slots, key => worth_of_staying(layers, sent[key].put))
 }
 
 // Each reason outweighs all of those after it, even in 200 lines.
@@ -115,5 +118,5 @@ fn anchor_for(layers: Layers, put: Put, stays: Bool) -> Anchor {
     return if stays { seen.anchor } else { :previous }
   }
 
-  if put.spot is none and knows(layers, put.key) { :original } else { :previous }
+  if put.spot is none and layers.knows(put.key) { :original } else { :previous }
 }

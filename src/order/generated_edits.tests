@@ -1,8 +1,10 @@
 // Plays generated edits on one version, and checks README.md's rules of order after each. The lines
 // are ingredients, since those can be held back, and copied for either reason.
-import ./edits { Put }
-import ./lines { Words, ingredient_key, step_key }
-import ./order { Spot }
+import ../edits { Edits, Put }
+import ../lines { Key, Words, ingredient_key, step_key }
+import ../recipe { Recipe }
+import ./layout
+import ./places { Order, Spot }
 
 const ann = 1
 const bo = 2
@@ -99,7 +101,7 @@ fn Trial.ann_patches(edit self, patch: Edits) {
 fn Trial.follow(edit self, moved: [Key]) {
   (before, hers) = (order_of(@version), order_of(@original))
   were_hers = before.filter(key => @version.layers.original.line(key) is not none)
-  @version = after_edit(@version, @original.as_edition())
+  @version = layout.after_edit(@version, @original.as_edition())
   after = order_of(@version)
   @expect_authors_order()
 
@@ -130,7 +132,7 @@ fn Trial.follow(edit self, moved: [Key]) {
 // Each patch names one line.
 fn Trial.bo_patches(edit self, patch: Edits) {
   (was, before) = (copy @version, order_of(@version))
-  @version = after_patch(@version, patch, bo) catch _ { return }
+  @version = edits.apply(@version, patch, bo) catch _ { return }
   after = order_of(@version)
 
   // A line that he has just got isn't in the way of where he asked for his own.

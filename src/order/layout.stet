@@ -1,11 +1,9 @@
-// Where a version's own lines and copies go when the lines around them change. Each has a stored
-// place, so reading a version is only a sort, and so is reading one that has lost its original.
-import ./edits { Edits }
-import ./lines { Anchor, Key, Line, Part, Place }
-import ./order { Order, Slot }
-import ./recipe { Layers, Recipe, Edition, differs_only_in_order }
+// Where a version's own lines and copies go when the lines around them change.
+import ../lines { Anchor, Key, Line, Part, Place }
+import ../recipe { Edition, Layers, Recipe, differs_only_in_order }
+import ./places { Order, Slot }
 
-const ordered_parts: List<Part> = [:ingredient, :step]
+internal const ordered_parts: List<Part> = [:ingredient, :step]
 
 // Unless the cook added or moved this line, it's at the place that the original has for its key.
 spec fn is_in_authors_order(version: Layers, key: Key) -> Bool {
@@ -24,18 +22,18 @@ pub fn after_edit(before: Recipe, edited: Edition) -> Recipe {
   claim every key: Key { is_in_authors_order(result.layers, key) }
 
   var version = before.following(edited)
-  lay_out(edit version, before.layers)
+  if is_disturbed(before.layers, version.layers) {
+    for part in ordered_parts { lay_out(edit version, part, Order.of(before.layers, part)) }
+  }
+
+  take_authors_places(edit version)
   version
 }
 
-// Lays out the version's lines, which were in the order that they have `before`.
-fn lay_out(edit version: Recipe, before: Layers) {
+// Gives the original's place to each stored line that the cook didn't add or move.
+internal fn take_authors_places(edit version: Recipe) {
   claim differs_only_in_order(version.layers, (old version).layers)
   claim every key: Key { is_in_authors_order(version.layers, key) }
-
-  if is_disturbed(before, version.layers) {
-    move_all(edit version, ordered_parts.flat_map(part => moves_for(version.layers, part, before)))
-  }
 
   keys = version.layers.changes.keys()
   for at, key in keys {
@@ -71,22 +69,28 @@ fn has_shifted(before: Layers, after: Layers, key: Key) -> Bool {
     and theirs.place != was.place
 }
 
-data Move { key: Key, place: Place, anchor: Anchor }
+internal data Move { key: Key, place: Place, anchor: Anchor }
 
-fn move_all(edit version: Recipe, moves: [Move]) {
+internal fn move_all(edit version: Recipe, moves: [Move]) {
   claim differs_only_in_order(version.layers, (old version).layers)
 
   for each in moves { version.move(each.key, each.place, each.anchor) }
+}
+
+// Moves the lines whose places the original doesn't give: those that the cook added or moved, and
+// those whose keys it lacks. They go by the `earlier` order of that part, before it was disturbed.
+internal fn lay_out(edit version: Recipe, part: Part, earlier: Order) {
+  claim differs_only_in_order(version.layers, (old version).layers)
+
+  move_all(edit version, moves_for(version.layers, part, earlier))
 }
 
 fn line_of(version: Layers, key: Key) -> read Line {
   version.line(key) else panic("only the version's lines are laid out")
 }
 
-// The moves for the lines whose places the original doesn't give: those that the cook added or
-// moved, and those whose keys it lacks.
-fn moves_for(version: Layers, part: Part, before: Layers) -> List<Move> {
-  keys = Order.of(before, part).keys()
+fn moves_for(version: Layers, part: Part, earlier: Order) -> List<Move> {
+  keys = earlier.keys()
   var followers = Map<Key?, Key>(), adrift = List<Key>(), anchors = Map<Key, Anchor>()
   for at, key in keys {
     line = version.line(key) else continue
@@ -109,13 +113,17 @@ fn moves_for(version: Layers, part: Part, before: Layers) -> List<Move> {
 
   var slots = List<Slot>()
   add_followers(edit slots, version, followers, none)
-  for slot in merged(authors_slots(version, part), adrift.map(key => loose(version, key)), before) {
+  for slot in merged(
+    authors_slots(version, part),
+    adrift.map(key => loose(version, key)),
+    earlier,
+  ) {
     slots.push(slot)
     add_followers(edit slots, version, followers, slot.key)
   }
 
   var moves = List<Move>()
-  for at, place in order.places_for(slots) {
+  for at, place in places.places_for(slots) {
     Slot { key, is_fixed, place: _ } = slots[at]
     anchor = copy anchors.get(key) else line_of(version, key).anchor
     if not is_fixed { moves.push(Move { key, place, anchor }) }
@@ -124,7 +132,7 @@ fn moves_for(version: Layers, part: Part, before: Layers) -> List<Move> {
   moves
 }
 
-fn awaited(key: Key, line: Line) -> Key? {
+internal fn awaited(key: Key, line: Line) -> Key? {
   :missing(slug) = line.anchor else return none
   Key { part: key.part, slug }
 }
@@ -159,16 +167,16 @@ fn add_followers(
 // Puts each line that's adrift among the author's, where it changes sides with none that has kept
 // its place, and with the fewest others. If several gaps are as good, it gets the nearest to its
 // place.
-fn merged(authors: [Slot], adrift: [Slot], before: Layers) -> List<Slot> {
-  ranks = authors.map(slot => order.rank(slot.key, slot.place))
-  old_ranks =
-    authors.map(slot => before.line(slot.key).map(line => order.rank(slot.key, line.place)))
+fn merged(authors: [Slot], adrift: [Slot], earlier: Order) -> List<Slot> {
+  ranks = authors.map(slot => places.rank(slot.key, slot.place))
+  earlier_ranks = earlier.ranks()
+  old_ranks = authors.map(slot => copy earlier_ranks.get(slot.key))
   weights =
     List.filled_by(authors.size, at => if old_ranks[at] == ranks[at] { authors.size } else { 1 })
 
   var all = List<Slot>(), done = 0
   for slot in adrift {
-    own_rank = order.rank(slot.key, slot.place)
+    own_rank = places.rank(slot.key, slot.place)
     usual = ranks.partition_point(rank => rank < own_rank)
     var best = done, least = (0, (done - usual).abs()), crossed = 0
     for at in done..authors.size {
@@ -192,66 +200,4 @@ fn merged(authors: [Slot], adrift: [Slot], before: Layers) -> List<Slot> {
 
   all.extend(authors[done..])
   all
-}
-
-// ## A cook's own patch
-
-// Applies a patch. If that leaves out the line which one of the cook's follows, or brings back one
-// which it followed, the cook's line is told so, or goes back.
-pub fn after_patch(before: Recipe, patch: Edits, cook: Int) -> Recipe {
-  claim if succeeds {
-    differs_only_in_order(result.layers, edits.apply(before, patch, cook).layers)
-  }
-
-  var version = edits.apply(before, patch, cook)
-  if version.layers.original is :absent { return version }
-
-  // Where the patch says that a line goes, it stays.
-  var named = Set<Key>()
-  for put in patch.put {
-    if put.spot is not none { named.add(put.key) }
-    if put.spot is some(:after(earlier)) { named.add(earlier) }
-  }
-
-  var moves = left_waiting(before.layers, version.layers, named), returned = Set<Key>()
-  for key, _ in version.layers.changes {
-    line = version.line(key) else continue
-    leader = awaited(key, line) else continue
-    back = version.line(leader) else continue
-    is_authors = back.anchor is :original and version.layers.original.line(leader) is not none
-    if is_authors and not named.has(key) and not named.has(leader) {
-      returned.add(leader)
-    } else {
-      moves.push(Move { key, place: line.place, anchor: :previous })
-    }
-  }
-
-  move_all(edit version, moves)
-  if not returned.is_empty() {
-    var without_them = copy version.layers
-    for key in returned { without_them.changes[key] = :vacant }
-    lay_out(edit version, without_them)
-  }
-
-  version
-}
-
-// The cook's lines that followed one of the author's, which has just been left out.
-fn left_waiting(before: Layers, after: Layers, named: Set<Key>) -> List<Move> {
-  var moves = List<Move>()
-  for part in ordered_parts {
-    keys = Order.of(before, part).keys()
-    for at in 1..keys.size {
-      (earlier, key) = (keys[at - 1], keys[at])
-      if after.omits(earlier)
-          and line_of(before, earlier).anchor is :original
-          and after.line(key) is some(line)
-          and line.anchor is :previous
-          and not named.has(key) {
-        moves.push(Move { key, place: line.place, anchor: :missing(earlier.slug) })
-      }
-    }
-  }
-
-  moves
 }
