@@ -1,6 +1,7 @@
 // Where a version's own lines and copies go when the lines around them change.
 import ../lines { Anchor, Key, Line, Part, Place }
 import ../recipe { Edition, Layers, Recipe, differs_only_in_order }
+import ./adrift
 import ./places { Order, Slot }
 
 internal const ordered_parts: List<Part> = [:ingredient, :step]
@@ -82,122 +83,100 @@ internal fn move_all(edit version: Recipe, moves: [Move]) {
 internal fn lay_out(edit version: Recipe, part: Part, earlier: Order) {
   claim differs_only_in_order(version.layers, (old version).layers)
 
-  move_all(edit version, moves_for(version.layers, part, earlier))
+  loose = loose_lines(version.layers, earlier.keys())
+  leaders = adrift.merged(authors_slots(version.layers, part), loose.adrift, earlier)
+  move_all(edit version, moves_for(with_followers(leaders, loose.followers), loose.anchors))
 }
 
-fn line_of(version: Layers, key: Key) -> read Line {
-  version.line(key) else panic("only the version's lines are laid out")
+// The lines whose places the original doesn't give.
+data Loose {
+  followers: Map<Key?, Slot> = Map(),  // By the line that each comes right after, or none if first.
+  adrift: List<Slot> = [],             // These have nothing to stand by. They're in their order.
+  anchors: Map<Key, Anchor> = Map(),   // What each of both kinds goes by from now on.
 }
 
-fn moves_for(version: Layers, part: Part, earlier: Order) -> List<Move> {
-  keys = earlier.keys()
-  var followers = Map<Key?, Key>(), adrift = List<Key>(), anchors = Map<Key, Anchor>()
+// Finds the loose lines among these keys, which are in their earlier order.
+fn loose_lines(version: Layers, keys: [Key]) -> Loose {
+  var loose = Loose {}
   for at, key in keys {
     line = version.line(key) else continue
-    if line.anchor is :original {
-      if version.original.line(key) is none { adrift.push(key) }
-      continue
-    }
+    if line.anchor is :original and version.original.line(key) is not none { continue }
 
-    // If the cook left out the line that it followed, it follows the one before for now.
-    is_waiting = awaited(key, line) is some(missing) and not version.omits(missing)
-    leader = if is_waiting { awaited(key, line) } else { copy keys.get(at - 1) }
-    if leader is some(missing) and version.line(missing) is none {
-      anchors[key] = :missing(missing.slug)
-      adrift.push(key)
-    } else {
-      if is_waiting { anchors[key] = :previous }
-      followers[leader] = key
+    slot = Slot { key, place: line.place, is_fixed: false }
+    (standing, anchor) = standing_of(version, key, line, previous: copy keys.get(at - 1))
+    loose.anchors[key] = anchor
+    match take standing {
+      :follows(leader) => loose.followers[leader] = slot
+      :adrift => loose.adrift.push(slot)
     }
   }
 
-  var slots = List<Slot>()
-  add_followers(edit slots, version, followers, none)
-  for slot in merged(
-    authors_slots(version, part),
-    adrift.map(key => loose(version, key)),
-    earlier,
-  ) {
-    slots.push(slot)
-    add_followers(edit slots, version, followers, slot.key)
-  }
-
-  var moves = List<Move>()
-  for at, place in places.places_for(slots) {
-    Slot { key, is_fixed, place: _ } = slots[at]
-    anchor = copy anchors.get(key) else line_of(version, key).anchor
-    if not is_fixed { moves.push(Move { key, place, anchor }) }
-  }
-
-  moves
+  loose
 }
 
+// A loose line comes right after another, or first, or else is adrift.
+type Standing = follows(Key?) | adrift
+
+// Returns where a loose line stands, and its new anchor. `previous` is the line that was before it.
+fn standing_of(version: Layers, key: Key, line: Line, take previous: Key?) -> (Standing, Anchor) {
+  if line.anchor is :original { return (:adrift, :original) }
+
+  // While the cook leaves out the line that it waits for, it follows the one before.
+  if awaited(key, line) is some(leader) and not version.omits(leader) {
+    if version.line(leader) is none { return (:adrift, line.anchor) }
+    return (:follows(leader), :previous)
+  }
+
+  if previous is some(leader) and version.line(leader) is none {
+    return (:adrift, :missing(leader.slug))
+  }
+
+  (:follows(previous), line.anchor)
+}
+
+// The key that this line followed until that went missing.
 internal fn awaited(key: Key, line: Line) -> Key? {
   :missing(slug) = line.anchor else return none
   Key { part: key.part, slug }
 }
 
-fn loose(version: Layers, key: Key) -> Slot {
-  Slot { key, place: line_of(version, key).place, is_fixed: false }
-}
-
 // The lines that stand where the original has them, in its order.
 fn authors_slots(version: Layers, part: Part) -> List<Slot> {
   original = Layers { original: version.original, changes: Map() }
-  Order.of(original, part)
-    .keys()
-    .filter(key => version.line(key)?.anchor == :original)
-    .map(key => Slot { key, place: line_of(original, key).place, is_fixed: true })
+  Order.of(original, part).keys().filter(key => version.line(key)?.anchor == :original).map(key => {
+    line = original.line(key) else panic("an order has only its recipe's lines")
+    Slot { key, place: line.place, is_fixed: true }
+  })
+}
+
+// The whole new order: the lines that go first, and then each leader with those that follow it.
+fn with_followers(leaders: [Slot], followers: Map<Key?, Slot>) -> List<Slot> {
+  var slots = List<Slot>()
+  add_followers(edit slots, followers, none)
+  for slot in leaders {
+    slots.push(slot)
+    add_followers(edit slots, followers, slot.key)
+  }
+
+  slots
 }
 
 // Adds the line that follows `leader`, the line that follows that, and so on.
-fn add_followers(
-  edit slots: List<Slot>,
-  version: Layers,
-  followers: Map<Key?, Key>,
-  take leader: Key?,
-) {
+fn add_followers(edit slots: List<Slot>, followers: Map<Key?, Slot>, take leader: Key?) {
   var last = leader
-  while followers.get(last) is some(key) {
-    slots.push(loose(version, key))
-    last = key
+  while followers.get(last) is some(slot) {
+    slots.push(slot)
+    last = slot.key
   }
 }
 
-// Puts each line that's adrift among the author's, where it changes sides with none that has kept
-// its place, and with the fewest others. If several gaps are as good, it gets the nearest to its
-// place.
-fn merged(authors: [Slot], adrift: [Slot], earlier: Order) -> List<Slot> {
-  ranks = authors.map(slot => places.rank(slot.key, slot.place))
-  earlier_ranks = earlier.ranks()
-  old_ranks = authors.map(slot => copy earlier_ranks.get(slot.key))
-  weights =
-    List.filled_by(authors.size, at => if old_ranks[at] == ranks[at] { authors.size } else { 1 })
-
-  var all = List<Slot>(), done = 0
-  for slot in adrift {
-    own_rank = places.rank(slot.key, slot.place)
-    usual = ranks.partition_point(rank => rank < own_rank)
-    var best = done, least = (0, (done - usual).abs()), crossed = 0
-    for at in done..authors.size {
-      if old_ranks[at] is some(rank) {
-        crossed += if rank < own_rank { -weights[at] } else { weights[at] }
-      }
-
-      cost = (crossed, (at + 1 - usual).abs())
-      if cost < least {
-        best = at + 1
-        least = cost
-      }
-    }
-
-    // A new line of the author's goes where she put it, which is right after the one before.
-    best += old_ranks[best..].find_where(rank => rank is not none) else 0
-    all.extend(authors[done..best])
-    all.push(slot)
-    done = best
+// The moves that put the loose lines, which have these anchors, in this order.
+fn moves_for(slots: [Slot], anchors: Map<Key, Anchor>) -> List<Move> {
+  var moves = List<Move>()
+  for at, place in places.places_for(slots) {
+    key = slots[at].key
+    if anchors.get(key) is some(anchor) { moves.push(Move { key, place, anchor }) }
   }
 
-  all.extend(authors[done..])
-  all
+  moves
 }

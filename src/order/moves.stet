@@ -1,9 +1,10 @@
 // Where the lines that a patch sends go, and which of them count as moved. The same order can be
 // asked for in many ways, so that's worked out from the order itself.
-import ../edits { Put, Refusal, has_its_spots, is_put, max_choices }
+import ../edits { Put, Refusal, has_its_spots, is_put }
 import ../lines { Anchor, Key, Part, Place }
 import ../recipe { Layers }
 import ./places { Order, Slot, Spot }
+import ./staying { Worth }
 
 // A place only gets this long after hundreds of lines have been put into the same gap.
 const max_place_size = 100
@@ -58,9 +59,9 @@ fn add_positions(
   keys: [Key],
   sent: Map<Key, Sent>,
 ) {
-  staying = staying_among(layers, keys, sent)
+  unmoved = staying_among(layers, keys, sent)
   slots = keys.map(key => {
-    if staying.get(key) is some(place) and not may_be_inherited_again(layers, key, sent) {
+    if unmoved.get(key) is some(place) and not may_be_inherited_again(layers, key, sent) {
       return Slot { key, place, is_fixed: true }
     }
 
@@ -70,7 +71,7 @@ fn add_positions(
 
   for at, place in places.places_for(slots) {
     put = sent.get(keys[at])?.put else continue
-    stays = staying.has(put.key)
+    stays = unmoved.has(put.key)
     if not stays and place.size > max_place_size { fail Refusal.crowded_spot(put.key) }
     positions[put.key] = Position { place, anchor: anchor_for(layers, put, stays) }
   }
@@ -84,19 +85,18 @@ fn staying_among(layers: Layers, keys: [Key], sent: Map<Key, Sent>) -> Map<Key, 
     if sent[key].put.spot is none { Slot { key, place, is_fixed: true } } else { none }
   })
 
-  places.best_in_order(slots, key => worth_of_staying(layers, sent[key].put))
+  staying.best_in_order(slots, key => worth_of_staying(layers, sent[key].put))
 }
 
-// Each reason outweighs all of those after it, even in 200 lines.
-fn worth_of_staying(layers: Layers, put: Put) -> Int {
+fn worth_of_staying(layers: Layers, put: Put) -> Worth {
   seen = layers.line(put.key) else panic("a new line can't stay")
   is_own = layers.changes.get(put.key) is some(:written(_)) or seen.words != put.words
-  var worth = 1
-  for reason in [put.spot is none, not is_own, seen.anchor is :original] {
-    worth = worth * (max_choices + 1) + if reason { 1 } else { 0 }
+  Worth {
+    lines: 1,
+    without_after: if put.spot is none { 1 } else { 0 },
+    not_own: if is_own { 0 } else { 1 },
+    never_placed: if seen.anchor is :original { 1 } else { 0 },
   }
-
-  worth
 }
 
 // Many places put a line between the same two neighbors. So one that's changed to the original's

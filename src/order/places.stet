@@ -2,9 +2,11 @@
 // files in this folder decide those places:
 //
 // - This one has the arithmetic, and doesn't know whose a line is.
-// - moves.stet places the lines that a patch sends, and says which of them count as moved.
-// - layout.stet moves a version's lines when the author's change around them.
-// - waiting.stet does the same when a borrower's own patch takes away or brings back a line which
+// - moves.stet places the lines that a patch sends. staying.stet picks those that needn't count as
+//   moved.
+// - layout.stet moves a version's lines when the author's change around them. adrift.stet finds the
+//   gap for each that has nothing left to stand by.
+// - waiting.stet moves them when a borrower's own patch takes away or brings back a line which
 //   one of theirs followed.
 //
 // A place is a list of numbers, compared from the left, so there's always room between two lines. A
@@ -138,59 +140,10 @@ pub fn places_for(slots: [Slot]) -> List<Place> {
   all
 }
 
-// Returns the places of the fixed slots, and of the others that are worth the most in all and can
-// keep theirs in this order. In a tie, the earlier ones do.
-pub fn best_in_order(slots: [Slot], worth: fn(Key) -> Int) -> Map<Key, Place> {
-  var kept = Map<Key, Place>(), low: Rank = []
-  for run in runs(slots) {
-    in_run = slots[run.start..run.end]
-    fitting = in_run.filter(slot => is_between(low, rank(slot.key, slot.place), run.high))
-    for slot in best_rising(fitting, worth) + in_run.filter(slot => slot.is_fixed) {
-      kept[slot.key] = slot.place
-    }
-
-    low = run.high
-  }
-
-  kept
-}
-
-// A slot, and the best way to go on from it with ever higher ranks.
-data Rise { rank: Rank, total: Int = 0, next: Int? = none }
-
-fn best_rising(slots: [Slot], worth: fn(Key) -> Int) -> List<Slot> {
-  var rises = slots.map(slot => Rise { rank: rank(slot.key, slot.place) })
-  for at in reverse 0..slots.size {
-    next = best_rise(rises, at + 1, rises[at].rank)
-    rises[at].total = worth(slots[at].key) + (next.map(later => rises[later].total) else 0)
-    rises[at].next = next
-  }
-
-  var rising = List<Slot>(), next = best_rise(rises, 0, [])
-  while next is some(at) {
-    rising.push(slots[at])
-    next = rises[at].next
-  }
-
-  rising
-}
-
-fn best_rise(rises: [Rise], from: Int, above: Rank) -> Int? {
-  var best: Int? = none, most = 0
-  for at in from..rises.size {
-    if rises[at].total > most and rises[at].rank > above {
-      best = at
-      most = rises[at].total
-    }
-  }
-
-  best
-}
-
 // Some slots up to and including a fixed one, whose rank is `high`. The last run has neither.
-data Run { start: Int, end: Int, high: Rank }
+internal data Run { start: Int, end: Int, high: Rank }
 
-fn runs(slots: [Slot]) -> List<Run> {
+internal fn runs(slots: [Slot]) -> List<Run> {
   var all = List<Run>(), start = 0
   for at, slot in slots {
     if not slot.is_fixed { continue }
@@ -202,6 +155,6 @@ fn runs(slots: [Slot]) -> List<Run> {
   all
 }
 
-fn is_between(low: Rank, middle: Rank, high: Rank) -> Bool {
+internal fn is_between(low: Rank, middle: Rank, high: Rank) -> Bool {
   low < middle and (high.is_empty() or middle < high)
 }

@@ -15,8 +15,8 @@ pub fn after_patch(edit version: Recipe, before: Layers, puts: [Put]) {
   if version.layers.original is :absent { return }
 
   named = named_in_spots(puts)
-  Ended { staying, returned } = ended_waits(version.layers, named)
-  layout.move_all(edit version, started_waits(before, version.layers, named) + staying)
+  Ended { settled, returned } = ended_waits(version.layers, named)
+  layout.move_all(edit version, started_waits(before, version.layers, named) + settled)
   if returned.is_empty() { return }
 
   // These return as if the author had put them back. So they're no part of the earlier order, or a
@@ -59,10 +59,10 @@ fn started_waits(before: Layers, after: Layers, named: Set<Key>) -> List<Move> {
   moves
 }
 
-// `returned` has the awaited lines that take their followers back. `staying` has the lines that
+// `returned` has the awaited lines that take their followers back. `settled` has the lines that
 // stop waiting where they are, since the cook has placed either them or the line that they waited
 // for.
-data Ended { staying: List<Move> = [], returned: Set<Key> = Set() }
+data Ended { settled: List<Move> = [], returned: Set<Key> = Set() }
 
 fn ended_waits(version: Layers, named: Set<Key>) -> Ended {
   var ended = Ended {}
@@ -74,7 +74,7 @@ fn ended_waits(version: Layers, named: Set<Key>) -> Ended {
     if is_authors and not named.has(key) and not named.has(leader) {
       ended.returned.add(leader)
     } else {
-      ended.staying.push(Move { key, place: line.place, anchor: :previous })
+      ended.settled.push(Move { key, place: line.place, anchor: :previous })
     }
   }
 
