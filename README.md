@@ -199,6 +199,9 @@ The proofs share three gaps:
   a step still needs.
 - Deleting or hiding an original leaves each line of a version with the same words, place and credit.
 - None of those leaves a step without its ingredient.
+- Whatever a borrower has done, it can't stop the author's edit: working out the version's words and
+  their order always ends, and never crashes. The one exception is a place whose numbers outgrow 64
+  bits, and each new place is proved to add at most 1,024 to them.
 
 **Proved, of a cook's patch** (src/edits.stet). A last step may move a line back after a key that has
 returned, and is proved to change nothing but the order:

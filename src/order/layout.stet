@@ -19,6 +19,10 @@ spec fn is_in_authors_order(version: Layers, key: Key) -> Bool {
 
 // Returns a version as it is once its original has become `edited`.
 pub fn after_edit(before: Recipe, edited: Edition) -> Recipe {
+  // Whatever a borrower has done, it can't stop the author's edit.
+  claim never panics except [places.out_of_numbers]
+  claim terminates
+
   claim differs_only_in_order(result.layers, before.following(edited).layers)
   claim every key: Key { is_in_authors_order(result.layers, key) }
 
@@ -85,7 +89,7 @@ internal fn lay_out(edit version: Recipe, part: Part, earlier: Order) {
 
   loose = loose_lines(version.layers, earlier.keys())
   leaders = adrift.merged(authors_slots(version.layers, part), loose.adrift, earlier)
-  move_all(edit version, moves_for(with_followers(leaders, loose.followers), loose.anchors))
+  move_all(edit version, moves_for(with_followers(leaders, take loose.followers), loose.anchors))
 }
 
 // The lines whose places the original doesn't give.
@@ -150,23 +154,26 @@ fn authors_slots(version: Layers, part: Part) -> List<Slot> {
 }
 
 // The whole new order: the lines that go first, and then each leader with those that follow it.
-fn with_followers(leaders: [Slot], followers: Map<Key?, Slot>) -> List<Slot> {
+fn with_followers(leaders: [Slot], take followers: Map<Key?, Slot>) -> List<Slot> {
   var slots = List<Slot>()
-  add_followers(edit slots, followers, none)
+  add_followers(edit slots, edit followers, none)
   for slot in leaders {
     slots.push(slot)
-    add_followers(edit slots, followers, slot.key)
+    add_followers(edit slots, edit followers, slot.key)
   }
 
   slots
 }
 
-// Adds the line that follows `leader`, the line that follows that, and so on.
-fn add_followers(edit slots: List<Slot>, followers: Map<Key?, Slot>, take leader: Key?) {
+// Takes the line that follows `leader` out of `followers`, then the line that follows that, and so
+// on.
+fn add_followers(edit slots: List<Slot>, edit followers: Map<Key?, Slot>, take leader: Key?) {
   var last = leader
-  while followers.get(last) is some(slot) {
-    slots.push(slot)
+  while followers.swap_remove(last) is some(slot) {
+    decreases followers.size
+
     last = slot.key
+    slots.push(slot)
   }
 }
 

@@ -31,26 +31,43 @@ pub fn rank(key: Key, place: [Int]) -> Rank {
 // The gap that's left for later lines, so that places stay short.
 const stride = 1024
 
+spec fn is_within(numbers: [Int], limit: Int) -> Bool {
+  every number in numbers { -limit <= number <= limit }
+}
+
 // Returns a place that sorts between two ranks, whatever slug follows it. An empty `low` is the
 // start of the recipe, and an empty `high` is its end.
 fn between(low: [Int], high: [Int]) -> Place {
+  claim every limit: Int {
+    if limit >= 0 and is_within(low, limit) and is_within(high, limit) {
+      is_within(result, limit + stride)
+    }
+  }
+
   var same = 0
   while same < low.size and low.get(same) == high.get(same) { same += 1 }
 
   var place: Place = copy low[..same]
   match (low.get(same), high.get(same)) {
     (none, none) => place.push(0)
-    (none, some(above)) => place.push(above - stride)
-    (some(below), none) => place.push(below + stride)
-    (some(below), some(above)) if above - below > 1 => place.push(below + (above - below) / 2)
+    (none, some(above)) => place.push(shifted(above, -stride))
+    (some(below), none) => place.push(shifted(below, stride))
+    (some(below), some(above)) if gap(below, above) > 1 => place.push(below + gap(below, above) / 2)
     (some(below), some(_)) => {
       place.push(below)
-      place.push(if low.get(same + 1) is some(next) { next + stride } else { 0 })
+      place.push(if low.get(same + 1) is some(next) { shifted(next, stride) } else { 0 })
     }
   }
 
   place
 }
+
+fn shifted(number: Int, by: Int) -> Int { number.checked_add(by) else out_of_numbers() }
+fn gap(below: Int, above: Int) -> Int { above.checked_sub(below) else out_of_numbers() }
+
+// A new place's numbers are at most a stride beyond those of its neighbors, so it would take some
+// 2^52 new places to get here.
+internal fn out_of_numbers() -> never { panic("a place has outgrown its numbers") }
 
 data Ranked { key: Key, rank: Rank }
 
@@ -122,9 +139,16 @@ pub data Slot { key: Key, place: Place, is_fixed: Bool }
 
 // Returns places that put these lines in this order. The fixed ones have to be in order already.
 pub fn places_for(slots: [Slot]) -> List<Place> {
+  claim result.size == slots.size
+
   var all = List<Place>(), low: Rank = []
-  for run in runs(slots) {
-    for slot in slots[run.start..run.end] {
+  all_runs = runs(slots)
+  for at, run in all_runs {
+    invariant all.size == end_of(all_runs[..at])
+
+    for done, slot in slots[run.start..run.end] {
+      invariant all.size == run.start + done
+
       wanted = rank(slot.key, slot.place)
       place = if slot.is_fixed or is_between(low, wanted, run.high) {
         copy slot.place
@@ -143,9 +167,18 @@ pub fn places_for(slots: [Slot]) -> List<Place> {
 // Some slots up to and including a fixed one, whose rank is `high`. The last run has neither.
 internal data Run { start: Int, end: Int, high: Rank }
 
+internal spec fn end_of(some_runs: [Run]) -> Int { some_runs.last()?.end else 0 }
+
 internal fn runs(slots: [Slot]) -> List<Run> {
+  // Each slot is in just one.
+  claim every at, run in result { end_of(result[..at]) == run.start <= run.end <= slots.size }
+  claim end_of(result) == slots.size
+
   var all = List<Run>(), start = 0
   for at, slot in slots {
+    invariant end_of(all) == start <= at
+    invariant every done, run in all { end_of(all[..done]) == run.start <= run.end <= slots.size }
+
     if not slot.is_fixed { continue }
     all.push(Run { start, end: at + 1, high: rank(slot.key, slot.place) })
     start = at + 1

@@ -38,6 +38,9 @@ fn Difference.of(id: Int, before: Recipe, after: Recipe, asked: [Key] = []) -> D
   claim result.turns(id, before.layers.changes, after.layers.changes)
   claim every other: Int { other == id or not result.touches(other) }
 
+  // A borrower can't stop the author's edit here, where its rows are worked out, either.
+  claim never panics
+
   var difference = Difference {
     stale_familiar: recipe.names_let_in(before.layers, after.layers).map(folded => (id, folded)),
     fresh_familiar: recipe.names_lost(before.layers, after.layers)
