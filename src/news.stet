@@ -1,31 +1,39 @@
 // The rules of a version's news: how the original's words differ from what its cook last read.
+//
+// Two things make news: a Revision by the author, and the Arrival of an ingredient that was held
+// back. Either leaves a line Unread, and that's shown to the cook as an Item.
 import codec
 import json
 import sha256
 import ./lines { Key, Words }
 import ./recipe { Layers, Recipe }
 
-// One of an original's lines, at two times. Its words are none when there's no such line.
-pub data Item { key: Key, was: Words?, now: Words? }
+// ## What makes news
+
+// What an author's edit did to one line. Its words are none when there's no such line.
+pub data Revision { key: Key, was: Words?, now: Words? }
 
 // The lines whose words an author's edit has changed.
-pub fn between(before: Recipe, after: Recipe) -> List<Item> {
+pub fn revisions(before: Recipe, after: Recipe) -> List<Revision> {
   claim every key: Key {
     before.line(key)?.words == after.line(key)?.words
-      or result.has(Item { key, was: before.line(key)?.words, now: after.line(key)?.words })
+      or result.has(Revision { key, was: before.line(key)?.words, now: after.line(key)?.words })
   }
 
-  claim every item in result {
-    item.was != item.now
-      and item.was == before.line(item.key)?.words
-      and item.now == after.line(item.key)?.words
+  claim every revision in result {
+    revision.was != revision.now
+      and revision.was == before.line(revision.key)?.words
+      and revision.now == after.line(revision.key)?.words
   }
 
   keys = before.layers.keys() + after.layers.keys().filter(key => before.line(key) is none)
   keys
-    .map(key => Item { key, was: before.line(key)?.words, now: after.line(key)?.words })
-    .filter(item => item.was != item.now)
+    .map(key => Revision { key, was: before.line(key)?.words, now: after.line(key)?.words })
+    .filter(revision => revision.was != revision.now)
 }
+
+// An ingredient that has stopped being held back. `shown` is what the version had in its place.
+pub data Arrival { key: Key, shown: Words?, now: Words }
 
 // The version now inherits this ingredient, which was held back, and has other words for it.
 spec fn has_arrived(before: Layers, after: Layers, key: Key) -> Bool {
@@ -35,31 +43,46 @@ spec fn has_arrived(before: Layers, after: Layers, key: Key) -> Bool {
     and before.line(key)?.words != line.words
 }
 
-// The ingredients that have stopped being held back, with what the version showed as `was`. The
-// cook needn't be told of those that they `asked` for.
-pub fn arrivals(before: Layers, after: Layers, asked: [Key]) -> List<Item> {
+// The ingredients that arrive when a version changes. The cook needn't be told of those that they
+// `asked` for.
+pub fn arrivals(before: Layers, after: Layers, asked: [Key]) -> List<Arrival> {
   claim every key: Key {
     if has_arrived(before, after, key) and not asked.has(key) {
-      result.has(Item { key, was: before.line(key)?.words, now: after.line(key)?.words })
+      after.line(key) is some(line)
+        and result.has(Arrival { key, shown: before.line(key)?.words, now: line.words })
     }
   }
 
-  claim every item in result {
-    has_arrived(before, after, item.key) and not asked.has(item.key)
+  claim every arrival in result {
+    has_arrived(before, after, arrival.key) and not asked.has(arrival.key)
   }
 
   before.are_or_were_held_back()
     .filter(key => not after.changes.has(key) and not asked.has(key))
-    .map(key => Item { key, was: before.line(key)?.words, now: after.line(key)?.words })
-    .filter(item => item.now is not none and item.was != item.now)
+    .filter_map(key => {
+      now = (try after.line(key)).words
+      Arrival { key, shown: before.line(key)?.words, now }
+    })
+    .filter(arrival => arrival.shown != arrival.now)
 }
 
-// What a line said when the cook last caught up with it. There's one only while that's out of date.
+// ## What's unread
+
+// The earlier words that a line's news is told against. They're none if there was no such line.
 //
-// An ingredient that has arrived has two pasts: what the version showed, and what the cook last
-// read of the original. If the author goes back to one, it still differs from the other, its
-// `fallback`.
-pub data Unread { key: Key, was: Words?, fallback: Words?? = none }
+// Most lines have one past, which is what the cook last read of the original, and stop being news
+// if the author goes back to it. An ingredient that has arrived also has what the version showed.
+// If those differ, the author can only go back to one, so it stays news. `first` is the one that
+// the cook was told of first.
+pub type Past = one(Words?) | two(first: Words?, second: Words?)
+
+// A line of the original's that a version's cook has yet to catch up with.
+pub data Unread { key: Key, past: Past }
+
+// ## What the cook is shown
+
+// An unread line, with one of its pasts and the original's words today.
+pub data Item { key: Key, was: Words?, now: Words? }
 
 // A version's news, in the order that it's shown.
 pub fn items(version: Layers, unread: [Unread]) -> List<Item> {
@@ -80,9 +103,17 @@ pub fn items(version: Layers, unread: [Unread]) -> List<Item> {
 
 fn Unread.item(self, now: Words?) -> Item {
   claim result.key == @key and result.now == now
-  claim result.was == @was or (@was == now and @fallback == some(result.was))
+  claim match @past {
+    :one(only) => result.was == only
+    :two(first, second) => result.was == first or (first == now and result.was == second)
+  }
 
-  Item { key: @key, was: if @was == now and @fallback is some(other) { other } else { @was }, now }
+  was = match @past {
+    :one(only) => only
+    :two(first, second) => if first == now { second } else { first }
+  }
+
+  Item { key: @key, was, now }
 }
 
 // ## Marks

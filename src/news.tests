@@ -23,17 +23,17 @@ test "a line that's reworded, removed or added is news, and one that's moved isn
     (sugar, line("sugar", "300 g")),
     (salt, line("salt")),
   ])
-  expect between(before, after) == [
-    Item { key: sugar, was: words("sugar"), now: words("sugar", "300 g") },
-    Item { key: nuts, was: words("walnuts"), now: none },
-    Item { key: salt, was: none, now: words("salt") },
+  expect revisions(before, after) == [
+    Revision { key: sugar, was: words("sugar"), now: words("sugar", "300 g") },
+    Revision { key: nuts, was: words("walnuts"), now: none },
+    Revision { key: salt, was: none, now: words("salt") },
   ]
 }
 
 test "news has the title, the ingredients and then the steps, but only of a followed original" {
   keys: List<Key> = [step_key("bake"), sugar, title_key, nuts]
   version = Recipe.blank().following(original(keys.map(key => (key, line("new")))).as_edition())
-  unread = keys.map(key => Unread { key, was: words("old") })
+  unread = keys.map(key => Unread { key, past: :one(words("old")) })
   expect items(version.layers, unread).map(item => item.key)
     == [title_key, nuts, sugar, step_key("bake")]
   expect items(version.after_loss(each(:hidden, :deleted)).layers, unread).is_empty()

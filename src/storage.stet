@@ -18,7 +18,7 @@ import server/row
 import ./access { Cook, Header, Recipes }
 import ./lines { Anchor, Key, Line, Part, Place, Words }
 import ./mentions
-import ./news { Item, Unread }
+import ./news { Arrival, Item, Revision, Unread }
 import ./order/layout
 import ./recipe { Change, Changes, Edition, Layers, Loss, Naming, Original, Recipe }
 
@@ -120,13 +120,13 @@ pub fn update(
   // though it can let an ingredient in, which its Difference tells of.
   claim if succeeds and not locked.header.is_version and locked.header.makes_news {
     any load(_, header) returned loaded {
-      header == locked.header and any record_news(_, original, changed) returned _ {
-        original.header == header and changed == news.between(loaded, result)
+      header == locked.header and any record_revisions(_, original, changed) returned _ {
+        original.header == header and changed == news.revisions(loaded, result)
       }
     }
   }
 
-  claim if locked.header.is_version { record_news never called }
+  claim if locked.header.is_version { record_revisions never called }
 
   plan_by_index(edit tx)
   before = load(edit tx, locked.header)
@@ -143,7 +143,10 @@ pub fn update(
 
 // Does the rest of an edit to an original, once its own rows are saved.
 fn finish_authors_edit(edit tx: Tx, original: Locked, before: Recipe, after: Recipe) {
-  if original.header.makes_news { record_news(edit tx, original, news.between(before, after)) }
+  if original.header.makes_news {
+    record_revisions(edit tx, original, news.revisions(before, after))
+  }
+
   if original.header.is_hidden { return check_whole(edit tx, original.header.id) }
 
   update_versions(edit tx, original, before, :shown(after.as_edition()))

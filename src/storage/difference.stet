@@ -10,7 +10,7 @@ type Difference {
   fresh_familiar: List<FamiliarRow> = [],
   stale_withheld: List<WithheldRow> = [],
   fresh_withheld: List<WithheldRow> = [],
-  arrivals: List<(Int, Item)> = [],
+  arrivals: List<(Int, Arrival)> = [],
 }
 
 // Once it's written, a recipe that was stored as `before` is stored as just `after`.
@@ -47,7 +47,7 @@ fn Difference.of(id: Int, before: Recipe, after: Recipe, asked: [Key] = []) -> D
       .map(lost => FamiliarRow.of(id, lost)),
     stale_withheld: withheld_only_in(id, before.layers.were_held_back, after.layers.were_held_back),
     fresh_withheld: withheld_only_in(id, after.layers.were_held_back, before.layers.were_held_back),
-    arrivals: news.arrivals(before.layers, after.layers, asked).map(item => (id, item)),
+    arrivals: news.arrivals(before.layers, after.layers, asked).map(arrival => (id, arrival)),
   }
 
   for key, change in before.layers.changes {

@@ -4,8 +4,8 @@
 // That holds while the original is hidden too, though nobody is told then. A row only ever has the
 // words from before a line's first unread change, so never any that were only there while hidden.
 //
-// An ingredient that stops being held back gets a row too. If that has a fallback, it lasts until
-// it's marked read.
+// An ingredient that stops being held back gets a row too. If that has two pasts, the columns named
+// `fallback` have the second, and the row lasts until it's marked read.
 part of storage
 
 data UnreadRow {
@@ -21,12 +21,12 @@ data UnreadRow {
 UnreadRow is Row { slug as "name" }
 
 fn UnreadRow.unread(self) -> Unread {
-  fallback: Words? = @fallback_text.map(text => stored_words(@part, text, @fallback_amount))
-  Unread {
-    key: Key { part: @part, slug: @slug },
-    was: @was_text.map(text => stored_words(@part, text, @was_amount)),
-    fallback: if @has_fallback { some(fallback) } else { none },
-  }
+  key = Key { part: @part, slug: @slug }
+  first: Words? = @was_text.map(text => stored_words(@part, text, @was_amount))
+  if not @has_fallback { return Unread { key, past: :one(first) } }
+
+  second: Words? = @fallback_text.map(text => stored_words(@part, text, @fallback_amount))
+  Unread { key, past: :two(first, second) }
 }
 
 pub fn load_news(edit tx: Tx, id: Int, version: Recipe) -> List<Item> {
@@ -84,13 +84,13 @@ fn unread_by_borrowers(original: Locked) -> sql.Writable<access.UnreadLines, sql
     """)
 }
 
-// Tells each version of these changes. A line that was already unread keeps its earlier words, and
-// stops being news if it's back to them. There may be 400,000 rows, so the database makes them.
-fn record_news(edit tx: Tx, original: Locked, changed: [Item]) {
-  if changed.is_empty() { return }
-  parts = changed.map(item => item.key.part)
-  slugs = changed.map(item => copy item.key.slug)
-  (was_texts, was_amounts) = columns_of(changed.map(item => item.was))
+// Tells each version of these revisions. A line that was already unread keeps its earlier words,
+// and stops being news if it's back to them. There may be 400,000 rows, so the database makes them.
+fn record_revisions(edit tx: Tx, original: Locked, revisions: [Revision]) {
+  if revisions.is_empty() { return }
+  parts = revisions.map(each => each.key.part)
+  slugs = revisions.map(each => copy each.key.slug)
+  (was_texts, was_amounts) = columns_of(revisions.map(each => each.was))
   tx.execute("""
     insert into {access.all_unread()} (recipe_id, part, name, was_text, was_amount)
     select version.id, was.part, was.name, was.text, was.amount
@@ -104,7 +104,7 @@ fn record_news(edit tx: Tx, original: Locked, changed: [Item]) {
   // The first two tests let the index skip the news of other lines, so a small edit stays quick.
   // Unlike rows, arrays are equal if they have nulls in the same places. `is true` makes Postgres
   // hash the list. A join can take minutes, if the table was nearly empty when it was analyzed.
-  (now_texts, now_amounts) = columns_of(changed.map(item => item.now))
+  (now_texts, now_amounts) = columns_of(revisions.map(each => each.now))
   tx.execute("""
     delete from {unread_by_borrowers(original)}
     where part = any({parts}::text[]) and name = any({slugs}::text[]) and not has_fallback
@@ -115,19 +115,27 @@ fn record_news(edit tx: Tx, original: Locked, changed: [Item]) {
     """)
 }
 
-// Tells each of these versions of an ingredient that has arrived. If it's unread already, it keeps
-// that item. So an edit's own news has to be recorded first.
-fn record_arrivals(edit tx: Tx, arrivals: [(Int, Item)]) {
+// Tells each of these versions of an ingredient that has arrived. Its two pasts are what the
+// version showed and what the cook last read, and which comes first depends on whether it's unread
+// already:
+// - If it isn't, the cook has read the words that it has now. So the new row has what was shown as
+//   its first past, and those words as its second.
+// - If it is, its row has what the cook last read, and keeps that first, so that the item and its
+//   mark don't change. What was shown becomes the second, unless it's the same or there are two
+//   already. The statement finds that in `excluded.was_text` and `excluded.was_amount`.
+//
+// So an edit's own revisions have to be recorded first.
+fn record_arrivals(edit tx: Tx, arrivals: [(Int, Arrival)]) {
   if arrivals.is_empty() { return }
   ids = arrivals.map(((id, _)) => id)
-  slugs = arrivals.map(((_, item)) => copy item.key.slug)
-  (was_texts, was_amounts) = columns_of(arrivals.map(((_, item)) => item.was))
-  (now_texts, now_amounts) = columns_of(arrivals.map(((_, item)) => item.now))
+  slugs = arrivals.map(((_, arrival)) => copy arrival.key.slug)
+  (shown_texts, shown_amounts) = columns_of(arrivals.map(((_, arrival)) => arrival.shown))
+  (read_texts, read_amounts) = columns_of(arrivals.map(((_, arrival)) => some(arrival.now)))
   tx.execute("""
     insert into {access.all_unread()}
       (recipe_id, name, was_text, was_amount, fallback_text, fallback_amount, has_fallback, part)
     select *, true, 'ingredient' from unnest({ids}::bigint[], {slugs}::text[],
-      {was_texts}::text[], {was_amounts}::text[], {now_texts}::text[], {now_amounts}::text[])
+      {shown_texts}::text[], {shown_amounts}::text[], {read_texts}::text[], {read_amounts}::text[])
     on conflict (recipe_id, part, name) do update
     set has_fallback = true, fallback_text = excluded.was_text, fallback_amount = excluded.was_amount
     where not unread.has_fallback
