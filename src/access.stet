@@ -121,7 +121,7 @@ FamiliarNames is tables.Shared { name = "familiar" }
 pub type WithheldKeys {}
 WithheldKeys is tables.Shared { name = "withheld" }
 
-// package.stet lets only storage.stet call these.
+// package.stet lets only storage.stet and its parts call these.
 pub fn all_recipes() -> sql.Writable<Recipes, sql.Everyone> { Recipes.rows() }
 pub fn all_lines() -> sql.Writable<StoredLines, sql.Everyone> { StoredLines.rows() }
 pub fn all_unread() -> sql.Writable<UnreadLines, sql.Everyone> { UnreadLines.rows() }

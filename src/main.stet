@@ -48,8 +48,9 @@ fn main() {
   // Check the settings first, since a migration can't be undone.
   http_config.validate(host)
 
-  // Writers take turns by the locks in storage.stet. Serializable transactions would be retried
-  // instead, and a busy borrower could then keep a long change to an original from ever committing.
+  // Writers take turns by the locks in storage/locks.stet. Serializable transactions would be
+  // retried instead, and a busy borrower could then keep a long change to an original from ever
+  // committing.
   var opened = db.open_from_settings(db.all_read_committed())
   opened.migrate<database.Migrations>()
 

@@ -96,7 +96,7 @@ internal fn lay_out(edit version: Recipe, part: Part, earlier: Order) {
 data Loose {
   followers: Map<Key?, Slot> = Map(),  // By the line that each comes right after, or none if first.
   adrift: List<Slot> = [],             // These have nothing to stand by. They're in their order.
-  anchors: Map<Key, Anchor> = Map(),   // What each of both kinds goes by from now on.
+  anchors: Map<Key, Anchor> = Map(),   // The new anchor of each, whichever kind it is.
 }
 
 // Finds the loose lines among these keys, which are in their earlier order.

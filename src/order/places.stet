@@ -9,10 +9,9 @@
 // - waiting.stet moves them when a borrower's own patch takes away or brings back a line which
 //   one of theirs followed.
 //
-// A place is a list of numbers, compared from the left, so there's always room between two lines. A
-// patch therefore needn't renumber the lines that it doesn't send. But an author's edit may
-// renumber a borrower's, even if she only adds a line, to keep those right after the ones that they
-// follow.
+// A place is a list of numbers, compared from the left, so there's always room between two lines,
+// and adding one to an original renumbers none of its others. But it can renumber a borrower's own
+// lines and copies, which are laid out again whenever the author's come, go or move.
 import ../lines { Key, Part, Place }
 import ../recipe { Layers }
 
