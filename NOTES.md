@@ -61,10 +61,9 @@
   author removes it and adds it again. Once the original is deleted, omissions are forgotten.
 - An omitted ingredient's name is the one that the version showed for it, or the original's if it
   showed none. It lasts as long as the omission, whatever the author does to that key, and even if the
-  borrower removes the key again. One that was stored without a name took the original's, if any.
+  borrower removes the key again.
 - A name has been left out for as long as one omission or another has had it without a break. Once
-  none has, what the version showed meanwhile is forgotten. That count includes the borrower's own
-  lines, and for a version that was stored before it was kept, starts from what it showed then.
+  none has, what the version showed meanwhile is forgotten. That count includes the borrower's own lines.
 - An ingredient is held back until the author removes it or gives it a name that rule 1 lets in, no
   omission with that name is left, or the borrower reverts, sends or removes its key.
 - Reverting an ingredient asks for the author's line, even if that has a name that's left out. That
@@ -81,8 +80,7 @@
 ### News
 - A cook who borrows their own original gets news of their own edits. Like anyone else, they have none
   while it's hidden, and nor does a moderator.
-- An ingredient still counts as one that was held back if the author removes it and puts it back, unless
-  she removed it before the service kept track of that.
+- An ingredient still counts as one that was held back if the author removes it and puts it back.
 - If it's the author's own edit that lets in an ingredient which was held back, and that edit is news,
   the item's `was` is the original's earlier words, as for any edit.
 - An ingredient that has arrived has two pasts: what the version showed, and what the borrower last read

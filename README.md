@@ -1,17 +1,103 @@
 # Borrowed Recipe Box
 
-An HTTP service on Postgres, where a cook borrows a friend's recipe and changes a few things. The
-personal version stores only its differences, and stays whole whatever happens to the original.
+This is an HTTP service for home cooks who like to save a friend's recipe and change a few things. A
+cook borrows a recipe, and gets a personal version that stores only their differences. The author's
+later edits reach the rest of it, and it stays whole even if the original is hidden or deleted. The
+service keeps its data in Postgres.
 
-| When the original's | The version |
+These words are used throughout:
+- An **original** is a recipe that a cook wrote, and that cook is its **author**.
+- A **version** is a **borrower**'s private variation of an original.
+- A **line** is a recipe's title, one of its ingredients or one of its steps. Each is credited to the
+  cook who wrote its words.
+- A **key** is a short label that a cook picks for an ingredient or a step, such as `nuts`. It stays
+  the same when the words change, which is how a version's lines are matched with the original's. A step
+  refers to an ingredient by its key, as in "Fold in the {nuts}".
+- An ingredient's **name** is the food, such as "walnuts".
+- A line of the author's is **held back** from a version if it clashes with what the borrower left out.
+- A version's **news** tells the borrower what the author has changed.
+
+## Run it
+
+You need Stet, and Postgres 14 or later. These commands build the server as tmp/main and start it. They
+also start the installed Postgres for it, unless `DATABASE_URL` names a database of your own.
+
+```sh
+stet build
+export ADMIN_TOKEN=$(openssl rand -hex 16)
+kit/bin/with-database tmp/main &
+```
+
+It listens on 127.0.0.1:8080, unless you set `HOST` or `PORT`. Run the rest in the same shell, while the
+database is still empty. First wait for the server, and add two cooks:
+
+```sh
+URL=http://127.0.0.1:${PORT:-8080}
+until curl -sf -o /dev/null $URL/healthz; do sleep 1; done
+
+api() {
+  token=$1 method=$2 route=$3; shift 3
+  curl -s -w '\n' -X $method $URL$route -H "Authorization: Bearer $token" "$@"
+}
+field() { grep -o "\"$1\":\"[^\"]*\"" | cut -d'"' -f4; }
+
+ANN=$(api $ADMIN_TOKEN POST /accounts --json '{"name": "Ann", "role": "cook"}' | field token)
+BO=$(api $ADMIN_TOKEN POST /accounts --json '{"name": "Bo", "role": "cook"}' | field token)
+```
+
+Every reply is JSON, and `field` prints just one of its fields. Ann writes a recipe, which gets the id 1.
+Bo borrows it with pecans, and his version gets the id 2. What each command prints is shown below it.
+
+```sh
+api $ANN POST /recipes --json '{
+  "title": "Banana bread",
+  "ingredients": [{"key": "fruit", "name": "bananas", "amount": "3"}, {"key": "nuts", "name": "walnuts"}],
+  "steps": [{"key": "mix", "text": "Mash the {fruit}, and fold in the {nuts}."}]}' | field reads
+# Mash the bananas, and fold in the walnuts.
+
+api $BO POST /recipes/1/versions --json '{"ingredients": [{"key": "nuts", "name": "pecans"}]}' | field reads
+# Mash the bananas, and fold in the pecans.
+```
+
+Ann then adds a step. It reaches Bo's version, and is news to him until he sends back its mark:
+
+```sh
+api $ANN PATCH /recipes/1 --json '{"steps": [{"key": "bake", "text": "Bake for an hour."}]}' | field reads
+# Mash the bananas, and fold in the walnuts.
+# Bake for an hour.
+
+api $BO GET /recipes/2/news
+# {"items":[{"part":"step","key":"bake","now":{"text":"Bake for an hour."},"outcome":"followed","mark":"27fb51f084c1c7ffad9516fa6ccfb7e0"}]}
+
+MARK=$(api $BO GET /recipes/2/news | field mark)
+api $BO POST /recipes/2/news/read --json '{"marks": ["'$MARK'"]}'
+# {"items":[]}
+```
+
+Finally, she deletes her recipe, and his reads as it did:
+
+```sh
+api $ANN DELETE /recipes/1 -w '%{http_code}\n'
+# 204
+
+api $BO GET /recipes/2 | field reads
+# Mash the bananas, and fold in the pecans.
+# Bake for an hour.
+```
+
+To stop the server and its Postgres, run `kill $!`.
+
+## How a version follows its original
+
+| When | The version |
 |-|-|
-| Line is reworded, added or removed | Follows it, unless the borrower changed that line or left it out |
-| Line is moved | Moves it too, unless the borrower added or moved that line (see "Order") |
-| Ingredient is removed, and one of the version's steps needs it | Keeps its own copy of the ingredient |
-| Ingredient is added or renamed, with the name of one that the borrower left out | Keeps the old ingredient, or goes without a new one, and lists it as held back. But a line follows the author if it has that name, or has had it since the borrower left it out |
-| Step comes to need an ingredient that the version goes without | Keeps the old step, or goes without a new one, and lists it as held back |
-| Author deletes it | Gets its own copy of every line, with the same text, order and credits |
-| Moderator hides it | Gets the same copy, and follows it again if it's shown again, which counts as the author's edit |
+| The author rewords, adds or removes a line | Does the same, unless the borrower changed that line or left it out |
+| The author moves a line | Moves it too, unless the borrower added or moved that line |
+| The author removes an ingredient that one of the version's steps needs | Keeps its own copy of the ingredient |
+| The author adds or renames an ingredient, giving it the name of one that the borrower left out | Keeps the old ingredient, or goes without a new one, and lists it as held back. But a line follows the author if it has that name, or has had it since the borrower left it out |
+| A step of the author's comes to need an ingredient that the version goes without | Keeps the old step, or goes without a new one, and lists it as held back |
+| The author deletes the original | Gets its own copy of every line, with the same text, order and credits |
+| A moderator hides the original | Gets the same copy, and follows the original again if it's shown again, which counts as the author's edit |
 
 **The service is no allergy check.** It can't know which names mean the same food. Two names match
 only if they're the same apart from case and spaces at either end, so leaving out "walnuts" keeps out
@@ -19,46 +105,41 @@ only if they're the same apart from case and spaces at either end, so leaving ou
 typed as one character or two. A substitute doesn't keep a name out: if you put pecans under `nuts`,
 walnuts can still arrive under another key. The version's news tells you what has arrived.
 
-## Run it
+### Order
 
-Build it with `stet build`, which writes tmp/main. It needs Postgres 14 or later in `DATABASE_URL`,
-and listens on `HOST` and `PORT`, or on 127.0.0.1:8080. With no `DATABASE_URL`, this starts the
-installed Postgres for it:
+These rules are the same for steps and ingredients. "You" are the borrower, and `after` is the field of
+a patch that says where a line goes.
+- A line that you reworded but didn't move, or that's kept for you as a copy, stands where the original
+  has that key. So does one that you send without `after` under a key that you'd left out.
+- Through the author's edits, a line that you added or moved stays right after the line that it
+  followed, or first if it was first.
+- While that key is missing, the line keeps its place among the others. It goes back when the key
+  returns.
+- Of the lines that a patch sends, only the fewest that are needed to give the new order count as moved.
+  A tie spares those sent without `after`, then those that aren't your `own`, then those that you
+  haven't added or moved before, and then those that come first in the new order.
 
-```sh
-export ADMIN_TOKEN=$(openssl rand -hex 16)
-kit/bin/with-database tmp/main &
-```
+The service doesn't know what a step means, so these rules can't always give the order that you'd want.
+A line that you added goes wherever the author takes the one before it, even if it belonged with the one
+after. While its key is missing, a new line of hers can land on either side of it. A move is never news.
 
-**Stop the old servers before an upgrade.** One that's left running goes by its own rules, so its edits
-can make no news, and leave a version out of order.
+### News
 
-Once it's ready, add two cooks. Ann writes a recipe, and Bo borrows it with pecans. She then adds a
-step, which is news to him:
+A version's news has an item for each of the original's lines whose words differ from when you borrowed
+it, or last marked that line read. So several edits make one item, and a move or an undone edit makes
+none.
 
-```sh
-api() { token=$1 method=$2 route=$3; shift 3; curl -s -X $method 127.0.0.1:8080$route -H "Authorization: Bearer $token" "$@"; }
-token_for() { api $ADMIN_TOKEN POST /accounts --json '{"name": "'$1'", "role": "cook"}' | cut -d'"' -f6; }
-ANN=$(token_for Ann) BO=$(token_for Bo)
+An ingredient that was held back is news again when it reaches your version without your sending or
+reverting its key, as when you send a substitute for what you left out. Its `was` is then what your
+version showed. If those words are the same, or it already has an unread item, nothing is added. Steps
+get no such item.
 
-api $ANN POST /recipes --json '{"title": "Banana bread",
-  "ingredients": [{"key": "fruit", "name": "bananas", "amount": "3"}, {"key": "nuts", "name": "walnuts"}],
-  "steps": [{"key": "mix", "text": "Mash the {fruit}, and fold in the {nuts}."}]}'
-api $BO POST /recipes/1/versions --json '{"ingredients": [{"key": "nuts", "name": "pecans"}]}'
+There's no news while the original is hidden. When it's shown again, the unread items return, with what
+changed meanwhile. Deleting the original or the version ends its news.
 
-api $ANN PATCH /recipes/1 --json '{"steps": [{"key": "bake", "text": "Bake for an hour."}]}'
-api $BO GET /recipes/2/news
-# {"items":[{"part":"step","key":"bake","now":{"text":"Bake for an hour."},"outcome":"followed","mark":"…"}]}
-MARK=$(api $BO GET /recipes/2/news | sed 's/.*"mark":"\([^"]*\)".*/\1/')
-api $BO POST /recipes/2/news/read --json '{"marks": ["'$MARK'"]}'    # {"items":[]}
+## The API
 
-api $ANN DELETE /recipes/1
-api $BO GET /recipes/2    # It reads "Mash the bananas, and fold in the pecans.", "Bake for an hour."
-```
-
-## Routes
-
-All but `GET /healthz` need a bearer token. A change to a recipe may have an `idempotency-key`.
+Every route but `GET /healthz` needs a bearer token. A change to a recipe may have an `idempotency-key`.
 
 | Route | Who | What it does |
 |-|-|-|
@@ -74,7 +155,9 @@ All but `GET /healthz` need a bearer token. A change to a recipe may have an `id
 | `POST /recipes/:id/news/read` | Its cook | Takes `marks`, clears the items that have them, and returns the news that's left. Other strings are ignored |
 | `PUT /recipes/:id/hidden` | A moderator | Hides an original. `DELETE` shows it again |
 
-**A patch** has any of these, and names each line at most once:
+### A patch
+
+A patch has any of these fields, and names each line at most once.
 
 | Field | What it does |
 |-|-|
@@ -88,50 +171,33 @@ All but `GET /healthz` need a bearer token. A change to a recipe may have an `id
 and a new one goes last. But one under a key that's left out or held back goes where the original has
 that key.
 
-**Order.** These rules are the same for steps and ingredients:
-- A line that you reworded but didn't move, or that's kept for you as a copy, stands where the original
-  has that key. So does one that you send without `after` under a key that you'd left out.
-- Through the author's edits, a line that you added or moved stays right after the line that it
-  followed, or first if it was first.
-- While that key is missing, the line keeps its place among the others. It goes back when the key
-  returns.
-- Of the lines that a patch sends, only the fewest that are needed to give the new order count as moved.
-  A tie spares those sent without `after`, then those that aren't your `own`, then those that you
-  haven't added or moved before, and then those that come first in the new order.
+### A recipe in a reply
 
-The service doesn't know what a step means, so these have limits. A line that you added goes wherever
-the author takes the one before it, even if it belonged with the one after. While its key is missing, a
-new line of hers can land on either side of it. A move is never news. A version that was stored before
-these rules opens in the order that it had. Each of your lines in it counts as added or moved, unless
-it's still at the original's very place, and a copy goes to the author's place at her next edit.
+Each line has a `credit`, and a `source` of `own`, `inherited` or `copied`. A step has its `text` as
+written, and `reads`, with the ingredients' names filled in.
 
-**In a reply,** each line has a `credit`, and a `source` of `own`, `inherited` or `copied`. A step
-has its `text` as written, and `reads`, with the ingredients' names filled in. A version has
-`borrowed`, which says whether its original is `followed`, `hidden` or `deleted`, which lines it
-leaves out, and which steps are `held_back`. Its `held_back_ingredients`, such as
+A version also has `borrowed`, which says whether its original is `followed`, `hidden` or `deleted`,
+which lines it leaves out, and which steps are `held_back`. Its `held_back_ingredients`, such as
 `[{"key": "walnuts", "like": ["nuts"]}]`, gives each with the omitted keys whose names match. Those
 lists are sorted by key, and nothing is held back unless the original is followed.
 
-**In a list,** a version has `original_title`, which is its original's title today. It has none once
-the original is deleted. Nor has it while that's hidden, unless you're its author or a moderator.
+### A list or a search
 
-**A search,** such as `GET /recipes?q=banana`, keeps the entries that have that text in their `title`
-or their `original_title`. It works with the other filters and the paging, in the same order, and an
-empty `q` filters nothing. Ingredients and steps aren't searched. **Only the letters A to Z match in
-either case.** Every other character matches only itself, including spaces, `%`, `_` and `\`. So
-"ÉCLAIR" finds "Éclairs", but "éclair" and "eclair" don't, and nor does an É that's typed as two
-characters. As in any query, `+` stands for a space, so send a plus as `%2B`. A `q` of over 200 bytes,
-or with an ASCII control character, gets 400.
+In a list, a version has `original_title`, which is its original's title today. It has none once the
+original is deleted. Nor has it while that's hidden, unless you're its author or a moderator.
 
-**News** has an item for each of the original's lines whose words differ from when you borrowed it, or
-last marked that line read. So several edits make one item, and a move or an undone edit makes none.
-The title comes first, then ingredients, then steps, each sorted by key. A version's `borrowed`, and
-its entry in a list, have the number of items as `news`.
+A search, such as `GET /recipes?q=banana`, keeps the entries that have that text in their `title` or
+their `original_title`. It works with the other filters and the paging, in the same order, and an empty
+`q` filters nothing. Ingredients and steps aren't searched.
 
-An ingredient that was held back is news again when it reaches your version without your sending or
-reverting its key, as when you send a substitute for what you left out. Its `was` is then what your
-version showed. If those words are the same, or it already has an unread item, nothing is added. Steps
-get no such item.
+**Only the letters A to Z match in either case.** Every other character matches only itself, including
+spaces, `%`, `_` and `\`. So "ÉCLAIR" finds "Éclairs", but "éclair" and "eclair" don't, and nor does an
+É that's typed as two characters. As in any query, `+` stands for a space, so send a plus as `%2B`.
+
+### News in a reply
+
+The title's item comes first, then those of ingredients, and then those of steps, each sorted by key. A
+version's `borrowed`, and its entry in a list, have the number of items as `news`.
 
 | An item's | Is |
 |-|-|
@@ -141,39 +207,70 @@ get no such item.
 | `my_steps` | For an ingredient, the sorted keys of your own steps that refer to it |
 | `mark` | A string that stands for this version, line, `was` and `now`. A patch to your version doesn't change it |
 
-There's no news while the original is hidden. When it's shown again, the unread items return, with what
-changed meanwhile. Deleting the original or the version ends it. A version from before the service
-kept news starts with none, and if its original was hidden then, it starts when that's shown again.
+### An error
 
-**An error** has an `error` message. A refused edit also has a `code`, such as `missing_ingredient`,
-and names the `step` or `ingredient` at fault.
+An error has an `error` message. A refused edit also has a `code`, such as `missing_ingredient`, and
+names the `step` or `ingredient` at fault.
 
-**Limits.** A key has up to 40 of `a-z 0-9 - _`. A title, a name or an amount has up to 200 bytes,
-and a step 2,000 bytes and 30 references. A patch may send 200 lines, even if they're unchanged.
-A cook may write or leave out 200 lines in a recipe, and have 10,000 recipes.
+## Limits
 
-An original may have 1,000 versions. With 400 of the longest lines in each, deleting or hiding it took
-15 to 30 seconds. Its borrowers' edits wait for that, and if 16 are waiting, so does everyone else.
-Copies have no cap, and don't count toward the 200, so a version can reach about 12,000 lines. Each
-like that adds about 0.2 seconds, so some 600 of them would take an edit, a hide or a delete of their
-original past its limit of 2 minutes.
+| What | Limit |
+|-|-|
+| A key | 40 characters, from `a-z 0-9 - _` |
+| A title, a name or an amount | 200 bytes |
+| A step | 2,000 bytes, and 30 references to ingredients |
+| The lines that one patch sends, even if they're unchanged | 200 |
+| The lines that a cook writes or leaves out in one recipe | 200 |
+| A cook's recipes | 10,000 |
+| An original's versions | 1,000 |
+| A search's `q` | 200 bytes. A longer one gets 400, as does one with an ASCII control character |
+| The time for an edit, a hide or a delete | 2 minutes |
 
-Rewriting every line of the largest original, with 1,000 versions, took 21 seconds, or 26 under new
-keys, which gives each version 398 items of news. Each stores a line's earlier words until it's read.
-A borrower can pile up more, by reading of lines' arrivals and never of their removals. That has no
-cap and no paging, and a reply with 30,000 of the longest items took 0.5 seconds. At about 57,000 of
-those, news can't be read (507) or marked (500).
+Three things have no cap:
+- **Copies** don't count toward the 200, so a version can reach about 12,000 lines. Some 600 versions
+  like that would take an edit, a hide or a delete of their original past its 2 minutes.
+- **News** has no paging either, and each item stores a line's earlier words until it's read. A borrower
+  can pile it up, by reading of lines' arrivals and never of their removals. At about 57,000 of the
+  longest items, news can't be read (507) or marked (500).
+- **Requests** aren't rationed, so the admin has to trust whoever gets an account. Each reply under an
+  `idempotency-key` is stored for a day, and 200 empty patches to a large recipe stored 167 MB.
 
-An author's move takes along the lines that borrowers have added after hers. With 200 of the longest in
-each of 1,000 versions, that took 12 to 18 seconds.
+### How long the largest requests take
 
-A search has no index, and reads titles until its page is full. Among 210,000 recipes, one that found
-nothing took 0.5 seconds.
+A write to an original goes through all of its versions. Its borrowers' edits wait for that, and if 16
+are waiting, so does everyone else. A search has no index, and reads titles until its page is full.
 
-Requests aren't rationed, so the admin has to trust whoever gets an account. Each reply under an
-`idempotency-key` is stored for a day, and 200 empty patches to a large recipe stored 167 MB.
+| Request | Seconds |
+|-|-|
+| Deleting or hiding an original whose 1,000 versions each have 400 of the longest lines | 15 to 30 |
+| Rewriting every line of the largest original, which has 1,000 versions | 21 |
+| The same under new keys, which gives each version 398 items of news | 26 |
+| An author's move that takes along 200 of the longest lines in each of 1,000 versions | 12 to 18 |
+| What each version of 12,000 lines adds to a write to its original | About 0.2 |
+| Reading 30,000 of the longest items of news | 0.5 |
+| A search that finds nothing among 210,000 recipes | 0.5 |
+
+## Upgrading
+
+**Stop the old servers before an upgrade.** One that's left running goes by its own rules, so its edits
+can make no news, and leave a version out of order. The new server updates the tables as it starts.
+
+- A version that was stored before the service kept news starts with none. If its original was hidden
+  then, its news starts when that's shown again.
+- A version that was stored before today's rules of order opens in the order that it had. Each of the
+  borrower's lines in it counts as added or moved, unless it's still at the original's very place. A
+  copy goes to the author's place at her next edit.
+- An omission that was stored without a name takes the one that the original has under that key, if any.
+- For a version that was stored before the service remembered which names it had shown, that starts from
+  what it shows at the upgrade.
+- An ingredient that the author removed before the service remembered what was held back doesn't count as
+  held back if she puts it back.
 
 ## What's proved, and what's tested
+
+A rule that's proved holds for every input, and `stet prove` checks that. One that's only tested held in
+the cases that `stet test --scripts` tries. In short, the rules for a line's words and credit are
+proved. Most of the order of lines, the SQL, the locks and who may see what are only tested.
 
 The proofs share three gaps:
 - **The order of lines is only tested,** except where it's named below. That includes which lines count
@@ -183,7 +280,9 @@ The proofs share three gaps:
 - **The SQL is only tested.** The proofs know which calls are made, but not in what order, or which
   rows a statement finds or changes.
 
-**Proved, of what happens to a version** (src/recipe.stet and src/layout.stet):
+### Proved
+
+**Of what happens to a version** (src/recipe/ and src/order/layout.stet):
 - An author's edit never changes the words or the credit of a line that the borrower wrote, or brings
   back one that they left out. Their step keeps its `text`, but its `reads` follows the names of its
   ingredients.
@@ -199,11 +298,12 @@ The proofs share three gaps:
   a step still needs.
 - Deleting or hiding an original leaves each line of a version with the same words, place and credit.
 - None of those leaves a step without its ingredient.
-- Whatever a borrower has done, it can't stop the author's edit: working out the version's words and
-  their order always ends, and never crashes. The one exception is a place whose numbers outgrow 64
-  bits, and each new place is proved to add at most 1,024 to them.
+- Whatever a borrower has done, it can't stop the author's edit. Working out the version's new words and
+  their order always ends, and neither that nor working out its new rows can crash. The one exception is
+  if the numbers that order the lines outgrow 64 bits, and each new place is proved to add at most 1,024
+  to them. That the edit fits in its time and memory is only tested (see "Limits").
 
-**Proved, of a cook's patch** (src/edits.stet). A last step may move a line back after a key that has
+**Of a cook's patch** (src/edits.stet). A last step may move a line back after a key that has
 returned, and is proved to change nothing but the order:
 - A line that it doesn't name stays as it was. But one that was copied or held back may become just
   what the original has, which may be no line.
@@ -225,7 +325,7 @@ returned, and is proved to change nothing but the order:
   - keep within 200, counting the cook's own lines and omissions so far, and each other line that it
     sends or removes.
 
-**Proved, of news** (src/news.stet):
+**Of news** (src/news.stet):
 - The news of an edit is just the lines whose words it changed, with their words before and after.
 - The ingredients that are picked out as having arrived are just those that were held back, are now
   inherited in other words, and weren't asked for. Neither a hide nor the author's removing one forgets
@@ -239,7 +339,7 @@ returned, and is proved to change nothing but the order:
   it's held back. It's `copied` only if the version has a line that the original lacks, and `followed`
   only if both have the same line or none. `my_steps` and the items' order are only tested.
 
-**Proved, of saving** (src/storage.stet):
+**Of saving** (src/storage.stet and src/storage/):
 - A save asks the database to change just the lines that differ between the old recipe and the new one.
   A row reads back as the line that it was made from, if that line is well formed: its references are
   those in its text, and a step has no amount.
@@ -252,26 +352,31 @@ returned, and is proved to change nothing but the order:
   service kept news. A patch to a version never is, apart from the ingredients that it lets in.
 - The compiler refuses a write to the database from any function that src/main.stet doesn't list.
 
-**Checked on every call:** a cook's own edit that would leave a step without its ingredient is
-refused, and a stored recipe in that state is never shown. That check is proved exact.
+### Checked as it runs
 
-**Checked on the saved rows, before the server commits** (src/safeguards.stet). A write that fails
-one of these is rolled back. They don't cover another program's writes.
+Every call checks that each step has its ingredients, and that check is proved exact. A cook's own edit
+that fails it is refused, and a stored recipe that fails it is never shown.
+
+The saved rows are also checked before the server commits (src/storage/safeguards.stet). A write that
+fails one of these checks is rolled back. They don't cover another program's writes.
 - After a hide or a delete, each version has the same lines, with the same places, amounts and
   credits, and texts of the same length.
 - No step of a new or edited recipe lacks an ingredient. An original's versions are checked too, when
   it's shown again, or an edit removes or renames an ingredient or gives a step new references.
 
-**Only tested:**
+### Only tested
+
+A scene is a test that runs the real server beside a database. They're in src/scenes/.
 
 | What | How |
 |-|-|
-| Reading a patch, finding a step's references, the SQL that loads, saves and migrates, and the reply | Scenes, injected faults, and a model that keeps complete copies (src/model.tests) |
-| The order of lines | Scenes (src/ordering.tests), generated edits that are checked against the rules above (src/layout.tests), a search for the fewest lines to move (src/edits.tests), and the same model |
-| That every difference and every arrival stays news until it's marked, that marking changes no line and nobody else's news, and that words from only while an original was hidden never appear | Scenes and injected faults (src/following.tests), and the same model, which keeps a complete copy of what each cook has read |
-| `original_title`, what a search finds, that its pages have each match once, and that it changes no recipe or news | Scenes, a race with renames, and generated titles against a plain search (src/search.tests), and the same model |
-| The locks | Each two kinds of write are made to overlap, and have to end as if they hadn't (src/races.tests). Two real servers race in test/races.py |
-| That versions, their news and hidden originals are private | Outsiders call every route with and without the secret, and have to get the same replies (src/privacy.tests). That leaves out timing, and what NOTES.md says that they can tell |
+| Reading a patch, finding a step's references, the SQL that loads, saves and migrates, and the reply | Scenes, injected faults, and a model that keeps complete copies (src/scenes/model.tests) |
+| The order of lines | Scenes (src/scenes/order.tests), generated edits that are checked against the rules above (src/order/generated_edits.tests), a search for the fewest lines to move (src/edits.tests), and the same model |
+| That every difference and every arrival stays news until it's marked, that marking changes no line and nobody else's news, and that words from only while an original was hidden never appear | Scenes and injected faults (src/scenes/news.tests), and the same model, which keeps a complete copy of what each cook has read |
+| `original_title`, what a search finds, that its pages have each match once, and that it changes no recipe or news | Scenes, a race with renames, and generated titles against a plain search (src/scenes/search.tests), and the same model |
+| The locks | Each two kinds of write are made to overlap, and have to end as if they hadn't (src/scenes/races.tests). Two real servers race in test/races.py |
+| That versions, their news and hidden originals are private | Outsiders call every route with and without the secret, and have to get the same replies (src/scenes/privacy.tests). That leaves out timing, and what NOTES.md says that they can tell |
 | Who may change what, including the admin's and the moderators' routes | Scenes, and a test that finds each route by itself |
 | The limits | Scenes reach 1,000 versions and 10,000 recipes, test/largest.py sends the largest recipe, test/most_omissions.py a version that holds back every ingredient, and test/most_copies.py one with over 11,000 lines. Only the scripts in slow/ try the first two with 1,000 versions, and the last with 20. test/most_news.py piles up 3,000 items of news, and test/sudden_news.py gives 399 to each of 1,000 versions at once. test/most_recipes.py searches 30,000 recipes |
+| That the example above prints what it shows | test/readme_example.py runs it |
 | That a write to an original is as quick whatever Postgres believes of the tables | test/only_recipe.py and test/stale_statistics.py count the rows that it reads |
