@@ -108,7 +108,44 @@ fn Difference.of_version(id: Int, stored: Stored, inherited: Original, event: Ev
   }
 
   version = assemble(inherited, stored)
-  Difference.of(id, version, event.applied_to(version))
+  changed = event.applied_to(version)
+  difference = Difference.of(id, version, changed)
+  proof rows_keep_choices(difference, id, changes, changed.layers.changes, event)
+  difference
+}
+
+proof fn rows_keep_choices(
+  rows: Difference,
+  id: Int,
+  before: Changes,
+  after: Changes,
+  event: Event,
+) {
+  require rows.turns(id, before, after)
+  require every other: Int { other == id or not rows.touches(other) }
+  require every key: Key { keeps_choice(before.get(key), after.get(key), event) }
+
+  claim every key, change in before {
+    if change is :written(line) and rows.stale.has((id, key)) {
+      any added in rows.fresh { added.is_move_of(id, key, line) }
+    }
+  }
+
+  claim every added in rows.fresh {
+    added.state is :kept | :held_back
+      or (before.get(added.key()) is some(:written(line))
+        and added.is_move_of(id, added.key(), line))
+  }
+
+  prove every added in rows.fresh { rows.touches(added.recipe_id) }
+  prove every added in rows.fresh { added.recipe_id == id }
+  prove every key, change in before {
+    if change is :written(line) and rows.stale.has((id, key)) {
+      after.get(key) is some(moved)
+        and rows.fresh.has(LineRow.of(id, key, moved))
+        and LineRow.of(id, key, moved).is_move_of(id, key, line)
+    }
+  }
 }
 
 spec fn Difference.agrees_with(self, other: Difference, id: Int) -> Bool {

@@ -9,7 +9,23 @@ const rows_per_batch = 8000
 // hidden.
 type Event = shown(Edition) | lost(Loss)
 
+// The event may have moved a line that the borrower wrote, but has made no choice for them, and has
+// undone none but the omissions from a deleted original.
+spec fn keeps_choice(before: Change?, after: Change?, event: Event) -> Bool {
+  match before {
+    some(:written(was)) =>
+      after is some(:written(line)) and line.words == was.words and line.credit == was.credit
+    some(:omitted(_)) =>
+      after == before or (after is none | some(:copied(_)) and event is :lost(:deleted))
+    else => after is none | some(:copied(_)) | some(:vacant)
+  }
+}
+
 fn Event.applied_to(self, version: Recipe) -> Recipe {
+  claim every key: Key {
+    keeps_choice(version.layers.changes.get(key), result.layers.changes.get(key), self)
+  }
+
   match self {
     :shown(edition) => layout.after_edit(version, edition)
     :lost(loss) => version.after_loss(loss)
