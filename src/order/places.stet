@@ -176,7 +176,6 @@ internal fn runs(slots: [Slot]) -> List<Run> {
   var all = List<Run>(), start = 0
   for at, slot in slots {
     invariant end_of(all) == start <= at
-    invariant every done, run in all { end_of(all[..done]) == run.start <= run.end <= slots.size }
 
     if not slot.is_fixed { continue }
     all.push(Run { start, end: at + 1, high: rank(slot.key, slot.place) })

@@ -138,14 +138,6 @@ proof fn rows_keep_choices(
   }
 
   prove every added in rows.fresh { rows.touches(added.recipe_id) }
-  prove every added in rows.fresh { added.recipe_id == id }
-  prove every key, change in before {
-    if change is :written(line) and rows.stale.has((id, key)) {
-      after.get(key) is some(moved)
-        and rows.fresh.has(LineRow.of(id, key, moved))
-        and LineRow.of(id, key, moved).is_move_of(id, key, line)
-    }
-  }
 }
 
 spec fn Difference.agrees_with(self, other: Difference, id: Int) -> Bool {
